@@ -1,0 +1,9 @@
+// Short ways to write dates and trips in tests.
+import time { Date }
+import ./plans { Detail, Trip }
+
+pub fn march(day: Int) -> Date { Date.of(2027, 3, day) else panic("March has no day {day}") }
+
+pub fn trip(day: Int, seat: Str = "1A") -> Trip {
+  Trip { date: march(day), details: [Detail { column: "seat", value: seat }] }
+}
