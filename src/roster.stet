@@ -1,0 +1,130 @@
+// Reads the coordinator's CSV file. It's accepted whole or not at all, since a row that was skipped
+// would look like a cancelled trip.
+import csv
+import time { Date }
+import unicode
+import ./plans { Detail, Plans, Trip }
+
+// `name` is spelled as the coordinator typed it.
+pub data Worker { name: Text, plans: Plans = Map() }
+
+// The workers, each under a key that ignores the case and spacing of their name.
+pub type Roster = Map<Text, Worker>
+
+pub type Problem =
+  | not_utf8
+  | not_csv(csv.ParseError)
+  | missing_column(Text)
+  | repeated_column(Text)
+  | bad_row(number: Int, fault: RowFault)
+
+pub type RowFault =
+  | control_character
+  | wrong_length
+  | empty_cell(column: Text)
+  | bad_date(Text)
+  | repeated_trip(worker: Text, trip: Text)
+
+pub fn Problem.message(self) -> Text {
+  match self {
+    :not_utf8 => "it isn't UTF-8 text, so save it as CSV UTF-8"
+    :not_csv(cause) => "{cause}"
+    :missing_column(column) => "its first row has no \"{column}\" heading"
+    :repeated_column(column) => "its first row has the heading \"{column}\" twice"
+    :bad_row(number, fault) => "row {number} {fault.message()}"
+  }
+}
+
+fn RowFault.message(self) -> Text {
+  match self {
+    :control_character => "has a control character"
+    :wrong_length => "doesn't have one cell for each heading"
+    :empty_cell(column) => "has no {column}"
+    :bad_date(text) => "has \"{text}\" where a date such as 2027-01-31 should be"
+    :repeated_trip(worker, trip) => "gives {worker} a second trip named {trip}"
+  }
+}
+
+pub fn parse(bytes: [u8]) -> Roster {
+  text = bytes.utf8() else fail Problem.not_utf8
+  parse_rows(text) catch csv.ParseError(cause) { fail Problem.not_csv(cause) }
+}
+
+fn parse_rows(text: Str) -> Roster {
+  // Only the headings choose the separator, so that the order of the rows can't.
+  var rows = csv.reader(text, csv.guess_separator(text.cut('\n').0))
+  columns = Columns.of(next_cells(edit rows) else [])
+  var roster = Roster()
+  while next_cells(edit rows) is some(cells) {
+    add_trip(edit roster, columns, cells) catch RowFault(fault) {
+      fail Problem.bad_row(rows.row_number, fault)
+    }
+  }
+
+  roster
+}
+
+// Returns the tidied cells of the next row that has anything in it.
+fn next_cells(edit rows: csv.Reader) -> List<Text>? {
+  while rows.next() {
+    cells = rows.row.map(cell => tidy(cell))
+    if cells.any(cell => cell.chars.any(c => c < ' ' or c is '\u{7f}'..='\u{9f}')) {
+      fail Problem.bad_row(rows.row_number, :control_character)
+    }
+
+    if cells.any(cell => not cell.is_empty()) { return cells }
+  }
+
+  none
+}
+
+// Removes the differences that a reader couldn't see, and keeps a cell to one line of a notice.
+fn tidy(cell: Str) -> Text {
+  words = unicode.split_where(cell, c => c.is_space()).filter(word => not word.is_empty())
+  unicode.nfc(words.join(" "))
+}
+
+// The position of each column. `details` is sorted by heading.
+type Columns { count: Size, worker: Size, trip: Size, date: Size, details: List<(Text, Size)> }
+
+fn Columns.of(headings: [Text]) -> Columns {
+  var positions = Map<Text, Size>()
+  for at, heading in headings {
+    if is_private(heading) { continue }
+    column = unicode.lower(heading)
+    if positions.has(column) { fail Problem.repeated_column(column) }
+    positions[column] = at
+  }
+
+  worker = positions.swap_remove("worker") else fail Problem.missing_column("worker")
+  trip = positions.swap_remove("trip") else fail Problem.missing_column("trip")
+  date = positions.swap_remove("date") else fail Problem.missing_column("date")
+  details = positions.map((column, at) => (copy column, at)).sorted()
+  Columns { count: headings.size, worker, trip, date, details }
+}
+
+// Such a column is the coordinator's own, and no part of anybody's plans.
+fn is_private(heading: Str) -> Bool { heading.is_empty() or heading.starts_with("#") }
+
+fn add_trip(edit roster: Roster, columns: Columns, cells: [Text]) {
+  if cells.size != columns.count { fail RowFault.wrong_length }
+  name = required(cells[columns.worker], "worker")
+  trip_name = unicode.upper(required(cells[columns.trip], "trip"))
+  date_text = required(cells[columns.date], "date")
+  date = Date.parse(date_text) else fail RowFault.bad_date(date_text)
+  details = columns.details.filter_map(((column, at)) => {
+    if cells[at].is_empty() { none } else { Detail { column, value: cells[at] } }
+  })
+
+  edit worker = roster.get_or_insert(unicode.name_key(name), Worker { name })
+  if worker.plans.has(trip_name) { fail RowFault.repeated_trip(name, trip_name) }
+  worker.plans[trip_name] = Trip { date, details }
+
+  // Of several spellings this keeps the same one, in whatever order they come.
+  if name < worker.name { worker.name = name }
+}
+
+fn required(cell: Str, column: Str) -> Str {
+  if cell.is_empty() { fail RowFault.empty_cell(column) }
+  cell
+}

@@ -1,0 +1,80 @@
+import random
+import ./samples { trip }
+
+const headings = "worker,trip,date,seat"
+
+fn file_of(lines: [Str]) -> Text { "{lines.join("\n")}\n" }
+
+fn problem_with(file: [u8]) -> Text {
+  _ = parse(file) catch problem { return problem.message() }
+  "none"
+}
+
+fn just_ann() -> Roster {
+  Map.of_pairs([
+    ("ann berg", Worker { name: "Ann Berg", plans: Map.of_pairs([("OUT", trip(11))]) }),
+  ])
+}
+
+test "the way that a file is laid out doesn't change what it means" {
+  file = each(
+    file_of([headings, "Ann Berg,out,2027-03-11,1A"]),
+    file_of(["Seat, DATE ,Trip,Worker", " 1A ,2027-03-11,Out,\"Ann\u{a0} Berg\""]),
+    file_of(["\u{feff}worker;trip;date;seat\r", ";;;\r", "\r", "Ann Berg;out;2027-03-11;1A\r"]),
+    file_of(["{headings},cabin,#notes,", "Ann Berg,out,2027-03-11,1A,,\"ask\nBob\",scribble"]),
+  )
+  expect parse(file) == just_ann()
+}
+
+test "a name is one worker however it's capitalized or its accents are encoded" {
+  roster = parse(file_of([headings, "ÅSE,out,2027-03-11,", "a\u{30a}se,home,2027-03-25,"]))
+  expect roster.values().map(worker => worker.plans.size) == [2]
+}
+
+test "a bad row is named, and the whole roster is refused" {
+  (row, message) = each(
+    ("Bob,out,2027-03-11", "row 3 doesn't have one cell for each heading"),
+    ("Bob,out,2027-03-11,1,A", "row 3 doesn't have one cell for each heading"),
+    (" ,out,2027-03-11,1A", "row 3 has no worker"),
+    ("Bob,,2027-03-11,1A", "row 3 has no trip"),
+    ("Bob,out,,1A", "row 3 has no date"),
+    ("Bob,out,2027-02-30,1A", `row 3 has "2027-02-30" where a date such as 2027-01-31 should be`),
+    ("Bob,out,11/3/27,1A", `row 3 has "11/3/27" where a date such as 2027-01-31 should be`),
+    ("ann,Out,2027-03-12,1A", "row 3 gives ann a second trip named OUT"),
+    ("Bob,out,2027-03-11,\u{0}\u{0}", "row 3 has a control character"),
+  )
+  expect problem_with(file_of([headings, "Ann,out,2027-03-11,1A", row])) == message
+}
+
+test "a file that isn't a roster is refused" {
+  expect problem_with("") == `its first row has no "worker" heading`
+  expect problem_with(file_of(["worker,trip"])) == `its first row has no "date" heading`
+  expect problem_with(file_of(["{headings},Seat"])) == `its first row has the heading "seat" twice`
+  expect problem_with([0xc5, 's', 'e']) == "it isn't UTF-8 text, so save it as CSV UTF-8"
+  expect parse(file_of([headings, "\"Ann"])) fails Problem.not_csv(_)
+}
+
+const rows: List<Str> = [
+  "Ann,out,2027-03-11,1A",
+  "ANN,home,2027-03-25,12B",
+  "Åse,out,2027-03-11,\"2A,\nwindow\"",
+  "Bob,out,2027-03-12,",
+  "Bob,course,2027-03-02,3C",
+]
+
+fn shuffled_file(seed: Int) -> Text {
+  var lines = copy rows, rng = random.new(seed)
+  rng.shuffle(edit lines)
+  lines.insert(0, headings)
+  file_of(lines)
+}
+
+test "the order of the rows makes no difference" (seed: Int) {
+  expect parse(shuffled_file(seed)) == parse(shuffled_file(0))
+}
+
+test "a damaged file is read or refused, without a panic" (seed: Int, position: u16, byte: u8) {
+  var file = shuffled_file(seed).into_bytes()
+  file[Int(position) % file.size] = byte
+  _ = problem_with(file)
+}
