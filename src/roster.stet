@@ -1,5 +1,8 @@
 // Reads the coordinator's CSV file. It's accepted whole or not at all, since a row that was skipped
 // would look like a cancelled trip.
+//
+// So would a row that hasn't been saved yet, which is why one row has to count the others, as in
+// "TRIPS,42". A file that's cut short has either lost that row or has fewer trips than it says.
 import csv
 import time { Date }
 import unicode
@@ -17,6 +20,9 @@ pub type Problem =
   | missing_column(Text)
   | repeated_column(Text)
   | bad_row(number: Int, fault: RowFault)
+  | no_count(found: Int)
+  | wrong_count(stated: Text, found: Int)
+  | unfinished_row
 
 pub type RowFault =
   | control_character
@@ -24,6 +30,7 @@ pub type RowFault =
   | empty_cell(column: Text)
   | bad_date(Text)
   | repeated_trip(worker: Text, trip: Text)
+  | bad_count_row
 
 pub fn Problem.message(self) -> Text {
   match self {
@@ -32,6 +39,9 @@ pub fn Problem.message(self) -> Text {
     :missing_column(column) => "its first row has no \"{column}\" heading"
     :repeated_column(column) => "its first row has the heading \"{column}\" twice"
     :bad_row(number, fault) => "row {number} {fault.message()}"
+    :no_count(found) => "it has no TRIPS row. If it's complete, add the row TRIPS,{found}"
+    :wrong_count(stated, found) => "its TRIPS row says {stated}, but it has {found}"
+    :unfinished_row => "its last trip has no line break after it, so it may be cut short"
   }
 }
 
@@ -42,6 +52,7 @@ fn RowFault.message(self) -> Text {
     :empty_cell(column) => "has no {column}"
     :bad_date(text) => "has \"{text}\" where a date such as 2027-01-31 should be"
     :repeated_trip(worker, trip) => "gives {worker} a second trip named {trip}"
+    :bad_count_row => "should be the only TRIPS row, and have just a number after that word"
   }
 }
 
@@ -54,14 +65,34 @@ fn parse_rows(text: Str) -> Roster {
   // Only the headings choose the separator, so that the order of the rows can't.
   var rows = csv.reader(text, csv.guess_separator(text.cut('\n').0))
   columns = Columns.of(next_cells(edit rows) else [])
-  var roster = Roster()
+  var roster = Roster(), stated: Text? = none, ends_with_trip = false
   while next_cells(edit rows) is some(cells) {
-    add_trip(edit roster, columns, cells) catch RowFault(fault) {
-      fail Problem.bad_row(rows.row_number, fault)
+    filled = cells.filter(cell => not cell.is_empty())
+    ends_with_trip = not filled[0].equals_no_case_ascii("trips")
+    if ends_with_trip {
+      add_trip(edit roster, columns, cells) catch RowFault(fault) {
+        fail Problem.bad_row(rows.row_number, fault)
+      }
+    } else if filled.size == 2 and stated is none {
+      stated = filled[1]
+    } else {
+      fail Problem.bad_row(rows.row_number, :bad_count_row)
     }
   }
 
+  // A trip that's cut off in its last cell would still be counted.
+  if ends_with_trip and not text.ends_with("\n") { fail Problem.unfinished_row }
+  check_count(roster, stated)
   roster
+}
+
+fn check_count(roster: Roster, stated: Text?) {
+  var found = 0
+  for _, worker in roster { found += worker.plans.size }
+  count = stated else fail Problem.no_count(found)
+
+  // These are compared as text. If 07 were allowed, it could be cut to 0, which cancels everything.
+  if count != "{found}" { fail Problem.wrong_count(count, found) }
 }
 
 // Returns the tidied cells of the next row that has anything in it.

@@ -18,16 +18,28 @@ fn just_ann() -> Roster {
 
 test "the way that a file is laid out doesn't change what it means" {
   file = each(
-    file_of([headings, "Ann Berg,out,2027-03-11,1A"]),
-    file_of(["Seat, DATE ,Trip,Worker", " 1A ,2027-03-11,Out,\"Ann\u{a0} Berg\""]),
-    file_of(["\u{feff}worker;trip;date;seat\r", ";;;\r", "\r", "Ann Berg;out;2027-03-11;1A\r"]),
-    file_of(["{headings},cabin,#notes,", "Ann Berg,out,2027-03-11,1A,,\"ask\nBob\",scribble"]),
+    file_of([headings, "Ann Berg,out,2027-03-11,1A", "TRIPS,1"]),
+    file_of(["Seat, DATE ,Trip,Worker", ",,Trips,1", " 1A ,2027-03-11,Out,\"Ann\u{a0} Berg\""]),
+    file_of([
+      "\u{feff}worker;trip;date;seat\r",
+      ";;;\r",
+      "\r",
+      "TRIPS;1;;\r",
+      "Ann Berg;out;2027-03-11;1A\r",
+    ]),
+    file_of([
+      "{headings},cabin,#notes,",
+      "Ann Berg,out,2027-03-11,1A,,\"ask\nBob\",scribble",
+      "TRIPS,1",
+    ]),
+    "{headings}\nAnn Berg,out,2027-03-11,1A\nTRIPS,1",
   )
   expect parse(file) == just_ann()
 }
 
 test "a name is one worker however it's capitalized or its accents are encoded" {
-  roster = parse(file_of([headings, "ÅSE,out,2027-03-11,", "a\u{30a}se,home,2027-03-25,"]))
+  roster =
+    parse(file_of([headings, "ÅSE,out,2027-03-11,", "a\u{30a}se,home,2027-03-25,", "TRIPS,2"]))
   expect roster.values().map(worker => worker.plans.size) == [2]
 }
 
@@ -60,6 +72,7 @@ const rows: List<Str> = [
   "Åse,out,2027-03-11,\"2A,\nwindow\"",
   "Bob,out,2027-03-12,",
   "Bob,course,2027-03-02,3C",
+  "TRIPS,5",
 ]
 
 fn shuffled_file(seed: Int) -> Text {
@@ -72,6 +85,38 @@ fn shuffled_file(seed: Int) -> Text {
 test "the order of the rows makes no difference" (seed: Int) {
   expect parse(shuffled_file(seed)) == parse(shuffled_file(0))
 }
+
+test "a roster that's cut off at any byte is refused, or has lost nothing" (seed: Int) {
+  file = shuffled_file(seed)
+  whole = parse(file)
+  for size in 0..file.size {
+    saved = file.bytes[..size]
+    if problem_with(saved) == "none" { expect parse(saved) == whole }
+
+    // After a power cut, a file may have its full size and zeros in place of its end.
+    expect problem_with(saved + List.filled(file.size - size, u8(0))) != "none"
+  }
+}
+
+test "a roster has to count its trips" {
+  ann = "Ann,out,2027-03-11,1A"
+  bad_row = "should be the only TRIPS row, and have just a number after that word"
+  (file, message) = each(
+    (file_of([headings, ann]), "it has no TRIPS row. If it's complete, add the row TRIPS,1"),
+    (file_of([headings, ann, "TRIPS,2"]), "its TRIPS row says 2, but it has 1"),
+    (file_of([headings, ann, "TRIPS,0"]), "its TRIPS row says 0, but it has 1"),
+    (file_of([headings, "TRIPS,01", ann]), "its TRIPS row says 01, but it has 1"),
+    (file_of([headings, "TRIPS,1", ann, "TRIPS,1"]), "row 4 {bad_row}"),
+    (file_of([headings, "TRIPS"]), "row 2 {bad_row}"),
+    (
+      "{headings}\nTRIPS,1\n{ann}",
+      "its last trip has no line break after it, so it may be cut short",
+    ),
+  )
+  expect problem_with(file) == message
+}
+
+expect parse(file_of([headings, "TRIPS,0"])).is_empty()
 
 test "a damaged file is read or refused, without a panic" (seed: Int, position: u16, byte: u8) {
   var file = shuffled_file(seed).into_bytes()
