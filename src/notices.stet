@@ -1,0 +1,67 @@
+// A notice, and how it reads.
+import json { Json }
+import time { Date }
+import ./plans { Change, Changes, Trip }
+
+// Each notice has a number of its own. `follows` is that of the worker's last collected one.
+pub data Notice { number: Int, to: Text, follows: Int?, changes: Changes }
+
+pub Notice is Json
+
+// The number makes the name unique. The rest is a hint for people, and keeps to a safe few bytes.
+pub fn Notice.file_name(self) -> Text {
+  words = @to.lower_ascii().split_in(punctuation).filter(word => not word.is_empty())
+  "{@number.zero_pad(8)}-{words.join("-").first_bytes(40)}.txt"
+}
+
+const punctuation = ascii_set_where(c => not c.is_letter() and not c.is_digit())
+
+pub fn Notice.text(self) -> Text {
+  follows = if @follows is some(earlier) { ", which follows notice {earlier}" } else { "" }
+  var text = "To: {@to}\nNotice {@number}{follows}\n"
+  for entry in @changes.entry_list().sorted_by(entry => (date_of(entry.value), entry.key[..])) {
+    text.add("\n{describe(entry.key, entry.value)}")
+  }
+
+  text
+}
+
+fn date_of(change: Change) -> Date {
+  change.now?.date else change.was?.date else panic("a change has a trip on at least one side")
+}
+
+fn describe(name: Str, change: Change) -> Text {
+  match (change.was, change.now) {
+    (none, some(now)) => "New: {name}\n{compare(now, now)}"
+    (some(was), some(now)) => "Changed: {name}\n{compare(was, now)}"
+    (some(was), none) => "Cancelled: {name}\n  was on {day(was.date)}\n"
+    (none, none) => panic("a change has a trip on at least one side")
+  }
+}
+
+// Lists all of a trip, and beside each part that differs, what it was.
+fn compare(was: Trip, now: Trip) -> Text {
+  var lines = line("date", day(was.date), day(now.date))
+  var columns = (was.details + now.details).map(detail => copy detail.column).sorted()
+  columns.dedup()
+  for column in columns {
+    lines.add(line(column, value_in(was, column), value_in(now, column)))
+  }
+
+  lines
+}
+
+fn value_in(trip: Trip, column: Str) -> Text {
+  trip.details.first_where(detail => detail.column == column)?.value else "blank"
+}
+
+fn line(label: Str, was: Str, now: Str) -> Text {
+  if was == now { "  {label}: {now}\n" } else { "  {label}: {now} (was {was})\n" }
+}
+
+const weekdays = ["Mon", "Tue", "Wed", "Thu", "Fri", "Sat", "Sun"]
+
+// A notice may be read days after it was written, so it never says "tomorrow".
+fn day(date: Date) -> Text {
+  "{weekdays[date.weekday() - 1]} {date.day} {time.month_names[date.month - 1][..3]} {date.year}"
+}

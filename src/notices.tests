@@ -1,0 +1,45 @@
+import ./plans { Detail }
+import ./samples { march, trip }
+
+test "a notice lists its changes by date, and says what each part was" {
+  moved = Trip {
+    date: march(26),
+    details: [Detail { column: "flight", value: "CHC 7" }, Detail { column: "seat", value: "1A" }],
+  }
+
+  changes: Changes = Map.of_pairs([
+    ("HOME", Change { was: trip(25), now: moved }),
+    ("MEDICAL", Change { was: trip(29), now: Trip { date: march(29) } }),
+    ("COURSE", Change { was: trip(15), now: none }),
+    ("OUT", Change { was: none, now: trip(11) }),
+  ])
+  expect Notice { number: 7, to: "Ann Berg", follows: 3, changes }.text() == """
+    To: Ann Berg
+    Notice 7, which follows notice 3
+
+    New: OUT
+      date: Thu 11 Mar 2027
+      seat: 1A
+
+    Cancelled: COURSE
+      was on Mon 15 Mar 2027
+
+    Changed: HOME
+      date: Fri 26 Mar 2027 (was Thu 25 Mar 2027)
+      flight: CHC 7 (was blank)
+      seat: 1A
+
+    Changed: MEDICAL
+      date: Mon 29 Mar 2027
+      seat: blank (was 1A)
+
+    """
+}
+
+fn file_name_for(to: Str) -> Text {
+  Notice { number: 7, to, follows: none, changes: Changes() }.file_name()
+}
+
+expect file_name_for("Åse O'Neil") == "00000007-Åse-o-neil.txt"
+expect file_name_for("../../roster.csv") == "00000007-roster-csv.txt"
+expect file_name_for("ø".repeat(300)) == "00000007-{"ø".repeat(20)}.txt"
