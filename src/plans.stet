@@ -71,17 +71,17 @@ fn add_news_of(trips: Plans, edit changes: Changes, told: Plans, planned: Plans,
 }
 
 // Returns what a worker who knew `told` knows once they have heard `changes`.
-pub fn after_hearing(told: Plans, changes: Changes) -> Plans {
+pub fn after_hearing(take told: Plans, changes: Changes) -> Plans {
   claim every name: Text {
-    result.get(name) == if changes.get(name) is some(change) { change.now } else { told.get(name) }
+    result.get(name)
+      == if changes.get(name) is some(change) { change.now } else { (old told).get(name) }
   }
 
-  var known = told
   for name, change in changes {
-    if change.now is some(trip) { known[name] = trip } else { _ = known.swap_remove(name) }
+    if change.now is some(trip) { told[name] = trip } else { _ = told.swap_remove(name) }
   }
 
-  known
+  told
 }
 
 // Somebody who has heard the news has nothing more to hear.

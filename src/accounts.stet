@@ -1,0 +1,70 @@
+// What one worker has been told, and the notice that's been posted to them since.
+import json { Json }
+import time { Date }
+import ./notices { Notice }
+import ./plans { Changes, Plans }
+
+pub type Account {
+  pub readonly name: Text,
+  pub readonly told: Plans = Map(),
+  pub readonly last_collected: Int? = none,
+  pub readonly posted: Notice? = none,
+}
+  // A posted notice describes a real difference from the last one that was collected.
+  claim if @posted is some(notice) {
+    notice.follows == @last_collected and leads_on_from(@told, notice.changes)
+  }
+
+pub Account is Json
+
+pub fn leads_on_from(told: Plans, changes: Changes) -> Bool {
+  changes.size > 0 and every name, change in changes {
+    change.was == told.get(name) and change.now != told.get(name)
+  }
+}
+
+pub fn Account.new(name: Str) -> Account { Account { name } }
+
+pub fn Account.post(edit self, number: Int, name: Str, changes: Changes) {
+  require @posted is none, leads_on_from(@told, changes)
+
+  // Nobody has been told anything until the notice is collected.
+  claim identical(@told, old @told) and @last_collected == old @last_collected
+  claim @posted is some(notice) and notice.number == number and identical(notice.changes, changes)
+
+  @name = name
+  @posted = Notice { number, to: name, follows: @last_collected, changes }
+}
+
+pub fn Account.mark_withdrawn(edit self) {
+  claim identical(@told, old @told) and @last_collected == old @last_collected and @posted is none
+
+  @posted = none
+}
+
+// This also forgets the worker's trips that are over, so that an account doesn't grow forever.
+pub fn Account.mark_collected(edit self, today: Date) {
+  require @posted is not none
+
+  // They now know what the notice said, and every other coming trip is as they knew it.
+  claim @posted is none
+  claim if old @posted is some(notice) {
+    @last_collected == notice.number
+      and every name, change in notice.changes { @told.get(name) == change.now }
+  }
+
+  claim if old @posted is some(notice) {
+    every name, trip in old @told {
+      if trip.date >= today and not notice.changes.has(name) { @told.get(name) == trip }
+    }
+  }
+
+  claim if old @posted is some(notice) {
+    every name, trip in @told { notice.changes.has(name) or (old @told).get(name) == trip }
+  }
+
+  notice = @posted.take() else panic("a notice has been posted")
+  @told.retain((_, trip) => trip.date >= today)
+  @told = plans.after_hearing(@told, notice.changes)
+  @last_collected = notice.number
+}
