@@ -1,0 +1,160 @@
+// The notices' files, and the ledger that's saved with them.
+//
+// A notice is posted by renaming it from drafts/ to outbox/, and withdrawn by renaming it back. A
+// collector renames it to anywhere else. Only one rename of a file can succeed, so nobody needs a
+// lock, and even after a crash the place of a notice that the ledger calls posted gives its fate:
+//
+// - in outbox/, it's waiting
+// - in drafts/, it was withdrawn or never went out
+// - in neither, it was collected
+import io
+import json
+import time { Date }
+import ./folders { Folders }
+import ./ledger { Ledger }
+import ./plans { Changes }
+
+// After any failure the ledger here may be ahead of the saved one, so open a new Outbox.
+pub type Outbox { folders: Folders, pub readonly ledger: Ledger }
+
+// A notice that has yet to be numbered. `worker` is the roster's key.
+pub data Draft { worker: Text, name: Text, changes: Changes }
+
+pub type LedgerError = lost | damaged(json.Error)
+
+LedgerError is Shown {
+  fn text(self) -> LogLine {
+    match self {
+      :lost => "there are notices here, but state/ledger.json is missing"
+      :damaged(cause) => "state/ledger.json is damaged: {cause}"
+    }
+  }
+}
+
+// Returns none if there's no ledger yet.
+pub fn read_ledger(place: Folders) -> Ledger? {
+  saved = io.read(place.ledger()) catch io.Error { reason: :missing, .. } { return none }
+  json.decode_saved<Ledger>(saved) catch cause { fail LedgerError.damaged(cause) }
+}
+
+// Only one Outbox may be open on a folder at a time.
+pub fn Outbox.open(place: Folders, today: Date) -> Outbox {
+  var outbox = Outbox { folders: place, ledger: read_ledger(place) else set_up(place) }
+  outbox.finish_collections()
+
+  // This saves the ledger even if nothing has left, since the last save may not have been synced.
+  _ = outbox.record(outbox.departed(), today)
+  outbox
+}
+
+// The folders are only made along with a new ledger. If a missing one were made again later, the
+// notices that had been in it would seem to have been collected.
+fn set_up(place: Folders) -> Ledger {
+  for folder in [place.outbox(), place.collected(), place.drafts()] {
+    io.make_folders(folder)
+    if not io.list_names(folder).is_empty() { fail LedgerError.lost }
+  }
+
+  Ledger.new()
+}
+
+// A power cut during a collector's rename can leave the notice under both names. It may be sent
+// from collected/, so that's the one that counts.
+fn Outbox.finish_collections(self) {
+  for (_, notice) in @ledger.posted() {
+    file = notice.file_name()
+    if io.exists("{@folders.collected()}/{file}") {
+      io.remove("{@folders.outbox()}/{file}", durable: false)
+      io.remove("{@folders.drafts()}/{file}", durable: false)
+    }
+  }
+}
+
+// Records the fate of each notice that has left the outbox. Returns the workers whose notices were
+// collected.
+pub fn Outbox.catch_up(edit self, today: Date) -> Set<Text> {
+  departed = @departed()
+  if departed.is_empty() { Set() } else { @record(departed, today) }
+}
+
+// Returns the worker and the file name of each posted notice that isn't in the outbox.
+fn Outbox.departed(self) -> List<(Text, Text)> {
+  waiting = Set.of(io.list_names(@folders.outbox()))
+  @ledger.posted()
+    .map(((worker, notice)) => (copy worker, notice.file_name()))
+    .filter(((_, file)) => not waiting.has(file))
+}
+
+fn Outbox.record(edit self, departed: [(Text, Text)], today: Date) -> Set<Text> {
+  // A draft is the only sign that a notice wasn't collected, until the ledger says so.
+  claim before io.remove(_, _) { save returned _ }
+
+  drafts = Set.of(io.list_names(@folders.drafts()))
+
+  // A notice mustn't be back in the outbox after a power cut, once the ledger has let go of it.
+  io.sync(@folders.drafts())
+  io.sync(@folders.outbox())
+
+  var collected = Set<Text>()
+  for (worker, file) in departed {
+    if drafts.has(file) {
+      @ledger.mark_withdrawn(worker)
+      Log.line("withdrew {file}")
+    } else {
+      @ledger.mark_collected(worker, today)
+      collected.add(worker)
+      Log.line("{file} was collected")
+    }
+  }
+
+  save(@folders, @ledger)
+  for file in drafts { io.remove("{@folders.drafts()}/{file}", durable: false) }
+  collected
+}
+
+// Takes back these workers' notices. Returns the workers whose notices were collected first.
+pub fn Outbox.withdraw(edit self, workers: [Text], today: Date) -> Set<Text> {
+  if workers.is_empty() { return Set() }
+  for worker in workers {
+    notice = @ledger.posted_to(worker) else panic("only a posted notice is withdrawn")
+    file = notice.file_name()
+    io.rename(
+      "{@folders.outbox()}/{file}",
+      "{@folders.drafts()}/{file}",
+      durable: false,
+    ) catch io.Error { reason: :missing, .. } {}
+  }
+
+  @catch_up(today)
+}
+
+// None of these workers may have a notice in the outbox already.
+pub fn Outbox.post(edit self, drafts: [Draft]) {
+  // No notice can be collected until the ledger knows of it, and the ledger knows of none until
+  // its draft is safely on the disk.
+  claim before io.rename(_, _, _) { save returned _ }
+  claim before save(_, _) { io.sync_all returned _ }
+
+  if drafts.is_empty() { return }
+  var files = List<Text>(), written: List<Path> = [@folders.drafts()]
+  for draft in drafts {
+    notice = @ledger.post(draft.worker, draft.name, draft.changes)
+    file = notice.file_name()
+    path: Path = "{@folders.drafts()}/{file}"
+    io.save(path, notice.text(), durable: false)
+    files.push(file)
+    written.push(path)
+  }
+
+  io.sync_all(written)
+  save(@folders, @ledger)
+  for file in files {
+    io.rename("{@folders.drafts()}/{file}", "{@folders.outbox()}/{file}", durable: false)
+    Log.line("posted {file}")
+  }
+
+  io.sync(@folders.outbox())
+  io.sync(@folders.drafts())
+}
+
+fn save(place: Folders, accounts: Ledger) { io.save(place.ledger(), json.encode(accounts)) }

@@ -1,0 +1,91 @@
+import system { FakeDisk, FakeLog }
+import ./plans { Change }
+import ./roster { Roster }
+import ./samples { march, trip }
+
+with Fs, Disk, FileInfo, FileControl = FakeDisk.new(), Log = FakeLog.new()
+
+fn open() -> Outbox { Outbox.open(Folders { top: "crew" }, march(10)) }
+
+fn first_trip(worker: Str) -> Draft {
+  Draft {
+    worker,
+    name: worker,
+    changes: Map.of_pairs([("OUT", Change { was: none, now: trip(11) })]),
+  }
+}
+
+fn names_in(folder: Str) -> Text { io.list_names("crew/{folder}").join(" ") }
+
+fn collect(file: Str) { io.rename("crew/outbox/{file}", "crew/collected/{file}") }
+
+// These are the workers who would have to be told if the roster were emptied.
+fn Outbox.informed(self) -> Text { @ledger.news(Roster(), march(10)).keys().sorted().join(" ") }
+
+test "a notice that's moved out of the outbox has been collected" {
+  var outbox = open()
+  outbox.post([first_trip("ann"), first_trip("bob")])
+  expect names_in("outbox") == "00000001-ann.txt 00000002-bob.txt" and outbox.informed() == ""
+  collect("00000001-ann.txt")
+  expect outbox.catch_up(march(10)).keys() == ["ann"]
+  expect outbox.informed() == "ann" and open().informed() == "ann"
+}
+
+test "a withdrawal that comes too late counts the notice as collected" {
+  var outbox = open()
+  outbox.post([first_trip("ann"), first_trip("bob")])
+  collect("00000002-bob.txt")
+  expect outbox.withdraw(["ann", "bob"], march(10)).keys() == ["bob"]
+  expect outbox.informed() == "bob" and names_in("outbox") == ""
+  expect io.list_names("crew/state/drafts").is_empty()
+}
+
+test "a lost or damaged ledger isn't replaced by an empty one" {
+  var outbox = open()
+  outbox.post([first_trip("ann")])
+  Fs.files["crew/state/ledger.json"].truncate(20)
+  expect open() fails LedgerError.damaged(_)
+  io.remove("crew/state/ledger.json")
+  expect open() fails LedgerError.lost
+}
+
+test "a missing outbox isn't taken for an empty one" {
+  var outbox = open()
+  outbox.post([first_trip("ann")])
+  io.rename("crew/outbox", "crew/aside")
+  expect outbox.catch_up(march(10)) fails io.Error { reason: :missing, .. }
+  expect open() fails io.Error { reason: :missing, .. }
+  io.rename("crew/aside", "crew/outbox")
+  expect open().ledger.posted().size == 1
+}
+
+fn post_collect_and_withdraw() {
+  var outbox = open()
+  outbox.post([first_trip("ann"), first_trip("bob"), first_trip("cy")])
+  collect("00000001-ann.txt")
+  _ = outbox.withdraw(["ann", "bob"], march(10))
+}
+
+test "wherever the power fails, the ledger agrees with the folders" {
+  set_time_limit(120s)
+  _ = open()
+  changes = each(0..=70)
+  Disk.power_loss_after = changes
+  has_finished = {
+    post_collect_and_withdraw()
+    true
+  } catch _ {
+    false
+  }
+
+  if changes == 70 { expect has_finished }
+  Disk.restart(each(0..20))
+
+  outbox = open()
+  expect outbox.informed() == if names_in("collected") == "" { "" } else { "ann" }
+  posted = outbox.ledger.posted()
+  expect names_in("outbox") == posted.map(((_, notice)) => notice.file_name()).join(" ")
+  for (_, notice) in posted {
+    expect io.read_text("crew/outbox/{notice.file_name()}") == notice.text()
+  }
+}
