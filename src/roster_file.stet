@@ -1,0 +1,81 @@
+// Follows the roster's file through its saves, and decides when what it holds can be believed.
+import file_details
+import io
+import ./roster { Roster }
+
+// How long a file has to stay the same if it may still be being written. Waiting for it to be
+// closed won't do, since some spreadsheets keep their file open all day.
+pub const settle_time = 5s
+
+// How often to look during that time.
+pub const recheck_time = 200ms
+
+pub type State = accepted | being_saved | refused(why: Text)
+
+type Contents = bytes(List<u8>) | unreadable(why: Text)
+type Verdict = whole(Roster) | faulty(why: Text)
+
+pub type RosterFile {
+  path: Path,
+  contents: Contents? = none,
+  changed_at: MonotonicTime,
+  unsettled: Verdict? = none,  // what the contents say, until they've settled
+  pub readonly state: State = :being_saved,
+  // The last roster that was accepted. In any other state, it may be out of date.
+  pub readonly crew: Roster = Map(),
+}
+
+pub fn RosterFile.new(path: Path) -> RosterFile {
+  RosterFile { path, changed_at: Clock.monotonic() }
+}
+
+// Reads the file again. Returns true if that accepts a roster that differs from the last one.
+pub fn RosterFile.refresh(edit self) -> Bool {
+  // The bytes are compared, since a quick edit can leave a file's size and time as they were.
+  contents = read_contents(@path)
+  if @contents != contents {
+    @unsettled = judge(contents)
+    @contents = contents
+    @changed_at = Clock.monotonic()
+    @state = :being_saved
+  }
+
+  if not @has_settled() { return false }
+  match take @unsettled.take() {
+    some(:whole(crew)) => {
+      has_changed = crew != @crew
+      @crew = crew
+      @state = :accepted
+      return has_changed
+    }
+    some(:faulty(why)) => @state = :refused(why)
+    none => {}
+  }
+
+  false
+}
+
+// A program that overwrites the file in place can leave a mix of two rosters that has the right
+// count. So a roster is only believed at once if Linux says that nobody has the file open for
+// writing, and it still reads the same after that.
+fn RosterFile.has_settled(self) -> Bool {
+  if Clock.monotonic() >= @changed_at + settle_time { return true }
+  if @unsettled is not some(:whole(_)) { return false }
+  is_open = io.is_open_for_writing(@path) catch _ { none }
+  is_open == false and @contents == read_contents(@path)
+}
+
+fn read_contents(path: Path) -> Contents {
+  bytes = file_details.open_regular_file(path).read_all() catch e {
+    return :unreadable("{e.reason}")
+  }
+
+  :bytes(bytes)
+}
+
+fn judge(contents: Contents) -> Verdict {
+  match contents {
+    :bytes(bytes) => :whole(roster.parse(bytes) catch problem { return :faulty(problem.message()) })
+    :unreadable(why) => :faulty(why)
+  }
+}

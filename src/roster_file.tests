@@ -1,0 +1,57 @@
+import system { FakeDisk }
+import tasks
+
+with Fs, Disk, FileInfo, FileControl = FakeDisk.new()
+
+const ann_first = "worker,trip,date\nAnn,out,2027-03-11\nBob,out,2027-03-11\nTRIPS,2\n"
+const bob_first = "worker,trip,date\nBob,out,2027-03-11\nAnn,out,2027-03-11\nTRIPS,2\n"
+
+fn accepted_file() -> RosterFile {
+  io.save("roster.csv", ann_first)
+  var file = RosterFile.new("roster.csv")
+  expect file.refresh() and file.state == :accepted
+  file
+}
+
+fn RosterFile.refresh_after(edit self, time: Duration) -> Bool {
+  _ = tasks.sleep(time)
+  @refresh()
+}
+
+test "a finished save is accepted at once, and a sort isn't a change" {
+  var file = accepted_file()
+  io.save("roster.csv", bob_first)
+  expect not file.refresh() and file.state == :accepted
+  io.save("roster.csv", bob_first.replace("Bob", "Bea"))
+  expect file.refresh() and file.crew.has("bea")
+}
+
+test "a fault is only reported once it has lasted" {
+  var file = accepted_file()
+  io.remove("roster.csv")
+  expect not file.refresh() and file.state == :being_saved
+  expect not file.refresh_after(settle_time) and file.state == :refused("no such file or folder")
+  io.save("roster.csv", ann_first)
+  expect not file.refresh() and file.state == :accepted
+}
+
+test "a roster that's half overwritten isn't believed, though its count is right" {
+  var file = accepted_file()
+  editor = io.open_to_write("roster.csv")
+  editor.write_at(0, "worker,trip,date\nB")
+  expect roster.parse(io.read("roster.csv")).has("bnn")
+  expect not file.refresh() and not file.refresh_after(4s) and file.state == :being_saved
+
+  editor.write_at(0, bob_first)
+  editor.close()
+  expect not file.refresh() and file.state == :accepted
+}
+
+test "a file that's kept open is accepted once it has stayed the same" {
+  var file = accepted_file()
+  editor = io.open_to_write("roster.csv")
+  editor.write_at(0, ann_first.replace("Bob", "Bea"))
+  expect not file.refresh()
+  expect file.refresh_after(settle_time) and file.crew.has("bea")
+  editor.close()
+}
