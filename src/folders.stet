@@ -2,7 +2,6 @@
 
 pub data Folders { top: Path }
 
-
 pub fn Folders.roster(self) -> Path { "{@top}/roster.csv" }
 pub fn Folders.outbox(self) -> Path { "{@top}/outbox" }
 pub fn Folders.collected(self) -> Path { "{@top}/collected" }

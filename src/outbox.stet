@@ -31,31 +31,31 @@ LedgerError is Shown {
   }
 }
 
-// Returns none if there's no ledger yet.
-pub fn read_ledger(place: Folders) -> Ledger? {
-  saved = io.read(place.ledger()) catch io.Error { reason: :missing, .. } { return none }
-  json.decode_saved<Ledger>(saved) catch cause { fail LedgerError.damaged(cause) }
-}
-
-// Only one Outbox may be open on a folder at a time.
-pub fn Outbox.open(place: Folders, today: Date) -> Outbox {
-  var outbox = Outbox { folders: place, ledger: read_ledger(place) else set_up(place) }
-  outbox.finish_collections()
-
-  // This saves the ledger even if nothing has left, since the last save may not have been synced.
-  _ = outbox.record(outbox.departed(), today)
-  outbox
-}
-
-// The folders are only made along with a new ledger. If a missing one were made again later, the
-// notices that had been in it would seem to have been collected.
-fn set_up(place: Folders) -> Ledger {
+// Makes the folders and an empty ledger, unless there's a ledger already. If a missing folder were
+// made again later, the notices that had been in it would seem to have been collected.
+pub fn set_up(place: Folders) {
+  if io.exists(place.ledger()) { return }
   for folder in [place.outbox(), place.collected(), place.drafts()] {
     io.make_folders(folder)
     if not io.list_names(folder).is_empty() { fail LedgerError.lost }
   }
 
-  Ledger.new()
+  save(place, Ledger.new())
+}
+
+pub fn read_ledger(place: Folders) -> Ledger {
+  saved = io.read(place.ledger())
+  json.decode_saved<Ledger>(saved) catch cause { fail LedgerError.damaged(cause) }
+}
+
+// Only one Outbox may be open on a folder at a time.
+pub fn Outbox.open(place: Folders, today: Date) -> Outbox {
+  var outbox = Outbox { folders: place, ledger: read_ledger(place) }
+  outbox.finish_collections()
+
+  // This saves the ledger even if nothing has left, since the last save may not have been synced.
+  _ = outbox.record(outbox.departed(), today)
+  outbox
 }
 
 // A power cut during a collector's rename can leave the notice under both names. It may be sent

@@ -5,7 +5,11 @@ import ./samples { march, trip }
 
 with Fs, Disk, FileInfo, FileControl = FakeDisk.new(), Log = FakeLog.new()
 
-fn open() -> Outbox { Outbox.open(Folders { top: "crew" }, march(10)) }
+fn open() -> Outbox {
+  place = Folders { top: "crew" }
+  set_up(place)
+  Outbox.open(place, march(10))
+}
 
 fn first_trip(worker: Str) -> Draft {
   Draft {

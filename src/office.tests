@@ -1,0 +1,48 @@
+// Plays the coordinator and the collector, on a simulated machine whose date is 1 March 2027.
+import io
+import server/scenarios { HostProcess, main_host, read_file, start_command, wait, write_file }
+
+pub fn roster_of(rows: [Str]) -> Text {
+  "worker,trip,date,seat\n{rows.map(row => "{row}\n").join("")}TRIPS,{rows.size}\n"
+}
+
+pub fn save(rows: [Str]) {
+  write_file("crew/roster.csv", roster_of(rows))
+  wait(100ms)
+}
+
+// The quiet time is shorter than usual, so that there's less to simulate.
+pub fn start_watcher() -> HostProcess {
+  process = start_command("watch crew --quiet 3m")
+  wait(100ms)
+  process
+}
+
+pub fn outbox_files() -> List<Text> {
+  main_host().run_function(() => io.list_names("crew/outbox") catch e { panic("{e}") })
+}
+
+// Moves a notice as `mv` would, and returns its text, or none if it wasn't there to be moved.
+pub fn move_out(file: Str) -> Text? {
+  has_moved = main_host().run_function(() => {
+    io.rename("crew/outbox/{file}", "crew/collected/{file}", durable: false) catch _ {
+      return false
+    }
+
+    true
+  })
+
+  if has_moved { read_file("crew/collected/{file}") } else { none }
+}
+
+pub fn move_all_out() -> Text { outbox_files().filter_map(file => move_out(file)).join("") }
+
+// Starts a watcher on these rows, and collects the first notices.
+pub fn start_with_crew_told(rows: [Str]) -> HostProcess {
+  save(rows)
+  process = start_watcher()
+  wait(3m + 1s)  // Each call of the fake disk takes a little time too.
+  expect move_all_out() != ""
+  wait(100ms)
+  process
+}

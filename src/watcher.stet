@@ -1,0 +1,130 @@
+// The loop that keeps the outbox in line with the roster.
+import error
+import file_watch
+import io
+import system
+import tasks
+import time { Date }
+import zone { Zone }
+import ./folders { Folders }
+import ./holds { Backlog, Holds, Policy }
+import ./ledger { Ledger }
+import ./outbox { Draft, Outbox }
+import ./plans { Changes }
+import ./roster_file { RosterFile }
+
+// The longest time between rounds. Linux reports neither midnight nor a save by another machine.
+const poll_time = 5s
+
+type Watcher {
+  folders: Folders,
+  zone: Zone,
+  roster: RosterFile,
+  holds: Holds,
+  outbox: Outbox?,        // none after a failure, until it can be opened again
+  problem: Text? = none,  // why notices are at a standstill
+}
+
+// Runs until the program is killed, which is safe at any moment.
+pub fn run(place: Folders, policy: Policy, local: Zone) {
+  if not io.exists(place.roster()) and not io.exists(place.ledger()) {
+    fail io.error(place.roster(), :missing)
+  }
+
+  io.make_folders(place.state())
+  _lock = io.lock("{place.state()}/", 0s) catch io.Error { reason: :busy, .. } {
+    fail error.other("another watcher is using that folder")
+  }
+
+  outbox.set_up(place)
+  var watcher = Watcher {
+    folders: place,
+    zone: local,
+    roster: RosterFile.new(place.roster()),
+    holds: Holds.new(policy, Clock.monotonic()),
+    outbox: Outbox.open(place, local.to_local(Clock.now()).date),
+  }
+
+  // The watch begins before the first round, so that no save can fall between the two.
+  var watch = file_watch.watch_tree_filtered(place.top, [], is_ignored)
+  while not tasks.is_canceled() {
+    next_round = watcher.round()
+    pause = max(next_round - Clock.monotonic(), 1ms)
+    events = tasks.limit_waits(pause, () => watch.next_skipping(is_ignored)) else []
+    if events.any(event => event.kind is :watch_ended) {
+      fail error.other("the folder was moved or removed")
+    }
+  }
+}
+
+fn is_ignored(path: [u8], _is_folder: Bool) -> Bool {
+  path != "roster.csv" and path.cut('/').0 != "outbox"
+}
+
+// Looks at everything afresh, so it doesn't matter which events came. Returns when to look again.
+fn Watcher.round(edit self) -> MonotonicTime {
+  if @roster.refresh() { @holds.note_shuffle(Clock.monotonic()) }
+  now = Clock.monotonic()
+  today = @zone.to_local(Clock.now()).date
+  failure: Text? = {
+    @update_outbox(today, now)
+    none
+  } catch e {
+    "{e}"
+  }
+
+  match (failure, @roster.state) {
+    (some(why), _) => @report("the outbox can't be updated: {why}")
+    (none, :refused(why)) => @report("roster.csv is refused: {why}")
+    (none, :accepted) => @report(none)
+    (none, :being_saved) => return now + roster_file.recheck_time
+  }
+
+  poll = now + poll_time
+  if @holds.next_deadline(now) is some(deadline) { min(deadline, poll) } else { poll }
+}
+
+fn Watcher.report(edit self, problem: Text?) {
+  if problem == @problem { return }
+  @problem = problem
+  if problem is some(why) {
+    Log.line("notices have stopped, because {system.unquoted_line(why)}")
+  } else {
+    Log.line("notices are going out again")
+  }
+}
+
+fn Watcher.update_outbox(edit self, today: Date, now: MonotonicTime) {
+  var box = @outbox.take() else Outbox.open(@folders, today)
+  _ = box.catch_up(today)
+  if @roster.state is :accepted {
+    released = @holds.release(@backlogs(box.ledger, today), today, now)
+    @replace_notices(edit box, released, today)
+  }
+
+  @outbox = box
+}
+
+fn Watcher.backlogs(self, accounts: Ledger, today: Date) -> Map<Text, Backlog> {
+  var backlogs = Map<Text, Backlog>()
+  for worker, news in accounts.news(@roster.crew, today) {
+    backlogs[worker] = Backlog { news, posted: accounts.posted_to(worker)?.changes else Changes() }
+  }
+
+  backlogs
+}
+
+// Makes the outbox hold just the released changes. A notice that's already right is left alone.
+fn Watcher.replace_notices(self, edit box: Outbox, released: Map<Text, Changes>, today: Date) {
+  stale = box.ledger.posted().filter(((worker, notice)) => released.get(worker) != notice.changes)
+  too_late = box.withdraw(stale.map(((worker, _)) => copy worker), today)
+
+  // Those whose notices were collected meanwhile know more now, so the next round works out theirs.
+  var drafts = List<Draft>()
+  for worker, changes in released {
+    if too_late.has(worker) or box.ledger.posted_to(worker) is not none { continue }
+    drafts.push(Draft { worker, name: box.ledger.name_of(worker, @roster.crew), changes })
+  }
+
+  box.post(drafts)
+}
