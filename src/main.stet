@@ -1,8 +1,10 @@
 // tell-the-crew watch FOLDER [--quiet DURATION] [--near-wait DURATION] [--near-days N]
+// tell-the-crew collect FOLDER
 import cli
 import io
 import system
 import zone
+import ./collector
 import ./folders { Folders }
 import ./holds { Policy }
 import ./watcher
@@ -10,6 +12,7 @@ import ./watcher
 // Tells each worker when their own plans in FOLDER/roster.csv have changed.
 type Command =
   | watch(folder: cli.File, Watch)  // watch the roster, and keep notices in FOLDER/outbox
+  | collect(folder: cli.File)       // print the waiting notices, and move them to FOLDER/collected
 
 data Watch {
   quiet: Wait = 30m,     // send distant changes once no plan has changed for this long
@@ -31,6 +34,8 @@ fn run(command: Command) {
     :watch(folder, Watch { quiet, near_wait, near_days }) => {
       watcher.run(Folders { top: folder.path() }, Policy { quiet, near_wait, near_days }, local)
     }
+    :collect(folder) =>
+      collector.run(Folders { top: folder.path() }, local.to_local(Clock.now()).date)
   }
 }
 

@@ -1,6 +1,9 @@
 // These tests run the real main on a simulated machine.
-import server/scenarios { CommandResult, move_clock, run_command, wait, write_file }
-import ./office { move_all_out, outbox_files, roster_of, save, start_with_crew_told }
+import tasks
+import server/scenarios {
+  CommandResult, move_clock, read_file, run_command, start_command, wait, write_file,
+}
+import ./office { move_all_out, outbox_files, save, start_watcher, start_with_crew_told }
 
 fn at_the_office(scene: fn()) { scenarios.run(main, autostart: false, scene) }
 
@@ -118,5 +121,69 @@ test "a watcher that can't start says why" with scenarios {
       exit_code: 1,
       stderr: "tell-the-crew: another watcher is using that folder\n",
     }
+  })
+}
+
+// Leaves first notices for Ann and Bob in the outbox, and no watcher.
+fn post_and_stop() {
+  save([ann_out, bob_out])
+  process = start_watcher()
+  wait(3m + 1s)
+  process.signal(:kill)
+  expect outbox_files().size == 2
+}
+
+const first_for_ann = "To: Ann\nNotice 1\n\nNew: OUT\n  date: Tue 2 Mar 2027\n  seat: 1A\n"
+const first_for_bob = "To: Bob\nNotice 2\n\nNew: OUT\n  date: Sat 20 Mar 2027\n  seat: 2B\n"
+
+test "collect prints each notice once, and keeps its file" with scenarios {
+  at_the_office(() => {
+    post_and_stop()
+    expect run_command("collect crew")
+      == CommandResult { stdout: "{first_for_ann}\n{first_for_bob}\n" }
+    expect run_command("collect crew") == CommandResult {}
+    expect read_file("crew/collected/00000001-ann.txt") == first_for_ann
+  })
+}
+
+test "collect leaves a change that was undone while no watcher ran" with scenarios {
+  at_the_office(() => {
+    post_and_stop()
+    save([bob_out])
+    expect run_command("collect crew") == CommandResult { stdout: "{first_for_bob}\n" }
+  })
+}
+
+test "collect takes nothing while the roster is refused" with scenarios {
+  at_the_office(() => {
+    post_and_stop()
+    write_file("crew/roster.csv", "worker,trip,date,seat\nTRIPS,2\n")
+    expect run_command("collect crew") == CommandResult {
+      exit_code: 1,
+      stderr: "tell-the-crew: roster.csv is refused: its TRIPS row says 2, but it has 0\n",
+    }
+
+    expect outbox_files().size == 2
+  })
+}
+
+test "collect stops at the first notice that it can't print, and names it" with scenarios {
+  at_the_office(() => {
+    post_and_stop()
+    process = start_command("collect crew")
+    process.close_output()
+    expect process.wait_for_exit(1m) == 1
+    expect process.stderr().contains(`"00000001-ann.txt" was collected, but couldn't be printed`)
+    expect outbox_files() == ["00000002-bob.txt"]
+  })
+}
+
+test "two collectors at once never print the same notice" with scenarios {
+  at_the_office(() => {
+    post_and_stop()
+    outputs = simulate(only: [], () => tasks.map_index(2, _ => run_command("collect crew")))
+    printed = outputs.map(output => copy output.stdout).join("")
+    expect outputs.all(output => output.exit_code == 0)
+    expect printed.count(first_for_ann) == 1 and printed.count(first_for_bob) == 1
   })
 }

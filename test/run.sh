@@ -58,3 +58,6 @@ roster 4A > crew/roster.csv
 start
 wait_for outbox_is 00000004-ann.txt
 grep -q 'seat: 4A (was 3A)' crew/outbox/00000004-ann.txt
+"$PROGRAM" collect crew > printed
+grep -q 'Notice 4, which follows notice 3' printed
+outbox_is ""

@@ -1,0 +1,62 @@
+// The collect command. Any rename out of the outbox collects a notice, but this one checks the
+// roster first. So an undone change isn't sent even if the watcher has yet to notice, or is down.
+import error
+import io
+import system
+import tasks
+import time { Date }
+import ./folders { Folders }
+import ./notices { Notice }
+import ./outbox
+import ./plans { Changes }
+import ./roster_file { RosterFile }
+
+// Moves each notice that's still true to collected/, and prints it.
+pub fn run(place: Folders, today: Date) {
+  // A notice is printed only by the collector whose rename took it.
+  claim before io.write_stdout(_) { last take_out returned true }
+
+  accounts = outbox.read_ledger(place)
+  io.make_folders(place.collected())
+  var roster = RosterFile.new(place.roster()), last_seen: io.Stat? = none
+  for (worker, notice) in accounts.posted() {
+    // A slow reader can keep this loop going while the coordinator saves again.
+    stat = io.stat(place.roster())
+    if stat is none or stat != last_seen { wait_for_whole(edit roster) }
+    last_seen = stat
+
+    if not is_still_true(notice, accounts.news_for(worker, roster.crew, today)) { continue }
+    file = notice.file_name()
+    if not take_out(place, file) { continue }
+    io.write_stdout("{notice.text()}\n") catch e {
+      fail error.other("{file} was collected, but couldn't be printed: {e.reason}")
+    }
+  }
+}
+
+fn wait_for_whole(edit roster: RosterFile) {
+  loop {
+    _ = roster.refresh()
+    match roster.state {
+      :accepted => return
+      :refused(why) => fail error.other("roster.csv is refused: {system.unquoted_line(why)}")
+      :being_saved => _ = tasks.sleep(roster_file.recheck_time)
+    }
+  }
+}
+
+fn is_still_true(notice: Notice, news: Changes) -> Bool {
+  notice.changes.all((name, change) => news.get(name) == change)
+}
+
+// Returns false if the watcher or another collector got there first.
+fn take_out(place: Folders, file: Str) -> Bool {
+  io.rename(
+    "{place.outbox()}/{file}",
+    "{place.collected()}/{file}",
+  ) catch io.Error { reason: :missing, .. } {
+    return false
+  }
+
+  true
+}
