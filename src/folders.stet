@@ -3,6 +3,7 @@
 pub data Folders { top: Path }
 
 pub fn Folders.roster(self) -> Path { "{@top}/roster.csv" }
+pub fn Folders.status(self) -> Path { "{@top}/status.txt" }
 pub fn Folders.outbox(self) -> Path { "{@top}/outbox" }
 pub fn Folders.collected(self) -> Path { "{@top}/collected" }
 pub fn Folders.state(self) -> Path { "{@top}/state" }

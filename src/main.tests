@@ -108,6 +108,34 @@ test "a roster that stays half saved cancels nothing, and is reported once" with
   })
 }
 
+test "status.txt says who is waiting, or why nothing is going out" with scenarios {
+  at_the_office(() => {
+    _ = start_with_crew_told([bob_out])
+    expect read_file("crew/status.txt")
+      == "Checked on 2027-03-01 at 09:03.\nEverybody has been told.\n"
+
+    save([ann_out, ann_home])
+    wait(61s)
+    expect read_file("crew/status.txt") == """
+      Checked on 2027-03-01 at 09:04.
+      Waiting in the outbox:
+        Ann: OUT
+      Held back for now:
+        Ann: HOME
+        Bob: OUT
+
+      """
+
+    save(["Ann,out,,1A"])
+    wait(6s)
+    expect read_file("crew/status.txt") == """
+      Checked on 2027-03-01 at 09:04.
+      NOTICES HAVE STOPPED, because roster.csv is refused: row 2 has no date
+
+      """
+  })
+}
+
 test "a watcher that can't start says why" with scenarios {
   at_the_office(() => {
     expect run_command("watch crew") == CommandResult {

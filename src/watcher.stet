@@ -12,6 +12,7 @@ import ./ledger { Ledger }
 import ./outbox { Draft, Outbox }
 import ./plans { Changes }
 import ./roster_file { RosterFile }
+import ./status { Status }
 
 // The longest time between rounds. Linux reports neither midnight nor a save by another machine.
 const poll_time = 5s
@@ -23,6 +24,7 @@ type Watcher {
   holds: Holds,
   outbox: Outbox?,        // none after a failure, until it can be opened again
   problem: Text? = none,  // why notices are at a standstill
+  page: Text = "",        // what status.txt should say
 }
 
 // Runs until the program is killed, which is safe at any moment.
@@ -65,26 +67,20 @@ fn is_ignored(path: [u8], _is_folder: Bool) -> Bool {
 fn Watcher.round(edit self) -> MonotonicTime {
   if @roster.refresh() { @holds.note_shuffle(Clock.monotonic()) }
   now = Clock.monotonic()
-  today = @zone.to_local(Clock.now()).date
-  failure: Text? = {
-    @update_outbox(today, now)
-    none
-  } catch e {
-    "{e}"
+  local_time = @zone.to_local(Clock.now())
+  outcome = @update_outbox(local_time.date, now) catch e {
+    some(Status.stopped("the outbox can't be updated: {e}"))
   }
 
-  match (failure, @roster.state) {
-    (some(why), _) => @report("the outbox can't be updated: {why}")
-    (none, :refused(why)) => @report("roster.csv is refused: {why}")
-    (none, :accepted) => @report(none)
-    (none, :being_saved) => return now + roster_file.recheck_time
-  }
+  current = outcome else return now + roster_file.recheck_time
+  @log_problem(if current is :stopped(why) { why } else { none })
+  @show(current.page(local_time))
 
   poll = now + poll_time
   if @holds.next_deadline(now) is some(deadline) { min(deadline, poll) } else { poll }
 }
 
-fn Watcher.report(edit self, problem: Text?) {
+fn Watcher.log_problem(edit self, problem: Text?) {
   if problem == @problem { return }
   @problem = problem
   if problem is some(why) {
@@ -94,15 +90,43 @@ fn Watcher.report(edit self, problem: Text?) {
   }
 }
 
-fn Watcher.update_outbox(edit self, today: Date, now: MonotonicTime) {
+// Notices matter more than this page, so if it can't be saved, that waits for its next change.
+fn Watcher.show(edit self, page: Str) {
+  if page == @page { return }
+  @page = page
+  io.save(@folders.status(), page, durable: false) catch e { Log.line("{e}") }
+}
+
+// Returns none while the roster is being saved.
+fn Watcher.update_outbox(edit self, today: Date, now: MonotonicTime) -> Status? {
   var box = @outbox.take() else Outbox.open(@folders, today)
   _ = box.catch_up(today)
-  if @roster.state is :accepted {
-    released = @holds.release(@backlogs(box.ledger, today), today, now)
-    @replace_notices(edit box, released, today)
+  outcome: Status? = match @roster.state {
+    :accepted => Status.running(@deliver(edit box, today, now))
+    :refused(why) => Status.stopped("roster.csv is refused: {why}")
+    :being_saved => none
   }
 
   @outbox = box
+  outcome
+}
+
+fn Watcher.deliver(
+  edit self,
+  edit box: Outbox,
+  today: Date,
+  now: MonotonicTime,
+) -> List<status.Entry> {
+  backlogs = @backlogs(box.ledger, today)
+  released = @holds.release(backlogs, today, now)
+  entries = backlogs.map((worker, backlog) => status.Entry {
+    name: box.ledger.name_of(worker, @roster.crew),
+    news: backlog.news,
+    posted: released.get(worker) else Changes(),
+  })
+
+  @replace_notices(edit box, released, today)
+  entries
 }
 
 fn Watcher.backlogs(self, accounts: Ledger, today: Date) -> Map<Text, Backlog> {

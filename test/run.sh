@@ -39,7 +39,7 @@ wait_for outbox_is ""
 
 # A save that stops between two rows cancels nothing.
 roster 1A | head -n 2 > crew/roster.csv
-wait_for grep -q 'its TRIPS row says 2, but it has 0' log
+wait_for grep -qs 'its TRIPS row says 2, but it has 0' crew/status.txt
 outbox_is ""
 
 # A spreadsheet may keep the file open.

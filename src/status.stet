@@ -1,0 +1,35 @@
+// The text of status.txt, which is for a coordinator who never sees the log.
+import zone { LocalTime }
+import ./plans { Changes }
+
+// One worker's news, and the part of it that's in the outbox.
+pub data Entry { name: Text, news: Changes, posted: Changes }
+
+pub type Status = running(List<Entry>) | stopped(why: Text)
+
+// The time shows whether the watcher is still alive.
+pub fn Status.page(self, now: LocalTime) -> Text {
+  body = match self {
+    :running(entries) => backlog(entries)
+    :stopped(why) => "NOTICES HAVE STOPPED, because {why}\n"
+  }
+
+  "Checked on {now.date} at {now.time.hour.zero_pad(2)}:{now.time.minute.zero_pad(2)}.\n{body}"
+}
+
+fn backlog(entries: [Entry]) -> Text {
+  if entries.is_empty() { return "Everybody has been told.\n" }
+  var posted = List<Text>(), held = List<Text>()
+  for entry in entries {
+    for trip, _ in entry.news {
+      edit lines = if entry.posted.has(trip) { posted } else { held }
+      lines.push("  {entry.name}: {trip}\n")
+    }
+  }
+
+  section("Waiting in the outbox", posted) + section("Held back for now", held)
+}
+
+fn section(title: Str, lines: [Text]) -> Text {
+  if lines.is_empty() { "" } else { "{title}:\n{lines.sorted().join("")}" }
+}
