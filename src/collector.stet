@@ -51,11 +51,11 @@ fn is_still_true(notice: Notice, news: Changes) -> Bool {
 
 // Returns false if the watcher or another collector got there first.
 fn take_out(place: Folders, file: Str) -> Bool {
-  io.rename(
-    "{place.outbox()}/{file}",
-    "{place.collected()}/{file}",
-  ) catch io.Error { reason: :missing, .. } {
-    return false
+  io.rename("{place.outbox()}/{file}", "{place.collected()}/{file}") catch e {
+    if e.reason is :missing { return false }
+
+    // A rename can take effect and then fail to be synced.
+    fail error.other("{file} wasn't printed, and may be in collected/ all the same: {e.reason}")
   }
 
   true

@@ -1,9 +1,12 @@
 // These tests run the real main on a simulated machine.
+import io
+import sim
 import tasks
 import server/scenarios {
-  CommandResult, move_clock, read_file, run_command, start_command, wait, write_file,
+  CommandResult, main_host, move_clock, read_file, run_command, start_command, wait, write_file,
 }
-import ./office { move_all_out, outbox_files, save, start_watcher, start_with_crew_told }
+import ./crew { Crew }
+import ./office { roster_of, move_all_out, outbox_files, save, start_watcher, start_with_crew_told }
 
 fn at_the_office(scene: fn()) { scenarios.run(main, autostart: false, scene) }
 
@@ -213,5 +216,163 @@ test "two collectors at once never print the same notice" with scenarios {
     printed = outputs.map(output => copy output.stdout).join("")
     expect outputs.all(output => output.exit_code == 0)
     expect printed.count(first_for_ann) == 1 and printed.count(first_for_bob) == 1
+  })
+}
+
+type Person = ann | bob
+type Leg = out | home
+
+table Day      | number: Int {
+  tomorrow     | 2
+  distant      | 20
+  more_distant | 21
+}
+
+table Pause | time: Duration {
+  brief     | 20s
+  near_wait | 61s
+  quiet     | 181s
+}
+
+type Step =
+  | plan(Person, Leg, Day)
+  | drop(Person, Leg)
+  | sort
+  | half_save(u8)
+  | pause(Pause)
+  | collect
+  | move_out
+  | restart
+
+type Steps = List<Step> where it.size <= 25
+
+fn rows_of(days: Map<(Text, Text), Int>) -> List<Text> {
+  days.map(((worker, trip), day) => "{worker},{trip},2027-03-{day.zero_pad(2)},")
+}
+
+test "the crew only hear what's true and new, and in the end they know it all" (steps: Steps)
+    with scenarios {
+  set_time_limit(120s)
+  at_the_office(() => {
+    var days = Map<(Text, Text), Int>(), workers = Crew {}
+    save([])
+    var process = start_watcher()
+    for step in steps {
+      var notices = ""
+      match step {
+        :plan(person, leg, day) => days[(copy person.name, leg.name.upper_ascii())] = day.number
+        :drop(person, leg) => _ = days.swap_remove((copy person.name, leg.name.upper_ascii()))
+        :sort => days = Map.of_pairs(days.map((key, day) => (copy key, day)).reversed())
+        :half_save(size) => {
+          file = roster_of(rows_of(days).map(row => row[..]))
+          write_file("crew/roster.csv", file.bytes[..Int(size) % file.size])
+          wait(181s)
+          notices = move_all_out()
+        }
+        :pause(pause) => wait(pause.time)
+        :collect => notices = run_command("collect crew").stdout
+        :move_out => notices = move_all_out()
+        :restart => {
+          process.signal(:kill)
+          process = start_watcher()
+        }
+      }
+
+      for key in workers.read(notices) { expect workers.days.get(key) == days.get(key) }
+      if step is :pause(:near_wait) { expect_told_of_tomorrow(copy workers, days) }
+      save(rows_of(days).map(row => row[..]))
+      wait(1s)
+    }
+
+    wait(181s)
+    _ = workers.read(move_all_out())
+    expect workers.days == days
+    wait(181s)
+    expect outbox_files().is_empty()
+  })
+}
+
+// Expects the workers to know just who flies tomorrow, if they were to read what's in the outbox.
+fn expect_told_of_tomorrow(take workers: Crew, days: Map<(Text, Text), Int>) {
+  for file in outbox_files() {
+    _ = workers.read(read_file("crew/outbox/{file}") else panic("it's gone"))
+  }
+
+  for key in days.keys() + workers.days.keys() {
+    expect (workers.days.get(key) == 2) == (days.get(key) == 2)
+  }
+}
+
+// Expects the collected notices, in order, to have left the crew knowing just these rows.
+fn expect_collected(rows: [Text]) {
+  var workers = Crew {}
+  for file in main_host()
+      .run_function(() => io.list_names("crew/collected") catch e { panic("{e}") }) {
+    _ = workers.read(read_file("crew/collected/{file}") else panic("it's gone"))
+  }
+
+  expect rows_of(workers.days).sorted() == rows
+}
+
+test "whatever fails while notices are replaced and collected, each change is told once"
+    with scenarios {
+  set_time_limit(120s)
+  at_the_office(() => {
+    watch = "watch crew --quiet 0s"
+    save(["ann,OUT,2027-03-20,", "bob,OUT,2027-03-20,"])
+    process = start_command(watch)
+    wait(1s)
+
+    simulate(except: [:clock_jump], () => {
+      _ = tasks.all(
+        () => run_command("collect crew"),
+        () => save(["ann,OUT,2027-03-21,", "bob,OUT,2027-03-20,"]),
+      )
+      wait(1s)
+    })
+
+    if process.exit_code() is not none { _ = start_command(watch) }
+    save(["ann,OUT,2027-03-22,"])
+    wait(10s)
+    expect run_command("collect crew").exit_code == 0
+    wait(10s)
+    expect outbox_files().is_empty()
+    expect_collected(["ann,OUT,2027-03-22,"])
+  })
+}
+
+test "a collection at any point of a withdrawal is either too late or remembered" with scenarios {
+  at_the_office(() => {
+    save(["ann,OUT,2027-03-20,"])
+    _ = start_command("watch crew --quiet 0s")
+    wait(1s)
+    operation = each(1..=120)
+    (_, moved) = sim.pause_at_file_operation(
+      operation,
+      1m,
+      () => {
+        save(["ann,OUT,2027-03-21,"])
+        wait(1s)
+      },
+      _ => move_all_out(),
+    )
+
+    if operation == 120 { expect moved is none }  // So no operation was left out.
+    wait(1s)
+    _ = move_all_out()
+    expect_collected(["ann,OUT,2027-03-21,"])
+  })
+}
+
+test "the watcher outlasts a full disk" with scenarios {
+  at_the_office(() => {
+    process = start_with_crew_told([ann_out])
+    save(["Ann,out,2027-03-02,2A"])
+    main_host().edit_disk(disk => { disk.free_bytes = 0 })
+    wait(2m)
+    expect process.stderr().contains("the outbox can't be updated") and outbox_files().is_empty()
+    main_host().edit_disk(disk => { disk.free_bytes = 1_000_000 })
+    wait(70s)
+    expect move_all_out().contains("seat: 2A (was 1A)")
   })
 }

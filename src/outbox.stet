@@ -91,7 +91,9 @@ fn Outbox.record(edit self, departed: [(Text, Text)], today: Date) -> Set<Text> 
 
   drafts = Set.of(io.list_names(@folders.drafts()))
 
-  // A notice mustn't be back in the outbox after a power cut, once the ledger has let go of it.
+  // A notice mustn't be back in the outbox after a power cut, once the ledger has let go of it. A
+  // rename only lasts if the folder that it led to is synced, which a collector may not have done.
+  io.sync(@folders.collected())
   io.sync(@folders.drafts())
   io.sync(@folders.outbox())
 
