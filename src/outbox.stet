@@ -105,7 +105,7 @@ fn Outbox.record(edit self, departed: [(Text, Text)], today: Date) -> Set<Text> 
     } else {
       @ledger.mark_collected(worker, today)
       collected.add(worker)
-      Log.line("{file} was collected")
+      Log.line("collected {file}")
     }
   }
 

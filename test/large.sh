@@ -1,0 +1,59 @@
+#!/bin/sh
+# Runs a roster of 5,000 workers and 100,000 trips through the built program, $PROGRAM. Then two
+# collectors race the watcher while it replaces every notice.
+set -eu
+
+wait_for() {
+  for _ in $(seq 1200); do
+    if "$@"; then return; fi
+    sleep 0.1
+  done
+  echo "still not true: $*"
+  tail log
+  exit 1
+}
+
+outbox_has() { [ "$(ls crew/outbox 2> /dev/null | wc -l)" = "$1" ]; }
+
+# roster SEAT: everybody has that seat on their first trip.
+roster() {
+  awk -v seat="$1" 'BEGIN {
+    print "worker,trip,date,flight,seat"
+    for (w = 1; w <= 5000; w++)
+      for (t = 1; t <= 20; t++)
+        printf "Worker %d,leg %d,2999-01-%02d,CHC %d,%s\n", w, t, t, w % 90, t == 1 ? seat : "9F"
+    print "TRIPS,100000"
+  }'
+}
+
+mkdir crew
+roster 1A > crew/roster.csv
+"$PROGRAM" watch crew --quiet 0s 2> log &
+watcher=$!
+trap 'kill $watcher' EXIT
+wait_for outbox_has 5000
+"$PROGRAM" collect crew > first
+[ "$(grep -c '^New: ' first)" = 100000 ]
+
+roster 2A > crew/roster.csv
+wait_for outbox_has 5000
+
+move_out() { ls "$@" crew/outbox | head -n 1500 | while read -r f; do mv "crew/outbox/$f" crew/collected/ 2> /dev/null || true; done; }
+move_out & one=$!
+move_out -r & other=$!
+roster 3A > crew/roster.csv
+wait $one $other
+
+all_told() {
+  "$PROGRAM" collect crew > /dev/null
+  [ "$(cat crew/collected/* | grep -c 'seat: 3A')" = 5000 ]
+}
+wait_for all_told
+wait_for grep -q 'Everybody has been told' crew/status.txt
+
+# Just those who heard of seat 2A are told that they've lost it.
+cat crew/collected/* | awk '
+  /^To: / { worker = $3 }
+  /seat: 2A \(was 1A\)/ { heard[worker]++ }
+  /seat: 3A \(was 2A\)/ { heard[worker]-- }
+  END { for (worker in heard) if (heard[worker]) { print "worker " worker " was misled"; exit 1 } }'
