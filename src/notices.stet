@@ -1,6 +1,7 @@
 // A notice, and how it reads.
 import json { Json }
 import time { Date }
+import unicode
 import ./plans { Change, Changes, Trip }
 
 // Each notice has a number of its own. `follows` is that of the worker's last collected one.
@@ -8,9 +9,12 @@ pub data Notice { number: Int, to: Text, follows: Int?, changes: Changes }
 
 pub Notice is Json
 
-// The number makes the name unique. The rest is a hint for people, and keeps to a safe few bytes.
+// The number makes the name unique, and the rest is a hint for people. A notice that isn't listed
+// under this name counts as collected. So the name keeps to ASCII, which no disk respells, and a
+// new version of the program has to find the names that an old one posted.
 pub fn Notice.file_name(self) -> Text {
-  words = @to.lower_ascii().split_in(punctuation).filter(word => not word.is_empty())
+  letters = unicode.nfkd(@to).lower_ascii().bytes.filter(byte => byte < 128).utf8_lossy()
+  words = letters.split_in(punctuation).filter(word => not word.is_empty())
   "{@number.zero_pad(8)}-{words.join("-").first_bytes(40)}.txt"
 }
 

@@ -40,6 +40,7 @@ fn file_name_for(to: Str) -> Text {
   Notice { number: 7, to, follows: none, changes: Changes() }.file_name()
 }
 
-expect file_name_for("Åse O'Neil") == "00000007-Åse-o-neil.txt"
+expect file_name_for("Åse O'Neil") == "00000007-ase-o-neil.txt"
 expect file_name_for("../../roster.csv") == "00000007-roster-csv.txt"
-expect file_name_for("ø".repeat(300)) == "00000007-{"ø".repeat(20)}.txt"
+expect file_name_for("é".repeat(300)) == "00000007-{"e".repeat(40)}.txt"
+expect file_name_for("李伟") == "00000007-.txt"

@@ -61,3 +61,17 @@ grep -q 'seat: 4A (was 3A)' crew/outbox/00000004-ann.txt
 "$PROGRAM" collect crew > printed
 grep -q 'Notice 4, which follows notice 3' printed
 outbox_is ""
+
+# The roster may be a link to a file elsewhere, whose saves Linux doesn't report here.
+mv crew/roster.csv elsewhere.csv
+ln -s ../elsewhere.csv crew/roster.csv
+sleep 1
+roster 5A > elsewhere.csv
+wait_for outbox_is 00000005-ann.txt
+
+# A watcher whose folder has gone says so, and stops.
+mv crew moved
+code=0
+wait $watcher || code=$?
+[ $code = 1 ]
+grep -q 'the folder was moved or removed' log
