@@ -20,3 +20,24 @@
 5. I hear quickly of a change to today or tomorrow, however long the shuffling goes on. I hear of
    a distant one when it has ended, and not before.
 6. A notice is either collected or withdrawn, never both. No crash loses a change or tells it twice.
+
+## Other rules
+- A change is near if the trip was near or now is. A held change becomes near at midnight.
+- A trip that's before today, both as it was told and as it's planned, is no news. So old rows can
+  be deleted freely.
+- A save that changes nobody's plans, such as a sort or a private note, doesn't count as shuffling.
+  Restarting the watcher starts the waits again.
+- A change that's in the outbox stays there while it's true, even if the shuffling resumes. A near
+  notice is replaced with no further wait.
+- Case and spacing don't matter in headings, workers' names and trips' names, and trips' names are
+  shown in capitals. In other cells case matters. Two workers with one name need telling apart.
+- Respelling a worker or renaming a trip cancels the old one and announces a new one. Renaming a
+  column changes every trip that has a value in it.
+- Blank cells, blank rows and columns with no heading are ignored. Semicolons, tabs or bars may
+  separate the cells. A file whose last row is a trip has to end with a line break.
+- A roster that's missing or unreadable is refused like a faulty one, after five seconds. To cancel
+  everything, save the headings and `TRIPS,0`.
+- Notices are numbered across the whole crew, and a withdrawn one leaves a gap.
+- One watcher runs on a folder at a time. It won't start with a damaged ledger, or with notices and
+  no ledger. If the disk fails later, it says so and keeps trying.
+- A missing outbox stops notices. Once it's made again, those that were in it count as collected.
