@@ -51,6 +51,8 @@ fn is_still_true(notice: Notice, news: Changes) -> Bool {
 
 // Returns false if the watcher or another collector got there first.
 fn take_out(place: Folders, file: Str) -> Bool {
+  claim if succeeds and result { io.rename returned _ }
+
   io.rename("{place.outbox()}/{file}", "{place.collected()}/{file}") catch e {
     if e.reason is :missing { return false }
 

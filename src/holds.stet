@@ -16,7 +16,18 @@ data Waited { for_quiet: Bool, for_near: Bool }
 
 // A trip that's moved away from tomorrow matters as much as one that's moved to it.
 fn is_near(change: Change, today: Date, near_days: Size) -> Bool {
+  // By default, just today and tomorrow are near.
+  claim if near_days == 1 {
+    result
+      == (days_until(change.was, today) is some(0 | 1)
+        or days_until(change.now, today) is some(0 | 1))
+  }
+
   is_within(change.was, today, near_days) or is_within(change.now, today, near_days)
+}
+
+spec fn days_until(trip: Trip?, today: Date) -> Int? {
+  if trip is some(known) { known.date.day_number() - today.day_number() } else { none }
 }
 
 fn is_within(trip: Trip?, today: Date, days: Size) -> Bool {

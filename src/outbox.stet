@@ -159,4 +159,8 @@ pub fn Outbox.post(edit self, drafts: [Draft]) {
   io.sync(@folders.drafts())
 }
 
-fn save(place: Folders, accounts: Ledger) { io.save(place.ledger(), json.encode(accounts)) }
+fn save(place: Folders, accounts: Ledger) {
+  claim if succeeds { io.save returned _ }
+
+  io.save(place.ledger(), json.encode(accounts))
+}
