@@ -34,7 +34,8 @@
 - Respelling a worker or renaming a trip cancels the old one and announces a new one. Renaming a
   column changes every trip that has a value in it.
 - Blank cells, blank rows and columns with no heading are ignored. Semicolons, tabs or bars may
-  separate the cells. A file whose last row is a trip has to end with a line break.
+  separate the cells. A file has to end with a line break, unless its last row is the count and
+  something follows the number, as in `TRIPS,42,,`. A bare `TRIPS,4` may be the start of `TRIPS,42`.
 - A roster that's missing or unreadable is refused like a faulty one, after five seconds. To cancel
   everything, save the headings and `TRIPS,0`.
 - Notices are numbered across the whole crew, and a withdrawn one leaves a gap.

@@ -111,6 +111,17 @@ test "a roster that stays half saved cancels nothing, and is reported once" with
   })
 }
 
+test "a roster that's cut off inside its count cancels nothing" with scenarios {
+  at_the_office(() => {
+    rows = List.filled_by(12, n => "Worker {n},out,2027-03-02,1A")
+    _ = start_with_crew_told(rows.map(row => row[..]))
+    write_file("crew/roster.csv", "worker,trip,date,seat\n{rows[0]}\nTRIPS,1")
+    wait(5m)
+    expect outbox_files().is_empty()
+    expect read_file("crew/status.txt")?.contains("so it may be cut short") == true
+  })
+}
+
 test "status.txt says who is waiting, or why nothing is going out" with scenarios {
   at_the_office(() => {
     _ = start_with_crew_told([bob_out])

@@ -2,7 +2,8 @@
 // would look like a cancelled trip.
 //
 // So would a row that hasn't been saved yet, which is why one row has to count the others, as in
-// "TRIPS,42". A file that's cut short has either lost that row or has fewer trips than it says.
+// "TRIPS,42". A file that's cut short has lost that row, has fewer trips than it says, or stops
+// where a trip or the count could go on.
 import csv
 import time { Date }
 import unicode
@@ -41,7 +42,7 @@ pub fn Problem.message(self) -> Text {
     :bad_row(number, fault) => "row {number} {fault.message()}"
     :no_count(found) => "it has no TRIPS row. If it's complete, add the row TRIPS,{found}"
     :wrong_count(stated, found) => "its TRIPS row says {stated}, but it has {found}"
-    :unfinished_row => "its last trip has no line break after it, so it may be cut short"
+    :unfinished_row => "its last row has no line break after it, so it may be cut short"
   }
 }
 
@@ -80,11 +81,15 @@ fn parse_rows(text: Str) -> Roster {
     }
   }
 
-  // A trip that's cut off in its last cell would still be counted.
-  if ends_with_trip and not text.ends_with("\n") { fail Problem.unfinished_row }
+  // A trip that's cut off in its last cell would still be counted, and "TRIPS,1" may be all that's
+  // been saved of "TRIPS,12". A count that's followed by a separator or a quote is finished.
+  is_unfinished = if ends_with_trip { not text.ends_with("\n") } else { ends_in_digit(text) }
+  if is_unfinished { fail Problem.unfinished_row }
   check_count(roster, stated)
   roster
 }
+
+fn ends_in_digit(text: Str) -> Bool { text.bytes.last() is some('0'..='9') }
 
 fn check_count(roster: Roster, stated: Text?) {
   var found = 0

@@ -32,7 +32,8 @@ test "the way that a file is laid out doesn't change what it means" {
       "Ann Berg,out,2027-03-11,1A,,\"ask\nBob\",scribble",
       "TRIPS,1",
     ]),
-    "{headings}\nAnn Berg,out,2027-03-11,1A\nTRIPS,1",
+    "{headings}\nAnn Berg,out,2027-03-11,1A\nTRIPS,1,,",
+    "{headings}\nAnn Berg,out,2027-03-11,1A\nTRIPS,\"1\"",
   )
   expect parse(file) == just_ann()
 }
@@ -98,9 +99,49 @@ test "a roster that's cut off at any byte is refused, or has lost nothing" (seed
   }
 }
 
+// The ways that programs write a row. A spreadsheet pads the count's row to the full width.
+type Layout = plain | padded | windows | quoted
+
+fn Layout.line(self, cells: [Str]) -> Text {
+  match self {
+    :plain => "{cells.join(",")}\n"
+    :padded => "{cells.join(",")}{",".repeat(4 - cells.size)}\n"
+    :windows => "{cells.join(";")}\r\n"
+    :quoted => "\"{cells.join("\",\"")}\"\n"
+  }
+}
+
+// Each worker has one trip, and `trips_above` of those come before the count.
+fn counted_file(layout: Layout, trips: Size, trips_above: Size) -> Text {
+  var lines = List.filled_by(trips, n => layout.line(["W{n}", "out", "2027-03-11", "12"]))
+  lines.insert(trips_above, layout.line(["TRIPS", "{trips}"]))
+  layout.line(["worker", "trip", "date", "seat"]) + lines.join("")
+}
+
+fn expect_no_cut_loses_a_trip(file: Str, trips: Size) {
+  whole = parse(file)
+  expect whole.size == trips
+  for size in 0..file.size {
+    cut = parse(file.bytes[..size]) catch _ { continue }
+    expect cut == whole
+  }
+}
+
+test "no cut loses a trip, wherever a count of two digits is sorted to" {
+  set_time_limit(120s)
+  trips = each(10, 12, 21)
+  expect_no_cut_loses_a_trip(counted_file(each(Layout.all), trips, each(0..=trips)), trips)
+}
+
+test "no cut loses a trip when the count has three digits" {
+  set_time_limit(120s)
+  expect_no_cut_loses_a_trip(counted_file(:plain, 103, trips_above: each(0, 1, 10, 103)), 103)
+}
+
 test "a roster has to count its trips" {
   ann = "Ann,out,2027-03-11,1A"
   bad_row = "should be the only TRIPS row, and have just a number after that word"
+  cut_short = "its last row has no line break after it, so it may be cut short"
   (file, message) = each(
     (file_of([headings, ann]), "it has no TRIPS row. If it's complete, add the row TRIPS,1"),
     (file_of([headings, ann, "TRIPS,2"]), "its TRIPS row says 2, but it has 1"),
@@ -108,10 +149,8 @@ test "a roster has to count its trips" {
     (file_of([headings, "TRIPS,01", ann]), "its TRIPS row says 01, but it has 1"),
     (file_of([headings, "TRIPS,1", ann, "TRIPS,1"]), "row 4 {bad_row}"),
     (file_of([headings, "TRIPS"]), "row 2 {bad_row}"),
-    (
-      "{headings}\nTRIPS,1\n{ann}",
-      "its last trip has no line break after it, so it may be cut short",
-    ),
+    ("{headings}\nTRIPS,1\n{ann}", cut_short),
+    ("{headings}\n{ann}\nTRIPS,1", cut_short),
   )
   expect problem_with(file) == message
 }
