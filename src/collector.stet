@@ -11,6 +11,9 @@ import ./outbox
 import ./plans { Changes }
 import ./roster_file { RosterFile }
 
+// How the roster's file looked just before it was last read, and when that was.
+type Look { stat: io.Stat?, at: MonotonicTime }
+
 // Moves each notice that's still true to collected/, and prints it.
 pub fn run(place: Folders, today: Date) {
   // A notice is printed only by the collector whose rename took it.
@@ -18,13 +21,10 @@ pub fn run(place: Folders, today: Date) {
 
   accounts = outbox.read_ledger(place)
   io.make_folders(place.collected())
-  var roster = RosterFile.new(place.roster()), last_seen: io.Stat? = none
+  var roster = RosterFile.new(place.roster()), last_look: Look? = none
   for (worker, notice) in accounts.posted() {
     // A slow reader can keep this loop going while the coordinator saves again.
-    stat = io.stat(place.roster())
-    if stat is none or stat != last_seen { wait_for_whole(edit roster) }
-    last_seen = stat
-
+    keep_up(edit roster, edit last_look, place)
     if not is_still_true(notice, accounts.news_for(worker, roster.crew, today)) { continue }
     file = notice.file_name()
     if not take_out(place, file) { continue }
@@ -32,6 +32,20 @@ pub fn run(place: Folders, today: Date) {
       fail error.other("{file} was collected, but couldn't be printed: {e.reason}")
     }
   }
+}
+
+// Reading a large roster for every notice would be slow. But an edit can keep a file's size and
+// time, so a reading is only trusted for a moment.
+fn keep_up(edit roster: RosterFile, edit last_look: Look?, place: Folders) {
+  look = Look { stat: io.stat(place.roster()), at: Clock.monotonic() }
+  is_fresh = last_look is some(last)
+    and look.stat is not none
+    and look.stat == last.stat
+    and look.at < last.at + roster_file.recheck_time
+  if is_fresh { return }
+
+  wait_for_whole(edit roster)
+  last_look = look
 }
 
 fn wait_for_whole(edit roster: RosterFile) {

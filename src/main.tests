@@ -196,6 +196,122 @@ test "collect leaves a change that was undone while no watcher ran" with scenari
   })
 }
 
+// What the coordinator may do to a trip after a change to it has been posted.
+type Afterthought = keep | undo | change_seat | change_date | delete
+
+// Ann was told of seat 1A on this day, and then a notice was posted about seat 2A.
+fn Afterthought.row(self, trip: Str, day: Int) -> Text? {
+  match self {
+    :keep => "Ann,{trip},2027-03-{day},2A"
+    :undo => "Ann,{trip},2027-03-{day},1A"
+    :change_seat => "Ann,{trip},2027-03-{day},3A"
+    :change_date => "Ann,{trip},2027-03-{day + 1},2A"
+    :delete => none
+  }
+}
+
+fn save_after(out: Afterthought, home: Afterthought) {
+  rows = [out.row("out", 10), home.row("home", 20)].filter_map(row => copy row)
+  save(rows.map(row => row[..]))
+}
+
+// Runs a watcher just long enough for it to post all the news.
+fn post_everything() {
+  process = start_command("watch crew --quiet 0s")
+  wait(1s)
+  process.signal(:kill)
+}
+
+test "collect takes a notice only if every change in it is still true" with scenarios {
+  at_the_office(() => {
+    save_after(:undo, :undo)
+    post_everything()
+    _ = move_all_out()
+    save_after(:keep, :keep)
+    post_everything()
+    notice = read_file("crew/outbox/00000002-ann.txt") else panic("it wasn't posted")
+
+    (out, home) = (each(Afterthought.all), each(Afterthought.all))
+    save_after(out, home)
+    is_true = out == :keep and home == :keep
+    expect run_command("collect crew")
+      == CommandResult { stdout: if is_true { "{notice}\n" } else { "" } }
+    expect outbox_files().is_empty() == is_true
+  })
+}
+
+test "collect takes a cancellation only while the trip is still gone" with scenarios {
+  at_the_office(() => {
+    save_after(:undo, :delete)
+    post_everything()
+    _ = move_all_out()
+    save([])
+    post_everything()
+
+    out = each(Afterthought.all)
+    save_after(out, :delete)
+    expect run_command("collect crew").stdout.contains("Cancelled: OUT") == (out == :delete)
+  })
+}
+
+test "collect takes a true notice, though the worker has more news on the way" with scenarios {
+  at_the_office(() => {
+    post_and_stop()
+    save([ann_out, ann_home])
+    expect run_command("collect crew") == CommandResult { stdout: "{first_for_ann}\n" }
+  })
+}
+
+test "collect takes a notice about today's trip until local midnight" with scenarios {
+  // At the start, it's 09:00 on 1 March in UTC.
+  (zone, date, hours_left) =
+    each(("UTC0", "2027-03-01", 15), ("JST-9", "2027-03-01", 6), ("HST10", "2027-02-28", 1))
+  scenarios.run(main, autostart: false, settings: ["TZ={zone}"], () => {
+    save(["Ann,out,{date},1A"])
+    post_everything()
+    is_over = each(false, true)
+    move_clock(1h * hours_left + if is_over { 1m } else { -1m })
+    expect run_command("collect crew").stdout.contains("New: OUT") == not is_over
+    expect outbox_files().is_empty() == not is_over
+  })
+}
+
+// Runs collect on Ann's and Bob's notices, and holds it up just before a file operation, while the
+// coordinator saves. Expects Bob's notice to be left if Ann's had yet to be taken by then.
+fn expect_bob_left_after(coordinator: concurrent fn()) {
+  post_and_stop()
+  operation = each(1..=60)
+  (result, waiting) = sim.pause_at_file_operation(
+    operation,
+    1m,
+    () => run_command("collect crew"),
+    _ => {
+      coordinator()
+      outbox_files().size
+    },
+  )
+
+  if operation == 60 { expect waiting is none }  // So no operation was left out.
+  if waiting == 2 {
+    expect result == CommandResult { stdout: "{first_for_ann}\n" }
+  }
+}
+
+test "collect notices an undo that's saved while it runs" with scenarios {
+  without_bob = roster_of([ann_out])
+  at_the_office(() => expect_bob_left_after(() => write_file("crew/roster.csv", without_bob)))
+}
+
+test "collect notices an edit that keeps the roster's size and time" with scenarios {
+  at_the_office(() => {
+    expect_bob_left_after(() => {
+      edited = roster_of([ann_out, bob_out.replace("2B", "3C")])
+      main_host().edit_disk(disk => { disk.files["crew/roster.csv"] = copy edited.bytes })
+      wait(1s)
+    })
+  })
+}
+
 test "collect takes nothing while the roster is refused" with scenarios {
   at_the_office(() => {
     post_and_stop()
