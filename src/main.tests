@@ -57,6 +57,56 @@ test "tomorrow's change goes out in a minute, while the shuffling goes on" with 
   })
 }
 
+// Tells Ann of a trip on that day in March, and changes her seat under a watcher with these
+// options. Expects her notice to appear just after `delay`.
+fn expect_notice_after(delay: Duration, day: Int, options: Str) {
+  trip = "Ann,out,2027-03-{day.zero_pad(2)}"
+  save(["{trip},1A"])
+  post_everything()
+  _ = move_all_out()
+  _ = start_command("watch crew {options}")
+  wait(7s)
+
+  save(["{trip},2A"])
+  wait(delay - 1s)
+  expect outbox_files().is_empty()
+  wait(2s)
+  expect move_all_out().contains("seat: 2A (was 1A)")
+}
+
+test "by default, today and tomorrow wait a minute, and later days half an hour" with scenarios {
+  (day, delay) = each((1, 1m), (2, 1m), (3, 30m))
+  at_the_office(() => expect_notice_after(delay, day, options: ""))
+}
+
+test "the options set each wait, and the last day that's near" with scenarios {
+  near_days = each(0, 2, 14)
+  options = "--quiet 98s --near-wait 12s --near-days {near_days}"
+  (days_ahead, delay) = each((0, 12s), (near_days, 12s), (near_days + 1, 98s))
+  at_the_office(() => expect_notice_after(delay, day: 1 + days_ahead, options))
+}
+
+test "only a save that changes somebody's plans puts off a distant change" with scenarios {
+  (next_save, is_shuffle) = each(
+    (roster_of([bob_out, ann_home]), false),
+    (roster_of([ann_home, bob_out.replace("Bob", "BOB")]), false),
+    ("worker,trip,date,seat,#notes\n{ann_home},ask\n{bob_out},\nTRIPS,2\n", false),
+    (roster_of([ann_home, bob_out.replace("2B", "3C")]), true),
+    (roster_of([ann_home, bob_out, "Cy,out,2027-03-20,4D"]), true),
+    (roster_of([ann_home]), true),
+  )
+  at_the_office(() => {
+    _ = start_with_crew_told([bob_out])
+    save([ann_home, bob_out])
+    wait(2m)
+    write_file("crew/roster.csv", next_save)
+    wait(61s)
+    expect outbox_files().is_empty() == is_shuffle
+    wait(2m)
+    expect move_all_out().contains("To: Ann")
+  })
+}
+
 test "a held change becomes near at local midnight" with scenarios {
   scenarios.run(main, autostart: false, settings: ["TZ=JST-9"], () => {
     _ = start_with_crew_told(["Ann,out,2027-03-03,1A"])  // It's just after 18:00 there.

@@ -15,6 +15,11 @@ pub data Worker { name: Text, plans: Plans = Map() }
 // The workers, each under a key that ignores the case and spacing of their name.
 pub type Roster = Map<Text, Worker>
 
+// Unlike `==`, this ignores how the workers' names are capitalized.
+pub fn has_same_plans(one: Roster, other: Roster) -> Bool {
+  one.size == other.size and one.all((key, worker) => other.get(key)?.plans == worker.plans)
+}
+
 pub type Problem =
   | not_utf8
   | not_csv(csv.ParseError)

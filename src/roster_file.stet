@@ -29,7 +29,7 @@ pub fn RosterFile.new(path: Path) -> RosterFile {
   RosterFile { path, changed_at: Clock.monotonic() }
 }
 
-// Reads the file again. Returns true if that accepts a roster that differs from the last one.
+// Reads the file again. Returns true if that accepts a roster that changes somebody's plans.
 pub fn RosterFile.refresh(edit self) -> Bool {
   // The bytes are compared, since a quick edit can leave a file's size and time as they were.
   contents = read_contents(@path)
@@ -43,7 +43,7 @@ pub fn RosterFile.refresh(edit self) -> Bool {
   if not @has_settled() { return false }
   match take @unsettled.take() {
     some(:whole(crew)) => {
-      has_changed = crew != @crew
+      has_changed = not roster.has_same_plans(crew, @crew)
       @crew = crew
       @state = :accepted
       return has_changed
