@@ -3,7 +3,7 @@ import json { Json }
 import time { Date }
 import ./accounts { Account }
 import ./notices { Notice }
-import ./plans { Changes, Plans }
+import ./plans { Change, Changes, Plans, Trip }
 import ./roster { Roster }
 
 // The accounts have the roster's keys. A number is never used twice, even if its notice was
@@ -14,8 +14,29 @@ pub Ledger is Json { is_saved = true }
 
 pub fn Ledger.new() -> Ledger { Ledger {} }
 
+// What a worker was last told of a trip.
+pub spec fn Ledger.told(self, worker: Text, trip: Text) -> Trip? {
+  if @accounts.get(worker) is some(account) { account.told.get(trip) } else { none }
+}
+
+// What the roster says of it.
+pub spec fn planned(crew: Roster, worker: Text, trip: Text) -> Trip? {
+  if crew.get(worker) is some(listed) { listed.plans.get(trip) } else { none }
+}
+
+// What the worker has yet to hear of it: the two differ, and one of them is today or later.
+pub spec fn Ledger.owed(self, crew: Roster, worker: Text, trip: Text, today: Date) -> Change? {
+  was = @told(worker, trip)
+  now = planned(crew, worker, trip)
+  matters =
+    (was is some(known) and known.date >= today) or (now is some(latest) and latest.date >= today)
+  if matters and was != now { Change { was, now } } else { none }
+}
+
 // Returns what one worker has yet to hear. Somebody who isn't in the roster has no trips.
 pub fn Ledger.news_for(self, worker: Str, crew: Roster, today: Date) -> Changes {
+  claim every trip: Text { result.get(trip) == @owed(crew, worker, trip, today) }
+
   nothing = Plans()
   told = @accounts.get(worker)?.told else nothing
   plans.news(told, crew.get(worker)?.plans else nothing, today)
@@ -23,8 +44,38 @@ pub fn Ledger.news_for(self, worker: Str, crew: Roster, today: Date) -> Changes 
 
 // Returns the news for each worker who has any.
 pub fn Ledger.news(self, crew: Roster, today: Date) -> Map<Text, Changes> {
+  // Everybody gets just their own news, and nobody who has any is left out.
+  claim every worker: Text {
+    every trip: Text {
+      result.get(worker)?.get(trip) == @owed(crew, worker, trip, today)
+    }
+  }
+
+  claim every _, changes in result { not changes.is_empty() }
+
+  // Somebody who has left the roster hears that each of their coming trips is cancelled.
+  claim every worker: Text {
+    every trip: Text {
+      if not crew.has(worker) and @told(worker, trip) is some(was) and was.date >= today {
+        result.get(worker)?.get(trip) == Change { was, now: none }
+      }
+    }
+  }
+
   var all = Map<Text, Changes>()
-  for worker in crew.keys() + @accounts.keys().filter(worker => not crew.has(worker)) {
+  workers = crew.keys() + @accounts.keys().filter(worker => not crew.has(worker))
+  prove every worker: Text {
+    workers.has(worker) == (crew.has(worker) or @accounts.has(worker))
+  }
+
+  for at, worker in workers {
+    invariant every done: Text {
+      every trip: Text {
+        all.get(done)?.get(trip)
+          == if workers[..at].has(done) { @owed(crew, done, trip, today) } else { none }
+      }
+    }
+
     changes = @news_for(worker, crew, today)
     if not changes.is_empty() { all[worker] = changes }
   }

@@ -1,4 +1,3 @@
-import ./plans { Change }
 import ./roster { Worker }
 import ./samples { march, trip }
 
