@@ -15,6 +15,9 @@ pub type Account {
     notice.follows == @last_collected and leads_on_from(@told, notice.changes)
   }
 
+  // A worker only knows of a trip from a notice that was collected.
+  claim if @last_collected is none { @told.is_empty() }
+
 pub Account is Json
 
 pub fn leads_on_from(told: Plans, changes: Changes) -> Bool {

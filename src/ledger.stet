@@ -96,7 +96,19 @@ pub fn Ledger.name_of(self, worker: Str, crew: Roster) -> Text {
   crew.get(worker)?.name else @accounts.get(worker)?.name else panic("nobody has that key")
 }
 
+spec fn Ledger.differs_only_for(self, worker: Text, earlier: Ledger) -> Bool {
+  every other: Text {
+    other == worker or identical(@accounts.get(other), earlier.accounts.get(other))
+  }
+}
+
 pub fn Ledger.post(edit self, worker: Str, name: Str, changes: Changes) -> Notice {
+  // The notice goes on that worker's account under a new number, and nobody is told anything yet.
+  claim result.number == old @last_number + 1 and @last_number == result.number
+  claim result.to == name and identical(result.changes, changes) and @posted_to(worker) == result
+  claim every trip: Text { @told(worker, trip) == (old self).told(worker, trip) }
+  claim @differs_only_for(worker, old self)
+
   @last_number += 1
   edit account = @accounts.get_or_insert_by(worker, () => Account.new(name))
 
@@ -106,6 +118,12 @@ pub fn Ledger.post(edit self, worker: Str, name: Str, changes: Changes) -> Notic
 }
 
 pub fn Ledger.mark_withdrawn(edit self, worker: Str) {
+  // The worker's next notice starts from the same place, and follows the same one.
+  claim @posted_to(worker) is none
+  claim every trip: Text { @told(worker, trip) == (old self).told(worker, trip) }
+  claim @accounts.get(worker)?.last_collected == (old @accounts).get(worker)?.last_collected
+  claim @differs_only_for(worker, old self) and @last_number == old @last_number
+
   edit account = @accounts.get(worker) else panic("whoever has a notice has an account")
   account.mark_withdrawn()
 
@@ -114,6 +132,14 @@ pub fn Ledger.mark_withdrawn(edit self, worker: Str) {
 }
 
 pub fn Ledger.mark_collected(edit self, worker: Str, today: Date) {
+  // That worker has heard their notice, and nobody else has heard anything.
+  claim @posted_to(worker) is none
+  claim if (old self).posted_to(worker) is some(notice) {
+    every trip, change in notice.changes { @told(worker, trip) == change.now }
+  }
+
+  claim @differs_only_for(worker, old self) and @last_number == old @last_number
+
   edit account = @accounts.get(worker) else panic("whoever has a notice has an account")
   account.mark_collected(today)
 }
