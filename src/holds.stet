@@ -98,11 +98,12 @@ pub fn Holds.release(
       for_near: now >= deadline or @has_near(backlog.posted, today),
     }
 
-    changes = due(backlog, waited, today, @policy.near_days)
-    if @has_near(backlog.news, today) and not @has_near(changes, today) {
+    // What's released may yet fail to be posted, so the deadline stays until it's in the outbox.
+    if @has_near(backlog.news, today) and not @has_near(backlog.posted, today) {
       @near_deadlines[worker] = deadline
     }
 
+    changes = due(backlog, waited, today, @policy.near_days)
     if not changes.is_empty() { released[worker] = changes }
   }
 

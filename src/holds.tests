@@ -66,3 +66,16 @@ test "a near change that was undone doesn't shorten the next one's wait" {
   _ = desk.outbox_at(30s, [])
   expect desk.outbox_at(5m, [("OUT", added(11))]) == ""
 }
+
+test "a near change doesn't wait again because its notice missed the outbox" {
+  var desk = Desk.new()
+  _ = desk.outbox_at(0s, [("HOME", added(25))])
+  expect desk.outbox_at(30m, [("HOME", added(25))]) == "HOME"
+  desk.holds.note_shuffle(desk.start + 31m)
+  expect desk.outbox_at(31m, [("HOME", added(25)), ("OUT", added(11))]) == "HOME"
+  expect desk.outbox_at(32m, [("HOME", added(25)), ("OUT", added(11))]) == "HOME OUT"
+
+  // Her notice about HOME is collected just before it can be replaced, so nothing is posted.
+  desk.posted = Changes()
+  expect desk.outbox_at(32m + 1s, [("OUT", added(11))]) == "OUT"
+}

@@ -549,7 +549,7 @@ test "the watcher outlasts a full disk" with scenarios {
     wait(2m)
     expect process.stderr().contains("the outbox can't be updated") and outbox_files().is_empty()
     main_host().edit_disk(disk => { disk.free_bytes = 1_000_000 })
-    wait(70s)
+    wait(6s)  // The change has done its waiting, so the next round posts it.
     expect move_all_out().contains("seat: 2A (was 1A)")
   })
 }
