@@ -16,6 +16,10 @@ data Waited { for_quiet: Bool, for_near: Bool }
 
 // A trip that's moved away from tomorrow matters as much as one that's moved to it.
 fn is_near(change: Change, today: Date, near_days: Size) -> Bool {
+  claim result
+    == ((days_until(change.was, today) is some(was) and 0 <= was <= near_days)
+      or (days_until(change.now, today) is some(now) and 0 <= now <= near_days))
+
   // By default, just today and tomorrow are near.
   claim if near_days == 1 {
     result
@@ -78,7 +82,39 @@ pub type Holds {
 
 pub fn Holds.new(policy: Policy, now: MonotonicTime) -> Holds { Holds { policy, shuffled_at: now } }
 
-pub fn Holds.note_shuffle(edit self, now: MonotonicTime) { @shuffled_at = now }
+pub fn Holds.note_shuffle(edit self, now: MonotonicTime) {
+  // The quiet time starts again, and no near change's deadline moves.
+  claim identical(self, Holds { ..old self, shuffled_at: now })
+
+  @shuffled_at = now
+}
+
+// When the worker's near changes go out, if they have any in the round at `now`.
+spec fn Holds.deadline_of(self, worker: Text, now: MonotonicTime) -> MonotonicTime {
+  @near_deadlines.get(worker) else now + @policy.near_wait
+}
+
+// Whether the worker has a near change, and none in the outbox yet.
+spec fn Holds.is_waiting(self, backlog: Backlog, today: Date) -> Bool {
+  @has_near(backlog.news, today) and not @has_near(backlog.posted, today)
+}
+
+// A change is ready if the shuffling has ended, if it's in the outbox already, or if it's near and
+// either the worker's deadline has come or they have a near notice to replace.
+spec fn Holds.is_ready(
+  self,
+  worker: Text,
+  backlog: Backlog,
+  trip: Text,
+  change: Change,
+  today: Date,
+  now: MonotonicTime,
+) -> Bool {
+  now >= @shuffled_at + @policy.quiet
+    or backlog.posted.get(trip) == change
+    or (is_near(change, today, @policy.near_days)
+      and (now >= @deadline_of(worker, now) or @has_near(backlog.posted, today)))
+}
 
 // Returns what the outbox should hold now, for each worker who should have a notice there.
 pub fn Holds.release(
@@ -87,9 +123,55 @@ pub fn Holds.release(
   today: Date,
   now: MonotonicTime,
 ) -> Map<Text, Changes> {
+  // A worker's notice has only their own news, and there's no empty notice.
+  claim every worker, changes in result {
+    not changes.is_empty()
+      and every trip, change in changes { backlogs.get(worker)?.news.get(trip) == change }
+  }
+
+  // It has each change that's ready, and no other.
+  claim every worker, backlog in backlogs {
+    every trip, change in backlog.news {
+      (result.get(worker)?.get(trip) == change)
+        == (old self).is_ready(worker, backlog, trip, change, today, now)
+    }
+  }
+
+  // A deadline is set when a worker begins to wait, and stays as it is until they stop.
+  claim every worker: Text {
+    @near_deadlines.get(worker)
+      == if backlogs.get(worker) is some(backlog) and (old self).is_waiting(backlog, today) {
+        some((old self).deadline_of(worker, now))
+      } else {
+        none
+      }
+  }
+
+  claim @policy == old @policy and @shuffled_at == old @shuffled_at
+
   earlier_deadlines = replace(edit @near_deadlines, Map())
   var released = Map<Text, Changes>()
   for worker, backlog in backlogs {
+    invariant @policy == old @policy and @shuffled_at == old @shuffled_at
+    invariant every done, _ in released { backlogs.has(done) and not _rest.has(done) }
+    invariant every done, its in backlogs {
+      _rest.has(done) or every trip, change in its.news {
+        (released.get(done)?.get(trip) == change)
+          == (old self).is_ready(done, its, trip, change, today, now)
+      }
+    }
+
+    invariant every done: Text {
+      @near_deadlines.get(done)
+        == if not _rest.has(done)
+            and backlogs.get(done) is some(its)
+            and (old self).is_waiting(its, today) {
+              some((old self).deadline_of(done, now))
+            } else {
+              none
+            }
+    }
+
     deadline = earlier_deadlines.get(worker) else now + @policy.near_wait
     waited = Waited {
       for_quiet: now >= @shuffled_at + @policy.quiet,
@@ -111,11 +193,66 @@ pub fn Holds.release(
 }
 
 fn Holds.has_near(self, changes: Changes, today: Date) -> Bool {
+  claim result == any _, change in changes { is_near(change, today, @policy.near_days) }
+
   changes.any((_, change) => is_near(change, today, @policy.near_days))
 }
 
 // Returns when the first wait that's still running will end.
 pub fn Holds.next_deadline(self, now: MonotonicTime) -> MonotonicTime? {
+  // The watcher doesn't sleep through anybody's deadline.
+  claim every _, deadline in @near_deadlines {
+    if deadline > now { result is some(first) and first <= deadline }
+  }
+
+  claim if @shuffled_at + @policy.quiet > now {
+    result is some(first) and first <= @shuffled_at + @policy.quiet
+  }
+
   deadlines = @near_deadlines.values() + [@shuffled_at + @policy.quiet]
   deadlines.filter(deadline => deadline > now).min()
+}
+
+// One of the watcher's rounds. A save may have changed anybody's plans since the one before.
+pub data Round { now: MonotonicTime, today: Date, is_shuffle: Bool, backlogs: Map<Text, Backlog> }
+
+// Nothing calls this, which is here for its claim. However many rounds of shuffling come between,
+// a worker who began to wait in `first` gets all their near changes in a round `near_wait` later.
+pub fn shuffling_delays_no_near_change(
+  take holds: Holds,
+  worker: Text,
+  first: Round,
+  between: [Round],
+  last: Round,
+) -> Map<Text, Changes> {
+  proved require not holds.near_deadlines.has(worker)
+  proved require holds.is_waiting_in(first, worker)
+  proved require every round in between { holds.is_waiting_in(round, worker) }
+  proved require last.now >= first.now + holds.policy.near_wait
+  claim if last.backlogs.get(worker) is some(backlog) {
+    every trip, change in backlog.news {
+      if is_near(change, last.today, (old holds).policy.near_days) {
+        result.get(worker)?.get(trip) == change
+      }
+    }
+  }
+
+  _ = holds.play(first)
+  for round in between {
+    invariant holds.policy == (old holds).policy
+    invariant holds.near_deadlines.get(worker) == first.now + holds.policy.near_wait
+
+    _ = holds.play(round)
+  }
+
+  holds.play(last)
+}
+
+spec fn Holds.is_waiting_in(self, round: Round, worker: Text) -> Bool {
+  round.backlogs.get(worker) is some(backlog) and @is_waiting(backlog, round.today)
+}
+
+fn Holds.play(edit self, round: Round) -> Map<Text, Changes> {
+  if round.is_shuffle { @note_shuffle(round.now) }
+  @release(round.backlogs, round.today, round.now)
 }
