@@ -6,9 +6,9 @@ import system
 import tasks
 import time { Date }
 import ./folders { Folders }
+import ./ledger { Ledger }
 import ./notices { Notice }
 import ./outbox
-import ./plans { Changes }
 import ./roster_file { RosterFile }
 
 // How the roster's file looked just before it was last read, and when that was.
@@ -19,13 +19,20 @@ pub fn run(place: Folders, today: Date) {
   // A notice is printed only by the collector whose rename took it.
   claim before io.write_stdout(_) { last take_out returned true }
 
+  // No notice is taken without a check of its own, and no check without a new look at the roster.
+  claim before take_out(_, file) {
+    last is_still_true(notice: checked) returned true and file == checked.file_name()
+  }
+
+  claim before is_still_true { keep_up.calls.size > is_still_true.calls.size }
+
   accounts = outbox.read_ledger(place)
   io.make_folders(place.collected())
   var roster = RosterFile.new(place.roster()), last_look: Look? = none
   for (worker, notice) in accounts.posted() {
     // A slow reader can keep this loop going while the coordinator saves again.
     keep_up(edit roster, edit last_look, place)
-    if not is_still_true(notice, accounts.news_for(worker, roster.crew, today)) { continue }
+    if not is_still_true(notice, worker, accounts, roster, today) { continue }
     file = notice.file_name()
     if not take_out(place, file) { continue }
     io.write_stdout("{notice.text()}\n") catch e {
@@ -37,8 +44,11 @@ pub fn run(place: Folders, today: Date) {
 // Reading a large roster for every notice would be slow. But an edit can keep a file's size and
 // time, so a reading is only trusted for a moment.
 fn keep_up(edit roster: RosterFile, edit last_look: Look?, place: Folders) {
+  claim if succeeds { roster.state is :accepted }
+
   look = Look { stat: io.stat(place.roster()), at: Clock.monotonic() }
-  is_fresh = last_look is some(last)
+  is_fresh = roster.state is :accepted
+    and last_look is some(last)
     and look.stat is not none
     and look.stat == last.stat
     and look.at < last.at + roster_file.recheck_time
@@ -59,7 +69,27 @@ fn wait_for_whole(edit roster: RosterFile) {
   }
 }
 
-fn is_still_true(notice: Notice, news: Changes) -> Bool {
+fn is_still_true(
+  notice: Notice,
+  worker: Text,
+  accounts: Ledger,
+  roster: RosterFile,
+  today: Date,
+) -> Bool {
+  proved require roster.state is :accepted
+  claim result == every trip, change in notice.changes {
+    accounts.owed(roster.crew, worker, trip, today) == change
+  }
+
+  // Nobody is sent a plan that isn't in the roster, or one that they know already.
+  claim if result {
+    every trip, change in notice.changes {
+      change.now == ledger.planned(roster.crew, worker, trip)
+        and change.now != accounts.told(worker, trip)
+    }
+  }
+
+  news = accounts.news_for(worker, roster.crew, today)
   notice.changes.all((name, change) => news.get(name) == change)
 }
 

@@ -85,6 +85,11 @@ pub fn Ledger.news(self, crew: Roster, today: Date) -> Map<Text, Changes> {
 
 // Returns each worker's posted notice, oldest first.
 pub fn Ledger.posted(self) -> List<(Text, Notice)> {
+  claim every entry in result { identical(@posted_to(entry.0), some(entry.1)) }
+  claim every worker, account in @accounts {
+    account.posted is none or any entry in result { entry.0 == worker }
+  }
+
   @accounts
     .filter_map((worker, account) => account.posted.map(notice => (copy worker, copy notice)))
     .sorted_by(((_, notice)) => notice.number)

@@ -11,6 +11,7 @@ import ./holds { Backlog, Holds, Policy }
 import ./ledger { Ledger }
 import ./outbox { Draft, Outbox }
 import ./plans { Changes }
+import ./roster { Roster }
 import ./roster_file { RosterFile }
 import ./status { Status }
 
@@ -117,7 +118,10 @@ fn Watcher.deliver(
   today: Date,
   now: MonotonicTime,
 ) -> List<status.Entry> {
-  backlogs = @backlogs(box.ledger, today)
+  // Nothing is posted or withdrawn on the word of a roster that's refused or still being saved.
+  proved require @roster.state is :accepted
+
+  backlogs = backlogs_of(box.ledger, @roster.crew, today)
   released = @holds.release(backlogs, today, now)
   entries = backlogs.map((worker, backlog) => status.Entry {
     name: box.ledger.name_of(worker, @roster.crew),
@@ -129,9 +133,27 @@ fn Watcher.deliver(
   entries
 }
 
-fn Watcher.backlogs(self, accounts: Ledger, today: Date) -> Map<Text, Backlog> {
+fn backlogs_of(accounts: Ledger, crew: Roster, today: Date) -> Map<Text, Backlog> {
+  // The holds are given all of each worker's news, beside that worker's own notice.
+  claim every worker: Text {
+    every trip: Text {
+      result.get(worker)?.news.get(trip) == accounts.owed(crew, worker, trip, today)
+    }
+  }
+
+  claim every worker, backlog in result {
+    every trip: Text {
+      backlog.posted.get(trip) == accounts.posted_to(worker)?.changes.get(trip)
+    }
+  }
+
   var backlogs = Map<Text, Backlog>()
-  for worker, news in accounts.news(@roster.crew, today) {
+  all_news = accounts.news(crew, today)
+  for worker, news in all_news {
+    invariant every done: Text {
+      identical(backlogs.get(done)?.news, if _rest.has(done) { none } else { all_news.get(done) })
+    }
+
     backlogs[worker] = Backlog { news, posted: accounts.posted_to(worker)?.changes else Changes() }
   }
 
@@ -140,8 +162,21 @@ fn Watcher.backlogs(self, accounts: Ledger, today: Date) -> Map<Text, Backlog> {
 
 // Makes the outbox hold just the released changes. A notice that's already right is left alone.
 fn Watcher.replace_notices(self, edit box: Outbox, released: Map<Text, Changes>, today: Date) {
-  stale = box.ledger.posted().filter(((worker, notice)) => released.get(worker) != notice.changes)
-  too_late = box.withdraw(stale.map(((worker, _)) => copy worker), today)
+  // Each new notice says just what was released for its worker.
+  claim before Outbox.post(_, drafts) {
+    every draft in drafts { released.get(draft.worker) == draft.changes }
+  }
+
+  // Nobody is passed over, unless their notice was kept or has just been collected.
+  claim before Outbox.post(posting, drafts) {
+    last Outbox.withdraw returned collected and every worker, _ in released {
+      collected.has(worker)
+        or posting.ledger.posted_to(worker) is not none
+        or any draft in drafts { draft.worker == worker }
+    }
+  }
+
+  too_late = box.withdraw(with_stale_notices(box.ledger, released), today)
 
   // Those whose notices were collected meanwhile know more now, so the next round works out theirs.
   var drafts = List<Draft>()
@@ -151,4 +186,16 @@ fn Watcher.replace_notices(self, edit box: Outbox, released: Map<Text, Changes>,
   }
 
   box.post(drafts)
+}
+
+// Returns the workers whose notices have to be withdrawn.
+fn with_stale_notices(accounts: Ledger, released: Map<Text, Changes>) -> List<Text> {
+  // That includes anybody whose changes have all been undone, and so has nothing released.
+  claim every worker: Text {
+    result.has(worker)
+      == (accounts.posted_to(worker) is some(notice) and released.get(worker) != notice.changes)
+  }
+
+  stale = accounts.posted().filter(((worker, notice)) => released.get(worker) != notice.changes)
+  stale.map(((worker, _)) => copy worker)
 }
