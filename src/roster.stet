@@ -63,11 +63,16 @@ fn RowFault.message(self) -> Text {
 }
 
 pub fn parse(bytes: [u8]) -> Roster {
+  // A file that stops inside a number is refused, so no count can have lost a digit.
+  claim if bytes.last() is some('0'..='9') { fails }
+
   text = bytes.utf8() else fail Problem.not_utf8
   parse_rows(text) catch csv.ParseError(cause) { fail Problem.not_csv(cause) }
 }
 
 fn parse_rows(text: Str) -> Roster {
+  claim if ends_in_digit(text) { fails }
+
   // Only the headings choose the separator, so that the order of the rows can't.
   var rows = csv.reader(text, csv.guess_separator(text.cut('\n').0))
   columns = Columns.of(next_cells(edit rows) else [])
@@ -97,6 +102,9 @@ fn parse_rows(text: Str) -> Roster {
 fn ends_in_digit(text: Str) -> Bool { text.bytes.last() is some('0'..='9') }
 
 fn check_count(roster: Roster, stated: Text?) {
+  claim succeeds
+    == (stated is some(count) and count == "{roster.values().sum(worker => worker.plans.size)}")
+
   var found = 0
   for _, worker in roster { found += worker.plans.size }
   count = stated else fail Problem.no_count(found)
