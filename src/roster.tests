@@ -38,6 +38,17 @@ test "the way that a file is laid out doesn't change what it means" {
   expect parse(file) == just_ann()
 }
 
+fn anns_trip(more_headings: Str, cells: Str) -> Roster {
+  parse(file_of(["worker,trip,date,{more_headings}", "Ann,out,2027-03-11,{cells}", "TRIPS,1"]))
+}
+
+test "moving a column or encoding an accent another way changes no plan, but a cell's case does" {
+  trip_to_sola = anns_trip("seat,base", "1A,Solå")
+  expect anns_trip("base,seat", "Solå,1A") == trip_to_sola
+  expect anns_trip("seat,base", "1A,Sola\u{30a}") == trip_to_sola
+  expect anns_trip("seat,base", "1a,Solå") != trip_to_sola
+}
+
 test "a name is one worker however it's capitalized or its accents are encoded" {
   roster =
     parse(file_of([headings, "ÅSE,out,2027-03-11,", "a\u{30a}se,home,2027-03-25,", "TRIPS,2"]))

@@ -37,10 +37,11 @@ test "a fault is only reported once it has lasted" {
 
 test "a roster that's half overwritten isn't believed, though its count is right" {
   var file = accepted_file()
+  expect not file.refresh_after(each(0s, 1h))
   editor = io.open_to_write("roster.csv")
   editor.write_at(0, "worker,trip,date\nB")
   expect roster.parse(io.read("roster.csv")).has("bnn")
-  expect not file.refresh() and not file.refresh_after(4s) and file.state == :being_saved
+  expect not file.refresh() and not file.refresh_after(4.9s) and file.state == :being_saved
 
   editor.write_at(0, bob_first)
   editor.close()
@@ -54,4 +55,36 @@ test "a file that's kept open is accepted once it has stayed the same" {
   expect not file.refresh()
   expect file.refresh_after(settle_time) and file.crew.has("bea")
   editor.close()
+}
+
+test "each write to a file that's kept open starts its five seconds again" {
+  var file = accepted_file()
+  editor = io.open_to_write("roster.csv")
+  for name in ["Bea", "Ben", "Bev"] {
+    editor.write_at(0, ann_first.replace("Bob", name))
+    expect not file.refresh() and not file.refresh_after(4s)
+  }
+
+  expect file.refresh_after(1s) and file.crew.has("bev")
+  editor.close()
+}
+
+test "a roster has to stay the same if Linux can't say whether it's open, as for a link" {
+  io.save("elsewhere.csv", ann_first)
+  file_details.make_symlink("elsewhere.csv", "roster.csv")
+  var file = RosterFile.new("roster.csv")
+  expect not file.refresh() and not file.refresh_after(4.9s)
+  expect file.refresh_after(100ms)
+}
+
+test "what was read during a save isn't believed because the save has since finished" {
+  var file = accepted_file()
+  editor = io.open_to_write("roster.csv")
+  editor.write_at(0, "worker,trip,date\nB")
+  expect not file.refresh()
+
+  // This is where a refresh would be if the editor finished between its read and its check.
+  editor.write_at(0, bob_first)
+  editor.close()
+  expect not file.has_settled()
 }
