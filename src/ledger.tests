@@ -26,6 +26,13 @@ test "a worker who leaves the roster has their trips cancelled" {
   expect ledger.name_of("ann", Roster()) == "Ann"
 }
 
+test "a worker is addressed as the roster now spells them" {
+  var crew = ann_flying_on(11)
+  ledger = posted_for(crew)
+  crew["ann"].name = "ANN"
+  expect ledger.name_of("ann", crew) == "ANN"
+}
+
 test "a withdrawn notice's number isn't used again" {
   var ledger = posted_for(ann_flying_on(11))
   ledger.mark_withdrawn("ann")

@@ -386,6 +386,40 @@ test "collect stops at the first notice that it can't print, and names it" with 
   })
 }
 
+test "a notice that collect printed isn't printed again after a power cut" with scenarios {
+  at_the_office(() => {
+    post_and_stop()
+    main_host().run_function(() => io.sync_tree("crew") catch e { panic("{e}") })
+    expect run_command("collect crew").stdout == "{first_for_ann}\n{first_for_bob}\n"
+    main_host().edit_disk(disk => disk.restart(each(0..5)))
+    post_everything()
+    expect run_command("collect crew") == CommandResult {}
+  })
+}
+
+test "collect reports a notice that it can't move, and doesn't print it" with scenarios {
+  at_the_office(() => {
+    post_and_stop()
+    main_host().edit_disk(disk => disk.denied.push("crew/collected/00000001-ann.txt"))
+    result = run_command("collect crew")
+    expect result.exit_code == 1 and result.stdout == ""
+    expect result.stderr.contains(`"00000001-ann.txt" wasn't printed`)
+    expect outbox_files().size == 2
+  })
+}
+
+test "collect prints the oldest notice first" with scenarios {
+  at_the_office(() => {
+    _ = start_with_crew_told([ann_out, bob_out])
+    save([ann_out])
+    wait(181s)
+    save([])
+    wait(61s)
+    printed = run_command("collect crew").stdout
+    expect printed.lines().filter(line => line.starts_with("To: ")).join(", ") == "To: Bob, To: Ann"
+  })
+}
+
 test "two collectors at once never print the same notice" with scenarios {
   at_the_office(() => {
     post_and_stop()
@@ -520,15 +554,19 @@ test "whatever fails while notices are replaced and collected, each change is to
 
 test "a collection at any point of a withdrawal is either too late or remembered" with scenarios {
   at_the_office(() => {
-    save(["ann,OUT,2027-03-20,"])
+    today = "ann,MEDICAL,2027-03-01,"  // She's told of this once, and it must not be forgotten.
+    save([today])
     _ = start_command("watch crew --quiet 0s")
+    wait(1s)
+    _ = move_all_out()
+    save([today, "ann,OUT,2027-03-20,"])
     wait(1s)
     operation = each(1..=120)
     (_, moved) = sim.pause_at_file_operation(
       operation,
       1m,
       () => {
-        save(["ann,OUT,2027-03-21,"])
+        save([today, "ann,OUT,2027-03-21,"])
         wait(1s)
       },
       _ => move_all_out(),
@@ -537,7 +575,33 @@ test "a collection at any point of a withdrawal is either too late or remembered
     if operation == 120 { expect moved is none }  // So no operation was left out.
     wait(1s)
     _ = move_all_out()
-    expect_collected(["ann,OUT,2027-03-21,"])
+    expect_collected([today, "ann,OUT,2027-03-21,"])
+  })
+}
+
+// The times at which the watcher may find that a notice has been collected.
+type Discovery = at_once | after_restart | after_failure
+
+// A collection is when the watcher forgets the trips that are over.
+test "today's trip isn't announced again when another notice is collected" with scenarios {
+  at_the_office(() => {
+    today = "Ann,out,2027-03-01,1A"
+    process = start_with_crew_told([today])
+    save([today, ann_home])
+    wait(181s)
+
+    discovery = each(Discovery.all)
+    if discovery == :after_restart { process.signal(:kill) }
+    if discovery == :after_failure {
+      main_host().edit_disk(disk => { disk.free_bytes = 0 })
+    }
+
+    expect move_all_out().contains("New: HOME")
+    wait(10s)
+    main_host().edit_disk(disk => { disk.free_bytes = 1_000_000 })
+    if discovery == :after_restart { _ = start_watcher() }
+    wait(200s)
+    expect outbox_files().is_empty()
   })
 }
 

@@ -36,6 +36,17 @@ test "a notice lists its changes by date, and says what each part was" {
     """
 }
 
+test "a trip that has moved is listed at its new date, and a change of case is shown" {
+  changes: Changes = Map.of_pairs([
+    ("COURSE", Change { was: trip(11), now: trip(20, seat: "1a") }),
+    ("OUT", Change { was: none, now: trip(15) }),
+  ])
+  text = Notice { number: 7, to: "Ann", follows: 3, changes }.text()
+  expect text.ends_with(
+    "Changed: COURSE\n  date: Sat 20 Mar 2027 (was Thu 11 Mar 2027)\n  seat: 1a (was 1A)\n"
+  )
+}
+
 fn file_name_for(to: Str) -> Text {
   Notice { number: 7, to, follows: none, changes: Changes() }.file_name()
 }

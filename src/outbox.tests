@@ -53,6 +53,31 @@ test "a lost or damaged ledger isn't replaced by an empty one" {
   expect open() fails LedgerError.lost
 }
 
+test "a ledger is lost even if all its notices have been collected" {
+  var outbox = open()
+  outbox.post([first_trip("ann")])
+  collect("00000001-ann.txt")
+  io.remove("crew/state/ledger.json")
+  expect open() fails LedgerError.lost
+}
+
+test "a withdrawal that fails is reported, and the notice is still waiting" {
+  var outbox = open()
+  outbox.post([first_trip("ann")])
+  Fs.denied.push("crew/state/drafts/00000001-ann.txt")
+  expect outbox.withdraw(["ann"], march(10)) fails io.Error { reason: :denied, .. }
+  Fs.denied.clear()
+  expect open().ledger.posted().size == 1 and names_in("outbox") == "00000001-ann.txt"
+}
+
+test "a notice that's taken by rm still counts as told after a power cut" {
+  var outbox = open()
+  outbox.post([first_trip("ann")])
+  io.remove("crew/outbox/00000001-ann.txt")
+  Disk.restart(each(0..20))
+  expect open().informed() == "ann"
+}
+
 test "a missing outbox isn't taken for an empty one" {
   var outbox = open()
   outbox.post([first_trip("ann")])
