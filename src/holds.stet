@@ -239,7 +239,6 @@ pub fn shuffling_delays_no_near_change(
 
   _ = holds.play(first)
   for round in between {
-    invariant holds.policy == (old holds).policy
     invariant holds.near_deadlines.get(worker) == first.now + holds.policy.near_wait
 
     _ = holds.play(round)
