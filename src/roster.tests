@@ -99,7 +99,7 @@ test "the order of the rows makes no difference" (seed: Int) {
 }
 
 test "a roster that's cut off at any byte is refused, or has lost nothing" (seed: Int) {
-  file = shuffled_file(seed)
+  file = shuffled_file(seed) + each("", ",,,\n")  // A cut in a blank last row loses nothing.
   whole = parse(file)
   for size in 0..file.size {
     saved = file.bytes[..size]
