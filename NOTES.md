@@ -25,8 +25,10 @@
 - A change is near if the trip was near or now is. A held change becomes near at midnight.
 - A trip that's before today, both as it was told and as it's planned, is no news. So old rows can
   be deleted freely.
-- A save that changes nobody's plans, such as a sort or a private note, doesn't count as shuffling.
-  Restarting the watcher starts the waits again.
+- A save that changes nobody's plans, such as a sort, a private note or the case of a name, doesn't
+  count as shuffling. Restarting the watcher starts the waits again.
+- A worker's near changes share one wait. It isn't served again if their first near notice can't be
+  posted at once, because the disk failed or the notice that it was to replace was just collected.
 - A change that's in the outbox stays there while it's true, even if the shuffling resumes. A near
   notice is replaced with no further wait.
 - Case and spacing don't matter in headings, workers' names and trips' names, and trips' names are
@@ -38,6 +40,7 @@
   something follows the number, as in `TRIPS,42,,`. A bare `TRIPS,4` may be the start of `TRIPS,42`.
 - A roster that's missing or unreadable is refused like a faulty one, after five seconds. To cancel
   everything, save the headings and `TRIPS,0`.
+- `collect` takes the oldest notice first. It leaves one in which any change is no longer true.
 - Notices are numbered across the whole crew, and a withdrawn one leaves a gap.
 - One watcher runs on a folder at a time. It won't start with a damaged ledger, or with notices and
   no ledger. If the disk fails later, it says so and keeps trying.

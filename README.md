@@ -38,6 +38,7 @@ FOLDER/roster.csv is UTF-8 CSV, with a row of headings and then a row for each t
 - Every other column is part of the plan and appears in notices, unless its heading begins with `#`.
 - One row counts the trips, as in `TRIPS,42`. That's how a half-saved file is told from one whose
   rows were deleted. In a spreadsheet, put `TRIPS` in column A and `=COUNTA(A:A)-2` beside it.
+- End the last row with a line break.
 
 While the count is wrong or any row is faulty, no notice is posted or withdrawn, and `collect` takes
 none. **FOLDER/status.txt** says what to mend, or else whose changes are waiting.
@@ -63,23 +64,47 @@ counts as told. Sending it is the collector's job, and so is clearing out FOLDER
 Both commands exit with 1 for a failure, and with 2 for a wrong command line.
 
 ## What's proved
-- Comparing what a worker was told with their plans finds every coming trip that differs, and no
-  trip that doesn't. Once they've heard the result, comparing again finds nothing.
-- A worker's record holds only a notice that follows their last collected one and starts from what
-  they were told. Posting and withdrawing don't change what they were told, and collecting adds
-  just what the notice says, apart from forgetting trips that are over.
-- Given which waits are over, a notice gets only current differences, every one whose wait is over,
-  and no new distant one during the shuffling. Timing the waits is only tested.
-- Posting saves the ledger before it puts a notice in the outbox, and `collect` prints only after
-  its own move of a notice has worked.
+Each proof is about one step, and takes that step's inputs as given: the roster as it was read, the
+ledger, the date, the time and the options.
+
+- **Who has news.** Comparing the ledger with the roster finds every coming trip that differs, for
+  every worker, and no trip that doesn't. A worker who has left the roster has each coming trip
+  cancelled. Once a worker has heard the result, comparing again finds nothing.
+- **What they were told.** A worker's record holds only a notice that follows their last collected
+  one and starts from what they were told. Posting and withdrawing don't change what they were told,
+  and collecting adds just what the notice says, apart from forgetting trips that are over. None of
+  these touches another worker's record, and each notice gets the ledger's next number.
+- **When a change goes out.** A change is released just if the quiet time has passed, it's in the
+  outbox already, or it's near and either its worker's wait is over or a near notice is being
+  replaced. That wait begins in the first round that sees a near change, and no shuffling puts it
+  off, so long as the worker still has one. Which saves count as shuffling is only tested.
+- **What the watcher does about it.** It only decides on a roster that's accepted. It picks for
+  withdrawal just the notices that differ from what's released, including those that were undone.
+  It drafts what's released for each other worker, unless their notice has just been collected.
+  Posting saves the ledger before it puts a notice in the outbox.
+- **What `collect` takes.** It moves a notice only after a check of that notice against an accepted
+  roster, which passes just if every change in it is still news. It prints only after its own move
+  has worked. That its reading of the roster is the latest one is only tested.
+- **The count.** A file that ends in a digit is refused, so a cut can't shorten the count. The check
+  of the count passes just if it's the number of trips that were read. Reading them is only tested.
+
+That a new notice starts from what the worker was told is checked on every call.
 
 ## What's only tested
-Everything else: reading the roster (cut at every byte, and in shuffled orders), the notices' words,
-and the loop that joins the parts. The whole program runs on a simulated machine against a model of
-the crew, with racing collectors, kills, power cuts and failing disks. The scripts in test/ use real
-files, and 100,000 trips. That a new notice starts from what the worker was told is checked on every
-call.
+- Reading the roster, and so that a sort or a cut cancels nothing. Rosters of 5 to 103 trips are cut
+  at every byte, with the count in different places, and one is shuffled.
+- When a save has finished, the options and their defaults, local dates, and the notices' words.
+- The loops that hand each step's result to the next, and the moves of the files. That includes the
+  rule that a notice is never both collected and withdrawn, and that no crash loses or repeats one.
+
+The whole program runs on a simulated machine against a model of the crew, with racing collectors,
+kills, power cuts and failing disks. The scripts in test/ use real files, and 100,000 trips.
+
+## Limits
+`collect` can't see an undo that's saved between its check of a notice and the move. It rereads the
+roster when its size or time changes, and otherwise every 200 ms, so an edit that keeps both can be
+missed for that long. In either case the worker then gets a correction.
 
 The count can't expose a file that's overwritten in place and is part old, part new. So a roster
 that's open for writing, or of which Linux can't say, has to stay the same for five seconds. A
-writer that stalls for longer, or dies, at a point where the mix is a valid roster would be believed.
+writer that stalls for longer, or dies, where the mix is a valid roster would be believed.
