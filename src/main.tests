@@ -386,6 +386,17 @@ test "collect stops at the first notice that it can't print, and names it" with 
   })
 }
 
+test "collect prints the notice that it has just moved before Ctrl-C ends it" with scenarios {
+  at_the_office(() => {
+    post_and_stop()
+    process = start_command("collect crew")
+    while read_file("crew/collected/00000001-ann.txt") is none { wait(1ms) }
+    process.signal(:int)
+    expect process.wait_for_exit(1m) == 130
+    expect process.stdout() == "{first_for_ann}\n" and outbox_files() == ["00000002-bob.txt"]
+  })
+}
+
 test "a notice that collect printed isn't printed again after a power cut" with scenarios {
   at_the_office(() => {
     post_and_stop()
