@@ -2,6 +2,7 @@
 import io
 import sim
 import tasks
+import unix
 import server/scenarios {
   CommandResult, main_host, move_clock, read_file, run_command, start_command, wait, write_file,
 }
@@ -394,6 +395,28 @@ test "collect prints the notice that it has just moved before Ctrl-C ends it" wi
     process.signal(:int)
     expect process.wait_for_exit(1m) == 130
     expect process.stdout() == "{first_for_ann}\n" and outbox_files() == ["00000002-bob.txt"]
+  })
+}
+
+test "wherever collect is asked to stop, each notice is printed or still waiting" with scenarios {
+  set_time_limit(120s)
+  at_the_office(() => {
+    save([ann_out, bob_out])
+    post_everything()
+    (signal, exit_code) = each((unix.SignalKind.int, 130), (:term, 143), (:hup, 129))
+    operation = each(1..=60)
+    process = start_command("collect crew")
+    (ended, signaled) = sim.pause_at_file_operation(
+      operation,
+      1m,
+      () => process.wait_for_exit(1m),
+      _ => process.signal(signal),
+    )
+
+    if operation == 60 { expect signaled is none }  // So no operation was left out.
+    expect ended == if signaled is none { 0 } else { exit_code }
+    expect process.stdout() + run_command("collect crew").stdout
+      == "{first_for_ann}\n{first_for_bob}\n"
   })
 }
 
