@@ -54,7 +54,8 @@ time. What everybody has been told is in FOLDER/state, so keep that. Dates are l
 | `--near-days` | `1` | A trip is near if it's at most this many days after today |
 
 `collect FOLDER` moves the waiting notices to FOLDER/collected and prints them. It checks each
-against the roster first, so it leaves an undone change even if the watcher is down.
+against the roster first, so it leaves an undone change even if the watcher is down. At Ctrl-C,
+SIGTERM or SIGHUP, it prints the notice that it has in hand and then stops.
 
 Your own sender can collect too: **move a notice to FOLDER/collected first, and send it only if the
 move worked.** That skips the check, so it can take a notice in the moment between an undo and the

@@ -14,10 +14,14 @@ import ./roster_file { RosterFile }
 // How the roster's file looked just before it was last read, and when that was.
 type Look { stat: io.Stat?, at: MonotonicTime }
 
-// Moves each notice that's still true to collected/, and prints it.
+// Moves each notice that's still true to collected/, and prints it. A cancel stops it between two
+// notices.
 pub fn run(place: Folders, today: Date) {
   // A notice is printed only by the collector whose rename took it.
   claim before io.write_stdout(_) { last take_out returned true }
+
+  // That collector always goes on to print it, unless it's killed first.
+  claim after take_out(_, _) returned true { io.write_stdout called }
 
   // No notice is taken without a check of its own, and no check without a new look at the roster.
   claim before take_out(_, file) {
@@ -33,11 +37,23 @@ pub fn run(place: Folders, today: Date) {
     // A slow reader can keep this loop going while the coordinator saves again.
     keep_up(edit roster, edit last_look, place)
     if not is_still_true(notice, worker, accounts, roster, today) { continue }
-    file = notice.file_name()
-    if not take_out(place, file) { continue }
-    io.write_stdout("{notice.text()}\n") catch e {
-      fail error.other("{file} was collected, but couldn't be printed: {e.reason}")
-    }
+    stop_if_canceled()
+    as_cleanup(() => hand_over(place, notice))
+  }
+}
+
+// A notice counts as told once it has moved, so a cancel mustn't come between these two steps.
+fn hand_over(place: Folders, notice: Notice) {
+  file = notice.file_name()
+  if not take_out(place, file) { return }
+  io.write_stdout("{notice.text()}\n") catch e {
+    fail error.other("{file} was collected, but couldn't be printed: {e.reason}")
+  }
+}
+
+fn stop_if_canceled() {
+  if tasks.is_canceled() {
+    fail error.other("interrupted, so the rest are still in the outbox")
   }
 }
 
@@ -61,6 +77,7 @@ fn keep_up(edit roster: RosterFile, edit last_look: Look?, place: Folders) {
 fn wait_for_whole(edit roster: RosterFile) {
   loop {
     _ = roster.refresh()
+    stop_if_canceled()
     match roster.state {
       :accepted => return
       :refused(why) => fail error.other("roster.csv is refused: {system.unquoted_line(why)}")

@@ -2,7 +2,9 @@
 // tell-the-crew collect FOLDER
 import cli
 import io
+import sockets
 import system
+import time { Date }
 import zone
 import ./collector
 import ./folders { Folders }
@@ -34,9 +36,17 @@ fn run(command: Command) {
     :watch(folder, Watch { quiet, near_wait, near_days }) => {
       watcher.run(Folders { top: folder.path() }, Policy { quiet, near_wait, near_days }, local)
     }
-    :collect(folder) =>
-      collector.run(Folders { top: folder.path() }, local.to_local(Clock.now()).date)
+    :collect(folder) => collect(Folders { top: folder.path() }, local.to_local(Clock.now()).date)
   }
+}
+
+// The notice in hand gets five seconds to be printed, so this leaves time to say that it wasn't.
+const grace_time = 10s
+
+fn collect(place: Folders, today: Date) {
+  (_, received) =
+    sockets.until_signal([:int, :term, :hup], grace_time, () => collector.run(place, today))
+  if received is some(signal) { Signals.exit_with_signal(signal) }
 }
 
 fn main() -> u8 {

@@ -420,6 +420,18 @@ test "wherever collect is asked to stop, each notice is printed or still waiting
   })
 }
 
+test "collect can be stopped while it waits for a save to finish" with scenarios {
+  at_the_office(() => {
+    post_and_stop()
+    write_file("crew/roster.csv", "worker,trip")
+    process = start_command("collect crew")
+    wait(1s)
+    process.signal(:int)
+    expect process.wait_for_exit(1s) == 130
+    expect process.stderr() == "tell-the-crew: interrupted, so the rest are still in the outbox\n"
+  })
+}
+
 test "a notice that collect printed isn't printed again after a power cut" with scenarios {
   at_the_office(() => {
     post_and_stop()
