@@ -454,6 +454,17 @@ test "collect reports a notice that it can't move, and doesn't print it" with sc
   })
 }
 
+test "collect fails if the outbox has gone" with scenarios {
+  at_the_office(() => {
+    post_and_stop()
+    main_host().run_function(() => io.rename("crew/outbox", "crew/aside") catch e { panic("{e}") })
+    expect run_command("collect crew") == CommandResult {
+      exit_code: 1,
+      stderr: "tell-the-crew: \"crew/outbox\": no such file or folder\n",
+    }
+  })
+}
+
 test "collect prints the oldest notice first" with scenarios {
   at_the_office(() => {
     _ = start_with_crew_told([ann_out, bob_out])

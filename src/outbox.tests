@@ -70,6 +70,13 @@ test "a withdrawal that fails is reported, and the notice is still waiting" {
   expect open().ledger.posted().size == 1 and names_in("outbox") == "00000001-ann.txt"
 }
 
+test "a withdrawal is reported if the drafts' folder has gone" {
+  var outbox = open()
+  outbox.post([first_trip("ann")])
+  io.remove("crew/state/drafts")
+  expect outbox.withdraw(["ann"], march(10)) fails io.Error { reason: :missing, .. }
+}
+
 test "a notice that's taken by rm still counts as told after a power cut" {
   var outbox = open()
   outbox.post([first_trip("ann")])
