@@ -457,11 +457,51 @@ test "collect reports a notice that it can't move, and doesn't print it" with sc
 test "collect fails if the outbox has gone" with scenarios {
   at_the_office(() => {
     post_and_stop()
-    main_host().run_function(() => io.rename("crew/outbox", "crew/aside") catch e { panic("{e}") })
+    set_aside("crew/outbox")
     expect run_command("collect crew") == CommandResult {
       exit_code: 1,
       stderr: "tell-the-crew: \"crew/outbox\": no such file or folder\n",
     }
+  })
+}
+
+fn set_aside(folder: Path) {
+  main_host().run_function(() => io.rename(folder, "aside") catch e { panic("{e}") })
+}
+
+fn each_folder() -> Path { each("crew/outbox", "crew/collected", "crew/state/drafts") }
+
+test "whichever folder goes and whenever, collect prints every notice or fails" with scenarios {
+  set_time_limit(120s)
+  at_the_office(() => {
+    save([ann_out, bob_out])
+    post_everything()
+    folder = each_folder()
+    operation = each(1..=60)
+    (result, has_gone) = sim.pause_at_file_operation(
+      operation,
+      1m,
+      () => run_command("collect crew"),
+      _ => set_aside(folder),
+    )
+
+    if operation == 60 { expect has_gone is none }  // So no operation was left out.
+    expect result.exit_code
+      == if result.stdout == "{first_for_ann}\n{first_for_bob}\n" { 0 } else { 1 }
+  })
+}
+
+test "whichever folder goes, an undone notice is withdrawn or status.txt says why not"
+    with scenarios {
+  at_the_office(() => {
+    save([ann_out])
+    process = start_command("watch crew --quiet 0s")
+    wait(1s)
+    set_aside(each_folder())
+    save([])
+    wait(6s)
+    expect process.stderr().contains("withdrew")
+      != (read_file("crew/status.txt")?.contains("NOTICES HAVE STOPPED") == true)
   })
 }
 
