@@ -114,12 +114,10 @@ fn is_still_true(
 fn take_out(place: Folders, file: Str) -> Bool {
   claim if succeeds and result { io.rename returned _ }
 
-  io.rename("{place.outbox()}/{file}", "{place.collected()}/{file}") catch e {
-    if e.reason is :missing { return false }
+  outbox.move_out(place, file, place.collected(), durable: true) catch e {
+    if e.reason is :missing { fail e }
 
     // A rename can take effect and then fail to be synced.
     fail error.other("{file} wasn't printed, and may be in collected/ all the same: {e.reason}")
   }
-
-  true
 }

@@ -119,15 +119,29 @@ pub fn Outbox.withdraw(edit self, workers: [Text], today: Date) -> Set<Text> {
   if workers.is_empty() { return Set() }
   for worker in workers {
     notice = @ledger.posted_to(worker) else panic("only a posted notice is withdrawn")
-    file = notice.file_name()
-    io.rename(
-      "{@folders.outbox()}/{file}",
-      "{@folders.drafts()}/{file}",
-      durable: false,
-    ) catch io.Error { reason: :missing, .. } {}
+    _ = move_out(@folders, notice.file_name(), @folders.drafts(), durable: false)
   }
 
   @catch_up(today)
+}
+
+// Moves a notice from the outbox to the folder `to`. Returns false if somebody else got there
+// first.
+pub fn move_out(place: Folders, file: Str, to: Path, durable: Bool) -> Bool {
+  claim if succeeds and result { io.rename returned _ }
+
+  io.rename(
+    "{place.outbox()}/{file}",
+    "{to}/{file}",
+    durable,
+  ) catch io.Error { reason: :missing, .. } {
+    // A rename says the same if it's one of the folders that has gone.
+    if not io.exists(place.outbox()) { fail io.error(place.outbox(), :missing) }
+    if not io.exists(to) { fail io.error(to, :missing) }
+    return false
+  }
+
+  true
 }
 
 // None of these workers may have a notice in the outbox already.
