@@ -7,7 +7,10 @@ import server/scenarios {
   CommandResult, main_host, move_clock, read_file, run_command, start_command, wait, write_file,
 }
 import ./crew { Crew }
-import ./office { roster_of, move_all_out, outbox_files, save, start_watcher, start_with_crew_told }
+import ./office {
+  roster_of, move_all_out, move_out, outbox_files, save, save_in_place, start_watcher,
+  start_with_crew_told,
+}
 
 fn at_the_office(scene: fn()) { scenarios.run(main, autostart: false, scene) }
 
@@ -356,8 +359,7 @@ test "collect notices an undo that's saved while it runs" with scenarios {
 test "collect notices an edit that keeps the roster's size and time" with scenarios {
   at_the_office(() => {
     expect_bob_left_after(() => {
-      edited = roster_of([ann_out, bob_out.replace("2B", "3C")])
-      main_host().edit_disk(disk => { disk.files["crew/roster.csv"] = copy edited.bytes })
+      save_in_place([ann_out, bob_out.replace("2B", "3C")])
       wait(1s)
     })
   })
@@ -712,5 +714,21 @@ test "the watcher outlasts a full disk" with scenarios {
     main_host().edit_disk(disk => { disk.free_bytes = 1_000_000 })
     wait(6s)  // The change has done its waiting, so the next round posts it.
     expect move_all_out().contains("seat: 2A (was 1A)")
+  })
+}
+
+test "an undone change is withdrawn even while the disk is full" with scenarios {
+  at_the_office(() => {
+    _ = start_with_crew_told([ann_out])
+    save([bob_out])
+    wait(181s)
+    main_host().edit_disk(disk => { disk.free_bytes = 0 })
+    expect move_out("00000003-bob.txt") is not none  // The ledger can't record this.
+    wait(10s)
+    expect outbox_files() == ["00000002-ann.txt"]
+
+    save_in_place([ann_out, bob_out])
+    wait(6s)
+    expect outbox_files().is_empty()
   })
 }

@@ -11,6 +11,12 @@ pub fn save(rows: [Str]) {
   wait(100ms)
 }
 
+// This needs no free space, and keeps the file's time.
+pub fn save_in_place(rows: [Str]) {
+  roster = roster_of(rows)
+  main_host().edit_disk(disk => { disk.files["crew/roster.csv"] = copy roster.bytes })
+}
+
 // The quiet time is shorter than usual, so that there's less to simulate.
 pub fn start_watcher() -> HostProcess {
   process = start_command("watch crew --quiet 3m")
