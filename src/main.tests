@@ -732,3 +732,43 @@ test "an undone change is withdrawn even while the disk is full" with scenarios 
     expect outbox_files().is_empty()
   })
 }
+
+// The ways in which the ledger can't be saved, though files can still be moved.
+type DiskFault = full | failing_syncs | file_too_large
+
+fn DiskFault.set(self, is_on: Bool) {
+  main_host().edit_disk(disk => match self {
+    :full => disk.free_bytes = if is_on { 0 } else { 1_000_000 }
+    :failing_syncs => disk.failing_syncs = if is_on { 1_000_000 } else { 0 }
+    :file_too_large => disk.max_file_size = if is_on { 10 } else { 1_000_000 }
+  })
+}
+
+test "while the ledger can't be saved, a notice stays in the outbox just if it's true"
+    with scenarios {
+  set_time_limit(120s)
+  at_the_office(() => {
+    bob = "Bob,out,2027-03-20,2B"
+    save_after(:undo, :delete)
+    post_everything()
+    _ = move_all_out()
+    save([Afterthought.keep.row("out", 10) else panic("it's kept"), bob])
+    _ = start_command("watch crew --quiet 0s")
+    wait(1s)
+
+    fault = each(DiskFault.all)
+    fault.set(true)
+    if each(false, true) { expect move_out("00000003-bob.txt") is not none }
+    wait(10s)
+    out = each(Afterthought.all)
+    save_in_place(if out.row("out", 10) is some(row) { [row, bob] } else { [bob] })
+    wait(6s)
+    expect outbox_files().has("00000002-ann.txt") == (out == :keep)
+
+    // What was taken back doesn't count as told.
+    fault.set(false)
+    wait(6s)
+    notices = move_all_out()
+    expect notices.contains("To: Ann") == (out != :undo) and not notices.contains("was 2A")
+  })
+}
