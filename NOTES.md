@@ -43,5 +43,6 @@
 - `collect` takes the oldest notice first. It leaves one in which any change is no longer true.
 - Notices are numbered across the whole crew, and a withdrawn one leaves a gap.
 - One watcher runs on a folder at a time. It won't start with a damaged ledger, or with notices and
-  no ledger. If the disk fails later, it says so and keeps trying.
+  no ledger. If the disk fails later, it says so and keeps trying. Meanwhile it still withdraws a
+  notice that's no longer true, and the changes for its replacement wait as new ones do.
 - A missing outbox stops notices. Once it's made again, those that were in it count as collected.

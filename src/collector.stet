@@ -6,9 +6,8 @@ import system
 import tasks
 import time { Date }
 import ./folders { Folders }
-import ./ledger { Ledger }
 import ./notices { Notice }
-import ./outbox
+import ./outbox { is_still_true }
 import ./roster_file { RosterFile }
 
 // How the roster's file looked just before it was last read, and when that was.
@@ -84,30 +83,6 @@ fn wait_for_whole(edit roster: RosterFile) {
       :being_saved => _ = tasks.sleep(roster_file.recheck_time)
     }
   }
-}
-
-fn is_still_true(
-  notice: Notice,
-  worker: Text,
-  accounts: Ledger,
-  roster: RosterFile,
-  today: Date,
-) -> Bool {
-  proved require roster.state is :accepted
-  claim result == every trip, change in notice.changes {
-    accounts.owed(roster.crew, worker, trip, today) == change
-  }
-
-  // Nobody is sent a plan that isn't in the roster, or one that they know already.
-  claim if result {
-    every trip, change in notice.changes {
-      change.now == ledger.planned(roster.crew, worker, trip)
-        and change.now != accounts.told(worker, trip)
-    }
-  }
-
-  news = accounts.news_for(worker, roster.crew, today)
-  notice.changes.all((name, change) => news.get(name) == change)
 }
 
 // Returns false if the watcher or another collector got there first.

@@ -12,7 +12,9 @@ import json
 import time { Date }
 import ./folders { Folders }
 import ./ledger { Ledger }
+import ./notices { Notice }
 import ./plans { Changes }
+import ./roster_file { RosterFile }
 
 // After any failure the ledger here may be ahead of the saved one, so open a new Outbox.
 pub type Outbox { folders: Folders, pub readonly ledger: Ledger }
@@ -123,6 +125,45 @@ pub fn Outbox.withdraw(edit self, workers: [Text], today: Date) -> Set<Text> {
   }
 
   @catch_up(today)
+}
+
+// Takes back each notice that's no longer true, for when the ledger can't be saved. The next Outbox
+// to be opened finds them in drafts/, and records that they were withdrawn.
+pub fn take_back_untrue(place: Folders, roster: RosterFile, today: Date) {
+  proved require roster.state is :accepted
+  claim before move_out(_, file, _, _) {
+    last is_still_true(notice: checked) returned false and file == checked.file_name()
+  }
+
+  accounts = read_ledger(place)
+  for (worker, notice) in accounts.posted() {
+    if is_still_true(notice, worker, accounts, roster, today) { continue }
+    _ = move_out(place, notice.file_name(), place.drafts(), durable: false)
+  }
+}
+
+pub fn is_still_true(
+  notice: Notice,
+  worker: Text,
+  accounts: Ledger,
+  roster: RosterFile,
+  today: Date,
+) -> Bool {
+  proved require roster.state is :accepted
+  claim result == every trip, change in notice.changes {
+    accounts.owed(roster.crew, worker, trip, today) == change
+  }
+
+  // Nobody is sent a plan that isn't in the roster, or one that they know already.
+  claim if result {
+    every trip, change in notice.changes {
+      change.now == ledger.planned(roster.crew, worker, trip)
+        and change.now != accounts.told(worker, trip)
+    }
+  }
+
+  news = accounts.news_for(worker, roster.crew, today)
+  notice.changes.all((name, change) => news.get(name) == change)
 }
 
 // Moves a notice from the outbox to the folder `to`. Returns false if somebody else got there

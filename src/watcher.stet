@@ -70,6 +70,11 @@ fn Watcher.round(edit self) -> MonotonicTime {
   now = Clock.monotonic()
   local_time = @zone.to_local(Clock.now())
   outcome = @update_outbox(local_time.date, now) catch e {
+    // A disk that can't be written can often still move a file. If not, `e` is the one to report.
+    if @roster.state is :accepted {
+      outbox.take_back_untrue(@folders, @roster, local_time.date) catch _ {}
+    }
+
     some(Status.stopped("the outbox can't be updated: {e}"))
   }
 
