@@ -61,6 +61,23 @@ test "a ledger is lost even if all its notices have been collected" {
   expect open() fails LedgerError.lost
 }
 
+test "a waiting notice isn't mistaken for an older one of its name in collected/" {
+  var outbox = open()
+  backup = io.read("crew/state/ledger.json")
+  outbox.post([first_trip("ann")])
+  collect("00000001-ann.txt")
+  io.save("crew/state/ledger.json", backup)
+
+  outbox = open()
+  outbox.post([
+    Draft {
+      ..first_trip("ann"),
+      changes: Map.of_pairs([("HOME", Change { was: none, now: trip(25) })]),
+    },
+  ])
+  expect open().informed() == "" and names_in("outbox") == "00000001-ann.txt"
+}
+
 test "a withdrawal that fails is reported, and the notice is still waiting" {
   var outbox = open()
   outbox.post([first_trip("ann")])
