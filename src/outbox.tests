@@ -78,6 +78,21 @@ test "a waiting notice isn't mistaken for an older one of its name in collected/
   expect open().informed() == "" and names_in("outbox") == "00000001-ann.txt"
 }
 
+test "a notice that's still in place counts as collected just if collected/ has that very notice" {
+  var outbox = open()
+  outbox.post([first_trip("ann")])
+  file = "00000001-ann.txt"
+  text = io.read_text("crew/outbox/{file}")
+  is_withdrawn = each(false, true)
+  if is_withdrawn { io.rename("crew/outbox/{file}", "crew/state/drafts/{file}") }
+
+  // On a disk such as FAT, one file under two names looks like two files.
+  namesake = each(copy text, text.replace("1A", "2A"), "")
+  io.save("crew/collected/{file}", namesake)
+  expect (open().informed() == "ann") == (namesake == text)
+  expect (names_in("outbox") == file) == (namesake != text and not is_withdrawn)
+}
+
 test "a withdrawal that fails is reported, and the notice is still waiting" {
   var outbox = open()
   outbox.post([first_trip("ann")])
