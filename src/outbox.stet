@@ -61,15 +61,21 @@ pub fn Outbox.open(place: Folders, today: Date) -> Outbox {
 }
 
 // A power cut during a collector's rename can leave the notice under both names. It may be sent
-// from collected/, so that's the one that counts.
+// from collected/, so that's the one that counts. The name alone doesn't show it, since a ledger
+// from a backup uses its numbers again.
 fn Outbox.finish_collections(self) {
   for (_, notice) in @ledger.posted() {
     file = notice.file_name()
-    if io.exists("{@folders.collected()}/{file}") {
-      io.remove("{@folders.outbox()}/{file}", durable: false)
-      io.remove("{@folders.drafts()}/{file}", durable: false)
-    }
+    collected: Path = "{@folders.collected()}/{file}"
+    if not io.exists(collected) { continue }
+    remove_if_copy("{@folders.outbox()}/{file}", collected)
+    remove_if_copy("{@folders.drafts()}/{file}", collected)
   }
+}
+
+fn remove_if_copy(path: Path, original: Path) {
+  is_copy = (io.read(path) == io.read(original)) catch io.Error { reason: :missing, .. } { false }
+  if is_copy { io.remove(path, durable: false) }
 }
 
 // Records the fate of each notice that has left the outbox. Returns the workers whose notices were
