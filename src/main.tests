@@ -704,6 +704,23 @@ test "today's trip isn't announced again when another notice is collected" with 
   })
 }
 
+test "yesterday's trip that's put off to today is a change, whatever was collected since"
+    with scenarios {
+  at_the_office(() => {
+    yesterday = "Ann,out,2027-03-01,1A"
+    _ = start_with_crew_told([yesterday])
+    move_clock(24h)
+    save([yesterday, ann_home])
+    wait(181s)
+    expect move_all_out().contains("New: HOME")
+
+    save(["Ann,out,2027-03-02,2A", ann_home])
+    wait(61s)
+    expect move_all_out()
+      .ends_with("Changed: OUT\n  date: Tue 2 Mar 2027 (was Mon 1 Mar 2027)\n  seat: 2A (was 1A)\n")
+  })
+}
+
 test "the watcher outlasts a full disk" with scenarios {
   at_the_office(() => {
     process = start_with_crew_told([ann_out])
