@@ -143,6 +143,17 @@ pub fn Ledger.mark_collected(edit self, worker: Str, today: Date) {
     every trip, change in notice.changes { @told(worker, trip) == change.now }
   }
 
+  // Their next notice starts from all else that they knew, unless it's been over for a year.
+  claim if (old self).posted_to(worker) is some(notice) {
+    every trip: Text {
+      if not notice.changes.has(trip)
+          and (old self).told(worker, trip) is some(known)
+          and today.day_number() - known.date.day_number() <= 366 {
+        @told(worker, trip) == known
+      }
+    }
+  }
+
   claim @differs_only_for(worker, old self) and @last_number == old @last_number
 
   edit account = @accounts.get(worker) else panic("whoever has a notice has an account")
