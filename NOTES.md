@@ -24,7 +24,8 @@
 ## Other rules
 - A change is near if the trip was near or now is. A held change becomes near at midnight.
 - A trip that's before today, both as it was told and as it's planned, is no news. So old rows can
-  be deleted freely.
+  be deleted freely. It's remembered for a year, so if its name is then given a new date, that's
+  told as a change.
 - A save that changes nobody's plans, such as a sort, a private note or the case of a name, doesn't
   count as shuffling. Restarting the watcher starts the waits again.
 - A worker's near changes share one wait. It isn't served again if their first near notice can't be

@@ -73,8 +73,8 @@ ledger, the date, the time and the options.
   cancelled. Once a worker has heard the result, comparing again finds nothing.
 - **What they were told.** A worker's record holds only a notice that follows their last collected
   one and starts from what they were told. Posting and withdrawing don't change what they were told,
-  and collecting adds just what the notice says, apart from forgetting trips that are over. None of
-  these touches another worker's record, and each notice gets the ledger's next number.
+  and collecting adds just what the notice says, apart from forgetting trips of over a year ago.
+  None of these touches another worker's record, and each notice gets the ledger's next number.
 - **When a change goes out.** A change is released just if the quiet time has passed, it's in the
   outbox already, or it's near and either its worker's wait is over or a near notice is being
   replaced. That wait begins in the first round that sees a near change, and no shuffling puts it

@@ -45,11 +45,14 @@ pub fn Account.mark_withdrawn(edit self) {
   @posted = none
 }
 
-// This also forgets the worker's trips that are over, so that an account doesn't grow forever.
+// A trip that's over may yet be put off to a later day, and today's date may be wrong.
+const days_remembered = 366
+
+// This also forgets the worker's trips that are long over, so that an account doesn't grow forever.
 pub fn Account.mark_collected(edit self, today: Date) {
   require @posted is not none
 
-  // They now know what the notice said, and every other coming trip is as they knew it.
+  // They now know what the notice said, and every other coming or recent trip is as they knew it.
   claim @posted is none
   claim if old @posted is some(notice) {
     @last_collected == notice.number
@@ -58,7 +61,10 @@ pub fn Account.mark_collected(edit self, today: Date) {
 
   claim if old @posted is some(notice) {
     every name, trip in old @told {
-      if trip.date >= today and not notice.changes.has(name) { @told.get(name) == trip }
+      if (trip.date >= today or today.day_number() - trip.date.day_number() <= days_remembered)
+          and not notice.changes.has(name) {
+        @told.get(name) == trip
+      }
     }
   }
 
@@ -67,7 +73,7 @@ pub fn Account.mark_collected(edit self, today: Date) {
   }
 
   notice = @posted.take() else panic("a notice has been posted")
-  @told.retain((_, trip) => trip.date >= today)
+  @told.retain((_, trip) => time.days_between(trip.date, today) <= days_remembered)
   @told = plans.after_hearing(@told, notice.changes)
   @last_collected = notice.number
 }

@@ -22,10 +22,11 @@ test "a withdrawn notice leaves no trace" {
   expect account.posted?.follows == 1
 }
 
-test "a trip is remembered until it's over" {
-  (today, remembered) = each((11, "HOME OUT"), (12, "HOME"))
+test "a trip is remembered until it's been over for a year" {
+  (days_later, remembered) =
+    each((0, "HOME OUT"), (1, "HOME OUT"), (366, "HOME OUT"), (367, "HOME"))
   var account = told_of_first_trip()
   account.post(2, "Ann", change_to("HOME", none, trip(25)))
-  account.mark_collected(march(today))
+  account.mark_collected(march(11).plus_days(days_later) else panic("it's in 2028"))
   expect account.told.keys().sorted().join(" ") == remembered
 }

@@ -681,7 +681,7 @@ test "a collection at any point of a withdrawal is either too late or remembered
 // The times at which the watcher may find that a notice has been collected.
 type Discovery = at_once | after_restart | after_failure
 
-// A collection is when the watcher forgets the trips that are over.
+// A collection is when the watcher forgets old trips.
 test "today's trip isn't announced again when another notice is collected" with scenarios {
   at_the_office(() => {
     today = "Ann,out,2027-03-01,1A"
