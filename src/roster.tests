@@ -55,6 +55,10 @@ test "a name is one worker however it's capitalized or its accents are encoded" 
   expect roster.values().map(worker => worker.plans.size) == [2]
 }
 
+test "a name that's pasted with a zero-width space is the same worker" {
+  expect parse(file_of([headings, "Ann Berg\u{200b},out,2027-03-11,1A", "TRIPS,1"])) == just_ann()
+}
+
 test "a bad row is named, and the whole roster is refused" {
   (row, message) = each(
     ("Bob,out,2027-03-11", "row 3 doesn't have one cell for each heading"),
