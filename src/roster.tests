@@ -59,6 +59,23 @@ test "a name that's pasted with a zero-width space is the same worker" {
   expect parse(file_of([headings, "Ann Berg\u{200b},out,2027-03-11,1A", "TRIPS,1"])) == just_ann()
 }
 
+// A soft hyphen, zero-width spaces, and the marks that set the direction of text.
+const invisible =
+  "\u{ad}\u{200b}\u{2060}\u{feff}\u{61c}\u{200e}\u{200f}\u{202a}\u{202c}\u{202e}\u{2066}\u{2069}"
+
+test "no invisible character changes what a roster means, wherever it's put" {
+  file = file_of([headings, "A\u{30a}se Berg,out,2027-03-11,1A", "Bob,out,2027-03-11,", "TRIPS,2"])
+  mark = each(invisible.char_list())
+  for (at, _) in unicode.char_indices(file) {
+    expect parse("{file[..at]}{mark}{file[at..]}") == parse(file)
+  }
+}
+
+test "a joiner is kept, since it shapes the letters beside it" {
+  name = "\u{639}\u{644}\u{6cc}{each("\u{200c}", "\u{200d}")}\u{631}\u{636}\u{627}"
+  expect parse(file_of([headings, "{name},out,2027-03-11,", "TRIPS,1"])).values()[0].name == name
+}
+
 test "a bad row is named, and the whole roster is refused" {
   (row, message) = each(
     ("Bob,out,2027-03-11", "row 3 doesn't have one cell for each heading"),
