@@ -34,6 +34,7 @@
   notice is replaced with no further wait.
 - Case and spacing don't matter in headings, workers' names and trips' names, and trips' names are
   shown in capitals. In other cells case matters. Two workers with one name need telling apart.
+- Invisible characters that come with pasted text, such as zero-width spaces, are dropped.
 - Respelling a worker or renaming a trip cancels the old one and announces a new one. Renaming a
   column changes every trip that has a value in it.
 - Blank cells, blank rows and columns with no heading are ignored. Semicolons, tabs or bars may

@@ -129,8 +129,16 @@ fn next_cells(edit rows: csv.Reader) -> List<Text>? {
 
 // Removes the differences that a reader couldn't see, and keeps a cell to one line of a notice.
 fn tidy(cell: Str) -> Text {
-  words = unicode.split_where(cell, c => c.is_space()).filter(word => not word.is_empty())
+  visible = unicode.split_where(cell, is_invisible).join("")
+  words = unicode.split_where(visible, c => c.is_space()).filter(word => not word.is_empty())
   unicode.nfc(words.join(" "))
+}
+
+// Pasted text often has these. The two joiners aren't among them, since they shape some letters.
+fn is_invisible(c: Char) -> Bool {
+  unicode.is_default_ignorable(c)
+    and unicode.category(c) == :format
+    and c is not '\u{200c}' | '\u{200d}'
 }
 
 // The position of each column. `details` is sorted by heading.
