@@ -76,6 +76,11 @@ test "a joiner is kept, since it shapes the letters beside it" {
   expect parse(file_of([headings, "{name},out,2027-03-11,", "TRIPS,1"])).values()[0].name == name
 }
 
+test "a private note below the trips doesn't get the roster refused" {
+  lines = ["{headings},#notes", "Ann Berg,out,2027-03-11,1A,", ",,,,ring Bob", "TRIPS,1,,,"]
+  expect parse(file_of(lines.map(line => line[..]))) == just_ann()
+}
+
 test "a bad row is named, and the whole roster is refused" {
   (row, message) = each(
     ("Bob,out,2027-03-11", "row 3 doesn't have one cell for each heading"),
