@@ -164,6 +164,27 @@ fn expect_no_cut_loses_a_trip(file: Str, trips: Size) {
   }
 }
 
+test "a private column changes nothing, whichever rows have notes, and no cut loses a trip" {
+  set_time_limit(120s)
+  (heading, column) = (each("#notes", ""), each(0, 2, 4))
+  var grid = [
+    headings,
+    "Ann,out,2027-03-11,1A",
+    ",,,",
+    "Bob,out,2027-03-12,",
+    "TRIPS,2,,",
+    ",,,",
+  ].map(line => line.split(',').map(cell => copy cell))
+  plain = parse(grid.map(cells => "{cells.join(",")}\n").join(""))
+  for at, edit cells in grid {
+    cells.insert(column, if at == 0 { heading } else { each("", "12") })
+  }
+
+  file = grid.map(cells => "{cells.join(",")}\n").join("")
+  expect parse(file) == plain
+  expect_no_cut_loses_a_trip(file, 2)
+}
+
 test "no cut loses a trip, wherever a count of two digits is sorted to" {
   set_time_limit(120s)
   trips = each(10, 12, 21)
