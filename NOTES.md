@@ -37,9 +37,11 @@
 - Invisible characters that come with pasted text, such as zero-width spaces, are dropped.
 - Respelling a worker or renaming a trip cancels the old one and announces a new one. Renaming a
   column changes every trip that has a value in it.
-- Blank cells, blank rows and columns with no heading are ignored. Semicolons, tabs or bars may
-  separate the cells. A file has to end with a line break, unless its last row is the count and
-  something follows the number, as in `TRIPS,42,,`. A bare `TRIPS,4` may be the start of `TRIPS,42`.
+- Blank cells, blank rows and columns with no heading are ignored, and so is a row that has only
+  private notes. But a control character is refused even in a note, since it may be damage.
+- Semicolons, tabs or bars may separate the cells. A file has to end with a line break, unless its
+  last row is the count and something follows the number, as in `TRIPS,42,,`. A bare `TRIPS,4` may
+  be the start of `TRIPS,42`.
 - A roster that's missing or unreadable is refused like a faulty one, after five seconds. To cancel
   everything, save the headings and `TRIPS,0`.
 - `collect` takes the oldest notice first. It leaves one in which any change is no longer true.

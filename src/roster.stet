@@ -76,24 +76,23 @@ fn parse_rows(text: Str) -> Roster {
   // Only the headings choose the separator, so that the order of the rows can't.
   var rows = csv.reader(text, csv.guess_separator(text.cut('\n').0))
   columns = Columns.of(next_cells(edit rows) else [])
-  var roster = Roster(), stated: Text? = none, ends_with_trip = false
+  var roster = Roster(), stated: Text? = none, ends_with_count = false
   while next_cells(edit rows) is some(cells) {
-    filled = cells.filter(cell => not cell.is_empty())
-    ends_with_trip = not filled[0].equals_no_case_ascii("trips")
-    if ends_with_trip {
-      add_trip(edit roster, columns, cells) catch RowFault(fault) {
+    kind = columns.kind_of(cells)
+    ends_with_count = kind is :count(_)
+    match kind {
+      :trip => add_trip(edit roster, columns, cells) catch RowFault(fault) {
         fail Problem.bad_row(rows.row_number, fault)
       }
-    } else if filled.size == 2 and stated is none {
-      stated = filled[1]
-    } else {
-      fail Problem.bad_row(rows.row_number, :bad_count_row)
+      :count(some(count)) if stated is none => stated = count
+      :count(_) => fail Problem.bad_row(rows.row_number, :bad_count_row)
+      :notes => {}
     }
   }
 
   // A trip that's cut off in its last cell would still be counted, and "TRIPS,1" may be all that's
   // been saved of "TRIPS,12". A count that's followed by a separator or a quote is finished.
-  is_unfinished = if ends_with_trip { not text.ends_with("\n") } else { ends_in_digit(text) }
+  is_unfinished = if ends_with_count { ends_in_digit(text) } else { not text.ends_with("\n") }
   if is_unfinished { fail Problem.unfinished_row }
   check_count(roster, stated)
   roster
@@ -142,12 +141,23 @@ fn is_invisible(c: Char) -> Bool {
 }
 
 // The position of each column. `details` is sorted by heading.
-type Columns { count: Size, worker: Size, trip: Size, date: Size, details: List<(Text, Size)> }
+type Columns {
+  count: Size,
+  worker: Size,
+  trip: Size,
+  date: Size,
+  details: List<(Text, Size)>,
+  private: Set<Size>,
+}
 
 fn Columns.of(headings: [Text]) -> Columns {
-  var positions = Map<Text, Size>()
+  var positions = Map<Text, Size>(), private = Set<Size>()
   for at, heading in headings {
-    if is_private(heading) { continue }
+    if is_private(heading) {
+      private.add(at)
+      continue
+    }
+
     column = unicode.lower(heading)
     if positions.has(column) { fail Problem.repeated_column(column) }
     positions[column] = at
@@ -157,11 +167,34 @@ fn Columns.of(headings: [Text]) -> Columns {
   trip = positions.swap_remove("trip") else fail Problem.missing_column("trip")
   date = positions.swap_remove("date") else fail Problem.missing_column("date")
   details = positions.map((column, at) => (copy column, at)).sorted()
-  Columns { count: headings.size, worker, trip, date, details }
+  Columns { count: headings.size, worker, trip, date, details, private }
 }
 
 // Such a column is the coordinator's own, and no part of anybody's plans.
 fn is_private(heading: Str) -> Bool { heading.is_empty() or heading.starts_with("#") }
+
+// The count's row has none if its number is missing, or isn't all that follows the word.
+type RowKind = trip | count(Text?) | notes
+
+// Notes are ignored on any row, but the count itself may be in a private column.
+fn Columns.kind_of(self, cells: [Text]) -> RowKind {
+  for at, cell in cells {
+    if cell.equals_no_case_ascii("trips") { return :count(@count_from(cells, at + 1)) }
+    if not cell.is_empty() and not @private.has(at) { return :trip }
+  }
+
+  :notes
+}
+
+fn Columns.count_from(self, cells: [Text], start: Size) -> Text? {
+  var count: Text? = none
+  for at in start..cells.size {
+    if cells[at].is_empty() { continue }
+    if count is none { count = cells[at] } else if not @private.has(at) { return none }
+  }
+
+  count
+}
 
 fn add_trip(edit roster: Roster, columns: Columns, cells: [Text]) {
   if cells.size != columns.count { fail RowFault.wrong_length }
