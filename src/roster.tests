@@ -81,6 +81,11 @@ test "a private note below the trips doesn't get the roster refused" {
   expect parse(file_of(lines.map(line => line[..]))) == just_ann()
 }
 
+test "commas in a heading don't hide that semicolons separate the cells" {
+  first_row = "worker;trip;date;seat;#notes (visa, medical, diet, bags, cabin, other)"
+  expect parse(file_of([first_row, "Ann Berg;out;2027-03-11;1A;", "TRIPS;1"])) == just_ann()
+}
+
 test "a bad row is named, and the whole roster is refused" {
   (row, message) = each(
     ("Bob,out,2027-03-11", "row 3 doesn't have one cell for each heading"),
