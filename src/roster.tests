@@ -86,6 +86,21 @@ test "commas in a heading don't hide that semicolons separate the cells" {
   expect parse(file_of([first_row, "Ann Berg;out;2027-03-11;1A;", "TRIPS;1"])) == just_ann()
 }
 
+test "the separator is found, whatever else is in the headings, above them or below them" {
+  separators = [",", ";", "\t", "|"]
+  separator = each(separators)
+  others = separators.filter(other => other != separator).map(other => other.repeat(9)).join("x")
+  above = each("", "\n", "\u{feff}\r\n", "{separator.repeat(4)}\n")
+  heading = each("#notes", "#{others}", "\"#my\nnotes\"")
+  note = each("", others, "\"{"{others}\n".repeat(30)}\"")
+  lines = [
+    [heading, "worker", "trip", "date", "seat"].join(separator),
+    [note, "Ann Berg", "out", "2027-03-11", "1A"].join(separator),
+    ["TRIPS", "1"].join(separator),
+  ]
+  expect parse("{above}{lines.join("\n")}\n") == just_ann()
+}
+
 test "a bad row is named, and the whole roster is refused" {
   (row, message) = each(
     ("Bob,out,2027-03-11", "row 3 doesn't have one cell for each heading"),
@@ -104,6 +119,7 @@ test "a bad row is named, and the whole roster is refused" {
 test "a file that isn't a roster is refused" {
   expect problem_with("") == `its first row has no "worker" heading`
   expect problem_with(file_of(["worker,trip"])) == `its first row has no "date" heading`
+  expect problem_with(file_of(["worker;date"])) == `its first row has no "trip" heading`
   expect problem_with(file_of(["{headings},Seat"])) == `its first row has the heading "seat" twice`
   expect problem_with([0xc5, 's', 'e']) == "it isn't UTF-8 text, so save it as CSV UTF-8"
   expect parse(file_of([headings, "\"Ann"])) fails Problem.not_csv(_)
