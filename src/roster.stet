@@ -73,8 +73,7 @@ pub fn parse(bytes: [u8]) -> Roster {
 fn parse_rows(text: Str) -> Roster {
   claim if ends_in_digit(text) { fails }
 
-  // Only the headings choose the separator, so that the order of the rows can't.
-  var rows = csv.reader(text, csv.guess_separator(text.cut('\n').0))
+  var rows = csv.reader(text, separator_of(text))
   columns = Columns.of(next_cells(edit rows) else [])
   var roster = Roster(), stated: Text? = none, ends_with_count = false
   while next_cells(edit rows) is some(cells) {
@@ -96,6 +95,19 @@ fn parse_rows(text: Str) -> Roster {
   if is_unfinished { fail Problem.unfinished_row }
   check_count(roster, stated)
   roster
+}
+
+const separators: List<csv.Separator> = [',', ';', '\t', '|']
+
+// Returns the one that finds the most required headings. The order of the other rows can't sway it.
+fn separator_of(text: Str) -> csv.Separator {
+  separators.min_by(separator => -required_headings(text, separator)) else panic("there are four")
+}
+
+fn required_headings(text: Str, separator: csv.Separator) -> Size {
+  var rows = csv.reader(text, separator)
+  headings = next_cells(edit rows) catch _ { return 0 }
+  (headings else []).count(heading => unicode.lower(heading) is "worker" | "trip" | "date")
 }
 
 fn ends_in_digit(text: Str) -> Bool { text.bytes.last() is some('0'..='9') }
