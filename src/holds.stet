@@ -209,6 +209,11 @@ pub fn Holds.next_deadline(self, now: MonotonicTime) -> MonotonicTime? {
     result is some(first) and first <= @shuffled_at + @policy.quiet
   }
 
+  // Nor does it spin, or wake for a time that's nobody's deadline.
+  claim if result is some(first) {
+    first > now and (first == @shuffled_at + @policy.quiet or @near_deadlines.values().has(first))
+  }
+
   deadlines = @near_deadlines.values() + [@shuffled_at + @policy.quiet]
   deadlines.filter(deadline => deadline > now).min()
 }

@@ -167,6 +167,16 @@ fn backlogs_of(accounts: Ledger, crew: Roster, today: Date) -> Map<Text, Backlog
 
 // Makes the outbox hold just the released changes. A notice that's already right is left alone.
 fn Watcher.replace_notices(self, edit box: Outbox, released: Map<Text, Changes>, today: Date) {
+  // Every notice that differs from what's released is taken back, and no other.
+  claim if succeeds { Outbox.withdraw returned _ }
+  claim before Outbox.withdraw(from, workers, _) {
+    every worker: Text {
+      workers.has(worker)
+        == (from.ledger.posted_to(worker) is some(notice)
+          and released.get(worker) != notice.changes)
+    }
+  }
+
   // Each new notice says just what was released for its worker.
   claim before Outbox.post(_, drafts) {
     every draft in drafts { released.get(draft.worker) == draft.changes }
