@@ -633,7 +633,7 @@ test "whatever fails while notices are replaced and collected, each change is to
     process = start_command(watch)
     wait(1s)
 
-    simulate(except: [:clock_jump], () => {
+    simulate(() => {
       _ = tasks.all(
         () => run_command("collect crew"),
         () => save(["ann,OUT,2027-03-21,", "bob,OUT,2027-03-20,"]),
