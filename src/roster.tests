@@ -212,6 +212,11 @@ test "no cut loses a trip, wherever a count of two digits is sorted to" {
   expect_no_cut_loses_a_trip(counted_file(each(Layout.all), trips, each(0..=trips)), trips)
 }
 
+test "no cut loses a trip when there's an invisible character inside the count" {
+  file = counted_file(:plain, 12, trips_above: 1)
+  expect_no_cut_loses_a_trip(file.replace("TRIPS,12", "TRIPS,1{each(invisible.char_list())}2"), 12)
+}
+
 test "no cut loses a trip when the count has three digits" {
   set_time_limit(120s)
   expect_no_cut_loses_a_trip(counted_file(:plain, 103, trips_above: each(0, 1, 10, 103)), 103)
