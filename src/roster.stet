@@ -91,7 +91,12 @@ fn parse_rows(text: Str) -> Roster {
 
   // A trip that's cut off in its last cell would still be counted, and "TRIPS,1" may be all that's
   // been saved of "TRIPS,12". A count that's followed by a separator or a quote is finished.
-  is_unfinished = if ends_with_count { ends_in_digit(text) } else { not text.ends_with("\n") }
+  is_unfinished = if ends_with_count {
+    ends_in_digit(text) or ends_in_digit(unicode.trim_where(text, is_invisible))
+  } else {
+    not text.ends_with("\n")
+  }
+
   if is_unfinished { fail Problem.unfinished_row }
   check_count(roster, stated)
   roster
