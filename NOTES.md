@@ -11,15 +11,31 @@
    wait for the shuffling to end, as the spec says, so that worker may get two notices.
 4. **Does the crew already know the first roster?** Today nobody is taken to know anything, so the
    first notices list every coming trip as new.
+5. **If `collect` is killed or can't print, is it better to lose a notice or to repeat one?** Today
+   a notice counts as told once it has moved. So SIGKILL, a power cut or a broken pipe can leave one
+   in collected/ unsent, and only the last of those is reported. Printing first would lose none, but
+   could repeat one, or send one that was being withdrawn.
+6. **Should a roster that's open for writing ever be believed?** Today it is after five seconds with
+   no change, because some spreadsheets never close it. So an overwrite in place that stalls for
+   longer can cancel a trip, and saves that keep coming faster hold up even tomorrow's notices.
+   Waiting for the close would mend the first, but would send nothing while that spreadsheet is
+   open.
+7. **Should the outbox be emptied while the roster is refused?** Today it isn't, so if the faulty
+   save was an undo, a sender that moves the files itself still takes that notice. `collect`
+   doesn't. Emptying it would hold back true notices too.
+8. **Should a deleted notice count as told?** Today it does, so that a sender can move notices
+   anywhere. But then deleting the outbox by mistake loses them. Counting only those in collected/
+   would post them again, and senders would have to leave each one there until the watcher saw it.
 
 ## Rules that always hold
 1. I only get a notice when my own plans differ from what I was last told.
 2. A change that's undone before my notice is collected sends me nothing.
 3. Each notice describes the difference from the last one that was collected for me.
-4. Sorting the rows, or a half-saved roster, never cancels my trip.
+4. Sorting the rows, or a half-saved roster, never cancels my trip. Question 6 has the exception.
 5. I hear quickly of a change to today or tomorrow, however long the shuffling goes on. I hear of
    a distant one when it has ended, and not before.
-6. A notice is either collected or withdrawn, never both. No crash loses a change or tells it twice.
+6. A notice is either collected or withdrawn, never both. No crash of the watcher loses a change or
+   tells it twice, and nor does asking `collect` to stop. Question 5 says where that ends.
 
 ## Other rules
 - A change is near if the trip was near or now is. A held change becomes near at midnight.
@@ -49,4 +65,5 @@
 - One watcher runs on a folder at a time. It won't start with a damaged ledger, or with notices and
   no ledger. If the disk fails later, it says so and keeps trying. Meanwhile it still withdraws a
   notice that's no longer true, and the changes for its replacement wait as new ones do.
-- A missing outbox stops notices. Once it's made again, those that were in it count as collected.
+- A missing outbox or state/drafts stops notices, and is reported. Once the folder is made again,
+  any notices that were in it count as collected.

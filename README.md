@@ -58,9 +58,11 @@ against the roster first, so it leaves an undone change even if the watcher is d
 SIGTERM or SIGHUP, it prints the notice that it has in hand and then stops.
 
 Your own sender can collect too: **move a notice to FOLDER/collected first, and send it only if the
-move worked.** That skips the check, so it can take a notice in the moment between an undo and the
-withdrawal, and the worker then gets a correction. Any notice that leaves the outbox, even by `rm`,
-counts as told. Sending it is the collector's job, and so is clearing out FOLDER/collected.
+move worked.** That skips the check, so it can take a notice between an undo and the withdrawal, and
+the worker then gets a correction. That's usually a moment. But it's up to ten seconds for a roster
+that has to settle (see Limits), and it lasts as long as the roster is refused or the watcher is
+down. Any notice that leaves the outbox, even by `rm`, counts as told. Sending it is the collector's
+job, and so is clearing out FOLDER/collected.
 
 Both commands exit with 1 for a failure, and with 2 for a wrong command line.
 
@@ -81,13 +83,16 @@ ledger, the date, the time and the options.
   off, so long as the worker still has one. Which saves count as shuffling is only tested.
 - **What the watcher does about it.** It only decides on a roster that's accepted. It picks for
   withdrawal just the notices that differ from what's released, including those that were undone.
+  After a failure it takes back none that's still true. That it takes back the rest is only tested.
   It drafts what's released for each other worker, unless their notice has just been collected.
   Posting saves the ledger before it puts a notice in the outbox.
 - **What `collect` takes.** It moves a notice only after a check of that notice against an accepted
   roster, which passes just if every change in it is still news. It prints only after its own move
-  has worked. That its reading of the roster is the latest one is only tested.
-- **The count.** A file that ends in a digit is refused, so a cut can't shorten the count. The check
-  of the count passes just if it's the number of trips that were read. Reading them is only tested.
+  has worked, and then always tries to. That its reading of the roster is the latest one, and that a
+  signal can't come between the move and the print, are only tested.
+- **The count.** A file that ends in a digit is refused. The check of the count passes just if it's
+  the number of trips that were read. Reading them, and that no cut can shorten the count, are only
+  tested.
 
 That a new notice starts from what the worker was told is checked on every call.
 
@@ -96,16 +101,28 @@ That a new notice starts from what the worker was told is checked on every call.
   at every byte, with the count in different places, and one is shuffled.
 - When a save has finished, the options and their defaults, local dates, and the notices' words.
 - The loops that hand each step's result to the next, and the moves of the files. That includes the
-  rule that a notice is never both collected and withdrawn, and that no crash loses or repeats one.
+  rule that a notice is never both collected and withdrawn, and that no crash of the watcher loses
+  or repeats one.
 
 The whole program runs on a simulated machine against a model of the crew, with racing collectors,
-kills, power cuts and failing disks. The scripts in test/ use real files, and 100,000 trips.
+kills, power cuts, failing disks and jumps of the clock. The scripts in test/ use real files, and
+100,000 trips.
 
 ## Limits
 `collect` can't see an undo that's saved between its check of a notice and the move. It rereads the
 roster when its size or time changes, and otherwise every 200 ms, so an edit that keeps both can be
 missed for that long. In either case the worker then gets a correction.
 
+If `collect` gets SIGKILL or the power fails, the last notice that it moved may not have been
+printed, and nothing says so. If it can't print, it names that notice and stops. Either way the
+notice counts as told, so send it from FOLDER/collected.
+
 The count can't expose a file that's overwritten in place and is part old, part new. So a roster
 that's open for writing, or of which Linux can't say, has to stay the same for five seconds. A
-writer that stalls for longer, or dies, where the mix is a valid roster would be believed.
+writer that stalls for longer, or dies, where the mix is a valid roster would be believed. Linux
+can't say for a link, a network disk or, unless the watcher is root, another user's file. Saves of
+such a roster hold up all notices for as long as they keep coming less than five seconds apart.
+
+A ledger that's put back from a backup knows nothing of later notices. It uses their numbers again,
+and won't withdraw those that are still in the outbox, so stop the watcher, collect them and clear
+out FOLDER/collected before you restore it.
