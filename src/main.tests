@@ -4,12 +4,13 @@ import sim
 import tasks
 import unix
 import server/scenarios {
-  CommandResult, main_host, move_clock, read_file, run_command, start_command, wait, write_file,
+  CommandResult, HostProcess, main_host, move_clock, read_file, run_command, start_command, wait,
+  write_file,
 }
 import ./crew { Crew }
 import ./office {
   roster_of, move_all_out, move_out, outbox_files, save, save_in_place, start_watcher,
-  start_with_crew_told,
+  start_with_crew_told, status_page,
 }
 
 fn at_the_office(scene: fn()) { scenarios.run(main, autostart: false, scene) }
@@ -787,5 +788,83 @@ test "while the ledger can't be saved, a notice stays in the outbox just if it's
     wait(6s)
     notices = move_all_out()
     expect notices.contains("To: Ann") == (out != :undo) and not notices.contains("was 2A")
+  })
+}
+
+// Saves Ann's and Bob's seats for tomorrow, with any other rows below them.
+fn save_seats(ann: Str, bob: Str, others: [Str] = []) {
+  save(["Ann,out,2027-03-02,{ann}"[..], "Bob,out,2027-03-02,{bob}"[..]] + others)
+  wait(1s)
+}
+
+// Tells Ann of seat 1A and Bob of seat 2B, and returns a watcher that has this wait for near
+// changes.
+fn start_with_seats_told(near_wait: Duration = 0s) -> HostProcess {
+  save_seats("1A", "2B")
+  process = start_command("watch crew --quiet 1h --near-wait {near_wait}")
+  wait(near_wait + 1s)
+  expect run_command("collect crew").stdout.count("New: OUT") == 2
+  wait(1s)
+  process
+}
+
+// A notice as collect prints it.
+fn seat_notice(to: Str, number: Int, follows: Int, seat: Str, is_repeat: Bool = false) -> Text {
+  mark = if is_repeat { "Repeat: ignore this if you have had it already\n" } else { "" }
+  heading = "To: {to}\nNotice {number}, which follows notice {follows}\n{mark}"
+  "{heading}\nChanged: OUT\n  date: Tue 2 Mar 2027\n  seat: {seat}\n\n"
+}
+
+fn fail_to_print() {
+  process = start_command("collect crew")
+  process.close_output()
+  expect process.wait_for_exit(1m) == 1
+  wait(1s)
+}
+
+const all_told = "Everybody has been told.\n"
+const ann_unsent = "Collected, but perhaps not sent:\n  Ann: notice 3\n"
+
+test "a notice that collect couldn't print is listed until the next collect repeats it"
+    with scenarios {
+  at_the_office(() => {
+    _ = start_with_seats_told()
+    save_seats("4C", "2B")
+    fail_to_print()
+    if each(false, true) { fail_to_print() }  // The repeat may fail too.
+    expect status_page() == ann_unsent
+    expect run_command("collect crew")
+      == CommandResult { stdout: seat_notice("Ann", 3, 1, "4C (was 1A)", is_repeat: true) }
+    expect run_command("collect crew") == CommandResult {}
+    wait(1s)
+    expect status_page() == all_told
+  })
+}
+
+test "a repeat comes first, though it's been undone and collected/ has been cleared out"
+    with scenarios {
+  at_the_office(() => {
+    _ = start_with_seats_told()
+    save_seats("4C", "2B")
+    fail_to_print()
+    expect read_file("crew/collected/00000003-ann.txt") is not none
+    main_host().edit_disk(disk => disk.files.retain((path, _) => not path.contains("collected/")))
+    save_seats("1A", "2B")
+    repeat = seat_notice("Ann", 3, 1, "4C (was 1A)", is_repeat: true)
+    expect run_command("collect crew")
+      == CommandResult { stdout: repeat + seat_notice("Ann", 4, 3, "1A (was 4C)") }
+  })
+}
+
+test "a notice is listed and repeated even while the roster is refused" with scenarios {
+  at_the_office(() => {
+    _ = start_with_seats_told()
+    save_seats("4C", "2B")
+    fail_to_print()
+    write_file("crew/roster.csv", "")
+    wait(6s)
+    expect status_page().starts_with("NOTICES HAVE STOPPED") and status_page().ends_with(ann_unsent)
+    expect run_command("collect crew")
+      == CommandResult { stdout: seat_notice("Ann", 3, 1, "4C (was 1A)", is_repeat: true) }
   })
 }

@@ -52,3 +52,9 @@ pub fn start_with_crew_told(rows: [Str]) -> HostProcess {
   wait(100ms)
   process
 }
+
+// What status.txt says below the time.
+pub fn status_page() -> Text {
+  page = read_file("crew/status.txt") else panic("there's no status.txt")
+  page.cut('\n').1 else panic("it has no second line")
+}
