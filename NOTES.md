@@ -11,10 +11,6 @@
    wait for the shuffling to end, as the spec says, so that worker may get two notices.
 4. **Does the crew already know the first roster?** Today nobody is taken to know anything, so the
    first notices list every coming trip as new.
-5. **If `collect` is killed or can't print, is it better to lose a notice or to repeat one?** Today
-   a notice counts as told once it has moved. So SIGKILL, a power cut or a broken pipe can leave one
-   in collected/ unsent, and only the last of those is reported. Printing first would lose none, but
-   could repeat one, or send one that was being withdrawn.
 6. **Should a roster that's open for writing ever be believed?** Today it is after five seconds with
    no change, because some spreadsheets never close it. So an overwrite in place that stalls for
    longer can cancel a trip, and saves that keep coming faster hold up even tomorrow's notices.
@@ -35,7 +31,10 @@
 5. I hear quickly of a change to today or tomorrow, however long the shuffling goes on. I hear of
    a distant one when it has ended, and not before.
 6. A notice is either collected or withdrawn, never both. No crash of the watcher loses a change or
-   tells it twice, and nor does asking `collect` to stop. Question 5 says where that ends.
+   tells it twice, and nor does asking `collect` to stop.
+7. Every notice that `collect` takes gets printed whole, by that run or a later one, and any second
+   printing is marked as a repeat. None is repeated while a running `collect` has it in hand, or if
+   another sender moved it.
 
 ## Other rules
 - A change is near if the trip was near or now is. A held change becomes near at midnight.
@@ -61,6 +60,8 @@
 - A roster that's missing or unreadable is refused like a faulty one, after five seconds. To cancel
   everything, save the headings and `TRIPS,0`.
 - `collect` takes the oldest notice first. It leaves one in which any change is no longer true.
+- A notice that a running `collect` has in hand is listed as perhaps not sent too. One that's due
+  for a repeat is in collected/ as well, unless the disk is full, but it shouldn't be sent by hand.
 - Notices are numbered across the whole crew, and a withdrawn one leaves a gap.
 - One watcher runs on a folder at a time. It won't start with a damaged ledger, or with notices and
   no ledger. If the disk fails later, it says so and keeps trying. Meanwhile it still withdraws a

@@ -57,6 +57,11 @@ time. What everybody has been told is in FOLDER/state, so keep that. Dates are l
 against the roster first, so it leaves an undone change even if the watcher is down. At Ctrl-C,
 SIGTERM or SIGHUP, it prints the notice that it has in hand and then stops.
 
+If it takes a notice and then can't print it, gets SIGKILL or loses power, the next `collect` prints
+that notice first, whatever the roster now says. It has a new third line, `Repeat: ignore this if
+you have had it already`. Until then it's kept in FOLDER/state/unsent, where `collect` has to be able
+to write, and status.txt lists it under `Collected, but perhaps not sent:`.
+
 Your own sender can collect too: **move a notice to FOLDER/collected first, and send it only if the
 move worked.** That skips the check, so it can take a notice between an undo and the withdrawal, and
 the worker then gets a correction. That's usually a moment. But it's up to ten seconds for a roster
@@ -87,9 +92,12 @@ ledger, the date, the time and the options.
   It drafts what's released for each other worker, unless their notice has just been collected.
   Posting saves the ledger before it puts a notice in the outbox.
 - **What `collect` takes.** It moves a notice only after a check of that notice against an accepted
-  roster, which passes just if every change in it is still news. It prints only after its own move
-  has worked, and then always tries to. That its reading of the roster is the latest one, and that a
-  signal can't come between the move and the print, are only tested.
+  roster, which passes just if every change in it is still news. That its reading of the roster is
+  the latest one is only tested.
+- **What `collect` prints.** It prints a notice unmarked only after its own move has worked, and lets
+  go of a notice only after a write of it has succeeded. It makes its repeats before it takes any
+  other. That a kill or a power cut leaves the notice to be repeated, that two runs never have the
+  same one, and that a signal can't come between the move and the print, are only tested.
 - **The count.** A file that ends in a digit is refused. The check of the count passes just if it's
   the number of trips that were read. Reading them, and that no cut can shorten the count, are only
   tested.
@@ -113,9 +121,9 @@ kills, power cuts, failing disks and jumps of the clock. The scripts in test/ us
 roster when its size or time changes, and otherwise every 200 ms, so an edit that keeps both can be
 missed for that long. In either case the worker then gets a correction.
 
-If `collect` gets SIGKILL or the power fails, the last notice that it moved may not have been
-printed, and nothing says so. If it can't print, it names that notice and stops. Either way the
-notice counts as told, so send it from FOLDER/collected.
+A notice counts as printed once standard output has accepted all of it, so `collect` can't know if
+a pipe's reader then drops it. While one `collect` is stuck on a notice, another may print that
+worker's next one, and the numbers show their order.
 
 The count can't expose a file that's overwritten in place and is part old, part new. So a roster
 that's open for writing, or of which Linux can't say, has to stay the same for five seconds. A

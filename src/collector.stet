@@ -9,45 +9,93 @@ import ./folders { Folders }
 import ./notices { Notice }
 import ./outbox { is_still_true }
 import ./roster_file { RosterFile }
+import ./unsent { InHand }
 
 // How the roster's file looked just before it was last read, and when that was.
 type Look { stat: io.Stat?, at: MonotonicTime }
 
-// Moves each notice that's still true to collected/, and prints it. A cancel stops it between two
-// notices.
+// Repeats each notice that an earlier run may not have printed. Then it moves each that's still
+// true to collected/, and prints it. A cancel stops it between two notices.
 pub fn run(place: Folders, today: Date) {
-  // A notice is printed only by the collector whose rename took it.
-  claim before io.write_stdout(_) { last take_out returned true }
-
-  // That collector always goes on to print it, unless it's killed first.
-  claim after take_out(_, _) returned true { io.write_stdout called }
-
   // No notice is taken without a check of its own, and no check without a new look at the roster.
-  claim before take_out(_, file) {
+  claim before unsent.take_from_outbox(_, file) {
     last is_still_true(notice: checked) returned true and file == checked.file_name()
   }
 
   claim before is_still_true { keep_up.calls.size > is_still_true.calls.size }
 
+  // Repeats come before any other notice.
+  claim before repeat(_, _) { unsent.take_from_outbox never called }
+  claim never uses io.write_stdout except [repeat, take_and_print]
+
   accounts = outbox.read_ledger(place)
   io.make_folders(place.collected())
+  io.make_folders(place.unsent())
+  for file in unsent.files(place) {
+    stop_if_canceled()
+    as_cleanup(() => repeat(place, file))
+  }
+
   var roster = RosterFile.new(place.roster()), last_look: Look? = none
   for (worker, notice) in accounts.posted() {
     // A slow reader can keep this loop going while the coordinator saves again.
     keep_up(edit roster, edit last_look, place)
     if not is_still_true(notice, worker, accounts, roster, today) { continue }
     stop_if_canceled()
-    as_cleanup(() => hand_over(place, notice))
+    as_cleanup(() => take_and_print(place, notice))
   }
+
+  as_cleanup(() => unsent.sync(place))
+}
+
+fn repeat(place: Folders, file: Str) {
+  // A notice that was taken before is only printed with its mark.
+  claim before print(_, _, text) { last notices.as_repeat returned marked and text == marked }
+
+  claim if succeeds {
+    after unsent.take_again(_, _) returned some(_) { print returned _ }
+  }
+
+  taken = unsent.take_again(place, file) else return
+  text = notices.as_repeat(taken.text())
+  print(place, taken, text)
 }
 
 // A notice counts as told once it has moved, so a cancel mustn't come between these two steps.
-fn hand_over(place: Folders, notice: Notice) {
-  file = notice.file_name()
-  if not take_out(place, file) { return }
-  io.write_stdout("{notice.text()}\n") catch e {
-    fail error.other("{file} was collected, but couldn't be printed: {e.reason}")
+fn take_and_print(place: Folders, notice: Notice) {
+  // A notice is printed unmarked only by the collector whose rename took it.
+  claim before print(_, _, _) {
+    any unsent.take_from_outbox(_, _) returned taken { taken is not none }
   }
+
+  // That collector always goes on to print it, unless it's killed first.
+  claim after unsent.take_from_outbox(_, _) returned some(_) { print called }
+
+  file = notice.file_name()
+  taken = unsent.take_from_outbox(place, file) catch e {
+    if e.reason is :missing { fail e }
+
+    // A rename can take effect and then fail to be synced.
+    fail error.other("{file} wasn't printed, and is left for the next collect: {e.reason}")
+  }
+
+  if take taken is some(in_hand) { print(place, in_hand, notice.text()) }
+}
+
+fn print(place: Folders, take notice: InHand, text: Str) {
+  // A notice stays among the unsent until all of it has been written.
+  claim before InHand.mark_printed(_, _) { io.write_stdout returned _ }
+  claim if succeeds { io.write_stdout returned _ }
+
+  notice.copy_to_collected(place) catch e {
+    fail error.other("{notice.file} wasn't printed, since collected/ can't take it: {e.reason}")
+  }
+
+  io.write_stdout("{text}\n") catch e {
+    fail error.other("{notice.file} was collected, but couldn't be printed: {e.reason}")
+  }
+
+  notice.mark_printed(place)
 }
 
 fn stop_if_canceled() {
@@ -82,17 +130,5 @@ fn wait_for_whole(edit roster: RosterFile) {
       :refused(why) => fail error.other("roster.csv is refused: {system.unquoted_line(why)}")
       :being_saved => _ = tasks.sleep(roster_file.recheck_time)
     }
-  }
-}
-
-// Returns false if the watcher or another collector got there first.
-fn take_out(place: Folders, file: Str) -> Bool {
-  claim if succeeds and result { io.rename returned _ }
-
-  outbox.move_out(place, file, place.collected(), durable: true) catch e {
-    if e.reason is :missing { fail e }
-
-    // A rename can take effect and then fail to be synced.
-    fail error.other("{file} wasn't printed, and may be in collected/ all the same: {e.reason}")
   }
 }

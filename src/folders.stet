@@ -8,4 +8,5 @@ pub fn Folders.outbox(self) -> Path { "{@top}/outbox" }
 pub fn Folders.collected(self) -> Path { "{@top}/collected" }
 pub fn Folders.state(self) -> Path { "{@top}/state" }
 pub fn Folders.drafts(self) -> Path { "{@state()}/drafts" }
+pub fn Folders.unsent(self) -> Path { "{@state()}/unsent" }
 pub fn Folders.ledger(self) -> Path { "{@state()}/ledger.json" }

@@ -331,11 +331,14 @@ test "collect takes a notice about today's trip until local midnight" with scena
   })
 }
 
+// A collect of two notices makes fewer file operations than this.
+const last_operation = 120
+
 // Runs collect on Ann's and Bob's notices, and holds it up just before a file operation, while the
 // coordinator saves. Expects Bob's notice to be left if Ann's had yet to be taken by then.
 fn expect_bob_left_after(coordinator: concurrent fn()) {
   post_and_stop()
-  operation = each(1..=60)
+  operation = each(1..=last_operation)
   (result, waiting) = sim.pause_at_file_operation(
     operation,
     1m,
@@ -346,7 +349,7 @@ fn expect_bob_left_after(coordinator: concurrent fn()) {
     },
   )
 
-  if operation == 60 { expect waiting is none }  // So no operation was left out.
+  if operation == last_operation { expect waiting is none }  // So no operation was left out.
   if waiting == 2 {
     expect result == CommandResult { stdout: "{first_for_ann}\n" }
   }
@@ -407,7 +410,7 @@ test "wherever collect is asked to stop, each notice is printed or still waiting
     save([ann_out, bob_out])
     post_everything()
     (signal, exit_code) = each((unix.SignalKind.int, 130), (:term, 143), (:hup, 129))
-    operation = each(1..=60)
+    operation = each(1..=last_operation)
     process = start_command("collect crew")
     (ended, signaled) = sim.pause_at_file_operation(
       operation,
@@ -416,7 +419,7 @@ test "wherever collect is asked to stop, each notice is printed or still waiting
       _ => process.signal(signal),
     )
 
-    if operation == 60 { expect signaled is none }  // So no operation was left out.
+    if operation == last_operation { expect signaled is none }  // So no operation was left out.
     expect ended == if signaled is none { 0 } else { exit_code }
     expect process.stdout() + run_command("collect crew").stdout
       == "{first_for_ann}\n{first_for_bob}\n"
@@ -480,7 +483,7 @@ test "whichever folder goes and whenever, collect prints every notice or fails" 
     save([ann_out, bob_out])
     post_everything()
     folder = each_folder()
-    operation = each(1..=60)
+    operation = each(1..=last_operation)
     (result, has_gone) = sim.pause_at_file_operation(
       operation,
       1m,
@@ -488,7 +491,7 @@ test "whichever folder goes and whenever, collect prints every notice or fails" 
       _ => set_aside(folder),
     )
 
-    if operation == 60 { expect has_gone is none }  // So no operation was left out.
+    if operation == last_operation { expect has_gone is none }  // So no operation was left out.
     expect result.exit_code
       == if result.stdout == "{first_for_ann}\n{first_for_bob}\n" { 0 } else { 1 }
   })
@@ -898,8 +901,6 @@ fn collect_until(operation: Int) -> Text {
   process.stdout()
 }
 
-const last_operation = 100
-
 test "wherever collect is killed, each notice is printed or else moved by a sender" with scenarios {
   set_time_limit(120s)
   at_the_office(() => {
@@ -958,5 +959,34 @@ test "whatever fails while collect runs beside the watcher, each notice is print
     wait(10s)
     expect_each_sent(printed, moved: "")
     expect status_page() == all_told
+  })
+}
+
+test "collect needs no free space" with scenarios {
+  at_the_office(() => {
+    post_and_stop()
+    fail_to_print()
+    DiskFault.full.set(true)
+    expect_each_sent(run_command("collect crew").stdout, moved: "")
+    expect read_file("crew/collected/00000002-bob.txt") == first_for_bob
+  })
+}
+
+test "collect works in an older version's folder, which has no state/unsent" with scenarios {
+  at_the_office(() => {
+    post_and_stop()
+    set_aside("crew/state/unsent")
+    if each(false, true) { post_everything() }
+    expect run_command("collect crew")
+      == CommandResult { stdout: "{first_for_ann}\n{first_for_bob}\n" }
+  })
+}
+
+test "collect leaves a notice that a sender moved, though a power cut left it in the outbox too"
+    with scenarios {
+  at_the_office(() => {
+    post_and_stop()
+    write_file("crew/collected/00000001-ann.txt", first_for_ann)
+    expect run_command("collect crew") == CommandResult { stdout: "{first_for_bob}\n" }
   })
 }

@@ -30,6 +30,25 @@ pub fn Notice.text(self) -> Text {
   text
 }
 
+// Takes a notice's text, and marks it on a new third line.
+pub fn as_repeat(text: Str) -> Text {
+  (to, number, rest) = cut_heading(text)
+  "{to}\n{number}\nRepeat: ignore this if you have had it already\n{rest}"
+}
+
+// Takes a notice's text, and returns a label such as "Ann: notice 3".
+pub fn label_of(text: Str) -> Text {
+  (to, number, _) = cut_heading(text)
+  "{to.trim_prefix("To: ")}: {number.cut(',').0.lower_ascii()}"
+}
+
+// Returns the first line, the second and the rest.
+fn cut_heading(text: Str) -> (Str, Str, Str) {
+  (first, below) = text.cut('\n')
+  (second, rest) = (below else "").cut('\n')
+  (first, second, rest else "")
+}
+
 fn date_of(change: Change) -> Date {
   change.now?.date else change.was?.date else panic("a change has a trip on at least one side")
 }

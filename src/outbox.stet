@@ -53,6 +53,7 @@ pub fn read_ledger(place: Folders) -> Ledger {
 // Only one Outbox may be open on a folder at a time.
 pub fn Outbox.open(place: Folders, today: Date) -> Outbox {
   var outbox = Outbox { folders: place, ledger: read_ledger(place) }
+  io.make_folders(place.unsent())  // An older version's folder has none.
   outbox.finish_collections()
 
   // This saves the ledger even if nothing has left, since the last save may not have been synced.
@@ -60,17 +61,22 @@ pub fn Outbox.open(place: Folders, today: Date) -> Outbox {
   outbox
 }
 
-// A power cut during a collector's rename can leave the notice under both names. It may be sent
-// from collected/, so that's the one that counts. The name alone doesn't show it, since a ledger
-// from a backup uses its numbers again.
 fn Outbox.finish_collections(self) {
   for (_, notice) in @ledger.posted() {
-    file = notice.file_name()
-    collected: Path = "{@folders.collected()}/{file}"
-    if not io.exists(collected) { continue }
-    remove_if_copy("{@folders.outbox()}/{file}", collected)
-    remove_if_copy("{@folders.drafts()}/{file}", collected)
+    for folder in [@folders.unsent(), @folders.collected()] {
+      remove_copies(@folders, notice.file_name(), folder)
+    }
   }
+}
+
+// A power cut during a collector's rename can leave the notice under both names. It may be sent
+// from the folder that it was moved to, so that's the one that counts. The name alone doesn't show
+// it, since a ledger from a backup uses its numbers again.
+pub fn remove_copies(place: Folders, file: Str, moved_to: Path) {
+  moved: Path = "{moved_to}/{file}"
+  if not io.exists(moved) { return }
+  remove_if_copy("{place.outbox()}/{file}", moved)
+  remove_if_copy("{place.drafts()}/{file}", moved)
 }
 
 fn remove_if_copy(path: Path, original: Path) {
@@ -101,6 +107,7 @@ fn Outbox.record(edit self, departed: [(Text, Text)], today: Date) -> Set<Text> 
 
   // A notice mustn't be back in the outbox after a power cut, once the ledger has let go of it. A
   // rename only lasts if the folder that it led to is synced, which a collector may not have done.
+  io.sync(@folders.unsent())
   io.sync(@folders.collected())
   io.sync(@folders.drafts())
   io.sync(@folders.outbox())

@@ -7,23 +7,25 @@ pub data Entry { name: Text, news: Changes, posted: Changes }
 
 pub type Status = running(List<Entry>) | stopped(why: Text)
 
-// The time shows whether the watcher is still alive.
-pub fn Status.page(self, now: LocalTime) -> Text {
-  body = match self {
+// The time shows whether the watcher is still alive. `unsent` has a label for each notice that
+// collect has taken and may not have printed.
+pub fn Status.page(self, unsent: [Text], now: LocalTime) -> Text {
+  var body = match self {
     :running(entries) => backlog(entries)
     :stopped(why) => "NOTICES HAVE STOPPED, because {why}\n"
   }
 
+  body.add(section("Collected, but perhaps not sent", unsent))
+  if body.is_empty() { body = "Everybody has been told.\n" }
   "Checked on {now.date} at {now.time.hour.zero_pad(2)}:{now.time.minute.zero_pad(2)}.\n{body}"
 }
 
 fn backlog(entries: [Entry]) -> Text {
-  if entries.is_empty() { return "Everybody has been told.\n" }
   var posted = List<Text>(), held = List<Text>()
   for entry in entries {
     for trip, _ in entry.news {
       edit lines = if entry.posted.has(trip) { posted } else { held }
-      lines.push("  {entry.name}: {trip}\n")
+      lines.push("{entry.name}: {trip}")
     }
   }
 
@@ -31,5 +33,5 @@ fn backlog(entries: [Entry]) -> Text {
 }
 
 fn section(title: Str, lines: [Text]) -> Text {
-  if lines.is_empty() { "" } else { "{title}:\n{lines.sorted().join("")}" }
+  if lines.is_empty() { "" } else { "{title}:\n  {lines.sorted().join("\n  ")}\n" }
 }

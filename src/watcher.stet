@@ -14,6 +14,7 @@ import ./plans { Changes }
 import ./roster { Roster }
 import ./roster_file { RosterFile }
 import ./status { Status }
+import ./unsent
 
 // The longest time between rounds. Linux reports neither midnight nor a save by another machine.
 const poll_time = 5s
@@ -61,7 +62,10 @@ pub fn run(place: Folders, policy: Policy, local: Zone) {
 }
 
 fn is_ignored(path: [u8], _is_folder: Bool) -> Bool {
-  path != "roster.csv" and path.cut('/').0 != "outbox"
+  is_watched = path is "roster.csv" | "state"
+    or path.cut('/').0 == "outbox"
+    or path.starts_with("state/unsent")
+  not is_watched
 }
 
 // Looks at everything afresh, so it doesn't matter which events came. Returns when to look again.
@@ -78,9 +82,16 @@ fn Watcher.round(edit self) -> MonotonicTime {
     some(Status.stopped("the outbox can't be updated: {e}"))
   }
 
-  current = outcome else return now + roster_file.recheck_time
+  var current = outcome else return now + roster_file.recheck_time
+
+  // These are listed last, so that a notice that's taken during the round can't seem to be told.
+  unsent_labels = unsent.labels(@folders) catch e {
+    current = Status.stopped("state/unsent can't be read: {e}")
+    []
+  }
+
   @log_problem(if current is :stopped(why) { why } else { none })
-  @show(current.page(local_time))
+  @show(current.page(unsent_labels, local_time))
 
   poll = now + poll_time
   if @holds.next_deadline(now) is some(deadline) { min(deadline, poll) } else { poll }
