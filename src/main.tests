@@ -990,3 +990,58 @@ test "collect leaves a notice that a sender moved, though a power cut left it in
     expect run_command("collect crew") == CommandResult { stdout: "{first_for_bob}\n" }
   })
 }
+
+test "a faulty row holds only its own worker, until it's mended" with scenarios {
+  at_the_office(() => {
+    _ = start_with_seats_told()
+    save_seats("4C", "5D", ["Bob,home,TBC,"])
+    expect outbox_files() == ["00000003-ann.txt"]
+    expect status_page() == """
+      Waiting in the outbox:
+        Ann: OUT
+      Held by a faulty row:
+        Bob: row 4 has "TBC" where a date such as 2027-01-31 should be
+
+      """
+    expect run_command("collect crew")
+      == CommandResult { stdout: seat_notice("Ann", 3, 1, "4C (was 1A)") }
+
+    save_seats("4C", "5D", ["Bob,home,2027-03-22,"])
+    expect move_all_out() + "\n" == seat_notice("Bob", 4, 2, "5D (was 2B)")
+    wait(1s)
+    expect status_page() == "Held back for now:\n  Bob: HOME\n"
+  })
+}
+
+test "clearing the date of a worker's only trip cancels nothing" with scenarios {
+  at_the_office(() => {
+    _ = start_with_seats_told()
+    save([ann_out, "Bob,out,,2B"])
+    wait(6s)
+    expect outbox_files().is_empty()
+    expect status_page() == "Held by a faulty row:\n  Bob: row 3 has no date\n"
+    save_seats("1A", "2B")
+    expect outbox_files().is_empty() and status_page() == all_told
+  })
+}
+
+test "with no watcher, collect leaves a held worker's notice, whose rows still count"
+    with scenarios {
+  at_the_office(() => {
+    process = start_with_seats_told()
+    save_seats("4C", "5D")
+    process.signal(:kill)
+    bob = "Bob,out,2027-03-02,5D"
+    roster = roster_of(["Ann,out,2027-03-02,4C", bob, bob])
+    write_file("crew/roster.csv", roster.replace("TRIPS,3", "TRIPS,2"))
+    expect run_command("collect crew") == CommandResult {
+      exit_code: 1,
+      stderr: "tell-the-crew: roster.csv is refused: its TRIPS row says 2, but it has 3\n",
+    }
+
+    write_file("crew/roster.csv", roster)
+    expect run_command("collect crew")
+      == CommandResult { stdout: seat_notice("Ann", 3, 1, "4C (was 1A)") }
+    expect outbox_files() == ["00000004-bob.txt"]
+  })
+}
