@@ -18,6 +18,7 @@ fn at_the_office(scene: fn()) { scenarios.run(main, autostart: false, scene) }
 const ann_out = "Ann,out,2027-03-02,1A"
 const ann_home = "Ann,home,2027-03-16,1A"
 const bob_out = "Bob,out,2027-03-20,2B"
+const bob_home = "Bob,home,2027-03-25,2B"
 
 test "only the worker whose plans changed is told, and only when the shuffling ends"
     with scenarios {
@@ -1043,5 +1044,99 @@ test "with no watcher, collect leaves a held worker's notice, whose rows still c
     expect run_command("collect crew")
       == CommandResult { stdout: seat_notice("Ann", 3, 1, "4C (was 1A)") }
     expect outbox_files() == ["00000004-bob.txt"]
+  })
+}
+
+// What can be wrong with a row of Bob's, who flies OUT tomorrow.
+table Slip      | row: Str                | complaint: Str {
+  no_date       | "Bob,home,,"            | "has no date"
+  bad_date      | "Bob,home,2027-02-30,"  | `has "2027-02-30" where a date such as 2027-01-31 should be`
+  no_trip       | "Bob,,2027-03-02,"      | "has no trip"
+  only_name     | "BOB,,,"                | "has no trip"
+  repeated_trip | "Bob,out,2027-03-02,7F" | "gives Bob a second trip named OUT"
+}
+
+// What a save does to a worker's trip tomorrow, whose seat has been changed and not yet collected.
+type Edit = keep | undo | change | delete
+
+fn Edit.rows(self, name: Str) -> List<Text> {
+  match self {
+    :keep => ["{name},out,2027-03-02,5D"]
+    :undo => ["{name},out,2027-03-02,{if name == "Ann" { "1A" } else { "2B" }}"]
+    :change => ["{name},out,2027-03-02,6E"]
+    :delete => []
+  }
+}
+
+// What the worker then has to hear.
+table Edit.news(self) -> Str? {
+  :keep   => "seat: 5D"
+  :undo   => none
+  :change => "seat: 6E"
+  :delete => "Cancelled: OUT"
+}
+
+fn expect_heard(printed: Str, name: Str, last_edit: Edit) {
+  expect printed.count("To: ") == if last_edit.news() is none { 0 } else { 1 }
+  if last_edit.news() is some(news) {
+    expect printed.starts_with("To: {name}") and printed.contains(news)
+  }
+}
+
+fn save_rows(rows: [Text]) {
+  save(rows.map(row => row[..]))
+  wait(1s)
+}
+
+test "whatever is wrong with Bob's row, Ann is served and he hears nothing until it's mended"
+    with scenarios {
+  set_time_limit(120s)
+  at_the_office(() => {
+    _ = start_with_seats_told()
+    save_seats("5D", "5D")
+    (slip, ann, bob) = (each(Slip.all), each(Edit.all), each(Edit.all))
+    rows = ann.rows("Ann") + bob.rows("Bob")
+    save_rows(rows + [copy slip.row, copy slip.row])
+    expect not outbox_files().any(file => file.contains("bob"))
+    expect status_page().contains(": row {rows.size + 3} {slip.complaint}\n")
+    expect_heard(run_command("collect crew").stdout, "Ann", ann)
+
+    save_rows(rows)
+    expect_heard(run_command("collect crew").stdout, "Bob", bob)
+  })
+}
+
+test "a faulty row isn't shuffling, but a change to that worker's other trips is" with scenarios {
+  (rows, is_shuffle) = each(
+    ("{bob_out} Bob,home,TBC,2B", false),
+    ("{bob_out} Bob,,2027-03-25,2B", false),
+    ("{bob_out} Bob,home,2027-03-26,3C {bob_home}", false),
+    ("{bob_out} {bob_home} Cy,out,TBC,", false),
+    ("Bob,out,2027-03-20,3C {bob_home} Bob,course,TBC,", true),
+  )
+  at_the_office(() => {
+    _ = start_with_crew_told([bob_out, bob_home])
+    save([ann_home, bob_out, bob_home])
+    wait(2m)
+    save("{ann_home} {rows}".words().list())
+    wait(30s)
+    if each(false, true) { save([ann_home, bob_out, bob_home]) }
+    wait(31s)
+    expect outbox_files().is_empty() == is_shuffle
+    wait(3m)
+    expect move_all_out().contains("To: Ann")
+  })
+}
+
+test "a faulty row doesn't start its worker's near wait again" with scenarios {
+  at_the_office(() => {
+    _ = start_with_seats_told(near_wait: 20s)
+    save_seats("1A", "5D")
+    save_seats("1A", "5D", [each(Slip.all).row])
+    wait(10s)
+    save_seats("1A", "5D")
+    expect outbox_files().is_empty()
+    wait(8s)
+    expect outbox_files() == ["00000003-bob.txt"]
   })
 }
