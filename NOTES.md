@@ -5,8 +5,6 @@
    like one whose last rows were deleted, and no amount of waiting tells them apart. So the roster
    has to have a row such as `TRIPS,42`, which a spreadsheet's formula can keep right. It may be
    anywhere below the headings, since a sort would move a plain end marker.
-2. **Should one bad row stop everybody's notices?** Today it does, even tomorrow's, because the bad
-   save may be the one that undid a change. The log and status.txt say what to mend.
 3. **Should tomorrow's notice also carry that worker's distant changes?** Today it doesn't. They
    wait for the shuffling to end, as the spec says, so that worker may get two notices.
 4. **Does the crew already know the first roster?** Today nobody is taken to know anything, so the
@@ -35,6 +33,7 @@
 7. Every notice that `collect` takes gets printed whole, by that run or a later one, and any second
    printing is marked as a repeat. None is repeated while a running `collect` has it in hand, or if
    another sender moved it.
+8. Somebody else's bad date never holds up my notice, and my own faulty row never cancels my trip.
 
 ## Other rules
 - A change is near if the trip was near or now is. A held change becomes near at midnight.
@@ -43,6 +42,10 @@
   told as a change.
 - A save that changes nobody's plans, such as a sort, a private note or the case of a name, doesn't
   count as shuffling. Restarting the watcher starts the waits again.
+- A faulty row isn't shuffling, and nor is putting it back as it was. An edit of a held worker's
+  other rows is, and deleting one counts when they're no longer held. A near wait that began before
+  the hold runs on.
+- A row with too many or too few cells refuses the roster even if it names a worker.
 - A worker's near changes share one wait. It isn't served again if their first near notice can't be
   posted at once, because the disk failed or the notice that it was to replace was just collected.
 - A change that's in the outbox stays there while it's true, even if the shuffling resumes. A near

@@ -40,8 +40,10 @@ FOLDER/roster.csv is UTF-8 CSV, with a row of headings and then a row for each t
   rows were deleted. In a spreadsheet, put `TRIPS` in column A and `=COUNTA(A:A)-2` beside it.
 - End the last row with a line break.
 
-While the count is wrong or any row is faulty, no notice is posted or withdrawn, and `collect` takes
-none. **FOLDER/status.txt** says what to mend, or else whose changes are waiting.
+A row that names its worker, but has a missing or bad date, no trip name or a repeated one, holds
+that worker: their notice is withdrawn, and they hear nothing until it's mended. It still counts
+towards `TRIPS`. Any other fault, such as a wrong count, gets the whole roster refused. Then no notice
+is posted or withdrawn, and `collect` takes none. **FOLDER/status.txt** says what to mend, or else whose changes are waiting.
 
 ## Commands
 `watch FOLDER` keeps one notice at most for each worker in FOLDER/outbox. It's safe to kill at any
@@ -76,7 +78,8 @@ Each proof is about one step, and takes that step's inputs as given: the roster 
 ledger, the date, the time and the options.
 
 - **Who has news.** Comparing the ledger with the roster finds every coming trip that differs, for
-  every worker, and no trip that doesn't. A worker who has left the roster has each coming trip
+  every worker who has no faulty row, and no trip that doesn't. It finds nothing for one who has, and
+  `collect`'s check passes none of their changes. Finding those rows is only tested. A worker who has left the roster has each coming trip
   cancelled. Once a worker has heard the result, comparing again finds nothing.
 - **What they were told.** A worker's record holds only a notice that follows their last collected
   one and starts from what they were told. Posting and withdrawing don't change what they were told,
@@ -99,7 +102,7 @@ ledger, the date, the time and the options.
   other. That a kill or a power cut leaves the notice to be repeated, that two runs never have the
   same one, and that a signal can't come between the move and the print, are only tested.
 - **The count.** A file that ends in a digit is refused. The check of the count passes just if it's
-  the number of trips that were read. Reading them, and that no cut can shorten the count, are only
+  the number of trips and faulty rows that were read. Reading them, and that no cut can shorten the count, are only
   tested.
 
 That a new notice starts from what the worker was told is checked on every call.

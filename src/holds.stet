@@ -117,9 +117,11 @@ spec fn Holds.is_ready(
 }
 
 // Returns what the outbox should hold now, for each worker who should have a notice there.
+// `on_hold` has the workers whose news isn't known, because of a faulty row.
 pub fn Holds.release(
   edit self,
   backlogs: Map<Text, Backlog>,
+  on_hold: Set<Text>,
   today: Date,
   now: MonotonicTime,
 ) -> Map<Text, Changes> {
@@ -142,6 +144,8 @@ pub fn Holds.release(
     @near_deadlines.get(worker)
       == if backlogs.get(worker) is some(backlog) and (old self).is_waiting(backlog, today) {
         some((old self).deadline_of(worker, now))
+      } else if on_hold.has(worker) {
+        (old @near_deadlines).get(worker)
       } else {
         none
       }
@@ -149,7 +153,8 @@ pub fn Holds.release(
 
   claim @policy == old @policy and @shuffled_at == old @shuffled_at
 
-  earlier_deadlines = replace(edit @near_deadlines, Map())
+  earlier_deadlines = copy @near_deadlines
+  @near_deadlines.retain((worker, _) => on_hold.has(worker))
   var released = Map<Text, Changes>()
   for worker, backlog in backlogs {
     invariant @policy == old @policy and @shuffled_at == old @shuffled_at
@@ -167,6 +172,8 @@ pub fn Holds.release(
             and backlogs.get(done) is some(its)
             and (old self).is_waiting(its, today) {
               some((old self).deadline_of(done, now))
+            } else if on_hold.has(done) {
+              earlier_deadlines.get(done)
             } else {
               none
             }
@@ -219,7 +226,13 @@ pub fn Holds.next_deadline(self, now: MonotonicTime) -> MonotonicTime? {
 }
 
 // One of the watcher's rounds. A save may have changed anybody's plans since the one before.
-pub data Round { now: MonotonicTime, today: Date, is_shuffle: Bool, backlogs: Map<Text, Backlog> }
+pub data Round {
+  now: MonotonicTime,
+  today: Date,
+  is_shuffle: Bool,
+  backlogs: Map<Text, Backlog>,
+  on_hold: Set<Text>,
+}
 
 // Nothing calls this, which is here for its claim. However many rounds of shuffling come between,
 // a worker who began to wait in `first` gets all their near changes in a round `near_wait` later.
@@ -258,5 +271,5 @@ spec fn Holds.is_waiting_in(self, round: Round, worker: Text) -> Bool {
 
 fn Holds.play(edit self, round: Round) -> Map<Text, Changes> {
   if round.is_shuffle { @note_shuffle(round.now) }
-  @release(round.backlogs, round.today, round.now)
+  @release(round.backlogs, round.on_hold, round.today, round.now)
 }

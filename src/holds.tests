@@ -15,7 +15,7 @@ fn Desk.outbox_at(edit self, after: Duration, news: [(Str, Change)]) -> Text {
     posted: @posted,
   }
 
-  released = @holds.release(Map.of_pairs([("ann", backlog)]), march(10), @start + after)
+  released = @holds.release(Map.of_pairs([("ann", backlog)]), Set(), march(10), @start + after)
   @posted = released.get("ann") else Changes()
   @posted.keys().join(" ")
 }

@@ -24,19 +24,30 @@ pub spec fn planned(crew: Roster, worker: Text, trip: Text) -> Trip? {
   if crew.get(worker) is some(listed) { listed.plans.get(trip) } else { none }
 }
 
-// What the worker has yet to hear of it: the two differ, and one of them is today or later.
+// Whether any of the worker's rows is faulty.
+pub spec fn has_faulty_row(crew: Roster, worker: Text) -> Bool {
+  crew.get(worker) is some(listed) and listed.faulty_rows.size > 0
+}
+
+// What the worker has yet to hear of a trip: the two differ, one of them is today or later, and
+// none of the worker's own rows is faulty.
 pub spec fn Ledger.owed(self, crew: Roster, worker: Text, trip: Text, today: Date) -> Change? {
   was = @told(worker, trip)
   now = planned(crew, worker, trip)
   matters =
     (was is some(known) and known.date >= today) or (now is some(latest) and latest.date >= today)
-  if matters and was != now { Change { was, now } } else { none }
+  if matters and was != now and not has_faulty_row(crew, worker) {
+    Change { was, now }
+  } else {
+    none
+  }
 }
 
 // Returns what one worker has yet to hear. Somebody who isn't in the roster has no trips.
 pub fn Ledger.news_for(self, worker: Str, crew: Roster, today: Date) -> Changes {
   claim every trip: Text { result.get(trip) == @owed(crew, worker, trip, today) }
 
+  if roster.is_held(crew, worker) { return Changes() }
   nothing = Plans()
   told = @accounts.get(worker)?.told else nothing
   plans.news(told, crew.get(worker)?.plans else nothing, today)
@@ -52,6 +63,13 @@ pub fn Ledger.news(self, crew: Roster, today: Date) -> Map<Text, Changes> {
   }
 
   claim every _, changes in result { not changes.is_empty() }
+
+  // A worker's own faulty row never cancels their trip, or tells them anything else.
+  claim every worker: Text {
+    every trip: Text {
+      if has_faulty_row(crew, worker) { result.get(worker)?.get(trip) is none }
+    }
+  }
 
   // Somebody who has left the roster hears that each of their coming trips is cancelled.
   claim every worker: Text {

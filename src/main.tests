@@ -196,11 +196,11 @@ test "status.txt says who is waiting, or why nothing is going out" with scenario
 
       """
 
-    save(["Ann,out,,1A"])
+    save([",out,2027-03-02,1A"])
     wait(6s)
     expect read_file("crew/status.txt") == """
       Checked on 2027-03-01 at 09:04.
-      NOTICES HAVE STOPPED, because roster.csv is refused: row 2 has no date
+      NOTICES HAVE STOPPED, because roster.csv is refused: row 2 has no worker
 
       """
   })

@@ -175,6 +175,11 @@ pub fn is_still_true(
     }
   }
 
+  // Nor is anything sent to a held worker.
+  claim if result and ledger.has_faulty_row(roster.crew, worker) {
+    every trip: Text { not notice.changes.has(trip) }
+  }
+
   news = accounts.news_for(worker, roster.crew, today)
   notice.changes.all((name, change) => news.get(name) == change)
 }

@@ -1,5 +1,5 @@
-// Reads the coordinator's CSV file. It's accepted whole or not at all, since a row that was skipped
-// would look like a cancelled trip.
+// Reads the coordinator's CSV file. A row that was skipped would look like a cancelled trip, so a
+// faulty one holds its worker. If it's not clear whose row it is, the whole file is refused.
 //
 // So would a row that hasn't been saved yet, which is why one row has to count the others, as in
 // "TRIPS,42". A file that's cut short has lost that row, has fewer trips than it says, or stops
@@ -10,14 +10,46 @@ import unicode
 import ./plans { Detail, Plans, Trip }
 
 // `name` is spelled as the coordinator typed it.
-pub data Worker { name: Text, plans: Plans = Map() }
+pub data Worker {
+  name: Text,
+  plans: Plans = Map(),
+  faulty_rows: List<FaultyRow> = [],
+  doubtful_trips: Set<Text> = Set(),  // the names of the trips on those rows
+}
+
+pub data FaultyRow { number: Int, fault: RowFault }
+
+pub fn FaultyRow.message(self) -> Text { "row {@number} {@fault.message()}" }
 
 // The workers, each under a key that ignores the case and spacing of their name.
 pub type Roster = Map<Text, Worker>
 
-// Unlike `==`, this ignores how the workers' names are capitalized.
+// A held worker's plans aren't known, so they mustn't be told anything.
+pub fn is_held(roster: Roster, key: Str) -> Bool {
+  roster.get(key) is some(worker) and not worker.faulty_rows.is_empty()
+}
+
+pub fn held_workers(roster: Roster) -> Set<Text> {
+  Set.of(roster.keys().filter(key => is_held(roster, key)))
+}
+
+// Unlike `==`, this ignores faulty rows, and how the workers' names are capitalized.
 pub fn has_same_plans(one: Roster, other: Roster) -> Bool {
-  one.size == other.size and one.all((key, worker) => other.get(key)?.plans == worker.plans)
+  one.count((_, worker) => not worker.plans.is_empty())
+      == other.count((_, worker) => not worker.plans.is_empty())
+    and one.all((key, worker) => worker.plans.is_empty() or other.get(key)?.plans == worker.plans)
+}
+
+// Takes each held worker's trips to be as they were in `earlier`, except where a sound row says
+// otherwise. So neither a faulty row nor putting it back counts as shuffling.
+pub fn fill_in_held_plans(edit roster: Roster, earlier: Roster) {
+  for key in held_workers(roster) {
+    edit worker = roster[key]
+    sound = replace(edit worker.plans, earlier.get(key)?.plans else Plans())
+    for name, trip in sound {
+      if not worker.doubtful_trips.has(name) { worker.plans[name] = trip }
+    }
+  }
 }
 
 pub type Problem =
@@ -44,7 +76,7 @@ pub fn Problem.message(self) -> Text {
     :not_csv(cause) => "{cause}"
     :missing_column(column) => "its first row has no \"{column}\" heading"
     :repeated_column(column) => "its first row has the heading \"{column}\" twice"
-    :bad_row(number, fault) => "row {number} {fault.message()}"
+    :bad_row(number, fault) => FaultyRow { number, fault }.message()
     :no_count(found) => "it has no TRIPS row. If it's complete, add the row TRIPS,{found}"
     :wrong_count(stated, found) => "its TRIPS row says {stated}, but it has {found}"
     :unfinished_row => "its last row has no line break after it, so it may be cut short"
@@ -80,7 +112,7 @@ fn parse_rows(text: Str) -> Roster {
     kind = columns.kind_of(cells)
     ends_with_count = kind is :count(_)
     match kind {
-      :trip => add_trip(edit roster, columns, cells) catch RowFault(fault) {
+      :trip => add_row(edit roster, columns, cells, rows.row_number) catch RowFault(fault) {
         fail Problem.bad_row(rows.row_number, fault)
       }
       :count(some(count)) if stated is none => stated = count
@@ -119,10 +151,11 @@ fn ends_in_digit(text: Str) -> Bool { text.bytes.last() is some('0'..='9') }
 
 fn check_count(roster: Roster, stated: Text?) {
   claim succeeds
-    == (stated is some(count) and count == "{roster.values().sum(worker => worker.plans.size)}")
+    == (stated is some(count)
+      and count == "{roster.values().sum(worker => worker.plans.size + worker.faulty_rows.size)}")
 
   var found = 0
-  for _, worker in roster { found += worker.plans.size }
+  for _, worker in roster { found += worker.plans.size + worker.faulty_rows.size }
   count = stated else fail Problem.no_count(found)
 
   // These are compared as text. If 07 were allowed, it could be cut to 0, which cancels everything.
@@ -213,22 +246,34 @@ fn Columns.count_from(self, cells: [Text], start: Size) -> Text? {
   count
 }
 
-fn add_trip(edit roster: Roster, columns: Columns, cells: [Text]) {
+// Fails only if the row can't be put down to one worker.
+fn add_row(edit roster: Roster, columns: Columns, cells: [Text], number: Int) {
   if cells.size != columns.count { fail RowFault.wrong_length }
   name = required(cells[columns.worker], "worker")
-  trip_name = unicode.upper(required(cells[columns.trip], "trip"))
+  edit worker = roster.get_or_insert(unicode.name_key(name), Worker { name })
+  trip_name = unicode.upper(cells[columns.trip])
+  worker.add_trip(trip_name, columns, cells) catch fault {
+    worker.faulty_rows.push(FaultyRow { number, fault })
+    worker.doubtful_trips.add(trip_name)
+  }
+
+  // Of several spellings this keeps the same one, in whatever order they come.
+  if name < worker.name { worker.name = name }
+}
+
+fn Worker.add_trip(edit self, trip_name: Str, columns: Columns, cells: [Text]) {
+  if trip_name.is_empty() { fail RowFault.empty_cell("trip") }
   date_text = required(cells[columns.date], "date")
   date = Date.parse(date_text) else fail RowFault.bad_date(date_text)
+  if @plans.has(trip_name) or @doubtful_trips.has(trip_name) {
+    fail RowFault.repeated_trip(cells[columns.worker], trip_name)
+  }
+
   details = columns.details.filter_map(((column, at)) => {
     if cells[at].is_empty() { none } else { Detail { column, value: cells[at] } }
   })
 
-  edit worker = roster.get_or_insert(unicode.name_key(name), Worker { name })
-  if worker.plans.has(trip_name) { fail RowFault.repeated_trip(name, trip_name) }
-  worker.plans[trip_name] = Trip { date, details }
-
-  // Of several spellings this keeps the same one, in whatever order they come.
-  if name < worker.name { worker.name = name }
+  @plans[trip_name] = Trip { date, details }
 }
 
 fn required(cell: Str, column: Str) -> Str {

@@ -101,19 +101,44 @@ test "the separator is found, whatever else is in the headings, above them or be
   expect parse("{above}{lines.join("\n")}\n") == just_ann()
 }
 
-test "a bad row is named, and the whole roster is refused" {
+test "a bad row that may be anybody's is named, and the whole roster is refused" {
   (row, message) = each(
     ("Bob,out,2027-03-11", "row 3 doesn't have one cell for each heading"),
     ("Bob,out,2027-03-11,1,A", "row 3 doesn't have one cell for each heading"),
     (" ,out,2027-03-11,1A", "row 3 has no worker"),
-    ("Bob,,2027-03-11,1A", "row 3 has no trip"),
-    ("Bob,out,,1A", "row 3 has no date"),
-    ("Bob,out,2027-02-30,1A", `row 3 has "2027-02-30" where a date such as 2027-01-31 should be`),
-    ("Bob,out,11/3/27,1A", `row 3 has "11/3/27" where a date such as 2027-01-31 should be`),
-    ("ann,Out,2027-03-12,1A", "row 3 gives ann a second trip named OUT"),
+    (" ,out,TBC,1A", "row 3 has no worker"),
     ("Bob,out,2027-03-11,\u{0}\u{0}", "row 3 has a control character"),
   )
   expect problem_with(file_of([headings, "Ann,out,2027-03-11,1A", row])) == message
+}
+
+fn complaints(roster: Roster, key: Str) -> List<Text> {
+  roster[key].faulty_rows.map(row => row.message())
+}
+
+test "any other bad row is named, holds its own worker and is counted" {
+  (row, message) = each(
+    ("Bob,,2027-03-11,1A", "row 4 has no trip"),
+    ("Bob,out,,1A", "row 4 has no date"),
+    ("Bob,out,2027-02-30,1A", `row 4 has "2027-02-30" where a date such as 2027-01-31 should be`),
+    ("Bob,out,11/3/27,1A", `row 4 has "11/3/27" where a date such as 2027-01-31 should be`),
+    ("bob,Home,2027-03-12,1A", "row 4 gives bob a second trip named HOME"),
+  )
+  file = file_of([headings, "Ann,out,2027-03-11,1A", "Bob,home,2027-03-25,1A", row, "TRIPS,3"])
+  expect held_workers(parse(file)).keys() == ["bob"] and complaints(parse(file), "bob") == [message]
+  expect problem_with(file.replace("TRIPS,3", "TRIPS,2")) == "its TRIPS row says 2, but it has 3"
+}
+
+test "a trip's name is repeated even if its first row is faulty" {
+  roster = parse(file_of([headings, "Bob,out,,", "Bob,out,2027-03-11,", "TRIPS,2"]))
+  expect complaints(roster, "bob")
+    == ["row 2 has no date", "row 3 gives Bob a second trip named OUT"]
+}
+
+test "a cut isn't taken for a faulty row, wherever the count and the date are" {
+  var lines: List<Str> = ["Ann,out,2027-03-11", "Bob,out,TBC", "Cy,,", "Cy,out,2027-03-11"]
+  lines.insert(each(0..=4), "TRIPS,4")
+  expect_no_cut_loses_a_trip("worker,trip,date\n{file_of(lines)}", 3)
 }
 
 test "a file that isn't a roster is refused" {

@@ -42,7 +42,9 @@ pub fn RosterFile.refresh(edit self) -> Bool {
 
   if not @has_settled() { return false }
   match take @unsettled.take() {
-    some(:whole(crew)) => {
+    some(:whole(parsed)) => {
+      var crew = parsed
+      roster.fill_in_held_plans(edit crew, @crew)
       has_changed = not roster.has_same_plans(crew, @crew)
       @crew = crew
       @state = :accepted

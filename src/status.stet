@@ -1,21 +1,22 @@
 // The text of status.txt, which is for a coordinator who never sees the log.
 import zone { LocalTime }
 import ./plans { Changes }
+import ./roster { Roster }
 
 // One worker's news, and the part of it that's in the outbox.
 pub data Entry { name: Text, news: Changes, posted: Changes }
 
-pub type Status = running(List<Entry>) | stopped(why: Text)
+pub type Status = running(entries: List<Entry>, complaints: List<Text>) | stopped(why: Text)
 
 // The time shows whether the watcher is still alive. `unsent` has a label for each notice that
 // collect has taken and may not have printed.
 pub fn Status.page(self, unsent: [Text], now: LocalTime) -> Text {
   var body = match self {
-    :running(entries) => backlog(entries)
+    :running(entries, complaints) => backlog(entries) + section("Held by a faulty row", complaints)
     :stopped(why) => "NOTICES HAVE STOPPED, because {why}\n"
   }
 
-  body.add(section("Collected, but perhaps not sent", unsent))
+  body.add(section("Collected, but perhaps not sent", unsent.sorted()))
   if body.is_empty() { body = "Everybody has been told.\n" }
   "Checked on {now.date} at {now.time.hour.zero_pad(2)}:{now.time.minute.zero_pad(2)}.\n{body}"
 }
@@ -29,9 +30,19 @@ fn backlog(entries: [Entry]) -> Text {
     }
   }
 
-  section("Waiting in the outbox", posted) + section("Held back for now", held)
+  section("Waiting in the outbox", posted.sorted()) + section("Held back for now", held.sorted())
+}
+
+// Returns a line for each faulty row, by worker and then by row.
+pub fn complaints_about(crew: Roster) -> List<Text> {
+  held = crew.filter_map((_, worker) => {
+    if worker.faulty_rows.is_empty() { return none }
+    worker.faulty_rows.map(row => "{worker.name}: {row.message()}")
+  })
+
+  held.sorted().join([])
 }
 
 fn section(title: Str, lines: [Text]) -> Text {
-  if lines.is_empty() { "" } else { "{title}:\n  {lines.sorted().join("\n  ")}\n" }
+  if lines.is_empty() { "" } else { "{title}:\n  {lines.join("\n  ")}\n" }
 }

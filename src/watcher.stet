@@ -119,7 +119,8 @@ fn Watcher.update_outbox(edit self, today: Date, now: MonotonicTime) -> Status? 
   var box = @outbox.take() else Outbox.open(@folders, today)
   _ = box.catch_up(today)
   outcome: Status? = match @roster.state {
-    :accepted => Status.running(@deliver(edit box, today, now))
+    :accepted =>
+      Status.running(@deliver(edit box, today, now), status.complaints_about(@roster.crew))
     :refused(why) => Status.stopped("roster.csv is refused: {why}")
     :being_saved => none
   }
@@ -138,7 +139,7 @@ fn Watcher.deliver(
   proved require @roster.state is :accepted
 
   backlogs = backlogs_of(box.ledger, @roster.crew, today)
-  released = @holds.release(backlogs, today, now)
+  released = @holds.release(backlogs, roster.held_workers(@roster.crew), today, now)
   entries = backlogs.map((worker, backlog) => status.Entry {
     name: box.ledger.name_of(worker, @roster.crew),
     news: backlog.news,
