@@ -1,3 +1,4 @@
+import random
 import system { FakeDisk }
 import tasks
 
@@ -87,4 +88,56 @@ test "what was read during a save isn't believed because the save has since fini
   editor.write_at(0, bob_first)
   editor.close()
   expect not file.has_settled()
+}
+
+const names: List<Str> = ["Ann", "Bob", "Cat", "Dan"]
+
+fn file_with(workers: [Str]) -> Text {
+  "worker,trip,date\n{workers.map(name => "{name},out,2027-03-11\n").join("")}TRIPS,{workers.size}\n"
+}
+
+fn file_of_four() -> RosterFile {
+  io.save("roster.csv", file_with(names))
+  var file = RosterFile.new("roster.csv")
+  expect file.refresh()
+  file
+}
+
+fn overwrite(text: Str) { io.open_to_write("roster.csv").write_at(0, text) }
+
+test "a sort whose writer dies between any two rows cancels nothing" (seed: Int) {
+  var file = file_of_four(), sorted = copy names, rng = random.new(seed)
+  rng.shuffle(edit sorted)
+  lines = file_with(sorted).lines()
+  overwrite(lines[..each(0..=lines.size)].join("\n"))
+  _ = file.refresh()
+  _ = file.refresh_after(settle_time)
+  expect file.state is :refused(_) or names.all(name => file.crew.has(name.lower_ascii()))
+}
+
+// Saves that repeat Bob's trip and cancel Dan's, but can't be half of a sort.
+type Cancellation = by_rename | in_another_size | after_the_repeat
+
+test "otherwise, one worker's repeated trip doesn't hold up another's cancellation" {
+  var file = file_of_four()
+  match each(Cancellation.all) {
+    :by_rename => io.save("roster.csv", file_with(["Ann", "Bob", "Cat", "Bob"]))
+    :in_another_size => overwrite(file_with(["Ann", "Bob", "Cat", "Bob", "Bob"]))
+    :after_the_repeat => {
+      overwrite(file_with(["Ann", "Bob", "Cat", "Dan", "Bob"]))
+      _ = file.refresh()
+      overwrite(file_with(["Ann", "Bob", "Cat", "Eve", "Bob"]))
+    }
+  }
+
+  expect file.refresh() and file.state == :accepted and not file.crew.has("dan")
+}
+
+test "a repeated trip that's saved in place of its own worker's row only holds that worker" {
+  var file = file_of_four()
+  overwrite(file_with(names + ["Bob"]).replace("Bob,out,2027-03-11\nT", "Bob,off,2027-03-11\nT"))
+  _ = file.refresh()
+  overwrite(file_with(names + ["Bob"]))
+  _ = file.refresh()
+  expect file.state == :accepted and roster.held_workers(file.crew).keys() == ["bob"]
 }
