@@ -45,6 +45,9 @@
 - A faulty row isn't shuffling, and nor is putting it back as it was. An edit of a held worker's
   other rows is, and deleting one counts when they're no longer held. A near wait that began before
   the hold runs on.
+- So that half of a sort cancels nothing, a repeated trip still refuses the roster in one case: the
+  save overwrites the last accepted file in place, keeps its size, repeats one of its rows and
+  drops a trip of a worker who isn't held.
 - A row with too many or too few cells refuses the roster even if it names a worker.
 - A worker's near changes share one wait. It isn't served again if their first near notice can't be
   posted at once, because the disk failed or the notice that it was to replace was just collected.

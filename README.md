@@ -130,7 +130,9 @@ worker's next one, and the numbers show their order.
 
 The count can't expose a file that's overwritten in place and is part old, part new. So a roster
 that's open for writing, or of which Linux can't say, has to stay the same for five seconds. A
-writer that stalls for longer, or dies, where the mix is a valid roster would be believed. Linux
+writer that stalls for longer, or dies, where the mix is a valid roster would be believed. A mix
+that repeats one worker's row and drops another's trip is refused, unless the watcher has been restarted
+since the last roster that it accepted. Linux
 can't say for a link, a network disk or, unless the watcher is root, another user's file. Saves of
 such a roster hold up all notices for as long as they keep coming less than five seconds apart.
 

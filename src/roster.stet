@@ -52,6 +52,31 @@ pub fn fill_in_held_plans(edit roster: Roster, earlier: Roster) {
   }
 }
 
+// A sort that's written over `earlier` and stops partway leaves the count right, with some of the
+// old rows repeated and others gone. If `roster` looks like that, this returns a repeated row.
+pub fn sign_of_half_sort(roster: Roster, earlier: Roster) -> FaultyRow? {
+  if count_repeats(roster) <= count_repeats(earlier) { return none }
+  if not earlier.any((key, worker) => cancels_any(roster, key, worker.plans)) { return none }
+  for key, worker in roster {
+    for row in worker.faulty_rows {
+      :repeated_trip(_, name, trip) = row.fault else continue
+      if earlier.get(key)?.plans.get(name) == trip { return row }
+    }
+  }
+
+  none
+}
+
+fn count_repeats(roster: Roster) -> Int {
+  roster
+    .map((_, worker) => worker.faulty_rows.count(row => row.fault is :repeated_trip(_, _, _)))
+    .sum()
+}
+
+fn cancels_any(roster: Roster, key: Str, plans: Plans) -> Bool {
+  not is_held(roster, key) and plans.any((name, _) => roster.get(key)?.plans.get(name) is none)
+}
+
 pub type Problem =
   | not_utf8
   | not_csv(csv.ParseError)
@@ -67,7 +92,7 @@ pub type RowFault =
   | wrong_length
   | empty_cell(column: Text)
   | bad_date(Text)
-  | repeated_trip(worker: Text, trip: Text)
+  | repeated_trip(worker: Text, name: Text, trip: Trip)
   | bad_count_row
 
 pub fn Problem.message(self) -> Text {
@@ -89,7 +114,7 @@ fn RowFault.message(self) -> Text {
     :wrong_length => "doesn't have one cell for each heading"
     :empty_cell(column) => "has no {column}"
     :bad_date(text) => "has \"{text}\" where a date such as 2027-01-31 should be"
-    :repeated_trip(worker, trip) => "gives {worker} a second trip named {trip}"
+    :repeated_trip(worker, name, _) => "gives {worker} a second trip named {name}"
     :bad_count_row => "should be the only TRIPS row, and have just a number after that word"
   }
 }
@@ -265,15 +290,16 @@ fn Worker.add_trip(edit self, trip_name: Str, columns: Columns, cells: [Text]) {
   if trip_name.is_empty() { fail RowFault.empty_cell("trip") }
   date_text = required(cells[columns.date], "date")
   date = Date.parse(date_text) else fail RowFault.bad_date(date_text)
-  if @plans.has(trip_name) or @doubtful_trips.has(trip_name) {
-    fail RowFault.repeated_trip(cells[columns.worker], trip_name)
-  }
-
   details = columns.details.filter_map(((column, at)) => {
     if cells[at].is_empty() { none } else { Detail { column, value: cells[at] } }
   })
 
-  @plans[trip_name] = Trip { date, details }
+  trip = Trip { date, details }
+  if @plans.has(trip_name) or @doubtful_trips.has(trip_name) {
+    fail RowFault.repeated_trip(cells[columns.worker], trip_name, trip)
+  }
+
+  @plans[trip_name] = trip
 }
 
 fn required(cell: Str, column: Str) -> Str {

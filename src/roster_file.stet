@@ -23,6 +23,7 @@ pub type RosterFile {
   pub readonly state: State = :being_saved,
   // The last roster that was accepted. In any other state, it may be out of date.
   pub readonly crew: Roster = Map(),
+  crew_stat: io.Stat? = none,  // how its file looked
 }
 
 pub fn RosterFile.new(path: Path) -> RosterFile {
@@ -34,7 +35,7 @@ pub fn RosterFile.refresh(edit self) -> Bool {
   // The bytes are compared, since a quick edit can leave a file's size and time as they were.
   contents = read_contents(@path)
   if @contents != contents {
-    @unsettled = judge(contents)
+    @unsettled = @judge(contents)
     @contents = contents
     @changed_at = Clock.monotonic()
     @state = :being_saved
@@ -47,6 +48,7 @@ pub fn RosterFile.refresh(edit self) -> Bool {
       roster.fill_in_held_plans(edit crew, @crew)
       has_changed = not roster.has_same_plans(crew, @crew)
       @crew = crew
+      @crew_stat = @stat()
       @state = :accepted
       return has_changed
     }
@@ -75,9 +77,27 @@ fn read_contents(path: Path) -> Contents {
   :bytes(bytes)
 }
 
-fn judge(contents: Contents) -> Verdict {
-  match contents {
-    :bytes(bytes) => :whole(roster.parse(bytes) catch problem { return :faulty(problem.message()) })
-    :unreadable(why) => :faulty(why)
+fn RosterFile.judge(self, contents: Contents) -> Verdict {
+  crew = match contents {
+    :bytes(bytes) => roster.parse(bytes) catch problem { return :faulty(problem.message()) }
+    :unreadable(why) => return :faulty(why)
   }
+
+  if @is_overwritten() and roster.sign_of_half_sort(crew, @crew) is some(row) {
+    return :faulty("{row.message()}, and another worker's trip has gone, so it may be half saved")
+  }
+
+  :whole(crew)
+}
+
+// Whether it's still the file that was last accepted, and still the same size.
+fn RosterFile.is_overwritten(self) -> Bool {
+  @stat() is some(now)
+    and @crew_stat is some(then)
+    and now.is_same_file(then)
+    and now.size == then.size
+}
+
+fn RosterFile.stat(self) -> io.Stat? {
+  io.stat(@path) catch _ { none }
 }
