@@ -1140,3 +1140,22 @@ test "a faulty row doesn't start its worker's near wait again" with scenarios {
     expect outbox_files() == ["00000003-bob.txt"]
   })
 }
+
+test "a refused roster empties the outbox, and what's still true goes back when it's mended"
+    with scenarios {
+  at_the_office(() => {
+    _ = start_with_seats_told(near_wait: 20s)
+    save_seats("4C", "5D")
+    wait(20s)
+    expect outbox_files().size == 2
+    write_file(
+      "crew/roster.csv",
+      roster_of([ann_out, "Bob,out,2027-03-02,5D"]).replace("TRIPS,2", "TRIPS,3"),
+    )
+    wait(6s)
+    expect outbox_files().is_empty() and status_page().starts_with("NOTICES HAVE STOPPED")
+
+    save_seats("1A", "5D")
+    expect move_all_out() + "\n" == seat_notice("Bob", 5, 2, "5D (was 2B)")
+  })
+}
