@@ -582,7 +582,7 @@ test "the crew only hear what's true and new, and in the end they know it all" (
           file = roster_of(rows_of(days).map(row => row[..]))
           write_file("crew/roster.csv", file.bytes[..Int(size) % file.size])
           wait(181s)
-          notices = move_all_out()
+          expect outbox_files().is_empty()
         }
         :pause(pause) => wait(pause.time)
         :collect => notices = run_command("collect crew").stdout
@@ -1157,5 +1157,115 @@ test "a refused roster empties the outbox, and what's still true goes back when 
 
     save_seats("1A", "5D")
     expect move_all_out() + "\n" == seat_notice("Bob", 5, 2, "5D (was 2B)")
+  })
+}
+
+// The ways in which a roster can stop saying what Bob's plans are.
+type Doubt = wrong_count | empty_file | no_file | faulty_row
+
+// This needs no free space. It allows the fault its five seconds, and a poll.
+fn Doubt.cast(self, rows: [Text]) {
+  whole = roster_of(rows.map(row => row[..]))
+  main_host().edit_disk(disk => match self {
+    :wrong_count => disk.files["crew/roster.csv"] = copy whole.replace("TRIPS,", "TRIPS,1").bytes
+    :empty_file => disk.files["crew/roster.csv"] = []
+    :no_file => _ = disk.files.swap_remove("crew/roster.csv")
+    :faulty_row => disk.files["crew/roster.csv"] = copy whole.replace("Bob,home", "Bob,").bytes
+  })
+
+  wait(11s)
+}
+
+// Bob has been told of seat 2B on both his trips, and then a notice is posted that moves him to 5D.
+const bob_moved: List<Text> = ["Bob,out,2027-03-02,5D", "Bob,home,2027-03-25,5D"]
+
+fn start_with_bob_moved() -> HostProcess {
+  save(["Bob,out,2027-03-02,2B", bob_home])
+  post_everything()
+  _ = move_all_out()
+  save_rows(bob_moved)
+  post_everything()
+  start_watcher()
+}
+
+fn waiting_text() -> Text {
+  outbox_files().filter_map(file => read_file("crew/outbox/{file}")).join("")
+}
+
+test "after any doubt, just the withdrawn changes that are still true go back at once"
+    with scenarios {
+  set_time_limit(120s)
+  at_the_office(() => {
+    _ = start_with_bob_moved()
+    each(Doubt.all).cast(bob_moved)
+    expect outbox_files().is_empty()
+
+    // The mend has a new distant trip too, so it counts as shuffling.
+    (out, home) = (each("5D", "2B", "6E"), each("5D", "2B", "6E"))
+    save(["Bob,out,2027-03-02,{out}", "Bob,home,2027-03-25,{home}", "Bob,course,2027-03-28,"])
+    wait(6s)
+    expect waiting_text().contains("OUT") == (out == "5D")
+    expect waiting_text().contains("HOME") == (home == "5D")
+    expect not waiting_text().contains("COURSE")
+
+    wait(3m)
+    notice = move_all_out()
+    expect notice.contains("OUT") == (out != "2B") and notice.contains("HOME") == (home != "2B")
+    expect notice.contains("COURSE") and notice.contains("follows notice 1")
+  })
+}
+
+test "a withdrawn change outlasts a second doubt and a failing disk" with scenarios {
+  set_time_limit(120s)
+  at_the_office(() => {
+    _ = start_with_bob_moved()
+    fault = each(DiskFault.all)
+    fault.set(true)
+    for _ in 0..2 {
+      each(Doubt.all).cast(bob_moved)
+      expect outbox_files().is_empty()
+    }
+
+    save_in_place(bob_moved.map(row => row[..]))
+    wait(6s)
+    fault.set(false)
+    wait(6s)
+    expect move_all_out().count("seat: 5D (was 2B)") == 2
+  })
+}
+
+test "a withdrawn change waits as usual after a restart, or once it's been undone" with scenarios {
+  at_the_office(() => {
+    process = start_with_bob_moved()
+    each(Doubt.all).cast(bob_moved)
+    if each(false, true) {
+      process.signal(:kill)
+      _ = start_watcher()
+    } else {
+      save(["Bob,out,2027-03-02,2B", bob_home])
+      wait(6s)
+    }
+
+    save_rows(bob_moved)
+    wait(55s)
+    expect outbox_files().is_empty()
+    wait(3m)
+    expect move_all_out().count("seat: 5D (was 2B)") == 2
+  })
+}
+
+test "a notice that a sender takes at any point of a refusal is told just once" with scenarios {
+  set_time_limit(120s)
+  at_the_office(() => {
+    _ = start_with_bob_moved()
+    write_file("crew/roster.csv", "")
+    wait(4.9s)
+    operation = each(1..=last_operation)
+    (_, moved) = sim.pause_at_file_operation(operation, 1m, () => wait(1s), _ => move_all_out())
+    if operation == last_operation { expect moved is none }  // So no operation was left out.
+    wait(1s)
+    expect outbox_files().is_empty()
+    save_rows(bob_moved)
+    expect "{moved else ""}{move_all_out()}".count("To: Bob") == 1
   })
 }
