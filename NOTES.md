@@ -14,9 +14,6 @@
    longer can cancel a trip, and saves that keep coming faster hold up even tomorrow's notices.
    Waiting for the close would mend the first, but would send nothing while that spreadsheet is
    open.
-7. **Should the outbox be emptied while the roster is refused?** Today it isn't, so if the faulty
-   save was an undo, a sender that moves the files itself still takes that notice. `collect`
-   doesn't. Emptying it would hold back true notices too.
 8. **Should a deleted notice count as told?** Today it does, so that a sender can move notices
    anywhere. But then deleting the outbox by mistake loses them. Counting only those in collected/
    would post them again, and senders would have to leave each one there until the watcher saw it.
@@ -34,6 +31,7 @@
    printing is marked as a repeat. None is repeated while a running `collect` has it in hand, or if
    another sender moved it.
 8. Somebody else's bad date never holds up my notice, and my own faulty row never cancels my trip.
+9. A refused roster leaves no notice waiting while the watcher runs, and no change is lost by that.
 
 ## Other rules
 - A change is near if the trip was near or now is. A held change becomes near at midnight.
@@ -52,7 +50,7 @@
 - A worker's near changes share one wait. It isn't served again if their first near notice can't be
   posted at once, because the disk failed or the notice that it was to replace was just collected.
 - A change that's in the outbox stays there while it's true, even if the shuffling resumes. A near
-  notice is replaced with no further wait.
+  notice is replaced with no further wait, even one that has just gone back after a fault.
 - Case and spacing don't matter in headings, workers' names and trips' names, and trips' names are
   shown in capitals. In other cells case matters. Two workers with one name need telling apart.
 - Invisible characters that come with pasted text, such as zero-width spaces, are dropped.

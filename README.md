@@ -42,8 +42,12 @@ FOLDER/roster.csv is UTF-8 CSV, with a row of headings and then a row for each t
 
 A row that names its worker, but has a missing or bad date, no trip name or a repeated one, holds
 that worker: their notice is withdrawn, and they hear nothing until it's mended. It still counts
-towards `TRIPS`. Any other fault, such as a wrong count, gets the whole roster refused. Then no notice
-is posted or withdrawn, and `collect` takes none. **FOLDER/status.txt** says what to mend, or else whose changes are waiting.
+towards `TRIPS`. Any other fault, such as a wrong count, gets the whole roster refused: every
+waiting notice is withdrawn, and none is posted or taken by `collect`.
+
+Once the fault is mended, each change that was withdrawn for it and is still true goes back at once,
+under a new number. If the watcher was restarted meanwhile, it waits like any other.
+**FOLDER/status.txt** says what to mend, and whose changes are waiting.
 
 ## Commands
 `watch FOLDER` keeps one notice at most for each worker in FOLDER/outbox. It's safe to kill at any
@@ -67,9 +71,9 @@ to write, and status.txt lists it under `Collected, but perhaps not sent:`.
 Your own sender can collect too: **move a notice to FOLDER/collected first, and send it only if the
 move worked.** That skips the check, so it can take a notice between an undo and the withdrawal, and
 the worker then gets a correction. That's usually a moment. But it's up to ten seconds for a roster
-that has to settle (see Limits), and it lasts as long as the roster is refused or the watcher is
-down. Any notice that leaves the outbox, even by `rm`, counts as told. Sending it is the collector's
-job, and so is clearing out FOLDER/collected.
+that's faulty or has to settle (see Limits), and it lasts as long as the watcher is down. Any notice
+that leaves the outbox, even by `rm`, counts as told. Sending it is the collector's job, and so is
+clearing out FOLDER/collected.
 
 Both commands exit with 1 for a failure, and with 2 for a wrong command line.
 
@@ -86,14 +90,16 @@ ledger, the date, the time and the options.
   and collecting adds just what the notice says, apart from forgetting trips of over a year ago.
   None of these touches another worker's record, and each notice gets the ledger's next number.
 - **When a change goes out.** A change is released just if the quiet time has passed, it's in the
-  outbox already, or it's near and either its worker's wait is over or a near notice is being
-  replaced. That wait begins in the first round that sees a near change, and no shuffling puts it
-  off, so long as the worker still has one. Which saves count as shuffling is only tested.
-- **What the watcher does about it.** It only decides on a roster that's accepted. It picks for
-  withdrawal just the notices that differ from what's released, including those that were undone.
-  After a failure it takes back none that's still true. That it takes back the rest is only tested.
-  It drafts what's released for each other worker, unless their notice has just been collected.
-  Posting saves the ledger before it puts a notice in the outbox.
+  outbox already or is remembered as withdrawn for a fault, or it's near and either its worker's
+  wait is over or a near notice is being replaced. That wait begins in the first round that sees a
+  near change, and no shuffling puts it off, so long as the worker still has one. Which saves count
+  as shuffling, and which withdrawn changes are remembered, are only tested.
+- **What the watcher does about it.** On a roster that's refused, it picks every notice for
+  withdrawal. On one that's accepted, it picks just those that differ from what's released,
+  including those that were undone. After a failure it takes back none that an accepted roster bears
+  out. That it takes back the rest is only tested. It drafts what's released for each other worker,
+  unless their notice has just been collected. Posting saves the ledger before it puts a notice in
+  the outbox.
 - **What `collect` takes.** It moves a notice only after a check of that notice against an accepted
   roster, which passes just if every change in it is still news. That its reading of the roster is
   the latest one is only tested.

@@ -42,7 +42,13 @@ fn is_within(trip: Trip?, today: Date, days: Size) -> Bool {
 }
 
 // Returns what the worker's notice should say now.
-fn due(backlog: Backlog, waited: Waited, today: Date, near_days: Size) -> Changes {
+fn due(
+  backlog: Backlog,
+  recalled: Changes,
+  waited: Waited,
+  today: Date,
+  near_days: Size,
+) -> Changes {
   // It says nothing but news, so a change that's been undone drops out at once.
   claim every name, change in result { backlog.news.get(name) == change }
 
@@ -53,14 +59,17 @@ fn due(backlog: Backlog, waited: Waited, today: Date, near_days: Size) -> Change
     }
   }
 
-  // While the shuffling goes on, no distant change is added to the outbox.
+  // While the shuffling goes on, no distant change is added to the outbox, unless it's put back.
   claim every name, change in result {
-    waited.for_quiet or is_near(change, today, near_days) or backlog.posted.get(name) == change
+    waited.for_quiet
+      or is_near(change, today, near_days)
+      or backlog.posted.get(name) == change
+      or recalled.get(name) == change
   }
 
-  // A change that's in the outbox stays there for as long as it's true.
+  // A change that's in the outbox, or was recalled from it, belongs there for as long as it's true.
   claim every name, change in backlog.news {
-    if backlog.posted.get(name) == change { result.has(name) }
+    if backlog.posted.get(name) == change or recalled.get(name) == change { result.has(name) }
   }
 
   var changes = copy backlog.news
@@ -68,6 +77,7 @@ fn due(backlog: Backlog, waited: Waited, today: Date, near_days: Size) -> Change
     waited.for_quiet
       or (waited.for_near and is_near(change, today, near_days))
       or backlog.posted.get(name) == change
+      or recalled.get(name) == change
   })
 
   changes
@@ -78,6 +88,8 @@ pub type Holds {
   shuffled_at: MonotonicTime,
   // When each worker's near changes are to go out. Later saves don't put that off.
   near_deadlines: Map<Text, MonotonicTime> = Map(),
+  // What was withdrawn only because the roster was refused or the worker was held.
+  recalled: Map<Text, Changes> = Map(),
 }
 
 pub fn Holds.new(policy: Policy, now: MonotonicTime) -> Holds { Holds { policy, shuffled_at: now } }
@@ -87,6 +99,22 @@ pub fn Holds.note_shuffle(edit self, now: MonotonicTime) {
   claim identical(self, Holds { ..old self, shuffled_at: now })
 
   @shuffled_at = now
+}
+
+// Notes that the worker's notice, which has these changes, is being withdrawn though it may be
+// true.
+pub fn Holds.recall(edit self, worker: Str, changes: Changes) { @recalled[worker] = changes }
+
+// A change that has been told or undone has to wait as usual, if it's made again.
+fn Holds.forget_stale_recalls(edit self, backlogs: Map<Text, Backlog>, on_hold: Set<Text>) {
+  claim identical(self, Holds { ..old self, recalled: @recalled })
+
+  @recalled.retain((worker, _) => backlogs.has(worker) or on_hold.has(worker))
+  for worker, backlog in backlogs {
+    if edit @recalled.get(worker) is some(changes) {
+      changes.retain((trip, change) => backlog.news.get(trip) == change)
+    }
+  }
 }
 
 // When the worker's near changes go out, if they have any in the round at `now`.
@@ -99,8 +127,9 @@ spec fn Holds.is_waiting(self, backlog: Backlog, today: Date) -> Bool {
   @has_near(backlog.news, today) and not @has_near(backlog.posted, today)
 }
 
-// A change is ready if the shuffling has ended, if it's in the outbox already, or if it's near and
-// either the worker's deadline has come or they have a near notice to replace.
+// A change is ready if the shuffling has ended, if it's in the outbox already or was recalled from
+// it, or if it's near and either the worker's deadline has come or they have a near notice to
+// replace.
 spec fn Holds.is_ready(
   self,
   worker: Text,
@@ -112,6 +141,7 @@ spec fn Holds.is_ready(
 ) -> Bool {
   now >= @shuffled_at + @policy.quiet
     or backlog.posted.get(trip) == change
+    or @recalled.get(worker)?.get(trip) == change
     or (is_near(change, today, @policy.near_days)
       and (now >= @deadline_of(worker, now) or @has_near(backlog.posted, today)))
 }
@@ -192,10 +222,11 @@ pub fn Holds.release(
       @near_deadlines[worker] = deadline
     }
 
-    changes = due(backlog, waited, today, @policy.near_days)
+    changes = due(backlog, @recalled.get(worker) else Changes(), waited, today, @policy.near_days)
     if not changes.is_empty() { released[worker] = changes }
   }
 
+  @forget_stale_recalls(backlogs, on_hold)
   released
 }
 

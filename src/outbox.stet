@@ -140,17 +140,20 @@ pub fn Outbox.withdraw(edit self, workers: [Text], today: Date) -> Set<Text> {
   @catch_up(today)
 }
 
-// Takes back each notice that's no longer true, for when the ledger can't be saved. The next Outbox
-// to be opened finds them in drafts/, and records that they were withdrawn.
-pub fn take_back_untrue(place: Folders, roster: RosterFile, today: Date) {
-  proved require roster.state is :accepted
+// Takes back each notice that the roster doesn't bear out, for when the ledger can't be saved. The
+// next Outbox to be opened finds them in drafts/, and records that they were withdrawn.
+pub fn take_back_untrue(place: Folders, accounts: Ledger, roster: RosterFile, today: Date) {
+  proved require roster.state is not :being_saved
   claim before move_out(_, file, _, _) {
-    last is_still_true(notice: checked) returned false and file == checked.file_name()
+    roster.state is :refused(_)
+      or (last is_still_true(notice: checked) returned false and file == checked.file_name())
   }
 
-  accounts = read_ledger(place)
   for (worker, notice) in accounts.posted() {
-    if is_still_true(notice, worker, accounts, roster, today) { continue }
+    if roster.state is :accepted and is_still_true(notice, worker, accounts, roster, today) {
+      continue
+    }
+
     _ = move_out(place, notice.file_name(), place.drafts(), durable: false)
   }
 }

@@ -75,10 +75,7 @@ fn Watcher.round(edit self) -> MonotonicTime {
   local_time = @zone.to_local(Clock.now())
   outcome = @update_outbox(local_time.date, now) catch e {
     // A disk that can't be written can often still move a file. If not, `e` is the one to report.
-    if @roster.state is :accepted {
-      outbox.take_back_untrue(@folders, @roster, local_time.date) catch _ {}
-    }
-
+    @take_back_untrue(local_time.date) catch _ {}
     some(Status.stopped("the outbox can't be updated: {e}"))
   }
 
@@ -116,17 +113,55 @@ fn Watcher.show(edit self, page: Str) {
 
 // Returns none while the roster is being saved.
 fn Watcher.update_outbox(edit self, today: Date, now: MonotonicTime) -> Status? {
+  // A refused roster may hide an undo, so it leaves no notice waiting.
+  claim if succeeds and (old @roster).state is :refused(_) { withdraw_all returned _ }
+
   var box = @outbox.take() else Outbox.open(@folders, today)
   _ = box.catch_up(today)
+  note_recalls(edit @holds, box.ledger, @roster)
   outcome: Status? = match @roster.state {
     :accepted =>
       Status.running(@deliver(edit box, today, now), status.complaints_about(@roster.crew))
-    :refused(why) => Status.stopped("roster.csv is refused: {why}")
+    :refused(why) => {
+      withdraw_all(edit box, today)
+      Status.stopped("roster.csv is refused: {why}")
+    }
     :being_saved => none
   }
 
   @outbox = box
   outcome
+}
+
+fn withdraw_all(edit box: Outbox, today: Date) {
+  claim if succeeds { Outbox.withdraw returned _ }
+  claim before Outbox.withdraw(from, workers, _) {
+    every worker: Text {
+      workers.has(worker) == (from.ledger.posted_to(worker) is not none)
+    }
+  }
+
+  _ = box.withdraw(with_stale_notices(box.ledger, released: Map()), today)
+}
+
+fn Watcher.take_back_untrue(edit self, today: Date) {
+  if @roster.state is :being_saved { return }
+  accounts = outbox.read_ledger(@folders)
+  note_recalls(edit @holds, accounts, @roster)
+  outbox.take_back_untrue(@folders, accounts, @roster, today)
+}
+
+// Remembers the notices that are about to be withdrawn only because of a fault in the roster.
+fn note_recalls(edit waits: Holds, accounts: Ledger, file: RosterFile) {
+  in_doubt = match file.state {
+    :accepted => roster.held_workers(file.crew).keys()
+    :refused(_) => accounts.posted().map(((worker, _)) => copy worker)
+    :being_saved => []
+  }
+
+  for worker in in_doubt {
+    if accounts.posted_to(worker) is some(notice) { waits.recall(worker, notice.changes) }
+  }
 }
 
 fn Watcher.deliver(
@@ -135,7 +170,7 @@ fn Watcher.deliver(
   today: Date,
   now: MonotonicTime,
 ) -> List<status.Entry> {
-  // Nothing is posted or withdrawn on the word of a roster that's refused or still being saved.
+  // Nothing is posted on the word of a roster that's refused or still being saved.
   proved require @roster.state is :accepted
 
   backlogs = backlogs_of(box.ledger, @roster.crew, today)
