@@ -9,7 +9,7 @@ import server/scenarios {
 }
 import ./crew { Crew }
 import ./office {
-  roster_of, move_all_out, move_out, outbox_files, save, save_in_place, start_watcher,
+  roster_of, keep_saving, move_all_out, move_out, outbox_files, save, save_in_place, start_watcher,
   start_with_crew_told, status_page,
 }
 
@@ -1267,5 +1267,24 @@ test "a notice that a sender takes at any point of a refusal is told just once" 
     expect outbox_files().is_empty()
     save_rows(bob_moved)
     expect "{moved else ""}{move_all_out()}".count("To: Bob") == 1
+  })
+}
+
+const still_saving = "Waiting for the roster to finish saving.\n"
+
+fn roster_with_seat(ann: Int) -> Text {
+  roster_of(["Ann,out,2027-03-02,{ann}C", "Bob,out,2027-03-02,2B"])
+}
+
+test "status.txt says when saves that keep coming hold up the notices" with scenarios {
+  at_the_office(() => {
+    _ = start_with_seats_told()
+    keep_saving(List.filled_by(8, n => roster_with_seat(n + 2)), 2s, time => {
+      if time >= 12s { expect status_page() == still_saving }
+    })
+
+    wait(4s)
+    expect outbox_files().size == 1 and waiting_text().contains("seat: 9C (was 1A)")
+    expect status_page() == "Waiting in the outbox:\n  Ann: OUT\n"
   })
 }

@@ -58,3 +58,18 @@ pub fn status_page() -> Text {
   page = read_file("crew/status.txt") else panic("there's no status.txt")
   page.cut('\n').1 else panic("it has no second line")
 }
+
+// Keeps the roster open, and writes each of these over it, with that pause after each. `look` runs
+// about every second, and is given the time since the first write.
+pub fn keep_saving(rosters: [Text], pause: Duration, look: fn(Duration)) {
+  editor =
+    main_host().run_function(() => io.open_to_write("crew/roster.csv") catch e { panic("{e}") })
+  start = Clock.monotonic()
+  for roster in rosters {
+    main_host().run_function(() => editor.write_at(0, roster) catch e { panic("{e}") })
+    for _ in 0..pause.seconds() {
+      wait(1s)
+      look(Clock.monotonic() - start)
+    }
+  }
+}

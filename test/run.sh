@@ -69,6 +69,15 @@ sleep 1
 roster 5A > elsewhere.csv
 wait_for outbox_is 00000005-ann.txt
 
+# Saves that keep coming never settle, and status.txt says so.
+is_held_up() {
+  seat=$((seat + 1))
+  roster "${seat}B" > elsewhere.csv
+  grep -q 'Waiting for the roster to finish saving' crew/status.txt
+}
+seat=0
+wait_for is_held_up
+
 # A watcher whose folder has gone says so, and stops.
 mv crew moved
 code=0
