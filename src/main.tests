@@ -1288,3 +1288,46 @@ test "status.txt says when saves that keep coming hold up the notices" with scen
     expect status_page() == "Waiting in the outbox:\n  Ann: OUT\n"
   })
 }
+
+// What status.txt may be showing when the saves begin.
+type Scene = nothing_to_tell | notice_waiting | notice_unsent | refused | worker_held
+
+fn Scene.set(self) {
+  match self {
+    :nothing_to_tell => {}
+    :notice_waiting => save_seats("4C", "2B")
+    :notice_unsent => {
+      save_seats("4C", "2B")
+      fail_to_print()
+    }
+    :refused => save([",out,2027-03-02,1A"])
+    :worker_held => save_seats("1A", "2B", ["Bob,,,"])
+  }
+
+  wait(6s)
+}
+
+test "whatever it said before, status.txt speaks of saving just after ten seconds with no verdict"
+    with scenarios {
+  set_time_limit(120s)
+  at_the_office(() => {
+    process = start_with_seats_told()
+    scene = each(Scene.all)
+    scene.set()
+    log = process.stderr()
+
+    // The padding covers the old file. A pause of six seconds lets each save settle.
+    (pause, count) = (each(1s, 4s, 6s), each("TRIPS,2", "TRIPS,3"))
+    saves = List.filled_by(15, n => roster_with_seat(n).replace("TRIPS,2", count) + "\n".repeat(20))
+    keep_saving(saves, pause, time => {
+      if pause == 6s or time < 10s { expect not status_page().contains(still_saving) }
+      if pause < 6s and time >= 11s {
+        expect status_page() == still_saving + if scene == :notice_unsent { ann_unsent } else { "" }
+        expect process.stderr() == log  // It mustn't say that notices are going out again.
+      }
+    })
+
+    wait(6s)
+    expect not status_page().contains(still_saving)
+  })
+}
