@@ -141,6 +141,7 @@ that repeats one worker's row and drops another's trip is refused, unless the wa
 since the last roster that it accepted. Linux
 can't say for a link, a network disk or, unless the watcher is root, another user's file. Saves of
 such a roster hold up all notices for as long as they keep coming less than five seconds apart.
+After ten seconds of that, status.txt says `Waiting for the roster to finish saving.`
 
 A ledger that's put back from a backup knows nothing of later notices. It uses their numbers again,
 and won't withdraw those that are still in the outbox, so stop the watcher, collect them and clear

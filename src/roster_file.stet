@@ -19,6 +19,8 @@ pub type RosterFile {
   path: Path,
   contents: Contents? = none,
   changed_at: MonotonicTime,
+  // When the first save came that has yet to be followed by an accepted or a refused roster.
+  pub readonly saving_since: MonotonicTime,
   unsettled: Verdict? = none,  // what the contents say, until they've settled
   pub readonly state: State = :being_saved,
   // The last roster that was accepted. In any other state, it may be out of date.
@@ -27,7 +29,8 @@ pub type RosterFile {
 }
 
 pub fn RosterFile.new(path: Path) -> RosterFile {
-  RosterFile { path, changed_at: Clock.monotonic() }
+  now = Clock.monotonic()
+  RosterFile { path, changed_at: now, saving_since: now }
 }
 
 // Reads the file again. Returns true if that accepts a roster that changes somebody's plans.
@@ -38,6 +41,7 @@ pub fn RosterFile.refresh(edit self) -> Bool {
     @unsettled = @judge(contents)
     @contents = contents
     @changed_at = Clock.monotonic()
+    if @state is not :being_saved { @saving_since = @changed_at }
     @state = :being_saved
   }
 

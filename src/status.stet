@@ -6,13 +6,17 @@ import ./roster { Roster }
 // One worker's news, and the part of it that's in the outbox.
 pub data Entry { name: Text, news: Changes, posted: Changes }
 
-pub type Status = running(entries: List<Entry>, complaints: List<Text>) | stopped(why: Text)
+pub type Status =
+  | running(entries: List<Entry>, complaints: List<Text>)
+  | still_saving
+  | stopped(why: Text)
 
 // The time shows whether the watcher is still alive. `unsent` has a label for each notice that
 // collect has taken and may not have printed.
 pub fn Status.page(self, unsent: [Text], now: LocalTime) -> Text {
   var body = match self {
     :running(entries, complaints) => backlog(entries) + section("Held by a faulty row", complaints)
+    :still_saving => "Waiting for the roster to finish saving.\n"
     :stopped(why) => "NOTICES HAVE STOPPED, because {why}\n"
   }
 

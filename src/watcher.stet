@@ -19,6 +19,9 @@ import ./unsent
 // The longest time between rounds. Linux reports neither midnight nor a save by another machine.
 const poll_time = 5s
 
+// How long saves may hold up the notices before status.txt says so.
+const long_save_time = 10s
+
 type Watcher {
   folders: Folders,
   zone: Zone,
@@ -87,8 +90,14 @@ fn Watcher.round(edit self) -> MonotonicTime {
     []
   }
 
-  @log_problem(if current is :stopped(why) { why } else { none })
+  match current {
+    :running(_, _) => @log_problem(none)
+    :stopped(why) => @log_problem(why)
+    :still_saving => {}  // It isn't known yet whether a problem is over.
+  }
+
   @show(current.page(unsent_labels, local_time))
+  if current is :still_saving { return now + roster_file.recheck_time }
 
   poll = now + poll_time
   if @holds.next_deadline(now) is some(deadline) { min(deadline, poll) } else { poll }
@@ -111,7 +120,7 @@ fn Watcher.show(edit self, page: Str) {
   io.save(@folders.status(), page, durable: false) catch e { Log.line("{e}") }
 }
 
-// Returns none while the roster is being saved.
+// Returns none while a save is too recent to mention.
 fn Watcher.update_outbox(edit self, today: Date, now: MonotonicTime) -> Status? {
   // A refused roster may hide an undo, so it leaves no notice waiting.
   claim if succeeds and (old @roster).state is :refused(_) { withdraw_all returned _ }
@@ -126,6 +135,7 @@ fn Watcher.update_outbox(edit self, today: Date, now: MonotonicTime) -> Status? 
       withdraw_all(edit box, today)
       Status.stopped("roster.csv is refused: {why}")
     }
+    :being_saved if now >= @roster.saving_since + long_save_time => Status.still_saving
     :being_saved => none
   }
 
