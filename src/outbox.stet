@@ -37,7 +37,7 @@ LedgerError is Shown {
 // made again later, the notices that had been in it would seem to have been collected.
 pub fn set_up(place: Folders) {
   if io.exists(place.ledger()) { return }
-  for folder in [place.outbox(), place.collected(), place.drafts()] {
+  for folder in [place.outbox(), place.collected(), place.drafts(), place.unsent()] {
     io.make_folders(folder)
     if not io.list_names(folder).is_empty() { fail LedgerError.lost }
   }

@@ -56,7 +56,8 @@ test "a lost or damaged ledger isn't replaced by an empty one" {
 test "a ledger is lost even if all its notices have been collected" {
   var outbox = open()
   outbox.post([first_trip("ann")])
-  collect("00000001-ann.txt")
+  folder: Path = each("crew/collected", "crew/state/unsent")
+  io.rename("crew/outbox/00000001-ann.txt", "{folder}/00000001-ann.txt")
   io.remove("crew/state/ledger.json")
   expect open() fails LedgerError.lost
 }
