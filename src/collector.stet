@@ -26,7 +26,10 @@ pub fn run(place: Folders, today: Date) {
 
   // Repeats come before any other notice.
   claim before repeat(_, _) { unsent.take_from_outbox never called }
-  claim never uses io.write_stdout except [repeat, take_and_print]
+
+  // The claims on these three functions cover all that's printed.
+  claim never uses io.write_stdout except [print]
+  claim never uses print except [repeat, take_and_print]
 
   accounts = outbox.read_ledger(place)
   io.make_folders(place.collected())
@@ -68,7 +71,7 @@ fn take_and_print(place: Folders, notice: Notice) {
     any unsent.take_from_outbox(_, _) returned taken { taken is not none }
   }
 
-  // That collector always goes on to print it, unless it's killed first.
+  // That collector always goes on to `print`, unless it's killed first.
   claim after unsent.take_from_outbox(_, _) returned some(_) { print called }
 
   file = notice.file_name()
