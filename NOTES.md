@@ -1,30 +1,17 @@
 # Notes
 
 ## Open questions
-1. **May the roster carry a count of its trips?** A file that's cut off between two rows looks just
-   like one whose last rows were deleted, and no amount of waiting tells them apart. So the roster
-   has to have a row such as `TRIPS,42`, which a spreadsheet's formula can keep right. It may be
-   anywhere below the headings, since a sort would move a plain end marker.
-3. **Should tomorrow's notice also carry that worker's distant changes?** Today it doesn't. They
-   wait for the shuffling to end, as the spec says, so that worker may get two notices.
-4. **Does the crew already know the first roster?** Today nobody is taken to know anything, so the
-   first notices list every coming trip as new.
-6. **Should a roster that's open for writing ever be believed?** Today it is after five seconds with
-   no change, because some spreadsheets never close it. So an overwrite in place that stalls for
-   longer can cancel a trip, and saves that keep coming faster hold up even tomorrow's notices.
-   Waiting for the close would mend the first, but would send nothing while that spreadsheet is
-   open.
-8. **Should a deleted notice count as told?** Today it does, so that a sender can move notices
-   anywhere. But then deleting the outbox by mistake loses them. Counting only those in collected/
-   would post them again, and senders would have to leave each one there until the watcher saw it.
+None.
 
 ## Rules that always hold
 1. I only get a notice when my own plans differ from what I was last told.
 2. A change that's undone before my notice is collected sends me nothing.
 3. Each notice describes the difference from the last one that was collected for me.
-4. Sorting the rows, or a half-saved roster, never cancels my trip. Question 6 has the exception.
+4. Sorting the rows, or a half-saved roster, never cancels my trip. The one exception is an
+   overwrite in place that stalls or dies, as README.md's Limits say.
 5. I hear quickly of a change to today or tomorrow, however long the shuffling goes on. I hear of
-   a distant one when it has ended, and not before.
+   a distant one when it has ended, and not before. A refused roster or my own faulty row holds up
+   both.
 6. A notice is either collected or withdrawn, never both. No crash of the watcher loses a change or
    tells it twice, and nor does asking `collect` to stop.
 7. Every notice that `collect` takes gets printed whole, by that run or a later one, and any second
@@ -34,7 +21,9 @@
 9. A refused roster leaves no notice waiting while the watcher runs, and no change is lost by that.
 
 ## Other rules
-- A change is near if the trip was near or now is. A held change becomes near at midnight.
+- Nobody is taken to know the first roster, so the first notices list every coming trip as new.
+- A change is near if the trip was near or now is. One that's held back becomes near at midnight.
+- A near notice doesn't carry its worker's distant changes early, so that worker may get two.
 - A trip that's before today, both as it was told and as it's planned, is no news. So old rows can
   be deleted freely. It's remembered for a year, so if its name is then given a new date, that's
   told as a change.
@@ -63,7 +52,8 @@
   be the start of `TRIPS,42`.
 - A roster that's missing or unreadable is refused like a faulty one, after five seconds. To cancel
   everything, save the headings and `TRIPS,0`.
-- `collect` takes the oldest notice first. It leaves one in which any change is no longer true.
+- `collect` takes the oldest notice first. It leaves one in which any change is no longer true. With
+  no notice waiting it doesn't read the roster, and so exits with 0 even if that's refused.
 - A notice that a running `collect` has in hand is listed as perhaps not sent too. One that's due
   for a repeat is in collected/ as well, unless the disk is full, but it shouldn't be sent by hand.
 - Notices are numbered across the whole crew, and a withdrawn one leaves a gap.

@@ -64,9 +64,12 @@ against the roster first, so it leaves an undone change even if the watcher is d
 SIGTERM or SIGHUP, it prints the notice that it has in hand and then stops.
 
 If it takes a notice and then can't print it, gets SIGKILL or loses power, the next `collect` prints
-that notice first, whatever the roster now says. It has a new third line, `Repeat: ignore this if
-you have had it already`. Until then it's kept in FOLDER/state/unsent, where `collect` has to be able
-to write, and status.txt lists it under `Collected, but perhaps not sent:`.
+that notice first, whatever the roster now says, with a new third line:
+
+    Repeat: ignore this if you have had it already
+
+Until then, status.txt lists it under `Collected, but perhaps not sent:`. It's kept in
+FOLDER/state/unsent, so `collect` has to be able to write there.
 
 Your own sender can collect too: **move a notice to FOLDER/collected first, and send it only if the
 move worked.** That skips the check, so it can take a notice between an undo and the withdrawal, and
@@ -81,10 +84,11 @@ Both commands exit with 1 for a failure, and with 2 for a wrong command line.
 Each proof is about one step, and takes that step's inputs as given: the roster as it was read, the
 ledger, the date, the time and the options.
 
-- **Who has news.** Comparing the ledger with the roster finds every coming trip that differs, for
-  every worker who has no faulty row, and no trip that doesn't. It finds nothing for one who has, and
-  `collect`'s check passes none of their changes. Finding those rows is only tested. A worker who has left the roster has each coming trip
-  cancelled. Once a worker has heard the result, comparing again finds nothing.
+- **Who has news.** For a worker with no faulty row, comparing the ledger with the roster finds
+  every coming trip that differs, and no trip that doesn't, whoever else has one. For a worker with
+  one it finds nothing, and `collect`'s check passes none of their changes. Finding the faulty rows
+  is only tested. A worker who has left the roster has each coming trip cancelled. Once a worker has
+  heard the result, comparing again finds nothing.
 - **What they were told.** A worker's record holds only a notice that follows their last collected
   one and starts from what they were told. Posting and withdrawing don't change what they were told,
   and collecting adds just what the notice says, apart from forgetting trips of over a year ago.
@@ -100,23 +104,24 @@ ledger, the date, the time and the options.
   out. That it takes back the rest is only tested. It drafts what's released for each other worker,
   unless their notice has just been collected. Posting saves the ledger before it puts a notice in
   the outbox.
-- **What `collect` takes.** It moves a notice only after a check of that notice against an accepted
-  roster, which passes just if every change in it is still news. That its reading of the roster is
-  the latest one is only tested.
-- **What `collect` prints.** It prints a notice unmarked only after its own move has worked, and lets
-  go of a notice only after a write of it has succeeded. It makes its repeats before it takes any
-  other. That a kill or a power cut leaves the notice to be repeated, that two runs never have the
-  same one, and that a signal can't come between the move and the print, are only tested.
+- **What `collect` takes.** It takes a notice from the outbox only after a check of that notice
+  against an accepted roster, which passes just if every change in it is still news. That its
+  reading of the roster is the latest one is only tested.
+- **What `collect` prints.** It makes its repeats before it takes any other notice. Whatever else it
+  prints comes after its own move has worked. It marks a notice as printed only after its write has
+  succeeded. That a kill or a power cut leaves the notice to be repeated, that two runs never have
+  the same one, and that a signal can't come between the move and the print, are only tested.
 - **The count.** A file that ends in a digit is refused. The check of the count passes just if it's
-  the number of trips and faulty rows that were read. Reading them, and that no cut can shorten the count, are only
-  tested.
+  the number of trips and faulty rows that were read. Reading them, and that no cut can shorten the
+  count, are only tested.
 
 That a new notice starts from what the worker was told is checked on every call.
 
 ## What's only tested
 - Reading the roster, and so that a sort or a cut cancels nothing. Rosters of 5 to 103 trips are cut
   at every byte, with the count in different places, and one is shuffled.
-- When a save has finished, the options and their defaults, local dates, and the notices' words.
+- When a save has finished, the options and their defaults, local dates, status.txt, and the
+  notices' words, including the mark on a repeat.
 - The loops that hand each step's result to the next, and the moves of the files. That includes the
   rule that a notice is never both collected and withdrawn, and that no crash of the watcher loses
   or repeats one.
@@ -130,18 +135,20 @@ kills, power cuts, failing disks and jumps of the clock. The scripts in test/ us
 roster when its size or time changes, and otherwise every 200 ms, so an edit that keeps both can be
 missed for that long. In either case the worker then gets a correction.
 
-A notice counts as printed once standard output has accepted all of it, so `collect` can't know if
-a pipe's reader then drops it. While one `collect` is stuck on a notice, another may print that
-worker's next one, and the numbers show their order.
+A notice counts as printed once standard output has accepted all of it. `collect` can't know if a
+pipe's reader then drops it, or a power cut loses the file that it went to. While one `collect` is
+stuck on a notice, another may print that worker's next one, and the numbers show their order.
 
 The count can't expose a file that's overwritten in place and is part old, part new. So a roster
-that's open for writing, or of which Linux can't say, has to stay the same for five seconds. A
-writer that stalls for longer, or dies, where the mix is a valid roster would be believed. A mix
-that repeats one worker's row and drops another's trip is refused, unless the watcher has been restarted
-since the last roster that it accepted. Linux
+that's open for writing, or of which Linux can't say, has to stay the same for five seconds. Linux
 can't say for a link, a network disk or, unless the watcher is root, another user's file. Saves of
 such a roster hold up all notices for as long as they keep coming less than five seconds apart.
 After ten seconds of that, status.txt says `Waiting for the roster to finish saving.`
+
+A writer that stalls for longer, or dies, is believed if the mix is a valid roster, or has only rows
+that hold their workers. But a mix that repeats one worker's row and drops another's trip, as half
+of a sort does, is refused if it's the size of the last roster that this run of the watcher
+accepted.
 
 A ledger that's put back from a backup knows nothing of later notices. It uses their numbers again,
 and won't withdraw those that are still in the outbox, so stop the watcher, collect them and clear
