@@ -1,7 +1,12 @@
 # Notes
 
 ## Open questions
-None.
+- Should a restart refuse more than a running watcher would? It can't know how the roster was saved
+  while it was down, and an edit followed by half of a sort leaves a file of any size. So the file
+  that it finds is taken to have been overwritten in place. A row that was copied in earnest while
+  it was down, along with another worker's cancellation, is refused too, until the copy is mended.
+- Should a row always go by its number or its name, even where that would break rule 10 or 11? I
+  kept those rules, so three more kinds of row are faulty. They're listed under Other rules.
 
 ## Rules that always hold
 1. I only get a notice when my own plans differ from what I was last told.
@@ -19,6 +24,11 @@ None.
    another sender moved it.
 8. Somebody else's bad date never holds up my notice, and my own faulty row never cancels my trip.
 9. A refused roster leaves no notice waiting while the watcher runs, and no change is lost by that.
+10. Once I have a staff number, correcting just my name, my number or my address never cancels my
+    trip or tells me of it twice.
+11. My notice never has the trips of a namesake with another number, and `collect` never takes it
+    from the outbox with an address that the roster has replaced.
+12. Restarting the watcher never turns half of a sort into a cancellation.
 
 ## Other rules
 - Nobody is taken to know the first roster, so the first notices list every coming trip as new.
@@ -27,24 +37,39 @@ None.
 - A trip that's before today, both as it was told and as it's planned, is no news. So old rows can
   be deleted freely. It's remembered for a year, so if its name is then given a new date, that's
   told as a change.
-- A save that changes nobody's plans, such as a sort, a private note or the case of a name, doesn't
-  count as shuffling. Restarting the watcher starts the waits again.
+- A save that changes nobody's plans, such as a sort, a private note or a correction of who somebody
+  is, doesn't count as shuffling. Restarting the watcher starts the waits again.
 - A faulty row isn't shuffling, and nor is putting it back as it was. An edit of a held worker's
   other rows is, and deleting one counts when they're no longer held. A near wait that began before
   the hold runs on.
 - So that half of a sort cancels nothing, a repeated trip still refuses the roster in one case: the
   save overwrites the last accepted file in place, keeps its size, repeats one of its rows and
-  drops a trip of a worker who isn't held.
+  drops a trip of a worker who isn't held. `collect` refuses it too, as a restarted watcher would.
 - A row with too many or too few cells refuses the roster even if it names a worker.
 - A worker's near changes share one wait. It isn't served again if their first near notice can't be
   posted at once, because the disk failed or the notice that it was to replace was just collected.
 - A change that's in the outbox stays there while it's true, even if the shuffling resumes. A near
   notice is replaced with no further wait, even one that has just gone back after a fault.
 - Case and spacing don't matter in headings, workers' names and trips' names, and trips' names are
-  shown in capitals. In other cells case matters. Two workers with one name need telling apart.
+  shown in capitals. In other cells case matters, as it does in an address.
+- A staff number is the same with or without spaces, and is shown with those that it first had. A
+  waiting notice isn't replaced for that, or for the case of a name.
+- Besides the ticket's faulty rows, these could be either of two workers:
+  - A known number newly has a namesake's address, or returns just as a namesake's rows go, and that
+    namesake has a coming trip.
+  - A row with no number has a trip of a namesake whose number has just left the roster, and doesn't
+    have the address of the one who is still there.
+  - A numbered worker's row that had no number gets a name that nobody has, and nothing else changes.
+- While it's in doubt whose a row is, those who could be meant keep the name, number and address
+  that they had.
+- Somebody who has no rows and was never told anything is forgotten if another worker has their name.
+- `No address:` goes by the trips in the roster, so it leaves out somebody whose rows have gone. It
+  isn't shown while notices have stopped.
+- On an upgrade, a waiting notice that lists `staff number` or `send to` among a trip's details is
+  withdrawn, and any other news in it goes back at once.
 - Invisible characters that come with pasted text, such as zero-width spaces, are dropped.
-- Respelling a worker or renaming a trip cancels the old one and announces a new one. Renaming a
-  column changes every trip that has a value in it.
+- Respelling a worker who has no staff number, or renaming a trip, cancels the old one and announces
+  a new one. Renaming a column changes every trip that has a value in it.
 - Blank cells, blank rows and columns with no heading are ignored, and so is a row that has only
   private notes. But a control character is refused even in a note, since it may be damage.
 - Semicolons, tabs or bars may separate the cells. A file has to end with a line break, unless its
@@ -57,8 +82,9 @@ None.
 - A notice that a running `collect` has in hand is listed as perhaps not sent too. One that's due
   for a repeat is in collected/ as well, unless the disk is full, but it shouldn't be sent by hand.
 - Notices are numbered across the whole crew, and a withdrawn one leaves a gap.
-- One watcher runs on a folder at a time. It won't start with a damaged ledger, or with notices and
-  no ledger. If the disk fails later, it says so and keeps trying. Meanwhile it still withdraws a
-  notice that's no longer true, and the changes for its replacement wait as new ones do.
+- One watcher runs on a folder at a time. It won't start with a damaged ledger or state/crew.json,
+  or with notices and no ledger. If the disk fails later, it says so and keeps trying. Meanwhile it
+  still withdraws a notice that's no longer true, and the changes for its replacement wait as new
+  ones do. One that was only misaddressed goes back as soon as it can.
 - A missing outbox or state/drafts stops notices, and is reported. Once the folder is made again,
   any notices that were in it count as collected.
