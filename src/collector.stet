@@ -6,8 +6,10 @@ import system
 import tasks
 import time { Date }
 import ./folders { Folders }
+import ./memory
 import ./notices { Notice }
 import ./outbox { is_still_true }
+import ./roster { Roster }
 import ./roster_file { RosterFile }
 import ./unsent { InHand }
 
@@ -39,8 +41,10 @@ pub fn run(place: Folders, today: Date) {
     as_cleanup(() => repeat(place, file))
   }
 
-  var roster = RosterFile.new(place.roster()), last_look: Look? = none
-  for (worker, notice) in accounts.posted() {
+  waiting = accounts.posted()
+  crew = if waiting.is_empty() { Roster() } else { memory.recall(place, accounts, today) }
+  var roster = RosterFile.new(place.roster(), crew), last_look: Look? = none
+  for (worker, notice) in waiting {
     // A slow reader can keep this loop going while the coordinator saves again.
     keep_up(edit roster, edit last_look, place)
     if not is_still_true(notice, worker, accounts, roster, today) { continue }

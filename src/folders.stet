@@ -10,3 +10,4 @@ pub fn Folders.state(self) -> Path { "{@top}/state" }
 pub fn Folders.drafts(self) -> Path { "{@state()}/drafts" }
 pub fn Folders.unsent(self) -> Path { "{@state()}/unsent" }
 pub fn Folders.ledger(self) -> Path { "{@state()}/ledger.json" }
+pub fn Folders.crew(self) -> Path { "{@state()}/crew.json" }

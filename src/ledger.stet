@@ -4,7 +4,7 @@ import time { Date }
 import ./accounts { Account }
 import ./notices { Notice }
 import ./plans { Change, Changes, Plans, Trip }
-import ./roster { Roster }
+import ./roster { Roster, Worker }
 
 // The accounts have the roster's keys. A number is never used twice, even if its notice was
 // withdrawn, so a file's name always stands for the same text.
@@ -117,6 +117,15 @@ pub fn Ledger.posted_to(self, worker: Str) -> read Notice? { @accounts.get(worke
 
 pub fn Ledger.name_of(self, worker: Str, crew: Roster) -> Text {
   crew.get(worker)?.name else @accounts.get(worker)?.name else panic("nobody has that key")
+}
+
+// Adds whoever has an account and isn't in `crew`, with the coming trips that they were told of.
+pub fn Ledger.add_missing_workers(self, edit crew: Roster, today: Date) {
+  for key, account in @accounts {
+    if crew.has(key) { continue }
+    plans = account.told.filter((_, trip) => trip.date >= today)
+    crew[key] = Worker { name: account.name, plans }
+  }
 }
 
 spec fn Ledger.differs_only_for(self, worker: Text, earlier: Ledger) -> Bool {

@@ -1331,3 +1331,68 @@ test "whatever it said before, status.txt speaks of saving just after ten second
     expect not status_page().contains(still_saving)
   })
 }
+
+// What may happen between a watcher's last accepted roster and its restart on half of a sort.
+type Outage = after_the_sort | before_the_sort | with_an_edit | with_an_upgrade
+
+test "half of a sort is refused after a restart too, until it's finished" with scenarios {
+  at_the_office(() => {
+    process = start_with_seats_told()
+    outage = each(Outage.all)
+    if outage != :after_the_sort { process.signal(:kill) }
+    if outage == :with_an_upgrade { set_aside("crew/state/crew.json") }
+    bob = "Bob,out,2027-03-02,{if outage == :with_an_edit { "12B" } else { "2B" }}"
+    if outage == :with_an_edit { save([ann_out, bob]) }
+    save_in_place([bob, bob])
+    wait(11s)
+    if outage == :after_the_sort {
+      expect status_page().contains("so it may be half saved")
+      process.signal(:kill)
+    }
+
+    for _ in 0..2 {
+      restarted = start_command("watch crew --quiet 1h --near-wait 0s")
+      wait(11s)
+      expect outbox_files().is_empty() and status_page().contains("so it may be half saved")
+      restarted.signal(:kill)
+    }
+
+    _ = start_command("watch crew --quiet 1h --near-wait 0s")
+    wait(11s)
+    save_in_place([bob, ann_out])
+    wait(6s)
+    expect outbox_files() == if outage == :with_an_edit { ["00000003-bob.txt"] } else { [] }
+    expect not status_page().contains("STOPPED")
+  })
+}
+
+test "a repeated trip that was accepted beside a cancellation still is after a restart"
+    with scenarios {
+  at_the_office(() => {
+    process = start_with_seats_told()
+    bob = "Bob,out,2027-03-02,2B"
+    save_rows([copy bob, copy bob, copy bob])
+    process.signal(:kill)
+    post_everything()
+    expect status_page().starts_with("Waiting in the outbox:\n  Ann: OUT\nHeld by a faulty row:")
+    expect run_command("collect crew").stdout.contains("Cancelled: OUT")
+  })
+}
+
+test "collect refuses half of a sort while the watcher is down" with scenarios {
+  at_the_office(() => {
+    post_and_stop()
+    save_in_place([bob_out, bob_out])
+    result = run_command("collect crew")
+    expect result.exit_code == 1 and result.stderr.contains("so it may be half saved")
+  })
+}
+
+test "a damaged memory of the roster isn't taken for an empty one" with scenarios {
+  at_the_office(() => {
+    post_and_stop()
+    write_file("crew/state/crew.json", "\{")
+    result = run_command(each("watch crew", "collect crew"))
+    expect result.exit_code == 1 and result.stderr.contains("state/crew.json is damaged")
+  })
+}

@@ -5,6 +5,7 @@
 // "TRIPS,42". A file that's cut short has lost that row, has fewer trips than it says, or stops
 // where a trip or the count could go on.
 import csv
+import json { Json }
 import time { Date }
 import unicode
 import ./plans { Detail, Plans, Trip }
@@ -15,6 +16,12 @@ pub data Worker {
   plans: Plans = Map(),
   faulty_rows: List<FaultyRow> = [],
   doubtful_trips: Set<Text> = Set(),  // the names of the trips on those rows
+  repeated_trips: List<Text> = [],    // a trip's name for each of those rows that repeats it
+}
+
+pub Worker is Json {
+  skip faulty_rows
+  skip doubtful_trips
 }
 
 pub data FaultyRow { number: Int, fault: RowFault }
@@ -54,23 +61,34 @@ pub fn fill_in_held_plans(edit roster: Roster, earlier: Roster) {
 
 // A sort that's written over `earlier` and stops partway leaves the count right, with some of the
 // old rows repeated and others gone. If `roster` looks like that, this returns a repeated row.
-pub fn sign_of_half_sort(roster: Roster, earlier: Roster) -> FaultyRow? {
-  if count_repeats(roster) <= count_repeats(earlier) { return none }
+// If saves may have been missed since `earlier`, any exact copy may be of an old row.
+pub fn sign_of_half_sort(roster: Roster, earlier: Roster, has_missed_saves: Bool) -> FaultyRow? {
+  (repeats, earlier_repeats) = (count_repeats(roster), count_repeats(earlier))
+  if repeats.is_empty() { return none }
   if not earlier.any((key, worker) => cancels_any(roster, key, worker.plans)) { return none }
   for key, worker in roster {
     for row in worker.faulty_rows {
       :repeated_trip(_, name, trip) = row.fault else continue
+      repeat = (unicode.name_key(worker.name), copy name)
+      if repeats[repeat] <= (earlier_repeats.get(repeat) else 0) { continue }
       if earlier.get(key)?.plans.get(name) == trip { return row }
+      if has_missed_saves and worker.plans.get(name) == trip { return row }
     }
   }
 
   none
 }
 
-fn count_repeats(roster: Roster) -> Int {
-  roster
-    .map((_, worker) => worker.faulty_rows.count(row => row.fault is :repeated_trip(_, _, _)))
-    .sum()
+// Counts the repeated rows, by the names of their worker and their trip.
+fn count_repeats(roster: Roster) -> Map<(Text, Text), Int> {
+  var counts = Map<(Text, Text), Int>()
+  for _, worker in roster {
+    for trip in worker.repeated_trips {
+      counts.increment((unicode.name_key(worker.name), copy trip))
+    }
+  }
+
+  counts
 }
 
 fn cancels_any(roster: Roster, key: Str, plans: Plans) -> Bool {
@@ -296,6 +314,7 @@ fn Worker.add_trip(edit self, trip_name: Str, columns: Columns, cells: [Text]) {
 
   trip = Trip { date, details }
   if @plans.has(trip_name) or @doubtful_trips.has(trip_name) {
+    @repeated_trips.push(trip_name)
     fail RowFault.repeated_trip(cells[columns.worker], trip_name, trip)
   }
 

@@ -24,20 +24,26 @@ pub type RosterFile {
   unsettled: Verdict? = none,  // what the contents say, until they've settled
   pub readonly state: State = :being_saved,
   // The last roster that was accepted. In any other state, it may be out of date.
-  pub readonly crew: Roster = Map(),
+  pub readonly crew: Roster,
   crew_stat: io.Stat? = none,  // how its file looked
+  has_accepted: Bool = false,  // false while `crew` is an earlier run's
+  pub is_crew_saved: Bool = true,
 }
 
-pub fn RosterFile.new(path: Path) -> RosterFile {
+// `crew` is the last roster that an earlier run accepted.
+pub fn RosterFile.new(path: Path, take crew: Roster = Map()) -> RosterFile {
   now = Clock.monotonic()
-  RosterFile { path, changed_at: now, saving_since: now }
+  RosterFile { path, changed_at: now, saving_since: now, crew }
 }
 
-// Reads the file again. Returns true if that accepts a roster that changes somebody's plans.
+// Reads the file again. Returns true if that accepts this run's first roster, or one that changes
+// somebody's plans.
 pub fn RosterFile.refresh(edit self) -> Bool {
   // The bytes are compared, since a quick edit can leave a file's size and time as they were.
   contents = read_contents(@path)
   if @contents != contents {
+    // Any saves may have come since an earlier run, and the last may have overwritten this file.
+    if @crew_stat is none { @crew_stat = @stat() }
     @unsettled = @judge(contents)
     @contents = contents
     @changed_at = Clock.monotonic()
@@ -50,7 +56,9 @@ pub fn RosterFile.refresh(edit self) -> Bool {
     some(:whole(parsed)) => {
       var crew = parsed
       roster.fill_in_held_plans(edit crew, @crew)
-      has_changed = not roster.has_same_plans(crew, @crew)
+      has_changed = not @has_accepted or not roster.has_same_plans(crew, @crew)
+      if crew != @crew { @is_crew_saved = false }
+      @has_accepted = true
       @crew = crew
       @crew_stat = @stat()
       @state = :accepted
@@ -87,7 +95,7 @@ fn RosterFile.judge(self, contents: Contents) -> Verdict {
     :unreadable(why) => return :faulty(why)
   }
 
-  if @is_overwritten() and roster.sign_of_half_sort(crew, @crew) is some(row) {
+  if @is_overwritten() and roster.sign_of_half_sort(crew, @crew, not @has_accepted) is some(row) {
     return :faulty("{row.message()}, and another worker's trip has gone, so it may be half saved")
   }
 

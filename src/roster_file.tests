@@ -110,6 +110,7 @@ test "a sort whose writer dies between any two rows cancels nothing" (seed: Int)
   rng.shuffle(edit sorted)
   lines = file_with(sorted).lines()
   overwrite(lines[..each(0..=lines.size)].join("\n"))
+  if each(false, true) { file = RosterFile.new("roster.csv", copy file.crew) }  // It's restarted.
   _ = file.refresh()
   _ = file.refresh_after(settle_time)
   expect file.state is :refused(_) or names.all(name => file.crew.has(name.lower_ascii()))

@@ -9,6 +9,7 @@ import zone { Zone }
 import ./folders { Folders }
 import ./holds { Backlog, Holds, Policy }
 import ./ledger { Ledger }
+import ./memory
 import ./outbox { Draft, Outbox }
 import ./plans { Changes }
 import ./roster { Roster }
@@ -44,12 +45,14 @@ pub fn run(place: Folders, policy: Policy, local: Zone) {
   }
 
   outbox.set_up(place)
+  today = local.to_local(Clock.now()).date
+  box = Outbox.open(place, today)
   var watcher = Watcher {
     folders: place,
     zone: local,
-    roster: RosterFile.new(place.roster()),
+    roster: RosterFile.new(place.roster(), memory.recall(place, box.ledger, today)),
     holds: Holds.new(policy, Clock.monotonic()),
-    outbox: Outbox.open(place, local.to_local(Clock.now()).date),
+    outbox: box,
   }
 
   // The watch begins before the first round, so that no save can fall between the two.
@@ -191,6 +194,8 @@ fn Watcher.deliver(
     posted: released.get(worker) else Changes(),
   })
 
+  if not @roster.is_crew_saved { memory.save(@folders, @roster.crew) }
+  @roster.is_crew_saved = true
   @replace_notices(edit box, released, today)
   entries
 }
