@@ -3,6 +3,7 @@ import json { Json }
 import time { Date }
 import ./accounts { Account }
 import ./notices { Notice }
+import ./people { Person }
 import ./plans { Change, Changes, Plans, Trip }
 import ./roster { Roster, Worker }
 
@@ -116,7 +117,7 @@ pub fn Ledger.posted(self) -> List<(Text, Notice)> {
 pub fn Ledger.posted_to(self, worker: Str) -> read Notice? { @accounts.get(worker)?.posted }
 
 pub fn Ledger.name_of(self, worker: Str, crew: Roster) -> Text {
-  crew.get(worker)?.name else @accounts.get(worker)?.name else panic("nobody has that key")
+  crew.get(worker)?.who.name else @accounts.get(worker)?.name else panic("nobody has that key")
 }
 
 // Adds whoever has an account and isn't in `crew`, with the coming trips that they were told of.
@@ -124,7 +125,7 @@ pub fn Ledger.add_missing_workers(self, edit crew: Roster, today: Date) {
   for key, account in @accounts {
     if crew.has(key) { continue }
     plans = account.told.filter((_, trip) => trip.date >= today)
-    crew[key] = Worker { name: account.name, plans }
+    crew[key] = Worker { who: Person { name: account.name }, plans }
   }
 }
 

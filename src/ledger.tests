@@ -2,7 +2,9 @@ import ./roster { Worker }
 import ./samples { march, trip }
 
 fn ann_flying_on(day: Int) -> Roster {
-  Map.of_pairs([("ann", Worker { name: "Ann", plans: Map.of_pairs([("OUT", trip(day))]) })])
+  Map.of_pairs([
+    ("ann", Worker { who: Person { name: "Ann" }, plans: Map.of_pairs([("OUT", trip(day))]) }),
+  ])
 }
 
 fn posted_for(crew: Roster) -> Ledger {
@@ -29,7 +31,7 @@ test "a worker who leaves the roster has their trips cancelled" {
 test "a worker is addressed as the roster now spells them" {
   var crew = ann_flying_on(11)
   ledger = posted_for(crew)
-  crew["ann"].name = "ANN"
+  crew["ann"].who.name = "ANN"
   expect ledger.name_of("ann", crew) == "ANN"
 }
 

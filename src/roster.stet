@@ -8,11 +8,18 @@ import csv
 import json { Json }
 import time { Date }
 import unicode
+import ./people { Person }
 import ./plans { Detail, Plans, Trip }
 
-// `name` is spelled as the coordinator typed it.
+// A trip's row. `who` is just what the row says, which may not be all that's known of its worker.
+pub data Row { number: Int, who: Person, trip_name: Text, entry: Entry }
+
+pub type Entry = sound(Trip) | faulty(RowFault)
+
+pub data Sheet { rows: List<Row> }
+
 pub data Worker {
-  name: Text,
+  who: Person,
   plans: Plans = Map(),
   faulty_rows: List<FaultyRow> = [],
   doubtful_trips: Set<Text> = Set(),  // the names of the trips on those rows
@@ -69,7 +76,7 @@ pub fn sign_of_half_sort(roster: Roster, earlier: Roster, has_missed_saves: Bool
   for key, worker in roster {
     for row in worker.faulty_rows {
       :repeated_trip(_, name, trip) = row.fault else continue
-      repeat = (unicode.name_key(worker.name), copy name)
+      repeat = (worker.who.name_key(), copy name)
       if repeats[repeat] <= (earlier_repeats.get(repeat) else 0) { continue }
       if earlier.get(key)?.plans.get(name) == trip { return row }
       if has_missed_saves and worker.plans.get(name) == trip { return row }
@@ -83,9 +90,7 @@ pub fn sign_of_half_sort(roster: Roster, earlier: Roster, has_missed_saves: Bool
 fn count_repeats(roster: Roster) -> Map<(Text, Text), Int> {
   var counts = Map<(Text, Text), Int>()
   for _, worker in roster {
-    for trip in worker.repeated_trips {
-      counts.increment((unicode.name_key(worker.name), copy trip))
-    }
+    for trip in worker.repeated_trips { counts.increment((worker.who.name_key(), copy trip)) }
   }
 
   counts
@@ -137,7 +142,7 @@ fn RowFault.message(self) -> Text {
   }
 }
 
-pub fn parse(bytes: [u8]) -> Roster {
+pub fn parse(bytes: [u8]) -> Sheet {
   // A file that stops inside a number is refused, so no count can have lost a digit.
   claim if bytes.last() is some('0'..='9') { fails }
 
@@ -145,17 +150,17 @@ pub fn parse(bytes: [u8]) -> Roster {
   parse_rows(text) catch csv.ParseError(cause) { fail Problem.not_csv(cause) }
 }
 
-fn parse_rows(text: Str) -> Roster {
+fn parse_rows(text: Str) -> Sheet {
   claim if ends_in_digit(text) { fails }
 
   var rows = csv.reader(text, separator_of(text))
   columns = Columns.of(next_cells(edit rows) else [])
-  var roster = Roster(), stated: Text? = none, ends_with_count = false
+  var trips = List<Row>(), stated: Text? = none, ends_with_count = false
   while next_cells(edit rows) is some(cells) {
     kind = columns.kind_of(cells)
     ends_with_count = kind is :count(_)
     match kind {
-      :trip => add_row(edit roster, columns, cells, rows.row_number) catch RowFault(fault) {
+      :trip => trips.push(columns.row_of(cells, rows.row_number)) catch RowFault(fault) {
         fail Problem.bad_row(rows.row_number, fault)
       }
       :count(some(count)) if stated is none => stated = count
@@ -173,8 +178,8 @@ fn parse_rows(text: Str) -> Roster {
   }
 
   if is_unfinished { fail Problem.unfinished_row }
-  check_count(roster, stated)
-  roster
+  check_count(trips, stated)
+  Sheet { rows: trips }
 }
 
 const separators: List<csv.Separator> = [',', ';', '\t', '|']
@@ -192,13 +197,10 @@ fn required_headings(text: Str, separator: csv.Separator) -> Size {
 
 fn ends_in_digit(text: Str) -> Bool { text.bytes.last() is some('0'..='9') }
 
-fn check_count(roster: Roster, stated: Text?) {
-  claim succeeds
-    == (stated is some(count)
-      and count == "{roster.values().sum(worker => worker.plans.size + worker.faulty_rows.size)}")
+fn check_count(trips: [Row], stated: Text?) {
+  claim succeeds == (stated is some(count) and count == "{trips.size}")
 
-  var found = 0
-  for _, worker in roster { found += worker.plans.size + worker.faulty_rows.size }
+  found = trips.size
   count = stated else fail Problem.no_count(found)
 
   // These are compared as text. If 07 were allowed, it could be cut to 0, which cancels everything.
@@ -289,36 +291,41 @@ fn Columns.count_from(self, cells: [Text], start: Size) -> Text? {
   count
 }
 
-// Fails only if the row can't be put down to one worker.
-fn add_row(edit roster: Roster, columns: Columns, cells: [Text], number: Int) {
-  if cells.size != columns.count { fail RowFault.wrong_length }
-  name = required(cells[columns.worker], "worker")
-  edit worker = roster.get_or_insert(unicode.name_key(name), Worker { name })
-  trip_name = unicode.upper(cells[columns.trip])
-  worker.add_trip(trip_name, columns, cells) catch fault {
-    worker.faulty_rows.push(FaultyRow { number, fault })
-    worker.doubtful_trips.add(trip_name)
-  }
-
-  // Of several spellings this keeps the same one, in whatever order they come.
-  if name < worker.name { worker.name = name }
+// Fails only if the row names no worker, or its cells may be in the wrong columns.
+fn Columns.row_of(self, cells: [Text], number: Int) -> Row {
+  if cells.size != @count { fail RowFault.wrong_length }
+  who = Person { name: required(cells[@worker], "worker") }
+  entry = Entry.sound(@trip_in(cells)) catch fault { Entry.faulty(fault) }
+  Row { number, who, trip_name: unicode.upper(cells[@trip]), entry }
 }
 
-fn Worker.add_trip(edit self, trip_name: Str, columns: Columns, cells: [Text]) {
-  if trip_name.is_empty() { fail RowFault.empty_cell("trip") }
-  date_text = required(cells[columns.date], "date")
+fn Columns.trip_in(self, cells: [Text]) -> Trip {
+  _ = required(cells[@trip], "trip")
+  date_text = required(cells[@date], "date")
   date = Date.parse(date_text) else fail RowFault.bad_date(date_text)
-  details = columns.details.filter_map(((column, at)) => {
+  details = @details.filter_map(((column, at)) => {
     if cells[at].is_empty() { none } else { Detail { column, value: cells[at] } }
   })
 
-  trip = Trip { date, details }
-  if @plans.has(trip_name) or @doubtful_trips.has(trip_name) {
-    @repeated_trips.push(trip_name)
-    fail RowFault.repeated_trip(cells[columns.worker], trip_name, trip)
+  Trip { date, details }
+}
+
+pub fn Worker.add_row(edit self, take row: Row) {
+  Row { number, who, trip_name, entry } = take row
+  fault = match take entry {
+    :faulty(its) => its
+    :sound(trip) if @plans.has(trip_name) or @doubtful_trips.has(trip_name) => {
+      @repeated_trips.push(trip_name)
+      RowFault.repeated_trip(who.name, trip_name, trip)
+    }
+    :sound(trip) => {
+      @plans[trip_name] = trip
+      return
+    }
   }
 
-  @plans[trip_name] = trip
+  @faulty_rows.push(FaultyRow { number, fault })
+  @doubtful_trips.add(trip_name)
 }
 
 fn required(cell: Str, column: Str) -> Str {

@@ -1,9 +1,12 @@
 import random
+import ./identity
 import ./samples { trip }
 
 const headings = "worker,trip,date,seat"
 
 fn file_of(lines: [Str]) -> Text { "{lines.join("\n")}\n" }
+
+fn crew_in(file: [u8]) -> Roster { identity.identify(parse(file).rows) }
 
 fn problem_with(file: [u8]) -> Text {
   _ = parse(file) catch problem { return problem.message() }
@@ -12,7 +15,10 @@ fn problem_with(file: [u8]) -> Text {
 
 fn just_ann() -> Roster {
   Map.of_pairs([
-    ("ann berg", Worker { name: "Ann Berg", plans: Map.of_pairs([("OUT", trip(11))]) }),
+    (
+      "ann berg",
+      Worker { who: Person { name: "Ann Berg" }, plans: Map.of_pairs([("OUT", trip(11))]) },
+    ),
   ])
 }
 
@@ -35,11 +41,11 @@ test "the way that a file is laid out doesn't change what it means" {
     "{headings}\nAnn Berg,out,2027-03-11,1A\nTRIPS,1,,",
     "{headings}\nAnn Berg,out,2027-03-11,1A\nTRIPS,\"1\"",
   )
-  expect parse(file) == just_ann()
+  expect crew_in(file) == just_ann()
 }
 
 fn anns_trip(more_headings: Str, cells: Str) -> Roster {
-  parse(file_of(["worker,trip,date,{more_headings}", "Ann,out,2027-03-11,{cells}", "TRIPS,1"]))
+  crew_in(file_of(["worker,trip,date,{more_headings}", "Ann,out,2027-03-11,{cells}", "TRIPS,1"]))
 }
 
 test "moving a column or encoding an accent another way changes no plan, but a cell's case does" {
@@ -51,12 +57,12 @@ test "moving a column or encoding an accent another way changes no plan, but a c
 
 test "a name is one worker however it's capitalized or its accents are encoded" {
   roster =
-    parse(file_of([headings, "ÅSE,out,2027-03-11,", "a\u{30a}se,home,2027-03-25,", "TRIPS,2"]))
+    crew_in(file_of([headings, "ÅSE,out,2027-03-11,", "a\u{30a}se,home,2027-03-25,", "TRIPS,2"]))
   expect roster.values().map(worker => worker.plans.size) == [2]
 }
 
 test "a name that's pasted with a zero-width space is the same worker" {
-  expect parse(file_of([headings, "Ann Berg\u{200b},out,2027-03-11,1A", "TRIPS,1"])) == just_ann()
+  expect crew_in(file_of([headings, "Ann Berg\u{200b},out,2027-03-11,1A", "TRIPS,1"])) == just_ann()
 }
 
 // A soft hyphen, zero-width spaces, and the marks that set the direction of text.
@@ -67,23 +73,24 @@ test "no invisible character changes what a roster means, wherever it's put" {
   file = file_of([headings, "A\u{30a}se Berg,out,2027-03-11,1A", "Bob,out,2027-03-11,", "TRIPS,2"])
   mark = each(invisible.char_list())
   for (at, _) in unicode.char_indices(file) {
-    expect parse("{file[..at]}{mark}{file[at..]}") == parse(file)
+    expect crew_in("{file[..at]}{mark}{file[at..]}") == crew_in(file)
   }
 }
 
 test "a joiner is kept, since it shapes the letters beside it" {
   name = "\u{639}\u{644}\u{6cc}{each("\u{200c}", "\u{200d}")}\u{631}\u{636}\u{627}"
-  expect parse(file_of([headings, "{name},out,2027-03-11,", "TRIPS,1"])).values()[0].name == name
+  expect crew_in(file_of([headings, "{name},out,2027-03-11,", "TRIPS,1"])).values()[0].who.name
+    == name
 }
 
 test "a private note below the trips doesn't get the roster refused" {
   lines = ["{headings},#notes", "Ann Berg,out,2027-03-11,1A,", ",,,,ring Bob", "TRIPS,1,,,"]
-  expect parse(file_of(lines.map(line => line[..]))) == just_ann()
+  expect crew_in(file_of(lines.map(line => line[..]))) == just_ann()
 }
 
 test "commas in a heading don't hide that semicolons separate the cells" {
   first_row = "worker;trip;date;seat;#notes (visa, medical, diet, bags, cabin, other)"
-  expect parse(file_of([first_row, "Ann Berg;out;2027-03-11;1A;", "TRIPS;1"])) == just_ann()
+  expect crew_in(file_of([first_row, "Ann Berg;out;2027-03-11;1A;", "TRIPS;1"])) == just_ann()
 }
 
 test "the separator is found, whatever else is in the headings, above them or below them" {
@@ -98,7 +105,7 @@ test "the separator is found, whatever else is in the headings, above them or be
     [note, "Ann Berg", "out", "2027-03-11", "1A"].join(separator),
     ["TRIPS", "1"].join(separator),
   ]
-  expect parse("{above}{lines.join("\n")}\n") == just_ann()
+  expect crew_in("{above}{lines.join("\n")}\n") == just_ann()
 }
 
 test "a bad row that may be anybody's is named, and the whole roster is refused" {
@@ -125,12 +132,13 @@ test "any other bad row is named, holds its own worker and is counted" {
     ("bob,Home,2027-03-12,1A", "row 4 gives bob a second trip named HOME"),
   )
   file = file_of([headings, "Ann,out,2027-03-11,1A", "Bob,home,2027-03-25,1A", row, "TRIPS,3"])
-  expect held_workers(parse(file)).keys() == ["bob"] and complaints(parse(file), "bob") == [message]
+  expect held_workers(crew_in(file)).keys() == ["bob"]
+    and complaints(crew_in(file), "bob") == [message]
   expect problem_with(file.replace("TRIPS,3", "TRIPS,2")) == "its TRIPS row says 2, but it has 3"
 }
 
 test "a trip's name is repeated even if its first row is faulty" {
-  roster = parse(file_of([headings, "Bob,out,,", "Bob,out,2027-03-11,", "TRIPS,2"]))
+  roster = crew_in(file_of([headings, "Bob,out,,", "Bob,out,2027-03-11,", "TRIPS,2"]))
   expect complaints(roster, "bob")
     == ["row 2 has no date", "row 3 gives Bob a second trip named OUT"]
 }
@@ -147,7 +155,7 @@ test "a file that isn't a roster is refused" {
   expect problem_with(file_of(["worker;date"])) == `its first row has no "trip" heading`
   expect problem_with(file_of(["{headings},Seat"])) == `its first row has the heading "seat" twice`
   expect problem_with([0xc5, 's', 'e']) == "it isn't UTF-8 text, so save it as CSV UTF-8"
-  expect parse(file_of([headings, "\"Ann"])) fails Problem.not_csv(_)
+  expect crew_in(file_of([headings, "\"Ann"])) fails Problem.not_csv(_)
 }
 
 const rows: List<Str> = [
@@ -167,15 +175,15 @@ fn shuffled_file(seed: Int) -> Text {
 }
 
 test "the order of the rows makes no difference" (seed: Int) {
-  expect parse(shuffled_file(seed)) == parse(shuffled_file(0))
+  expect crew_in(shuffled_file(seed)) == crew_in(shuffled_file(0))
 }
 
 test "a roster that's cut off at any byte is refused, or has lost nothing" (seed: Int) {
   file = shuffled_file(seed) + each("", ",,,\n")  // A cut in a blank last row loses nothing.
-  whole = parse(file)
+  whole = crew_in(file)
   for size in 0..file.size {
     saved = file.bytes[..size]
-    if problem_with(saved) == "none" { expect parse(saved) == whole }
+    if problem_with(saved) == "none" { expect crew_in(saved) == whole }
 
     // After a power cut, a file may have its full size and zeros in place of its end.
     expect problem_with(saved + List.filled(file.size - size, u8(0))) != "none"
@@ -202,10 +210,10 @@ fn counted_file(layout: Layout, trips: Size, trips_above: Size) -> Text {
 }
 
 fn expect_no_cut_loses_a_trip(file: Str, trips: Size) {
-  whole = parse(file)
+  whole = crew_in(file)
   expect whole.size == trips
   for size in 0..file.size {
-    cut = parse(file.bytes[..size]) catch _ { continue }
+    cut = crew_in(file.bytes[..size]) catch _ { continue }
     expect cut == whole
   }
 }
@@ -221,13 +229,13 @@ test "a private column changes nothing, whichever rows have notes, and no cut lo
     "TRIPS,2,,",
     ",,,",
   ].map(line => line.split(',').map(cell => copy cell))
-  plain = parse(grid.map(cells => "{cells.join(",")}\n").join(""))
+  plain = crew_in(grid.map(cells => "{cells.join(",")}\n").join(""))
   for at, edit cells in grid {
     cells.insert(column, if at == 0 { heading } else { each("", "12") })
   }
 
   file = grid.map(cells => "{cells.join(",")}\n").join("")
-  expect parse(file) == plain
+  expect crew_in(file) == plain
   expect_no_cut_loses_a_trip(file, 2)
 }
 
@@ -264,7 +272,7 @@ test "a roster has to count its trips" {
   expect problem_with(file) == message
 }
 
-expect parse(file_of([headings, "TRIPS,0"])).is_empty()
+expect crew_in(file_of([headings, "TRIPS,0"])).is_empty()
 
 test "a damaged file is read or refused, without a panic" (seed: Int, position: u16, byte: u8) {
   var file = shuffled_file(seed).into_bytes()

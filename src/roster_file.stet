@@ -1,6 +1,7 @@
 // Follows the roster's file through its saves, and decides when what it holds can be believed.
 import file_details
 import io
+import ./identity
 import ./roster { Roster }
 
 // How long a file has to stay the same if it may still be being written. Waiting for it to be
@@ -90,11 +91,12 @@ fn read_contents(path: Path) -> Contents {
 }
 
 fn RosterFile.judge(self, contents: Contents) -> Verdict {
-  crew = match contents {
+  sheet = match contents {
     :bytes(bytes) => roster.parse(bytes) catch problem { return :faulty(problem.message()) }
     :unreadable(why) => return :faulty(why)
   }
 
+  crew = identity.identify(take sheet.rows)
   if @is_overwritten() and roster.sign_of_half_sort(crew, @crew, not @has_accepted) is some(row) {
     return :faulty("{row.message()}, and another worker's trip has gone, so it may be half saved")
   }
