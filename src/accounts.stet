@@ -2,10 +2,14 @@
 import json { Json }
 import time { Date }
 import ./notices { Notice }
+import ./people { Person }
 import ./plans { Changes, Plans }
 
 pub type Account {
-  pub readonly name: Text,
+  // The first three are as on the last notice that was posted. The roster may have later ones.
+  name: Text,
+  staff_number: Text? = none,
+  send_to: Text? = none,
   pub readonly told: Plans = Map(),
   pub readonly last_collected: Int? = none,
   pub readonly posted: Notice? = none,
@@ -28,15 +32,29 @@ pub fn leads_on_from(told: Plans, changes: Changes) -> Bool {
 
 pub fn Account.new(name: Str) -> Account { Account { name } }
 
-pub fn Account.post(edit self, number: Int, name: Str, changes: Changes) {
+pub fn Account.holder(self) -> Person {
+  Person { name: @name, number: @staff_number, address: @send_to }
+}
+
+pub fn Account.post(edit self, number: Int, to: Person, changes: Changes) {
   require @posted is none, leads_on_from(@told, changes)
 
   // Nobody has been told anything until the notice is collected.
   claim identical(@told, old @told) and @last_collected == old @last_collected
   claim @posted is some(notice) and notice.number == number and identical(notice.changes, changes)
+  claim @posted is some(notice) and notice.addressee() == to
 
-  @name = name
-  @posted = Notice { number, to: name, follows: @last_collected, changes }
+  @name = to.name
+  @staff_number = to.number
+  @send_to = to.address
+  @posted = Notice {
+    number,
+    to: to.name,
+    staff_number: to.number,
+    send_to: to.address,
+    follows: @last_collected,
+    changes,
+  }
 }
 
 pub fn Account.mark_withdrawn(edit self) {

@@ -8,6 +8,8 @@ pub fn identify(take rows: List<Row>) -> Roster {
 
     // Of several spellings this keeps the same one, in whatever order they come.
     if row.who.name < worker.who.name { worker.who.name = row.who.name }
+    worker.who.number = worker.who.number else row.who.number
+    worker.who.address = worker.who.address else row.who.address
     worker.add_row(row)
   }
 

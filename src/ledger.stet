@@ -116,8 +116,8 @@ pub fn Ledger.posted(self) -> List<(Text, Notice)> {
 
 pub fn Ledger.posted_to(self, worker: Str) -> read Notice? { @accounts.get(worker)?.posted }
 
-pub fn Ledger.name_of(self, worker: Str, crew: Roster) -> Text {
-  crew.get(worker)?.who.name else @accounts.get(worker)?.name else panic("nobody has that key")
+pub fn Ledger.addressee(self, worker: Str, crew: Roster) -> Person {
+  crew.get(worker)?.who else @accounts.get(worker)?.holder() else panic("nobody has that key")
 }
 
 // Adds whoever has an account and isn't in `crew`, with the coming trips that they were told of.
@@ -125,7 +125,7 @@ pub fn Ledger.add_missing_workers(self, edit crew: Roster, today: Date) {
   for key, account in @accounts {
     if crew.has(key) { continue }
     plans = account.told.filter((_, trip) => trip.date >= today)
-    crew[key] = Worker { who: Person { name: account.name }, plans }
+    crew[key] = Worker { who: account.holder(), plans }
   }
 }
 
@@ -135,18 +135,20 @@ spec fn Ledger.differs_only_for(self, worker: Text, earlier: Ledger) -> Bool {
   }
 }
 
-pub fn Ledger.post(edit self, worker: Str, name: Str, changes: Changes) -> Notice {
+pub fn Ledger.post(edit self, worker: Str, to: Person, changes: Changes) -> Notice {
   // The notice goes on that worker's account under a new number, and nobody is told anything yet.
   claim result.number == old @last_number + 1 and @last_number == result.number
-  claim result.to == name and identical(result.changes, changes) and @posted_to(worker) == result
+  claim result.addressee() == to
+    and identical(result.changes, changes)
+    and @posted_to(worker) == result
   claim every trip: Text { @told(worker, trip) == (old self).told(worker, trip) }
   claim @differs_only_for(worker, old self)
 
   @last_number += 1
-  edit account = @accounts.get_or_insert_by(worker, () => Account.new(name))
+  edit account = @accounts.get_or_insert_by(worker, () => Account.new(to.name))
 
   // allow(slow-guard): it reads only this notice's changes, once.
-  account.post(@last_number, name, changes)
+  account.post(@last_number, to, changes)
   account.posted else panic("it has just been posted")
 }
 

@@ -1396,3 +1396,47 @@ test "a damaged memory of the roster isn't taken for an empty one" with scenario
     expect result.exit_code == 1 and result.stderr.contains("state/crew.json is damaged")
   })
 }
+
+const staff_watch = "watch crew --quiet 1h --near-wait 0s"
+const ann_417 = "Ann Berg,417,+47 111,out,2027-03-02,1A"
+const bob_522 = "Bob Shaw,522,+47 222,out,2027-03-02,2B"
+
+fn staff_roster(rows: [Str]) -> Text {
+  roster_of(rows).replace("worker,", "worker,staff number,send to,")
+}
+
+fn save_staff(rows: [Str]) {
+  write_file("crew/roster.csv", staff_roster(rows))
+  wait(1s)
+}
+
+// Starts a watcher on the roster that's there, and collects notices 1 and 2.
+fn tell_two(watch: Str = staff_watch) -> HostProcess {
+  process = start_command(watch)
+  wait(1s)
+  expect run_command("collect crew").stdout.count("New: OUT") == 2
+  wait(1s)
+  process
+}
+
+fn start_with_staff_told(watch: Str = staff_watch) -> HostProcess {
+  save_staff([ann_417, bob_522])
+  tell_two(watch)
+}
+
+const seat_4c = "\nChanged: OUT\n  date: Tue 2 Mar 2027\n  seat: 4C (was 1A)\n"
+
+test "filling in numbers and addresses is no news, and the next notice has them" with scenarios {
+  at_the_office(() => {
+    save(["Ann Berg,out,2027-03-02,1A", "Ann Berg,home,2027-03-22,", "Bob Shaw,out,2027-03-02,2B"])
+    _ = tell_two()
+    (out, home) = (ann_417.replace("417", "00417"), "Ann Berg,,,home,2027-03-22,")
+    save_staff([out, home, bob_522])
+    expect outbox_files().is_empty()
+    expect status_page() == "Held back for now:\n  Ann Berg (417): HOME\n"
+
+    save_staff([out.replace("1A", "4C"), home, bob_522])
+    expect move_all_out()
+      == "To: Ann Berg (417)\nNotice 3, which follows notice 1\nSend to: +47 111\n{seat_4c}"
+  })
+}

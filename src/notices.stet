@@ -2,12 +2,24 @@
 import json { Json }
 import time { Date }
 import unicode
+import ./people { Person }
 import ./plans { Change, Changes, Trip }
 
 // Each notice has a number of its own. `follows` is that of the worker's last collected one.
-pub data Notice { number: Int, to: Text, follows: Int?, changes: Changes }
+pub data Notice {
+  number: Int,
+  to: Text,
+  staff_number: Text? = none,
+  send_to: Text? = none,
+  follows: Int?,
+  changes: Changes,
+}
 
 pub Notice is Json
+
+pub fn Notice.addressee(self) -> Person {
+  Person { name: @to, number: @staff_number, address: @send_to }
+}
 
 // The number makes the name unique, and the rest is a hint for people. A notice that isn't listed
 // under this name counts as collected. So the name keeps to ASCII, which no disk respells, and a
@@ -22,7 +34,8 @@ const punctuation = ascii_set_where(c => not c.is_letter() and not c.is_digit())
 
 pub fn Notice.text(self) -> Text {
   follows = if @follows is some(earlier) { ", which follows notice {earlier}" } else { "" }
-  var text = "To: {@to}\nNotice {@number}{follows}\n"
+  var text = "To: {@addressee().label()}\nNotice {@number}{follows}\n"
+  if @send_to is some(address) { text.add("Send to: {address}\n") }
   for entry in @changes.entry_list().sorted_by(entry => (date_of(entry.value), entry.key[..])) {
     text.add("\n{describe(entry.key, entry.value)}")
   }

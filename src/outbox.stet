@@ -13,6 +13,7 @@ import time { Date }
 import ./folders { Folders }
 import ./ledger { Ledger }
 import ./notices { Notice }
+import ./people { Person }
 import ./plans { Changes }
 import ./roster_file { RosterFile }
 
@@ -20,7 +21,7 @@ import ./roster_file { RosterFile }
 pub type Outbox { folders: Folders, pub readonly ledger: Ledger }
 
 // A notice that has yet to be numbered. `worker` is the roster's key.
-pub data Draft { worker: Text, name: Text, changes: Changes }
+pub data Draft { worker: Text, to: Person, changes: Changes }
 
 pub type LedgerError = lost | damaged(json.Error)
 
@@ -216,7 +217,7 @@ pub fn Outbox.post(edit self, drafts: [Draft]) {
   if drafts.is_empty() { return }
   var files = List<Text>(), written: List<Path> = [@folders.drafts()]
   for draft in drafts {
-    notice = @ledger.post(draft.worker, draft.name, draft.changes)
+    notice = @ledger.post(draft.worker, draft.to, draft.changes)
     file = notice.file_name()
     path: Path = "{@folders.drafts()}/{file}"
     io.save(path, notice.text(), durable: false)

@@ -14,7 +14,7 @@ fn open() -> Outbox {
 fn first_trip(worker: Str) -> Draft {
   Draft {
     worker,
-    name: worker,
+    to: Person { name: worker },
     changes: Map.of_pairs([("OUT", Change { was: none, now: trip(11) })]),
   }
 }

@@ -2,9 +2,26 @@
 import json { Json }
 import unicode
 
+pub const number_column = "staff number"
+pub const address_column = "send to"
+
 // `name` is spelled as the coordinator typed it.
 pub data Person { name: Text, number: Text? = none, address: Text? = none }
 
 pub Person is Json
 
 pub fn Person.name_key(self) -> Text { unicode.name_key(@name) }
+
+// As in "Ann Berg (417)".
+pub fn Person.label(self) -> Text {
+  if @number is some(number) { "{@name} ({number})" } else { @name }
+}
+
+// Returns the staff number in a cell as it's shown, or none if the cell is blank.
+pub fn number_in(cell: Str) -> Text? {
+  if cell.is_empty() { return none }
+  number = cell[cell.skip(0, padding)..]
+  if number.is_empty() { "0" } else { unicode.upper(number) }
+}
+
+const padding = ascii_set("0 ")

@@ -241,6 +241,8 @@ type Columns {
   worker: Size,
   trip: Size,
   date: Size,
+  staff_number: Size?,
+  send_to: Size?,
   details: List<(Text, Size)>,
   private: Set<Size>,
 }
@@ -261,8 +263,10 @@ fn Columns.of(headings: [Text]) -> Columns {
   worker = positions.swap_remove("worker") else fail Problem.missing_column("worker")
   trip = positions.swap_remove("trip") else fail Problem.missing_column("trip")
   date = positions.swap_remove("date") else fail Problem.missing_column("date")
+  staff_number = positions.swap_remove(people.number_column)
+  send_to = positions.swap_remove(people.address_column)
   details = positions.map((column, at) => (copy column, at)).sorted()
-  Columns { count: headings.size, worker, trip, date, details, private }
+  Columns { count: headings.size, worker, trip, date, staff_number, send_to, details, private }
 }
 
 // Such a column is the coordinator's own, and no part of anybody's plans.
@@ -294,7 +298,12 @@ fn Columns.count_from(self, cells: [Text], start: Size) -> Text? {
 // Fails only if the row names no worker, or its cells may be in the wrong columns.
 fn Columns.row_of(self, cells: [Text], number: Int) -> Row {
   if cells.size != @count { fail RowFault.wrong_length }
-  who = Person { name: required(cells[@worker], "worker") }
+  who = Person {
+    name: required(cells[@worker], "worker"),
+    number: if @staff_number is some(at) { people.number_in(cells[at]) } else { none },
+    address: if @send_to is some(at) and not cells[at].is_empty() { cells[at] } else { none },
+  }
+
   entry = Entry.sound(@trip_in(cells)) catch fault { Entry.faulty(fault) }
   Row { number, who, trip_name: unicode.upper(cells[@trip]), entry }
 }

@@ -279,3 +279,11 @@ test "a damaged file is read or refused, without a panic" (seed: Int, position: 
   file[Int(position) % file.size] = byte
   _ = problem_with(file)
 }
+
+test "a staff number and an address are no part of a trip" {
+  file =
+    file_of(["Send  To,{headings},Staff Number", "+47 111,Ann,out,2027-03-11,1A,0417", "TRIPS,1"])
+  [row] = parse(file).rows else panic("it has one row")
+  expect row.who == Person { name: "Ann", number: "417", address: "+47 111" }
+  expect row.entry == :sound(trip(11))
+}

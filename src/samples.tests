@@ -1,6 +1,9 @@
-// Short ways to write dates and trips in tests.
+// Short ways to write dates, trips and people in tests.
 import time { Date }
+import ./people { Person }
 import ./plans { Detail, Trip }
+
+pub const ann = Person { name: "Ann" }
 
 pub fn march(day: Int) -> Date { Date.of(2027, 3, day) else panic("March has no day {day}") }
 

@@ -41,7 +41,7 @@ fn backlog(entries: [Entry]) -> Text {
 pub fn complaints_about(crew: Roster) -> List<Text> {
   held = crew.filter_map((_, worker) => {
     if worker.faulty_rows.is_empty() { return none }
-    worker.faulty_rows.map(row => "{worker.who.name}: {row.message()}")
+    worker.faulty_rows.map(row => "{worker.who.label()}: {row.message()}")
   })
 
   held.sorted().join([])

@@ -189,7 +189,7 @@ fn Watcher.deliver(
   backlogs = backlogs_of(box.ledger, @roster.crew, today)
   released = @holds.release(backlogs, roster.held_workers(@roster.crew), today, now)
   entries = backlogs.map((worker, backlog) => status.Entry {
-    name: box.ledger.name_of(worker, @roster.crew),
+    name: box.ledger.addressee(worker, @roster.crew).label(),
     news: backlog.news,
     posted: released.get(worker) else Changes(),
   })
@@ -259,7 +259,7 @@ fn Watcher.replace_notices(self, edit box: Outbox, released: Map<Text, Changes>,
   var drafts = List<Draft>()
   for worker, changes in released {
     if too_late.has(worker) or box.ledger.posted_to(worker) is not none { continue }
-    drafts.push(Draft { worker, name: box.ledger.name_of(worker, @roster.crew), changes })
+    drafts.push(Draft { worker, to: box.ledger.addressee(worker, @roster.crew), changes })
   }
 
   box.post(drafts)
