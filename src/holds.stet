@@ -88,7 +88,8 @@ pub type Holds {
   shuffled_at: MonotonicTime,
   // When each worker's near changes are to go out. Later saves don't put that off.
   near_deadlines: Map<Text, MonotonicTime> = Map(),
-  // What was withdrawn only because the roster was refused or the worker was held.
+  // What was withdrawn only because the roster was refused, the worker was held or the notice was
+  // misaddressed.
   recalled: Map<Text, Changes> = Map(),
 }
 

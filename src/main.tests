@@ -1440,3 +1440,48 @@ test "filling in numbers and addresses is no news, and the next notice has them"
       == "To: Ann Berg (417)\nNotice 3, which follows notice 1\nSend to: +47 111\n{seat_4c}"
   })
 }
+
+fn ann_in_4c(address: Str) -> Text { "Ann Berg,417,{address},out,2027-03-02,4C" }
+
+test "a notice to an old address is left and then replaced, but a repeat keeps its words"
+    with scenarios {
+  at_the_office(() => {
+    process = start_with_staff_told()
+    save_staff([ann_in_4c("+47 111"), bob_522])
+    expect outbox_files() == ["00000003-ann-berg.txt"]
+    process.signal(:kill)
+    save_staff([ann_in_4c("+47 333"), bob_522])
+    expect run_command("collect crew") == CommandResult {}
+
+    _ = start_command(staff_watch)
+    wait(1s)
+    heading = "To: Ann Berg (417)\nNotice 4, which follows notice 1\n"
+    expect waiting_text() == "{heading}Send to: +47 333\n{seat_4c}"
+    fail_to_print()
+    expect status_page() == "Collected, but perhaps not sent:\n  Ann Berg (417): notice 4\n"
+    save_staff([ann_in_4c("+47 444"), bob_522])
+    mark = "Repeat: ignore this if you have had it already\n"
+    expect run_command("collect crew")
+      == CommandResult { stdout: "{heading}{mark}Send to: +47 333\n{seat_4c}\n" }
+  })
+}
+
+test "a misaddressed notice is taken back on a failing disk, and its change doesn't wait again"
+    with scenarios {
+  at_the_office(() => {
+    home = "Ann Berg,417,+47 111,home,2027-03-22,"
+    save_staff([home])
+    post_everything()
+    _ = start_command(staff_watch)
+    wait(1s)
+    fault = each(DiskFault.all)
+    fault.set(true)
+    roster = staff_roster([home.replace("111", "333")])
+    main_host().edit_disk(disk => { disk.files["crew/roster.csv"] = copy roster.bytes })
+    wait(6s)
+    expect outbox_files().is_empty()
+    fault.set(false)
+    wait(6s)
+    expect waiting_text().contains("Send to: +47 333\n\nNew: HOME")
+  })
+}

@@ -4,6 +4,7 @@ import time { Date }
 import unicode
 import ./people { Person }
 import ./plans { Change, Changes, Trip }
+import ./roster { Roster }
 
 // Each notice has a number of its own. `follows` is that of the worker's last collected one.
 pub data Notice {
@@ -19,6 +20,11 @@ pub Notice is Json
 
 pub fn Notice.addressee(self) -> Person {
   Person { name: @to, number: @staff_number, address: @send_to }
+}
+
+// Whether the roster now has another name, number or address for the notice's worker.
+pub fn Notice.is_misaddressed(self, worker: Str, crew: Roster) -> Bool {
+  crew.get(worker) is some(listed) and not listed.who.is_same_as(@addressee())
 }
 
 // The number makes the name unique, and the rest is a hint for people. A notice that isn't listed

@@ -10,6 +10,7 @@
 import io
 import json
 import time { Date }
+import unicode
 import ./folders { Folders }
 import ./ledger { Ledger }
 import ./notices { Notice }
@@ -167,8 +168,16 @@ pub fn is_still_true(
   today: Date,
 ) -> Bool {
   proved require roster.state is :accepted
-  claim result == every trip, change in notice.changes {
-    accounts.owed(roster.crew, worker, trip, today) == change
+  claim result
+    == (not notice.is_misaddressed(worker, roster.crew) and every trip, change in notice.changes {
+      accounts.owed(roster.crew, worker, trip, today) == change
+    })
+
+  // Nothing goes to an address that's been replaced or cleared, or under another name or number.
+  claim if result and roster.crew.get(worker) is some(listed) {
+    notice.send_to == listed.who.address
+      and notice.staff_number == listed.who.number
+      and unicode.name_key(notice.to) == unicode.name_key(listed.who.name)
   }
 
   // Nobody is sent a plan that isn't in the roster, or one that they know already.
@@ -184,6 +193,7 @@ pub fn is_still_true(
     every trip: Text { not notice.changes.has(trip) }
   }
 
+  if notice.is_misaddressed(worker, roster.crew) { return false }
   news = accounts.news_for(worker, roster.crew, today)
   notice.changes.all((name, change) => news.get(name) == change)
 }

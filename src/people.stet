@@ -12,6 +12,11 @@ pub Person is Json
 
 pub fn Person.name_key(self) -> Text { unicode.name_key(@name) }
 
+// The case of a name doesn't matter.
+pub fn Person.is_same_as(self, other: Person) -> Bool {
+  @number == other.number and @address == other.address and @name_key() == other.name_key()
+}
+
 // As in "Ann Berg (417)".
 pub fn Person.label(self) -> Text {
   if @number is some(number) { "{@name} ({number})" } else { @name }

@@ -154,7 +154,7 @@ fn withdraw_all(edit box: Outbox, today: Date) {
     }
   }
 
-  _ = box.withdraw(with_stale_notices(box.ledger, released: Map()), today)
+  _ = box.withdraw(with_stale_notices(box.ledger, Roster(), released: Map()), today)
 }
 
 fn Watcher.take_back_untrue(edit self, today: Date) {
@@ -164,10 +164,14 @@ fn Watcher.take_back_untrue(edit self, today: Date) {
   outbox.take_back_untrue(@folders, accounts, @roster, today)
 }
 
-// Remembers the notices that are about to be withdrawn only because of a fault in the roster.
+// Remembers the notices that are about to be withdrawn only because of a fault in the roster, or
+// because they're misaddressed.
 fn note_recalls(edit waits: Holds, accounts: Ledger, file: RosterFile) {
   in_doubt = match file.state {
-    :accepted => roster.held_workers(file.crew).keys()
+    :accepted => accounts.posted().filter_map(((worker, notice)) => {
+      is_recalled = roster.is_held(file.crew, worker) or notice.is_misaddressed(worker, file.crew)
+      if is_recalled { copy worker } else { none }
+    })
     :refused(_) => accounts.posted().map(((worker, _)) => copy worker)
     :being_saved => []
   }
@@ -229,19 +233,27 @@ fn backlogs_of(accounts: Ledger, crew: Roster, today: Date) -> Map<Text, Backlog
 
 // Makes the outbox hold just the released changes. A notice that's already right is left alone.
 fn Watcher.replace_notices(self, edit box: Outbox, released: Map<Text, Changes>, today: Date) {
-  // Every notice that differs from what's released is taken back, and no other.
+  // Every notice that's misaddressed or differs from what's released is taken back, and no other.
   claim if succeeds { Outbox.withdraw returned _ }
   claim before Outbox.withdraw(from, workers, _) {
     every worker: Text {
       workers.has(worker)
         == (from.ledger.posted_to(worker) is some(notice)
-          and released.get(worker) != notice.changes)
+          and (released.get(worker) != notice.changes
+            or notice.is_misaddressed(worker, @roster.crew)))
     }
   }
 
   // Each new notice says just what was released for its worker.
   claim before Outbox.post(_, drafts) {
     every draft in drafts { released.get(draft.worker) == draft.changes }
+  }
+
+  // It has the name, number and address that the roster now gives that worker.
+  claim before Outbox.post(_, drafts) {
+    every draft in drafts {
+      if @roster.crew.get(draft.worker) is some(listed) { draft.to == listed.who }
+    }
   }
 
   // Nobody is passed over, unless their notice was kept or has just been collected.
@@ -253,7 +265,7 @@ fn Watcher.replace_notices(self, edit box: Outbox, released: Map<Text, Changes>,
     }
   }
 
-  too_late = box.withdraw(with_stale_notices(box.ledger, released), today)
+  too_late = box.withdraw(with_stale_notices(box.ledger, @roster.crew, released), today)
 
   // Those whose notices were collected meanwhile know more now, so the next round works out theirs.
   var drafts = List<Draft>()
@@ -266,13 +278,17 @@ fn Watcher.replace_notices(self, edit box: Outbox, released: Map<Text, Changes>,
 }
 
 // Returns the workers whose notices have to be withdrawn.
-fn with_stale_notices(accounts: Ledger, released: Map<Text, Changes>) -> List<Text> {
+fn with_stale_notices(accounts: Ledger, crew: Roster, released: Map<Text, Changes>) -> List<Text> {
   // That includes anybody whose changes have all been undone, and so has nothing released.
   claim every worker: Text {
     result.has(worker)
-      == (accounts.posted_to(worker) is some(notice) and released.get(worker) != notice.changes)
+      == (accounts.posted_to(worker) is some(notice)
+        and (released.get(worker) != notice.changes or notice.is_misaddressed(worker, crew)))
   }
 
-  stale = accounts.posted().filter(((worker, notice)) => released.get(worker) != notice.changes)
+  stale = accounts.posted().filter(((worker, notice)) => {
+    released.get(worker) != notice.changes or notice.is_misaddressed(worker, crew)
+  })
+
   stale.map(((worker, _)) => copy worker)
 }
