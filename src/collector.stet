@@ -6,6 +6,7 @@ import system
 import tasks
 import time { Date }
 import ./folders { Folders }
+import ./identity { Told }
 import ./memory
 import ./notices { Notice }
 import ./outbox { is_still_true }
@@ -44,9 +45,10 @@ pub fn run(place: Folders, today: Date) {
   waiting = accounts.posted()
   crew = if waiting.is_empty() { Roster() } else { memory.recall(place, accounts, today) }
   var roster = RosterFile.new(place.roster(), crew), last_look: Look? = none
+  told = accounts.summary(today)
   for (worker, notice) in waiting {
     // A slow reader can keep this loop going while the coordinator saves again.
-    keep_up(edit roster, edit last_look, place)
+    keep_up(edit roster, edit last_look, place, told)
     if not is_still_true(notice, worker, accounts, roster, today) { continue }
     stop_if_canceled()
     as_cleanup(() => take_and_print(place, notice))
@@ -113,7 +115,7 @@ fn stop_if_canceled() {
 
 // Reading a large roster for every notice would be slow. But an edit can keep a file's size and
 // time, so a reading is only trusted for a moment.
-fn keep_up(edit roster: RosterFile, edit last_look: Look?, place: Folders) {
+fn keep_up(edit roster: RosterFile, edit last_look: Look?, place: Folders, told: Told) {
   claim if succeeds { roster.state is :accepted }
 
   look = Look { stat: io.stat(place.roster()), at: Clock.monotonic() }
@@ -124,13 +126,13 @@ fn keep_up(edit roster: RosterFile, edit last_look: Look?, place: Folders) {
     and look.at < last.at + roster_file.recheck_time
   if is_fresh { return }
 
-  wait_for_whole(edit roster)
+  wait_for_whole(edit roster, told)
   last_look = look
 }
 
-fn wait_for_whole(edit roster: RosterFile) {
+fn wait_for_whole(edit roster: RosterFile, told: Told) {
   loop {
-    _ = roster.refresh()
+    _ = roster.refresh(told)
     stop_if_canceled()
     match roster.state {
       :accepted => return

@@ -1,17 +1,157 @@
-// Decides whose each row of the roster is.
+// Decides whose each row of the roster is. A worker keeps one key whatever is corrected about them,
+// so their account and their waits never have to move.
+import time { Date }
+import ./people { Person }
 import ./roster { Roster, Row, Worker }
 
-pub fn identify(take rows: List<Row>) -> Roster {
-  var crew = Roster()
-  for row in take rows {
-    edit worker = crew.get_or_insert(row.who.name_key(), Worker { who: row.who })
+// What the ledger says of each worker who has an account.
+pub data Told { today: Date, accounts: Map<Text, Summary> = Map() }
+pub data Summary { name: Text, has_coming_trip: Bool }
 
-    // Of several spellings this keeps the same one, in whatever order they come.
-    if row.who.name < worker.who.name { worker.who.name = row.who.name }
-    worker.who.number = worker.who.number else row.who.number
-    worker.who.address = worker.who.address else row.who.address
-    worker.add_row(row)
+// The rows that say just the same about who their worker is. `name` and `number` are for comparing.
+type Listing { who: Person, name: Text, number: Text?, rows: List<read Row> }
+
+// What a row goes by.
+type Tag = number(Text) | name(Text)
+
+// The listings that have one tag, and so should be one worker's.
+type Group = List<Listing>
+
+type Census {
+  earlier: read Roster,
+  told: read Told,
+  // The keys of the workers who are remembered.
+  known: Set<Text> = Set(),
+  by_number: Map<Text, Text> = Map(),
+  by_name: Map<Text, List<Text>> = Map(),
+  // What the new roster has.
+  numbers_named: Map<Text, Set<Text>> = Map(),
+  groups: Map<Tag, Group> = Map(),
+}
+
+// Returns the workers on these rows, and then those from `earlier` who have none left.
+pub fn identify(take rows: List<Row>, earlier: Roster, told: Told) -> Roster {
+  var (crew, keys) = Census.of(rows, earlier, told).assign()
+  for row in take rows { crew[keys[row.who]].add_row(row) }
+  crew
+}
+
+fn Census.of(rows: [Row], earlier: Roster, told: Told) -> Census {
+  var census = Census { earlier, told }
+  census.index_known_workers()
+
+  var listings = Map<Person, Listing>()
+  for row in rows {
+    who = row.who
+    if not listings.has(who) {
+      listings[who] = Listing { who, name: who.name_key(), number: who.number_key(), rows: [] }
+    }
+
+    listings[who].rows.push(row)
   }
 
-  crew
+  for _, listing in listings {
+    number = listing.number else continue
+    census.numbers_named.get_or_insert(listing.name, Set()).add(number)
+  }
+
+  for (_, listing) in take listings.into_list() {
+    census.groups.get_or_insert(census.tag_of(listing), []).push(listing)
+  }
+
+  census
+}
+
+fn Census.index_known_workers(edit self) {
+  var namesakes = Map<Text, Int>()
+  for _, worker in @earlier { namesakes.increment(worker.who.name_key()) }
+  for key in @told.accounts.keys() + @earlier.keys() {
+    worker = @earlier.get(key) else continue
+    name = worker.who.name_key()
+
+    // A namesake who came of a slip would leave the name in doubt for good.
+    is_slip = worker.standing == :departed and not @told.accounts.has(key) and namesakes[name] > 1
+    if is_slip or not @known.add(key) { continue }
+    @by_name.get_or_insert(name, []).push(key)
+    if worker.who.number_key() is some(number) { @by_number[number] = key }
+  }
+}
+
+fn Census.known_as(self, name: Str) -> [Text] { @by_name.get(name) else [] }
+
+// A row with no number has that of its name, in this roster or else as remembered.
+fn Census.tag_of(self, listing: Listing) -> Tag {
+  if listing.number is some(number) { return :number(number) }
+  if @numbers_named.get(listing.name) is some(numbers) {
+    if numbers.size == 1 { return :number(numbers.keys()[0]) }
+  } else if @known_as(listing.name) is [key] and @earlier[key].who.number_key() is some(number) {
+    return :number(number)
+  }
+
+  :name(listing.name)
+}
+
+// Returns the keys of the remembered workers whose rows these could be.
+fn Census.candidates(self, tag: Tag, group: Group) -> List<Text> {
+  match tag {
+    :number(number) if @by_number.has(number) => [@by_number[number]]
+    :number(_) => @known_as(group[0].name).filter(key => @can_take_over(group, key))
+    :name(name) => copy @known_as(name)
+  }
+}
+
+fn Census.can_take_over(self, group: Group, key: Text) -> Bool {
+  who = @earlier[key].who
+  not @has_number_in_roster(who) and not people.differ(address_of(group), who.address)
+}
+
+fn Census.has_number_in_roster(self, who: Person) -> Bool {
+  who.number_key() is some(number) and @groups.has(:number(number))
+}
+
+fn address_of(group: Group) -> Text? {
+  group.first_where(listing => listing.who.address is not none)?.who.address
+}
+
+// Returns the workers, as yet with no trips, and the key that each listing belongs to.
+fn Census.assign(self) -> (Roster, Map<Person, Text>) {
+  var crew = Roster(), keys = Map<Person, Text>()
+  for tag, group in @groups {
+    key = @candidates(tag, group).first() else @new_key(group[0], crew)
+    crew[key] = Worker { who: @person_in(tag, group) }
+    for listing in group { keys[listing.who] = key }
+  }
+
+  for key in @known {
+    if not crew.has(key) and @after_leaving(key) is some(who) {
+      crew[key] = Worker { who, standing: :departed }
+    }
+  }
+
+  (crew, keys)
+}
+
+// Somebody who has only a name needs no more than their account says, if they have one.
+fn Census.after_leaving(self, key: Text) -> Person? {
+  who = @earlier[key].who
+  if who.number is not none or who.address is not none { return who }
+  @told.accounts.get(key).map(account => Person { name: account.name })
+}
+
+fn Census.new_key(self, listing: Listing, crew: Roster) -> Text {
+  var key = copy listing.name
+  while @known.has(key) or crew.has(key) { key.add(" {listing.rows[0].number}") }
+  key
+}
+
+// Of several spellings this takes the same one, in whatever order they come.
+fn Census.person_in(self, tag: Tag, group: Group) -> Person {
+  number = if tag is :number(its) and @by_number.get(its) is some(key) {
+    copy @earlier[key].who.number
+  } else {
+    group.filter_map(listing => copy listing.who.number).min()
+  }
+
+  name = group.map(listing => copy listing.who.name).min() else panic("a group has a listing")
+  Person { name, number, address: address_of(group) }
 }

@@ -2,6 +2,7 @@
 import json { Json }
 import time { Date }
 import ./accounts { Account }
+import ./identity { Summary, Told }
 import ./notices { Notice }
 import ./people { Person }
 import ./plans { Change, Changes, Plans, Trip }
@@ -28,6 +29,14 @@ pub spec fn planned(crew: Roster, worker: Text, trip: Text) -> Trip? {
 // Whether any of the worker's rows is faulty.
 pub spec fn has_faulty_row(crew: Roster, worker: Text) -> Bool {
   crew.get(worker) is some(listed) and listed.faulty_rows.size > 0
+}
+
+spec fn has_no_rows(crew: Roster, worker: Text) -> Bool {
+  if crew.get(worker) is some(listed) {
+    listed.plans.size == 0 and listed.faulty_rows.size == 0
+  } else {
+    true
+  }
 }
 
 // What the worker has yet to hear of a trip: the two differ, one of them is today or later, and
@@ -75,7 +84,7 @@ pub fn Ledger.news(self, crew: Roster, today: Date) -> Map<Text, Changes> {
   // Somebody who has left the roster hears that each of their coming trips is cancelled.
   claim every worker: Text {
     every trip: Text {
-      if not crew.has(worker) and @told(worker, trip) is some(was) and was.date >= today {
+      if has_no_rows(crew, worker) and @told(worker, trip) is some(was) and was.date >= today {
         result.get(worker)?.get(trip) == Change { was, now: none }
       }
     }
@@ -118,6 +127,16 @@ pub fn Ledger.posted_to(self, worker: Str) -> read Notice? { @accounts.get(worke
 
 pub fn Ledger.addressee(self, worker: Str, crew: Roster) -> Person {
   crew.get(worker)?.who else @accounts.get(worker)?.holder() else panic("nobody has that key")
+}
+
+pub fn Ledger.summary(self, today: Date) -> Told {
+  var told = Told { today }
+  for key, account in @accounts {
+    has_coming_trip = account.told.any((_, trip) => trip.date >= today)
+    told.accounts[key] = Summary { name: account.holder().name, has_coming_trip }
+  }
+
+  told
 }
 
 // Adds whoever has an account and isn't in `crew`, with the coming trips that they were told of.

@@ -1485,3 +1485,99 @@ test "a misaddressed notice is taken back on a failing disk, and its change does
     expect waiting_text().contains("Send to: +47 333\n\nNew: HOME")
   })
 }
+
+test "a corrected name, number and address are no news, and outlast their rows and a restart"
+    with scenarios {
+  at_the_office(() => {
+    process = start_with_staff_told()
+    for who in ["Anne Berg,417,+47 111", "Anne Berg,471,+47 111", "Anne Berg,471,+47 333"] {
+      save_staff(["{who},out,2027-03-02,1A", bob_522])
+      expect outbox_files().is_empty() and status_page() == all_told
+    }
+
+    process.signal(:kill)
+    main_host().edit_disk(disk => disk.restart(each(0..3)))
+    save_staff([bob_522])
+    _ = start_command(staff_watch)
+    wait(1s)
+    expect move_all_out() == """
+      To: Anne Berg (471)
+      Notice 3, which follows notice 1
+      Send to: +47 333
+
+      Cancelled: OUT
+        was on Tue 2 Mar 2027
+
+      """
+  })
+}
+
+const bob_902 = "Bob Shaw,902,+47 999,out,2027-03-02,2B"
+
+const new_for_bob_902 =
+  "To: Bob Shaw (902)\nNotice 3\nSend to: +47 999\n\nNew: OUT\n  date: Tue 2 Mar 2027\n  seat: 2B\n"
+
+test "a namesake with a number and an address of their own is a new person" with scenarios {
+  at_the_office(() => {
+    _ = start_with_staff_told()
+    save_staff(each([ann_417, bob_522, bob_902], [bob_902, ann_417, bob_522]))
+    expect run_command("collect crew") == CommandResult { stdout: "{new_for_bob_902}\n" }
+  })
+}
+
+test "a new number with a new address is somebody else" with scenarios {
+  at_the_office(() => {
+    _ = start_with_staff_told()
+    save_staff([ann_417, bob_902])
+    heading = "To: Bob Shaw (522)\nNotice 4, which follows notice 2\nSend to: +47 222\n"
+    expect move_all_out() == "{new_for_bob_902}{heading}\nCancelled: OUT\n  was on Tue 2 Mar 2027\n"
+  })
+}
+
+// Each corrects one thing about Ann, and the last only respells her number and her name.
+fn each_correction() -> (Str, Str) {
+  each(("Ann", "Anne"), ("417", "471"), ("111", "333"), ("+47 111", ""), ("Berg,417", "BERG,04 17"))
+}
+
+test "a correction replaces a waiting notice at once, and collect leaves the old one"
+    with scenarios {
+  at_the_office(() => {
+    home = "Ann Berg,417,+47 111,home,2027-03-22,"
+    save_staff([home])
+    post_everything()
+    (from, to) = each_correction()
+    is_respelled = to.contains("BERG")
+    if each(false, true) { _ = start_command(staff_watch) }
+    wait(1s)
+    save_staff([home.replace(from, to)])
+    if outbox_files() == ["00000001-ann-berg.txt"] and not is_respelled {
+      expect run_command("collect crew") == CommandResult {}
+      expect start_command(staff_watch).wait_for_exit(1s) is none
+    }
+
+    printed = run_command("collect crew").stdout
+    expect printed.count("New: HOME") == 1
+    expect printed.contains(if is_respelled { "\nNotice 1\n" } else { "\nNotice 2\n" })
+    expect is_respelled or (printed.contains(to) and not printed.contains("{from}\n"))
+  })
+}
+
+test "a correction starts no wait again, even for somebody who has yet to be told" with scenarios {
+  at_the_office(() => {
+    save(["Ann Berg,out,2027-03-02,1A", "Ann Berg,home,2027-03-22,"])
+    _ = start_command("watch crew --quiet 40s --near-wait 20s")
+    wait(10s)
+    rows = [ann_417, "Ann Berg,417,+47 111,home,2027-03-22,"]
+    save_staff(rows)
+    (from, to) = each_correction()
+    save_staff([rows[0].replace(from, to), rows[1].replace(from, to)])
+    wait(7s)
+    expect outbox_files().is_empty()
+    wait(2s)
+    expect move_all_out().contains("New: OUT")
+    wait(18s)
+    expect outbox_files().is_empty()
+    wait(2s)
+    expect move_all_out().contains("New: HOME")
+  })
+}

@@ -12,6 +12,13 @@ pub Person is Json
 
 pub fn Person.name_key(self) -> Text { unicode.name_key(@name) }
 
+pub fn Person.number_key(self) -> Text? { @number.map(number => number.replace(" ", "")) }
+
+// Whether there are two addresses, and they aren't the same.
+pub fn differ(address: Text?, other: Text?) -> Bool {
+  address is not none and other is not none and address != other
+}
+
 // The case of a name doesn't matter.
 pub fn Person.is_same_as(self, other: Person) -> Bool {
   @number == other.number and @address == other.address and @name_key() == other.name_key()

@@ -18,8 +18,14 @@ pub type Entry = sound(Trip) | faulty(RowFault)
 
 pub data Sheet { rows: List<Row> }
 
+// Somebody who has departed has no rows left.
+pub type Standing = listed | departed
+
+pub Standing is Json
+
 pub data Worker {
   who: Person,
+  standing: Standing = :listed,
   plans: Plans = Map(),
   faulty_rows: List<FaultyRow> = [],
   doubtful_trips: Set<Text> = Set(),  // the names of the trips on those rows
@@ -35,7 +41,7 @@ pub data FaultyRow { number: Int, fault: RowFault }
 
 pub fn FaultyRow.message(self) -> Text { "row {@number} {@fault.message()}" }
 
-// The workers, each under a key that ignores the case and spacing of their name.
+// The workers, each under a key that's made from the name that they first had.
 pub type Roster = Map<Text, Worker>
 
 // A held worker's plans aren't known, so they mustn't be told anything.
@@ -47,7 +53,7 @@ pub fn held_workers(roster: Roster) -> Set<Text> {
   Set.of(roster.keys().filter(key => is_held(roster, key)))
 }
 
-// Unlike `==`, this ignores faulty rows, and how the workers' names are capitalized.
+// Unlike `==`, this ignores faulty rows, and the workers' names, numbers and addresses.
 pub fn has_same_plans(one: Roster, other: Roster) -> Bool {
   one.count((_, worker) => not worker.plans.is_empty())
       == other.count((_, worker) => not worker.plans.is_empty())

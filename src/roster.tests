@@ -1,12 +1,14 @@
 import random
-import ./identity
-import ./samples { trip }
+import ./identity { Told }
+import ./samples { march, trip }
 
 const headings = "worker,trip,date,seat"
 
 fn file_of(lines: [Str]) -> Text { "{lines.join("\n")}\n" }
 
-fn crew_in(file: [u8]) -> Roster { identity.identify(parse(file).rows) }
+fn crew_in(file: [u8]) -> Roster {
+  identity.identify(parse(file).rows, Roster(), Told { today: march(10) })
+}
 
 fn problem_with(file: [u8]) -> Text {
   _ = parse(file) catch problem { return problem.message() }

@@ -1,7 +1,7 @@
 // Follows the roster's file through its saves, and decides when what it holds can be believed.
 import file_details
 import io
-import ./identity
+import ./identity { Told }
 import ./roster { Roster }
 
 // How long a file has to stay the same if it may still be being written. Waiting for it to be
@@ -39,13 +39,13 @@ pub fn RosterFile.new(path: Path, take crew: Roster = Map()) -> RosterFile {
 
 // Reads the file again. Returns true if that accepts this run's first roster, or one that changes
 // somebody's plans.
-pub fn RosterFile.refresh(edit self) -> Bool {
+pub fn RosterFile.refresh(edit self, told: Told) -> Bool {
   // The bytes are compared, since a quick edit can leave a file's size and time as they were.
   contents = read_contents(@path)
   if @contents != contents {
     // Any saves may have come since an earlier run, and the last may have overwritten this file.
     if @crew_stat is none { @crew_stat = @stat() }
-    @unsettled = @judge(contents)
+    @unsettled = @judge(contents, told)
     @contents = contents
     @changed_at = Clock.monotonic()
     if @state is not :being_saved { @saving_since = @changed_at }
@@ -90,13 +90,13 @@ fn read_contents(path: Path) -> Contents {
   :bytes(bytes)
 }
 
-fn RosterFile.judge(self, contents: Contents) -> Verdict {
+fn RosterFile.judge(self, contents: Contents, told: Told) -> Verdict {
   sheet = match contents {
     :bytes(bytes) => roster.parse(bytes) catch problem { return :faulty(problem.message()) }
     :unreadable(why) => return :faulty(why)
   }
 
-  crew = identity.identify(take sheet.rows)
+  crew = identity.identify(take sheet.rows, @crew, told)
   if @is_overwritten() and roster.sign_of_half_sort(crew, @crew, not @has_accepted) is some(row) {
     return :faulty("{row.message()}, and another worker's trip has gone, so it may be half saved")
   }

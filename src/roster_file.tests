@@ -1,39 +1,41 @@
 import random
 import system { FakeDisk }
 import tasks
+import ./samples { march }
 
 with Fs, Disk, FileInfo, FileControl = FakeDisk.new()
 
+const nobody = Told { today: march(10) }
 const ann_first = "worker,trip,date\nAnn,out,2027-03-11\nBob,out,2027-03-11\nTRIPS,2\n"
 const bob_first = "worker,trip,date\nBob,out,2027-03-11\nAnn,out,2027-03-11\nTRIPS,2\n"
 
 fn accepted_file() -> RosterFile {
   io.save("roster.csv", ann_first)
   var file = RosterFile.new("roster.csv")
-  expect file.refresh() and file.state == :accepted
+  expect file.refresh(nobody) and file.state == :accepted
   file
 }
 
 fn RosterFile.refresh_after(edit self, time: Duration) -> Bool {
   _ = tasks.sleep(time)
-  @refresh()
+  @refresh(nobody)
 }
 
 test "a finished save is accepted at once, and a sort isn't a change" {
   var file = accepted_file()
   io.save("roster.csv", bob_first)
-  expect not file.refresh() and file.state == :accepted
+  expect not file.refresh(nobody) and file.state == :accepted
   io.save("roster.csv", bob_first.replace("Bob", "Bea"))
-  expect file.refresh() and file.crew.has("bea")
+  expect file.refresh(nobody) and file.crew.has("bea")
 }
 
 test "a fault is only reported once it has lasted" {
   var file = accepted_file()
   io.remove("roster.csv")
-  expect not file.refresh() and file.state == :being_saved
+  expect not file.refresh(nobody) and file.state == :being_saved
   expect not file.refresh_after(settle_time) and file.state == :refused("no such file or folder")
   io.save("roster.csv", ann_first)
-  expect not file.refresh() and file.state == :accepted
+  expect not file.refresh(nobody) and file.state == :accepted
 }
 
 test "a roster that's half overwritten isn't believed, though its count is right" {
@@ -42,18 +44,18 @@ test "a roster that's half overwritten isn't believed, though its count is right
   editor = io.open_to_write("roster.csv")
   editor.write_at(0, "worker,trip,date\nB")
   expect roster.parse(io.read("roster.csv")).rows[0].who.name == "Bnn"
-  expect not file.refresh() and not file.refresh_after(4.9s) and file.state == :being_saved
+  expect not file.refresh(nobody) and not file.refresh_after(4.9s) and file.state == :being_saved
 
   editor.write_at(0, bob_first)
   editor.close()
-  expect not file.refresh() and file.state == :accepted
+  expect not file.refresh(nobody) and file.state == :accepted
 }
 
 test "a file that's kept open is accepted once it has stayed the same" {
   var file = accepted_file()
   editor = io.open_to_write("roster.csv")
   editor.write_at(0, ann_first.replace("Bob", "Bea"))
-  expect not file.refresh()
+  expect not file.refresh(nobody)
   expect file.refresh_after(settle_time) and file.crew.has("bea")
   editor.close()
 }
@@ -63,7 +65,7 @@ test "each write to a file that's kept open starts its five seconds again" {
   editor = io.open_to_write("roster.csv")
   for name in ["Bea", "Ben", "Bev"] {
     editor.write_at(0, ann_first.replace("Bob", name))
-    expect not file.refresh() and not file.refresh_after(4s)
+    expect not file.refresh(nobody) and not file.refresh_after(4s)
   }
 
   expect file.refresh_after(1s) and file.crew.has("bev")
@@ -74,7 +76,7 @@ test "a roster has to stay the same if Linux can't say whether it's open, as for
   io.save("elsewhere.csv", ann_first)
   file_details.make_symlink("elsewhere.csv", "roster.csv")
   var file = RosterFile.new("roster.csv")
-  expect not file.refresh() and not file.refresh_after(4.9s)
+  expect not file.refresh(nobody) and not file.refresh_after(4.9s)
   expect file.refresh_after(100ms)
 }
 
@@ -82,7 +84,7 @@ test "what was read during a save isn't believed because the save has since fini
   var file = accepted_file()
   editor = io.open_to_write("roster.csv")
   editor.write_at(0, "worker,trip,date\nB")
-  expect not file.refresh()
+  expect not file.refresh(nobody)
 
   // This is where a refresh would be if the editor finished between its read and its check.
   editor.write_at(0, bob_first)
@@ -99,7 +101,7 @@ fn file_with(workers: [Str]) -> Text {
 fn file_of_four() -> RosterFile {
   io.save("roster.csv", file_with(names))
   var file = RosterFile.new("roster.csv")
-  expect file.refresh()
+  expect file.refresh(nobody)
   file
 }
 
@@ -111,7 +113,7 @@ test "a sort whose writer dies between any two rows cancels nothing" (seed: Int)
   lines = file_with(sorted).lines()
   overwrite(lines[..each(0..=lines.size)].join("\n"))
   if each(false, true) { file = RosterFile.new("roster.csv", copy file.crew) }  // It's restarted.
-  _ = file.refresh()
+  _ = file.refresh(nobody)
   _ = file.refresh_after(settle_time)
   expect file.state is :refused(_) or names.all(name => file.crew.has(name.lower_ascii()))
 }
@@ -126,19 +128,19 @@ test "otherwise, one worker's repeated trip doesn't hold up another's cancellati
     :in_another_size => overwrite(file_with(["Ann", "Bob", "Cat", "Bob", "Bob"]))
     :after_the_repeat => {
       overwrite(file_with(["Ann", "Bob", "Cat", "Dan", "Bob"]))
-      _ = file.refresh()
+      _ = file.refresh(nobody)
       overwrite(file_with(["Ann", "Bob", "Cat", "Eve", "Bob"]))
     }
   }
 
-  expect file.refresh() and file.state == :accepted and not file.crew.has("dan")
+  expect file.refresh(nobody) and file.state == :accepted and not file.crew.has("dan")
 }
 
 test "a repeated trip that's saved in place of its own worker's row only holds that worker" {
   var file = file_of_four()
   overwrite(file_with(names + ["Bob"]).replace("Bob,out,2027-03-11\nT", "Bob,off,2027-03-11\nT"))
-  _ = file.refresh()
+  _ = file.refresh(nobody)
   overwrite(file_with(names + ["Bob"]))
-  _ = file.refresh()
+  _ = file.refresh(nobody)
   expect file.state == :accepted and roster.held_workers(file.crew).keys() == ["bob"]
 }

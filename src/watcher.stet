@@ -76,10 +76,13 @@ fn is_ignored(path: [u8], _is_folder: Bool) -> Bool {
 
 // Looks at everything afresh, so it doesn't matter which events came. Returns when to look again.
 fn Watcher.round(edit self) -> MonotonicTime {
-  if @roster.refresh() { @holds.note_shuffle(Clock.monotonic()) }
-  now = Clock.monotonic()
+  var now = Clock.monotonic()
   local_time = @zone.to_local(Clock.now())
-  outcome = @update_outbox(local_time.date, now) catch e {
+  outcome = {
+    @read_roster(local_time.date)
+    now = Clock.monotonic()
+    @update_outbox(local_time.date, now)
+  } catch e {
     // A disk that can't be written can often still move a file. If not, `e` is the one to report.
     @take_back_untrue(local_time.date) catch _ {}
     some(Status.stopped("the outbox can't be updated: {e}"))
@@ -104,6 +107,11 @@ fn Watcher.round(edit self) -> MonotonicTime {
 
   poll = now + poll_time
   if @holds.next_deadline(now) is some(deadline) { min(deadline, poll) } else { poll }
+}
+
+fn Watcher.read_roster(edit self, today: Date) {
+  told = @outbox?.ledger.summary(today) else outbox.read_ledger(@folders).summary(today)
+  if @roster.refresh(told) { @holds.note_shuffle(Clock.monotonic()) }
 }
 
 fn Watcher.log_problem(edit self, problem: Text?) {
