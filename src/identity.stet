@@ -1,8 +1,10 @@
 // Decides whose each row of the roster is. A worker keeps one key whatever is corrected about them,
 // so their account and their waits never have to move.
+part doubts
+
 import time { Date }
 import ./people { Person }
-import ./roster { Roster, Row, Worker }
+import ./roster { FaultyRow, Roster, Row, RowFault, Worker }
 
 // What the ledger says of each worker who has an account.
 pub data Told { today: Date, accounts: Map<Text, Summary> = Map() }
@@ -64,14 +66,17 @@ fn Census.of(rows: [Row], earlier: Roster, told: Told) -> Census {
 
 fn Census.index_known_workers(edit self) {
   var namesakes = Map<Text, Int>()
-  for _, worker in @earlier { namesakes.increment(worker.who.name_key()) }
+  for _, worker in @earlier {
+    if worker.standing != :stray { namesakes.increment(worker.who.name_key()) }
+  }
+
   for key in @told.accounts.keys() + @earlier.keys() {
     worker = @earlier.get(key) else continue
     name = worker.who.name_key()
 
     // A namesake who came of a slip would leave the name in doubt for good.
     is_slip = worker.standing == :departed and not @told.accounts.has(key) and namesakes[name] > 1
-    if is_slip or not @known.add(key) { continue }
+    if is_slip or worker.standing == :stray or not @known.add(key) { continue }
     @by_name.get_or_insert(name, []).push(key)
     if worker.who.number_key() is some(number) { @by_number[number] = key }
   }
@@ -100,6 +105,10 @@ fn Census.candidates(self, tag: Tag, group: Group) -> List<Text> {
   }
 }
 
+fn Census.owner(self, tag: Tag, group: Group) -> Text? {
+  if @candidates(tag, group) is [key] { key } else { none }
+}
+
 fn Census.can_take_over(self, group: Group, key: Text) -> Bool {
   who = @earlier[key].who
   not @has_number_in_roster(who) and not people.differ(address_of(group), who.address)
@@ -115,11 +124,32 @@ fn address_of(group: Group) -> Text? {
 
 // Returns the workers, as yet with no trips, and the key that each listing belongs to.
 fn Census.assign(self) -> (Roster, Map<Person, Text>) {
+  doubts = @doubts()
   var crew = Roster(), keys = Map<Person, Text>()
+
+  // Nothing is learned about a worker who's in doubt, so the doubt lasts until it's mended.
+  for key, row in doubts.workers {
+    Worker { who, standing, .. } = @earlier[key]
+    crew[key] = Worker { who, standing, faulty_rows: [row] }
+  }
+
   for tag, group in @groups {
-    key = @candidates(tag, group).first() else @new_key(group[0], crew)
-    crew[key] = Worker { who: @person_in(tag, group) }
-    for listing in group { keys[listing.who] = key }
+    owner = @owner(tag, group)
+    if doubts.groups.get(tag) is some(row) {
+      for listing in group {
+        if owner is some(key) and listing.is_surely(@earlier[key].who, row.fault) {
+          keys[listing.who] = key
+        } else {
+          stray = @new_key(listing, crew)
+          crew[stray] = Worker { who: listing.who, standing: :stray, faulty_rows: [row] }
+          keys[listing.who] = stray
+        }
+      }
+    } else {
+      key = owner else @new_key(group[0], crew)
+      crew[key] = Worker { who: @person_in(tag, group) }
+      for listing in group { keys[listing.who] = key }
+    }
   }
 
   for key in @known {
@@ -129,6 +159,13 @@ fn Census.assign(self) -> (Roster, Map<Person, Text>) {
   }
 
   (crew, keys)
+}
+
+// Whether these rows are a held worker's own, in spite of the fault that holds them.
+fn Listing.is_surely(self, who: Person, fault: RowFault) -> Bool {
+  @name == who.name_key()
+    and (@who.address is none or @who.address == who.address)
+    and if @number is none { fault is not :either(_, _) } else { @number == who.number_key() }
 }
 
 // Somebody who has only a name needs no more than their account says, if they have one.

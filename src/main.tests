@@ -1581,3 +1581,72 @@ test "a correction starts no wait again, even for somebody who has yet to be tol
     expect move_all_out().contains("New: HOME")
   })
 }
+
+test "a namesake who can't be told apart is held, and so is the first" with scenarios {
+  at_the_office(() => {
+    _ = start_with_staff_told()
+    (row, complaint) = each(
+      (bob_902.replace("+47 999", ""), "Bob Shaw (902): row 4 shares its name"),
+      (bob_902.replace("999", "222"), "Bob Shaw (902): row 4 shares its name"),
+      (bob_902.replace("902", ""), "Bob Shaw: row 4 gives one worker a second address"),
+    )
+    save_staff([ann_417, bob_522.replace("2B", "5D"), row])
+    expect outbox_files().is_empty()
+    expect status_page().starts_with("Held by a faulty row:\n")
+      and status_page().contains(complaint)
+    save_staff([ann_417, bob_522, bob_902])
+    expect move_all_out() == new_for_bob_902
+  })
+}
+
+test "a slip between two workers holds both, even across a restart, and nobody else"
+    with scenarios {
+  at_the_office(() => {
+    process = start_with_staff_told()
+    (ann, bob) = each(
+      (ann_417.replace("417", "522"), copy bob_522),
+      (ann_417.replace("417", "522"), bob_522.replace("522", "417")),
+      (ann_417.replace("Ann Berg", "Bob Shaw"), copy bob_522),
+    )
+    cat = "Cat Dunn,633,+47 555,out,2027-03-02,3C"
+    save_staff([ann, bob, cat])
+    if each(false, true) {
+      process.signal(:kill)
+      _ = start_command(staff_watch)
+      wait(1s)
+    }
+
+    expect outbox_files() == ["00000003-cat-dunn.txt"]
+    held = status_page().cut_text("Held by a faulty row:\n").1 else panic("nobody is held")
+    expect held.contains("  Ann Berg (417): row") and held.contains("  Bob Shaw (522): row")
+    save_staff([ann_417, bob_522, cat])
+    expect outbox_files() == ["00000003-cat-dunn.txt"]
+    expect status_page() == "Waiting in the outbox:\n  Cat Dunn (633): OUT\n"
+  })
+}
+
+test "a name is free for another number once its worker's last trip is over" with scenarios {
+  at_the_office(() => {
+    _ = start_with_staff_told()
+    save_staff(["Bob Shaw,417,+47 111,out,2027-03-04,1A"])
+    move_clock(24h)
+    wait(6s)
+    expect outbox_files().is_empty()
+    move_clock(24h)
+    wait(6s)
+    expect move_all_out().starts_with("To: Bob Shaw (417)\nNotice 3, which follows notice 1\n")
+  })
+}
+
+test "a name is free for another number if its worker's cancellation has just been collected"
+    with scenarios {
+  at_the_office(() => {
+    _ = start_with_staff_told()
+    save_staff([ann_417])
+    roster = staff_roster([ann_417.replace("Ann Berg", "Bob Shaw")])
+    main_host().edit_disk(disk => { disk.files["crew/roster.csv"] = copy roster.bytes })
+    expect move_all_out().contains("Cancelled: OUT")
+    wait(11s)
+    expect status_page() == all_told
+  })
+}

@@ -18,8 +18,9 @@ pub type Entry = sound(Trip) | faulty(RowFault)
 
 pub data Sheet { rows: List<Row> }
 
-// Somebody who has departed has no rows left.
-pub type Standing = listed | departed
+// Somebody who has departed has no rows left. A stray is nobody, and stands for rows whose worker
+// is in doubt.
+pub type Standing = listed | departed | stray
 
 pub Standing is Json
 
@@ -35,6 +36,10 @@ pub data Worker {
 pub Worker is Json {
   skip faulty_rows
   skip doubtful_trips
+}
+
+pub fn Worker.has_coming_trip(self, today: Date) -> Bool {
+  @plans.any((_, trip) => trip.date >= today)
 }
 
 pub data FaultyRow { number: Int, fault: RowFault }
@@ -66,6 +71,7 @@ pub fn fill_in_held_plans(edit roster: Roster, earlier: Roster) {
   for key in held_workers(roster) {
     edit worker = roster[key]
     sound = replace(edit worker.plans, earlier.get(key)?.plans else Plans())
+    if worker.standing == :stray { continue }
     for name, trip in sound {
       if not worker.doubtful_trips.has(name) { worker.plans[name] = trip }
     }
@@ -74,18 +80,20 @@ pub fn fill_in_held_plans(edit roster: Roster, earlier: Roster) {
 
 // A sort that's written over `earlier` and stops partway leaves the count right, with some of the
 // old rows repeated and others gone. If `roster` looks like that, this returns a repeated row.
-// If saves may have been missed since `earlier`, any exact copy may be of an old row.
+// If saves may have been missed since `earlier`, or it's in doubt whose a row is, any exact copy
+// may be of an old row.
 pub fn sign_of_half_sort(roster: Roster, earlier: Roster, has_missed_saves: Bool) -> FaultyRow? {
   (repeats, earlier_repeats) = (count_repeats(roster), count_repeats(earlier))
   if repeats.is_empty() { return none }
   if not earlier.any((key, worker) => cancels_any(roster, key, worker.plans)) { return none }
   for key, worker in roster {
+    is_unknown = has_missed_saves or worker.standing == :stray
     for row in worker.faulty_rows {
       :repeated_trip(_, name, trip) = row.fault else continue
       repeat = (worker.who.name_key(), copy name)
       if repeats[repeat] <= (earlier_repeats.get(repeat) else 0) { continue }
       if earlier.get(key)?.plans.get(name) == trip { return row }
-      if has_missed_saves and worker.plans.get(name) == trip { return row }
+      if is_unknown and worker.plans.get(name) == trip { return row }
     }
   }
 
@@ -123,6 +131,12 @@ pub type RowFault =
   | bad_date(Text)
   | repeated_trip(worker: Text, name: Text, trip: Trip)
   | bad_count_row
+  | second_name(name: Text, first: Text, first_row: Int)
+  | second_address(address: Text, first: Text, first_row: Int)
+  | shared_name
+  | taken_name(owner: Text, name: Text)
+  | either(one: Text, other: Text)
+  | rival_number(worker: Text, other_row: Int)
 
 pub fn Problem.message(self) -> Text {
   match self {
@@ -145,6 +159,16 @@ fn RowFault.message(self) -> Text {
     :bad_date(text) => "has \"{text}\" where a date such as 2027-01-31 should be"
     :repeated_trip(worker, name, _) => "gives {worker} a second trip named {name}"
     :bad_count_row => "should be the only TRIPS row, and have just a number after that word"
+    :second_name(name, first, row) =>
+      "gives one staff number a second name: {name}, where row {row} has {first}"
+    :second_address(address, first, row) =>
+      "gives one worker a second address: {address}, where row {row} has {first}"
+    :shared_name => "shares its name with another staff number, so each needs their own address"
+    :taken_name(owner, name) => "has the staff number of {owner}, but {name} is another worker"
+    :either(one, other) =>
+      "could be {one} or {other}, so make its staff number and address say which"
+    :rival_number(worker, row) =>
+      "and row {row} could each be {worker} with a new staff number, so save the right one first"
   }
 }
 

@@ -23,6 +23,7 @@ pub type RosterFile {
   // When the first save came that has yet to be followed by an accepted or a refused roster.
   pub readonly saving_since: MonotonicTime,
   unsettled: Verdict? = none,  // what the contents say, until they've settled
+  told: Told? = none,          // what that verdict went by
   pub readonly state: State = :being_saved,
   // The last roster that was accepted. In any other state, it may be out of date.
   pub readonly crew: Roster,
@@ -46,10 +47,14 @@ pub fn RosterFile.refresh(edit self, told: Told) -> Bool {
     // Any saves may have come since an earlier run, and the last may have overwritten this file.
     if @crew_stat is none { @crew_stat = @stat() }
     @unsettled = @judge(contents, told)
+    @told = told
     @contents = contents
     @changed_at = Clock.monotonic()
     if @state is not :being_saved { @saving_since = @changed_at }
     @state = :being_saved
+  } else if @state is :accepted and @may_end_a_hold(told) {
+    @unsettled = @judge(contents, told)
+    @told = told
   }
 
   if not @has_settled() { return false }
@@ -70,6 +75,13 @@ pub fn RosterFile.refresh(edit self, told: Told) -> Bool {
   }
 
   false
+}
+
+// Whether a row is faulty can depend on who has a coming trip, which changes with no save.
+fn RosterFile.may_end_a_hold(self, told: Told) -> Bool {
+  @told is some(then) and roster.held_workers(@crew).any(key => {
+    then.today != told.today or then.accounts.get(key) != told.accounts.get(key)
+  })
 }
 
 // A program that overwrites the file in place can leave a mix of two rosters that has the right

@@ -41,10 +41,12 @@ fn backlog(entries: [Entry]) -> Text {
 pub fn complaints_about(crew: Roster) -> List<Text> {
   held = crew.filter_map((_, worker) => {
     if worker.faulty_rows.is_empty() { return none }
-    worker.faulty_rows.map(row => "{worker.who.label()}: {row.message()}")
+    rows = worker.faulty_rows.sorted_by(row => row.number)
+    rows.map(row => "{worker.who.label()}: {row.message()}")
   })
 
-  held.sorted().join([])
+  // A worker and the strays that may be theirs can have the same label.
+  Set.of(held.sorted().join([])).keys()
 }
 
 fn section(title: Str, lines: [Text]) -> Text {
