@@ -58,11 +58,12 @@
   - A known number newly has a namesake's address, or returns just as a namesake's rows go, and that
     namesake has a coming trip.
   - A row with no number has a trip of a namesake whose number has just left the roster, and doesn't
-    have the address of the one who is still there.
+    have the address of the one who is still there. Or a new number's row repeats its trip.
   - A numbered worker's row that had no number gets a name that nobody has, and nothing else changes.
 - While it's in doubt whose a row is, those who could be meant keep the name, number and address
   that they had.
-- Somebody who has no rows and was never told anything is forgotten if another worker has their name.
+- Somebody who has no rows and was never told anything is forgotten once another worker has their
+  name or their number.
 - `No address:` goes by the trips in the roster, so it leaves out somebody whose rows have gone. It
   isn't shown while notices have stopped.
 - On an upgrade, a waiting notice that lists `staff number` or `send to` among a trip's details is

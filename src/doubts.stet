@@ -27,6 +27,8 @@ fn Census.doubts(self) -> Doubts {
     doubts.workers[key] = row
   }
 
+  @doubt_respelled_rows(edit doubts, clues)
+
   // A worker and their rows are in doubt together.
   for tag, group in @groups {
     owner = @owner(tag, group)
@@ -57,8 +59,12 @@ fn Census.shared_names(self) -> Set<Text> {
   var names = Set<Text>()
   for name, numbers in @numbers_named {
     if numbers.size == 1 { continue }
-    addresses = numbers.filter_map(number => address_of(@groups[Tag.number(number)]))
-    if Set.of(addresses).size < numbers.size { names.add(name) }
+    var taken = Set<Text>()
+    for number in numbers {
+      own = Set.of(@groups[Tag.number(number)].filter_map(listing => copy listing.who.address))
+      if own.is_empty() or taken.has_any(own) { names.add(name) }
+      taken.add_all(own)
+    }
   }
 
   names
@@ -82,10 +88,7 @@ fn Listing.faulted(self, take fault: RowFault) -> FaultyRow {
 
 fn Census.fault_in(self, tag: Tag, group: Group, clues: Clues) -> FaultyRow? {
   first = group[0]
-  if group.first_where(listing => listing.name != first.name) is some(other) {
-    return other.faulted(:second_name(other.who.name, first.who.name, first.rows[0].number))
-  }
-
+  if second_name(group) is some(row) { return row }
   if tag is :name(name) and @numbers_named.get(name)?.keys() is some([one, other, ..]) {
     return first.faulted(:either(@label_of(one), @label_of(other)))
   }
@@ -104,7 +107,102 @@ fn Census.fault_in(self, tag: Tag, group: Group, clues: Clues) -> FaultyRow? {
     }
   }
 
-  if clues.shared_names.has(first.name) { first.faulted(:shared_name) } else { none }
+  if clues.shared_names.has(first.name) { return first.faulted(:shared_name) }
+  :number(number) = tag else return none
+  @renumbered_namesake(number, group) else @namesakes_row(number, group, candidates.first())
+}
+
+// A worker whose number is changed to a namesake's would lose their trips to that namesake. It
+// shows if their address comes along, or if their rows go just as the namesake's come back.
+fn Census.renumbered_namesake(self, number: Text, group: Group) -> FaultyRow? {
+  key = try @by_number.get(number)
+  address = address_of(group)
+  has_moved = address is not none and address != @earlier[key].who.address
+  has_returned = @earlier[key].standing == :departed
+  if not has_moved and not has_returned { return none }
+  for other in @known_as(group[0].name) {
+    namesake = @earlier[other]
+    could_be_meant = (has_moved and address == namesake.who.address)
+      or (has_returned and namesake.standing == :listed and @can_take_over(group, other))
+    if other != key and could_be_meant and @has_coming_trip(other) {
+      return group[0].faulted(@either(key, other))
+    }
+  }
+
+  none
+}
+
+// Looks for a row with no number that goes to this one by its name, but may be a namesake's.
+fn Census.namesakes_row(self, number: Text, group: Group, owner: Text?) -> FaultyRow? {
+  if group.all(listing => listing.number is not none) { return none }
+  numbered = group.filter(listing => listing.number is not none)
+  address = address_of(numbered)
+  for listing in group {
+    if listing.number is not none or (address is not none and listing.who.address == address) {
+      continue
+    }
+
+    for key in @known_as(listing.name) {
+      worker = @earlier[key]
+      if @has_number_in_roster(worker.who) { continue }
+
+      // Somebody who's being taken over keeps their rows, unless the new number has that trip too.
+      row = listing.rows.first_where(its => if owner == key {
+        has_trip_named(numbered, its.trip_name)
+      } else {
+        worker.who.number is not none and @is_coming(worker.plans.get(its.trip_name))
+      }) else continue
+
+      return FaultyRow { number: row.number, fault: :either(@label_of(number), worker.who.label()) }
+    }
+  }
+
+  none
+}
+
+fn has_trip_named(group: Group, name: Str) -> Bool {
+  group.any(listing => listing.rows.any(row => row.trip_name == name))
+}
+
+fn Census.is_coming(self, trip: read Trip?) -> Bool {
+  trip is some(known) and known.date >= @told.today
+}
+
+// All that a row with no number says, besides its worker's name.
+type Nameless = (Text, Trip, Text?)
+
+// A numbered worker's row that has no number would go to a new person, if its name were corrected.
+fn Census.doubt_respelled_rows(self, edit doubts: Doubts, clues: Clues) {
+  var lost = Map<Nameless, List<Text>>()
+  for key in @known {
+    worker = @earlier[key]
+    number = worker.who.number_key() else continue
+    tags = [Tag.number(number)] + (clues.takers.get(key) else [])
+    for (name, address) in worker.unnumbered_rows {
+      trip = worker.plans.get(name) else continue
+      is_kept = tags.any(tag => @groups.get(tag) is some(group) and has_trip_named(group, name))
+      if is_kept or not @is_coming(trip) { continue }
+      lost.get_or_insert((copy name, copy trip, copy address), []).push(key)
+    }
+  }
+
+  if lost.is_empty() { return }
+  for tag, group in @groups {
+    if tag is not :name(_) or not @known_as(group[0].name).is_empty() { continue }
+    for listing in group {
+      for row in listing.rows {
+        :sound(trip) = row.entry else continue
+        edit keys = lost.get((copy row.trip_name, copy trip, copy row.who.address)) else continue
+        for key in keys {
+          fault = RowFault.either(@earlier[key].who.label(), row.who.name)
+          _ = doubts.workers.get_or_insert(key, FaultyRow { number: row.number, fault })
+          _ = doubts.groups.get_or_insert(tag, FaultyRow { number: row.number, fault })
+        }
+
+        keys.truncate(1)  // They're all held now, and one is enough to name.
+      }
+    }
+  }
 }
 
 fn Census.label_of(self, number: Text) -> Text {
@@ -113,6 +211,12 @@ fn Census.label_of(self, number: Text) -> Text {
 
 fn Census.either(self, key: Text, other: Text) -> RowFault {
   :either(@earlier[key].who.label(), @earlier[other].who.label())
+}
+
+fn second_name(group: Group) -> FaultyRow? {
+  first = group[0]
+  other = try group.first_where(listing => listing.name != first.name)
+  other.faulted(:second_name(other.who.name, first.who.name, first.rows[0].number))
 }
 
 fn second_address(group: Group) -> FaultyRow? {
@@ -136,6 +240,6 @@ fn Census.has_coming_trip(self, key: Text) -> Bool {
 
 fn Census.has_coming_row(self, number: Text) -> Bool {
   @groups.get(Tag.number(number)) is some(group) and group.any(listing => {
-    listing.rows.any(row => row.entry is :sound(trip) and trip.date >= @told.today)
+    listing.rows.any(row => row.entry is :sound(trip) and @is_coming(trip))
   })
 }

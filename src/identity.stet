@@ -4,6 +4,7 @@ part doubts
 
 import time { Date }
 import ./people { Person }
+import ./plans { Trip }
 import ./roster { FaultyRow, Roster, Row, RowFault, Worker }
 
 // What the ledger says of each worker who has an account.
@@ -40,8 +41,6 @@ pub fn identify(take rows: List<Row>, earlier: Roster, told: Told) -> Roster {
 
 fn Census.of(rows: [Row], earlier: Roster, told: Told) -> Census {
   var census = Census { earlier, told }
-  census.index_known_workers()
-
   var listings = Map<Person, Listing>()
   for row in rows {
     who = row.who
@@ -57,6 +56,7 @@ fn Census.of(rows: [Row], earlier: Roster, told: Told) -> Census {
     census.numbers_named.get_or_insert(listing.name, Set()).add(number)
   }
 
+  census.index_known_workers(Set.of(listings.filter_map((_, listing) => copy listing.number)))
   for (_, listing) in take listings.into_list() {
     census.groups.get_or_insert(census.tag_of(listing), []).push(listing)
   }
@@ -64,7 +64,7 @@ fn Census.of(rows: [Row], earlier: Roster, told: Told) -> Census {
   census
 }
 
-fn Census.index_known_workers(edit self) {
+fn Census.index_known_workers(edit self, numbers: Set<Text>) {
   var namesakes = Map<Text, Int>()
   for _, worker in @earlier {
     if worker.standing != :stray { namesakes.increment(worker.who.name_key()) }
@@ -74,8 +74,13 @@ fn Census.index_known_workers(edit self) {
     worker = @earlier.get(key) else continue
     name = worker.who.name_key()
 
-    // A namesake who came of a slip would leave the name in doubt for good.
-    is_slip = worker.standing == :departed and not @told.accounts.has(key) and namesakes[name] > 1
+    // Somebody who came and went untold may have been a slip, and mustn't put others in doubt.
+    is_renamed = worker.who.number_key() is some(its)
+      and numbers.has(its)
+      and @numbers_named.get(name)?.has(its) != true
+    is_slip = worker.standing == :departed
+      and not @told.accounts.has(key)
+      and (namesakes[name] > 1 or is_renamed)
     if is_slip or worker.standing == :stray or not @known.add(key) { continue }
     @by_name.get_or_insert(name, []).push(key)
     if worker.who.number_key() is some(number) { @by_number[number] = key }
@@ -100,6 +105,7 @@ fn Census.tag_of(self, listing: Listing) -> Tag {
 fn Census.candidates(self, tag: Tag, group: Group) -> List<Text> {
   match tag {
     :number(number) if @by_number.has(number) => [@by_number[number]]
+    :number(_) if second_name(group) is not none or second_address(group) is not none => []
     :number(_) => @known_as(group[0].name).filter(key => @can_take_over(group, key))
     :name(name) => copy @known_as(name)
   }
@@ -137,7 +143,7 @@ fn Census.assign(self) -> (Roster, Map<Person, Text>) {
     owner = @owner(tag, group)
     if doubts.groups.get(tag) is some(row) {
       for listing in group {
-        if owner is some(key) and listing.is_surely(@earlier[key].who, row.fault) {
+        if owner is some(key) and listing.is_surely(@earlier[key], row.fault) {
           keys[listing.who] = key
         } else {
           stray = @new_key(listing, crew)
@@ -162,8 +168,10 @@ fn Census.assign(self) -> (Roster, Map<Person, Text>) {
 }
 
 // Whether these rows are a held worker's own, in spite of the fault that holds them.
-fn Listing.is_surely(self, who: Person, fault: RowFault) -> Bool {
-  @name == who.name_key()
+fn Listing.is_surely(self, worker: Worker, fault: RowFault) -> Bool {
+  who = worker.who
+  worker.standing == :listed
+    and @name == who.name_key()
     and (@who.address is none or @who.address == who.address)
     and if @number is none { fault is not :either(_, _) } else { @number == who.number_key() }
 }

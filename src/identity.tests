@@ -1,3 +1,5 @@
+import json
+import random
 import ./samples { march }
 import ./status
 
@@ -17,17 +19,21 @@ fn Desk.save(edit self, rows: [Str]) {
   @crew = crew
 }
 
+fn Desk.tell(edit self) {
+  for key, worker in @crew {
+    has_coming_trip = not worker.plans.is_empty()
+    if worker.faulty_rows.is_empty() and (has_coming_trip or @told.accounts.has(key)) {
+      @told.accounts[key] = Summary { name: worker.who.name, has_coming_trip }
+    }
+  }
+}
+
 // Saves each roster in turn, and tells everybody after each. A bar separates the rows.
 fn told_of(rosters: [Str]) -> Desk {
   var desk = Desk {}
   for rows in rosters {
     desk.save(rows_in(rows))
-    for key, worker in desk.crew {
-      desk.told.accounts[key] = Summary {
-        name: worker.who.name,
-        has_coming_trip: not worker.plans.is_empty(),
-      }
-    }
+    desk.tell()
   }
 
   desk
@@ -80,6 +86,12 @@ test "somebody who was never told anything keeps their number, unless they have 
   expect desk.summary() == "ann=Ann (417),a,OUT|bob=Bob (522),,OUT"
 }
 
+test "a number that was first saved with a mistyped name is free once that row has gone" {
+  var desk = told_of(["Ann,,"])
+  for rows in ["Ann,,|Anm,417,,home", "Ann,,", "Ann,417,"] { desk.save(rows_in(rows)) }
+  expect desk.summary() == "ann=Ann (417),,OUT"
+}
+
 // Lists the remembered workers who are held.
 fn Desk.held(self) -> Text {
   keys = roster.held_workers(@crew).keys().filter(key => @crew[key].standing != :stray)
@@ -109,6 +121,7 @@ test "a row in doubt holds just those who could be meant, and leaves no trace wh
     (two_bobs, "Bob,1,a|Bob,,b", "Bob (1)|Bob (2)", "a second address"),
     (two_bobs, "Bob,1,a|Bob,2,", "Bob (1)|Bob (2)", "shares its name"),
     (two_bobs, "Bob,1,a|Bob,2,a", "Bob (1)|Bob (2)", "shares its name"),
+    (two_bobs, "Bob,1,c|Bob,1,b,home|Bob,2,b", "Bob (1)|Bob (2)", "shares its name"),
     ("Ann,1,|Ann,1,,home", "Ann,1,|Ann,7,,home", "Ann (1)", "shares its name"),
     (
       "Ann,1,|Bob,2,",
@@ -125,6 +138,15 @@ test "a row in doubt holds just those who could be meant, and leaves no trace wh
     (two_bobs, "Bob,,a", "Bob (1)|Bob (2)", "row 2 could be Bob (1) or Bob (2)"),
     (two_bobs, "Bob,3,", "Bob (1)|Bob (2)", "row 2 could be Bob (1) or Bob (2)"),
     ("Bob,,", two_bobs, "Bob", "row 2 and row 3 could each be Bob with a new staff number"),
+    (two_bobs, "Bob,2,a|Bob,1,b", "Bob (1)|Bob (2)", "row 2 could be Bob (2) or Bob (1)"),
+    (two_bobs, "Bob,1,b", "Bob (1)|Bob (2)", "row 2 could be Bob (1) or Bob (2)"),
+    (
+      "Bob,1,a|Bob,2,b,home",
+      "Bob,1,a|Bob,,,home",
+      "Bob (1)|Bob (2)",
+      "row 3 could be Bob (1) or Bob (2)",
+    ),
+    ("Bob,,", "Bob,,|Bob,2,b", "Bob", "row 2 could be Bob (2) or Bob,"),
   )
   bystander = "Cat,9,z"
   var desk = told_of(["{before}|{bystander}"])
@@ -153,4 +175,178 @@ test "a copy of a row that's in doubt can be a sign of half a sort" {
   var desk = told_of(["Ann,1,|Bob,2,a|Bob,3,b|Bob,,,home"])
   mix = identify(sheet_of(rows_in("Bob,,,home|Bob,2,a|Bob,3,b|Bob,,,home")), desk.crew, desk.told)
   expect roster.sign_of_half_sort(mix, desk.crew, has_missed_saves: false)?.number == 5
+}
+
+test "a name that's corrected a row at a time cancels nothing, whichever row is first" {
+  var desk = told_of(["Ann,1,a|Ann,,,home"])
+  for _ in 0..2 {
+    desk.save(rows_in(each("Anne,1,a|Ann,,,home", "Ann,1,a|Anne,,,home")))
+    expect desk.held() == "Ann (1)"
+  }
+
+  desk.save(rows_in("Anne,1,a|Anne,,,home"))
+  expect desk.held() == "" and desk.summary() == "ann=Anne (1),a,HOME OUT"
+}
+
+test "a number that's corrected to that of a namesake who has left holds both, and isn't shuffling" {
+  var desk = told_of(["Bob,1,|Rob,2,", "Rob,2,", "Bob,2,"])
+  sound = copy desk.crew
+  desk.save(["Bob,1,"])
+  expect desk.held() == "Bob (1)|Bob (2)" and roster.has_same_plans(desk.crew, sound)
+}
+
+test "a trip can still be handed to somebody else, and a namesake be given a new one" {
+  (before, rows, expected) = each(
+    ("Ann,1,", "Cat,,", "ann=Ann (1),,|cat=Cat,,OUT"),
+    ("Ann,1,a|Ann,,,home", "Ann,1,a|Cat,2,,home", "ann=Ann (1),a,OUT|cat=Cat (2),,HOME"),
+    ("Ann,1,a|Ann,,,home", "Ann,1,a|Cat,,c,home", "ann=Ann (1),a,OUT|cat=Cat,c,HOME"),
+    ("Ann,1,a|Ann,,,home|Cat,,", "Ann,1,a|Cat,,,home|Cat,,", "ann=Ann (1),a,OUT|cat=Cat,,HOME OUT"),
+    ("Ann,1,a|Ann,,,home", "Ann,7,a|Ann,,,home|Cat,,,home", "ann=Ann (7),a,HOME OUT|cat=Cat,,HOME"),
+    ("Bob,1,a|Bob,2,b", "Bob,1,a|Bob,,,home", "bob 3=Bob (2),b,|bob=Bob (1),a,HOME OUT"),
+    ("Bob,1,a|Bob,,a,home", "Bob,2,b|Bob,,b,home", "bob 2=Bob (2),b,HOME OUT|bob=Bob (1),a,"),
+  )
+  desk = told_of([before, rows])
+  expect desk.held() == "" and desk.summary() == expected
+}
+
+// There are few of each, so that they often clash. A zero is a blank cell.
+data Line { name: Int, number: Int, address: Int, is_home: Bool }
+
+// Adds, deletes or retypes a few rows.
+fn edit_at_random(edit lines: List<Line>, edit rng: random.Rng) {
+  for _ in 0..=rng.below(3) {
+    new = Line {
+      name: rng.below(3),
+      number: rng.below(4),
+      address: rng.below(4),
+      is_home: rng.below(2) == 0,
+    }
+
+    at = rng.below(4)
+    if at >= lines.size {
+      lines.push(new)
+      continue
+    }
+
+    match rng.below(5) {
+      0 => lines[at].name = new.name
+      1 => lines[at].number = new.number
+      2 => lines[at].address = new.address
+      3 => lines.push(Line { ..lines[at], number: 0, is_home: not lines[at].is_home })
+      else => _ = lines.remove(at)
+    }
+  }
+}
+
+fn cell(choice: Int) -> Text {
+  if choice == 0 { "" } else { "{choice}" }
+}
+
+fn Line.trip(self) -> Str {
+  if @is_home { "HOME" } else { "OUT" }
+}
+
+fn Desk.save_lines(edit self, lines: [Line]) {
+  rows = lines.map(line => "N{line.name},{cell(line.number)},{cell(line.address)},{line.trip()}")
+  @save(rows.map(row => row[..]))
+}
+
+// Plays a coordinator, who usually undoes a save that holds somebody. `look` is given the desk just
+// before each save, and that save's rows.
+fn at_each_save(seed: Int, look: fn(Desk, [Line])) {
+  var desk = Desk {}, lines = List<Line>(), rng = random.new(seed)
+  for _ in 0..30 {
+    var edited = copy lines
+    edit_at_random(edit edited, edit rng)
+    look(desk, edited)
+    desk.save_lines(edited)
+    if rng.below(2) == 0 { desk.tell() }
+    if roster.held_workers(desk.crew).is_empty() or rng.below(8) == 0 { lines = edited }
+  }
+}
+
+fn Desk.after(take self, lines: [Line]) -> Desk {
+  @save_lines(lines)
+  self
+}
+
+// Like `summary`, but without the keys, the strays or those who have left.
+fn Desk.outcome(self) -> List<Text> {
+  lines = @crew.filter_map((_, worker) => {
+    if worker.standing != :listed { return none }
+    if not worker.faulty_rows.is_empty() { return "{worker.who.label()} is held" }
+    "{worker.who} {worker.plans.keys().sorted()}"
+  })
+
+  lines.sorted()
+}
+
+test "neither the order of the rows nor a restart changes whose they are" (seed: Int) {
+  at_each_save(seed, (before, lines) => {
+    desk = before.after(lines)
+    expect before.after(lines.reversed()).outcome() == desk.outcome()
+    crew = json.decode_saved<Roster>(json.encode(desk.crew)) catch e { panic("{e}") }
+    again = Desk { ..desk, crew }.after(lines)
+    expect again.outcome() == desk.outcome() and roster.has_same_plans(again.crew, desk.crew)
+  })
+}
+
+fn Line.could_be(self, who: Person) -> Bool {
+  who.name == "N{@name}"
+    and (@number == 0 or who.number == cell(@number))
+    and (@address == 0 or who.address == cell(@address))
+}
+
+test "nobody is given a trip from a row with another name, number or address" (seed: Int) {
+  at_each_save(seed, (before, lines) => {
+    workers = before.after(lines).crew.values().filter(worker => worker.standing != :stray)
+    for worker in workers.filter(its => its.faulty_rows.is_empty()) {
+      for trip, _ in worker.plans {
+        expect lines.any(line => line.trip() == trip and line.could_be(worker.who))
+      }
+    }
+
+    numbers = workers.filter_map(worker => copy worker.who.number)
+    expect Set.of(numbers).size == numbers.size
+  })
+}
+
+fn Desk.trips_of(self, key: Str) -> List<Text> { @crew.get(key)?.plans.keys().sorted() else [] }
+
+type Correction = name | number | address
+
+fn Desk.expect_correction_moves_no_trip(self, lines: [Line], who: Person, choice: Int) {
+  // A row with no number that's given another worker's name is theirs (README.md, Limits).
+  is_taken = @crew.any((_, other) => other.who.name == "N{choice}")
+  for correction in Correction.all {
+    later = @after(lines.map(line => {
+      if not line.could_be(who) { return line }
+      match correction {
+        :name if line.number == 0 and is_taken => line
+        :name => Line { ..line, name: choice }
+        :number => Line { ..line, number: choice }
+        :address => Line { ..line, address: choice }
+      }
+    }))
+
+    for key in later.crew.keys() + @crew.keys() {
+      expect roster.is_held(later.crew, key) or later.trips_of(key) == @trips_of(key)
+    }
+  }
+}
+
+test "whatever came before, correcting one thing about a numbered worker moves nobody's trips" (
+  seed: Int,
+) {
+  set_time_limit(120s)
+  at_each_save(seed, (before, lines) => {
+    desk = before.after(lines)
+    if not roster.held_workers(desk.crew).is_empty() { return }
+    for _, worker in desk.crew {
+      if worker.who.number is none or worker.standing != :listed { continue }
+      for choice in 0..=3 {
+        desk.expect_correction_moves_no_trip(lines, worker.who, choice)
+      }
+    }
+  })
 }

@@ -31,6 +31,8 @@ pub data Worker {
   faulty_rows: List<FaultyRow> = [],
   doubtful_trips: Set<Text> = Set(),  // the names of the trips on those rows
   repeated_trips: List<Text> = [],    // a trip's name for each of those rows that repeats it
+  // If they have a number, the trip's name and the address on each row that doesn't.
+  unnumbered_rows: Set<(Text, Text?)> = Set(),
 }
 
 pub Worker is Json {
@@ -72,6 +74,7 @@ pub fn fill_in_held_plans(edit roster: Roster, earlier: Roster) {
     edit worker = roster[key]
     sound = replace(edit worker.plans, earlier.get(key)?.plans else Plans())
     if worker.standing == :stray { continue }
+    if earlier.get(key) is some(before) { worker.unnumbered_rows.add_all(before.unnumbered_rows) }
     for name, trip in sound {
       if not worker.doubtful_trips.has(name) { worker.plans[name] = trip }
     }
@@ -351,6 +354,10 @@ fn Columns.trip_in(self, cells: [Text]) -> Trip {
 
 pub fn Worker.add_row(edit self, take row: Row) {
   Row { number, who, trip_name, entry } = take row
+  if who.number is none and @who.number is not none {
+    @unnumbered_rows.add((copy trip_name, copy who.address))
+  }
+
   fault = match take entry {
     :faulty(its) => its
     :sound(trip) if @plans.has(trip_name) or @doubtful_trips.has(trip_name) => {
