@@ -1650,3 +1650,47 @@ test "a name is free for another number if its worker's cancellation has just be
     expect status_page() == all_told
   })
 }
+
+test "a cleared address holds nothing up, and is listed" with scenarios {
+  at_the_office(() => {
+    _ = start_with_staff_told("watch crew --quiet 20s --near-wait 0s")
+    home = "Bob Shaw,522,+47 222,home,2027-03-22,"
+    save_staff([ann_417, bob_522, home])
+    wait(9s)
+    save_staff([
+      ann_417.replace("Ann", "Anne"),
+      bob_522.replace("+47 222", ""),
+      home.replace("+47 222", ""),
+    ])
+    wait(8.9s)
+    expect outbox_files().is_empty()
+    wait(300ms)
+    expect waiting_text()
+      == "To: Bob Shaw (522)\nNotice 3, which follows notice 2\n\nNew: HOME\n  date: Mon 22 Mar 2027\n"
+    missing = "No address:\n  Bob Shaw (522)\n"
+    expect status_page() == "Waiting in the outbox:\n  Bob Shaw (522): HOME\n{missing}"
+    fail_to_print()
+    expect status_page()
+      == "Collected, but perhaps not sent:\n  Bob Shaw (522): notice 3\n{missing}"
+  })
+}
+
+test "a missing address is listed just while there's a coming trip, and a column for it"
+    with scenarios {
+  at_the_office(() => {
+    _ = start_with_staff_told()
+    save_staff([
+      bob_522.replace("+47 222", ""),
+      ann_417.replace("+47 111", ""),
+      "Cy,,,out,2027-02-28,",
+    ])
+    expect status_page() == "{all_told}No address:\n  Ann Berg (417)\n  Bob Shaw (522)\n"
+    save_staff([bob_522, "Bob Shaw,,+47 999,home,2027-03-22,"])
+    expect not status_page().contains("No address")
+
+    // With both columns deleted, she still has her number.
+    save_rows(["Ann Berg,out,2027-03-02,4C", "Bob Shaw,out,2027-03-02,2B"])
+    expect status_page() == "Waiting in the outbox:\n  Ann Berg (417): OUT\n"
+    expect waiting_text() == "To: Ann Berg (417)\nNotice 4, which follows notice 1\n{seat_4c}"
+  })
+}

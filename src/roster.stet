@@ -16,7 +16,7 @@ pub data Row { number: Int, who: Person, trip_name: Text, entry: Entry }
 
 pub type Entry = sound(Trip) | faulty(RowFault)
 
-pub data Sheet { rows: List<Row> }
+pub data Sheet { rows: List<Row>, has_send_to: Bool }
 
 // Somebody who has departed has no rows left. A stray is nobody, and stands for rows whose worker
 // is in doubt.
@@ -212,7 +212,7 @@ fn parse_rows(text: Str) -> Sheet {
 
   if is_unfinished { fail Problem.unfinished_row }
   check_count(trips, stated)
-  Sheet { rows: trips }
+  Sheet { rows: trips, has_send_to: columns.send_to is not none }
 }
 
 const separators: List<csv.Separator> = [',', ';', '\t', '|']

@@ -14,7 +14,7 @@ pub const recheck_time = 200ms
 pub type State = accepted | being_saved | refused(why: Text)
 
 type Contents = bytes(List<u8>) | unreadable(why: Text)
-type Verdict = whole(Roster) | faulty(why: Text)
+type Verdict = whole(Roster, has_send_to: Bool) | faulty(why: Text)
 
 pub type RosterFile {
   path: Path,
@@ -27,6 +27,7 @@ pub type RosterFile {
   pub readonly state: State = :being_saved,
   // The last roster that was accepted. In any other state, it may be out of date.
   pub readonly crew: Roster,
+  pub readonly has_send_to: Bool = false,
   crew_stat: io.Stat? = none,  // how its file looked
   has_accepted: Bool = false,  // false while `crew` is an earlier run's
   pub is_crew_saved: Bool = true,
@@ -59,13 +60,14 @@ pub fn RosterFile.refresh(edit self, told: Told) -> Bool {
 
   if not @has_settled() { return false }
   match take @unsettled.take() {
-    some(:whole(parsed)) => {
+    some(:whole(parsed, has_send_to)) => {
       var crew = parsed
       roster.fill_in_held_plans(edit crew, @crew)
       has_changed = not @has_accepted or not roster.has_same_plans(crew, @crew)
       if crew != @crew { @is_crew_saved = false }
       @has_accepted = true
       @crew = crew
+      @has_send_to = has_send_to
       @crew_stat = @stat()
       @state = :accepted
       return has_changed
@@ -89,7 +91,7 @@ fn RosterFile.may_end_a_hold(self, told: Told) -> Bool {
 // writing, and it still reads the same after that.
 fn RosterFile.has_settled(self) -> Bool {
   if Clock.monotonic() >= @changed_at + settle_time { return true }
-  if @unsettled is not some(:whole(_)) { return false }
+  if @unsettled is not some(:whole(_, _)) { return false }
   is_open = io.is_open_for_writing(@path) catch _ { none }
   is_open == false and @contents == read_contents(@path)
 }
@@ -113,7 +115,7 @@ fn RosterFile.judge(self, contents: Contents, told: Told) -> Verdict {
     return :faulty("{row.message()}, and another worker's trip has gone, so it may be half saved")
   }
 
-  :whole(crew)
+  :whole(crew, sheet.has_send_to)
 }
 
 // Whether it's still the file that was last accepted, and still the same size.

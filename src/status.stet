@@ -1,4 +1,5 @@
 // The text of status.txt, which is for a coordinator who never sees the log.
+import time { Date }
 import zone { LocalTime }
 import ./plans { Changes }
 import ./roster { Roster }
@@ -7,7 +8,7 @@ import ./roster { Roster }
 pub data Entry { name: Text, news: Changes, posted: Changes }
 
 pub type Status =
-  | running(entries: List<Entry>, complaints: List<Text>)
+  | running(entries: List<Entry>, complaints: List<Text>, unaddressed: List<Text>)
   | still_saving
   | stopped(why: Text)
 
@@ -15,13 +16,15 @@ pub type Status =
 // collect has taken and may not have printed.
 pub fn Status.page(self, unsent: [Text], now: LocalTime) -> Text {
   var body = match self {
-    :running(entries, complaints) => backlog(entries) + section("Held by a faulty row", complaints)
+    :running(entries, complaints, _) =>
+      backlog(entries) + section("Held by a faulty row", complaints)
     :still_saving => "Waiting for the roster to finish saving.\n"
     :stopped(why) => "NOTICES HAVE STOPPED, because {why}\n"
   }
 
   body.add(section("Collected, but perhaps not sent", unsent.sorted()))
   if body.is_empty() { body = "Everybody has been told.\n" }
+  if self is :running(_, _, unaddressed) { body.add(section("No address", unaddressed)) }
   "Checked on {now.date} at {now.time.hour.zero_pad(2)}:{now.time.minute.zero_pad(2)}.\n{body}"
 }
 
@@ -47,6 +50,17 @@ pub fn complaints_about(crew: Roster) -> List<Text> {
 
   // A worker and the strays that may be theirs can have the same label.
   Set.of(held.sorted().join([])).keys()
+}
+
+// Returns a label for each worker who has a coming trip and no address.
+pub fn unaddressed(crew: Roster, today: Date) -> List<Text> {
+  labels = crew.filter_map((_, worker) => {
+    has_address = worker.who.address is not none
+      or worker.faulty_rows.any(row => row.fault is :second_address(_, _, _))
+    if worker.has_coming_trip(today) and not has_address { worker.who.label() } else { none }
+  })
+
+  labels.sorted()
 }
 
 fn section(title: Str, lines: [Text]) -> Text {

@@ -97,7 +97,7 @@ fn Watcher.round(edit self) -> MonotonicTime {
   }
 
   match current {
-    :running(_, _) => @log_problem(none)
+    :running(_, _, _) => @log_problem(none)
     :stopped(why) => @log_problem(why)
     :still_saving => {}  // It isn't known yet whether a problem is over.
   }
@@ -140,8 +140,11 @@ fn Watcher.update_outbox(edit self, today: Date, now: MonotonicTime) -> Status? 
   _ = box.catch_up(today)
   note_recalls(edit @holds, box.ledger, @roster)
   outcome: Status? = match @roster.state {
-    :accepted =>
-      Status.running(@deliver(edit box, today, now), status.complaints_about(@roster.crew))
+    :accepted => Status.running(
+      @deliver(edit box, today, now),
+      status.complaints_about(@roster.crew),
+      if @roster.has_send_to { status.unaddressed(@roster.crew, today) } else { [] },
+    )
     :refused(why) => {
       withdraw_all(edit box, today)
       Status.stopped("roster.csv is refused: {why}")
