@@ -66,8 +66,9 @@
   name or their number.
 - `No address:` goes by the trips in the roster, so it leaves out somebody whose rows have gone. It
   isn't shown while notices have stopped.
-- On an upgrade, a waiting notice that lists `staff number` or `send to` among a trip's details is
-  withdrawn, and any other news in it goes back at once.
+- In an office that had `staff number` or `send to` before the upgrade, each worker starts with the
+  number and address that they were told, if there's just one. A waiting notice that was written
+  with those among the details is withdrawn, and any other news in it goes back at once.
 - Invisible characters that come with pasted text, such as zero-width spaces, are dropped.
 - Respelling a worker who has no staff number, or renaming a trip, cancels the old one and announces
   a new one. Renaming a column changes every trip that has a value in it.

@@ -4,6 +4,7 @@ import time { Date }
 import ./notices { Notice }
 import ./people { Person }
 import ./plans { Changes, Plans }
+import ./upgrade
 
 pub type Account {
   // The first three are as on the last notice that was posted. The roster may have later ones.
@@ -55,6 +56,28 @@ pub fn Account.post(edit self, number: Int, to: Person, changes: Changes) {
     follows: @last_collected,
     changes,
   }
+}
+
+// Whether an older version's notice has to be withdrawn or collected before `upgrade` can finish.
+pub fn Account.has_old_notice(self) -> Bool {
+  @posted is some(notice)
+    and (@has_old_trip() or notice.changes.any((_, change) => upgrade.is_old(change.now)))
+}
+
+fn Account.has_old_trip(self) -> Bool { @told.any((_, trip) => upgrade.is_old(trip)) }
+
+// Moves the staff number and the address out of the trips that an older version told of.
+pub fn Account.upgrade(edit self) {
+  // No trip is added or lost, and the next notice follows the same one.
+  claim every name: Text { @told.get(name)?.date == (old @told).get(name)?.date }
+  claim identical(@posted, old @posted) and @last_collected == old @last_collected
+
+  if not @has_old_trip() { return }
+  (number, address) = upgrade.number_and_address(@told)
+  @staff_number = number
+  @send_to = address
+  if @posted is not none { return }
+  for _, edit trip in @told { trip = upgrade.renewed(trip) }
 }
 
 pub fn Account.mark_withdrawn(edit self) {

@@ -141,11 +141,29 @@ pub fn Ledger.summary(self, today: Date) -> Told {
 
 // Adds whoever has an account and isn't in `crew`, with the coming trips that they were told of.
 pub fn Ledger.add_missing_workers(self, edit crew: Roster, today: Date) {
+  var missing = List<Text>()
   for key, account in @accounts {
     if crew.has(key) { continue }
     plans = account.told.filter((_, trip) => trip.date >= today)
     crew[key] = Worker { who: account.holder(), plans }
+    missing.push(key)
   }
+
+  // To an older version, a worker who was respelled was two people, so both may have one number.
+  var holders = Map<Text?, Int>()
+  for _, worker in crew { holders.increment(worker.who.number_key()) }
+  for key in missing {
+    edit who = crew[key].who
+    if who.number is not none and holders[who.number_key()] > 1 { who = Person { name: who.name } }
+  }
+}
+
+pub fn Ledger.upgrade(edit self) {
+  for _, edit account in @accounts { account.upgrade() }
+}
+
+pub fn Ledger.with_old_notices(self) -> List<Text> {
+  @accounts.filter_map((key, account) => if account.has_old_notice() { copy key } else { none })
 }
 
 spec fn Ledger.differs_only_for(self, worker: Text, earlier: Ledger) -> Bool {

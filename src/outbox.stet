@@ -49,7 +49,9 @@ pub fn set_up(place: Folders) {
 
 pub fn read_ledger(place: Folders) -> Ledger {
   saved = io.read(place.ledger())
-  json.decode_saved<Ledger>(saved) catch cause { fail LedgerError.damaged(cause) }
+  var accounts = json.decode_saved<Ledger>(saved) catch cause { fail LedgerError.damaged(cause) }
+  accounts.upgrade()
+  accounts
 }
 
 // Only one Outbox may be open on a folder at a time.
@@ -126,6 +128,7 @@ fn Outbox.record(edit self, departed: [(Text, Text)], today: Date) -> Set<Text> 
     }
   }
 
+  @ledger.upgrade()
   save(@folders, @ledger)
   for file in drafts { io.remove("{@folders.drafts()}/{file}", durable: false) }
   collected

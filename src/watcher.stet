@@ -16,6 +16,7 @@ import ./roster { Roster }
 import ./roster_file { RosterFile }
 import ./status { Status }
 import ./unsent
+import ./upgrade
 
 // The longest time between rounds. Linux reports neither midnight nor a save by another machine.
 const poll_time = 5s
@@ -176,7 +177,7 @@ fn Watcher.take_back_untrue(edit self, today: Date) {
 }
 
 // Remembers the notices that are about to be withdrawn only because of a fault in the roster, or
-// because they're misaddressed.
+// because they're misaddressed or an older version's.
 fn note_recalls(edit waits: Holds, accounts: Ledger, file: RosterFile) {
   in_doubt = match file.state {
     :accepted => accounts.posted().filter_map(((worker, notice)) => {
@@ -187,8 +188,9 @@ fn note_recalls(edit waits: Holds, accounts: Ledger, file: RosterFile) {
     :being_saved => []
   }
 
-  for worker in in_doubt {
-    if accounts.posted_to(worker) is some(notice) { waits.recall(worker, notice.changes) }
+  for worker in in_doubt + accounts.with_old_notices() {
+    notice = accounts.posted_to(worker) else panic("each of them has a notice")
+    waits.recall(worker, upgrade.renewed_changes(notice.changes))
   }
 }
 
@@ -201,6 +203,7 @@ fn Watcher.deliver(
   // Nothing is posted on the word of a roster that's refused or still being saved.
   proved require @roster.state is :accepted
 
+  _ = box.withdraw(box.ledger.with_old_notices(), today)
   backlogs = backlogs_of(box.ledger, @roster.crew, today)
   released = @holds.release(backlogs, roster.held_workers(@roster.crew), today, now)
   entries = backlogs.map((worker, backlog) => status.Entry {
