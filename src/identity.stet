@@ -35,7 +35,23 @@ type Census {
 // Returns the workers on these rows, and then those from `earlier` who have none left.
 pub fn identify(take rows: List<Row>, earlier: Roster, told: Told) -> Roster {
   var (crew, keys) = Census.of(rows, earlier, told).assign()
-  for row in take rows { crew[keys[row.who]].add_row(row) }
+  var stray_trips = Set<(Text, Text)>()
+  for row in take rows {
+    edit worker = crew[keys[row.who]]
+
+    // A sort that stops inside a row can leave a stray, whose trip the worker's own row repeats.
+    if not worker.faulty_rows.is_empty() {
+      trip = (row.who.name_key(), copy row.trip_name)
+      if worker.standing == :stray {
+        stray_trips.add(trip)
+      } else if stray_trips.has(trip) {
+        worker.doubtful_trips.add(row.trip_name)
+      }
+    }
+
+    worker.add_row(row)
+  }
+
   crew
 }
 

@@ -144,3 +144,24 @@ test "a repeated trip that's saved in place of its own worker's row only holds t
   _ = file.refresh(nobody)
   expect file.state == :accepted and roster.held_workers(file.crew).keys() == ["bob"]
 }
+
+test "a sort that dies inside a row and leaves Bob twice cancels nothing, unless the mix is sound" {
+  (columns, ann, bob) = each(
+    ("staff number,send to", "417,+47 111", "522,+47 222"),
+    ("staff number", "417", "522"),
+    ("send to", "+47 111", "+47 222"),
+  )
+  (first, second) = ("Ann,{ann},out,2027-03-11\n", "Bob,{bob},out,2027-03-12\n")
+  headings = "worker,{columns},trip,date\n"
+  io.save("roster.csv", "{headings}{first}{second}TRIPS,2\n")
+  var file = RosterFile.new("roster.csv")
+  expect file.refresh(nobody)
+
+  overwrite(headings + second[..each("Bob".size..=second.size)])
+  if each(false, true) { file = RosterFile.new("roster.csv", copy file.crew) }  // It's restarted.
+  _ = file.refresh(nobody)
+  _ = file.refresh_after(settle_time)
+  expect file.state is :refused(_)
+    or roster.held_workers(file.crew).is_empty()
+    or ["ann", "bob"].all(key => file.crew.get(key)?.plans.has("OUT") == true)
+}
