@@ -24,6 +24,12 @@ pub fn Notice.addressee(self) -> Person {
 
 // Whether the roster now has another name, number or address for the notice's worker.
 pub fn Notice.is_misaddressed(self, worker: Str, crew: Roster) -> Bool {
+  claim result
+    == (crew.get(worker) is some(listed)
+      and (unicode.name_key(@to) != unicode.name_key(listed.who.name)
+        or @staff_number != listed.who.number
+        or @send_to != listed.who.address))
+
   crew.get(worker) is some(listed) and not listed.who.is_same_as(@addressee())
 }
 

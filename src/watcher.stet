@@ -203,6 +203,9 @@ fn Watcher.deliver(
   // Nothing is posted on the word of a roster that's refused or still being saved.
   proved require @roster.state is :accepted
 
+  // Who a notice's worker is gets saved before the notice does, so that no restart can lose track.
+  claim before Outbox.post(_, _) { (old @roster).is_crew_saved or memory.save returned _ }
+
   _ = box.withdraw(box.ledger.with_old_notices(), today)
   backlogs = backlogs_of(box.ledger, @roster.crew, today)
   released = @holds.release(backlogs, roster.held_workers(@roster.crew), today, now)
