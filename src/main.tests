@@ -1795,3 +1795,110 @@ test "an older version's waiting notice goes back at once with any real news, un
     }
   })
 }
+
+// Two namesakes, who each have a number and an address that begin with their own letter.
+type Namesake = a | b
+type Correction = name | number | address
+
+type StaffStep =
+  | plan(Namesake, Leg, Day)
+  | drop(Namesake, Leg)
+  | correct(Namesake, Correction)
+  | half_sort
+  | collect
+  | restart
+  | power_cut
+
+type StaffSteps = List<StaffStep> where it.size <= 20
+
+// `days` is as in the model of the crew, and has each worker under their letter.
+type Staff { people: Map<Text, List<Text>>, days: Map<(Text, Text), Int> = Map() }
+
+fn Staff.rows(self) -> List<Text> {
+  @days.map(((who, trip), day) => "{@people[who].join(",")},{trip},2027-03-{day.zero_pad(2)},")
+}
+
+// Expects each notice to have its worker's latest name, number and address, and puts their letter
+// in place of those.
+fn Staff.deliver(self, printed: Str) -> Text {
+  var text = copy printed
+  for who, cells in @people {
+    to = "To: {cells[0]} ({cells[1]})\n"
+    for notice in printed.split_text(to).list()[1..] {
+      expect notice.lines()[1] == "Send to: {cells[2]}"
+    }
+
+    text = text.replace(to, "To: {who}\n")
+  }
+
+  expect not text.contains("To: Bob")
+  text
+}
+
+test "through corrections and restarts, each namesake hears just their own news, once" (
+  steps: StaffSteps,
+) with scenarios {
+  set_time_limit(120s)
+  at_the_office(() => {
+    var staff = Staff {
+      people: Map.of_pairs([("a", ["Bob", "A1", "a1"]), ("b", ["Bob", "B1", "b1"])]),
+      days: Map.of_pairs([(("a", "OUT"), 2), (("b", "OUT"), 20)]),
+    }
+
+    watch = "watch crew --quiet 0s"
+    save_staff(staff.rows().map(row => row[..]))
+    var process = start_command(watch), workers = Crew {}
+    wait(1s)
+    for at, step in steps + [StaffStep.collect] {
+      match step {
+        :plan(who, leg, day) => staff.days[(copy who.name, leg.name.upper_ascii())] = day.number
+        :drop(who, leg) => _ = staff.days.swap_remove((copy who.name, leg.name.upper_ascii()))
+        :correct(who, part) => if staff.days.any(((its, _), _) => its == who.name) {
+          staff.people[who.name][Int(part)].add("{at}{who.name.upper_ascii()}")
+        }
+        :half_sort => if staff.rows() is [first, _, ..] {
+          process.signal(:kill)
+          var rows = staff.rows()
+          rows[1] = first
+          save_staff(rows.map(row => row[..]))
+          process = start_command(watch)
+          wait(6s)
+          for key in workers.read(staff.deliver(run_command("collect crew").stdout)) {
+            expect workers.days.get(key) == staff.days.get(key)
+          }
+        }
+        :collect => {
+          _ = workers.read(staff.deliver(run_command("collect crew").stdout))
+          expect workers.days == staff.days
+        }
+        :restart | :power_cut => {
+          process.signal(:kill)
+          if step is :power_cut {
+            main_host().run_function(() => io.sync("crew/roster.csv") catch e { panic("{e}") })
+            main_host().edit_disk(disk => disk.restart(at))
+          }
+
+          process = start_command(watch)
+        }
+      }
+
+      save_staff(staff.rows().map(row => row[..]))
+    }
+  })
+}
+
+test "half of a sort of numbered workers cancels nothing, whenever the watcher is stopped"
+    with scenarios {
+  at_the_office(() => {
+    process = start_with_staff_told()
+    if each(false, true) { process.signal(:kill) }
+    save_staff([bob_522, bob_522])
+    wait(6s)
+    process.signal(:kill)
+    _ = start_command(staff_watch)
+    wait(6s)
+    expect outbox_files().is_empty() and status_page().contains("roster.csv is refused")
+    save_staff([bob_522, ann_417])
+    expect outbox_files().is_empty() and status_page() == all_told
+  })
+}

@@ -57,3 +57,21 @@ cat crew/collected/* | awk '
   /seat: 2A \(was 1A\)/ { heard[worker]++ }
   /seat: 3A \(was 2A\)/ { heard[worker]-- }
   END { for (worker in heard) if (heard[worker]) { print "worker " worker " was misled"; exit 1 } }'
+
+# Everybody is given a number and an address, and is then respelled. That's no news, but a seat is.
+numbered() {
+  roster "$2" | awk -F , -v name="$1" '
+    NR == 1 { print $0 ",staff number,send to"; next }
+    $1 == "TRIPS" { print; next }
+    { number = substr($1, 8); sub(/^Worker/, name); print $0 ",00" number ",+47 " number }' > crew/new
+  mv crew/new crew/roster.csv
+}
+
+numbered Worker 3A
+wait_for grep -q '"+47 5000"' crew/state/crew.json
+numbered Hand 4A
+wait_for outbox_has 5000
+cat crew/outbox/* > last
+[ "$(grep -c '^To: Hand \([0-9]*\) (\1)$' last)" = 5000 ]
+[ "$(grep -c '^Send to: +47 ' last)" = 5000 ]
+[ "$(grep -c '^New: \|^Changed: \|^Cancelled: ' last)" = 5000 ]

@@ -62,6 +62,16 @@ grep -q 'seat: 4A (was 3A)' crew/outbox/00000004-ann.txt
 grep -q 'Notice 4, which follows notice 3' printed
 outbox_is ""
 
+# Half of a sort, written in place while no watcher runs, is refused.
+kill -KILL $watcher
+wait $watcher || true
+roster 4A | sed '3d; 4p' | dd of=crew/roster.csv conv=notrunc status=none
+start
+wait_for grep -qs 'so it may be half saved' crew/status.txt
+outbox_is ""
+roster 4A > crew/roster.csv
+wait_for grep -qs 'Held back for now' crew/status.txt
+
 # The roster may be a link to a file elsewhere, whose saves Linux doesn't report here.
 mv crew/roster.csv elsewhere.csv
 ln -s ../elsewhere.csv crew/roster.csv
