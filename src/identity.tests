@@ -171,6 +171,13 @@ test "a number may take another worker's name just if they have no coming trip" 
   expect desk.held() == if is_told { "" } else { "Ann (1)|Bob (2)" }
 }
 
+test "a held worker isn't said to have no address, if the trouble is that their rows have two" {
+  var desk = told_of(["Bob,,"])
+  expect status.unaddressed(desk.crew, march(10)) == ["Bob"]
+  desk.save(rows_in(each("Bob,,a|Bob,,b,home", "Bob,1,a|Bob,2,b")))
+  expect status.unaddressed(desk.crew, march(10)).is_empty()
+}
+
 test "a copy of a row that's in doubt can be a sign of half a sort" {
   var desk = told_of(["Ann,1,|Bob,2,a|Bob,3,b|Bob,,,home"])
   mix = identify(sheet_of(rows_in("Bob,,,home|Bob,2,a|Bob,3,b|Bob,,,home")), desk.crew, desk.told)

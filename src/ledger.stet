@@ -1,4 +1,4 @@
-// Every worker's account. This is all that the watcher saves.
+// Every worker's account.
 import json { Json }
 import time { Date }
 import ./accounts { Account }

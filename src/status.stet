@@ -55,8 +55,9 @@ pub fn complaints_about(crew: Roster) -> List<Text> {
 // Returns a label for each worker who has a coming trip and no address.
 pub fn unaddressed(crew: Roster, today: Date) -> List<Text> {
   labels = crew.filter_map((_, worker) => {
+    // These faults keep the addresses on a worker's rows from being taken as theirs.
     has_address = worker.who.address is not none
-      or worker.faulty_rows.any(row => row.fault is :second_address(_, _, _))
+      or worker.faulty_rows.any(row => row.fault is :second_address(_, _, _) | :rival_number(_, _))
     if worker.has_coming_trip(today) and not has_address { worker.who.label() } else { none }
   })
 
