@@ -45,7 +45,8 @@
 - So that half of a sort cancels nothing, a repeated trip still refuses the roster in one case: the
   save overwrites the last accepted file in place, keeps its size, repeats one of its rows and
   drops a trip of a worker who isn't held. `collect` refuses it too, as a restarted watcher would.
-- A row with too many or too few cells refuses the roster even if it names a worker.
+- A row with too many or too few cells refuses the roster even if it names a worker. So does one
+  with no name, even if it has a staff number.
 - A worker's near changes share one wait. It isn't served again if their first near notice can't be
   posted at once, because the disk failed or the notice that it was to replace was just collected.
 - A change that's in the outbox stays there while it's true, even if the shuffling resumes. A near
@@ -54,12 +55,13 @@
   shown in capitals. In other cells case matters, as it does in an address.
 - A staff number is the same with or without spaces, and is shown with those that it first had. A
   waiting notice isn't replaced for that, or for the case of a name.
-- Besides the ticket's faulty rows, these could be either of two workers:
+- Besides the faulty rows that README.md lists, these could be either of two workers:
   - A known number newly has a namesake's address, or returns just as a namesake's rows go, and that
     namesake has a coming trip.
   - A row with no number has a trip of a namesake whose number has just left the roster, and doesn't
-    have the address of the one who is still there. Or a new number's row repeats its trip.
-  - A numbered worker's row that had no number gets a name that nobody has, and nothing else changes.
+    have the address of the one who is still there. Or a new number that would take over its worker
+    has a row for the same trip.
+  - A numbered worker's row that had no number gets a name that nobody has, with no other change.
 - While it's in doubt whose a row is, those who could be meant keep the name, number and address
   that they had.
 - Somebody who has no rows and was never told anything is forgotten once another worker has their

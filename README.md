@@ -35,6 +35,7 @@ FOLDER/roster.csv is UTF-8 CSV, with a row of headings and then a row for each t
 
 - `worker`, `trip` and `date` (as 2027-01-31) are required. `trip` is any name that tells one of a
   worker's trips from their others. Delete a row to cancel its trip.
+- `staff number` and `send to` are optional, and say who a worker is and where their notices go.
 - Every other column is part of the plan and appears in notices, unless its heading begins with `#`.
 - One row counts the trips, as in `TRIPS,42`. That's how a half-saved file is told from one whose
   rows were deleted. In a spreadsheet, put `TRIPS` in column A and `=COUNTA(A:A)-2` beside it.
@@ -49,9 +50,37 @@ Once the fault is mended, each change that was withdrawn for it and is still tru
 under a new number. If the watcher was restarted meanwhile, it waits like any other.
 **FOLDER/status.txt** says what to mend, and whose changes are waiting.
 
+### Staff numbers and addresses
+Each may be any text. Neither is part of anybody's plans, so correcting a numbered worker's name,
+number or address is neither news nor shuffling. A notice that has the old ones is replaced at once.
+
+    To: Ann Berg (417)
+    Notice 3, which follows notice 1
+    Send to: +47 111
+
+- A row belongs to its number, whatever its name. Case, spacing and leading zeros don't matter.
+- A row without one goes by its name, in this roster or else as remembered, and the worker keeps
+  their number. So the column can be filled in gradually, or deleted.
+- A new number takes over a worker of that name who had none, or whose number has left the roster,
+  unless it brings a different address from one that they had. Otherwise it's a new person.
+- A worker's address is the one on their rows, ignoring blank cells. Somebody with no rows left
+  keeps their latest name, number and address.
+
+These rows are faulty, and hold every worker who could be meant:
+
+- One number has two names, or one worker has two addresses.
+- Two numbers in the roster share a name, unless each has its own address.
+- A known number newly has the name of another worker who has a coming trip, told or planned.
+- A row could be either of two workers (NOTES.md has the finer cases), or two new numbers could take
+  over one.
+
+A missing address holds nothing up. While the roster has `send to`, status.txt ends by listing each
+worker who has a coming trip and none, under `No address:`.
+
 ## Commands
 `watch FOLDER` keeps one notice at most for each worker in FOLDER/outbox. It's safe to kill at any
-time. What everybody has been told is in FOLDER/state, so keep that. Dates are local, as `TZ` says.
+time. Who everybody is and what they've been told is in FOLDER/state, so keep all of that. Dates are
+local, as `TZ` says.
 
 | Option | Default | Meaning |
 |-|-|-|
@@ -60,8 +89,8 @@ time. What everybody has been told is in FOLDER/state, so keep that. Dates are l
 | `--near-days` | `1` | A trip is near if it's at most this many days after today |
 
 `collect FOLDER` moves the waiting notices to FOLDER/collected and prints them. It checks each
-against the roster first, so it leaves an undone change even if the watcher is down. At Ctrl-C,
-SIGTERM or SIGHUP, it prints the notice that it has in hand and then stops.
+against the roster first, so it leaves an undone change or an old address even if the watcher is
+down. At Ctrl-C, SIGTERM or SIGHUP, it prints the notice that it has in hand and then stops.
 
 If it takes a notice and then can't print it, gets SIGKILL or loses power, the next `collect` prints
 that notice first, whatever the roster now says, with a new third line:
@@ -81,8 +110,8 @@ clearing out FOLDER/collected.
 Both commands exit with 1 for a failure, and with 2 for a wrong command line.
 
 ## What's proved
-Each proof is about one step, and takes that step's inputs as given: the roster as it was read, the
-ledger, the date, the time and the options.
+Each proof is about one step, and takes that step's inputs as given: the roster as it was read,
+whose each row was found to be, the ledger, the date, the time and the options.
 
 - **Who has news.** For a worker with no faulty row, comparing the ledger with the roster finds
   every coming trip that differs, and no trip that doesn't, whoever else has one. For a worker with
@@ -93,33 +122,39 @@ ledger, the date, the time and the options.
   one and starts from what they were told. Posting and withdrawing don't change what they were told,
   and collecting adds just what the notice says, apart from forgetting trips of over a year ago.
   None of these touches another worker's record, and each notice gets the ledger's next number.
+  Upgrading a record keeps each trip and its date. What it does to their details is only tested.
 - **When a change goes out.** A change is released just if the quiet time has passed, it's in the
-  outbox already or is remembered as withdrawn for a fault, or it's near and either its worker's
-  wait is over or a near notice is being replaced. That wait begins in the first round that sees a
-  near change, and no shuffling puts it off, so long as the worker still has one. Which saves count
-  as shuffling, and which withdrawn changes are remembered, are only tested.
+  outbox already or is remembered as withdrawn while it may be true, or it's near and either its
+  worker's wait is over or a near notice is being replaced. That wait begins in the first round that
+  sees a near change, and no shuffling puts it off, so long as the worker still has one. Which saves
+  count as shuffling, and which withdrawn changes are remembered, are only tested.
 - **What the watcher does about it.** On a roster that's refused, it picks every notice for
   withdrawal. On one that's accepted, it picks just those that differ from what's released,
-  including those that were undone. After a failure it takes back none that an accepted roster bears
-  out. That it takes back the rest is only tested. It drafts what's released for each other worker,
-  unless their notice has just been collected. Posting saves the ledger before it puts a notice in
-  the outbox.
+  including those that were undone, and those whose name, number or address is out of date. (It
+  first withdraws any that an upgrade has outdated, which is only tested.) After a failure it takes
+  back none that an accepted roster bears out. That it takes back the rest is only tested. It drafts
+  what's released for each other worker, with their latest name, number and address, unless their
+  notice has just been collected. Posting saves the ledger before it puts a notice in the outbox.
 - **What `collect` takes.** It takes a notice from the outbox only after a check of that notice
-  against an accepted roster, which passes just if every change in it is still news. That its
-  reading of the roster is the latest one is only tested.
+  against an accepted roster, which passes just if every change in it is still news, and it has its
+  worker's latest name (in any capitals), number and address. That its reading of the roster is the
+  latest one is only tested.
 - **What `collect` prints.** It makes its repeats before it takes any other notice. Whatever else it
   prints comes after its own move has worked. It marks a notice as printed only after its write has
   succeeded. That a kill or a power cut leaves the notice to be repeated, that two runs never have
   the same one, and that a signal can't come between the move and the print, are only tested.
 - **The count.** A file that ends in a digit is refused. The check of the count passes just if it's
-  the number of trips and faulty rows that were read. Reading them, and that no cut can shorten the
-  count, are only tested.
+  the number of trips' rows that were read, faulty or not. Reading them, and that no cut can shorten
+  the count, are only tested.
 
 That a new notice starts from what the worker was told is checked on every call.
 
 ## What's only tested
 - Reading the roster, and so that a sort or a cut cancels nothing. Rosters of 5 to 103 trips are cut
   at every byte, with the count in different places, and one is shuffled.
+- Whose each row is, and so that a correction cancels nothing and nobody gets a namesake's trips.
+  Besides examples, that's tried on random runs of edits among a few names, numbers and addresses.
+- That half of a sort is refused, before and after a restart, and that an upgrade sends nothing.
 - When a save has finished, the options and their defaults, local dates, status.txt, and the
   notices' words, including the mark on a repeat.
 - The loops that hand each step's result to the next, and the moves of the files. That includes the
@@ -147,8 +182,29 @@ After ten seconds of that, status.txt says `Waiting for the roster to finish sav
 
 A writer that stalls for longer, or dies, is believed if the mix is a valid roster, or has only rows
 that hold their workers. But a mix that repeats one worker's row and drops another's trip, as half
-of a sort does, is refused if it's the size of the last roster that this run of the watcher
-accepted.
+of a sort does, is refused if it's the size of the last roster that was accepted. When the watcher
+or `collect` starts, it can't know what was saved meanwhile, so it refuses such a roster at any
+size.
+
+The roster doesn't say what an edit was meant as, so:
+
+- A stranger's name typed over a numbered worker's reads as a correction, even with a new address.
+  To hand a trip to somebody else, change the number too.
+- A new number together with a new name, or with a new address, reads as a new person. So correct
+  one thing in each save. Saves count as one while the watcher is down, the roster is refused or
+  it's in doubt whose that worker's rows are.
+- A namesake with a new number reads as a correction if the first has no number in the roster, and
+  they don't have two different addresses.
+- A row that's given another worker's name and has no number, or is given their name and number,
+  reads as a trip that's been handed to them, unless its address says otherwise.
+- A numbered worker can't be given the name of another who has a coming trip, even if they really
+  are namesakes. Nor can a worker with a coming trip take a number that's remembered as somebody
+  else's. To free a number, save a past trip for its old holder under a new one.
+- An address is compared as it's typed, so `+47 111` and `+47111` are two.
+- Two numbered namesakes whom an older version took for one are held after the upgrade. Save the
+  rows of the one who got the notices, and then add the other's.
+
+An older version can't read a ledger that has a staff number or an address in it.
 
 A ledger that's put back from a backup knows nothing of later notices. It uses their numbers again,
 and won't withdraw those that are still in the outbox, so stop the watcher, collect them and clear
