@@ -1,12 +1,10 @@
 # Notes
 
 ## Open questions
-- Should a restart refuse more than a running watcher would? It can't know how the roster was saved
-  while it was down, and an edit followed by half of a sort leaves a file of any size. So the file
-  that it finds is taken to have been overwritten in place. A row that was copied in earnest while
-  it was down, along with another worker's cancellation, is refused too, until the copy is mended.
-- Should a row always go by its number or its name, even where that would break rule 10 or 11? I
-  kept those rules, so three more kinds of row are faulty. They're listed under Other rules.
+- Should a reminder show a change that its worker hasn't been told yet? That would break rules 2 and
+  5: they'd hear of it in mid-shuffle, and if it were then undone, no notice would put them right.
+  I kept those rules. So a reminder has each trip as the worker was last told it, the change is left
+  for its notice, and `remind` says so on standard error.
 
 ## Rules that always hold
 1. I only get a notice when my own plans differ from what I was last told.
@@ -29,6 +27,8 @@
 11. My notice never has the trips of a namesake with another number, and `collect` never takes it
     from the outbox with an address that the roster has replaced.
 12. Restarting the watcher never turns half of a sort into a cancellation.
+13. My reminder has only my own trips, and has my latest name, number and address.
+14. Asking for a reminder changes no notice, no notice's number and no wait.
 
 ## Other rules
 - Nobody is taken to know the first roster, so the first notices list every coming trip as new.
@@ -44,7 +44,8 @@
   the hold runs on.
 - So that half of a sort cancels nothing, a repeated trip still refuses the roster in one case: the
   save overwrites the last accepted file in place, keeps its size, repeats one of its rows and
-  drops a trip of a worker who isn't held. `collect` refuses it too, as a restarted watcher would.
+  drops a trip of a worker who isn't held. `collect` and `remind` refuse it too, as a restarted
+  watcher would.
 - A row with too many or too few cells refuses the roster even if it names a worker. So does one
   with no name, even if it has a staff number.
 - A worker's near changes share one wait. It isn't served again if their first near notice can't be
@@ -92,3 +93,9 @@
   ones do. One that was only misaddressed goes back as soon as it can.
 - A missing outbox or state/drafts stops notices, and is reported. Once the folder is made again,
   any notices that were in it count as collected.
+- A reminder counts a notice as told once it has been collected, even if it's due for a repeat or
+  the watcher has yet to notice. Somebody who has been told nothing has `No coming trips.`
+- `remind` goes by the date on which it was started, and by a worker's latest name and number only.
+  A name fits remembered namesakes too. A name or number on a row whose worker is in doubt is held.
+- `remind` fails where the watcher wouldn't start for a damaged or missing file in state/. It also
+  fails if a notice has been posted and the outbox or state/drafts is missing.
