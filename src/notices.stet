@@ -1,9 +1,9 @@
-// A notice, and how it reads.
+// A notice and a reminder, and how they read.
 import json { Json }
 import time { Date }
 import unicode
 import ./people { Person }
-import ./plans { Change, Changes, Trip }
+import ./plans { Change, Changes, Plans, Trip }
 import ./roster { Roster }
 
 // Each notice has a number of its own. `follows` is that of the worker's last collected one.
@@ -46,12 +46,30 @@ const punctuation = ascii_set_where(c => not c.is_letter() and not c.is_digit())
 
 pub fn Notice.text(self) -> Text {
   follows = if @follows is some(earlier) { ", which follows notice {earlier}" } else { "" }
-  var text = "To: {@addressee().label()}\nNotice {@number}{follows}\n"
-  if @send_to is some(address) { text.add("Send to: {address}\n") }
+  var text = heading(@addressee(), "Notice {@number}{follows}")
   for entry in @changes.entry_list().sorted_by(entry => (date_of(entry.value), entry.key[..])) {
     text.add("\n{describe(entry.key, entry.value)}")
   }
 
+  text
+}
+
+// A reminder has no number, and is stored nowhere.
+pub data Reminder { to: Person, trips: Plans }
+
+pub fn Reminder.text(self) -> Text {
+  var text = heading(@to, "Reminder of your trips")
+  if @trips.is_empty() { text.add("\nNo coming trips.\n") }
+  for entry in @trips.entry_list().sorted_by(entry => (entry.value.date, entry.key[..])) {
+    text.add("\nTrip: {entry.key}\n{compare(entry.value, entry.value)}")
+  }
+
+  text
+}
+
+fn heading(to: Person, title: Str) -> Text {
+  var text = "To: {to.label()}\n{title}\n"
+  if to.address is some(address) { text.add("Send to: {address}\n") }
   text
 }
 

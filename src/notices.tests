@@ -1,5 +1,5 @@
 import ./plans { Detail }
-import ./samples { march, trip }
+import ./samples { ann, march, trip }
 
 test "a notice lists its changes by date, and says what each part was" {
   moved = Trip {
@@ -46,6 +46,35 @@ test "a trip that has moved is listed at its new date, and a change of case is s
     "Changed: COURSE\n  date: Sat 20 Mar 2027 (was Thu 11 Mar 2027)\n  seat: 1a (was 1A)\n"
   )
 }
+
+test "a reminder has its trips in the order and the layout of a notice's new ones" {
+  trips: Plans = Map.of_pairs([
+    ("HOME", Trip { date: march(25) }),
+    ("OUT", trip(11)),
+    ("COURSE", trip(11, seat: "2B")),
+  ])
+  to = Person { name: "Ann Berg", number: "417", address: "+47 111" }
+  expect Reminder { to, trips }.text() == """
+    To: Ann Berg (417)
+    Reminder of your trips
+    Send to: +47 111
+
+    Trip: COURSE
+      date: Thu 11 Mar 2027
+      seat: 2B
+
+    Trip: OUT
+      date: Thu 11 Mar 2027
+      seat: 1A
+
+    Trip: HOME
+      date: Thu 25 Mar 2027
+
+    """
+}
+
+expect Reminder { to: ann, trips: Plans() }.text()
+  == "To: Ann\nReminder of your trips\n\nNo coming trips.\n"
 
 fn file_name_for(to: Str) -> Text {
   Notice { number: 7, to, follows: none, changes: Changes() }.file_name()
