@@ -11,3 +11,5 @@ pub fn Folders.drafts(self) -> Path { "{@state()}/drafts" }
 pub fn Folders.unsent(self) -> Path { "{@state()}/unsent" }
 pub fn Folders.ledger(self) -> Path { "{@state()}/ledger.json" }
 pub fn Folders.crew(self) -> Path { "{@state()}/crew.json" }
+
+pub fn Folders.of_notices(self) -> List<Path> { [@outbox(), @collected(), @drafts(), @unsent()] }

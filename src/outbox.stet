@@ -39,12 +39,17 @@ LedgerError is Shown {
 // made again later, the notices that had been in it would seem to have been collected.
 pub fn set_up(place: Folders) {
   if io.exists(place.ledger()) { return }
-  for folder in [place.outbox(), place.collected(), place.drafts(), place.unsent()] {
-    io.make_folders(folder)
-    if not io.list_names(folder).is_empty() { fail LedgerError.lost }
+  accounts = first_ledger(place)
+  for folder in place.of_notices() { io.make_folders(folder) }
+  save(place, accounts)
+}
+
+fn first_ledger(place: Folders) -> Ledger {
+  for folder in place.of_notices() {
+    if io.exists(folder) and not io.list_names(folder).is_empty() { fail LedgerError.lost }
   }
 
-  save(place, Ledger.new())
+  Ledger.new()
 }
 
 pub fn read_ledger(place: Folders) -> Ledger {
@@ -52,6 +57,47 @@ pub fn read_ledger(place: Folders) -> Ledger {
   var accounts = json.decode_saved<Ledger>(saved) catch cause { fail LedgerError.damaged(cause) }
   accounts.upgrade()
   accounts
+}
+
+// Returns the ledger as it will be once the watcher has recorded what's been collected. This
+// changes no file, so it's safe beside a running watcher.
+pub fn peek(place: Folders, today: Date) -> Ledger {
+  if not io.exists(place.ledger()) { return first_ledger(place) }
+  var accounts = read_ledger(place)
+  gone = seemingly_collected(place, accounts)
+  if gone.is_empty() { return accounts }
+
+  // A withdrawn notice's draft goes too, but only after the saved ledger has let go of it.
+  accounts = read_ledger(place)
+  for (worker, notice) in accounts.posted() {
+    if gone.has(notice.file_name()) { accounts.mark_collected(worker, today) }
+  }
+
+  accounts.upgrade()
+  accounts
+}
+
+// Returns the file name of each posted notice that's in neither the outbox nor drafts/, except as a
+// copy that a power cut left behind.
+fn seemingly_collected(place: Folders, accounts: Ledger) -> Set<Text> {
+  var gone = Set.of(accounts.posted().map(((_, notice)) => notice.file_name()))
+  if gone.is_empty() { return gone }
+
+  // This is the order in which a notice moves, so it can't slip between two looks.
+  for folder in [place.drafts(), place.outbox(), place.drafts()] {
+    for file in io.list_names(folder) {
+      if gone.has(file) and not is_left_behind(place, folder, file) { _ = gone.swap_remove(file) }
+    }
+  }
+
+  gone
+}
+
+fn is_left_behind(place: Folders, folder: Path, file: Str) -> Bool {
+  [place.unsent(), place.collected()].any(moved_to => {
+    moved: Path = "{moved_to}/{file}"
+    io.exists(moved) and is_copy("{folder}/{file}", moved)
+  })
 }
 
 // Only one Outbox may be open on a folder at a time.
@@ -84,8 +130,11 @@ pub fn remove_copies(place: Folders, file: Str, moved_to: Path) {
 }
 
 fn remove_if_copy(path: Path, original: Path) {
-  is_copy = (io.read(path) == io.read(original)) catch io.Error { reason: :missing, .. } { false }
-  if is_copy { io.remove(path, durable: false) }
+  if is_copy(path, original) { io.remove(path, durable: false) }
+}
+
+fn is_copy(path: Path, original: Path) -> Bool {
+  (io.read(path) == io.read(original)) catch io.Error { reason: :missing, .. } { false }
 }
 
 // Records the fate of each notice that has left the outbox. Returns the workers whose notices were

@@ -158,3 +158,45 @@ test "wherever the power fails, the ledger agrees with the folders" {
     expect io.read_text("crew/outbox/{notice.file_name()}") == notice.text()
   }
 }
+
+fn peeked() -> Ledger { peek(Folders { top: "crew" }, march(10)) }
+
+test "a peek counts a notice as told just if the watcher will, and changes no file" {
+  var outbox = open()
+  outbox.post([first_trip("ann"), first_trip("bob")])
+  (folders, is_told) = each(
+    ("outbox", false),
+    ("state/drafts", false),
+    ("collected", true),
+    ("state/unsent", true),
+    ("", true),
+    ("outbox collected", true),
+    ("outbox state/unsent", true),
+    ("state/drafts collected", true),
+  )
+  file = "00000001-ann.txt"
+  text = io.read("crew/outbox/{file}")
+  io.remove("crew/outbox/{file}")
+  for folder in folders.words() { Fs.files["crew/{folder}/{file}"] = text }
+
+  files = copy Fs.files
+  informed = peeked().news(Roster(), march(10)).keys().join(" ")
+  expect Fs.files == files
+  expect informed == (if is_told { "ann" } else { "" }) and informed == open().informed()
+}
+
+test "a peek doesn't take a waiting notice for an older one of its name in collected/" {
+  var outbox = open()
+  outbox.post([first_trip("ann")])
+  io.save("crew/collected/00000001-ann.txt", "another notice")
+  expect peeked().posted_to("ann") is not none
+}
+
+test "a peek finds nobody told in a new folder, but doesn't guess at what's missing" {
+  expect peeked().posted().is_empty() and not io.exists("crew")
+  var outbox = open()
+  outbox.post([first_trip("ann")])
+  path: Path = each("crew/outbox", "crew/state/drafts", "crew/state/ledger.json")
+  io.rename(path, "crew/aside")
+  expect peeked() fails _
+}
