@@ -255,7 +255,7 @@ fn next_cells(edit rows: csv.Reader) -> List<Text>? {
 }
 
 // Removes the differences that a reader couldn't see, and keeps a cell to one line of a notice.
-fn tidy(cell: Str) -> Text {
+pub fn tidy(cell: Str) -> Text {
   visible = unicode.split_where(cell, is_invisible).join("")
   words = unicode.split_where(visible, c => c.is_space()).filter(word => not word.is_empty())
   unicode.nfc(words.join(" "))
