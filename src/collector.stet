@@ -130,7 +130,7 @@ fn keep_up(edit roster: RosterFile, edit last_look: Look?, place: Folders, told:
   last_look = look
 }
 
-fn wait_for_whole(edit roster: RosterFile, told: Told) {
+pub fn wait_for_whole(edit roster: RosterFile, told: Told) {
   loop {
     _ = roster.refresh(told)
     stop_if_canceled()

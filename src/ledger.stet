@@ -7,6 +7,7 @@ import ./notices { Notice }
 import ./people { Person }
 import ./plans { Change, Changes, Plans, Trip }
 import ./roster { Roster, Worker }
+import ./upgrade
 
 // The accounts have the roster's keys. A number is never used twice, even if its notice was
 // withdrawn, so a file's name always stands for the same text.
@@ -109,6 +110,18 @@ pub fn Ledger.news(self, crew: Roster, today: Date) -> Map<Text, Changes> {
   }
 
   all
+}
+
+// Returns what a worker was last told of today and later. An account can't be upgraded while it has
+// a notice posted, so its trips may still have a number and an address among their details.
+pub fn Ledger.coming_trips(self, worker: Str, today: Date) -> Plans {
+  var trips = Plans()
+  account = @accounts.get(worker) else return trips
+  for name, trip in account.told {
+    if trip.date >= today { trips[name] = upgrade.renewed(trip) }
+  }
+
+  trips
 }
 
 // Returns each worker's posted notice, oldest first.

@@ -1,5 +1,6 @@
 // tell-the-crew watch FOLDER [--quiet DURATION] [--near-wait DURATION] [--near-days N]
 // tell-the-crew collect FOLDER
+// tell-the-crew remind FOLDER WORKER
 import cli
 import io
 import sockets
@@ -9,12 +10,15 @@ import zone
 import ./collector
 import ./folders { Folders }
 import ./holds { Policy }
+import ./reminders
 import ./watcher
 
 // Tells each worker when their own plans in FOLDER/roster.csv have changed.
 type Command =
   | watch(folder: cli.File, Watch)  // watch the roster, and keep notices in FOLDER/outbox
   | collect(folder: cli.File)       // print the waiting notices, and move them to FOLDER/collected
+  // print a reminder of the coming trips of the worker with that staff number or name
+  | remind(folder: cli.File, worker: Text)
 
 data Watch {
   quiet: Wait = 30m,     // send distant changes once no plan has changed for this long
@@ -32,11 +36,13 @@ Watch is cli.Cli {
 
 fn run(command: Command) {
   local = zone.local(system.time_zone())
+  today = local.to_local(Clock.now()).date
   match command {
     :watch(folder, Watch { quiet, near_wait, near_days }) => {
       watcher.run(Folders { top: folder.path() }, Policy { quiet, near_wait, near_days }, local)
     }
-    :collect(folder) => collect(Folders { top: folder.path() }, local.to_local(Clock.now()).date)
+    :collect(folder) => collect(Folders { top: folder.path() }, today)
+    :remind(folder, worker) => reminders.run(Folders { top: folder.path() }, worker, today)
   }
 }
 

@@ -1902,3 +1902,155 @@ test "half of a sort of numbered workers cancels nothing, whenever the watcher i
     expect outbox_files().is_empty() and status_page() == all_told
   })
 }
+
+const prompt_watch = "watch crew --quiet 0s --near-wait 0s"
+const ann_10th = "Ann Berg,417,+47 111,OUT,2027-01-10,1A"
+const ann_30th = "Ann Berg,417,+47 111,HOME,2027-01-30,"
+const bob_10th = "Bob Shaw,522,+47 222,OUT,2027-01-10,2B"
+
+const to_ann = "To: Ann Berg (417)\nReminder of your trips\nSend to: +47 111\n\n"
+const to_bob = "To: Bob Shaw (522)\nReminder of your trips\nSend to: +47 222\n\n"
+const out_in_1a = "Trip: OUT\n  date: Sun 10 Jan 2027\n  seat: 1A\n\n"
+const out_in_2b = "Trip: OUT\n  date: Sun 10 Jan 2027\n  seat: 2B\n\n"
+const home_on_30th = "Trip: HOME\n  date: Sat 30 Jan 2027\n\n"
+const anns_reminder = "{to_ann}{out_in_1a}{home_on_30th}"
+
+// Puts the date back to Saturday 9 January, and tells Ann and Bob of their trips.
+fn start_in_january() -> HostProcess {
+  move_clock(24h * -51)
+  save_staff([ann_10th, ann_30th, bob_10th])
+  tell_two(prompt_watch)
+}
+
+fn expect_reminder(worker: Str, text: Str) {
+  expect run_command("remind crew '{worker}'") == CommandResult { stdout: text }
+}
+
+fn expect_no_reminder(worker: Str, why: Str) {
+  expect run_command("remind crew '{worker}'")
+    == CommandResult { exit_code: 1, stderr: "tell-the-crew: {why}\n" }
+}
+
+test "a reminder is asked for by number or by name, and isn't a notice" with scenarios {
+  at_the_office(() => {
+    _ = start_in_january()
+    for worker in ["417", "00417", "ann  BERG"] { expect_reminder(worker, anns_reminder) }
+    wait(6s)
+    expect outbox_files().is_empty() and status_page() == all_told
+    save_staff([ann_10th.replace("1A", "4C"), ann_30th, bob_10th])
+    expect waiting_text().starts_with("To: Ann Berg (417)\nNotice 3, which follows notice 1\n")
+  })
+}
+
+test "a reminder has what was collected and corrected while the watcher was down" with scenarios {
+  at_the_office(() => {
+    process = start_in_january()
+    out = ann_10th.replace("1A", "4C")
+    save_staff([out, ann_30th, bob_10th])
+    process.signal(:kill)
+    expect run_command("collect crew").stdout.contains("Notice 3")
+    save_staff([out.replace("111", "333"), ann_30th.replace("111", "333"), bob_10th])
+    expect_reminder("417", anns_reminder.replace("111", "333").replace("1A", "4C"))
+  })
+}
+
+test "a reminder has today's trips and later ones, even for somebody with no rows" with scenarios {
+  at_the_office(() => {
+    _ = start_in_january()
+    move_clock(24h)
+    expect_reminder("417", anns_reminder)
+    move_clock(24h)
+    expect_reminder("417", "{to_ann}{home_on_30th}")
+    expect_reminder("522", "{to_bob}No coming trips.\n\n")
+    save_staff([ann_10th, ann_30th])
+    expect_reminder("522", "{to_bob}No coming trips.\n\n")
+  })
+}
+
+test "a reminder leaves out a missing number and address" with scenarios {
+  at_the_office(() => {
+    _ = start_in_january()
+    save_staff([ann_10th, ann_30th, bob_10th, "Cat Dunn,,,OUT,2027-01-10,"])
+    expect move_all_out().starts_with("To: Cat Dunn\n")
+    expect_reminder(
+      "Cat Dunn",
+      "To: Cat Dunn\nReminder of your trips\n\nTrip: OUT\n  date: Sun 10 Jan 2027\n\n",
+    )
+  })
+}
+
+test "a reminder is for just one worker" with scenarios {
+  at_the_office(() => {
+    _ = start_in_january()
+    save_staff([ann_10th, ann_30th, bob_10th, "Bob Shaw,902,+47 999,SPARE,2027-01-12,"])
+    expect move_all_out().starts_with("To: Bob Shaw (902)\n")
+    expect_no_reminder("Bob Shaw", "that fits several workers: Bob Shaw (522), Bob Shaw (902)")
+    to_namesake = to_bob.replace("522", "902").replace("222", "999")
+    expect_reminder("902", "{to_namesake}Trip: SPARE\n  date: Tue 12 Jan 2027\n\n")
+    expect_reminder("522", "{to_bob}{out_in_2b}")
+    expect_no_reminder("Dan Eide", `nobody has the staff number or the name "Dan Eide"`)
+    for command in ["remind crew", "remind crew Ann Berg"] {
+      result = run_command(command)
+      expect result.exit_code == 2 and result.stdout == ""
+    }
+  })
+}
+
+test "there's no reminder for a held worker, or on a refused roster" with scenarios {
+  at_the_office(() => {
+    process = start_in_january()
+    if each(false, true) { process.signal(:kill) }
+    save_staff([ann_10th, ann_30th, bob_10th.replace("2027-01-10", "TBC")])
+    fault = `row 4 has "TBC" where a date such as 2027-01-31 should be`
+    expect_no_reminder("522", "that worker is held by a faulty row: Bob Shaw (522): {fault}")
+    expect_reminder("417", anns_reminder)
+
+    roster = staff_roster([ann_10th, ann_30th, bob_10th])
+    write_file("crew/roster.csv", roster.replace("TRIPS,3", "TRIPS,4"))
+    expect_no_reminder("417", "roster.csv is refused: its TRIPS row says 4, but it has 3")
+  })
+}
+
+test "a reminder leaves a waiting notice alone, even if it can't be printed" with scenarios {
+  at_the_office(() => {
+    _ = start_in_january()
+    save_staff([ann_10th, ann_30th, bob_10th.replace("2B", "5D")])
+    expect_reminder("417", anns_reminder)
+    expect outbox_files() == ["00000003-bob-shaw.txt"]
+
+    process = start_command("remind crew 417")
+    process.close_output()
+    expect process.wait_for_exit(1m) == 1
+    expect process.stderr().starts_with("tell-the-crew: the reminder couldn't be printed: ")
+    heading = "To: Bob Shaw (522)\nNotice 3, which follows notice 2\nSend to: +47 222\n\n"
+    change = "Changed: OUT\n  date: Sun 10 Jan 2027\n  seat: 5D (was 2B)\n\n"
+    expect run_command("collect crew") == CommandResult { stdout: "{heading}{change}" }
+  })
+}
+
+const left_for_ann =
+  "tell-the-crew: Ann Berg (417) has changes that are left for a notice, and aren't shown\n"
+
+test "a reminder gives away no change that's held back or waiting, so an undo misleads nobody"
+    with scenarios {
+  at_the_office(() => {
+    start_in_january().signal(:kill)
+    if each(none, some(prompt_watch), some("watch crew")) is some(watch) {
+      _ = start_command(watch)
+    }
+
+    save_staff(
+      each(
+        [ann_10th, "Ann Berg,417,+47 111,HOME,2027-01-31,", bob_10th],
+        ["Ann Berg,417,+47 111,OUT,2027-01-10,4C", ann_30th, bob_10th],
+        [ann_10th, ann_30th, "Ann Berg,417,+47 111,COURSE,2027-02-01,"],
+        [bob_10th],
+      )
+    )
+    expect run_command("remind crew 417")
+      == CommandResult { stdout: anns_reminder, stderr: left_for_ann }
+    save_staff([ann_10th, ann_30th, bob_10th])
+    expect run_command("collect crew") == CommandResult {}
+    expect_reminder("417", anns_reminder)
+  })
+}

@@ -1,10 +1,23 @@
 // The remind command, which prints one worker's coming trips and changes nothing.
+//
+// Those are the trips as the worker was last told them. If it showed a change that's still waiting
+// and that was then undone, no notice would put them right.
+import error
+import io
 import system
+import time { Date }
+import ./collector
+import ./folders { Folders }
+import ./ledger { Ledger }
+import ./memory
+import ./notices { Reminder }
+import ./outbox
 import ./people { Person }
 import ./roster { Roster }
+import ./roster_file { RosterFile }
 import ./status
 
-pub type Refusal = nobody(typed: Text) | several(labels: List<Text>) | held(complaints: List<Text>)
+type Refusal = nobody(typed: Text) | several(labels: List<Text>) | held(complaints: List<Text>)
 
 Refusal is Shown {
   fn text(self) -> LogLine {
@@ -16,8 +29,29 @@ Refusal is Shown {
   }
 }
 
+pub fn run(place: Folders, typed: Str, today: Date) {
+  // The watcher saves who a worker is before their account, so these are read the other way round.
+  accounts = outbox.peek(place, today)
+  var file = RosterFile.new(place.roster(), memory.recall(place, accounts, today))
+  collector.wait_for_whole(edit file, accounts.summary(today))
+  print(typed, file, accounts, today)
+}
+
+fn print(typed: Str, file: RosterFile, accounts: Ledger, today: Date) {
+  key = find_worker(typed, file.crew)
+  reminder = Reminder { to: file.crew[key].who, trips: accounts.coming_trips(key, today) }
+  io.write_stdout("{reminder.text()}\n") catch e {
+    fail error.other("the reminder couldn't be printed: {e.reason}")
+  }
+
+  if not accounts.news_for(key, file.crew, today).is_empty() {
+    label = system.unquoted_line(reminder.to.label())
+    Log.line("tell-the-crew: {label} has changes that are left for a notice, and aren't shown")
+  }
+}
+
 // Returns the key of the worker who has that staff number or, if nobody does, that name.
-pub fn find_worker(typed: Str, crew: Roster) -> Text {
+fn find_worker(typed: Str, crew: Roster) -> Text {
   cell = roster.tidy(typed)
   wanted = Person { name: cell, number: people.number_in(cell) }
   (number, name) = (wanted.number_key(), wanted.name_key())
