@@ -2054,3 +2054,36 @@ test "a reminder gives away no change that's held back or waiting, so an undo mi
     expect_reminder("417", anns_reminder)
   })
 }
+
+test "a reminder waits for a save to finish, and has what was told meanwhile" with scenarios {
+  at_the_office(() => {
+    _ = start_in_january()
+    rows = [ann_10th.replace("1A", "4C"), copy ann_30th, copy bob_10th]
+    roster = staff_roster(rows.map(row => row[..]))
+    write_file("crew/roster.csv", roster)
+    wait(1s)
+    write_file("crew/roster.csv", roster[..40])
+    process = start_command("remind crew 417")
+    wait(1s)
+    expect move_all_out().contains("seat: 4C (was 1A)")
+    expect process.wait_for_exit(1s) is none and process.stdout() == ""
+    write_file("crew/roster.csv", roster.replace("111", "333"))
+    expect process.wait_for_exit(1s) == 0
+    expect process.stdout() == anns_reminder.replace("111", "333").replace("1A", "4C")
+  })
+}
+
+test "a reminder knows of a correction that the watcher accepted while it waited" with scenarios {
+  at_the_office(() => {
+    _ = start_in_january()
+    renumbered = staff_roster([ann_10th, ann_30th, bob_10th]).replace("417", "471")
+    var process: HostProcess? = none
+    keep_saving([copy renumbered, renumbered.replace("111", "333")], 6s, elapsed => {
+      if elapsed >= 3s and process is none { process = start_command("remind crew 471") }
+    })
+
+    reminding = process else panic("it has been started")
+    expect reminding.wait_for_exit(1s) == 0
+    expect reminding.stdout() == anns_reminder.replace("417", "471").replace("111", "333")
+  })
+}

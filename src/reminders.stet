@@ -30,11 +30,19 @@ Refusal is Shown {
 }
 
 pub fn run(place: Folders, typed: Str, today: Date) {
-  // The watcher saves who a worker is before their account, so these are read the other way round.
-  accounts = outbox.peek(place, today)
-  var file = RosterFile.new(place.roster(), memory.recall(place, accounts, today))
-  collector.wait_for_whole(edit file, accounts.summary(today))
-  print(typed, file, accounts, today)
+  var file = RosterFile.new(place.roster())
+  loop {
+    // The watcher saves who a worker is before their account, so these are read the other way
+    // round.
+    accounts = outbox.peek(place, today)
+    told = accounts.summary(today)
+    file.start_over(memory.recall(place, accounts, today), told)
+    _ = file.refresh(told)
+    if file.state is :accepted { return print(typed, file, accounts, today) }
+
+    // Meanwhile a notice may be collected, or the watcher may accept a correction.
+    collector.wait_for_whole(edit file, told)
+  }
 }
 
 fn print(typed: Str, file: RosterFile, accounts: Ledger, today: Date) {

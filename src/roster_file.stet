@@ -39,6 +39,15 @@ pub fn RosterFile.new(path: Path, take crew: Roster = Map()) -> RosterFile {
   RosterFile { path, changed_at: now, saving_since: now, crew }
 }
 
+// Goes on as a new run would that remembered `crew`, but needn't wait again for the same contents.
+pub fn RosterFile.start_over(edit self, take crew: Roster, told: Told) {
+  @crew = crew
+  @has_accepted = false
+  @state = :being_saved
+  @unsettled = @contents.map(contents => @judge(contents, told))
+  @told = told
+}
+
 // Reads the file again. Returns true if that accepts this run's first roster, or one that changes
 // somebody's plans.
 pub fn RosterFile.refresh(edit self, told: Told) -> Bool {
