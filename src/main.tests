@@ -1806,6 +1806,7 @@ type StaffStep =
   | correct(Namesake, Correction)
   | half_sort
   | collect
+  | remind(Namesake)
   | restart
   | power_cut
 
@@ -1833,6 +1834,25 @@ fn Staff.deliver(self, printed: Str) -> Text {
 
   expect not text.contains("To: Bob")
   text
+}
+
+// Expects the worker's latest name, number and address, and just the trips that they know of.
+fn Staff.expect_reminder(self, who: Namesake, workers: Crew) {
+  cells = @people[who.name]
+  result = run_command("remind crew {cells[1]}")
+  is_told = workers.last_notice.has(who.name)
+  has_rows = @days.any(((its, _), _) => its == who.name)
+  if result.exit_code == 1 and not is_told and not has_rows { return }  // They may be forgotten.
+
+  var expected = "To: {cells[0]} ({cells[1]})\nReminder of your trips\nSend to: {cells[2]}\n\n"
+  known = workers.days.filter(((its, _), _) => its == who.name)
+  for (day, trip) in known.map(((_, trip), day) => (day, copy trip)).sorted() {
+    weekday = ["Sun", "Mon", "Tue", "Wed", "Thu", "Fri", "Sat"][day % 7]
+    expected.add("Trip: {trip}\n  date: {weekday} {day} Mar 2027\n\n")
+  }
+
+  if known.is_empty() { expected.add("No coming trips.\n\n") }
+  expect result.exit_code == 0 and result.stdout == expected
 }
 
 test "through corrections and restarts, each namesake hears just their own news, once" (
@@ -1871,6 +1891,7 @@ test "through corrections and restarts, each namesake hears just their own news,
           _ = workers.read(staff.deliver(run_command("collect crew").stdout))
           expect workers.days == staff.days
         }
+        :remind(who) => staff.expect_reminder(who, workers)
         :restart | :power_cut => {
           process.signal(:kill)
           if step is :power_cut {
@@ -2085,5 +2106,110 @@ test "a reminder knows of a correction that the watcher accepted while it waited
     reminding = process else panic("it has been started")
     expect reminding.wait_for_exit(1s) == 0
     expect reminding.stdout() == anns_reminder.replace("417", "471").replace("111", "333")
+  })
+}
+
+// What the watcher does about Ann's third notice.
+type Meanwhile = post | withdraw | withdraw_and_record
+
+fn move_third_notice(from: Str, to: Str) {
+  main_host().edit_disk(disk => {
+    text = disk.files.swap_remove("crew/{from}/00000003-ann-berg.txt") else panic("it isn't there")
+    disk.files["crew/{to}/00000003-ann-berg.txt"] = text
+  })
+}
+
+test "wherever remind is held up, a notice that the watcher moves isn't taken for collected"
+    with scenarios {
+  set_time_limit(120s)
+  at_the_office(() => {
+    process = start_in_january()
+    save_staff([ann_10th.replace("1A", "4C"), ann_30th, bob_10th])
+    process.signal(:kill)
+    save_staff([ann_10th, ann_30th, bob_10th])
+    meanwhile = each(Meanwhile.all)
+    if meanwhile is :post { move_third_notice("outbox", "state/drafts") }
+    operation = each(1..=60)
+    (result, paused) = sim.pause_at_file_operation(
+      operation,
+      1m,
+      () => run_command("remind crew 417"),
+      _ => match meanwhile {
+        :post => move_third_notice("state/drafts", "outbox")
+        :withdraw => move_third_notice("outbox", "state/drafts")
+        :withdraw_and_record => {
+          post_everything()
+          expect outbox_files().is_empty()
+        }
+      },
+    )
+
+    if operation == 60 { expect paused is none }  // So no operation was left out.
+    expect result == CommandResult { stdout: anns_reminder }
+  })
+}
+
+test "reminders change no file and no wait" with scenarios {
+  at_the_office(() => {
+    start_in_january().signal(:kill)
+    process = start_command("watch crew --quiet 40s --near-wait 20s")
+    wait(1s)
+    save_staff([ann_10th.replace("1A", "4C"), ann_30th.replace("30", "31"), bob_10th])
+    start = Clock.monotonic()
+    for (delay, news) in [(19s, "Changed: OUT"), (39s, "Changed: HOME")] {
+      while Clock.monotonic() < start + delay - 2s {
+        expect run_command("remind crew 417").stdout == anns_reminder
+        wait(1s)
+      }
+
+      expect not waiting_text().contains(news)
+      wait(3s)
+      expect waiting_text().contains(news)
+    }
+
+    process.signal(:kill)
+    expect move_all_out().starts_with("To: Ann Berg (417)\nNotice 4, which follows notice 1\n")
+    files = main_host().edit_disk(disk => copy disk.files)
+    expect_reminder("417", anns_reminder.replace("1A", "4C").replace("Sat 30", "Sun 31"))
+    expect main_host().edit_disk(disk => disk.files == files)
+  })
+}
+
+test "somebody who has been told nothing is reminded of nothing, even in a new folder"
+    with scenarios {
+  at_the_office(() => {
+    save_staff([ann_417])
+    if each(false, true) { post_everything() }
+    expect run_command("remind crew 417")
+      == CommandResult { stdout: "{to_ann}No coming trips.\n\n", stderr: left_for_ann }
+  })
+}
+
+test "a reminder in an older version's folder has no number or address among its details"
+    with scenarios {
+  at_the_office(() => {
+    make_old_folder([old_ann(old_trip("417", "+47 333", "4C")), old_bob()])
+    is_waiting = each(false, true)
+    if is_waiting {
+      write_file("crew/outbox/00000003-ann-berg.txt", "To: Ann Berg\n")
+    }
+
+    save_staff([ann_in_4c("+47 444"), bob_522])
+    trip = "Trip: OUT\n  date: Tue 2 Mar 2027\n  seat: {if is_waiting { "1A" } else { "4C" }}\n\n"
+    expect run_command("remind crew 417").stdout == to_ann.replace("111", "444") + trip
+  })
+}
+
+test "there's no reminder on half of a sort, or without the ledger" with scenarios {
+  at_the_office(() => {
+    start_with_staff_told().signal(:kill)
+    if each(false, true) {
+      save_staff([bob_522, bob_522])
+      result = run_command("remind crew 417")
+      expect result.exit_code == 1 and result.stdout == "" and result.stderr.contains("half saved")
+    } else {
+      scenarios.remove_file("crew/state/ledger.json")
+      expect_no_reminder("417", "there are notices here, but state/ledger.json is missing")
+    }
   })
 }
