@@ -22,6 +22,11 @@ pub spec fn Ledger.told(self, worker: Text, trip: Text) -> Trip? {
   if @accounts.get(worker) is some(account) { account.told.get(trip) } else { none }
 }
 
+// The same, if that's for today or later, without any number or address from an older version.
+pub spec fn Ledger.known(self, worker: Text, trip: Text, today: Date) -> Trip? {
+  if @told(worker, trip) is some(was) and was.date >= today { upgrade.renewed(was) } else { none }
+}
+
 // What the roster says of it.
 pub spec fn planned(crew: Roster, worker: Text, trip: Text) -> Trip? {
   if crew.get(worker) is some(listed) { listed.plans.get(trip) } else { none }
@@ -115,6 +120,11 @@ pub fn Ledger.news(self, crew: Roster, today: Date) -> Map<Text, Changes> {
 // Returns what a worker was last told of today and later. An account can't be upgraded while it has
 // a notice posted, so its trips may still have a number and an address among their details.
 pub fn Ledger.coming_trips(self, worker: Str, today: Date) -> Plans {
+  claim every name: Text { result.get(name) == @known(worker, name, today) }
+
+  // Nobody learns of a trip or a date this way, which an undo would leave them believing.
+  claim every name, trip in result { @told(worker, name)?.date == trip.date }
+
   var trips = Plans()
   account = @accounts.get(worker) else return trips
   for name, trip in account.told {

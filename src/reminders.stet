@@ -30,10 +30,16 @@ Refusal is Shown {
 }
 
 pub fn run(place: Folders, typed: Str, today: Date) {
+  // Asking for a reminder changes no file, and so no notice and no notice's number.
+  claim never uses files except [files.read]
+
+  // The claims on `print` cover all that's printed.
+  claim never uses io.write_stdout except [print]
+  claim if succeeds { print returned _ }
+
   var file = RosterFile.new(place.roster())
   loop {
-    // The watcher saves who a worker is before their account, so these are read the other way
-    // round.
+    // The watcher saves who a worker is before their account, so the accounts are read first.
     accounts = outbox.peek(place, today)
     told = accounts.summary(today)
     file.start_over(memory.recall(place, accounts, today), told)
@@ -46,6 +52,16 @@ pub fn run(place: Folders, typed: Str, today: Date) {
 }
 
 fn print(typed: Str, file: RosterFile, accounts: Ledger, today: Date) {
+  proved require file.state is :accepted
+  claim if succeeds { io.write_stdout returned _ }
+
+  // One worker's key gives both the heading and the trips.
+  claim before Reminder.text(shown) {
+    last find_worker returned found and is_reminder_for(shown, found, file.crew, accounts, today)
+  }
+
+  claim before io.write_stdout(_) { Reminder.text returned _ }
+
   key = find_worker(typed, file.crew)
   reminder = Reminder { to: file.crew[key].who, trips: accounts.coming_trips(key, today) }
   io.write_stdout("{reminder.text()}\n") catch e {
@@ -58,10 +74,29 @@ fn print(typed: Str, file: RosterFile, accounts: Ledger, today: Date) {
   }
 }
 
+// It has that worker's latest name, number and address, and just the coming trips that they know.
+spec fn is_reminder_for(
+  reminder: Reminder,
+  key: Text,
+  crew: Roster,
+  accounts: Ledger,
+  today: Date,
+) -> Bool {
+  crew.get(key)?.who == reminder.to
+    and not ledger.has_faulty_row(crew, key)
+    and every name: Text { reminder.trips.get(name) == accounts.known(key, name, today) }
+}
+
 // Returns the key of the worker who has that staff number or, if nobody does, that name.
 fn find_worker(typed: Str, crew: Roster) -> Text {
-  cell = roster.tidy(typed)
-  wanted = Person { name: cell, number: people.number_in(cell) }
+  claim if succeeds { crew.has(result) and not ledger.has_faulty_row(crew, result) }
+  claim if succeeds {
+    wanted = as_in_roster(typed)
+    crew[result].who.name_key() == wanted.name_key()
+      or (wanted.number is not none and crew[result].who.number_key() == wanted.number_key())
+  }
+
+  wanted = as_in_roster(typed)
   (number, name) = (wanted.number_key(), wanted.name_key())
   var fits = crew.filter((_, worker) => number is not none and worker.who.number_key() == number)
   if fits.is_empty() {
@@ -79,4 +114,9 @@ fn find_worker(typed: Str, crew: Roster) -> Text {
   }
 
   fits.keys().first() else fail Refusal.nobody(typed)
+}
+
+fn as_in_roster(typed: Str) -> Person {
+  cell = roster.tidy(typed)
+  Person { name: cell, number: people.number_in(cell) }
 }

@@ -11,6 +11,8 @@ pub fn is_old(trip: read Trip?) -> Bool {
 }
 
 pub fn renewed(trip: Trip) -> Trip {
+  claim if not is_old(trip) { result == trip }
+
   Trip { date: trip.date, details: trip.details.filter(detail => not is_personal(detail)) }
 }
 
