@@ -75,3 +75,12 @@ cat crew/outbox/* > last
 [ "$(grep -c '^To: Hand \([0-9]*\) (\1)$' last)" = 5000 ]
 [ "$(grep -c '^Send to: +47 ' last)" = 5000 ]
 [ "$(grep -c '^New: \|^Changed: \|^Cancelled: ' last)" = 5000 ]
+
+# A reminder has the new seat only once its notice has been collected.
+"$PROGRAM" remind crew 005000 > reminder 2>> log
+[ "$(head -n 1 reminder)" = "To: Hand 5000 (5000)" ]
+[ "$(grep -c '^Trip: ' reminder)" = 20 ]
+grep -qx '  seat: 3A' reminder
+mv crew/outbox/*-hand-5000.txt crew/collected/
+"$PROGRAM" remind crew 'hand 5000' > reminder
+grep -qx '  seat: 4A' reminder

@@ -66,3 +66,13 @@ stuck=
 collect_prints 4 "$repeat"
 "$PROGRAM" collect crew > printed
 [ ! -s printed ]
+
+# A reminder that can't be printed leaves nothing to repeat.
+save_seats 5C 6D
+wait_for outbox_is 00000006-bob.txt
+"$PROGRAM" remind crew ann > printed
+grep -qx '  seat: 5C' printed
+code=0
+"$PROGRAM" remind crew ann > /dev/full 2>> log || code=$?
+[ $code = 1 ]
+collect_prints 6 ""
