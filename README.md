@@ -107,7 +107,27 @@ that's faulty or has to settle (see Limits), and it lasts as long as the watcher
 that leaves the outbox, even by `rm`, counts as told. Sending it is the collector's job, and so is
 clearing out FOLDER/collected.
 
-Both commands exit with 1 for a failure, and with 2 for a wrong command line.
+`remind FOLDER WORKER` prints one worker's trips for today and later, for the same sender as
+`collect`. It works with or without a watcher, and waits for a save to finish.
+
+    To: Ann Berg (417)
+    Reminder of your trips
+    Send to: +47 111
+
+    Trip: OUT
+      date: Sun 10 Jan 2027
+      seat: 1A
+
+- The name, number and address are the latest. **The trips are as the worker was last told them.** A
+  change that's held back or still in the outbox is left for its notice, since it may yet be undone,
+  and `remind` then says so on standard error. With no trips, it says `No coming trips.`
+- WORKER is a staff number or, failing that, a name, compared as the roster's are. Somebody with no
+  rows left can be named for as long as they're remembered.
+- It prints nothing and fails if WORKER fits nobody or several workers, if that worker is held, or
+  if the roster is refused.
+- A reminder isn't a notice. It has no number and is stored nowhere, so ask as often as you like.
+
+Each command exits with 1 for a failure, and with 2 for a wrong command line.
 
 ## What's proved
 Each proof is about one step, and takes that step's inputs as given: the roster as it was read,
@@ -143,6 +163,11 @@ whose each row was found to be, the ledger, the date, the time and the options.
   prints comes after its own move has worked. It marks a notice as printed only after its write has
   succeeded. That a kill or a power cut leaves the notice to be repeated, that two runs never have
   the same one, and that a signal can't come between the move and the print, are only tested.
+- **A reminder.** `remind` changes no file. It makes a reminder only on an accepted roster, for a
+  worker who isn't held and has the number or the name that was asked for. That has their latest
+  name, number and address, and just the coming trips that the ledger says they were told. How
+  WORKER is compared, that a number comes first, that several workers are refused and one isn't,
+  and finding the notices that were collected since the ledger was saved, are only tested.
 - **The count.** A file that ends in a digit is refused. The check of the count passes just if it's
   the number of trips' rows that were read, faulty or not. Reading them, and that no cut can shorten
   the count, are only tested.
@@ -156,7 +181,8 @@ That a new notice starts from what the worker was told is checked on every call.
   Besides examples, that's tried on random runs of edits among a few names, numbers and addresses.
 - That half of a sort is refused, before and after a restart, and that an upgrade sends nothing.
 - When a save has finished, the options and their defaults, local dates, status.txt, and the
-  notices' words, including the mark on a repeat.
+  words of notices and reminders, including the mark on a repeat.
+- That a reminder disturbs no wait, and has what was collected or corrected while it waited.
 - The loops that hand each step's result to the next, and the moves of the files. That includes the
   rule that a notice is never both collected and withdrawn, and that no crash of the watcher loses
   or repeats one.
@@ -174,6 +200,9 @@ A notice counts as printed once standard output has accepted all of it. `collect
 pipe's reader then drops it, or a power cut loses the file that it went to. While one `collect` is
 stuck on a notice, another may print that worker's next one, and the numbers show their order.
 
+A reminder can't know of a notice that's collected after it has read the ledger. If it reaches the
+worker after that notice, it's out of date, so don't run `remind` and a collector at the same time.
+
 The count can't expose a file that's overwritten in place and is part old, part new. So a roster
 that's open for writing, or of which Linux can't say, has to stay the same for five seconds. Linux
 can't say for a link, a network disk or, unless the watcher is root, another user's file. Saves of
@@ -182,9 +211,9 @@ After ten seconds of that, status.txt says `Waiting for the roster to finish sav
 
 A writer that stalls for longer, or dies, is believed if the mix is a valid roster, or has only rows
 that hold their workers. But a mix that repeats one worker's row and drops another's trip, as half
-of a sort does, is refused if it's the size of the last roster that was accepted. When the watcher
-or `collect` starts, it can't know what was saved meanwhile, so it refuses such a roster at any
-size.
+of a sort does, is refused if it's the size of the last roster that was accepted. When the watcher,
+`collect` or `remind` starts, it can't know what was saved meanwhile, so it refuses such a roster at
+any size.
 
 The roster doesn't say what an edit was meant as, so:
 
@@ -202,7 +231,8 @@ The roster doesn't say what an edit was meant as, so:
   else's. To free a number, save a past trip for its old holder under a new one.
 - An address is compared as it's typed, so `+47 111` and `+47111` are two.
 - Two numbered namesakes whom an older version took for one are held after the upgrade. Save the
-  rows of the one who got the notices, and then add the other's.
+  rows of the one who got the notices, and then add the other's. Until the first has been told
+  of that, their reminder has every trip that the older version told them of.
 
 An older version can't read a ledger that has a staff number or an address in it.
 
