@@ -130,59 +130,68 @@ clearing out FOLDER/collected.
 Each command exits with 1 for a failure, and with 2 for a wrong command line.
 
 ## What's proved
-Each proof is about one step, and takes that step's inputs as given: the roster as it was read,
-whose each row was found to be, the ledger, the date, the time and the options.
+Each proof is about one step, and trusts what that step is given: the roster as it was read, whose
+each row is, each worker's latest name, number and address, the date, the time and the options. It
+also trusts the ledger, which is the record of what each worker was told. So no proof says that the
+right person was found for a row. The next section lists what's only tested.
 
-- **Who has news.** For a worker with no faulty row, comparing the ledger with the roster finds
-  every coming trip that differs, and no trip that doesn't, whoever else has one. For a worker with
-  one it finds nothing, and `collect`'s check passes none of their changes. Finding the faulty rows
-  is only tested. A worker who has left the roster has each coming trip cancelled. Once a worker has
-  heard the result, comparing again finds nothing.
-- **What they were told.** A worker's record holds only a notice that follows their last collected
-  one and starts from what they were told. Posting and withdrawing don't change what they were told,
-  and collecting adds just what the notice says, apart from forgetting trips of over a year ago.
-  None of these touches another worker's record, and each notice gets the ledger's next number.
-  Upgrading a record keeps each trip and its date. What it does to their details is only tested.
-- **When a change goes out.** A change is released just if the quiet time has passed, it's in the
-  outbox already or is remembered as withdrawn while it may be true, or it's near and either its
-  worker's wait is over or a near notice is being replaced. That wait begins in the first round that
-  sees a near change, and no shuffling puts it off, so long as the worker still has one. Which saves
-  count as shuffling, and which withdrawn changes are remembered, are only tested.
-- **What the watcher does about it.** On a roster that's refused, it picks every notice for
-  withdrawal. On one that's accepted, it picks just those that differ from what's released,
-  including those that were undone, and those whose name, number or address is out of date. (It
-  first withdraws any that an upgrade has outdated, which is only tested.) After a failure it takes
-  back none that an accepted roster bears out. That it takes back the rest is only tested. It drafts
-  what's released for each other worker, with their latest name, number and address, unless their
-  notice has just been collected. Posting saves the ledger before it puts a notice in the outbox.
-- **What `collect` takes.** It takes a notice from the outbox only after a check of that notice
-  against an accepted roster, which passes just if every change in it is still news, and it has its
-  worker's latest name (in any capitals), number and address. That its reading of the roster is the
-  latest one is only tested.
-- **What `collect` prints.** It makes its repeats before it takes any other notice. Whatever else it
-  prints comes after its own move has worked. It marks a notice as printed only after its write has
-  succeeded. That a kill or a power cut leaves the notice to be repeated, that two runs never have
-  the same one, and that a signal can't come between the move and the print, are only tested.
+- **Who has news.** Comparing the ledger with the roster finds every coming trip that differs, and
+  no other. A worker who has left the roster has each coming trip cancelled. Once a worker has heard
+  their news, comparing again finds nothing.
+- **Held workers.** A worker with a faulty row has no news, and `collect`'s check passes none of
+  their changes. Everybody else's news is still found.
+- **What they were told.** Posting or withdrawing a notice doesn't change what its worker was told.
+  Collecting it adds just what it says, and may forget trips of over a year ago. None of these
+  touches another worker's record, and each notice gets the ledger's next number. An upgrade keeps
+  each trip and its date.
+- **When a change is due.** It's due just if one of these is true:
+  - The quiet time has passed.
+  - It's near, and its worker's near wait is over or they have a near notice to replace. That wait
+    begins when the watcher first sees a near change, and no shuffling puts it off while they still
+    have one.
+  - It's in the outbox already, or is remembered as withdrawn for a fault or a correction.
+- **What the watcher withdraws.** On a refused roster, it picks every notice. On an accepted one, it
+  picks just those that differ from what's due, or have an old name, number or address. (Any that
+  an upgrade has outdated go first.) After a disk failure, it takes back no notice that an accepted
+  roster bears out.
+- **What the watcher posts.** It drafts just what's due, with the worker's latest name, number and
+  address. It passes over a worker only if their notice is still waiting or has just been collected.
+  It saves the ledger before it puts a notice in the outbox.
+- **What `collect` takes.** It takes a notice only after checking it against an accepted roster. The
+  check passes just if every change in it is still news, and it has its worker's latest name (in any
+  capitals), number and address.
+- **What `collect` prints.** Apart from repeats, it prints only after it has itself moved a notice
+  from the outbox. No repeat comes after a new notice. A notice counts as printed only once the
+  write has succeeded.
 - **A reminder.** `remind` changes no file. It makes a reminder only on an accepted roster, for a
-  worker who isn't held and has the number or the name that was asked for. That has their latest
-  name, number and address, and just the coming trips that the ledger says they were told. How
-  WORKER is compared, that a number comes first, that several workers are refused and one isn't,
-  and finding the notices that were collected since the ledger was saved, are only tested.
+  worker who isn't held and has the number or the name that was asked for. The reminder has their
+  latest name, number and address, and just the coming trips that the ledger says they were told.
 - **The count.** A file that ends in a digit is refused. The check of the count passes just if it's
-  the number of trips' rows that were read, faulty or not. Reading them, and that no cut can shorten
-  the count, are only tested.
+  the number of trips' rows that were read, faulty or not.
 
-That a new notice starts from what the worker was told is checked on every call.
+Each notice follows its worker's last collected one, and starts from what they were told. Where it
+starts from is checked on every call.
 
 ## What's only tested
-- Reading the roster, and so that a sort or a cut cancels nothing. Rosters of 5 to 103 trips are cut
-  at every byte, with the count in different places, and one is shuffled.
-- Whose each row is, and so that a correction cancels nothing and nobody gets a namesake's trips.
-  Besides examples, that's tried on random runs of edits among a few names, numbers and addresses.
-- That half of a sort is refused, before and after a restart, and that an upgrade sends nothing.
+- Reading the roster, finding its faulty rows and refusing it when the count's check fails, and so
+  that a sort or a cut cancels nothing. Rosters of 5 to 103 trips are cut at every byte, with the
+  count in different places, and one is shuffled.
+- Whose each row is, and their latest name, number and address. So it's only tested that a
+  correction cancels nothing, and that no notice or reminder has somebody else's trips. Besides
+  examples, that's tried on random runs of edits among a few names, numbers and addresses.
+  REVIEWS.md has cases where it fails.
+- That half of a sort is refused, before and after a restart. REVIEWS.md has two cases where it
+  isn't.
+- Which saves count as shuffling, and which withdrawn changes are remembered.
+- Telling a collected notice from a withdrawn one, and taking back untrue ones after a disk failure.
+- That `collect` checks against the latest roster, and prints the words of the notice that it took.
+- That a failed print, a kill or a power cut leads to a repeat, that two runs of `collect` never
+  have the same notice, and that a signal can't come between the move and the print.
+- That an upgrade keeps each trip's details, replaces outdated notices and sends nothing new.
 - When a save has finished, the options and their defaults, local dates, status.txt, and the
   words of notices and reminders, including the mark on a repeat.
-- That a reminder disturbs no wait, and has what was collected or corrected while it waited.
+- How `remind` compares WORKER, that a number comes first, and that it refuses several workers and
+  serves one. Also that it disturbs no wait, and knows of the latest collections and corrections.
 - The loops that hand each step's result to the next, and the moves of the files. That includes the
   rule that a notice is never both collected and withdrawn, and that no crash of the watcher loses
   or repeats one.
