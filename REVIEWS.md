@@ -106,3 +106,106 @@ README.md or NOTES.md names each of these gaps. I saw each happen, and each coul
     while status.txt said "Everybody has been told."
 11. **Is it all right that your own sender can take an undone change while the watcher is down?**
     Ann got the wrong seat, and a correction only once the watcher was started.
+
+## 9 Jan 2027, second review, at 0b5bb19
+
+The code is as it was for the review above, so its bugs stand and aren't repeated here.
+
+### What I tried
+All of it was on the built program, with real files.
+
+- 600 upgrades from three older versions (b8f7388, ee064e1 and 16da5f7), after random edits and with
+  or without waiting notices. None held a worker, and all but four sent only real news.
+  Those four sent New and Cancelled for a name that had just been corrected, as the older version
+  would have.
+- About 300 kills, I/O errors and full disks, each at one rename, sync, removal or listing made by
+  `watch` or `collect`. Each change was still told once, and any second printing was marked.
+- A faulty row together with a correction, cells in the wrong columns, capitals in other languages,
+  and notes that look like the count.
+- Midnight with a notice waiting, a roster that's kept open or leased, a slow reader, `nohup`, a log
+  that can't be written, and each folder as a link. Also lost files in state/, and no collected/.
+- A million blank rows, and 16,000 blank columns. Each took about a second.
+
+I didn't try real power cuts, another user's files or a network disk.
+
+### Bugs, worst first
+Each starts as those above do, with the same roster, options and two collected notices.
+
+**1. A row whose cells have slipped one column cancels its worker's trip.**
+- Input: in a spreadsheet, delete Ann's number with "shift cells left". Her row is saved as
+  `Ann Berg,+47 111,OUT,2027-01-10,1A,`.
+- Right: she's held, and hears nothing. The row names her and has a bad date (README.md), and "my
+  own faulty row never cancels my trip" (NOTES.md rule 8).
+- Seen: status.txt holds `Ann Berg (+47 111)` for the date "1A", while `Ann Berg (417)` gets
+  `Cancelled: OUT` at +47 111. With the default options that takes a minute. If the numbers are
+  deleted that way on every row, under their heading, the whole crew is cancelled.
+
+**2. Correcting a held worker's name cancels her trip, if the row has no number.**
+- Input: in three saves, clear Ann's number, make her date `10/01/2027`, and make her Anne Berg.
+- Right: she stays held. She keeps her number (README.md), and neither a corrected name nor her own
+  faulty row may cancel her trip (rules 8 and 10). Without the bad date, she is held.
+- Seen: `Anne Berg` is held, and `Ann Berg (417)` gets `Cancelled: OUT`. The same happens to a
+  second trip whose number was never filled in, if its date is `TBC` when its name is corrected.
+
+**3. Two corrections in two saves cancel the trip, if the roster is kept open.**
+- Input: keep the roster open for writing, as by `exec 3>> crew/roster.csv`. In place, save Ann's
+  name as Anne Berg, and three seconds later save her number as 471.
+- Right: nothing is sent (rule 10), as when the file isn't kept open. README.md says to "correct one
+  thing in each save", and this isn't among its cases in which saves count as one.
+- Seen: `New: OUT` for `Anne Berg (471)`, and after it `Cancelled: OUT` for `Ann Berg (417)`, both
+  to +47 111.
+
+**4. If collected/ is on another disk, one notice is sent for ever and the rest never are.**
+- Input: replace crew/collected with a link to a folder on another disk, such as an archive. Change
+  both seats, and run `collect` twenty times.
+- Right: each notice is printed once, as with a link on the same disk. Or else `collect` fails
+  before it prints any. README.md gives a repeat only for a failed print, a kill or a power cut.
+- Seen: every run prints Ann's notice whole, as a repeat after the first time. It then exits with 1
+  and "the two are on different disks". Bob's notice never leaves the outbox.
+
+**5. Putting a Turkish name in capitals cancels its trips.**
+- Input: add `Ali Işık,,+47 555,OUT,2027-01-10,3C`, and tell him. Then save his name as `ALİ IŞIK`.
+- Right: nothing is sent, since case doesn't matter in workers' or trips' names (NOTES.md).
+- Seen: he gets `New: OUT`, and after it `Cancelled: OUT`. A trip `Gidiş` that's retyped as `GİDİŞ`
+  is cancelled and announced too, and `remind` for `ALİ IŞIK` doesn't find `Ali Işık`.
+
+**6. The upgrade loses the number and address of a worker whose name was once corrected.**
+- Input: under 16da5f7, Ann has also been told of a trip that's now over. Correct her to Anne Berg
+  on both rows, and collect. Stop the watcher, delete her rows, and start this version.
+- Right: the cancellation is for `Anne Berg (417)` at +47 111. She was only ever told that number
+  and that address, so she starts with them (NOTES.md). She does if her name was never corrected.
+- Seen: it has no number and no `Send to` line, and status.txt gives no warning.
+
+**7. A private note that says "Trips" stops all notices.**
+- Input: add a `#notes` column, and a row that has only `Trips` in that column. Or put the column
+  first, and write `Trips` in it on a trip's row.
+- Right: the note is ignored, as any other is (README.md and NOTES.md).
+- Seen: the roster is refused, since that row "should be the only TRIPS row".
+
+### For the owner to decide
+README.md or NOTES.md gives each of these rules. I saw each happen, and each could hurt somebody.
+The numbers go on from the list above.
+
+12. **Should a namesake with no number, and another address, take over somebody who has left?**
+    Delete Bob's row, so that his cancellation waits. Add a new Bob Shaw at +47 999, and fill in his
+    number later. He got the first Bob's cancellation, and had his trip and seat in a reminder. The
+    first Bob was never told.
+13. **Should a new trip with a past date pass in silence?** I typed tomorrow as 2026-01-10, which is
+    easily done in January. Nothing was posted, and status.txt said "Everybody has been told."
+14. **Should a cancellation lose its address along with the row?** Ann's address was only on her
+    coming trip, and she had a past one too. When the coming one was deleted, its cancellation had
+    no `Send to` line, and status.txt didn't list her under `No address:`.
+15. **Should an address be believed on a faulty row?** Ann's cells slipped one column to the right,
+    which held her. The row was then deleted, and her cancellation had `Send to: 417`.
+16. **Should a lost ledger be taken for a new office once collected/ has been cleared out?** With
+    state/crew.json still there, the watcher started without a word and began again at notice 1.
+    Ann was told of her trip twice, and Bob, whose row had gone meanwhile, got no cancellation. If
+    it's crew.json that's lost, a cancellation can go to an address that had been corrected.
+17. **Should a notice that's put back in the outbox be reported?** A sender might do that when it
+    can't send one. `collect` never printed it and the watcher never withdrew it, even after an
+    undo. status.txt said "Everybody has been told."
+18. **Should a slip skip the near wait, just because its worker has a near notice waiting?** With
+    Ann's new seat in the outbox, I deleted her row. `collect` printed her cancellation 0.3 s later,
+    despite `--near-wait 5s`. So a row that's cut, saved and pasted can cancel tomorrow's flight.
+19. **Should a mistyped `send to` heading be reported?** With `send to:`, each worker got a
+    `Changed` notice that had no address, and status.txt had no `No address:` list.
