@@ -2213,3 +2213,114 @@ test "there's no reminder on half of a sort, or without the ledger" with scenari
     }
   })
 }
+
+// Tells the workers on these rows of their trips, on Saturday 9 January.
+fn start_on_the_ninth(rows: [Str]) -> HostProcess {
+  move_clock(24h * -51)
+  save_staff(rows)
+  process = start_command(prompt_watch)
+  wait(1s)
+  expect run_command("collect crew").stdout.count("New: ") == rows.size
+  wait(1s)
+  process
+}
+
+fn restart(process: HostProcess) {
+  process.signal(:kill)
+  _ = start_command(prompt_watch)
+  wait(1s)
+}
+
+// Whether status.txt lists that worker as held for that row.
+fn is_held_for(label: Str, row: Int) -> Bool {
+  status_page().cut_text("Held by a faulty row:\n").1?.contains("  {label}: row {row} ") == true
+}
+
+fn expect_no_news_from(rows: [Str]) {
+  save_staff(rows)
+  expect outbox_files().is_empty() and status_page() == all_told
+}
+
+const ann_slipped = "Ann Berg,+47 111,OUT,2027-01-10,1A,"
+const seat_5d = "\nChanged: OUT\n  date: Sun 10 Jan 2027\n  seat: 5D (was 2B)\n"
+const out_is_off = "\nCancelled: OUT\n  was on Sun 10 Jan 2027\n"
+
+test "a row whose cells have slipped holds its worker, even across a restart" with scenarios {
+  at_the_office(() => {
+    process = start_on_the_ninth([ann_10th, bob_10th])
+    bob = bob_10th.replace("2B", "5D")
+    save_staff([ann_slipped, bob])
+    heading = "To: Bob Shaw (522)\nNotice 3, which follows notice 2\nSend to: +47 222\n"
+    expect run_command("collect crew") == CommandResult { stdout: "{heading}{seat_5d}\n" }
+    expect is_held_for("Ann Berg (417)", 2)
+    restart(process)
+    expect outbox_files().is_empty() and is_held_for("Ann Berg (417)", 2)
+    expect_no_news_from([ann_10th, bob])
+  })
+}
+
+test "if every row slips, everybody is held" with scenarios {
+  at_the_office(() => {
+    _ = start_on_the_ninth([ann_10th, bob_10th])
+    save_staff([ann_slipped, "Bob Shaw,+47 222,OUT,2027-01-10,2B,"])
+    expect outbox_files().is_empty()
+    expect is_held_for("Ann Berg (417)", 2) and is_held_for("Bob Shaw (522)", 3)
+    expect_no_news_from([ann_10th, bob_10th])
+  })
+}
+
+test "a second trip whose row has slipped is only cancelled when the row is deleted"
+    with scenarios {
+  at_the_office(() => {
+    _ = start_on_the_ninth([ann_10th, bob_10th, "Ann Berg,417,+47 111,HOME,2027-01-30,5A"])
+    save_staff([ann_10th, bob_10th, "Ann Berg,+47 111,HOME,2027-01-30,5A,"])
+    expect outbox_files().is_empty() and is_held_for("Ann Berg (417)", 4)
+    save_staff([ann_10th, bob_10th])
+    heading = "To: Ann Berg (417)\nNotice 3, which follows notice 1\nSend to: +47 111\n"
+    expect move_all_out() == "{heading}\nCancelled: HOME\n  was on Sat 30 Jan 2027\n"
+  })
+}
+
+test "a bad date on a row that's plainly one namesake's doesn't hold the other" with scenarios {
+  at_the_office(() => {
+    _ = start_on_the_ninth([ann_10th, bob_10th, "Bob Shaw,902,+47 999,OUT,2027-01-10,3C"])
+    save_staff([ann_10th, "Bob Shaw,902,+47 999,OUT,TBC,3C"])
+    expect status_page() == """
+      Waiting in the outbox:
+        Bob Shaw (522): OUT
+      Held by a faulty row:
+        Bob Shaw (902): row 3 has "TBC" where a date such as 2027-01-31 should be
+
+      """
+    heading = "To: Bob Shaw (522)\nNotice 4, which follows notice 2\nSend to: +47 222\n"
+    expect run_command("collect crew") == CommandResult { stdout: "{heading}{out_is_off}\n" }
+  })
+}
+
+test "a new name, number and address in one save hand a trip to somebody else" with scenarios {
+  at_the_office(() => {
+    _ = start_on_the_ninth([ann_10th, bob_10th])
+    save_staff(["Dan Eide,533,+47 444,OUT,2027-01-10,1A", bob_10th])
+    dan = "To: Dan Eide (533)\nNotice 3\nSend to: +47 444\n"
+    ann = "To: Ann Berg (417)\nNotice 4, which follows notice 1\nSend to: +47 111\n"
+    expect move_all_out()
+      == "{dan}\nNew: OUT\n  date: Sun 10 Jan 2027\n  seat: 1A\n{ann}{out_is_off}"
+  })
+}
+
+test "correcting the name on a row that has a bad date and no number cancels nothing"
+    with scenarios {
+  at_the_office(() => {
+    first = ann_10th.replace("+47 111", each("+47 111", ""))
+    _ = start_on_the_ninth([first, bob_10th])
+    var row = copy first
+    for (from, to) in [("417", ""), ("2027-01-10", "10/01/2027"), ("Ann", "Anne")] {
+      row = row.replace(from, to)
+      save_staff([row, bob_10th])
+    }
+
+    expect outbox_files().is_empty() and is_held_for("Ann Berg (417)", 2)
+    save_staff([first.replace("Ann", "Anne"), bob_10th])
+    expect outbox_files().is_empty() and status_page().starts_with(all_told)
+  })
+}
