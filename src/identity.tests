@@ -13,8 +13,10 @@ fn sheet_of(rows: [Str]) -> List<Row> {
   roster.parse(file).rows catch problem { panic("{problem.message()}") }
 }
 
-fn Desk.save(edit self, rows: [Str]) {
-  var crew = identify(sheet_of(rows), @crew, @told)
+fn Desk.save(edit self, rows: [Str]) { @accept(sheet_of(rows)) }
+
+fn Desk.accept(edit self, take rows: List<Row>) {
+  var crew = identify(rows, @crew, @told)
   roster.fill_in_held_plans(edit crew, @crew)
   @crew = crew
 }
@@ -356,4 +358,75 @@ test "whatever came before, correcting one thing about a numbered worker moves n
       }
     }
   })
+}
+
+// A roster's headings, then two rows of Ann's, one of Bob's and one of Cat's. The columns are in
+// any order, and the number or the address may be missing.
+fn random_grid(edit rng: random.Rng) -> List<List<Str>> {
+  var columns: List<List<Str>> = [
+    ["worker", "Ann", "Ann", "Bob", "Cat"],
+    ["trip", "out", "home", "out", "out"],
+    ["date", "2027-03-11", "2027-03-25", "2027-03-11", "2027-03-11"],
+    ["seat", "1A", "5A", "2B", "3C"],
+  ]
+  if rng.below(4) > 0 { columns.push(["staff number", "417", "417", "x 522", "633"]) }
+  if rng.below(4) > 0 {
+    columns.push(["send to", "0047 111", "0047 111", "bob@rig.example", "+47 555"])
+  }
+
+  rng.shuffle(edit columns)
+  List.filled_by(5, row => columns.map(column => column[row]))
+}
+
+// Returns none if the roster is refused.
+fn rows_of(grid: [List<Str>]) -> List<Row>? {
+  file = "{grid.map(cells => cells.join(",")).join("\n")}\nTRIPS,{grid.size - 1}\n"
+  roster.parse(file).rows catch _ { none }
+}
+
+// As a spreadsheet deletes or inserts a cell.
+fn slip(cells: [Str], at: Size, is_leftward: Bool) -> List<Str> {
+  if is_leftward {
+    cells[..at] + cells[at + 1..] + [""]
+  } else {
+    cells[..at] + [""] + cells[at..cells.size - 1]
+  }
+}
+
+fn cells_under(wanted: [Str], headings: [Str], cells: [Str]) -> List<Text> {
+  wanted.filter_map(heading => headings.find(heading).map(at => copy cells[at]))
+}
+
+// Whether a row that has slipped still shows whose it was, as README.md's Limits ask.
+fn shows_its_worker(headings: [Str], was: [Str], now: [Str]) -> Bool {
+  personal: List<Str> = ["worker", "staff number", "send to"]
+  own = cells_under(personal, headings, was)
+  cells_under(personal, headings, now).any(cell => own.has(cell))
+    or cells_under(["trip", "date"], headings, now).has(own[0])
+}
+
+test "whichever cells slip, a faulty row holds just its worker, and moves nobody's trips" (
+  seed: Int,
+) {
+  var rng = random.new(seed), desk = Desk {}
+  grid = random_grid(edit rng)
+  desk.accept(rows_of(grid) else panic("it's sound"))
+  desk.tell()
+  sound = copy desk.crew
+
+  (at, is_leftward, last) = (each(0..grid[0].size), each(false, true), each(1..=3))
+  var slipped = copy grid
+  for row in 1..=last { slipped[row] = slip(grid[row], at, is_leftward) }
+  rows = rows_of(slipped) else return
+  if rows[0].entry is :sound(_) or not shows_its_worker(grid[0], grid[1], slipped[1]) { return }
+
+  for _ in 0..2 {
+    desk.accept(rows)
+    expect roster.has_same_plans(desk.crew, sound)
+    held = roster.held_workers(desk.crew)
+    expect held.has("ann") and held.has("bob") == (last == 3) and not held.has("cat")
+  }
+
+  desk.accept(rows_of(grid) else panic("it's sound"))
+  expect roster.has_same_plans(desk.crew, sound) and roster.held_workers(desk.crew).is_empty()
 }
