@@ -20,7 +20,8 @@
 7. Every notice that `collect` takes gets printed whole, by that run or a later one, and any second
    printing is marked as a repeat. None is repeated while a running `collect` has it in hand, or if
    another sender moved it.
-8. Somebody else's bad date never holds up my notice, and my own faulty row never cancels my trip.
+8. A bad date on a row that's plainly somebody else's never holds up my notice. A faulty row that
+   could be mine, by its name, number or address, never cancels my trip or tells me of it twice.
 9. A refused roster leaves no notice waiting while the watcher runs, and no change is lost by that.
 10. Once I have a staff number, correcting just my name, my number or my address never cancels my
     trip or tells me of it twice.
@@ -62,7 +63,8 @@
   - A row with no number has a trip of a namesake whose number has just left the roster, and doesn't
     have the address of the one who is still there. Or a new number that would take over its worker
     has a row for the same trip.
-  - A numbered worker's row that had no number gets a name that nobody has, with no other change.
+  - A numbered worker's row that had no number gets a name that nobody has. Its trip's name and its
+    address stay the same, and the rest of it does too or is faulty.
 - While it's in doubt whose a row is, those who could be meant keep the name, number and address
   that they had.
 - Somebody who has no rows and was never told anything is forgotten once another worker has their

@@ -2,15 +2,15 @@
 part of identity
 
 // The faulty row that holds each group of rows, and each remembered worker.
-type Doubts { groups: Map<Tag, FaultyRow> = Map(), workers: Map<Text, FaultyRow> = Map() }
+type Doubts = Map<Lead, FaultyRow>
 
 fn Census.doubts(self) -> Doubts {
   // A name, with the address that those who could be meant must have, if that's known.
-  var doubts = Doubts {}, suspects = Map<(Text, Text?), FaultyRow>()
+  var doubts = @mistyped_rows(), suspects = Map<(Text, Text?), FaultyRow>()
   clues = Clues { shared_names: @shared_names(), takers: @takers() }
   for tag, group in @groups {
     row = @fault_in(tag, group, clues) else continue
-    doubts.groups[tag] = row
+    doubts[Lead.group(tag)] = row
     for listing in group {
       is_vouched_for = @is_vouched_for(listing)
       if is_vouched_for and listing.who.address is none { continue }
@@ -24,7 +24,7 @@ fn Census.doubts(self) -> Doubts {
     row = suspects.get((who.name_key(), none))
       else suspects.get((who.name_key(), copy who.address))
       else continue
-    doubts.workers[key] = row
+    doubts[Lead.worker(key)] = row
   }
 
   @doubt_respelled_rows(edit doubts, clues)
@@ -32,15 +32,47 @@ fn Census.doubts(self) -> Doubts {
   // A worker and their rows are in doubt together.
   for tag, group in @groups {
     owner = @owner(tag, group)
-    row = copy (doubts.groups.get(tag)
+    row = copy (doubts.get(Lead.group(tag))
       else suspects.get((copy group[0].name, none))
-      else (if owner is some(key) { doubts.workers.get(key) } else { none })
+      else (if owner is some(key) { doubts.get(Lead.worker(key)) } else { none })
       else continue)
-    doubts.groups[tag] = row
-    if owner is some(key) { doubts.workers[key] = row }
+    doubts[Lead.group(tag)] = row
+    if owner is some(key) { doubts[Lead.worker(key)] = row }
   }
 
   doubts
+}
+
+// A row with a bad date or no trip may have its other cells wrong too.
+fn Census.mistyped_rows(self) -> Doubts {
+  var doubts = Doubts(), links = Links()
+  for tag, group in @groups {
+    for listing in group {
+      row = listing.first_faulty_row() else continue
+      owner = @owner(tag, group)
+      if owner is some(key) and listing.is_plainly(@earlier[key].who) { continue }
+      if links.is_empty() { links = @links() }
+      if leads_elsewhere(@leads_from(listing), owner, links) {
+        _ = doubts.get_or_insert(:group(tag), row)
+      }
+    }
+  }
+
+  spread(edit doubts, links)
+  doubts
+}
+
+fn Listing.first_faulty_row(self) -> FaultyRow? {
+  for row in @rows {
+    if row.entry is :faulty(fault, _) { return FaultyRow { number: row.number, fault } }
+  }
+
+  none
+}
+
+// A name alone isn't enough, since it may be a namesake's or have slipped from another column.
+fn Listing.is_plainly(self, who: Person) -> Bool {
+  @fits(who) and (@number is not none or @who.address is not none)
 }
 
 // Whether the listing has the number and the name that a worker had in the last roster.
@@ -168,8 +200,8 @@ fn Census.is_coming(self, trip: read Trip?) -> Bool {
   trip is some(known) and known.date >= @told.today
 }
 
-// All that a row with no number says, besides its worker's name.
-type Nameless = (Text, Trip, Text?)
+// All that a row with no number says, besides its worker's name. A faulty row has no Trip.
+type Nameless = (Text, Trip?, Text?)
 
 // A numbered worker's row that has no number would go to a new person, if its name were corrected.
 fn Census.doubt_respelled_rows(self, edit doubts: Doubts, clues: Clues) {
@@ -182,7 +214,9 @@ fn Census.doubt_respelled_rows(self, edit doubts: Doubts, clues: Clues) {
       trip = worker.plans.get(name) else continue
       is_kept = tags.any(tag => @groups.get(tag) is some(group) and has_trip_named(group, name))
       if is_kept or not @is_coming(trip) { continue }
-      lost.get_or_insert((copy name, copy trip, copy address), []).push(key)
+      for said in [some(copy trip), none] {
+        lost.get_or_insert((copy name, copy said, copy address), []).push(key)
+      }
     }
   }
 
@@ -191,12 +225,12 @@ fn Census.doubt_respelled_rows(self, edit doubts: Doubts, clues: Clues) {
     if tag is not :name(_) or not @known_as(group[0].name).is_empty() { continue }
     for listing in group {
       for row in listing.rows {
-        :sound(trip) = row.entry else continue
-        edit keys = lost.get((copy row.trip_name, copy trip, copy row.who.address)) else continue
+        trip: Trip? = if row.entry is :sound(its) { its } else { none }
+        edit keys = lost.get((copy row.trip_name, trip, copy row.who.address)) else continue
         for key in keys {
           fault = RowFault.either(@earlier[key].who.label(), row.who.name)
-          _ = doubts.workers.get_or_insert(key, FaultyRow { number: row.number, fault })
-          _ = doubts.groups.get_or_insert(tag, FaultyRow { number: row.number, fault })
+          _ = doubts.get_or_insert(:worker(key), FaultyRow { number: row.number, fault })
+          _ = doubts.get_or_insert(:group(tag), FaultyRow { number: row.number, fault })
         }
 
         keys.truncate(1)  // They're all held now, and one is enough to name.

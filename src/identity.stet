@@ -1,8 +1,9 @@
 // Decides whose each row of the roster is. A worker keeps one key whatever is corrected about them,
 // so their account and their waits never have to move.
-part doubts
+part doubts, leads
 
 import time { Date }
+import unicode
 import ./people { Person }
 import ./plans { Trip }
 import ./roster { FaultyRow, Roster, Row, RowFault, Worker }
@@ -150,14 +151,15 @@ fn Census.assign(self) -> (Roster, Map<Person, Text>) {
   var crew = Roster(), keys = Map<Person, Text>()
 
   // Nothing is learned about a worker who's in doubt, so the doubt lasts until it's mended.
-  for key, row in doubts.workers {
+  for lead, row in doubts {
+    :worker(key) = lead else continue
     Worker { who, standing, .. } = @earlier[key]
     crew[key] = Worker { who, standing, faulty_rows: [row] }
   }
 
   for tag, group in @groups {
     owner = @owner(tag, group)
-    if doubts.groups.get(tag) is some(row) {
+    if doubts.get(Lead.group(tag)) is some(row) {
       for listing in group {
         if owner is some(key) and listing.is_surely(@earlier[key], row.fault) {
           keys[listing.who] = key
@@ -185,11 +187,16 @@ fn Census.assign(self) -> (Roster, Map<Person, Text>) {
 
 // Whether these rows are a held worker's own, in spite of the fault that holds them.
 fn Listing.is_surely(self, worker: Worker, fault: RowFault) -> Bool {
-  who = worker.who
   worker.standing == :listed
-    and @name == who.name_key()
+    and @fits(worker.who)
+    and (@number is not none or fault is not :either(_, _))
+}
+
+// Whether all that these rows say of their worker is true of that person.
+fn Listing.fits(self, who: Person) -> Bool {
+  @name == who.name_key()
+    and (@number is none or @number == who.number_key())
     and (@who.address is none or @who.address == who.address)
-    and if @number is none { fault is not :either(_, _) } else { @number == who.number_key() }
 }
 
 // Somebody who has only a name needs no more than their account says, if they have one.

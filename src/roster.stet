@@ -14,7 +14,7 @@ import ./plans { Detail, Plans, Trip }
 // A trip's row. `who` is just what the row says, which may not be all that's known of its worker.
 pub data Row { number: Int, who: Person, trip_name: Text, entry: Entry }
 
-pub type Entry = sound(Trip) | faulty(RowFault)
+pub type Entry = sound(Trip) | faulty(fault: RowFault, date: Text)
 
 pub data Sheet { rows: List<Row>, has_send_to: Bool }
 
@@ -337,7 +337,7 @@ fn Columns.row_of(self, cells: [Text], number: Int) -> Row {
     address: if @send_to is some(at) and not cells[at].is_empty() { cells[at] } else { none },
   }
 
-  entry = Entry.sound(@trip_in(cells)) catch fault { Entry.faulty(fault) }
+  entry = Entry.sound(@trip_in(cells)) catch fault { Entry.faulty(fault, cells[@date]) }
   Row { number, who, trip_name: unicode.upper(cells[@trip]), entry }
 }
 
@@ -359,7 +359,7 @@ pub fn Worker.add_row(edit self, take row: Row) {
   }
 
   fault = match take entry {
-    :faulty(its) => its
+    :faulty(its, _) => its
     :sound(trip) if @plans.has(trip_name) or @doubtful_trips.has(trip_name) => {
       @repeated_trips.push(trip_name)
       RowFault.repeated_trip(who.name, trip_name, trip)
