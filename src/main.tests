@@ -2324,3 +2324,19 @@ test "correcting the name on a row that has a bad date and no number cancels not
     expect outbox_files().is_empty() and status_page().starts_with(all_told)
   })
 }
+
+test "a row that's given another worker's name holds both, if it still has its own address"
+    with scenarios {
+  at_the_office(() => {
+    // The row gives Bob either a second address or a second trip named OUT.
+    (trip, bob) = each(("HOME", copy bob_10th), ("OUT", bob_10th.replace("+47 222", "")))
+    first = ann_10th.replace("OUT", if trip == "OUT" { "HOME" } else { "OUT" })
+    second = "Ann Berg,,+47 111,{trip},2027-01-30,5A"
+    _ = start_on_the_ninth([first, bob, second])
+    save_staff([first, bob, second.replace("Ann Berg", "Bob Shaw")])
+    expect outbox_files().is_empty()
+    expect is_held_for("Ann Berg (417)", 4) and is_held_for("Bob Shaw (522)", 4)
+    save_staff([first, bob, second])
+    expect outbox_files().is_empty() and status_page().starts_with(all_told)
+  })
+}
