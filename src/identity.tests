@@ -251,12 +251,18 @@ fn cell(choice: Int) -> Text {
   if choice == 0 { "" } else { "{choice}" }
 }
 
+// No address reads like a number, so that nobody is held for a slip that these edits never make.
+fn address_cell(choice: Int) -> Text {
+  if choice == 0 { "" } else { "+{choice}" }
+}
+
 fn Line.trip(self) -> Str {
   if @is_home { "HOME" } else { "OUT" }
 }
 
 fn Desk.save_lines(edit self, lines: [Line]) {
-  rows = lines.map(line => "N{line.name},{cell(line.number)},{cell(line.address)},{line.trip()}")
+  rows =
+    lines.map(line => "N{line.name},{cell(line.number)},{address_cell(line.address)},{line.trip()}")
   @save(rows.map(row => row[..]))
 }
 
@@ -303,7 +309,7 @@ test "neither the order of the rows nor a restart changes whose they are" (seed:
 fn Line.could_be(self, who: Person) -> Bool {
   who.name == "N{@name}"
     and (@number == 0 or who.number == cell(@number))
-    and (@address == 0 or who.address == cell(@address))
+    and (@address == 0 or who.address == address_cell(@address))
 }
 
 test "nobody is given a trip from a row with another name, number or address" (seed: Int) {
@@ -429,4 +435,51 @@ test "whichever cells slip, a faulty row holds just its worker, and moves nobody
 
   desk.accept(rows_of(grid) else panic("it's sound"))
   expect roster.has_same_plans(desk.crew, sound) and roster.held_workers(desk.crew).is_empty()
+}
+
+// Whether the lines alone show that this one is faulty: its number has two names, or its name has
+// two addresses or one trip twice, and no second number to tell them apart.
+fn is_faulty(line: Line, lines: [Line]) -> Bool {
+  namesakes = lines.filter(other => other.name == line.name)
+  has_one_number =
+    Set.of(namesakes.map(other => other.number).filter(number => number != 0)).size <= 1
+  has_two_names =
+    line.number != 0 and lines.any(other => other.number == line.number and other.name != line.name)
+  has_two_addresses = Set.of(namesakes.map(other => other.address).filter(its => its != 0)).size > 1
+  has_repeat = namesakes.count(other => other.is_home == line.is_home) > 1
+  has_two_names or (has_one_number and (has_two_addresses or has_repeat))
+}
+
+// Says which of the name, the number and the address are that person's.
+fn Line.matches(self, who: Person) -> [Bool; 3] {
+  [who.name == "N{@name}", who.number == cell(@number), who.address == address_cell(@address)]
+}
+
+// Whether the line has something of theirs that it doesn't plainly have from somebody else.
+fn Line.could_mean(self, key: Text, crew: Roster) -> Bool {
+  var theirs = @matches(crew[key].who)
+  for other, worker in crew {
+    shared = @matches(worker.who)
+    if other == key or worker.standing == :stray or shared.count(is_same => is_same) < 2 {
+      continue
+    }
+
+    for at in 0..3 { theirs[at] = theirs[at] and not shared[at] }
+  }
+
+  theirs.has(true)
+}
+
+test "whatever came before, a faulty row cancels no trip of anybody whom it could mean" (
+  seed: Int,
+) {
+  at_each_save(seed, (before, lines) => {
+    desk = before.after(lines)
+    for line in lines.filter(its => is_faulty(its, lines)) {
+      for key, worker in before.crew {
+        if worker.standing == :stray or not line.could_mean(key, before.crew) { continue }
+        expect roster.is_held(desk.crew, key) or worker.plans.is_empty()
+      }
+    }
+  })
 }
