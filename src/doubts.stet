@@ -5,66 +5,72 @@ part of identity
 type Doubts = Map<Lead, FaultyRow>
 
 fn Census.doubts(self) -> Doubts {
-  // A name, with the address that those who could be meant must have, if that's known.
-  var doubts = @mistyped_rows(), suspects = Map<(Text, Text?), FaultyRow>()
+  var doubts = Doubts()
   clues = Clues { shared_names: @shared_names(), takers: @takers() }
   for tag, group in @groups {
     row = @fault_in(tag, group, clues) else continue
     doubts[Lead.group(tag)] = row
-    for listing in group {
-      is_vouched_for = @is_vouched_for(listing)
-      if is_vouched_for and listing.who.address is none { continue }
-      address = if is_vouched_for { copy listing.who.address } else { none }
-      _ = suspects.get_or_insert((copy listing.name, address), row)
-    }
-  }
+    if @owner(tag, group) is some(key) { doubts[Lead.worker(key)] = row }
 
-  for key in @known {
-    who = @earlier[key].who
-    row = suspects.get((who.name_key(), none))
-      else suspects.get((who.name_key(), copy who.address))
-      else continue
-    doubts[Lead.worker(key)] = row
+    // These faults can be in the address, so it doesn't tell one namesake from another.
+    for listing in group {
+      if not @is_vouched_for(listing) { _ = doubts.get_or_insert(cell_lead(listing.name), row) }
+    }
   }
 
   @doubt_respelled_rows(edit doubts, clues)
+  mistyped = @mistyped_listings()
+  if doubts.is_empty() and mistyped.is_empty() { return doubts }
 
-  // A worker and their rows are in doubt together.
-  for tag, group in @groups {
-    owner = @owner(tag, group)
-    row = copy (doubts.get(Lead.group(tag))
-      else suspects.get((copy group[0].name, none))
-      else (if owner is some(key) { doubts.get(Lead.worker(key)) } else { none })
-      else continue)
-    doubts[Lead.group(tag)] = row
-    if owner is some(key) { doubts[Lead.worker(key)] = row }
-  }
-
-  doubts
-}
-
-// A row with a bad date or no trip may have its other cells wrong too.
-fn Census.mistyped_rows(self) -> Doubts {
-  var doubts = Doubts(), links = Links()
-  for tag, group in @groups {
-    for listing in group {
-      row = listing.first_faulty_row() else continue
-      owner = @owner(tag, group)
-      if owner is some(key) and listing.is_plainly(@earlier[key].who) { continue }
-      if links.is_empty() { links = @links() }
-      if leads_elsewhere(@leads_from(listing), owner, links) {
-        _ = doubts.get_or_insert(:group(tag), row)
-      }
-    }
+  links = @links()
+  for Mistyped { tag, owner, leads, row } in mistyped {
+    if leads_elsewhere(leads, owner, links) { _ = doubts.get_or_insert(:group(tag), row) }
   }
 
   spread(edit doubts, links)
   doubts
 }
 
-fn Listing.first_faulty_row(self) -> FaultyRow? {
+// A row with a bad date, or with no trip or a repeated one, may have its other cells wrong too.
+type Mistyped { tag: Tag, owner: Text?, leads: List<Lead>, row: FaultyRow }
+
+// Returns the first such row of each listing that isn't plainly one worker's.
+fn Census.mistyped_listings(self) -> List<Mistyped> {
+  var found = List<Mistyped>()
+  for tag, group in @groups {
+    (owner, repeats) = (@owner(tag, group), repeated_trips(group))
+    for listing in group {
+      if owner is some(key) and listing.is_plainly(@earlier[key].who) { continue }
+      row = listing.first_faulty_row(repeats) else continue
+      found.push(Mistyped { tag, owner, leads: @leads_from(listing), row })
+    }
+  }
+
+  found
+}
+
+fn repeated_trips(group: Group) -> Set<Str> {
+  var seen = Set<Str>(), repeats = Set<Str>()
+  for listing in group {
+    for row in listing.rows {
+      if not seen.add(row.trip_name) { repeats.add(row.trip_name) }
+    }
+  }
+
+  repeats
+}
+
+// Each row of a repeated trip counts, since their order doesn't say which is the wrong one.
+fn Listing.first_faulty_row(self, repeats: Set<Str>) -> FaultyRow? {
   for row in @rows {
-    if row.entry is :faulty(fault, _) { return FaultyRow { number: row.number, fault } }
+    fault = match row.entry {
+      :faulty(its, _) => copy its
+      :sound(trip) if repeats.has(row.trip_name) =>
+        RowFault.repeated_trip(row.who.name, row.trip_name, trip)
+      :sound(_) => continue
+    }
+
+    return FaultyRow { number: row.number, fault }
   }
 
   none

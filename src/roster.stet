@@ -94,7 +94,8 @@ pub fn sign_of_half_sort(roster: Roster, earlier: Roster, has_missed_saves: Bool
     for row in worker.faulty_rows {
       :repeated_trip(_, name, trip) = row.fault else continue
       repeat = (worker.who.name_key(), copy name)
-      if repeats[repeat] <= (earlier_repeats.get(repeat) else 0) { continue }
+      count = repeats.get(repeat) else continue  // The row that holds them is somebody else's.
+      if count <= (earlier_repeats.get(repeat) else 0) { continue }
       if earlier.get(key)?.plans.get(name) == trip { return row }
       if is_unknown and worker.plans.get(name) == trip { return row }
     }
