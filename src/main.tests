@@ -2340,3 +2340,20 @@ test "a row that's given another worker's name holds both, if it still has its o
     expect outbox_files().is_empty() and status_page().starts_with(all_told)
   })
 }
+
+test "numbers that are pasted a row out tell nobody anything, whether they're put back or kept"
+    with scenarios {
+  at_the_office(() => {
+    _ = start_on_the_ninth([ann_10th, bob_10th])
+    bob_523 = bob_10th.replace("522", "523")
+    save_staff([ann_10th.replace("417", "522"), bob_523])
+    expect outbox_files().is_empty()
+    expect is_held_for("Ann Berg (417)", 2) and is_held_for("Bob Shaw (522)", 2)
+    if each(false, true) { return expect_no_news_from([ann_10th, bob_10th]) }
+
+    expect_no_news_from([ann_10th, bob_523])
+    save_staff([ann_10th, bob_523.replace("2B", "5D")])
+    expect move_all_out()
+      == "To: Bob Shaw (523)\nNotice 3, which follows notice 2\nSend to: +47 222\n{seat_5d}"
+  })
+}
