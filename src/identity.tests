@@ -6,9 +6,15 @@ import ./status
 // The rosters that a watcher has accepted, on the 10th of March.
 type Desk { crew: Roster = Map(), told: Told = Told { today: march(10) } }
 
-// Each row is a name, a number, an address, and then a trip's name unless that's OUT.
+// Each row is a name, a number, an address, and then a trip's name unless that's OUT. A question
+// mark at its end gives it a bad date.
 fn sheet_of(rows: [Str]) -> List<Row> {
-  lines = rows.map(row => "{row}{if row.count(",") == 2 { ",out" } else { "" }},2027-03-11\n")
+  lines = rows.map(row => {
+    trip = if row.count(",") == 2 { ",out" } else { "" }
+    date = if row.ends_with("?") { "TBC" } else { "2027-03-11" }
+    "{row.trim_suffix("?")}{trip},{date}\n"
+  })
+
   file = "worker,staff number,send to,trip,date\n{lines.join("")}TRIPS,{rows.size}\n"
   roster.parse(file).rows catch problem { panic("{problem.message()}") }
 }
@@ -219,7 +225,7 @@ test "a trip can still be handed to somebody else, and a namesake be given a new
 }
 
 // There are few of each, so that they often clash. A zero is a blank cell.
-data Line { name: Int, number: Int, address: Int, is_home: Bool }
+data Line { name: Int, number: Int, address: Int, is_home: Bool, has_bad_date: Bool = false }
 
 // Adds, deletes or retypes a few rows.
 fn edit_at_random(edit lines: List<Line>, edit rng: random.Rng) {
@@ -237,6 +243,7 @@ fn edit_at_random(edit lines: List<Line>, edit rng: random.Rng) {
       continue
     }
 
+    if rng.below(12) == 0 { lines[at].has_bad_date = not lines[at].has_bad_date }
     match rng.below(5) {
       0 => lines[at].name = new.name
       1 => lines[at].number = new.number
@@ -261,8 +268,11 @@ fn Line.trip(self) -> Str {
 }
 
 fn Desk.save_lines(edit self, lines: [Line]) {
-  rows =
-    lines.map(line => "N{line.name},{cell(line.number)},{address_cell(line.address)},{line.trip()}")
+  rows = lines.map(line => {
+    mark = if line.has_bad_date { "?" } else { "" }
+    "N{line.name},{cell(line.number)},{address_cell(line.address)},{line.trip()}{mark}"
+  })
+
   @save(rows.map(row => row[..]))
 }
 
@@ -437,8 +447,8 @@ test "whichever cells slip, a faulty row holds just its worker, and moves nobody
   expect roster.has_same_plans(desk.crew, sound) and roster.held_workers(desk.crew).is_empty()
 }
 
-// Whether the lines alone show that this one is faulty: its number has two names, or its name has
-// two addresses or one trip twice, and no second number to tell them apart.
+// Whether the lines alone show that this one is faulty: it has a bad date, its number has two
+// names, or its name has two addresses or one trip twice and no second number to tell them apart.
 fn is_faulty(line: Line, lines: [Line]) -> Bool {
   namesakes = lines.filter(other => other.name == line.name)
   has_one_number =
@@ -447,7 +457,7 @@ fn is_faulty(line: Line, lines: [Line]) -> Bool {
     line.number != 0 and lines.any(other => other.number == line.number and other.name != line.name)
   has_two_addresses = Set.of(namesakes.map(other => other.address).filter(its => its != 0)).size > 1
   has_repeat = namesakes.count(other => other.is_home == line.is_home) > 1
-  has_two_names or (has_one_number and (has_two_addresses or has_repeat))
+  line.has_bad_date or has_two_names or (has_one_number and (has_two_addresses or has_repeat))
 }
 
 // Says which of the name, the number and the address are that person's.
@@ -479,6 +489,22 @@ test "whatever came before, a faulty row cancels no trip of anybody whom it coul
       for key, worker in before.crew {
         if worker.standing == :stray or not line.could_mean(key, before.crew) { continue }
         expect roster.is_held(desk.crew, key) or worker.plans.is_empty()
+      }
+    }
+  })
+}
+
+test "whatever came before, nobody who is held is told of their trips as somebody new" (seed: Int) {
+  at_each_save(seed, (before, lines) => {
+    desk = before.after(lines)
+    for key, worker in desk.crew {
+      is_new = before.crew.get(key)?.standing != :listed and not before.told.accounts.has(key)
+      if not is_new or worker.standing != :listed or roster.is_held(desk.crew, key) { continue }
+      for held in roster.held_workers(desk.crew) {
+        was = before.crew.get(held) else continue
+        expect was.standing != :listed
+          or was.who.name != worker.who.name
+          or people.differ(was.who.address, worker.who.address)
       }
     }
   })
