@@ -77,6 +77,7 @@ These rows are faulty, and hold every worker who could be meant:
 A faulty row's cells may have slipped, so it holds everybody whose name, number or address is in any
 of those three columns, or whose name is its trip or its date. But if two of the three agree on one
 worker, those two hold nobody else. So a bad date on a row that's plainly Bob's holds only him.
+A new number waits too, if it has the name of somebody in doubt and not a different address.
 
 A missing address holds nothing up. While the roster has `send to`, status.txt ends by listing each
 worker who has a coming trip and none, under `No address:`.

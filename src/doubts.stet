@@ -23,8 +23,8 @@ fn Census.doubts(self) -> Doubts {
   if doubts.is_empty() and mistyped.is_empty() { return doubts }
 
   links = @links()
-  for Mistyped { tag, owner, leads, row } in mistyped {
-    if leads_elsewhere(leads, owner, links) { _ = doubts.get_or_insert(:group(tag), row) }
+  for suspect in mistyped {
+    if suspect.is_in_doubt(links) { _ = doubts.get_or_insert(:group(suspect.tag), suspect.row) }
   }
 
   spread(edit doubts, links)

@@ -210,6 +210,20 @@ test "a number that's corrected to that of a namesake who has left holds both, a
   expect desk.held() == "Bob (1)|Bob (2)" and roster.has_same_plans(desk.crew, sound)
 }
 
+test "a second row that slips holds its worker, though the first was taken for somebody else's" {
+  var desk = told_of(["Ann,1,a|Ann,a,home,2027-03-25?"])
+  desk.save(rows_in("Ann,a,out,2027-03-11?|Ann,a,home,2027-03-25?"))
+  expect roster.is_held(desk.crew, "ann")
+}
+
+test "judging the same rows again holds the same workers, though one has had no sound row before" {
+  var desk = told_of(["Ann,1,a?|Bob,,b"])
+  for _ in 0..2 {
+    desk.save(rows_in("Cat,3,a|Ann,1,a|Ann,,b,home"))
+    expect desk.held() == "Ann (1)|Bob" and desk.trips_of("cat") == ["OUT"]
+  }
+}
+
 test "a trip can still be handed to somebody else, and a namesake be given a new one" {
   (before, rows, expected) = each(
     ("Ann,1,", "Cat,,", "ann=Ann (1),,|cat=Cat,,OUT"),

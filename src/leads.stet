@@ -30,9 +30,18 @@ fn Census.links(self) -> Links {
     }
 
     // A worker and their rows are in doubt together.
-    if @owner(tag, group) is some(key) {
+    owner = @owner(tag, group)
+    if owner is some(key) {
       links[rows].push(:worker(key))
       links.get_or_insert(:worker(key), []).push(rows)
+      if @earlier[key].standing == :listed { continue }
+    }
+
+    // These may be a namesake's rows with a new number, while their old one is on a faulty row.
+    for key in @known_as(group[0].name) {
+      if not people.differ(address_of(group), @earlier[key].who.address) {
+        links.get_or_insert(:worker(key), []).push(rows)
+      }
     }
   }
 
@@ -45,8 +54,7 @@ fn Census.leads_from(self, listing: Listing) -> List<Lead> {
   var keys = copy @known_as(listing.name), leads = List<Lead>(), loose = copy cells
   if listing.number is some(number) and @by_number.get(number) is some(key) { keys.push(key) }
   for key in keys {
-    // Somebody who has never had a sound row may only be an earlier slip.
-    if @earlier[key].plans.is_empty() and not @told.accounts.has(key) { continue }
+    if @may_be_a_slip(key) { continue }
     own = cells_of(@earlier[key].who)
     if cells.count(cell => own.has(cell)) < 2 { continue }
     leads.push(:worker(key))
@@ -57,6 +65,11 @@ fn Census.leads_from(self, listing: Listing) -> List<Lead> {
   loose + listing.rows.flat_map(row => @named_in_error(row))
 }
 
+// A row that had slipped when it was first saved reads as a new number, which has no sound row.
+fn Census.may_be_a_slip(self, key: Text) -> Bool {
+  @earlier[key].who.number is not none and not @told.accounts.has(key) and not @has_coming_trip(key)
+}
+
 // Returns the workers whose name has slipped into the row's trip or its date.
 fn Census.named_in_error(self, row: Row) -> List<Lead> {
   :faulty(_, date) = row.entry else return []
@@ -64,11 +77,16 @@ fn Census.named_in_error(self, row: Row) -> List<Lead> {
   keys.map(key => Lead.worker(key))
 }
 
-// Whether these lead straight to a remembered worker besides `owner`.
-fn leads_elsewhere(leads: [Lead], owner: Text?, links: Links) -> Bool {
-  leads.any(lead => match lead {
-    :worker(key) => owner != key
-    :cell(_) => (links.get(lead) else []).any(next => next is :worker(key) and owner != key)
+// Whether the row could be a remembered worker's besides its owner's, or other rows could be
+// theirs.
+fn Mistyped.is_in_doubt(self, links: Links) -> Bool {
+  if @owner is some(key) and links[Lead.worker(key)].any(rows => rows != :group(@tag)) {
+    return true
+  }
+
+  @leads.any(lead => match lead {
+    :worker(key) => @owner != key
+    :cell(_) => (links.get(lead) else []).any(next => next is :worker(key) and @owner != key)
     :group(_) => false
   })
 }
