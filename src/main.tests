@@ -2357,3 +2357,45 @@ test "numbers that are pasted a row out tell nobody anything, whether they're pu
       == "To: Bob Shaw (523)\nNotice 3, which follows notice 2\nSend to: +47 222\n{seat_5d}"
   })
 }
+
+// The ways in which Ann's first correction may be followed by a second, before both are undone.
+type Detour = direct | by_restart | by_a_waiting_notice
+
+test "undoing two corrections in one save is no news" with scenarios {
+  at_the_office(() => {
+    process = start_on_the_ninth([ann_10th, bob_10th])
+    (from, to) = each(("Ann", "Anne"), ("111", "333"))
+    expect_no_news_from([ann_10th.replace(from, to), bob_10th])
+    corrected = ann_10th.replace(from, to).replace("417", "471")
+    expect_no_news_from([corrected, bob_10th])
+    match each(Detour.all) {
+      :direct => {}
+      :by_restart => restart(process)
+      :by_a_waiting_notice => save_staff([corrected.replace("1A", "9F"), bob_10th])
+    }
+
+    next = 3 + outbox_files().size
+    expect_no_news_from([ann_10th, bob_10th])
+    save_staff([ann_10th.replace("1A", "4C"), bob_10th])
+    heading = "To: Ann Berg (417)\nNotice {next}, which follows notice 1\nSend to: +47 111\n"
+    change = "\nChanged: OUT\n  date: Sun 10 Jan 2027\n  seat: 4C (was 1A)\n"
+    expect run_command("collect crew") == CommandResult { stdout: "{heading}{change}\n" }
+  })
+}
+
+test "it's the last collected notice that an undo goes back to, and no earlier one" with scenarios {
+  at_the_office(() => {
+    _ = start_on_the_ninth([ann_10th, bob_10th])
+    save_staff([ann_10th.replace("Ann", "Anne"), bob_10th])
+    told = "Anne Berg,471,+47 111,OUT,2027-01-10,4C"
+    save_staff([told, bob_10th])
+    expect move_all_out().starts_with("To: Anne Berg (471)\nNotice 3, which follows notice 1\n")
+    renamed = told.replace("Anne", "Annie")
+    for row in [copy renamed, renamed.replace("471", "9"), copy told] {
+      expect_no_news_from([row, bob_10th])
+    }
+
+    save_staff([ann_10th, bob_10th])
+    expect waiting_text().contains("New: OUT") and waiting_text().contains("Cancelled: OUT")
+  })
+}
