@@ -523,3 +523,50 @@ test "whatever came before, nobody who is held is told of their trips as somebod
     }
   })
 }
+
+// Retypes one thing on all the lines of one worker, who is picked by where they are in `owners`.
+fn correct_at_random(take lines: List<Line>, owners: [Text], edit rng: random.Rng) -> List<Line> {
+  key = owners[rng.below(owners.size)]
+  (correction, choice) = (Correction.all[rng.below(3)], rng.below(6))
+  for at, edit line in lines {
+    if owners[at] != key { continue }
+    match correction {
+      :name => line.name = choice
+      :number => line.number = choice
+      :address => line.address = choice
+    }
+  }
+
+  lines
+}
+
+fn Desk.is_calm_since(self, told: Desk) -> Bool {
+  roster.held_workers(@crew).is_empty() and roster.has_same_plans(@crew, told.crew)
+}
+
+fn Desk.owner_of(self, line: Line) -> Text {
+  fits = @crew.filter((_, worker) => worker.plans.has(line.trip()) and line.could_be(worker.who))
+  fits.keys().first() else panic("nobody is held, so each line has a worker")
+}
+
+test "whatever came before, and whatever has been corrected since, the told roster is no news" (
+  seed: Int,
+) {
+  set_time_limit(120s)
+  var rng = random.new(seed)
+  at_each_save(seed, (before, lines) => {
+    var told = before.after(lines)
+    if lines.is_empty() or not roster.held_workers(told.crew).is_empty() { return }
+    told.tell()
+    owners = lines.map(line => told.owner_of(line))
+    var desk = copy told, corrected = copy lines
+    for _ in 0..8 {
+      edited = correct_at_random(corrected, owners, edit rng)
+      later = desk.after(edited)
+      if not later.is_calm_since(told) { continue }
+      desk = later
+      corrected = edited
+      expect desk.after(lines).is_calm_since(told)
+    }
+  })
+}
