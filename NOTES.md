@@ -30,6 +30,8 @@
 12. Restarting the watcher never turns half of a sort into a cancellation.
 13. My reminder has only my own trips, and has my latest name, number and address.
 14. Asking for a reminder changes no notice, no notice's number and no wait.
+15. Undoing corrections, back to the name, number and address on my last collected notice, is no
+    news.
 
 ## Other rules
 - Nobody is taken to know the first roster, so the first notices list every coming trip as new.
@@ -64,7 +66,10 @@
     have the address of the one who is still there. Or a new number that would take over its worker
     has a row for the same trip.
   - A numbered worker's row that had no number gets a name that nobody has. Its trip's name and its
-    address stay the same, and the rest of it does too or is faulty.
+    address stay the same, and the rest of it does too or is faulty. So it is if the name is only
+    on another worker's last collected notice.
+  - A row goes back to a worker's last collected notice with one of their coming trips, while their
+    other rows stay corrected, or somebody else has that number.
 - While it's in doubt whose a row is, those who could be meant keep the name, number and address
   that they had.
 - Somebody who has no rows and was never told anything is forgotten once another worker has their

@@ -63,6 +63,8 @@ number or address is neither news nor shuffling. A notice that has the old ones 
   their number. So the column can be filled in gradually, or deleted.
 - A new number takes over a worker of that name who had none, or whose number has left the roster,
   unless it brings a different address from one that they had. Otherwise it's a new person.
+- Rows that go back to the name, number and address on a worker's last collected notice are theirs
+  again, however many corrections that undoes.
 - A worker's address is the one on their rows, ignoring blank cells. Somebody with no rows left
   keeps their latest name, number and address.
 
@@ -236,9 +238,11 @@ The roster doesn't say what an edit was meant as, so:
   three columns, and their name isn't its trip or its date. Their trip is then cancelled.
 - A stranger's name typed over a numbered worker's reads as a correction, even with a new address.
   To hand a trip to somebody else, change the number too.
-- A new number together with a new name, or with a new address, reads as a new person. So correct
-  one thing in each save. Saves count as one while the watcher is down, the roster is refused or
-  it's in doubt whose that worker's rows are.
+- A new number together with a new name, or with a new address, reads as a new person, unless it
+  goes back to a last collected notice. So correct one thing in each save. Saves count as one while
+  the watcher is down, the roster is refused or it's in doubt whose that worker's rows are.
+- A row that reads both as one worker now is, and as another was last told, stays with the first,
+  unless the first one's rows go back too.
 - A namesake with a new number reads as a correction if the first has no number in the roster, and
   they don't have two different addresses.
 - A row that's given another worker's name and has no number, or is given their name and number,
@@ -251,7 +255,9 @@ The roster doesn't say what an edit was meant as, so:
   rows of the one who got the notices, and then add the other's. Until the first has been told
   of that, their reminder has every trip that the older version told them of.
 
-An older version can't read a ledger that has a staff number or an address in it.
+An older version can't read a ledger that has a staff number or an address in it. An older
+version's ledger only says whom the last posted notice was for, so that stands in for the last
+collected one until the next is collected.
 
 A ledger that's put back from a backup knows nothing of later notices. It uses their numbers again,
 and won't withdraw those that are still in the outbox, so stop the watcher, collect them and clear

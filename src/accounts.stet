@@ -11,6 +11,7 @@ pub type Account {
   name: Text,
   staff_number: Text? = none,
   send_to: Text? = none,
+  collected_as: Person? = none,  // as on the last one that was collected, if they've changed since
   pub readonly told: Plans = Map(),
   pub readonly last_collected: Int? = none,
   pub readonly posted: Notice? = none,
@@ -37,6 +38,11 @@ pub fn Account.holder(self) -> Person {
   Person { name: @name, number: @staff_number, address: @send_to }
 }
 
+// Returns who the last collected notice was for.
+pub fn Account.last_addressee(self) -> Person? {
+  if @last_collected is none { none } else { @collected_as else @holder() }
+}
+
 pub fn Account.post(edit self, number: Int, to: Person, changes: Changes) {
   require @posted is none, leads_on_from(@told, changes)
 
@@ -44,7 +50,9 @@ pub fn Account.post(edit self, number: Int, to: Person, changes: Changes) {
   claim identical(@told, old @told) and @last_collected == old @last_collected
   claim @posted is some(notice) and notice.number == number and identical(notice.changes, changes)
   claim @posted is some(notice) and notice.addressee() == to
+  claim @holder() == to and @last_addressee() == (old self).last_addressee()
 
+  if to != @holder() { @collected_as = @last_addressee() }
   @name = to.name
   @staff_number = to.number
   @send_to = to.address
@@ -82,6 +90,7 @@ pub fn Account.upgrade(edit self) {
 
 pub fn Account.mark_withdrawn(edit self) {
   claim identical(@told, old @told) and @last_collected == old @last_collected and @posted is none
+  claim @last_addressee() == (old self).last_addressee()
 
   @posted = none
 }
@@ -94,7 +103,7 @@ pub fn Account.mark_collected(edit self, today: Date) {
   require @posted is not none
 
   // They now know what the notice said, and every other coming or recent trip is as they knew it.
-  claim @posted is none
+  claim @posted is none and @last_addressee() == (old self).holder()
   claim if old @posted is some(notice) {
     @last_collected == notice.number
       and every name, change in notice.changes { @told.get(name) == change.now }
@@ -117,4 +126,5 @@ pub fn Account.mark_collected(edit self, today: Date) {
   @told.retain((_, trip) => time.days_between(trip.date, today) <= days_remembered)
   @told = plans.after_hearing(@told, notice.changes)
   @last_collected = notice.number
+  @collected_as = none
 }

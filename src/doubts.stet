@@ -19,6 +19,7 @@ fn Census.doubts(self) -> Doubts {
   }
 
   @doubt_respelled_rows(edit doubts, clues)
+  @doubt_unsure_undos(edit doubts, clues)
   mistyped = @mistyped_listings()
   if doubts.is_empty() and mistyped.is_empty() { return doubts }
 
@@ -214,13 +215,9 @@ fn Census.doubt_respelled_rows(self, edit doubts: Doubts, clues: Clues) {
   var lost = Map<Nameless, List<Text>>()
   for key in @known {
     worker = @earlier[key]
-    number = worker.who.number_key() else continue
-    tags = [Tag.number(number)] + (clues.takers.get(key) else [])
     for (name, address) in worker.unnumbered_rows {
-      trip = worker.plans.get(name) else continue
-      is_kept = tags.any(tag => @groups.get(tag) is some(group) and has_trip_named(group, name))
-      if is_kept or not @is_coming(trip) { continue }
-      for said in [some(copy trip), none] {
+      if not @is_losing(key, name, clues) { continue }
+      for said in [some(copy worker.plans[name]), none] {
         lost.get_or_insert((copy name, copy said, copy address), []).push(key)
       }
     }
@@ -228,21 +225,43 @@ fn Census.doubt_respelled_rows(self, edit doubts: Doubts, clues: Clues) {
 
   if lost.is_empty() { return }
   for tag, group in @groups {
-    if tag is not :name(_) or not @known_as(group[0].name).is_empty() { continue }
-    for listing in group {
+    if not @has_unknown_name(tag, group) { continue }
+    for listing in group.filter(its => its.number is none) {
       for row in listing.rows {
         trip: Trip? = if row.entry is :sound(its) { its } else { none }
         edit keys = lost.get((copy row.trip_name, trip, copy row.who.address)) else continue
         for key in keys {
           fault = RowFault.either(@earlier[key].who.label(), row.who.name)
-          _ = doubts.get_or_insert(:worker(key), FaultyRow { number: row.number, fault })
-          _ = doubts.get_or_insert(:group(tag), FaultyRow { number: row.number, fault })
+          doubt_both(edit doubts, key, tag, FaultyRow { number: row.number, fault })
         }
 
         keys.truncate(1)  // They're all held now, and one is enough to name.
       }
     }
   }
+}
+
+// Whether the rows' name is nobody's, or is only somebody's through an undo.
+fn Census.has_unknown_name(self, tag: Tag, group: Group) -> Bool {
+  if @owner(tag, group) is some(key) and @undos.sure.get(key) is some(undo) {
+    return undo.now.name_key() != group[0].name
+  }
+
+  tag is :name(name) and @known_as(name).is_empty()
+}
+
+// Whether it's a coming trip of a numbered worker's, and none of their rows has it any more.
+fn Census.is_losing(self, key: Text, trip: Text, clues: Clues) -> Bool {
+  worker = @earlier[key]
+  number = worker.who.number_key() else return false
+  tags = [Tag.number(number)] + (clues.takers.get(key) else [])
+  @is_coming(worker.plans.get(trip))
+    and not tags.any(tag => @groups.get(tag) is some(group) and has_trip_named(group, trip))
+}
+
+fn doubt_both(edit doubts: Doubts, key: Text, tag: Tag, row: FaultyRow) {
+  _ = doubts.get_or_insert(:worker(key), row)
+  _ = doubts.get_or_insert(:group(tag), row)
 }
 
 fn Census.label_of(self, number: Text) -> Text {

@@ -1,6 +1,6 @@
 // Decides whose each row of the roster is. A worker keeps one key whatever is corrected about them,
 // so their account and their waits never have to move.
-part doubts, leads
+part doubts, leads, undos
 
 import time { Date }
 import unicode
@@ -10,7 +10,12 @@ import ./roster { FaultyRow, Roster, Row, RowFault, Worker }
 
 // What the ledger says of each worker who has an account.
 pub data Told { today: Date, accounts: Map<Text, Summary> = Map() }
-pub data Summary { name: Text, has_coming_trip: Bool }
+
+pub data Summary {
+  name: Text,
+  has_coming_trip: Bool,
+  addressee: Person? = none,  // as on their last collected notice
+}
 
 // The rows that say just the same about who their worker is. `name` and `number` are for comparing.
 type Listing { who: Person, name: Text, number: Text?, rows: List<read Row> }
@@ -22,7 +27,8 @@ type Tag = number(Text) | name(Text)
 type Group = List<Listing>
 
 type Census {
-  earlier: read Roster,
+  earlier: read Roster,  // with the undos applied
+  undos: read Undos,
   told: read Told,
   // The keys of the workers who are remembered.
   known: Set<Text> = Set(),
@@ -35,7 +41,11 @@ type Census {
 
 // Returns the workers on these rows, and then those from `earlier` who have none left.
 pub fn identify(take rows: List<Row>, earlier: Roster, told: Told) -> Roster {
-  var (crew, keys) = Census.of(rows, earlier, told).assign()
+  listings = listings_in(rows)
+  named = listings.group_by(listing => copy listing.name)
+  undos = Undos.of(named, earlier, told)
+  restored = undos.applied_to(earlier)
+  var (crew, keys) = Census.of(listings, restored else earlier, undos, told).assign()
   var stray_trips = Set<(Text, Text)>()
   for row in take rows {
     edit worker = crew[keys[row.who]]
@@ -56,8 +66,7 @@ pub fn identify(take rows: List<Row>, earlier: Roster, told: Told) -> Roster {
   crew
 }
 
-fn Census.of(rows: [Row], earlier: Roster, told: Told) -> Census {
-  var census = Census { earlier, told }
+fn listings_in(rows: [Row]) -> List<Listing> {
   var listings = Map<Person, Listing>()
   for row in rows {
     who = row.who
@@ -68,13 +77,18 @@ fn Census.of(rows: [Row], earlier: Roster, told: Told) -> Census {
     listings[who].rows.push(row)
   }
 
-  for _, listing in listings {
+  listings.values()
+}
+
+fn Census.of(listings: [Listing], earlier: Roster, undos: Undos, told: Told) -> Census {
+  var census = Census { earlier, undos, told }
+  for listing in listings {
     number = listing.number else continue
     census.numbers_named.get_or_insert(listing.name, Set()).add(number)
   }
 
-  census.index_known_workers(Set.of(listings.filter_map((_, listing) => copy listing.number)))
-  for (_, listing) in take listings.into_list() {
+  census.index_known_workers(Set.of(listings.filter_map(listing => copy listing.number)))
+  for listing in listings {
     census.groups.get_or_insert(census.tag_of(listing), []).push(listing)
   }
 
@@ -153,8 +167,8 @@ fn Census.assign(self) -> (Roster, Map<Person, Text>) {
   // Nothing is learned about a worker who's in doubt, so the doubt lasts until it's mended.
   for lead, row in doubts {
     :worker(key) = lead else continue
-    Worker { who, standing, .. } = @earlier[key]
-    crew[key] = Worker { who, standing, faulty_rows: [row] }
+    who = @undos.sure.get(key)?.now else @earlier[key].who
+    crew[key] = Worker { who, standing: @earlier[key].standing, faulty_rows: [row] }
   }
 
   for tag, group in @groups {

@@ -31,7 +31,11 @@ fn Desk.tell(edit self) {
   for key, worker in @crew {
     has_coming_trip = not worker.plans.is_empty()
     if worker.faulty_rows.is_empty() and (has_coming_trip or @told.accounts.has(key)) {
-      @told.accounts[key] = Summary { name: worker.who.name, has_coming_trip }
+      @told.accounts[key] = Summary {
+        name: worker.who.name,
+        has_coming_trip,
+        addressee: worker.who,
+      }
     }
   }
 }
@@ -222,6 +226,61 @@ test "judging the same rows again holds the same workers, though one has had no 
     desk.save(rows_in("Cat,3,a|Ann,1,a|Ann,,b,home"))
     expect desk.held() == "Ann (1)|Bob" and desk.trips_of("cat") == ["OUT"]
   }
+}
+
+test "two corrections that are undone a row at a time cancel nothing" {
+  var desk = told_of(["Ann,1,a|Ann,1,a,home"])
+  for rows in ["Anne,1,a|Anne,1,a,home", "Anne,7,a|Anne,7,a,home"] { desk.save(rows_in(rows)) }
+  for _ in 0..2 {
+    desk.save(rows_in(each("Ann,1,a|Anne,7,a,home", "Anne,7,a|Ann,1,a,home")))
+    expect desk.held() == "Anne (7)"
+  }
+
+  desk.save(rows_in("Ann,1,a|Ann,1,a,home"))
+  expect desk.held() == "" and desk.summary() == "ann=Ann (1),a,HOME OUT"
+}
+
+test "a row with no number that's given the name on another's last notice may only be respelled" {
+  var desk = told_of(["Ann,1,a|Bob,2,a,home"])
+  for rows in ["Ann,,a|Rob,2,a,home", "Ann,,a", "Bob,,a"] { desk.save(rows_in(rows)) }
+  expect desk.held() == "Ann (1)|Rob (2)"
+}
+
+test "an undo is told from a newcomer who has the old name and number" {
+  (before, corrected, rows, expected) = each(
+    ("Ann,,a", "Ann,1,a;Anne,1,a", "Ann,,a", "ann=Ann (1),a,OUT"),
+    (
+      "Ann,1,a|Ann,,,home",
+      "Ann,7,a|Ann,,,home;Ann,7,b|Ann,,,home",
+      "Ann,1,a|Ann,,,home",
+      "ann=Ann (1),a,HOME OUT",
+    ),
+    (
+      "Ann,,a|Bob,2,b",
+      "Ann,,a|Bob,7,b;Ann,2,a|Bob,7,b;Anne,2,a|Bob,7,b",
+      "Ann,,a|Bob,2,b",
+      "ann=Ann,a,OUT|bob=Bob (2),b,OUT",
+    ),
+    (
+      "Ann,1,|Bob,,,home",
+      "Cy,1,|Bob,2,,home;Cy,1,|Ann,2,,home;Bob,1,|Ann,2,,home",
+      "Ann,1,|Bob,,,home",
+      "ann=Ann (1),,OUT|bob=Bob (2),,HOME",
+    ),
+    ("Ann,1,a", "Anne,1,a;Anne,7,a;", "Ann,1,a", "ann=Ann (1),a,OUT"),
+    ("Ann,1,a", "Anne,1,a;Anne,7,a", "Ann,1,b", "ann 2=Ann (1),b,OUT|ann=Anne (7),a,"),
+    ("Ann,1,a", "Dan,1,a;Dan,7,a", "Ann,1,a|Dan,7,a", "ann 2=Ann (1),a,OUT|ann=Dan (7),a,OUT"),
+    (
+      "Bob,1,a|Bob,2,b",
+      "Rob,1,a|Bob,2,b",
+      "Bob,1,a|Bob,2,b",
+      "bob 3=Bob (2),b,OUT|bob=Bob (1),a,OUT",
+    ),
+  )
+  var desk = told_of([before])
+  for step in corrected.split(';') { desk.save(rows_in(step)) }
+  desk.save(rows_in(rows))
+  expect desk.held() == "" and desk.summary() == expected
 }
 
 test "a trip can still be handed to somebody else, and a namesake be given a new one" {
@@ -480,15 +539,15 @@ fn Line.matches(self, who: Person) -> [Bool; 3] {
 }
 
 // Whether the line has something of theirs that it doesn't plainly have from somebody else.
-fn Line.could_mean(self, key: Text, crew: Roster) -> Bool {
-  var theirs = @matches(crew[key].who)
-  for other, worker in crew {
-    shared = @matches(worker.who)
-    if other == key or worker.standing == :stray or shared.count(is_same => is_same) < 2 {
-      continue
+fn Line.could_mean(self, key: Text, desk: Desk) -> Bool {
+  var theirs = @matches(desk.crew[key].who)
+  for other, worker in desk.crew {
+    if other == key or worker.standing == :stray { continue }
+    for who in [copy worker.who, desk.told.accounts.get(other)?.addressee else worker.who] {
+      shared = @matches(who)
+      if shared.count(is_same => is_same) < 2 { continue }
+      for at in 0..3 { theirs[at] = theirs[at] and not shared[at] }
     }
-
-    for at in 0..3 { theirs[at] = theirs[at] and not shared[at] }
   }
 
   theirs.has(true)
@@ -501,7 +560,7 @@ test "whatever came before, a faulty row cancels no trip of anybody whom it coul
     desk = before.after(lines)
     for line in lines.filter(its => is_faulty(its, lines)) {
       for key, worker in before.crew {
-        if worker.standing == :stray or not line.could_mean(key, before.crew) { continue }
+        if worker.standing == :stray or not line.could_mean(key, before) { continue }
         expect roster.is_held(desk.crew, key) or worker.plans.is_empty()
       }
     }
@@ -544,6 +603,14 @@ fn Desk.is_calm_since(self, told: Desk) -> Bool {
   roster.held_workers(@crew).is_empty() and roster.has_same_plans(@crew, told.crew)
 }
 
+// Such a number may be refused to its first holder (README.md, Limits).
+fn Desk.has_passed_on_a_number(self, told: Desk) -> Bool {
+  told.crew.any((key, was) => {
+    was.who.number is not none
+      and @crew.any((other, now) => other != key and now.who.number == was.who.number)
+  })
+}
+
 fn Desk.owner_of(self, line: Line) -> Text {
   fits = @crew.filter((_, worker) => worker.plans.has(line.trip()) and line.could_be(worker.who))
   fits.keys().first() else panic("nobody is held, so each line has a worker")
@@ -566,7 +633,9 @@ test "whatever came before, and whatever has been corrected since, the told rost
       if not later.is_calm_since(told) { continue }
       desk = later
       corrected = edited
-      expect desk.after(lines).is_calm_since(told)
+      undone = desk.after(lines)
+      expect roster.has_same_plans(undone.crew, told.crew)
+      expect undone.is_calm_since(told) or desk.has_passed_on_a_number(told)
     }
   })
 }

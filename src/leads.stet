@@ -19,7 +19,16 @@ fn cells_of(who: Person) -> List<Lead> {
 fn Census.links(self) -> Links {
   var links = Links()
   for key in @known {
-    for cell in cells_of(@earlier[key].who) { links.get_or_insert(cell, []).push(:worker(key)) }
+    var cells = cells_of(@earlier[key].who)
+    if @told.accounts.get(key)?.addressee is some(told) { cells.append(cells_of(told)) }
+
+    // An undo in doubt doesn't stand, so it frees no name or number for anybody else.
+    if @undos.sure.get(key) is some(undo) {
+      cells.append(cells_of(undo.now))
+      links[Lead.worker(key)] = cells_of(Person { ..undo.now, address: none })
+    }
+
+    for cell in cells { links.get_or_insert(cell, []).push(:worker(key)) }
   }
 
   for tag, group in @groups {

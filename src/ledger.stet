@@ -156,7 +156,11 @@ pub fn Ledger.summary(self, today: Date) -> Told {
   var told = Told { today }
   for key, account in @accounts {
     has_coming_trip = account.told.any((_, trip) => trip.date >= today)
-    told.accounts[key] = Summary { name: account.holder().name, has_coming_trip }
+    told.accounts[key] = Summary {
+      name: account.holder().name,
+      has_coming_trip,
+      addressee: account.last_addressee(),
+    }
   }
 
   told

@@ -1,0 +1,107 @@
+// Finds the workers whose corrections have been undone, back to their last collected notice.
+part of identity
+
+// Who a worker is remembered as, who they would be again, and the rows that say so.
+type Undo { now: Person, to: Person, listing: Listing }
+
+// Each is under its worker's key.
+type Undos { sure: Map<Text, Undo> = Map(), unsure: Map<Text, Undo> = Map() }
+
+// The listings, by their names.
+type Listings = Map<Text, List<Listing>>
+
+fn Undos.of(named: Listings, earlier: Roster, told: Told) -> Undos {
+  var undos = Undos {}
+  told_numbers = Set.of(told.accounts.filter_map((_, account) => account.addressee?.number_key()))
+  for key, account in told.accounts {
+    addressee = account.addressee else continue
+    worker = earlier.get(key) else continue
+    undos.sure[key] = undo_of(worker.who, addressee, named, told_numbers) else continue
+  }
+
+  while undos.drop_clashes(named, earlier, told) {}
+
+  // Workers who have been corrected into each other would otherwise swap back, with no edit.
+  sure = undos.sure.values()
+  if sure.all(undo => sure.any(other => undo.listing.fits(other.now))) { undos.sure.clear() }
+  undos
+}
+
+// Looks for rows that read as the worker's last collected notice, and not as they're remembered.
+fn undo_of(now: Person, addressee: Person, named: Listings, told_numbers: Set<Text>) -> Undo? {
+  from named, addressee
+
+  if now == addressee { return none }
+  rows = rows_that_fit(addressee, named)
+  listing = try rows.first_where(its => its.who.address == addressee.address and not its.fits(now))
+
+  // As ever, rows with no number keep the latest, unless another worker may be going back to that.
+  is_kept = rows.all(its => its.number is none)
+    and now.number_key() is some(latest)
+    and not told_numbers.has(latest)
+  number = if is_kept { copy now.number } else { copy addressee.number }
+  Undo { now, to: Person { ..addressee, number }, listing }
+}
+
+fn rows_that_fit(who: Person, named: Listings) -> List<Listing> {
+  (named.get(who.name_key()) else []).filter(listing => listing.fits(who))
+}
+
+// Drops each undo whose number or rows would be somebody else's too, or that would leave some of
+// its worker's rows to nobody. Returns true if there were any, since others may have relied on
+// them.
+fn Undos.drop_clashes(edit self, named: Listings, earlier: Roster, told: Told) -> Bool {
+  if @sure.is_empty() { return false }
+  var holders = Map<Text?, Int>(), crew = Map<Text, List<Person>>()
+  for key, worker in earlier {
+    who = @sure.get(key)?.to else worker.who
+    is_listed = worker.standing == :listed or @sure.has(key)
+    if is_listed or told.accounts.has(key) { holders.increment(who.number_key()) }
+    if is_listed { crew.get_or_insert(who.name_key(), []).push(who) }
+  }
+
+  clashes = @sure.filter((_, undo) => {
+    (undo.to.number is not none and holders[undo.to.number_key()] > 1)
+      or named[undo.listing.name].any(listing => {
+        is_theirs = listing.fits(undo.to)
+        others = listing.count_fits(crew) - if is_theirs { 1 } else { 0 }
+        others > 0 and (is_theirs or listing.number is none)
+      })
+      or rows_that_fit(undo.now, named).any(listing => listing.count_fits(crew) == 0)
+  })
+
+  @sure.retain((key, _) => not clashes.has(key))
+  for key, undo in clashes { @unsure[key] = undo }
+  not clashes.is_empty()
+}
+
+fn Listing.count_fits(self, crew: Map<Text, List<Person>>) -> Size {
+  (crew.get(@name) else []).count(who => @fits(who))
+}
+
+// Returns none if there's nothing to undo, which saves a copy.
+fn Undos.applied_to(self, earlier: Roster) -> Roster? {
+  if @sure.is_empty() { return none }
+  var crew = copy earlier
+  for key, undo in @sure { crew[key].who = undo.to }
+  crew
+}
+
+// An undo that can't stand, as when it's made a row at a time, mustn't hand a trip to somebody
+// else.
+fn Census.doubt_unsure_undos(self, edit doubts: Doubts, clues: Clues) {
+  for key, undo in @undos.unsure {
+    tag = @tag_of(undo.listing)
+    group = @groups[tag]
+    if @owner(tag, group) is some(owner)
+        and (owner == key or undo.listing.fits(@earlier[owner].who)) {
+      continue
+    }
+
+    for listing in group {
+      row = listing.rows.first_where(its => @is_losing(key, its.trip_name, clues)) else continue
+      fault = RowFault.either(undo.now.label(), undo.to.label())
+      doubt_both(edit doubts, key, tag, FaultyRow { number: row.number, fault })
+    }
+  }
+}
