@@ -2399,3 +2399,30 @@ test "it's the last collected notice that an undo goes back to, and no earlier o
     expect waiting_text().contains("New: OUT") and waiting_text().contains("Cancelled: OUT")
   })
 }
+
+// Writes Bob's row over Ann's, in place.
+fn save_half_sort(bob: Str) {
+  start = staff_roster([bob]).cut_text("TRIPS").0
+  main_host().run_function(() => {
+    io.open_to_write("crew/roster.csv").write_at(0, start) catch e { panic("{e}") }
+  })
+}
+
+fn expect_refused_until_sorted() {
+  wait(7s)
+  expect outbox_files().is_empty() and status_page().starts_with("NOTICES HAVE STOPPED")
+  expect_no_news_from([bob_10th, ann_10th])
+}
+
+test "half of a sort is refused after the roster was replaced by a copy" with scenarios {
+  at_the_office(() => {
+    _ = start_on_the_ninth([ann_10th, bob_10th])
+    main_host().run_function(() => {
+      io.save("crew/roster.csv", staff_roster([ann_10th, bob_10th])) catch e { panic("{e}") }
+    })
+
+    wait(1s)
+    save_half_sort(bob_10th)
+    expect_refused_until_sorted()
+  })
+}
