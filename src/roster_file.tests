@@ -165,3 +165,31 @@ test "a sort that dies inside a row and leaves Bob twice cancels nothing, unless
     or roster.held_workers(file.crew).is_empty()
     or ["ann", "bob"].all(key => file.crew.get(key)?.plans.has("OUT") == true)
 }
+
+// Ways to save that change nobody's plans.
+type IdleSave = same_bytes | sorted | padded | removed_and_restored
+
+fn IdleSave.apply(self, edit file: RosterFile, edit order: List<Str>) {
+  if self == :sorted { order.reverse() }
+  if self == :removed_and_restored {
+    io.remove("roster.csv")
+    _ = file.refresh(nobody)
+  }
+
+  io.save("roster.csv", file_with(order) + if self == :padded { "\n" } else { "" })
+}
+
+test "whatever idle saves came before, settled or not, half of a sort cancels nothing" {
+  var file = file_of_four(), order = copy names
+  for _ in 0..2 {
+    each(IdleSave.all).apply(edit file, edit order)
+    editor = io.open_to_write("roster.csv")
+    if each(false, true) { editor.close() }
+    _ = file.refresh(nobody)
+  }
+
+  overwrite(file_with(order.reversed()).lines()[..each(2..=4)].join("\n"))
+  _ = file.refresh(nobody)
+  _ = file.refresh_after(settle_time)
+  expect file.state is :refused(_)
+}
