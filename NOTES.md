@@ -46,7 +46,7 @@
   other rows is, and deleting one counts when they're no longer held. A near wait that began before
   the hold runs on.
 - So that half of a sort cancels nothing, a repeated trip still refuses the roster in one case: the
-  save overwrites the last accepted file in place, keeps its size, repeats one of its rows and
+  save overwrites the last whole roster in place, keeps its size, repeats one of its rows and
   drops a trip of a worker who isn't held. `collect` and `remind` refuse it too, as a restarted
   watcher would.
 - A row with too many or too few cells refuses the roster even if it names a worker. So does one

@@ -28,8 +28,8 @@ pub type RosterFile {
   // The last roster that was accepted. In any other state, it may be out of date.
   pub readonly crew: Roster,
   pub readonly has_send_to: Bool = false,
-  crew_stat: io.Stat? = none,  // how its file looked
-  has_accepted: Bool = false,  // false while `crew` is an earlier run's
+  whole_stat: io.Stat? = none,  // how the file looked when it last held a whole roster
+  has_accepted: Bool = false,   // false while `crew` is an earlier run's
   pub is_crew_saved: Bool = true,
 }
 
@@ -52,10 +52,11 @@ pub fn RosterFile.start_over(edit self, take crew: Roster, told: Told) {
 // somebody's plans.
 pub fn RosterFile.refresh(edit self, told: Told) -> Bool {
   // The bytes are compared, since a quick edit can leave a file's size and time as they were.
+  stat = @stat()
   contents = read_contents(@path)
   if @contents != contents {
     // Any saves may have come since an earlier run, and the last may have overwritten this file.
-    if @crew_stat is none { @crew_stat = @stat() }
+    if @whole_stat is none { @whole_stat = stat }
     @unsettled = @judge(contents, told)
     @told = told
     @contents = contents
@@ -67,6 +68,9 @@ pub fn RosterFile.refresh(edit self, told: Told) -> Bool {
     @told = told
   }
 
+  // A save may put a new file in its place, even one that changes no byte or has yet to settle.
+  if @state is :accepted or @unsettled is some(:whole(_, _)) { @whole_stat = stat }
+
   if not @has_settled() { return false }
   match take @unsettled.take() {
     some(:whole(parsed, has_send_to)) => {
@@ -77,7 +81,6 @@ pub fn RosterFile.refresh(edit self, told: Told) -> Bool {
       @has_accepted = true
       @crew = crew
       @has_send_to = has_send_to
-      @crew_stat = @stat()
       @state = :accepted
       return has_changed
     }
@@ -127,10 +130,10 @@ fn RosterFile.judge(self, contents: Contents, told: Told) -> Verdict {
   :whole(crew, sheet.has_send_to)
 }
 
-// Whether it's still the file that was last accepted, and still the same size.
+// Whether it's still the file that last held a whole roster, and still the same size.
 fn RosterFile.is_overwritten(self) -> Bool {
   @stat() is some(now)
-    and @crew_stat is some(then)
+    and @whole_stat is some(then)
     and now.is_same_file(then)
     and now.size == then.size
 }
