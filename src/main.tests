@@ -2426,3 +2426,16 @@ test "half of a sort is refused after the roster was replaced by a copy" with sc
     expect_refused_until_sorted()
   })
 }
+
+test "half of a sort is refused though the row that it repeats has a bad date" with scenarios {
+  at_the_office(() => {
+    process = start_on_the_ninth([ann_10th, bob_10th])
+    bob = bob_10th.replace("2027-01-10", "10/01/2027")
+    save_staff([ann_10th, bob])
+    is_stopped = each(false, true)
+    if is_stopped { process.signal(:kill) }
+    save_half_sort(bob)
+    if is_stopped { _ = start_command(prompt_watch) }
+    expect_refused_until_sorted()
+  })
+}
