@@ -1,3 +1,4 @@
+import json
 import random
 import system { FakeDisk }
 import tasks
@@ -192,4 +193,81 @@ test "whatever idle saves came before, settled or not, half of a sort cancels no
   _ = file.refresh(nobody)
   _ = file.refresh_after(settle_time)
   expect file.state is :refused(_)
+}
+
+// Sound rows, and a row with each fault that holds a worker.
+const mixed_rows: List<Str> = [
+  "Ann,1,a,out,2027-03-11,1A",
+  "Bob,2,b,out,2027-03-11,2B",
+  "Cat,3,c,out,2027-03-11,3C",
+  "Bob,2,b,home,TBC,2B",
+  "Bob,2,b,,2027-03-25,2B",
+  "Bob,2,b,out,2027-03-11,7F",
+  "Bob,,z,course,2027-03-20,",
+  "Bob,b,spare,2027-03-20,2B,",
+  "Dan,4,d,out,TBC,",
+]
+
+// The rows are all as long, so that a sort can stop between any two.
+fn padded_file(rows: [Text]) -> Text {
+  lines = rows.map(row => "{row.pad_end(32)}\n")
+  "worker,staff number,send to,trip,date,seat\n{lines.join("")}TRIPS,{rows.size}\n"
+}
+
+// What else happens to the roster, besides the sort.
+type Edit = nothing | dates_mended_with_it | seats_changed_unseen
+
+test "whichever rows are faulty, half of a sort cancels nothing, even after a restart" (seed: Int) {
+  var rng = random.new(seed)
+  var rows = mixed_rows[..2].map(row => copy row)
+  for row in mixed_rows[2..] {
+    if rng.below(2) == 0 { rows.push(row) }
+  }
+
+  rng.shuffle(edit rows)
+  io.save("roster.csv", padded_file(rows))
+  var file = RosterFile.new("roster.csv")
+  expect file.refresh(nobody)
+  before = copy file.crew
+
+  match each(Edit.all) {
+    :nothing => {}
+    :dates_mended_with_it => rows = rows.map(row => row.replace("TBC", "2027-03-25"))
+    :seats_changed_unseen => {
+      rows = rows.map(row => row.replace("2B", "5D"))
+      overwrite(padded_file(rows))
+    }
+  }
+
+  rng.shuffle(edit rows)
+  overwrite(padded_file(rows).lines()[..2 + rng.below(rows.size - 1)].join("\n"))
+  if each(false, true) {
+    saved = json.decode_saved<Roster>(json.encode(before)) catch e { panic("{e}") }
+    file = RosterFile.new("roster.csv", saved)
+  }
+
+  _ = file.refresh(nobody)
+  _ = file.refresh_after(settle_time)
+  for key, worker in before {
+    for trip, _ in worker.plans {
+      expect file.state is :refused(_) or file.crew.get(key)?.plans.has(trip) == true
+    }
+  }
+}
+
+test "two faulty rows that only look alike don't hold up another worker's cancellation" {
+  rows = mixed_rows[..2].map(row => copy row)
+  io.save("roster.csv", padded_file(rows))
+  var file = RosterFile.new("roster.csv")
+  expect file.refresh(nobody)
+  overwrite(
+    padded_file(
+      each(
+        ["Bob,2,b,,2027-03-11,2B", "Bob,2,b,,2027-03-11,7F"],
+        ["Bob,2,b,out,2027-03-11,2B", "Bob,2,b,out,TBC,2B"],
+      ).map(row => copy row)
+    )
+  )
+  _ = file.refresh(nobody)
+  expect file.state == :accepted and file.crew["ann"].standing == :departed
 }
