@@ -27,7 +27,8 @@
     trip or tells me of it twice.
 11. My notice never has the trips of a namesake with another number, and `collect` never takes it
     from the outbox with an address that the roster has replaced.
-12. Restarting the watcher never turns half of a sort into a cancellation.
+12. Half of a sort that repeats one worker's row and drops my trip never cancels it, even if that
+    row is faulty, the save before changed nothing or the watcher is restarted.
 13. My reminder has only my own trips, and has my latest name, number and address.
 14. Asking for a reminder changes no notice, no notice's number and no wait.
 15. Undoing corrections, back to the name, number and address on my last collected notice, is no
@@ -46,9 +47,10 @@
   other rows is, and deleting one counts when they're no longer held. A near wait that began before
   the hold runs on.
 - So that half of a sort cancels nothing, a repeated trip still refuses the roster in one case: the
-  save overwrites the last whole roster in place, keeps its size, repeats one of its rows and
-  drops a trip of a worker who isn't held. `collect` and `remind` refuse it too, as a restarted
-  watcher would.
+  save overwrites the last whole roster in place, keeps its size, newly repeats a row and drops a
+  trip of a worker who isn't held. The repeat has to be as it was in the last accepted roster, or
+  be of a trip whose row was faulty there. Any exact copy will do after a restart or a save that
+  never settled. `collect` and `remind` refuse it too, as a restarted watcher would.
 - A row with too many or too few cells refuses the roster even if it names a worker. So does one
   with no name, even if it has a staff number.
 - A worker's near changes share one wait. It isn't served again if their first near notice can't be

@@ -227,9 +227,10 @@ After ten seconds of that, status.txt says `Waiting for the roster to finish sav
 
 A writer that stalls for longer, or dies, is believed if the mix is a valid roster, or has only rows
 that hold their workers. But a mix that repeats one worker's row and drops another's trip, as half
-of a sort does, is refused if it's the size of the last roster that was accepted. When the watcher,
-`collect` or `remind` starts, it can't know what was saved meanwhile, so it refuses such a roster at
-any size.
+of a sort does, is refused if it's the same file and size as the last whole roster. That's so even
+if the row is faulty. The watcher has to have seen the save before, which usually takes a moment.
+When the watcher, `collect` or `remind` starts, it can't know what was saved meanwhile, so it
+refuses such a roster at any size.
 
 The roster doesn't say what an edit was meant as, so:
 

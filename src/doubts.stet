@@ -63,18 +63,7 @@ fn repeated_trips(group: Group) -> Set<Str> {
 
 // Each row of a repeated trip counts, since their order doesn't say which is the wrong one.
 fn Listing.first_faulty_row(self, repeats: Set<Str>) -> FaultyRow? {
-  for row in @rows {
-    fault = match row.entry {
-      :faulty(its, _) => copy its
-      :sound(trip) if repeats.has(row.trip_name) =>
-        RowFault.repeated_trip(row.who.name, row.trip_name, trip)
-      :sound(_) => continue
-    }
-
-    return FaultyRow { number: row.number, fault }
-  }
-
-  none
+  @rows.first_where(row => row.entry is not :sound(_) or repeats.has(row.trip_name))?.as_faulty()
 }
 
 // A name alone isn't enough, since it may be a namesake's or have slipped from another column.

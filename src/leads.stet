@@ -81,7 +81,7 @@ fn Census.may_be_a_slip(self, key: Text) -> Bool {
 
 // Returns the workers whose name has slipped into the row's trip or its date.
 fn Census.named_in_error(self, row: Row) -> List<Lead> {
-  :faulty(_, date) = row.entry else return []
+  :faulty(_, date, _) = row.entry else return []
   keys = @known_as(unicode.name_key(row.trip_name)) + @known_as(unicode.name_key(date))
   keys.map(key => Lead.worker(key))
 }

@@ -14,7 +14,7 @@ import ./plans { Detail, Plans, Trip }
 // A trip's row. `who` is just what the row says, which may not be all that's known of its worker.
 pub data Row { number: Int, who: Person, trip_name: Text, entry: Entry }
 
-pub type Entry = sound(Trip) | faulty(fault: RowFault, date: Text)
+pub type Entry = sound(Trip) | faulty(fault: RowFault, date: Text, details: List<Detail>)
 
 pub data Sheet { rows: List<Row>, has_send_to: Bool }
 
@@ -29,6 +29,7 @@ pub data Worker {
   standing: Standing = :listed,
   plans: Plans = Map(),
   faulty_rows: List<FaultyRow> = [],
+  doubtful_rows: List<Row> = [],      // those that are faulty in themselves, or repeat a trip
   doubtful_trips: Set<Text> = Set(),  // the names of the trips on those rows
   repeated_trips: List<Text> = [],    // a trip's name for each of those rows that repeats it
   // If they have a number, the trip's name and the address on each row that doesn't.
@@ -37,7 +38,7 @@ pub data Worker {
 
 pub Worker is Json {
   skip faulty_rows
-  skip doubtful_trips
+  skip doubtful_rows
 }
 
 pub fn Worker.has_coming_trip(self, today: Date) -> Bool {
@@ -89,19 +90,29 @@ pub fn sign_of_half_sort(roster: Roster, earlier: Roster, has_missed_saves: Bool
   (repeats, earlier_repeats) = (count_repeats(roster), count_repeats(earlier))
   if repeats.is_empty() { return none }
   if not earlier.any((key, worker) => cancels_any(roster, key, worker.plans)) { return none }
+  var were_faulty = Set<(Text, Text)>()
+  for _, worker in earlier {
+    for trip in worker.doubtful_trips { were_faulty.add((worker.who.name_key(), copy trip)) }
+  }
+
   for key, worker in roster {
     is_unknown = has_missed_saves or worker.standing == :stray
-    for row in worker.faulty_rows {
-      :repeated_trip(_, name, trip) = row.fault else continue
-      repeat = (worker.who.name_key(), copy name)
-      count = repeats.get(repeat) else continue  // The row that holds them is somebody else's.
-      if count <= (earlier_repeats.get(repeat) else 0) { continue }
-      if earlier.get(key)?.plans.get(name) == trip { return row }
-      if is_unknown and worker.plans.get(name) == trip { return row }
+    var seen = Set<(Text, Entry)>()
+    for row in worker.doubtful_rows {
+      repeat = (worker.who.name_key(), copy row.trip_name)
+      is_copy = not seen.add((copy row.trip_name, copy row.entry)) or row.is_planned_for(worker)
+      may_be_old =
+        were_faulty.has(repeat) or (earlier.get(key) is some(was) and row.is_planned_for(was))
+      is_new = (repeats.get(repeat) else 0) > (earlier_repeats.get(repeat) else 0)
+      if is_new and (may_be_old or (is_unknown and is_copy)) { return row.as_faulty() }
     }
   }
 
   none
+}
+
+fn Row.is_planned_for(self, worker: Worker) -> Bool {
+  @entry is :sound(trip) and worker.plans.get(@trip_name) == trip
 }
 
 // Counts the repeated rows, by the names of their worker and their trip.
@@ -133,7 +144,7 @@ pub type RowFault =
   | wrong_length
   | empty_cell(column: Text)
   | bad_date(Text)
-  | repeated_trip(worker: Text, name: Text, trip: Trip)
+  | repeated_trip(worker: Text, name: Text)
   | bad_count_row
   | second_name(name: Text, first: Text, first_row: Int)
   | second_address(address: Text, first: Text, first_row: Int)
@@ -161,7 +172,7 @@ fn RowFault.message(self) -> Text {
     :wrong_length => "doesn't have one cell for each heading"
     :empty_cell(column) => "has no {column}"
     :bad_date(text) => "has \"{text}\" where a date such as 2027-01-31 should be"
-    :repeated_trip(worker, name, _) => "gives {worker} a second trip named {name}"
+    :repeated_trip(worker, name) => "gives {worker} a second trip named {name}"
     :bad_count_row => "should be the only TRIPS row, and have just a number after that word"
     :second_name(name, first, row) =>
       "gives one staff number a second name: {name}, where row {row} has {first}"
@@ -338,41 +349,50 @@ fn Columns.row_of(self, cells: [Text], number: Int) -> Row {
     address: if @send_to is some(at) and not cells[at].is_empty() { cells[at] } else { none },
   }
 
-  entry = Entry.sound(@trip_in(cells)) catch fault { Entry.faulty(fault, cells[@date]) }
-  Row { number, who, trip_name: unicode.upper(cells[@trip]), entry }
-}
-
-fn Columns.trip_in(self, cells: [Text]) -> Trip {
-  _ = required(cells[@trip], "trip")
-  date_text = required(cells[@date], "date")
-  date = Date.parse(date_text) else fail RowFault.bad_date(date_text)
   details = @details.filter_map(((column, at)) => {
     if cells[at].is_empty() { none } else { Detail { column, value: cells[at] } }
   })
 
-  Trip { date, details }
+  trip_name = unicode.upper(cells[@trip])
+  date = @date_of_trip(cells) catch fault {
+    return Row { number, who, trip_name, entry: :faulty(fault, cells[@date], details) }
+  }
+
+  Row { number, who, trip_name, entry: :sound(Trip { date, details }) }
+}
+
+fn Columns.date_of_trip(self, cells: [Text]) -> Date {
+  _ = required(cells[@trip], "trip")
+  date_text = required(cells[@date], "date")
+  Date.parse(date_text) else fail RowFault.bad_date(date_text)
 }
 
 pub fn Worker.add_row(edit self, take row: Row) {
-  Row { number, who, trip_name, entry } = take row
-  if who.number is none and @who.number is not none {
-    @unnumbered_rows.add((copy trip_name, copy who.address))
+  if row.who.number is none and @who.number is not none {
+    @unnumbered_rows.add((copy row.trip_name, copy row.who.address))
   }
 
-  fault = match take entry {
-    :faulty(its, _) => its
-    :sound(trip) if @plans.has(trip_name) or @doubtful_trips.has(trip_name) => {
-      @repeated_trips.push(trip_name)
-      RowFault.repeated_trip(who.name, trip_name, trip)
-    }
-    :sound(trip) => {
-      @plans[trip_name] = trip
-      return
-    }
+  is_repeat = @plans.has(row.trip_name) or @doubtful_trips.has(row.trip_name)
+  if row.entry is :sound(_) and not is_repeat {
+    Row { trip_name, entry, .. } = take row
+    if take entry is :sound(trip) { @plans[trip_name] = trip }
+    return
   }
 
-  @faulty_rows.push(FaultyRow { number, fault })
-  @doubtful_trips.add(trip_name)
+  if is_repeat { @repeated_trips.push(row.trip_name) }
+  @faulty_rows.push(row.as_faulty())
+  @doubtful_trips.add(row.trip_name)
+  @doubtful_rows.push(row)
+}
+
+// This is for a row that's faulty in itself, or else repeats a trip.
+pub fn Row.as_faulty(self) -> FaultyRow {
+  fault = match @entry {
+    :faulty(its, _, _) => copy its
+    :sound(_) => RowFault.repeated_trip(@who.name, @trip_name)
+  }
+
+  FaultyRow { number: @number, fault }
 }
 
 fn required(cell: Str, column: Str) -> Str {

@@ -28,8 +28,9 @@ pub type RosterFile {
   // The last roster that was accepted. In any other state, it may be out of date.
   pub readonly crew: Roster,
   pub readonly has_send_to: Bool = false,
-  whole_stat: io.Stat? = none,  // how the file looked when it last held a whole roster
-  has_accepted: Bool = false,   // false while `crew` is an earlier run's
+  whole_stat: io.Stat? = none,    // how the file looked when it last held a whole roster
+  has_accepted: Bool = false,     // false while `crew` is an earlier run's
+  has_missed_saves: Bool = true,  // whether a whole roster may have come and gone since `crew`
   pub is_crew_saved: Bool = true,
 }
 
@@ -43,6 +44,7 @@ pub fn RosterFile.new(path: Path, take crew: Roster = Map()) -> RosterFile {
 pub fn RosterFile.start_over(edit self, take crew: Roster, told: Told) {
   @crew = crew
   @has_accepted = false
+  @has_missed_saves = true
   @state = :being_saved
   @unsettled = @contents.map(contents => @judge(contents, told))
   @told = told
@@ -57,6 +59,7 @@ pub fn RosterFile.refresh(edit self, told: Told) -> Bool {
   if @contents != contents {
     // Any saves may have come since an earlier run, and the last may have overwritten this file.
     if @whole_stat is none { @whole_stat = stat }
+    if @unsettled is some(:whole(_, _)) { @has_missed_saves = true }
     @unsettled = @judge(contents, told)
     @told = told
     @contents = contents
@@ -79,6 +82,7 @@ pub fn RosterFile.refresh(edit self, told: Told) -> Bool {
       has_changed = not @has_accepted or not roster.has_same_plans(crew, @crew)
       if crew != @crew { @is_crew_saved = false }
       @has_accepted = true
+      @has_missed_saves = false
       @crew = crew
       @has_send_to = has_send_to
       @state = :accepted
@@ -123,7 +127,7 @@ fn RosterFile.judge(self, contents: Contents, told: Told) -> Verdict {
   }
 
   crew = identity.identify(take sheet.rows, @crew, told)
-  if @is_overwritten() and roster.sign_of_half_sort(crew, @crew, not @has_accepted) is some(row) {
+  if @is_overwritten() and roster.sign_of_half_sort(crew, @crew, @has_missed_saves) is some(row) {
     return :faulty("{row.message()}, and another worker's trip has gone, so it may be half saved")
   }
 

@@ -215,7 +215,7 @@ fn padded_file(rows: [Text]) -> Text {
 }
 
 // What else happens to the roster, besides the sort.
-type Edit = nothing | dates_mended_with_it | seats_changed_unseen
+type Edit = nothing | dates_mended_with_it | seats_changed_and_unsettled
 
 test "whichever rows are faulty, half of a sort cancels nothing, even after a restart" (seed: Int) {
   var rng = random.new(seed)
@@ -233,9 +233,12 @@ test "whichever rows are faulty, half of a sort cancels nothing, even after a re
   match each(Edit.all) {
     :nothing => {}
     :dates_mended_with_it => rows = rows.map(row => row.replace("TBC", "2027-03-25"))
-    :seats_changed_unseen => {
+    :seats_changed_and_unsettled => {
       rows = rows.map(row => row.replace("2B", "5D"))
-      overwrite(padded_file(rows))
+      editor = io.open_to_write("roster.csv")
+      editor.write_at(0, padded_file(rows))
+      _ = file.refresh(nobody)
+      editor.close()
     }
   }
 
