@@ -2439,3 +2439,18 @@ test "half of a sort is refused though the row that it repeats has a bad date" w
     expect_refused_until_sorted()
   })
 }
+
+test "a seat that holds the word blank is told apart from one that's cleared" with scenarios {
+  at_the_office(() => {
+    _ = start_on_the_ninth([ann_10th, bob_10th])
+    for (seat, line) in [
+      ("blank", "blank (was 1A)"),
+      ("", `blank (was "blank")`),
+      ("blank", `"blank" (was blank)`),
+    ] {
+      save_staff([ann_10th.replace("1A", seat), bob_10th])
+      expect run_command("collect crew").stdout.ends_with("\n  seat: {line}\n\n")
+      wait(1s)
+    }
+  })
+}
