@@ -1,4 +1,5 @@
 import ./plans { Detail }
+import ./roster
 import ./samples { ann, march, trip }
 
 test "a notice lists its changes by date, and says what each part was" {
@@ -84,3 +85,26 @@ expect file_name_for("Åse O'Neil") == "00000007-ase-o-neil.txt"
 expect file_name_for("../../roster.csv") == "00000007-roster-csv.txt"
 expect file_name_for("é".repeat(300)) == "00000007-{"e".repeat(40)}.txt"
 expect file_name_for("李伟") == "00000007-.txt"
+
+fn seated_in(seat: Str) -> Trip {
+  if seat.is_empty() { Trip { date: march(11) } } else { trip(11, seat) }
+}
+
+// Any text, or one that could be taken for a blank cell.
+fn each_seat(any_text: Str) -> Text { roster.tidy(each(any_text, "", "blank", "Blank", `"blank"`)) }
+
+test "a notice shows any change to a detail, and only quotes what would read alike" (
+  one: Text,
+  other: Text,
+) {
+  (was, now) = (each_seat(one), each_seat(other))
+  if was == now { return }
+  line =
+    compare(seated_in(was), seated_in(now)).cut_text("\n  seat: ").1 else panic("it has no seat")
+  is_alike = [copy was, copy now].sorted() == ["", "blank"]
+  shown = [was, now].map(seat => {
+    if seat.is_empty() { "blank" } else if is_alike { "\"{seat}\"" } else { "{seat}" }
+  })
+
+  expect shown[0] != shown[1] and line == "{shown[1]} (was {shown[0]})\n"
+}
