@@ -95,6 +95,8 @@
   no notice waiting it doesn't read the roster, and so exits with 0 even if that's refused.
 - A notice that a running `collect` has in hand is listed as perhaps not sent too. One that's due
   for a repeat is in collected/ as well, unless the disk is full, but it shouldn't be sent by hand.
+- A notice calls an empty cell `blank`. If that word was typed in it just before or after, the typed
+  one is in double quotes.
 - Notices are numbered across the whole crew, and a withdrawn one leaves a gap.
 - One watcher runs on a folder at a time. It won't start with a damaged ledger or state/crew.json,
   or with notices and no ledger. If the disk fails later, it says so and keeps trying. Meanwhile it

@@ -111,14 +111,21 @@ fn compare(was: Trip, now: Trip) -> Text {
   var columns = (was.details + now.details).map(detail => copy detail.column).sorted()
   columns.dedup()
   for column in columns {
-    lines.add(line(column, value_in(was, column), value_in(now, column)))
+    (before, after) = (value_in(was, column), value_in(now, column))
+    lines.add(line(column, shown(before, beside: after), shown(after, beside: before)))
   }
 
   lines
 }
 
-fn value_in(trip: Trip, column: Str) -> Text {
-  trip.details.first_where(detail => detail.column == column)?.value else "blank"
+fn value_in(trip: Trip, column: Str) -> Text? {
+  trip.details.first_where(detail => detail.column == column)?.value
+}
+
+// The word that stands for an empty cell can also be typed in one.
+fn shown(value: Text?, beside: Text?) -> Text {
+  typed = value else return "blank"
+  if typed == "blank" and beside is none { "\"blank\"" } else { typed }
 }
 
 fn line(label: Str, was: Str, now: Str) -> Text {
