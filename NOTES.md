@@ -73,7 +73,8 @@
   - A row goes back to a worker's last collected notice with one of their coming trips, while their
     other rows stay corrected, or somebody else has that number.
 - While it's in doubt whose a row is, those who could be meant keep the name, number and address
-  that they had.
+  that they had. So does a worker whose faulty row has one of those, or the name of one of their
+  trips, in another of the three columns. Any other correction on a faulty row counts.
 - Somebody who has no rows and was never told anything is forgotten once another worker has their
   name or their number.
 - `No address:` goes by the trips in the roster, so it leaves out somebody whose rows have gone. It

@@ -25,7 +25,9 @@ fn Census.doubts(self) -> Doubts {
 
   links = @links()
   for suspect in mistyped {
-    if suspect.is_in_doubt(links) { _ = doubts.get_or_insert(:group(suspect.tag), suspect.row) }
+    if suspect.has_slipped or suspect.is_in_doubt(links) {
+      _ = doubts.get_or_insert(:group(suspect.tag), suspect.row)
+    }
   }
 
   spread(edit doubts, links)
@@ -33,7 +35,7 @@ fn Census.doubts(self) -> Doubts {
 }
 
 // A row with a bad date, or with no trip or a repeated one, may have its other cells wrong too.
-type Mistyped { tag: Tag, owner: Text?, leads: List<Lead>, row: FaultyRow }
+type Mistyped { tag: Tag, owner: Text?, leads: List<Lead>, has_slipped: Bool, row: FaultyRow }
 
 // Returns the first such row of each listing that isn't plainly one worker's.
 fn Census.mistyped_listings(self) -> List<Mistyped> {
@@ -43,7 +45,8 @@ fn Census.mistyped_listings(self) -> List<Mistyped> {
     for listing in group {
       if owner is some(key) and listing.is_plainly(@earlier[key].who) { continue }
       row = listing.first_faulty_row(repeats) else continue
-      found.push(Mistyped { tag, owner, leads: @leads_from(listing), row })
+      has_slipped = owner is some(key) and listing.has_slipped(@earlier[key])
+      found.push(Mistyped { tag, owner, leads: @leads_from(listing), has_slipped, row })
     }
   }
 
@@ -64,6 +67,15 @@ fn repeated_trips(group: Group) -> Set<Str> {
 // Each row of a repeated trip counts, since their order doesn't say which is the wrong one.
 fn Listing.first_faulty_row(self, repeats: Set<Str>) -> FaultyRow? {
   @rows.first_where(row => row.entry is not :sound(_) or repeats.has(row.trip_name))?.as_faulty()
+}
+
+// Whether the name, the number or the address is really another of that worker's cells.
+fn Listing.has_slipped(self, worker: Worker) -> Bool {
+  who = worker.who
+  own = cells_of(who) + worker.plans.map((trip, _) => cell_lead(trip))
+  (@name != who.name_key() and own.has(cell_lead(@who.name)))
+    or (@who.number is some(number) and @number != who.number_key() and own.has(cell_lead(number)))
+    or (@who.address is some(address) and address != who.address and own.has(cell_lead(address)))
 }
 
 // A name alone isn't enough, since it may be a namesake's or have slipped from another column.

@@ -220,6 +220,20 @@ test "a second row that slips holds its worker, though the first was taken for s
   expect roster.is_held(desk.crew, "ann")
 }
 
+test "nothing is learned from a faulty row that has its worker's own cells in the wrong columns" {
+  var desk = told_of(["Ann,1,a"])
+  desk.save([each("Ann,a,?", "Ann,out,?", "Ann,,out?", "Ann,,1?", "a,1,?")])
+  expect desk.held() == "Ann (1)"
+  desk.save([])
+  expect desk.summary() == "ann=Ann (1),a,"
+}
+
+test "a correction on a row that's plainly one worker's still counts, though its date is bad" {
+  (row, expected) =
+    each(("Anne,1,a?", "Anne (1),a"), ("Ann,7,a?", "Ann (7),a"), ("Ann,1,b?", "Ann (1),b"))
+  expect told_of(["Ann,1,a", row, ""]).summary() == "ann={expected},"
+}
+
 test "judging the same rows again holds the same workers, though one has had no sound row before" {
   var desk = told_of(["Ann,1,a?|Bob,,b"])
   for _ in 0..2 {
