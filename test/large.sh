@@ -44,11 +44,11 @@ move_out -r & other=$!
 roster 3A > crew/roster.csv
 wait $one $other
 
-all_told() {
+all_told_of() {
   "$PROGRAM" collect crew > /dev/null
-  [ "$(cat crew/collected/* | grep -c 'seat: 3A')" = 5000 ]
+  [ "$(cat crew/collected/* | grep -c "seat: $1")" = 5000 ]
 }
-wait_for all_told
+wait_for all_told_of 3A
 wait_for grep -q 'Everybody has been told' crew/status.txt
 
 # Just those who heard of seat 2A are told that they've lost it.
@@ -84,3 +84,27 @@ grep -qx '  seat: 3A' reminder
 mv crew/outbox/*-hand-5000.txt crew/collected/
 "$PROGRAM" remind crew 'hand 5000' > reminder
 grep -qx '  seat: 4A' reminder
+
+# Every row slips, and then the numbers are pasted a worker out. Neither tells anybody anything.
+wait_for all_told_of 4A
+cp crew/roster.csv told
+retype() { awk -F , -v OFS=, "NR > 1 && \$1 != \"TRIPS\" { $1 } 1" told > crew/new && mv crew/new crew/roster.csv; }
+is_held() { grep -q "^  Hand 5000 (5000): row [0-9]* $1" crew/status.txt; }
+
+retype '$2 = $3; $3 = $4; $4 = $5; $5 = $6; $6 = $7; $7 = ""'
+wait_for is_held 'has "CHC'
+outbox_has 0
+retype '$6 += 1'
+wait_for is_held 'has the staff number'
+outbox_has 0
+
+# Nor does correcting everybody's name and then their number, and undoing both at once.
+retype 'sub(/^Hand/, "Mate")'
+wait_for grep -q '"Mate 5000"' crew/state/crew.json
+retype 'sub(/^Hand/, "Mate"); $6 += 70000'
+wait_for grep -q '"75000"' crew/state/crew.json
+retype ''
+wait_for grep -q '"Hand 5000"' crew/state/crew.json
+[ "$("$PROGRAM" remind crew 5000 2>&1 | grep -c '^Trip: \|left for a notice')" = 20 ]
+outbox_has 0
+[ "$(cat crew/collected/* | grep -c '^Cancelled: ')" = 0 ]
