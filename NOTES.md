@@ -1,10 +1,7 @@
 # Notes
 
 ## Open questions
-- Should a reminder show a change that its worker hasn't been told yet? That would break rules 2 and
-  5: they'd hear of it in mid-shuffle, and if it were then undone, no notice would put them right.
-  I kept those rules. So a reminder has each trip as the worker was last told it, the change is left
-  for its notice, and `remind` says so on standard error.
+None.
 
 ## Rules that always hold
 1. I only get a notice when my own plans differ from what I was last told.
@@ -29,7 +26,8 @@
     from the outbox with an address that the roster has replaced.
 12. Half of a sort that repeats one worker's row and drops my trip never cancels it, even if that
     row is faulty, the save before changed nothing or the watcher is restarted.
-13. My reminder has only my own trips, and has my latest name, number and address.
+13. My reminder has only my own trips, and has my latest name, number and address. It never shows a
+    change that I haven't been told.
 14. Asking for a reminder changes no notice, no notice's number and no wait.
 15. Undoing corrections, back to the name, number and address on my last collected notice, is no
     news.

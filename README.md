@@ -184,11 +184,10 @@ starts from is checked on every call.
   that a sort or a cut cancels nothing. Rosters of 5 to 103 trips are cut at every byte, with the
   count in different places, and one is shuffled.
 - Whose each row is, and their latest name, number and address. So it's only tested that a
-  correction cancels nothing, and that no notice or reminder has somebody else's trips. Besides
-  examples, that's tried on random runs of edits among a few names, numbers and addresses.
-  REVIEWS.md has cases where it fails.
-- That half of a sort is refused, before and after a restart. REVIEWS.md has two cases where it
-  isn't.
+  correction or an undo cancels nothing, that a faulty row holds those whom it could mean, and that
+  no notice or reminder has somebody else's trips. Besides examples, that's tried on random runs of
+  edits among a few names, numbers and addresses, and on each slip of a row's cells.
+- That half of a sort is refused, before and after a restart, on random rosters with faulty rows.
 - Which saves count as shuffling, and which withdrawn changes are remembered.
 - Telling a collected notice from a withdrawn one, and taking back untrue ones after a disk failure.
 - That `collect` checks against the latest roster, and prints the words of the notice that it took.
@@ -241,7 +240,8 @@ The roster doesn't say what an edit was meant as, so:
   To hand a trip to somebody else, change the number too.
 - A new number together with a new name, or with a new address, reads as a new person, unless it
   goes back to a last collected notice. So correct one thing in each save. Saves count as one while
-  the watcher is down, the roster is refused or it's in doubt whose that worker's rows are.
+  the watcher is down, the roster is refused or it's in doubt whose that worker's rows are. So do
+  saves that come before the last has settled.
 - A row that reads both as one worker now is, and as another was last told, stays with the first,
   unless the first one's rows go back too.
 - A namesake with a new number reads as a correction if the first has no number in the roster, and
@@ -249,17 +249,24 @@ The roster doesn't say what an edit was meant as, so:
 - A row that's given another worker's name and has no number, or is given their name and number,
   reads as a trip that's been handed to them, unless its address says otherwise.
 - A numbered worker can't be given the name of another who has a coming trip, even if they really
-  are namesakes. Nor can a worker with a coming trip take a number that's remembered as somebody
-  else's. To free a number, save a past trip for its old holder under a new one.
+  are namesakes, except by an undo. Nor can a worker with a coming trip take a number that's
+  remembered as somebody else's. To free a number, save a past trip for its old holder under a new
+  one.
 - An address is compared as it's typed, so `+47 111` and `+47111` are two.
 - Two numbered namesakes whom an older version took for one are held after the upgrade. Save the
   rows of the one who got the notices, and then add the other's. Until the first has been told
   of that, their reminder has every trip that the older version told them of.
 
-An older version can't read a ledger that has a staff number or an address in it. An older
-version's ledger only says whom the last posted notice was for, so that stands in for the last
-collected one until the next is collected.
+An older version can't read this one's state/. Its own ledger only says whom the last posted notice
+was for, so after an upgrade that stands in for the last collected one until the next is collected.
 
 A ledger that's put back from a backup knows nothing of later notices. It uses their numbers again,
 and won't withdraw those that are still in the outbox, so stop the watcher, collect them and clear
 out FOLDER/collected before you restore it.
+
+REVIEWS.md has the input for some bugs that are still open. From its second review:
+
+- A Turkish name that's put in capitals is a new person's, if it has no number (5).
+- The upgrade can lose the number and the address of a worker whose name was once corrected (6).
+- `collect` gets stuck if collected/ is on another disk (4).
+- A private note that says just "Trips" can get the roster refused (7).
