@@ -76,10 +76,11 @@ These rows are faulty, and hold every worker who could be meant:
 - A row could be either of two workers (NOTES.md has the finer cases), or two new numbers could take
   over one.
 
-A faulty row's cells may have slipped, so it holds everybody whose name, number or address is in any
-of those three columns, or whose name is its trip or its date. But if two of the three agree on one
-worker, those two hold nobody else. So a bad date on a row that's plainly Bob's holds only him.
-A new number waits too, if it has the name of somebody in doubt and not a different address.
+A faulty row's cells may have slipped, so it holds everybody whose name, number or address is under
+any of `worker`, `staff number` and `send to`, or whose name is its trip or its date. But if two of
+those three cells agree on one worker, they hold nobody else. So a bad date on a row that's plainly
+Bob's holds only him. A new number waits too, if it has the name of somebody in doubt and not a
+different address.
 
 A missing address holds nothing up. While the roster has `send to`, status.txt ends by listing each
 worker who has a coming trip and none, under `No address:`.
@@ -234,8 +235,8 @@ refuses such a roster at any size.
 The roster doesn't say what an edit was meant as, so:
 
 - A new worker's faulty row holds everybody who shares its name or its address, until it's mended.
-- A faulty row is a new person's if it has none of its worker's name, number and address in those
-  three columns, and their name isn't its trip or its date. Their trip is then cancelled.
+- A faulty row is a new person's if it has none of its worker's name, number and address under
+  those headings, and their name isn't its trip or its date. Their trip is then cancelled.
 - A stranger's name typed over a numbered worker's reads as a correction, even with a new address.
   To hand a trip to somebody else, change the number too.
 - A new number together with a new name, or with a new address, reads as a new person, unless it

@@ -2411,6 +2411,7 @@ fn save_half_sort(bob: Str) {
 fn expect_refused_until_sorted() {
   wait(7s)
   expect outbox_files().is_empty() and status_page().starts_with("NOTICES HAVE STOPPED")
+  expect status_page().contains("gives Bob Shaw a second trip named OUT")
   expect_no_news_from([bob_10th, ann_10th])
 }
 

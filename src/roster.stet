@@ -104,11 +104,17 @@ pub fn sign_of_half_sort(roster: Roster, earlier: Roster, has_missed_saves: Bool
       may_be_old =
         were_faulty.has(repeat) or (earlier.get(key) is some(was) and row.is_planned_for(was))
       is_new = (repeats.get(repeat) else 0) > (earlier_repeats.get(repeat) else 0)
-      if is_new and (may_be_old or (is_unknown and is_copy)) { return row.as_faulty() }
+      if is_new and (may_be_old or (is_unknown and is_copy)) { return row.as_repeat() }
     }
   }
 
   none
+}
+
+// Any other fault is beside the point, since mending it wouldn't bring back the row that has gone.
+fn Row.as_repeat(self) -> FaultyRow {
+  if @trip_name.is_empty() { return @as_faulty() }
+  FaultyRow { number: @number, fault: :repeated_trip(@who.name, @trip_name) }
 }
 
 fn Row.is_planned_for(self, worker: Worker) -> Bool {
