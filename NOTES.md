@@ -1,62 +1,55 @@
 # Notes
 
-## Open questions
-None.
-
 ## Rules that always hold
-1. I only get a notice when my own plans differ from what I was last told.
+1. I only get a notice when my own plans differ from what I was last told, and it describes the
+   difference from the last one that was collected for me.
 2. A change that's undone before my notice is collected sends me nothing.
-3. Each notice describes the difference from the last one that was collected for me.
-4. Sorting the rows, or a half-saved roster, never cancels my trip. The one exception is an
-   overwrite in place that stalls or dies, as README.md's Limits say.
-5. I hear quickly of a change to today or tomorrow, however long the shuffling goes on. I hear of
+3. Sorting the rows, or a half-saved roster, never cancels my trip. That includes half of a sort
+   that repeats one worker's row and drops mine, even if that row is faulty, the save before changed
+   nothing or the watcher is restarted. The one exception is some other overwrite in place that
+   stalls or dies, as README.md's Limits say.
+4. I hear quickly of a change to today or tomorrow, however long the shuffling goes on. I hear of
    a distant one when it has ended, and not before. A refused roster or my own faulty row holds up
    both.
-6. A notice is either collected or withdrawn, never both. No crash of the watcher loses a change or
+5. A notice is either collected or withdrawn, never both. No crash of the watcher loses a change or
    tells it twice, and nor does asking `collect` to stop.
-7. Every notice that `collect` takes gets printed whole, by that run or a later one, and any second
+6. Every notice that `collect` takes gets printed whole, by that run or a later one, and any second
    printing is marked as a repeat. None is repeated while a running `collect` has it in hand, or if
    another sender moved it.
-8. A bad date on a row that's plainly somebody else's never holds up my notice. A faulty row that
+7. A bad date on a row that's plainly somebody else's never holds up my notice. A faulty row that
    could be mine, by its name, number or address, never cancels my trip or tells me of it twice.
-9. A refused roster leaves no notice waiting while the watcher runs, and no change is lost by that.
-10. Once I have a staff number, correcting just my name, my number or my address never cancels my
-    trip or tells me of it twice.
-11. My notice never has the trips of a namesake with another number, and `collect` never takes it
+8. A refused roster leaves no notice waiting while the watcher runs, and no change is lost by that.
+9. Once I have a staff number, correcting just my name, my number or my address never cancels my
+   trip or tells me of it twice. Nor is it news to undo any corrections, back to the name, number
+   and address on my last collected notice.
+10. My notice never has the trips of a namesake with another number, and `collect` never takes it
     from the outbox with an address that the roster has replaced.
-12. Half of a sort that repeats one worker's row and drops my trip never cancels it, even if that
-    row is faulty, the save before changed nothing or the watcher is restarted.
-13. My reminder has only my own trips, and has my latest name, number and address. It never shows a
-    change that I haven't been told.
-14. Asking for a reminder changes no notice, no notice's number and no wait.
-15. Undoing corrections, back to the name, number and address on my last collected notice, is no
-    news.
+11. My reminder has only my own trips, and has my latest name, number and address. It never shows a
+    change that I haven't been told, and asking for it changes no notice, no notice's number and no
+    wait.
 
 ## Other rules
-- Nobody is taken to know the first roster, so the first notices list every coming trip as new.
-- A change is near if the trip was near or now is. One that's held back becomes near at midnight.
-- A near notice doesn't carry its worker's distant changes early, so that worker may get two.
-- A trip that's before today, both as it was told and as it's planned, is no news. So old rows can
-  be deleted freely. It's remembered for a year, so if its name is then given a new date, that's
-  told as a change.
-- A save that changes nobody's plans, such as a sort, a private note or a correction of who somebody
-  is, doesn't count as shuffling. Restarting the watcher starts the waits again.
-- A faulty row isn't shuffling, and nor is putting it back as it was. An edit of a held worker's
-  other rows is, and deleting one counts when they're no longer held. A near wait that began before
-  the hold runs on.
-- So that half of a sort cancels nothing, a repeated trip still refuses the roster in one case: the
-  save overwrites the last whole roster in place, keeps its size, newly repeats a row and drops a
-  trip of a worker who isn't held. The repeat has to be as it was in the last accepted roster, or
-  be of a trip whose row was faulty there. Any exact copy will do after a restart or a save that
-  never settled. `collect` and `remind` refuse it too, as a restarted watcher would.
-- A row with too many or too few cells refuses the roster even if it names a worker. So does one
-  with no name, even if it has a staff number.
-- A worker's near changes share one wait. It isn't served again if their first near notice can't be
-  posted at once, because the disk failed or the notice that it was to replace was just collected.
-- A change that's in the outbox stays there while it's true, even if the shuffling resumes. A near
-  notice is replaced with no further wait, even one that has just gone back after a fault.
+
+### Reading the roster
+- Semicolons, tabs or bars may separate the cells. A file has to end with a line break, unless its
+  last row is the count and something follows the number, as in `TRIPS,42,,`. A bare `TRIPS,4` may
+  be the start of `TRIPS,42`.
+- Blank cells, blank rows and columns with no heading are ignored, and so is a row that has only
+  private notes. Invisible characters that come with pasted text, such as zero-width spaces, are
+  dropped. But a control character is refused even in a note, since it may be damage.
 - Case and spacing don't matter in headings, workers' names and trips' names, and trips' names are
   shown in capitals. In other cells case matters, as it does in an address.
+- A row with too many or too few cells refuses the roster even if it names a worker. So does one
+  with no name, even if it has a staff number.
+- A roster that's missing or unreadable is refused like a faulty one, after five seconds. To cancel
+  everything, save the headings and `TRIPS,0`.
+- So that half of a sort cancels nothing, a repeated trip refuses the roster in one case: the save
+  overwrites the last whole roster in place, keeps its size, newly repeats a row and drops a trip of
+  a worker who isn't held. The repeat has to be as it was in the last accepted roster, or be of a
+  trip whose row was faulty there. Any exact copy will do after a restart or a save that never
+  settled. `collect` and `remind` refuse it too, as a restarted watcher would.
+
+### Whose a row is
 - A staff number is the same with or without spaces, and is shown with those that it first had. A
   waiting notice isn't replaced for that, or for the case of a name.
 - Besides the faulty rows that README.md lists, these could be either of two workers:
@@ -75,37 +68,50 @@ None.
   trips, in another of the three columns. Any other correction on a faulty row counts.
 - Somebody who has no rows and was never told anything is forgotten once another worker has their
   name or their number.
-- `No address:` goes by the trips in the roster, so it leaves out somebody whose rows have gone. It
-  isn't shown while notices have stopped.
-- In an office that had `staff number` or `send to` before the upgrade, each worker starts with the
-  number and address that they were told, if there's just one. A waiting notice that was written
-  with those among the details is withdrawn, and any other news in it goes back at once.
-- Invisible characters that come with pasted text, such as zero-width spaces, are dropped.
+
+### What's news
+- Nobody is taken to know the first roster, so the first notices list every coming trip as new.
+- A trip that's before today, both as it was told and as it's planned, is no news. So old rows can
+  be deleted freely. It's remembered for a year, so if its name is then given a new date, that's
+  told as a change.
 - Respelling a worker who has no staff number, or renaming a trip, cancels the old one and announces
   a new one. Renaming a column changes every trip that has a value in it.
-- Blank cells, blank rows and columns with no heading are ignored, and so is a row that has only
-  private notes. But a control character is refused even in a note, since it may be damage.
-- Semicolons, tabs or bars may separate the cells. A file has to end with a line break, unless its
-  last row is the count and something follows the number, as in `TRIPS,42,,`. A bare `TRIPS,4` may
-  be the start of `TRIPS,42`.
-- A roster that's missing or unreadable is refused like a faulty one, after five seconds. To cancel
-  everything, save the headings and `TRIPS,0`.
+- A notice calls an empty cell `blank`. If that word was typed in it just before or after, the typed
+  one is in double quotes.
+- Notices are numbered across the whole crew, and a withdrawn one leaves a gap.
+
+### The waits
+- A change is near if the trip was near or now is. One that's held back becomes near at midnight.
+- A near notice doesn't carry its worker's distant changes early, so that worker may get two.
+- A save that changes nobody's plans, such as a sort, a private note or a correction of who somebody
+  is, isn't shuffling. Nor is a faulty row, or putting it back as it was. An edit of a held worker's
+  other rows is, and deleting one counts when they're no longer held.
+- A worker's near changes share one wait, which runs on while the worker is held. It isn't served
+  again if their first near notice can't be posted at once, because the disk failed or the notice
+  that it was to replace was just collected. Restarting the watcher starts all the waits again.
+- A change that's in the outbox stays there while it's true, even if the shuffling resumes. A near
+  notice is replaced with no further wait, even one that has just gone back after a fault.
+
+### Collecting, reminding and status.txt
 - `collect` takes the oldest notice first. It leaves one in which any change is no longer true. With
   no notice waiting it doesn't read the roster, and so exits with 0 even if that's refused.
 - A notice that a running `collect` has in hand is listed as perhaps not sent too. One that's due
   for a repeat is in collected/ as well, unless the disk is full, but it shouldn't be sent by hand.
-- A notice calls an empty cell `blank`. If that word was typed in it just before or after, the typed
-  one is in double quotes.
-- Notices are numbered across the whole crew, and a withdrawn one leaves a gap.
-- One watcher runs on a folder at a time. It won't start with a damaged ledger or state/crew.json,
-  or with notices and no ledger. If the disk fails later, it says so and keeps trying. Meanwhile it
-  still withdraws a notice that's no longer true, and the changes for its replacement wait as new
-  ones do. One that was only misaddressed goes back as soon as it can.
-- A missing outbox or state/drafts stops notices, and is reported. Once the folder is made again,
-  any notices that were in it count as collected.
 - A reminder counts a notice as told once it has been collected, even if it's due for a repeat or
-  the watcher has yet to notice. Somebody who has been told nothing has `No coming trips.`
+  the watcher has yet to notice.
 - `remind` goes by the date on which it was started, and by a worker's latest name and number only.
   A name fits remembered namesakes too. A name or number on a row whose worker is in doubt is held.
-- `remind` fails where the watcher wouldn't start for a damaged or missing file in state/. It also
-  fails if a notice has been posted and the outbox or state/drafts is missing.
+- `No address:` goes by the trips in the roster, so it leaves out somebody whose rows have gone. It
+  isn't shown while notices have stopped.
+
+### The folder
+- One watcher runs on a folder at a time. It won't start with a damaged ledger or state/crew.json,
+  or with notices and no ledger, and `remind` then fails too.
+- If the disk fails later, the watcher says so and keeps trying. Meanwhile it withdraws a notice
+  that's no longer true, and the changes for its replacement wait as new ones do. One that was only
+  misaddressed goes back as soon as it can.
+- A missing outbox or state/drafts stops notices and is reported, and `remind` fails if a notice has
+  been posted. Once the folder is made again, any notices that were in it count as collected.
+- In an office that had `staff number` or `send to` before the upgrade, each worker starts with the
+  number and address that they were told, if there's just one. A waiting notice that was written
+  with those among the details is withdrawn, and any other news in it goes back at once.
