@@ -2,16 +2,8 @@
 # Runs a roster of 5,000 workers and 100,000 trips through the built program, $PROGRAM. Then two
 # collectors race the watcher while it replaces every notice.
 set -eu
-
-wait_for() {
-  for _ in $(seq 1200); do
-    if "$@"; then return; fi
-    sleep 0.1
-  done
-  echo "still not true: $*"
-  tail log
-  exit 1
-}
+. "$(dirname "$0")/helpers.sh"
+patience=120
 
 outbox_has() { [ "$(ls crew/outbox 2> /dev/null | wc -l)" = "$1" ]; }
 

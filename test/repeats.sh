@@ -2,18 +2,7 @@
 # Has the built program, $PROGRAM, print into a full disk and a full pipe.
 set -eu
 export TZ=UTC
-
-wait_for() {
-  for _ in $(seq 200); do
-    if "$@"; then return; fi
-    sleep 0.1
-  done
-  echo "still not true: $*"
-  cat log crew/status.txt
-  exit 1
-}
-
-outbox_is() { [ "$(ls crew/outbox 2> /dev/null | xargs)" = "$1" ]; }
+. "$(dirname "$0")/helpers.sh"
 
 tomorrow=$(date -d tomorrow +%F)
 save_seats() {

@@ -2,19 +2,7 @@
 # Tests the built program, $PROGRAM, with real files and processes. It runs in an empty folder.
 set -eu
 export TZ=UTC
-
-# wait_for TEST...: waits up to twenty seconds for the test to pass.
-wait_for() {
-  for _ in $(seq 200); do
-    if "$@"; then return; fi
-    sleep 0.1
-  done
-  echo "still not true: $*"
-  cat log
-  exit 1
-}
-
-outbox_is() { [ "$(ls crew/outbox 2> /dev/null | xargs)" = "$1" ]; }
+. "$(dirname "$0")/helpers.sh"
 
 tomorrow=$(date -d tomorrow +%F)
 roster() { printf 'worker,trip,date,seat\nTRIPS,2\nAnn,out,%s,%s\nBob,out,2999-01-01,9F\n' "$tomorrow" "$1"; }
