@@ -9,8 +9,8 @@ import server/scenarios {
 }
 import ./crew { Crew }
 import ./office {
-  roster_of, keep_saving, move_all_out, move_out, outbox_files, save, save_in_place, start_watcher,
-  start_with_crew_told, status_page,
+  at_each_file_operation, roster_of, keep_saving, move_all_out, move_out, outbox_files, save,
+  save_in_place, start_watcher, start_with_crew_told, status_page,
 }
 
 fn at_the_office(scene: fn()) { scenarios.run(main, autostart: false, scene) }
@@ -332,25 +332,18 @@ test "collect takes a notice about today's trip until local midnight" with scena
   })
 }
 
-// A collect of two notices makes fewer file operations than this.
-const last_operation = 120
-
 // Runs collect on Ann's and Bob's notices, and holds it up just before a file operation, while the
 // coordinator saves. Expects Bob's notice to be left if Ann's had yet to be taken by then.
 fn expect_bob_left_after(coordinator: concurrent fn()) {
   post_and_stop()
-  operation = each(1..=last_operation)
-  (result, waiting) = sim.pause_at_file_operation(
-    operation,
-    1m,
+  (result, waiting) = at_each_file_operation(
     () => run_command("collect crew"),
-    _ => {
+    () => {
       coordinator()
       outbox_files().size
     },
   )
 
-  if operation == last_operation { expect waiting is none }  // So no operation was left out.
   if waiting == 2 {
     expect result == CommandResult { stdout: "{first_for_ann}\n" }
   }
@@ -411,16 +404,9 @@ test "wherever collect is asked to stop, each notice is printed or still waiting
     save([ann_out, bob_out])
     post_everything()
     (signal, exit_code) = each((unix.SignalKind.int, 130), (:term, 143), (:hup, 129))
-    operation = each(1..=last_operation)
     process = start_command("collect crew")
-    (ended, signaled) = sim.pause_at_file_operation(
-      operation,
-      1m,
-      () => process.wait_for_exit(1m),
-      _ => process.signal(signal),
-    )
-
-    if operation == last_operation { expect signaled is none }  // So no operation was left out.
+    (ended, signaled) =
+      at_each_file_operation(() => process.wait_for_exit(1m), () => process.signal(signal))
     expect ended == if signaled is none { 0 } else { exit_code }
     expect process.stdout() + run_command("collect crew").stdout
       == "{first_for_ann}\n{first_for_bob}\n"
@@ -484,15 +470,7 @@ test "whichever folder goes and whenever, collect prints every notice or fails" 
     save([ann_out, bob_out])
     post_everything()
     folder = each_folder()
-    operation = each(1..=last_operation)
-    (result, has_gone) = sim.pause_at_file_operation(
-      operation,
-      1m,
-      () => run_command("collect crew"),
-      _ => set_aside(folder),
-    )
-
-    if operation == last_operation { expect has_gone is none }  // So no operation was left out.
+    (result, _) = at_each_file_operation(() => run_command("collect crew"), () => set_aside(folder))
     expect result.exit_code
       == if result.stdout == "{first_for_ann}\n{first_for_bob}\n" { 0 } else { 1 }
   })
@@ -665,18 +643,14 @@ test "a collection at any point of a withdrawal is either too late or remembered
     _ = move_all_out()
     save([today, "ann,OUT,2027-03-20,"])
     wait(1s)
-    operation = each(1..=120)
-    (_, moved) = sim.pause_at_file_operation(
-      operation,
-      1m,
+    _ = at_each_file_operation(
       () => {
         save([today, "ann,OUT,2027-03-21,"])
         wait(1s)
       },
-      _ => move_all_out(),
+      () => move_all_out(),
     )
 
-    if operation == 120 { expect moved is none }  // So no operation was left out.
     wait(1s)
     _ = move_all_out()
     expect_collected([today, "ann,OUT,2027-03-21,"])
@@ -888,17 +862,10 @@ fn expect_each_sent(printed: Str, moved: Str) {
   }
 }
 
-// Runs collect, and kills it just before that file operation. Returns what it printed.
-fn collect_until(operation: Int) -> Text {
+// Runs collect, and kills it just before each file operation in turn. Returns what it printed.
+fn collect_until_killed() -> Text {
   process = start_command("collect crew")
-  (_, killed) = sim.pause_at_file_operation(
-    operation,
-    1m,
-    () => process.wait_for_exit(1m),
-    _ => process.signal(:kill),
-  )
-
-  if operation == last_operation { expect killed is none }  // So no operation was left out.
+  _ = at_each_file_operation(() => process.wait_for_exit(1m), () => process.signal(:kill))
   process.stdout()
 }
 
@@ -908,7 +875,7 @@ test "wherever collect is killed, each notice is printed or else moved by a send
     save([ann_out, bob_out])
     post_everything()
     if each(false, true) { fail_to_print() }  // Then it's killed in a repeat.
-    var printed = collect_until(each(1..=last_operation))
+    var printed = collect_until_killed()
     moved = if each(false, true) { move_all_out() } else { "" }
     clear_out_collected()
     printed.add(run_command("collect crew").stdout)
@@ -934,7 +901,7 @@ test "wherever the power fails, a notice is printed, and is marked after that" w
   at_the_office(() => {
     save([ann_out, bob_out])
     post_everything()
-    var printed = collect_until(each(1..=last_operation))
+    var printed = collect_until_killed()
     main_host().edit_disk(disk => disk.restart(each(0..4)))
     if each(false, true) { post_everything() }
     printed.add(run_command("collect crew").stdout)
@@ -1260,9 +1227,7 @@ test "a notice that a sender takes at any point of a refusal is told just once" 
     _ = start_with_bob_moved()
     write_file("crew/roster.csv", "")
     wait(4.9s)
-    operation = each(1..=last_operation)
-    (_, moved) = sim.pause_at_file_operation(operation, 1m, () => wait(1s), _ => move_all_out())
-    if operation == last_operation { expect moved is none }  // So no operation was left out.
+    (_, moved) = at_each_file_operation(() => wait(1s), () => move_all_out())
     wait(1s)
     expect outbox_files().is_empty()
     save_rows(bob_moved)
@@ -2129,12 +2094,9 @@ test "wherever remind is held up, a notice that the watcher moves isn't taken fo
     save_staff([ann_10th, ann_30th, bob_10th])
     meanwhile = each(Meanwhile.all)
     if meanwhile is :post { move_third_notice("outbox", "state/drafts") }
-    operation = each(1..=60)
-    (result, paused) = sim.pause_at_file_operation(
-      operation,
-      1m,
+    (result, _) = at_each_file_operation(
       () => run_command("remind crew 417"),
-      _ => match meanwhile {
+      () => match meanwhile {
         :post => move_third_notice("state/drafts", "outbox")
         :withdraw => move_third_notice("outbox", "state/drafts")
         :withdraw_and_record => {
@@ -2142,9 +2104,9 @@ test "wherever remind is held up, a notice that the watcher moves isn't taken fo
           expect outbox_files().is_empty()
         }
       },
+      limit: 60,
     )
 
-    if operation == 60 { expect paused is none }  // So no operation was left out.
     expect result == CommandResult { stdout: anns_reminder }
   })
 }

@@ -1,5 +1,6 @@
 // Plays the coordinator and the collector, on a simulated machine whose date is 1 March 2027.
 import io
+import sim
 import server/scenarios { HostProcess, main_host, read_file, start_command, wait, write_file }
 
 pub fn roster_of(rows: [Str]) -> Text {
@@ -72,4 +73,18 @@ pub fn keep_saving(rosters: [Text], pause: Duration, look: fn(Duration)) {
       look(Clock.monotonic() - start)
     }
   }
+}
+
+// Runs the test once for each file operation that `work` makes, and holds the program up just
+// before that one while `meanwhile` runs. The second result is none if `work` ended first. `work`
+// has to make fewer operations than `limit`.
+pub fn at_each_file_operation<A, B>(
+  work: concurrent fn() -> A,
+  meanwhile: concurrent fn() -> B,
+  limit: Int = 120,
+) -> (A, B?) {
+  operation = each(1..=limit)
+  results = sim.pause_at_file_operation(operation, 1m, work, _ => meanwhile())
+  if operation == limit { expect results.1 is none }  // So no operation was left out.
+  results
 }
