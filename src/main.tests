@@ -170,7 +170,7 @@ test "a roster that stays half saved cancels nothing, and is reported once" with
 test "a roster that's cut off inside its count cancels nothing" with scenarios {
   at_the_office(() => {
     rows = List.filled_by(12, n => "Worker {n},out,2027-03-02,1A")
-    _ = start_with_crew_told(rows.map(row => row[..]))
+    _ = start_with_crew_told(rows)
     write_file("crew/roster.csv", "worker,trip,date,seat\n{rows[0]}\nTRIPS,1")
     wait(5m)
     expect outbox_files().is_empty()
@@ -252,23 +252,22 @@ test "collect leaves a change that was undone while no watcher ran" with scenari
   })
 }
 
-// What the coordinator may do to a trip after a change to it has been posted.
-type Afterthought = keep | undo | change_seat | change_date | delete
+// What the coordinator may do to a trip, once a notice is posted that changes its seat to 5D.
+type Edit = keep | undo | change_seat | change_date | delete
 
-// Ann was told of seat 1A on this day, and then a notice was posted about seat 2A.
-fn Afterthought.row(self, trip: Str, day: Int) -> Text? {
+// Returns the trip's row, unless it's deleted. `told` is the seat that its worker knows of.
+fn Edit.rows(self, name: Str, trip: Str, day: Int, told: Str = "1A") -> List<Text> {
   match self {
-    :keep => "Ann,{trip},2027-03-{day},2A"
-    :undo => "Ann,{trip},2027-03-{day},1A"
-    :change_seat => "Ann,{trip},2027-03-{day},3A"
-    :change_date => "Ann,{trip},2027-03-{day + 1},2A"
-    :delete => none
+    :keep => ["{name},{trip},2027-03-{day.zero_pad(2)},5D"]
+    :undo => ["{name},{trip},2027-03-{day.zero_pad(2)},{told}"]
+    :change_seat => ["{name},{trip},2027-03-{day.zero_pad(2)},6E"]
+    :change_date => ["{name},{trip},2027-03-{(day + 1).zero_pad(2)},5D"]
+    :delete => []
   }
 }
 
-fn save_after(out: Afterthought, home: Afterthought) {
-  rows = [out.row("out", 10), home.row("home", 20)].filter_map(row => copy row)
-  save(rows.map(row => row[..]))
+fn save_after(out: Edit, home: Edit) {
+  save(out.rows("Ann", "out", 20) + home.rows("Ann", "home", 25))
 }
 
 // Runs a watcher just long enough for it to post all the news.
@@ -287,7 +286,7 @@ test "collect takes a notice only if every change in it is still true" with scen
     post_everything()
     notice = read_file("crew/outbox/00000002-ann.txt") else panic("it wasn't posted")
 
-    (out, home) = (each(Afterthought.all), each(Afterthought.all))
+    (out, home) = (each(Edit.all), each(Edit.all))
     save_after(out, home)
     is_true = out == :keep and home == :keep
     expect run_command("collect crew")
@@ -304,7 +303,7 @@ test "collect takes a cancellation only while the trip is still gone" with scena
     save([])
     post_everything()
 
-    out = each(Afterthought.all)
+    out = each(Edit.all)
     save_after(out, :delete)
     expect run_command("collect crew").stdout.contains("Cancelled: OUT") == (out == :delete)
   })
@@ -557,7 +556,7 @@ test "the crew only hear what's true and new, and in the end they know it all" (
         :drop(person, leg) => _ = days.swap_remove((copy person.name, leg.name.upper_ascii()))
         :sort => days = Map.of_pairs(days.map((key, day) => (copy key, day)).reversed())
         :half_save(size) => {
-          file = roster_of(rows_of(days).map(row => row[..]))
+          file = roster_of(rows_of(days))
           write_file("crew/roster.csv", file.bytes[..Int(size) % file.size])
           wait(181s)
           expect outbox_files().is_empty()
@@ -573,7 +572,7 @@ test "the crew only hear what's true and new, and in the end they know it all" (
 
       for key in workers.read(notices) { expect workers.days.get(key) == days.get(key) }
       if step is :pause(:near_wait) { expect_told_of_tomorrow(copy workers, days) }
-      save(rows_of(days).map(row => row[..]))
+      save(rows_of(days))
       wait(1s)
     }
 
@@ -744,11 +743,10 @@ test "while the ledger can't be saved, a notice stays in the outbox just if it's
     with scenarios {
   set_time_limit(120s)
   at_the_office(() => {
-    bob = "Bob,out,2027-03-20,2B"
     save_after(:undo, :delete)
     post_everything()
     _ = move_all_out()
-    save([Afterthought.keep.row("out", 10) else panic("it's kept"), bob])
+    save(Edit.keep.rows("Ann", "out", 20) + [bob_out])
     _ = start_command("watch crew --quiet 0s")
     wait(1s)
 
@@ -756,8 +754,8 @@ test "while the ledger can't be saved, a notice stays in the outbox just if it's
     fault.set(true)
     if each(false, true) { expect move_out("00000003-bob.txt") is not none }
     wait(10s)
-    out = each(Afterthought.all)
-    save_in_place(if out.row("out", 10) is some(row) { [row, bob] } else { [bob] })
+    out = each(Edit.all)
+    save_in_place(out.rows("Ann", "out", 20) + [bob_out])
     wait(6s)
     expect outbox_files().has("00000002-ann.txt") == (out == :keep)
 
@@ -765,13 +763,13 @@ test "while the ledger can't be saved, a notice stays in the outbox just if it's
     fault.set(false)
     wait(6s)
     notices = move_all_out()
-    expect notices.contains("To: Ann") == (out != :undo) and not notices.contains("was 2A")
+    expect notices.contains("To: Ann") == (out != :undo) and not notices.contains("was 5D")
   })
 }
 
 // Saves Ann's and Bob's seats for tomorrow, with any other rows below them.
-fn save_seats(ann: Str, bob: Str, others: [Str] = []) {
-  save(["Ann,out,2027-03-02,{ann}"[..], "Bob,out,2027-03-02,{bob}"[..]] + others)
+fn save_seats(ann: Str, bob: Str, others: [Text] = []) {
+  save(["Ann,out,2027-03-02,{ann}", "Bob,out,2027-03-02,{bob}"] + others)
   wait(1s)
 }
 
@@ -1023,35 +1021,24 @@ table Slip      | row: Str                | complaint: Str {
   repeated_trip | "Bob,out,2027-03-02,7F" | "gives Bob a second trip named OUT"
 }
 
-// What a save does to a worker's trip tomorrow, whose seat has been changed and not yet collected.
-type Edit = keep | undo | change | delete
-
-fn Edit.rows(self, name: Str) -> List<Text> {
-  match self {
-    :keep => ["{name},out,2027-03-02,5D"]
-    :undo => ["{name},out,2027-03-02,{if name == "Ann" { "1A" } else { "2B" }}"]
-    :change => ["{name},out,2027-03-02,6E"]
-    :delete => []
-  }
-}
-
-// What the worker then has to hear.
-table Edit.news(self) -> Str? {
-  :keep   => "seat: 5D"
-  :undo   => none
-  :change => "seat: 6E"
-  :delete => "Cancelled: OUT"
+// What a worker has to hear after that edit of tomorrow's flight.
+table news_of(last_edit: Edit) -> Str? {
+  :keep        => "seat: 5D"
+  :undo        => none
+  :change_seat => "seat: 6E"
+  :change_date => "date: Wed 3 Mar 2027"
+  :delete      => "Cancelled: OUT"
 }
 
 fn expect_heard(printed: Str, name: Str, last_edit: Edit) {
-  expect printed.count("To: ") == if last_edit.news() is none { 0 } else { 1 }
-  if last_edit.news() is some(news) {
+  expect printed.count("To: ") == if news_of(last_edit) is none { 0 } else { 1 }
+  if news_of(last_edit) is some(news) {
     expect printed.starts_with("To: {name}") and printed.contains(news)
   }
 }
 
 fn save_rows(rows: [Text]) {
-  save(rows.map(row => row[..]))
+  save(rows)
   wait(1s)
 }
 
@@ -1062,7 +1049,7 @@ test "whatever is wrong with Bob's row, Ann is served and he hears nothing until
     _ = start_with_seats_told()
     save_seats("5D", "5D")
     (slip, ann, bob) = (each(Slip.all), each(Edit.all), each(Edit.all))
-    rows = ann.rows("Ann") + bob.rows("Bob")
+    rows = ann.rows("Ann", "out", 2) + bob.rows("Bob", "out", 2, told: "2B")
     save_rows(rows + [copy slip.row, copy slip.row])
     expect not outbox_files().any(file => file.contains("bob"))
     expect status_page().contains(": row {rows.size + 3} {slip.complaint}\n")
@@ -1085,7 +1072,7 @@ test "a faulty row isn't shuffling, but a change to that worker's other trips is
     _ = start_with_crew_told([bob_out, bob_home])
     save([ann_home, bob_out, bob_home])
     wait(2m)
-    save("{ann_home} {rows}".words().list())
+    save("{ann_home} {rows}".words().map(row => copy row))
     wait(30s)
     if each(false, true) { save([ann_home, bob_out, bob_home]) }
     wait(31s)
@@ -1132,7 +1119,7 @@ type Doubt = wrong_count | empty_file | no_file | faulty_row
 
 // This needs no free space. It allows the fault its five seconds, and a poll.
 fn Doubt.cast(self, rows: [Text]) {
-  whole = roster_of(rows.map(row => row[..]))
+  whole = roster_of(rows)
   main_host().edit_disk(disk => match self {
     :wrong_count => disk.files["crew/roster.csv"] = copy whole.replace("TRIPS,", "TRIPS,1").bytes
     :empty_file => disk.files["crew/roster.csv"] = []
@@ -1193,7 +1180,7 @@ test "a withdrawn change outlasts a second doubt and a failing disk" with scenar
       expect outbox_files().is_empty()
     }
 
-    save_in_place(bob_moved.map(row => row[..]))
+    save_in_place(bob_moved)
     wait(6s)
     fault.set(false)
     wait(6s)
@@ -1366,11 +1353,11 @@ const staff_watch = "watch crew --quiet 1h --near-wait 0s"
 const ann_417 = "Ann Berg,417,+47 111,out,2027-03-02,1A"
 const bob_522 = "Bob Shaw,522,+47 222,out,2027-03-02,2B"
 
-fn staff_roster(rows: [Str]) -> Text {
+fn staff_roster(rows: [Text]) -> Text {
   roster_of(rows).replace("worker,", "worker,staff number,send to,")
 }
 
-fn save_staff(rows: [Str]) {
+fn save_staff(rows: [Text]) {
   write_file("crew/roster.csv", staff_roster(rows))
   wait(1s)
 }
@@ -1532,7 +1519,7 @@ test "a correction starts no wait again, even for somebody who has yet to be tol
     save(["Ann Berg,out,2027-03-02,1A", "Ann Berg,home,2027-03-22,"])
     _ = start_command("watch crew --quiet 40s --near-wait 20s")
     wait(10s)
-    rows = [ann_417, "Ann Berg,417,+47 111,home,2027-03-22,"]
+    rows: List<Text> = [ann_417, "Ann Berg,417,+47 111,home,2027-03-22,"]
     save_staff(rows)
     (from, to) = each_correction()
     save_staff([rows[0].replace(from, to), rows[1].replace(from, to)])
@@ -1831,7 +1818,7 @@ test "through corrections and restarts, each namesake hears just their own news,
     }
 
     watch = "watch crew --quiet 0s"
-    save_staff(staff.rows().map(row => row[..]))
+    save_staff(staff.rows())
     var process = start_command(watch), workers = Crew {}
     wait(1s)
     for at, step in steps + [StaffStep.collect] {
@@ -1845,7 +1832,7 @@ test "through corrections and restarts, each namesake hears just their own news,
           process.signal(:kill)
           var rows = staff.rows()
           rows[1] = first
-          save_staff(rows.map(row => row[..]))
+          save_staff(rows)
           process = start_command(watch)
           wait(6s)
           for key in workers.read(staff.deliver(run_command("collect crew").stdout)) {
@@ -1868,7 +1855,7 @@ test "through corrections and restarts, each namesake hears just their own news,
         }
       }
 
-      save_staff(staff.rows().map(row => row[..]))
+      save_staff(staff.rows())
     }
   })
 }
@@ -2045,7 +2032,7 @@ test "a reminder waits for a save to finish, and has what was told meanwhile" wi
   at_the_office(() => {
     _ = start_in_january()
     rows = [ann_10th.replace("1A", "4C"), copy ann_30th, copy bob_10th]
-    roster = staff_roster(rows.map(row => row[..]))
+    roster = staff_roster(rows)
     write_file("crew/roster.csv", roster)
     wait(1s)
     write_file("crew/roster.csv", roster[..40])
@@ -2177,7 +2164,7 @@ test "there's no reminder on half of a sort, or without the ledger" with scenari
 }
 
 // Tells the workers on these rows of their trips, on Saturday 9 January.
-fn start_on_the_ninth(rows: [Str]) -> HostProcess {
+fn start_on_the_ninth(rows: [Text]) -> HostProcess {
   move_clock(24h * -51)
   save_staff(rows)
   process = start_command(prompt_watch)
@@ -2198,7 +2185,7 @@ fn is_held_for(label: Str, row: Int) -> Bool {
   status_page().cut_text("Held by a faulty row:\n").1?.contains("  {label}: row {row} ") == true
 }
 
-fn expect_no_news_from(rows: [Str]) {
+fn expect_no_news_from(rows: [Text]) {
   save_staff(rows)
   expect outbox_files().is_empty() and status_page() == all_told
 }

@@ -3,17 +3,17 @@ import io
 import sim
 import server/scenarios { HostProcess, main_host, read_file, start_command, wait, write_file }
 
-pub fn roster_of(rows: [Str]) -> Text {
+pub fn roster_of(rows: [Text]) -> Text {
   "worker,trip,date,seat\n{rows.map(row => "{row}\n").join("")}TRIPS,{rows.size}\n"
 }
 
-pub fn save(rows: [Str]) {
+pub fn save(rows: [Text]) {
   write_file("crew/roster.csv", roster_of(rows))
   wait(100ms)
 }
 
 // This needs no free space, and keeps the file's time.
-pub fn save_in_place(rows: [Str]) {
+pub fn save_in_place(rows: [Text]) {
   roster = roster_of(rows)
   main_host().edit_disk(disk => { disk.files["crew/roster.csv"] = copy roster.bytes })
 }
@@ -45,7 +45,7 @@ pub fn move_out(file: Str) -> Text? {
 pub fn move_all_out() -> Text { outbox_files().filter_map(file => move_out(file)).join("") }
 
 // Starts a watcher on these rows, and collects the first notices.
-pub fn start_with_crew_told(rows: [Str]) -> HostProcess {
+pub fn start_with_crew_told(rows: [Text]) -> HostProcess {
   save(rows)
   process = start_watcher()
   wait(3m + 1s)  // Each call of the fake disk takes a little time too.
