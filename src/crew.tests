@@ -1,9 +1,9 @@
 // A model of the crew, who know nothing but the text of the notices that they're handed.
 
-// `days` has the day in March of each trip that they believe in, by worker and trip.
+// `days` has the day in January of each trip that they believe in, by worker and trip.
 pub data Crew { days: Map<(Text, Text), Int> = Map(), last_notice: Map<Text, Int> = Map() }
 
-// Returns the day from a text such as "Tue 2 Mar 2027".
+// Returns the day from a text such as "Sun 10 Jan 2027".
 fn day_in(text: Str) -> Int { text.words().get(1)?.to_int() else panic("no day in {text}") }
 
 // Reads notices, and expects each to follow the last and to tell of a real change. Returns the

@@ -13,31 +13,40 @@ import ./office {
   save_in_place, start_watcher, start_with_crew_told, status_page,
 }
 
-fn at_the_office(scene: fn()) { scenarios.run(main, autostart: false, scene) }
+// Plays a scene that begins on Saturday 9 January 2027, at 09:00 in UTC.
+fn at_the_office(scene: fn()) { in_time_zone(none, scene) }
 
-const ann_out = "Ann,out,2027-03-02,1A"
-const ann_home = "Ann,home,2027-03-16,1A"
-const bob_out = "Bob,out,2027-03-20,2B"
-const bob_home = "Bob,home,2027-03-25,2B"
+fn in_time_zone(zone: Str?, scene: fn()) {
+  settings: List<Text> = if zone is some(name) { ["TZ={name}"] } else { [] }
+  scenarios.run(main, autostart: false, settings: settings.map(line => line[..]), () => {
+    move_clock(24h * -51)  // The machine starts on 1 March.
+    scene()
+  })
+}
+
+const ann_out = "Ann,out,2027-01-10,1A"
+const ann_home = "Ann,home,2027-01-16,1A"
+const bob_out = "Bob,out,2027-01-20,2B"
+const bob_home = "Bob,home,2027-01-25,2B"
 
 test "only the worker whose plans changed is told, and only when the shuffling ends"
     with scenarios {
   at_the_office(() => {
     _ = start_with_crew_told([ann_home, bob_out])
     for day in 21..=25 {
-      save([ann_home, "Bob,out,2027-03-{day},2B"])
+      save([ann_home, "Bob,out,2027-01-{day},2B"])
       wait(179s)
       expect outbox_files().is_empty()
     }
 
-    save(["Bob,out,2027-03-25,2B", ann_home])  // A sort doesn't count as shuffling.
+    save(["Bob,out,2027-01-25,2B", ann_home])  // A sort doesn't count as shuffling.
     wait(1s)
     expect move_all_out() == """
       To: Bob
       Notice 3, which follows notice 2
 
       Changed: OUT
-        date: Thu 25 Mar 2027 (was Sat 20 Mar 2027)
+        date: Mon 25 Jan 2027 (was Wed 20 Jan 2027)
         seat: 2B
 
       """
@@ -51,7 +60,7 @@ test "tomorrow's change goes out in a minute, while the shuffling goes on" with 
     _ = start_with_crew_told([ann_out, ann_home])
     for seat in 2..=7 {
       expect outbox_files().is_empty()
-      save(["Ann,out,2027-03-02,{seat}A", "Ann,home,2027-03-17,{seat}A"])
+      save(["Ann,out,2027-01-10,{seat}A", "Ann,home,2027-01-17,{seat}A"])
       wait(10s)
     }
 
@@ -63,10 +72,10 @@ test "tomorrow's change goes out in a minute, while the shuffling goes on" with 
   })
 }
 
-// Tells Ann of a trip on that day in March, and changes her seat under a watcher with these
+// Tells Ann of a trip on that day in January, and changes her seat under a watcher with these
 // options. Expects her notice to appear just after `delay`.
 fn expect_notice_after(delay: Duration, day: Int, options: Str) {
-  trip = "Ann,out,2027-03-{day.zero_pad(2)}"
+  trip = "Ann,out,2027-01-{day.zero_pad(2)}"
   save(["{trip},1A"])
   post_everything()
   _ = move_all_out()
@@ -81,7 +90,7 @@ fn expect_notice_after(delay: Duration, day: Int, options: Str) {
 }
 
 test "by default, today and tomorrow wait a minute, and later days half an hour" with scenarios {
-  (day, delay) = each((1, 1m), (2, 1m), (3, 30m))
+  (day, delay) = each((9, 1m), (10, 1m), (11, 30m))
   at_the_office(() => expect_notice_after(delay, day, options: ""))
 }
 
@@ -89,7 +98,7 @@ test "the options set each wait, and the last day that's near" with scenarios {
   near_days = each(0, 2, 14)
   options = "--quiet 98s --near-wait 12s --near-days {near_days}"
   (days_ahead, delay) = each((0, 12s), (near_days, 12s), (near_days + 1, 98s))
-  at_the_office(() => expect_notice_after(delay, day: 1 + days_ahead, options))
+  at_the_office(() => expect_notice_after(delay, day: 9 + days_ahead, options))
 }
 
 test "only a save that changes somebody's plans puts off a distant change" with scenarios {
@@ -98,7 +107,7 @@ test "only a save that changes somebody's plans puts off a distant change" with 
     (roster_of([ann_home, bob_out.replace("Bob", "BOB")]), false),
     ("worker,trip,date,seat,#notes\n{ann_home},ask\n{bob_out},\nTRIPS,2\n", false),
     (roster_of([ann_home, bob_out.replace("2B", "3C")]), true),
-    (roster_of([ann_home, bob_out, "Cy,out,2027-03-20,4D"]), true),
+    (roster_of([ann_home, bob_out, "Cy,out,2027-01-20,4D"]), true),
     (roster_of([ann_home]), true),
   )
   at_the_office(() => {
@@ -114,9 +123,9 @@ test "only a save that changes somebody's plans puts off a distant change" with 
 }
 
 test "a held change becomes near at local midnight" with scenarios {
-  scenarios.run(main, autostart: false, settings: ["TZ=JST-9"], () => {
-    _ = start_with_crew_told(["Ann,out,2027-03-03,1A"])  // It's just after 18:00 there.
-    save(["Ann,out,2027-03-03,2A"])
+  in_time_zone("JST-9", () => {
+    _ = start_with_crew_told(["Ann,out,2027-01-11,1A"])  // It's just after 18:00 there.
+    save(["Ann,out,2027-01-11,2A"])
     wait(70s)
     expect outbox_files().is_empty()
     move_clock(6h)
@@ -141,9 +150,9 @@ test "a change that's undone before it's collected sends nothing" with scenarios
 test "a notice is about the last one that was collected, not the last one written" with scenarios {
   at_the_office(() => {
     _ = start_with_crew_told([ann_out])
-    save(["Ann,out,2027-03-02,2A"])
+    save(["Ann,out,2027-01-10,2A"])
     wait(1m)
-    save(["Ann,out,2027-03-02,3A"])
+    save(["Ann,out,2027-01-10,3A"])
     expect outbox_files() == ["00000003-ann.txt"]
     expect move_all_out().contains("seat: 3A (was 1A)")
     save([ann_out])
@@ -169,7 +178,7 @@ test "a roster that stays half saved cancels nothing, and is reported once" with
 
 test "a roster that's cut off inside its count cancels nothing" with scenarios {
   at_the_office(() => {
-    rows = List.filled_by(12, n => "Worker {n},out,2027-03-02,1A")
+    rows = List.filled_by(12, n => "Worker {n},out,2027-01-10,1A")
     _ = start_with_crew_told(rows)
     write_file("crew/roster.csv", "worker,trip,date,seat\n{rows[0]}\nTRIPS,1")
     wait(5m)
@@ -182,12 +191,12 @@ test "status.txt says who is waiting, or why nothing is going out" with scenario
   at_the_office(() => {
     _ = start_with_crew_told([bob_out])
     expect read_file("crew/status.txt")
-      == "Checked on 2027-03-01 at 09:03.\nEverybody has been told.\n"
+      == "Checked on 2027-01-09 at 09:03.\nEverybody has been told.\n"
 
     save([ann_out, ann_home])
     wait(61s)
     expect read_file("crew/status.txt") == """
-      Checked on 2027-03-01 at 09:04.
+      Checked on 2027-01-09 at 09:04.
       Waiting in the outbox:
         Ann: OUT
       Held back for now:
@@ -196,10 +205,10 @@ test "status.txt says who is waiting, or why nothing is going out" with scenario
 
       """
 
-    save([",out,2027-03-02,1A"])
+    save([",out,2027-01-10,1A"])
     wait(6s)
     expect read_file("crew/status.txt") == """
-      Checked on 2027-03-01 at 09:04.
+      Checked on 2027-01-09 at 09:04.
       NOTICES HAVE STOPPED, because roster.csv is refused: row 2 has no worker
 
       """
@@ -231,8 +240,8 @@ fn post_and_stop() {
   expect outbox_files().size == 2
 }
 
-const first_for_ann = "To: Ann\nNotice 1\n\nNew: OUT\n  date: Tue 2 Mar 2027\n  seat: 1A\n"
-const first_for_bob = "To: Bob\nNotice 2\n\nNew: OUT\n  date: Sat 20 Mar 2027\n  seat: 2B\n"
+const first_for_ann = "To: Ann\nNotice 1\n\nNew: OUT\n  date: Sun 10 Jan 2027\n  seat: 1A\n"
+const first_for_bob = "To: Bob\nNotice 2\n\nNew: OUT\n  date: Wed 20 Jan 2027\n  seat: 2B\n"
 
 test "collect prints each notice once, and keeps its file" with scenarios {
   at_the_office(() => {
@@ -258,10 +267,10 @@ type Edit = keep | undo | change_seat | change_date | delete
 // Returns the trip's row, unless it's deleted. `told` is the seat that its worker knows of.
 fn Edit.rows(self, name: Str, trip: Str, day: Int, told: Str = "1A") -> List<Text> {
   match self {
-    :keep => ["{name},{trip},2027-03-{day.zero_pad(2)},5D"]
-    :undo => ["{name},{trip},2027-03-{day.zero_pad(2)},{told}"]
-    :change_seat => ["{name},{trip},2027-03-{day.zero_pad(2)},6E"]
-    :change_date => ["{name},{trip},2027-03-{(day + 1).zero_pad(2)},5D"]
+    :keep => ["{name},{trip},2027-01-{day},5D"]
+    :undo => ["{name},{trip},2027-01-{day},{told}"]
+    :change_seat => ["{name},{trip},2027-01-{day},6E"]
+    :change_date => ["{name},{trip},2027-01-{day + 1},5D"]
     :delete => []
   }
 }
@@ -318,10 +327,10 @@ test "collect takes a true notice, though the worker has more news on the way" w
 }
 
 test "collect takes a notice about today's trip until local midnight" with scenarios {
-  // At the start, it's 09:00 on 1 March in UTC.
+  // At the start, it's 09:00 on 9 January in UTC.
   (zone, date, hours_left) =
-    each(("UTC0", "2027-03-01", 15), ("JST-9", "2027-03-01", 6), ("HST10", "2027-02-28", 1))
-  scenarios.run(main, autostart: false, settings: ["TZ={zone}"], () => {
+    each(("UTC0", "2027-01-09", 15), ("JST-9", "2027-01-09", 6), ("HST10", "2027-01-08", 1))
+  in_time_zone(zone, () => {
     save(["Ann,out,{date},1A"])
     post_everything()
     is_over = each(false, true)
@@ -515,7 +524,7 @@ type Person = ann | bob
 type Leg = out | home
 
 table Day      | number: Int {
-  tomorrow     | 2
+  tomorrow     | 10
   distant      | 20
   more_distant | 21
 }
@@ -539,7 +548,7 @@ type Step =
 type Steps = List<Step> where it.size <= 25
 
 fn rows_of(days: Map<(Text, Text), Int>) -> List<Text> {
-  days.map(((worker, trip), day) => "{worker},{trip},2027-03-{day.zero_pad(2)},")
+  days.map(((worker, trip), day) => "{worker},{trip},2027-01-{day.zero_pad(2)},")
 }
 
 test "the crew only hear what's true and new, and in the end they know it all" (steps: Steps)
@@ -591,7 +600,7 @@ fn expect_told_of_tomorrow(take workers: Crew, days: Map<(Text, Text), Int>) {
   }
 
   for key in days.keys() + workers.days.keys() {
-    expect (workers.days.get(key) == 2) == (days.get(key) == 2)
+    expect (workers.days.get(key) == 10) == (days.get(key) == 10)
   }
 }
 
@@ -611,40 +620,40 @@ test "whatever fails while notices are replaced and collected, each change is to
   set_time_limit(120s)
   at_the_office(() => {
     watch = "watch crew --quiet 0s"
-    save(["ann,OUT,2027-03-20,", "bob,OUT,2027-03-20,"])
+    save(["ann,OUT,2027-01-20,", "bob,OUT,2027-01-20,"])
     process = start_command(watch)
     wait(1s)
 
     simulate(() => {
       _ = tasks.all(
         () => run_command("collect crew"),
-        () => save(["ann,OUT,2027-03-21,", "bob,OUT,2027-03-20,"]),
+        () => save(["ann,OUT,2027-01-21,", "bob,OUT,2027-01-20,"]),
       )
       wait(1s)
     })
 
     if process.exit_code() is not none { _ = start_command(watch) }
-    save(["ann,OUT,2027-03-22,"])
+    save(["ann,OUT,2027-01-22,"])
     wait(10s)
     expect run_command("collect crew").exit_code == 0
     wait(10s)
     expect outbox_files().is_empty()
-    expect_collected(["ann,OUT,2027-03-22,"])
+    expect_collected(["ann,OUT,2027-01-22,"])
   })
 }
 
 test "a collection at any point of a withdrawal is either too late or remembered" with scenarios {
   at_the_office(() => {
-    today = "ann,MEDICAL,2027-03-01,"  // She's told of this once, and it must not be forgotten.
+    today = "ann,MEDICAL,2027-01-09,"  // She's told of this once, and it must not be forgotten.
     save([today])
     _ = start_command("watch crew --quiet 0s")
     wait(1s)
     _ = move_all_out()
-    save([today, "ann,OUT,2027-03-20,"])
+    save([today, "ann,OUT,2027-01-20,"])
     wait(1s)
     _ = at_each_file_operation(
       () => {
-        save([today, "ann,OUT,2027-03-21,"])
+        save([today, "ann,OUT,2027-01-21,"])
         wait(1s)
       },
       () => move_all_out(),
@@ -652,7 +661,7 @@ test "a collection at any point of a withdrawal is either too late or remembered
 
     wait(1s)
     _ = move_all_out()
-    expect_collected([today, "ann,OUT,2027-03-21,"])
+    expect_collected([today, "ann,OUT,2027-01-21,"])
   })
 }
 
@@ -662,7 +671,7 @@ type Discovery = at_once | after_restart | after_failure
 // A collection is when the watcher forgets old trips.
 test "today's trip isn't announced again when another notice is collected" with scenarios {
   at_the_office(() => {
-    today = "Ann,out,2027-03-01,1A"
+    today = "Ann,out,2027-01-09,1A"
     process = start_with_crew_told([today])
     save([today, ann_home])
     wait(181s)
@@ -685,24 +694,25 @@ test "today's trip isn't announced again when another notice is collected" with 
 test "yesterday's trip that's put off to today is a change, whatever was collected since"
     with scenarios {
   at_the_office(() => {
-    yesterday = "Ann,out,2027-03-01,1A"
+    yesterday = "Ann,out,2027-01-09,1A"
     _ = start_with_crew_told([yesterday])
     move_clock(24h)
     save([yesterday, ann_home])
     wait(181s)
     expect move_all_out().contains("New: HOME")
 
-    save(["Ann,out,2027-03-02,2A", ann_home])
+    save(["Ann,out,2027-01-10,2A", ann_home])
     wait(61s)
-    expect move_all_out()
-      .ends_with("Changed: OUT\n  date: Tue 2 Mar 2027 (was Mon 1 Mar 2027)\n  seat: 2A (was 1A)\n")
+    expect move_all_out().ends_with(
+      "Changed: OUT\n  date: Sun 10 Jan 2027 (was Sat 9 Jan 2027)\n  seat: 2A (was 1A)\n"
+    )
   })
 }
 
 test "the watcher outlasts a full disk" with scenarios {
   at_the_office(() => {
     process = start_with_crew_told([ann_out])
-    save(["Ann,out,2027-03-02,2A"])
+    save(["Ann,out,2027-01-10,2A"])
     main_host().edit_disk(disk => { disk.free_bytes = 0 })
     wait(2m)
     expect process.stderr().contains("the outbox can't be updated") and outbox_files().is_empty()
@@ -769,7 +779,7 @@ test "while the ledger can't be saved, a notice stays in the outbox just if it's
 
 // Saves Ann's and Bob's seats for tomorrow, with any other rows below them.
 fn save_seats(ann: Str, bob: Str, others: [Text] = []) {
-  save(["Ann,out,2027-03-02,{ann}", "Bob,out,2027-03-02,{bob}"] + others)
+  save(["Ann,out,2027-01-10,{ann}", "Bob,out,2027-01-10,{bob}"] + others)
   wait(1s)
 }
 
@@ -788,7 +798,7 @@ fn start_with_seats_told(near_wait: Duration = 0s) -> HostProcess {
 fn seat_notice(to: Str, number: Int, follows: Int, seat: Str, is_repeat: Bool = false) -> Text {
   mark = if is_repeat { "Repeat: ignore this if you have had it already\n" } else { "" }
   heading = "To: {to}\nNotice {number}, which follows notice {follows}\n{mark}"
-  "{heading}\nChanged: OUT\n  date: Tue 2 Mar 2027\n  seat: {seat}\n\n"
+  "{heading}\nChanged: OUT\n  date: Sun 10 Jan 2027\n  seat: {seat}\n\n"
 }
 
 fn fail_to_print() {
@@ -972,7 +982,7 @@ test "a faulty row holds only its own worker, until it's mended" with scenarios 
     expect run_command("collect crew")
       == CommandResult { stdout: seat_notice("Ann", 3, 1, "4C (was 1A)") }
 
-    save_seats("4C", "5D", ["Bob,home,2027-03-22,"])
+    save_seats("4C", "5D", ["Bob,home,2027-01-22,"])
     expect move_all_out() + "\n" == seat_notice("Bob", 4, 2, "5D (was 2B)")
     wait(1s)
     expect status_page() == "Held back for now:\n  Bob: HOME\n"
@@ -997,8 +1007,8 @@ test "with no watcher, collect leaves a held worker's notice, whose rows still c
     process = start_with_seats_told()
     save_seats("4C", "5D")
     process.signal(:kill)
-    bob = "Bob,out,2027-03-02,5D"
-    roster = roster_of(["Ann,out,2027-03-02,4C", bob, bob])
+    bob = "Bob,out,2027-01-10,5D"
+    roster = roster_of(["Ann,out,2027-01-10,4C", bob, bob])
     write_file("crew/roster.csv", roster.replace("TRIPS,3", "TRIPS,2"))
     expect run_command("collect crew") == CommandResult {
       exit_code: 1,
@@ -1016,9 +1026,9 @@ test "with no watcher, collect leaves a held worker's notice, whose rows still c
 table Slip      | row: Str                | complaint: Str {
   no_date       | "Bob,home,,"            | "has no date"
   bad_date      | "Bob,home,2027-02-30,"  | `has "2027-02-30" where a date such as 2027-01-31 should be`
-  no_trip       | "Bob,,2027-03-02,"      | "has no trip"
+  no_trip       | "Bob,,2027-01-10,"      | "has no trip"
   only_name     | "BOB,,,"                | "has no trip"
-  repeated_trip | "Bob,out,2027-03-02,7F" | "gives Bob a second trip named OUT"
+  repeated_trip | "Bob,out,2027-01-10,7F" | "gives Bob a second trip named OUT"
 }
 
 // What a worker has to hear after that edit of tomorrow's flight.
@@ -1026,7 +1036,7 @@ table news_of(last_edit: Edit) -> Str? {
   :keep        => "seat: 5D"
   :undo        => none
   :change_seat => "seat: 6E"
-  :change_date => "date: Wed 3 Mar 2027"
+  :change_date => "date: Mon 11 Jan 2027"
   :delete      => "Cancelled: OUT"
 }
 
@@ -1049,7 +1059,7 @@ test "whatever is wrong with Bob's row, Ann is served and he hears nothing until
     _ = start_with_seats_told()
     save_seats("5D", "5D")
     (slip, ann, bob) = (each(Slip.all), each(Edit.all), each(Edit.all))
-    rows = ann.rows("Ann", "out", 2) + bob.rows("Bob", "out", 2, told: "2B")
+    rows = ann.rows("Ann", "out", 10) + bob.rows("Bob", "out", 10, told: "2B")
     save_rows(rows + [copy slip.row, copy slip.row])
     expect not outbox_files().any(file => file.contains("bob"))
     expect status_page().contains(": row {rows.size + 3} {slip.complaint}\n")
@@ -1063,10 +1073,10 @@ test "whatever is wrong with Bob's row, Ann is served and he hears nothing until
 test "a faulty row isn't shuffling, but a change to that worker's other trips is" with scenarios {
   (rows, is_shuffle) = each(
     ("{bob_out} Bob,home,TBC,2B", false),
-    ("{bob_out} Bob,,2027-03-25,2B", false),
-    ("{bob_out} Bob,home,2027-03-26,3C {bob_home}", false),
+    ("{bob_out} Bob,,2027-01-25,2B", false),
+    ("{bob_out} Bob,home,2027-01-26,3C {bob_home}", false),
     ("{bob_out} {bob_home} Cy,out,TBC,", false),
-    ("Bob,out,2027-03-20,3C {bob_home} Bob,course,TBC,", true),
+    ("Bob,out,2027-01-20,3C {bob_home} Bob,course,TBC,", true),
   )
   at_the_office(() => {
     _ = start_with_crew_told([bob_out, bob_home])
@@ -1104,7 +1114,7 @@ test "a refused roster empties the outbox, and what's still true goes back when 
     expect outbox_files().size == 2
     write_file(
       "crew/roster.csv",
-      roster_of([ann_out, "Bob,out,2027-03-02,5D"]).replace("TRIPS,2", "TRIPS,3"),
+      roster_of([ann_out, "Bob,out,2027-01-10,5D"]).replace("TRIPS,2", "TRIPS,3"),
     )
     wait(6s)
     expect outbox_files().is_empty() and status_page().starts_with("NOTICES HAVE STOPPED")
@@ -1131,10 +1141,10 @@ fn Doubt.cast(self, rows: [Text]) {
 }
 
 // Bob has been told of seat 2B on both his trips, and then a notice is posted that moves him to 5D.
-const bob_moved: List<Text> = ["Bob,out,2027-03-02,5D", "Bob,home,2027-03-25,5D"]
+const bob_moved: List<Text> = ["Bob,out,2027-01-10,5D", "Bob,home,2027-01-25,5D"]
 
 fn start_with_bob_moved() -> HostProcess {
-  save(["Bob,out,2027-03-02,2B", bob_home])
+  save(["Bob,out,2027-01-10,2B", bob_home])
   post_everything()
   _ = move_all_out()
   save_rows(bob_moved)
@@ -1156,7 +1166,7 @@ test "after any doubt, just the withdrawn changes that are still true go back at
 
     // The mend has a new distant trip too, so it counts as shuffling.
     (out, home) = (each("5D", "2B", "6E"), each("5D", "2B", "6E"))
-    save(["Bob,out,2027-03-02,{out}", "Bob,home,2027-03-25,{home}", "Bob,course,2027-03-28,"])
+    save(["Bob,out,2027-01-10,{out}", "Bob,home,2027-01-25,{home}", "Bob,course,2027-01-28,"])
     wait(6s)
     expect waiting_text().contains("OUT") == (out == "5D")
     expect waiting_text().contains("HOME") == (home == "5D")
@@ -1196,7 +1206,7 @@ test "a withdrawn change waits as usual after a restart, or once it's been undon
       process.signal(:kill)
       _ = start_watcher()
     } else {
-      save(["Bob,out,2027-03-02,2B", bob_home])
+      save(["Bob,out,2027-01-10,2B", bob_home])
       wait(6s)
     }
 
@@ -1225,7 +1235,7 @@ test "a notice that a sender takes at any point of a refusal is told just once" 
 const still_saving = "Waiting for the roster to finish saving.\n"
 
 fn roster_with_seat(ann: Int) -> Text {
-  roster_of(["Ann,out,2027-03-02,{ann}C", "Bob,out,2027-03-02,2B"])
+  roster_of(["Ann,out,2027-01-10,{ann}C", "Bob,out,2027-01-10,2B"])
 }
 
 test "status.txt says when saves that keep coming hold up the notices" with scenarios {
@@ -1252,7 +1262,7 @@ fn Scene.set(self) {
       save_seats("4C", "2B")
       fail_to_print()
     }
-    :refused => save([",out,2027-03-02,1A"])
+    :refused => save([",out,2027-01-10,1A"])
     :worker_held => save_seats("1A", "2B", ["Bob,,,"])
   }
 
@@ -1293,7 +1303,7 @@ test "half of a sort is refused after a restart too, until it's finished" with s
     outage = each(Outage.all)
     if outage != :after_the_sort { process.signal(:kill) }
     if outage == :with_an_upgrade { set_aside("crew/state/crew.json") }
-    bob = "Bob,out,2027-03-02,{if outage == :with_an_edit { "12B" } else { "2B" }}"
+    bob = "Bob,out,2027-01-10,{if outage == :with_an_edit { "12B" } else { "2B" }}"
     if outage == :with_an_edit { save([ann_out, bob]) }
     save_in_place([bob, bob])
     wait(11s)
@@ -1322,7 +1332,7 @@ test "a repeated trip that was accepted beside a cancellation still is after a r
     with scenarios {
   at_the_office(() => {
     process = start_with_seats_told()
-    bob = "Bob,out,2027-03-02,2B"
+    bob = "Bob,out,2027-01-10,2B"
     save_rows([copy bob, copy bob, copy bob])
     process.signal(:kill)
     post_everything()
@@ -1350,8 +1360,8 @@ test "a damaged memory of the roster isn't taken for an empty one" with scenario
 }
 
 const staff_watch = "watch crew --quiet 1h --near-wait 0s"
-const ann_417 = "Ann Berg,417,+47 111,out,2027-03-02,1A"
-const bob_522 = "Bob Shaw,522,+47 222,out,2027-03-02,2B"
+const ann_417 = "Ann Berg,417,+47 111,out,2027-01-10,1A"
+const bob_522 = "Bob Shaw,522,+47 222,out,2027-01-10,2B"
 
 fn staff_roster(rows: [Text]) -> Text {
   roster_of(rows).replace("worker,", "worker,staff number,send to,")
@@ -1376,13 +1386,13 @@ fn start_with_staff_told(watch: Str = staff_watch) -> HostProcess {
   tell_two(watch)
 }
 
-const seat_4c = "\nChanged: OUT\n  date: Tue 2 Mar 2027\n  seat: 4C (was 1A)\n"
+const seat_4c = "\nChanged: OUT\n  date: Sun 10 Jan 2027\n  seat: 4C (was 1A)\n"
 
 test "filling in numbers and addresses is no news, and the next notice has them" with scenarios {
   at_the_office(() => {
-    save(["Ann Berg,out,2027-03-02,1A", "Ann Berg,home,2027-03-22,", "Bob Shaw,out,2027-03-02,2B"])
+    save(["Ann Berg,out,2027-01-10,1A", "Ann Berg,home,2027-01-22,", "Bob Shaw,out,2027-01-10,2B"])
     _ = tell_two()
-    (out, home) = (ann_417.replace("417", "00417"), "Ann Berg,,,home,2027-03-22,")
+    (out, home) = (ann_417.replace("417", "00417"), "Ann Berg,,,home,2027-01-22,")
     save_staff([out, home, bob_522])
     expect outbox_files().is_empty()
     expect status_page() == "Held back for now:\n  Ann Berg (417): HOME\n"
@@ -1393,7 +1403,7 @@ test "filling in numbers and addresses is no news, and the next notice has them"
   })
 }
 
-fn ann_in_4c(address: Str) -> Text { "Ann Berg,417,{address},out,2027-03-02,4C" }
+fn ann_in_4c(address: Str) -> Text { "Ann Berg,417,{address},out,2027-01-10,4C" }
 
 test "a notice to an old address is left and then replaced, but a repeat keeps its words"
     with scenarios {
@@ -1421,7 +1431,7 @@ test "a notice to an old address is left and then replaced, but a repeat keeps i
 test "a misaddressed notice is taken back on a failing disk, and its change doesn't wait again"
     with scenarios {
   at_the_office(() => {
-    home = "Ann Berg,417,+47 111,home,2027-03-22,"
+    home = "Ann Berg,417,+47 111,home,2027-01-22,"
     save_staff([home])
     post_everything()
     _ = start_command(staff_watch)
@@ -1443,7 +1453,7 @@ test "a corrected name, number and address are no news, and outlast their rows a
   at_the_office(() => {
     process = start_with_staff_told()
     for who in ["Anne Berg,417,+47 111", "Anne Berg,471,+47 111", "Anne Berg,471,+47 333"] {
-      save_staff(["{who},out,2027-03-02,1A", bob_522])
+      save_staff(["{who},out,2027-01-10,1A", bob_522])
       expect outbox_files().is_empty() and status_page() == all_told
     }
 
@@ -1458,16 +1468,15 @@ test "a corrected name, number and address are no news, and outlast their rows a
       Send to: +47 333
 
       Cancelled: OUT
-        was on Tue 2 Mar 2027
+        was on Sun 10 Jan 2027
 
       """
   })
 }
 
-const bob_902 = "Bob Shaw,902,+47 999,out,2027-03-02,2B"
+const bob_902 = "Bob Shaw,902,+47 999,out,2027-01-10,2B"
 
-const new_for_bob_902 =
-  "To: Bob Shaw (902)\nNotice 3\nSend to: +47 999\n\nNew: OUT\n  date: Tue 2 Mar 2027\n  seat: 2B\n"
+const new_for_bob_902 = "To: Bob Shaw (902)\nNotice 3\nSend to: +47 999\n\nNew: OUT\n  date: Sun 10 Jan 2027\n  seat: 2B\n"
 
 test "a namesake with a number and an address of their own is a new person" with scenarios {
   at_the_office(() => {
@@ -1482,7 +1491,8 @@ test "a new number with a new address is somebody else" with scenarios {
     _ = start_with_staff_told()
     save_staff([ann_417, bob_902])
     heading = "To: Bob Shaw (522)\nNotice 4, which follows notice 2\nSend to: +47 222\n"
-    expect move_all_out() == "{new_for_bob_902}{heading}\nCancelled: OUT\n  was on Tue 2 Mar 2027\n"
+    expect move_all_out()
+      == "{new_for_bob_902}{heading}\nCancelled: OUT\n  was on Sun 10 Jan 2027\n"
   })
 }
 
@@ -1494,7 +1504,7 @@ fn each_correction() -> (Str, Str) {
 test "a correction replaces a waiting notice at once, and collect leaves the old one"
     with scenarios {
   at_the_office(() => {
-    home = "Ann Berg,417,+47 111,home,2027-03-22,"
+    home = "Ann Berg,417,+47 111,home,2027-01-22,"
     save_staff([home])
     post_everything()
     (from, to) = each_correction()
@@ -1516,10 +1526,10 @@ test "a correction replaces a waiting notice at once, and collect leaves the old
 
 test "a correction starts no wait again, even for somebody who has yet to be told" with scenarios {
   at_the_office(() => {
-    save(["Ann Berg,out,2027-03-02,1A", "Ann Berg,home,2027-03-22,"])
+    save(["Ann Berg,out,2027-01-10,1A", "Ann Berg,home,2027-01-22,"])
     _ = start_command("watch crew --quiet 40s --near-wait 20s")
     wait(10s)
-    rows: List<Text> = [ann_417, "Ann Berg,417,+47 111,home,2027-03-22,"]
+    rows: List<Text> = [ann_417, "Ann Berg,417,+47 111,home,2027-01-22,"]
     save_staff(rows)
     (from, to) = each_correction()
     save_staff([rows[0].replace(from, to), rows[1].replace(from, to)])
@@ -1560,7 +1570,7 @@ test "a slip between two workers holds both, even across a restart, and nobody e
       (ann_417.replace("417", "522"), bob_522.replace("522", "417")),
       (ann_417.replace("Ann Berg", "Bob Shaw"), copy bob_522),
     )
-    cat = "Cat Dunn,633,+47 555,out,2027-03-02,3C"
+    cat = "Cat Dunn,633,+47 555,out,2027-01-10,3C"
     save_staff([ann, bob, cat])
     if each(false, true) {
       process.signal(:kill)
@@ -1580,7 +1590,7 @@ test "a slip between two workers holds both, even across a restart, and nobody e
 test "a name is free for another number once its worker's last trip is over" with scenarios {
   at_the_office(() => {
     _ = start_with_staff_told()
-    save_staff(["Bob Shaw,417,+47 111,out,2027-03-04,1A"])
+    save_staff(["Bob Shaw,417,+47 111,out,2027-01-12,1A"])
     move_clock(24h)
     wait(6s)
     expect outbox_files().is_empty()
@@ -1606,7 +1616,7 @@ test "a name is free for another number if its worker's cancellation has just be
 test "a cleared address holds nothing up, and is listed" with scenarios {
   at_the_office(() => {
     _ = start_with_staff_told("watch crew --quiet 20s --near-wait 0s")
-    home = "Bob Shaw,522,+47 222,home,2027-03-22,"
+    home = "Bob Shaw,522,+47 222,home,2027-01-22,"
     save_staff([ann_417, bob_522, home])
     wait(9s)
     save_staff([
@@ -1618,7 +1628,7 @@ test "a cleared address holds nothing up, and is listed" with scenarios {
     expect outbox_files().is_empty()
     wait(300ms)
     expect waiting_text()
-      == "To: Bob Shaw (522)\nNotice 3, which follows notice 2\n\nNew: HOME\n  date: Mon 22 Mar 2027\n"
+      == "To: Bob Shaw (522)\nNotice 3, which follows notice 2\n\nNew: HOME\n  date: Fri 22 Jan 2027\n"
     missing = "No address:\n  Bob Shaw (522)\n"
     expect status_page() == "Waiting in the outbox:\n  Bob Shaw (522): HOME\n{missing}"
     fail_to_print()
@@ -1634,14 +1644,14 @@ test "a missing address is listed just while there's a coming trip, and a column
     save_staff([
       bob_522.replace("+47 222", ""),
       ann_417.replace("+47 111", ""),
-      "Cy,,,out,2027-02-28,",
+      "Cy,,,out,2027-01-08,",
     ])
     expect status_page() == "{all_told}No address:\n  Ann Berg (417)\n  Bob Shaw (522)\n"
-    save_staff([bob_522, "Bob Shaw,,+47 999,home,2027-03-22,"])
+    save_staff([bob_522, "Bob Shaw,,+47 999,home,2027-01-22,"])
     expect not status_page().contains("No address")
 
     // With both columns deleted, she still has her number.
-    save_rows(["Ann Berg,out,2027-03-02,4C", "Bob Shaw,out,2027-03-02,2B"])
+    save_rows(["Ann Berg,out,2027-01-10,4C", "Bob Shaw,out,2027-01-10,2B"])
     expect status_page() == "Waiting in the outbox:\n  Ann Berg (417): OUT\n"
     expect waiting_text() == "To: Ann Berg (417)\nNotice 4, which follows notice 1\n{seat_4c}"
   })
@@ -1652,7 +1662,7 @@ fn old_trip(number: Str, address: Str, seat: Str) -> Text {
   details = [("seat", seat), ("send to", address), ("staff number", number)].map(
     ((column, value)) => `{"column":"` + column + `","value":"` + value + `"}`
   )
-  `{"date":"2027-03-02","details":[` + details.join(",") + "]\}"
+  `{"date":"2027-01-10","details":[` + details.join(",") + "]\}"
 }
 
 // The account of a worker who was told of OUT by that notice, and may have notice 3 waiting.
@@ -1733,7 +1743,7 @@ test "an older version's waiting notice goes back at once with any real news, un
     (seat, is_taken) = (each("1A", "4C"), each(false, true))
     make_old_folder([old_ann(old_trip("417", "+47 333", seat)), old_bob()])
     write_file("crew/outbox/00000003-ann-berg.txt", "To: Ann Berg\n")
-    save_staff(["Ann Berg,417,+47 333,out,2027-03-02,{seat}", bob_522])
+    save_staff(["Ann Berg,417,+47 333,out,2027-01-10,{seat}", bob_522])
     expect run_command("collect crew") == CommandResult {}
     if is_taken { _ = move_all_out() }
 
@@ -1768,7 +1778,7 @@ type StaffSteps = List<StaffStep> where it.size <= 20
 type Staff { people: Map<Text, List<Text>>, days: Map<(Text, Text), Int> = Map() }
 
 fn Staff.rows(self) -> List<Text> {
-  @days.map(((who, trip), day) => "{@people[who].join(",")},{trip},2027-03-{day.zero_pad(2)},")
+  @days.map(((who, trip), day) => "{@people[who].join(",")},{trip},2027-01-{day.zero_pad(2)},")
 }
 
 // Expects each notice to have its worker's latest name, number and address, and puts their letter
@@ -1799,8 +1809,8 @@ fn Staff.expect_reminder(self, who: Namesake, workers: Crew) {
   var expected = "To: {cells[0]} ({cells[1]})\nReminder of your trips\nSend to: {cells[2]}\n\n"
   known = workers.days.filter(((its, _), _) => its == who.name)
   for (day, trip) in known.map(((_, trip), day) => (day, copy trip)).sorted() {
-    weekday = ["Sun", "Mon", "Tue", "Wed", "Thu", "Fri", "Sat"][day % 7]
-    expected.add("Trip: {trip}\n  date: {weekday} {day} Mar 2027\n\n")
+    weekday = ["Thu", "Fri", "Sat", "Sun", "Mon", "Tue", "Wed"][day % 7]
+    expected.add("Trip: {trip}\n  date: {weekday} {day} Jan 2027\n\n")
   }
 
   if known.is_empty() { expected.add("No coming trips.\n\n") }
@@ -1814,7 +1824,7 @@ test "through corrections and restarts, each namesake hears just their own news,
   at_the_office(() => {
     var staff = Staff {
       people: Map.of_pairs([("a", ["Bob", "A1", "a1"]), ("b", ["Bob", "B1", "b1"])]),
-      days: Map.of_pairs([(("a", "OUT"), 2), (("b", "OUT"), 20)]),
+      days: Map.of_pairs([(("a", "OUT"), 10), (("b", "OUT"), 20)]),
     }
 
     watch = "watch crew --quiet 0s"
@@ -1888,9 +1898,8 @@ const out_in_2b = "Trip: OUT\n  date: Sun 10 Jan 2027\n  seat: 2B\n\n"
 const home_on_30th = "Trip: HOME\n  date: Sat 30 Jan 2027\n\n"
 const anns_reminder = "{to_ann}{out_in_1a}{home_on_30th}"
 
-// Puts the date back to Saturday 9 January, and tells Ann and Bob of their trips.
+// Tells Ann and Bob of their trips.
 fn start_in_january() -> HostProcess {
-  move_clock(24h * -51)
   save_staff([ann_10th, ann_30th, bob_10th])
   tell_two(prompt_watch)
 }
@@ -2144,7 +2153,7 @@ test "a reminder in an older version's folder has no number or address among its
     }
 
     save_staff([ann_in_4c("+47 444"), bob_522])
-    trip = "Trip: OUT\n  date: Tue 2 Mar 2027\n  seat: {if is_waiting { "1A" } else { "4C" }}\n\n"
+    trip = "Trip: OUT\n  date: Sun 10 Jan 2027\n  seat: {if is_waiting { "1A" } else { "4C" }}\n\n"
     expect run_command("remind crew 417").stdout == to_ann.replace("111", "444") + trip
   })
 }
@@ -2163,9 +2172,8 @@ test "there's no reminder on half of a sort, or without the ledger" with scenari
   })
 }
 
-// Tells the workers on these rows of their trips, on Saturday 9 January.
+// Tells the workers on these rows of their trips.
 fn start_on_the_ninth(rows: [Text]) -> HostProcess {
-  move_clock(24h * -51)
   save_staff(rows)
   process = start_command(prompt_watch)
   wait(1s)

@@ -1,4 +1,4 @@
-// Plays the coordinator and the collector, on a simulated machine whose date is 1 March 2027.
+// Plays the coordinator and the collector, on a simulated machine.
 import io
 import sim
 import server/scenarios { HostProcess, main_host, read_file, start_command, wait, write_file }
