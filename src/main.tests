@@ -8,8 +8,11 @@ import server/scenarios {
   write_file,
 }
 import ./crew { Crew }
+import ./rows {
+  ann_berg, ann_home, ann_out, bob_later, bob_out, bob_shaw, flight, roster_of, trip_home,
+}
 import ./office {
-  at_each_file_operation, roster_of, keep_saving, move_all_out, move_out, outbox_files, save,
+  at_each_file_operation, keep_saving, save_and_wait, move_all_out, move_out, outbox_files, save,
   save_in_place, start_watcher, start_with_crew_told, status_page,
 }
 
@@ -24,22 +27,17 @@ fn in_time_zone(zone: Str?, scene: fn()) {
   })
 }
 
-const ann_out = "Ann,out,2027-01-10,1A"
-const ann_home = "Ann,home,2027-01-16,1A"
-const bob_out = "Bob,out,2027-01-20,2B"
-const bob_home = "Bob,home,2027-01-25,2B"
-
 test "only the worker whose plans changed is told, and only when the shuffling ends"
     with scenarios {
   at_the_office(() => {
-    _ = start_with_crew_told([ann_home, bob_out])
+    _ = start_with_crew_told([trip_home("Ann", "1A"), bob_later])
     for day in 21..=25 {
-      save([ann_home, "Bob,out,2027-01-{day},2B"])
+      save([trip_home("Ann", "1A"), "Bob,OUT,2027-01-{day},2B"])
       wait(179s)
       expect outbox_files().is_empty()
     }
 
-    save(["Bob,out,2027-01-25,2B", ann_home])  // A sort doesn't count as shuffling.
+    save(["Bob,OUT,2027-01-25,2B", trip_home("Ann", "1A")])  // A sort doesn't count as shuffling.
     wait(1s)
     expect move_all_out() == """
       To: Bob
@@ -57,10 +55,10 @@ test "only the worker whose plans changed is told, and only when the shuffling e
 
 test "tomorrow's change goes out in a minute, while the shuffling goes on" with scenarios {
   at_the_office(() => {
-    _ = start_with_crew_told([ann_out, ann_home])
+    _ = start_with_crew_told([flight("Ann", "1A"), trip_home("Ann", "1A")])
     for seat in 2..=7 {
       expect outbox_files().is_empty()
-      save(["Ann,out,2027-01-10,{seat}A", "Ann,home,2027-01-17,{seat}A"])
+      save([flight("Ann", "{seat}A"), "Ann,HOME,2027-01-17,{seat}A"])
       wait(10s)
     }
 
@@ -75,7 +73,7 @@ test "tomorrow's change goes out in a minute, while the shuffling goes on" with 
 // Tells Ann of a trip on that day in January, and changes her seat under a watcher with these
 // options. Expects her notice to appear just after `delay`.
 fn expect_notice_after(delay: Duration, day: Int, options: Str) {
-  trip = "Ann,out,2027-01-{day.zero_pad(2)}"
+  trip = "Ann,OUT,2027-01-{day.zero_pad(2)}"
   save(["{trip},1A"])
   post_everything()
   _ = move_all_out()
@@ -103,16 +101,16 @@ test "the options set each wait, and the last day that's near" with scenarios {
 
 test "only a save that changes somebody's plans puts off a distant change" with scenarios {
   (next_save, is_shuffle) = each(
-    (roster_of([bob_out, ann_home]), false),
-    (roster_of([ann_home, bob_out.replace("Bob", "BOB")]), false),
-    ("worker,trip,date,seat,#notes\n{ann_home},ask\n{bob_out},\nTRIPS,2\n", false),
-    (roster_of([ann_home, bob_out.replace("2B", "3C")]), true),
-    (roster_of([ann_home, bob_out, "Cy,out,2027-01-20,4D"]), true),
-    (roster_of([ann_home]), true),
+    (roster_of([bob_later, trip_home("Ann", "1A")]), false),
+    (roster_of([trip_home("Ann", "1A"), bob_later.replace("Bob", "BOB")]), false),
+    ("worker,trip,date,seat,#notes\n{trip_home("Ann", "1A")},ask\n{bob_later},\nTRIPS,2\n", false),
+    (roster_of([trip_home("Ann", "1A"), bob_later.replace("2B", "3C")]), true),
+    (roster_of([trip_home("Ann", "1A"), bob_later, "Cy,OUT,2027-01-20,4D"]), true),
+    (roster_of([trip_home("Ann", "1A")]), true),
   )
   at_the_office(() => {
-    _ = start_with_crew_told([bob_out])
-    save([ann_home, bob_out])
+    _ = start_with_crew_told([bob_later])
+    save([trip_home("Ann", "1A"), bob_later])
     wait(2m)
     write_file("crew/roster.csv", next_save)
     wait(61s)
@@ -124,8 +122,8 @@ test "only a save that changes somebody's plans puts off a distant change" with 
 
 test "a held change becomes near at local midnight" with scenarios {
   in_time_zone("JST-9", () => {
-    _ = start_with_crew_told(["Ann,out,2027-01-11,1A"])  // It's just after 18:00 there.
-    save(["Ann,out,2027-01-11,2A"])
+    _ = start_with_crew_told(["Ann,OUT,2027-01-11,1A"])  // It's just after 18:00 there.
+    save(["Ann,OUT,2027-01-11,2A"])
     wait(70s)
     expect outbox_files().is_empty()
     move_clock(6h)
@@ -136,11 +134,11 @@ test "a held change becomes near at local midnight" with scenarios {
 
 test "a change that's undone before it's collected sends nothing" with scenarios {
   at_the_office(() => {
-    _ = start_with_crew_told([ann_out])
+    _ = start_with_crew_told([flight("Ann", "1A")])
     save([])
     wait(1m)
     expect outbox_files() == ["00000002-ann.txt"]
-    save([ann_out])
+    save([flight("Ann", "1A")])
     expect outbox_files().is_empty()
     wait(5m)
     expect outbox_files().is_empty()
@@ -149,13 +147,13 @@ test "a change that's undone before it's collected sends nothing" with scenarios
 
 test "a notice is about the last one that was collected, not the last one written" with scenarios {
   at_the_office(() => {
-    _ = start_with_crew_told([ann_out])
-    save(["Ann,out,2027-01-10,2A"])
+    _ = start_with_crew_told([flight("Ann", "1A")])
+    save([flight("Ann", "2A")])
     wait(1m)
-    save(["Ann,out,2027-01-10,3A"])
+    save([flight("Ann", "3A")])
     expect outbox_files() == ["00000003-ann.txt"]
     expect move_all_out().contains("seat: 3A (was 1A)")
-    save([ann_out])
+    save([flight("Ann", "1A")])
     wait(1m)
     expect move_all_out().contains("seat: 1A (was 3A)")
   })
@@ -163,13 +161,13 @@ test "a notice is about the last one that was collected, not the last one writte
 
 test "a roster that stays half saved cancels nothing, and is reported once" with scenarios {
   at_the_office(() => {
-    process = start_with_crew_told([ann_out, bob_out])
-    write_file("crew/roster.csv", "worker,trip,date,seat\nTRIPS,2\n{bob_out}\n")
+    process = start_with_crew_told([flight("Ann", "1A"), bob_later])
+    write_file("crew/roster.csv", "worker,trip,date,seat\nTRIPS,2\n{bob_later}\n")
     wait(5m)
     expect outbox_files().is_empty()
     expect process.stderr().count("roster.csv is refused: its TRIPS row says 2, but it has 1") == 1
 
-    save([bob_out])
+    save([bob_later])
     wait(1m)
     expect move_all_out().contains("Cancelled: OUT")
       and process.stderr().contains("going out again")
@@ -178,7 +176,7 @@ test "a roster that stays half saved cancels nothing, and is reported once" with
 
 test "a roster that's cut off inside its count cancels nothing" with scenarios {
   at_the_office(() => {
-    rows = List.filled_by(12, n => "Worker {n},out,2027-01-10,1A")
+    rows = List.filled_by(12, n => "Worker {n},OUT,2027-01-10,1A")
     _ = start_with_crew_told(rows)
     write_file("crew/roster.csv", "worker,trip,date,seat\n{rows[0]}\nTRIPS,1")
     wait(5m)
@@ -189,11 +187,11 @@ test "a roster that's cut off inside its count cancels nothing" with scenarios {
 
 test "status.txt says who is waiting, or why nothing is going out" with scenarios {
   at_the_office(() => {
-    _ = start_with_crew_told([bob_out])
+    _ = start_with_crew_told([bob_later])
     expect read_file("crew/status.txt")
       == "Checked on 2027-01-09 at 09:03.\nEverybody has been told.\n"
 
-    save([ann_out, ann_home])
+    save([flight("Ann", "1A"), trip_home("Ann", "1A")])
     wait(61s)
     expect read_file("crew/status.txt") == """
       Checked on 2027-01-09 at 09:04.
@@ -205,7 +203,7 @@ test "status.txt says who is waiting, or why nothing is going out" with scenario
 
       """
 
-    save([",out,2027-01-10,1A"])
+    save([",OUT,2027-01-10,1A"])
     wait(6s)
     expect read_file("crew/status.txt") == """
       Checked on 2027-01-09 at 09:04.
@@ -223,7 +221,7 @@ test "a watcher that can't start says why" with scenarios {
     }
 
     expect run_command("watch crew --near-days=-1").exit_code == 2
-    _ = start_with_crew_told([ann_out])
+    _ = start_with_crew_told([flight("Ann", "1A")])
     expect run_command("watch crew") == CommandResult {
       exit_code: 1,
       stderr: "tell-the-crew: another watcher is using that folder\n",
@@ -233,7 +231,7 @@ test "a watcher that can't start says why" with scenarios {
 
 // Leaves first notices for Ann and Bob in the outbox, and no watcher.
 fn post_and_stop() {
-  save([ann_out, bob_out])
+  save([flight("Ann", "1A"), bob_later])
   process = start_watcher()
   wait(3m + 1s)
   process.signal(:kill)
@@ -256,7 +254,7 @@ test "collect prints each notice once, and keeps its file" with scenarios {
 test "collect leaves a change that was undone while no watcher ran" with scenarios {
   at_the_office(() => {
     post_and_stop()
-    save([bob_out])
+    save([bob_later])
     expect run_command("collect crew") == CommandResult { stdout: "{first_for_bob}\n" }
   })
 }
@@ -276,7 +274,7 @@ fn Edit.rows(self, name: Str, trip: Str, day: Int, told: Str = "1A") -> List<Tex
 }
 
 fn save_after(out: Edit, home: Edit) {
-  save(out.rows("Ann", "out", 20) + home.rows("Ann", "home", 25))
+  save(out.rows("Ann", "OUT", 20) + home.rows("Ann", "HOME", 25))
 }
 
 // Runs a watcher just long enough for it to post all the news.
@@ -321,7 +319,7 @@ test "collect takes a cancellation only while the trip is still gone" with scena
 test "collect takes a true notice, though the worker has more news on the way" with scenarios {
   at_the_office(() => {
     post_and_stop()
-    save([ann_out, ann_home])
+    save([flight("Ann", "1A"), trip_home("Ann", "1A")])
     expect run_command("collect crew") == CommandResult { stdout: "{first_for_ann}\n" }
   })
 }
@@ -331,7 +329,7 @@ test "collect takes a notice about today's trip until local midnight" with scena
   (zone, date, hours_left) =
     each(("UTC0", "2027-01-09", 15), ("JST-9", "2027-01-09", 6), ("HST10", "2027-01-08", 1))
   in_time_zone(zone, () => {
-    save(["Ann,out,{date},1A"])
+    save(["Ann,OUT,{date},1A"])
     post_everything()
     is_over = each(false, true)
     move_clock(1h * hours_left + if is_over { 1m } else { -1m })
@@ -358,14 +356,14 @@ fn expect_bob_left_after(coordinator: concurrent fn()) {
 }
 
 test "collect notices an undo that's saved while it runs" with scenarios {
-  without_bob = roster_of([ann_out])
+  without_bob = roster_of([flight("Ann", "1A")])
   at_the_office(() => expect_bob_left_after(() => write_file("crew/roster.csv", without_bob)))
 }
 
 test "collect notices an edit that keeps the roster's size and time" with scenarios {
   at_the_office(() => {
     expect_bob_left_after(() => {
-      save_in_place([ann_out, bob_out.replace("2B", "3C")])
+      save_in_place([flight("Ann", "1A"), bob_later.replace("2B", "3C")])
       wait(1s)
     })
   })
@@ -409,7 +407,7 @@ test "collect prints the notice that it has just moved before Ctrl-C ends it" wi
 test "wherever collect is asked to stop, each notice is printed or still waiting" with scenarios {
   set_time_limit(120s)
   at_the_office(() => {
-    save([ann_out, bob_out])
+    save([flight("Ann", "1A"), bob_later])
     post_everything()
     (signal, exit_code) = each((unix.SignalKind.int, 130), (:term, 143), (:hup, 129))
     process = start_command("collect crew")
@@ -475,7 +473,7 @@ fn each_folder() -> Path { each("crew/outbox", "crew/collected", "crew/state/dra
 test "whichever folder goes and whenever, collect prints every notice or fails" with scenarios {
   set_time_limit(120s)
   at_the_office(() => {
-    save([ann_out, bob_out])
+    save([flight("Ann", "1A"), bob_later])
     post_everything()
     folder = each_folder()
     (result, _) = at_each_file_operation(() => run_command("collect crew"), () => set_aside(folder))
@@ -487,7 +485,7 @@ test "whichever folder goes and whenever, collect prints every notice or fails" 
 test "whichever folder goes, an undone notice is withdrawn or status.txt says why not"
     with scenarios {
   at_the_office(() => {
-    save([ann_out])
+    save([flight("Ann", "1A")])
     process = start_command("watch crew --quiet 0s")
     wait(1s)
     set_aside(each_folder())
@@ -500,8 +498,8 @@ test "whichever folder goes, an undone notice is withdrawn or status.txt says wh
 
 test "collect prints the oldest notice first" with scenarios {
   at_the_office(() => {
-    _ = start_with_crew_told([ann_out, bob_out])
-    save([ann_out])
+    _ = start_with_crew_told([flight("Ann", "1A"), bob_later])
+    save([flight("Ann", "1A")])
     wait(181s)
     save([])
     wait(61s)
@@ -671,9 +669,9 @@ type Discovery = at_once | after_restart | after_failure
 // A collection is when the watcher forgets old trips.
 test "today's trip isn't announced again when another notice is collected" with scenarios {
   at_the_office(() => {
-    today = "Ann,out,2027-01-09,1A"
+    today = "Ann,OUT,2027-01-09,1A"
     process = start_with_crew_told([today])
-    save([today, ann_home])
+    save([today, trip_home("Ann", "1A")])
     wait(181s)
 
     discovery = each(Discovery.all)
@@ -694,14 +692,14 @@ test "today's trip isn't announced again when another notice is collected" with 
 test "yesterday's trip that's put off to today is a change, whatever was collected since"
     with scenarios {
   at_the_office(() => {
-    yesterday = "Ann,out,2027-01-09,1A"
+    yesterday = "Ann,OUT,2027-01-09,1A"
     _ = start_with_crew_told([yesterday])
     move_clock(24h)
-    save([yesterday, ann_home])
+    save([yesterday, trip_home("Ann", "1A")])
     wait(181s)
     expect move_all_out().contains("New: HOME")
 
-    save(["Ann,out,2027-01-10,2A", ann_home])
+    save([flight("Ann", "2A"), trip_home("Ann", "1A")])
     wait(61s)
     expect move_all_out().ends_with(
       "Changed: OUT\n  date: Sun 10 Jan 2027 (was Sat 9 Jan 2027)\n  seat: 2A (was 1A)\n"
@@ -711,8 +709,8 @@ test "yesterday's trip that's put off to today is a change, whatever was collect
 
 test "the watcher outlasts a full disk" with scenarios {
   at_the_office(() => {
-    process = start_with_crew_told([ann_out])
-    save(["Ann,out,2027-01-10,2A"])
+    process = start_with_crew_told([flight("Ann", "1A")])
+    save([flight("Ann", "2A")])
     main_host().edit_disk(disk => { disk.free_bytes = 0 })
     wait(2m)
     expect process.stderr().contains("the outbox can't be updated") and outbox_files().is_empty()
@@ -724,15 +722,15 @@ test "the watcher outlasts a full disk" with scenarios {
 
 test "an undone change is withdrawn even while the disk is full" with scenarios {
   at_the_office(() => {
-    _ = start_with_crew_told([ann_out])
-    save([bob_out])
+    _ = start_with_crew_told([flight("Ann", "1A")])
+    save([bob_later])
     wait(181s)
     main_host().edit_disk(disk => { disk.free_bytes = 0 })
     expect move_out("00000003-bob.txt") is not none  // The ledger can't record this.
     wait(10s)
     expect outbox_files() == ["00000002-ann.txt"]
 
-    save_in_place([ann_out, bob_out])
+    save_in_place([flight("Ann", "1A"), bob_later])
     wait(6s)
     expect outbox_files().is_empty()
   })
@@ -756,7 +754,7 @@ test "while the ledger can't be saved, a notice stays in the outbox just if it's
     save_after(:undo, :delete)
     post_everything()
     _ = move_all_out()
-    save(Edit.keep.rows("Ann", "out", 20) + [bob_out])
+    save(Edit.keep.rows("Ann", "OUT", 20) + [bob_later])
     _ = start_command("watch crew --quiet 0s")
     wait(1s)
 
@@ -765,7 +763,7 @@ test "while the ledger can't be saved, a notice stays in the outbox just if it's
     if each(false, true) { expect move_out("00000003-bob.txt") is not none }
     wait(10s)
     out = each(Edit.all)
-    save_in_place(out.rows("Ann", "out", 20) + [bob_out])
+    save_in_place(out.rows("Ann", "OUT", 20) + [bob_later])
     wait(6s)
     expect outbox_files().has("00000002-ann.txt") == (out == :keep)
 
@@ -779,8 +777,7 @@ test "while the ledger can't be saved, a notice stays in the outbox just if it's
 
 // Saves Ann's and Bob's seats for tomorrow, with any other rows below them.
 fn save_seats(ann: Str, bob: Str, others: [Text] = []) {
-  save(["Ann,out,2027-01-10,{ann}", "Bob,out,2027-01-10,{bob}"] + others)
-  wait(1s)
+  save_and_wait([flight("Ann", ann), flight("Bob", bob)] + others)
 }
 
 // Tells Ann of seat 1A and Bob of seat 2B, and returns a watcher that has this wait for near
@@ -880,7 +877,7 @@ fn collect_until_killed() -> Text {
 test "wherever collect is killed, each notice is printed or else moved by a sender" with scenarios {
   set_time_limit(120s)
   at_the_office(() => {
-    save([ann_out, bob_out])
+    save([flight("Ann", "1A"), bob_later])
     post_everything()
     if each(false, true) { fail_to_print() }  // Then it's killed in a repeat.
     var printed = collect_until_killed()
@@ -895,7 +892,7 @@ test "wherever collect is killed, each notice is printed or else moved by a send
 test "wherever collect is held up, a second one repeats nothing" with scenarios {
   set_time_limit(120s)
   at_the_office(() => {
-    save([ann_out, bob_out])
+    save([flight("Ann", "1A"), bob_later])
     post_everything()
     outputs = simulate(only: [:slow], () => tasks.map_index(2, _ => run_command("collect crew")))
     printed = outputs.map(output => copy output.stdout).join("")
@@ -907,7 +904,7 @@ test "wherever collect is held up, a second one repeats nothing" with scenarios 
 test "wherever the power fails, a notice is printed, and is marked after that" with scenarios {
   set_time_limit(120s)
   at_the_office(() => {
-    save([ann_out, bob_out])
+    save([flight("Ann", "1A"), bob_later])
     post_everything()
     var printed = collect_until_killed()
     main_host().edit_disk(disk => disk.restart(each(0..4)))
@@ -924,7 +921,7 @@ test "whatever fails while collect runs beside the watcher, each notice is print
   set_time_limit(120s)
   at_the_office(() => {
     watch = "watch crew --quiet 0s"
-    save([ann_out, bob_out])
+    save([flight("Ann", "1A"), bob_later])
     process = start_command(watch)
     wait(1s)
     var printed =
@@ -970,7 +967,7 @@ test "collect leaves a notice that a sender moved, though a power cut left it in
 test "a faulty row holds only its own worker, until it's mended" with scenarios {
   at_the_office(() => {
     _ = start_with_seats_told()
-    save_seats("4C", "5D", ["Bob,home,TBC,"])
+    save_seats("4C", "5D", ["Bob,HOME,TBC,"])
     expect outbox_files() == ["00000003-ann.txt"]
     expect status_page() == """
       Waiting in the outbox:
@@ -982,7 +979,7 @@ test "a faulty row holds only its own worker, until it's mended" with scenarios 
     expect run_command("collect crew")
       == CommandResult { stdout: seat_notice("Ann", 3, 1, "4C (was 1A)") }
 
-    save_seats("4C", "5D", ["Bob,home,2027-01-22,"])
+    save_seats("4C", "5D", ["Bob,HOME,2027-01-22,"])
     expect move_all_out() + "\n" == seat_notice("Bob", 4, 2, "5D (was 2B)")
     wait(1s)
     expect status_page() == "Held back for now:\n  Bob: HOME\n"
@@ -992,7 +989,7 @@ test "a faulty row holds only its own worker, until it's mended" with scenarios 
 test "clearing the date of a worker's only trip cancels nothing" with scenarios {
   at_the_office(() => {
     _ = start_with_seats_told()
-    save([ann_out, "Bob,out,,2B"])
+    save([flight("Ann", "1A"), "Bob,OUT,,2B"])
     wait(6s)
     expect outbox_files().is_empty()
     expect status_page() == "Held by a faulty row:\n  Bob: row 3 has no date\n"
@@ -1007,8 +1004,8 @@ test "with no watcher, collect leaves a held worker's notice, whose rows still c
     process = start_with_seats_told()
     save_seats("4C", "5D")
     process.signal(:kill)
-    bob = "Bob,out,2027-01-10,5D"
-    roster = roster_of(["Ann,out,2027-01-10,4C", bob, bob])
+    bob = flight("Bob", "5D")
+    roster = roster_of([flight("Ann", "4C"), bob, bob])
     write_file("crew/roster.csv", roster.replace("TRIPS,3", "TRIPS,2"))
     expect run_command("collect crew") == CommandResult {
       exit_code: 1,
@@ -1024,11 +1021,11 @@ test "with no watcher, collect leaves a held worker's notice, whose rows still c
 
 // What can be wrong with a row of Bob's, who flies OUT tomorrow.
 table Slip      | row: Str                | complaint: Str {
-  no_date       | "Bob,home,,"            | "has no date"
-  bad_date      | "Bob,home,2027-02-30,"  | `has "2027-02-30" where a date such as 2027-01-31 should be`
+  no_date       | "Bob,HOME,,"            | "has no date"
+  bad_date      | "Bob,HOME,2027-02-30,"  | `has "2027-02-30" where a date such as 2027-01-31 should be`
   no_trip       | "Bob,,2027-01-10,"      | "has no trip"
   only_name     | "BOB,,,"                | "has no trip"
-  repeated_trip | "Bob,out,2027-01-10,7F" | "gives Bob a second trip named OUT"
+  repeated_trip | "Bob,OUT,2027-01-10,7F" | "gives Bob a second trip named OUT"
 }
 
 // What a worker has to hear after that edit of tomorrow's flight.
@@ -1047,11 +1044,6 @@ fn expect_heard(printed: Str, name: Str, last_edit: Edit) {
   }
 }
 
-fn save_rows(rows: [Text]) {
-  save(rows)
-  wait(1s)
-}
-
 test "whatever is wrong with Bob's row, Ann is served and he hears nothing until it's mended"
     with scenarios {
   set_time_limit(120s)
@@ -1059,32 +1051,33 @@ test "whatever is wrong with Bob's row, Ann is served and he hears nothing until
     _ = start_with_seats_told()
     save_seats("5D", "5D")
     (slip, ann, bob) = (each(Slip.all), each(Edit.all), each(Edit.all))
-    rows = ann.rows("Ann", "out", 10) + bob.rows("Bob", "out", 10, told: "2B")
-    save_rows(rows + [copy slip.row, copy slip.row])
+    rows = ann.rows("Ann", "OUT", 10) + bob.rows("Bob", "OUT", 10, told: "2B")
+    save_and_wait(rows + [copy slip.row, copy slip.row])
     expect not outbox_files().any(file => file.contains("bob"))
     expect status_page().contains(": row {rows.size + 3} {slip.complaint}\n")
     expect_heard(run_command("collect crew").stdout, "Ann", ann)
 
-    save_rows(rows)
+    save_and_wait(rows)
     expect_heard(run_command("collect crew").stdout, "Bob", bob)
   })
 }
 
 test "a faulty row isn't shuffling, but a change to that worker's other trips is" with scenarios {
-  (rows, is_shuffle) = each(
-    ("{bob_out} Bob,home,TBC,2B", false),
-    ("{bob_out} Bob,,2027-01-25,2B", false),
-    ("{bob_out} Bob,home,2027-01-26,3C {bob_home}", false),
-    ("{bob_out} {bob_home} Cy,out,TBC,", false),
-    ("Bob,out,2027-01-20,3C {bob_home} Bob,course,TBC,", true),
+  bob: List<Text> = [bob_later, trip_home("Bob", "2B")]
+  (rows, is_shuffle): (List<Text>, Bool) = each(
+    ([bob_later, "Bob,HOME,TBC,2B"], false),
+    ([bob_later, "Bob,,2027-01-30,2B"], false),
+    ([bob_later, "Bob,HOME,2027-01-26,3C", trip_home("Bob", "2B")], false),
+    (bob + ["Cy,OUT,TBC,"], false),
+    (["Bob,OUT,2027-01-20,3C", trip_home("Bob", "2B"), "Bob,COURSE,TBC,"], true),
   )
   at_the_office(() => {
-    _ = start_with_crew_told([bob_out, bob_home])
-    save([ann_home, bob_out, bob_home])
+    _ = start_with_crew_told(bob)
+    save([trip_home("Ann", "1A")] + bob)
     wait(2m)
-    save("{ann_home} {rows}".words().map(row => copy row))
+    save([trip_home("Ann", "1A")] + rows)
     wait(30s)
-    if each(false, true) { save([ann_home, bob_out, bob_home]) }
+    if each(false, true) { save([trip_home("Ann", "1A")] + bob) }
     wait(31s)
     expect outbox_files().is_empty() == is_shuffle
     wait(3m)
@@ -1114,7 +1107,7 @@ test "a refused roster empties the outbox, and what's still true goes back when 
     expect outbox_files().size == 2
     write_file(
       "crew/roster.csv",
-      roster_of([ann_out, "Bob,out,2027-01-10,5D"]).replace("TRIPS,2", "TRIPS,3"),
+      roster_of([flight("Ann", "1A"), flight("Bob", "5D")]).replace("TRIPS,2", "TRIPS,3"),
     )
     wait(6s)
     expect outbox_files().is_empty() and status_page().starts_with("NOTICES HAVE STOPPED")
@@ -1134,20 +1127,20 @@ fn Doubt.cast(self, rows: [Text]) {
     :wrong_count => disk.files["crew/roster.csv"] = copy whole.replace("TRIPS,", "TRIPS,1").bytes
     :empty_file => disk.files["crew/roster.csv"] = []
     :no_file => _ = disk.files.swap_remove("crew/roster.csv")
-    :faulty_row => disk.files["crew/roster.csv"] = copy whole.replace("Bob,home", "Bob,").bytes
+    :faulty_row => disk.files["crew/roster.csv"] = copy whole.replace("Bob,HOME", "Bob,").bytes
   })
 
   wait(11s)
 }
 
 // Bob has been told of seat 2B on both his trips, and then a notice is posted that moves him to 5D.
-const bob_moved: List<Text> = ["Bob,out,2027-01-10,5D", "Bob,home,2027-01-25,5D"]
+const bob_moved: List<Text> = [flight("Bob", "5D"), trip_home("Bob", "5D")]
 
 fn start_with_bob_moved() -> HostProcess {
-  save(["Bob,out,2027-01-10,2B", bob_home])
+  save([flight("Bob", "2B"), trip_home("Bob", "2B")])
   post_everything()
   _ = move_all_out()
-  save_rows(bob_moved)
+  save_and_wait(bob_moved)
   post_everything()
   start_watcher()
 }
@@ -1166,7 +1159,7 @@ test "after any doubt, just the withdrawn changes that are still true go back at
 
     // The mend has a new distant trip too, so it counts as shuffling.
     (out, home) = (each("5D", "2B", "6E"), each("5D", "2B", "6E"))
-    save(["Bob,out,2027-01-10,{out}", "Bob,home,2027-01-25,{home}", "Bob,course,2027-01-28,"])
+    save([flight("Bob", out), trip_home("Bob", home), "Bob,COURSE,2027-01-28,"])
     wait(6s)
     expect waiting_text().contains("OUT") == (out == "5D")
     expect waiting_text().contains("HOME") == (home == "5D")
@@ -1206,11 +1199,11 @@ test "a withdrawn change waits as usual after a restart, or once it's been undon
       process.signal(:kill)
       _ = start_watcher()
     } else {
-      save(["Bob,out,2027-01-10,2B", bob_home])
+      save([flight("Bob", "2B"), trip_home("Bob", "2B")])
       wait(6s)
     }
 
-    save_rows(bob_moved)
+    save_and_wait(bob_moved)
     wait(55s)
     expect outbox_files().is_empty()
     wait(3m)
@@ -1227,16 +1220,14 @@ test "a notice that a sender takes at any point of a refusal is told just once" 
     (_, moved) = at_each_file_operation(() => wait(1s), () => move_all_out())
     wait(1s)
     expect outbox_files().is_empty()
-    save_rows(bob_moved)
+    save_and_wait(bob_moved)
     expect "{moved else ""}{move_all_out()}".count("To: Bob") == 1
   })
 }
 
 const still_saving = "Waiting for the roster to finish saving.\n"
 
-fn roster_with_seat(ann: Int) -> Text {
-  roster_of(["Ann,out,2027-01-10,{ann}C", "Bob,out,2027-01-10,2B"])
-}
+fn roster_with_seat(ann: Int) -> Text { roster_of([flight("Ann", "{ann}C"), flight("Bob", "2B")]) }
 
 test "status.txt says when saves that keep coming hold up the notices" with scenarios {
   at_the_office(() => {
@@ -1262,7 +1253,7 @@ fn Scene.set(self) {
       save_seats("4C", "2B")
       fail_to_print()
     }
-    :refused => save([",out,2027-01-10,1A"])
+    :refused => save([",OUT,2027-01-10,1A"])
     :worker_held => save_seats("1A", "2B", ["Bob,,,"])
   }
 
@@ -1303,8 +1294,8 @@ test "half of a sort is refused after a restart too, until it's finished" with s
     outage = each(Outage.all)
     if outage != :after_the_sort { process.signal(:kill) }
     if outage == :with_an_upgrade { set_aside("crew/state/crew.json") }
-    bob = "Bob,out,2027-01-10,{if outage == :with_an_edit { "12B" } else { "2B" }}"
-    if outage == :with_an_edit { save([ann_out, bob]) }
+    bob = "Bob,OUT,2027-01-10,{if outage == :with_an_edit { "12B" } else { "2B" }}"
+    if outage == :with_an_edit { save([flight("Ann", "1A"), bob]) }
     save_in_place([bob, bob])
     wait(11s)
     if outage == :after_the_sort {
@@ -1321,7 +1312,7 @@ test "half of a sort is refused after a restart too, until it's finished" with s
 
     _ = start_command("watch crew --quiet 1h --near-wait 0s")
     wait(11s)
-    save_in_place([bob, ann_out])
+    save_in_place([bob, flight("Ann", "1A")])
     wait(6s)
     expect outbox_files() == if outage == :with_an_edit { ["00000003-bob.txt"] } else { [] }
     expect not status_page().contains("STOPPED")
@@ -1332,8 +1323,8 @@ test "a repeated trip that was accepted beside a cancellation still is after a r
     with scenarios {
   at_the_office(() => {
     process = start_with_seats_told()
-    bob = "Bob,out,2027-01-10,2B"
-    save_rows([copy bob, copy bob, copy bob])
+    bob = flight("Bob", "2B")
+    save_and_wait([copy bob, copy bob, copy bob])
     process.signal(:kill)
     post_everything()
     expect status_page().starts_with("Waiting in the outbox:\n  Ann: OUT\nHeld by a faulty row:")
@@ -1344,7 +1335,7 @@ test "a repeated trip that was accepted beside a cancellation still is after a r
 test "collect refuses half of a sort while the watcher is down" with scenarios {
   at_the_office(() => {
     post_and_stop()
-    save_in_place([bob_out, bob_out])
+    save_in_place([bob_later, bob_later])
     result = run_command("collect crew")
     expect result.exit_code == 1 and result.stderr.contains("so it may be half saved")
   })
@@ -1360,17 +1351,6 @@ test "a damaged memory of the roster isn't taken for an empty one" with scenario
 }
 
 const staff_watch = "watch crew --quiet 1h --near-wait 0s"
-const ann_417 = "Ann Berg,417,+47 111,out,2027-01-10,1A"
-const bob_522 = "Bob Shaw,522,+47 222,out,2027-01-10,2B"
-
-fn staff_roster(rows: [Text]) -> Text {
-  roster_of(rows).replace("worker,", "worker,staff number,send to,")
-}
-
-fn save_staff(rows: [Text]) {
-  write_file("crew/roster.csv", staff_roster(rows))
-  wait(1s)
-}
 
 // Starts a watcher on the roster that's there, and collects notices 1 and 2.
 fn tell_two(watch: Str = staff_watch) -> HostProcess {
@@ -1382,7 +1362,7 @@ fn tell_two(watch: Str = staff_watch) -> HostProcess {
 }
 
 fn start_with_staff_told(watch: Str = staff_watch) -> HostProcess {
-  save_staff([ann_417, bob_522])
+  save_and_wait([ann_out, bob_out])
   tell_two(watch)
 }
 
@@ -1390,29 +1370,27 @@ const seat_4c = "\nChanged: OUT\n  date: Sun 10 Jan 2027\n  seat: 4C (was 1A)\n"
 
 test "filling in numbers and addresses is no news, and the next notice has them" with scenarios {
   at_the_office(() => {
-    save(["Ann Berg,out,2027-01-10,1A", "Ann Berg,home,2027-01-22,", "Bob Shaw,out,2027-01-10,2B"])
+    save(["Ann Berg,OUT,2027-01-10,1A", "Ann Berg,HOME,2027-01-22,", "Bob Shaw,OUT,2027-01-10,2B"])
     _ = tell_two()
-    (out, home) = (ann_417.replace("417", "00417"), "Ann Berg,,,home,2027-01-22,")
-    save_staff([out, home, bob_522])
+    (out, home) = (ann_out.replace("417", "00417"), "Ann Berg,,,HOME,2027-01-22,")
+    save_and_wait([out, home, bob_out])
     expect outbox_files().is_empty()
     expect status_page() == "Held back for now:\n  Ann Berg (417): HOME\n"
 
-    save_staff([out.replace("1A", "4C"), home, bob_522])
+    save_and_wait([out.replace("1A", "4C"), home, bob_out])
     expect move_all_out()
       == "To: Ann Berg (417)\nNotice 3, which follows notice 1\nSend to: +47 111\n{seat_4c}"
   })
 }
 
-fn ann_in_4c(address: Str) -> Text { "Ann Berg,417,{address},out,2027-01-10,4C" }
-
 test "a notice to an old address is left and then replaced, but a repeat keeps its words"
     with scenarios {
   at_the_office(() => {
     process = start_with_staff_told()
-    save_staff([ann_in_4c("+47 111"), bob_522])
+    save_and_wait([flight(ann_berg, "4C"), bob_out])
     expect outbox_files() == ["00000003-ann-berg.txt"]
     process.signal(:kill)
-    save_staff([ann_in_4c("+47 333"), bob_522])
+    save_and_wait([flight("Ann Berg,417,+47 333", "4C"), bob_out])
     expect run_command("collect crew") == CommandResult {}
 
     _ = start_command(staff_watch)
@@ -1421,7 +1399,7 @@ test "a notice to an old address is left and then replaced, but a repeat keeps i
     expect waiting_text() == "{heading}Send to: +47 333\n{seat_4c}"
     fail_to_print()
     expect status_page() == "Collected, but perhaps not sent:\n  Ann Berg (417): notice 4\n"
-    save_staff([ann_in_4c("+47 444"), bob_522])
+    save_and_wait([flight("Ann Berg,417,+47 444", "4C"), bob_out])
     mark = "Repeat: ignore this if you have had it already\n"
     expect run_command("collect crew")
       == CommandResult { stdout: "{heading}{mark}Send to: +47 333\n{seat_4c}\n" }
@@ -1431,15 +1409,14 @@ test "a notice to an old address is left and then replaced, but a repeat keeps i
 test "a misaddressed notice is taken back on a failing disk, and its change doesn't wait again"
     with scenarios {
   at_the_office(() => {
-    home = "Ann Berg,417,+47 111,home,2027-01-22,"
-    save_staff([home])
+    home = "{ann_berg},HOME,2027-01-22,"
+    save_and_wait([home])
     post_everything()
     _ = start_command(staff_watch)
     wait(1s)
     fault = each(DiskFault.all)
     fault.set(true)
-    roster = staff_roster([home.replace("111", "333")])
-    main_host().edit_disk(disk => { disk.files["crew/roster.csv"] = copy roster.bytes })
+    save_in_place([home.replace("111", "333")])
     wait(6s)
     expect outbox_files().is_empty()
     fault.set(false)
@@ -1453,13 +1430,13 @@ test "a corrected name, number and address are no news, and outlast their rows a
   at_the_office(() => {
     process = start_with_staff_told()
     for who in ["Anne Berg,417,+47 111", "Anne Berg,471,+47 111", "Anne Berg,471,+47 333"] {
-      save_staff(["{who},out,2027-01-10,1A", bob_522])
+      save_and_wait(["{who},OUT,2027-01-10,1A", bob_out])
       expect outbox_files().is_empty() and status_page() == all_told
     }
 
     process.signal(:kill)
     main_host().edit_disk(disk => disk.restart(each(0..3)))
-    save_staff([bob_522])
+    save_and_wait([bob_out])
     _ = start_command(staff_watch)
     wait(1s)
     expect move_all_out() == """
@@ -1474,14 +1451,14 @@ test "a corrected name, number and address are no news, and outlast their rows a
   })
 }
 
-const bob_902 = "Bob Shaw,902,+47 999,out,2027-01-10,2B"
+const bob_902 = "Bob Shaw,902,+47 999,OUT,2027-01-10,2B"
 
 const new_for_bob_902 = "To: Bob Shaw (902)\nNotice 3\nSend to: +47 999\n\nNew: OUT\n  date: Sun 10 Jan 2027\n  seat: 2B\n"
 
 test "a namesake with a number and an address of their own is a new person" with scenarios {
   at_the_office(() => {
     _ = start_with_staff_told()
-    save_staff(each([ann_417, bob_522, bob_902], [bob_902, ann_417, bob_522]))
+    save_and_wait(each([ann_out, bob_out, bob_902], [bob_902, ann_out, bob_out]))
     expect run_command("collect crew") == CommandResult { stdout: "{new_for_bob_902}\n" }
   })
 }
@@ -1489,7 +1466,7 @@ test "a namesake with a number and an address of their own is a new person" with
 test "a new number with a new address is somebody else" with scenarios {
   at_the_office(() => {
     _ = start_with_staff_told()
-    save_staff([ann_417, bob_902])
+    save_and_wait([ann_out, bob_902])
     heading = "To: Bob Shaw (522)\nNotice 4, which follows notice 2\nSend to: +47 222\n"
     expect move_all_out()
       == "{new_for_bob_902}{heading}\nCancelled: OUT\n  was on Sun 10 Jan 2027\n"
@@ -1504,14 +1481,14 @@ fn each_correction() -> (Str, Str) {
 test "a correction replaces a waiting notice at once, and collect leaves the old one"
     with scenarios {
   at_the_office(() => {
-    home = "Ann Berg,417,+47 111,home,2027-01-22,"
-    save_staff([home])
+    home = "{ann_berg},HOME,2027-01-22,"
+    save_and_wait([home])
     post_everything()
     (from, to) = each_correction()
     is_respelled = to.contains("BERG")
     if each(false, true) { _ = start_command(staff_watch) }
     wait(1s)
-    save_staff([home.replace(from, to)])
+    save_and_wait([home.replace(from, to)])
     if outbox_files() == ["00000001-ann-berg.txt"] and not is_respelled {
       expect run_command("collect crew") == CommandResult {}
       expect start_command(staff_watch).wait_for_exit(1s) is none
@@ -1526,13 +1503,13 @@ test "a correction replaces a waiting notice at once, and collect leaves the old
 
 test "a correction starts no wait again, even for somebody who has yet to be told" with scenarios {
   at_the_office(() => {
-    save(["Ann Berg,out,2027-01-10,1A", "Ann Berg,home,2027-01-22,"])
+    save(["Ann Berg,OUT,2027-01-10,1A", "Ann Berg,HOME,2027-01-22,"])
     _ = start_command("watch crew --quiet 40s --near-wait 20s")
     wait(10s)
-    rows: List<Text> = [ann_417, "Ann Berg,417,+47 111,home,2027-01-22,"]
-    save_staff(rows)
+    rows: List<Text> = [ann_out, "{ann_berg},HOME,2027-01-22,"]
+    save_and_wait(rows)
     (from, to) = each_correction()
-    save_staff([rows[0].replace(from, to), rows[1].replace(from, to)])
+    save_and_wait([rows[0].replace(from, to), rows[1].replace(from, to)])
     wait(7s)
     expect outbox_files().is_empty()
     wait(2s)
@@ -1552,11 +1529,11 @@ test "a namesake who can't be told apart is held, and so is the first" with scen
       (bob_902.replace("999", "222"), "Bob Shaw (902): row 4 shares its name"),
       (bob_902.replace("902", ""), "Bob Shaw: row 4 gives one worker a second address"),
     )
-    save_staff([ann_417, bob_522.replace("2B", "5D"), row])
+    save_and_wait([ann_out, flight(bob_shaw, "5D"), row])
     expect outbox_files().is_empty()
     expect status_page().starts_with("Held by a faulty row:\n")
       and status_page().contains(complaint)
-    save_staff([ann_417, bob_522, bob_902])
+    save_and_wait([ann_out, bob_out, bob_902])
     expect move_all_out() == new_for_bob_902
   })
 }
@@ -1566,12 +1543,12 @@ test "a slip between two workers holds both, even across a restart, and nobody e
   at_the_office(() => {
     process = start_with_staff_told()
     (ann, bob) = each(
-      (ann_417.replace("417", "522"), copy bob_522),
-      (ann_417.replace("417", "522"), bob_522.replace("522", "417")),
-      (ann_417.replace("Ann Berg", "Bob Shaw"), copy bob_522),
+      (ann_out.replace("417", "522"), copy bob_out),
+      (ann_out.replace("417", "522"), bob_out.replace("522", "417")),
+      (ann_out.replace("Ann Berg", "Bob Shaw"), copy bob_out),
     )
-    cat = "Cat Dunn,633,+47 555,out,2027-01-10,3C"
-    save_staff([ann, bob, cat])
+    cat = "Cat Dunn,633,+47 555,OUT,2027-01-10,3C"
+    save_and_wait([ann, bob, cat])
     if each(false, true) {
       process.signal(:kill)
       _ = start_command(staff_watch)
@@ -1581,7 +1558,7 @@ test "a slip between two workers holds both, even across a restart, and nobody e
     expect outbox_files() == ["00000003-cat-dunn.txt"]
     held = status_page().cut_text("Held by a faulty row:\n").1 else panic("nobody is held")
     expect held.contains("  Ann Berg (417): row") and held.contains("  Bob Shaw (522): row")
-    save_staff([ann_417, bob_522, cat])
+    save_and_wait([ann_out, bob_out, cat])
     expect outbox_files() == ["00000003-cat-dunn.txt"]
     expect status_page() == "Waiting in the outbox:\n  Cat Dunn (633): OUT\n"
   })
@@ -1590,7 +1567,7 @@ test "a slip between two workers holds both, even across a restart, and nobody e
 test "a name is free for another number once its worker's last trip is over" with scenarios {
   at_the_office(() => {
     _ = start_with_staff_told()
-    save_staff(["Bob Shaw,417,+47 111,out,2027-01-12,1A"])
+    save_and_wait(["Bob Shaw,417,+47 111,OUT,2027-01-12,1A"])
     move_clock(24h)
     wait(6s)
     expect outbox_files().is_empty()
@@ -1604,9 +1581,8 @@ test "a name is free for another number if its worker's cancellation has just be
     with scenarios {
   at_the_office(() => {
     _ = start_with_staff_told()
-    save_staff([ann_417])
-    roster = staff_roster([ann_417.replace("Ann Berg", "Bob Shaw")])
-    main_host().edit_disk(disk => { disk.files["crew/roster.csv"] = copy roster.bytes })
+    save_and_wait([ann_out])
+    save_in_place([ann_out.replace("Ann Berg", "Bob Shaw")])
     expect move_all_out().contains("Cancelled: OUT")
     wait(11s)
     expect status_page() == all_told
@@ -1616,12 +1592,12 @@ test "a name is free for another number if its worker's cancellation has just be
 test "a cleared address holds nothing up, and is listed" with scenarios {
   at_the_office(() => {
     _ = start_with_staff_told("watch crew --quiet 20s --near-wait 0s")
-    home = "Bob Shaw,522,+47 222,home,2027-01-22,"
-    save_staff([ann_417, bob_522, home])
+    home = "{bob_shaw},HOME,2027-01-22,"
+    save_and_wait([ann_out, bob_out, home])
     wait(9s)
-    save_staff([
-      ann_417.replace("Ann", "Anne"),
-      bob_522.replace("+47 222", ""),
+    save_and_wait([
+      ann_out.replace("Ann", "Anne"),
+      bob_out.replace("+47 222", ""),
       home.replace("+47 222", ""),
     ])
     wait(8.9s)
@@ -1641,17 +1617,17 @@ test "a missing address is listed just while there's a coming trip, and a column
     with scenarios {
   at_the_office(() => {
     _ = start_with_staff_told()
-    save_staff([
-      bob_522.replace("+47 222", ""),
-      ann_417.replace("+47 111", ""),
-      "Cy,,,out,2027-01-08,",
+    save_and_wait([
+      bob_out.replace("+47 222", ""),
+      ann_out.replace("+47 111", ""),
+      "Cy,,,OUT,2027-01-08,",
     ])
     expect status_page() == "{all_told}No address:\n  Ann Berg (417)\n  Bob Shaw (522)\n"
-    save_staff([bob_522, "Bob Shaw,,+47 999,home,2027-01-22,"])
+    save_and_wait([bob_out, "Bob Shaw,,+47 999,HOME,2027-01-22,"])
     expect not status_page().contains("No address")
 
     // With both columns deleted, she still has her number.
-    save_rows(["Ann Berg,out,2027-01-10,4C", "Bob Shaw,out,2027-01-10,2B"])
+    save_and_wait(["Ann Berg,OUT,2027-01-10,4C", "Bob Shaw,OUT,2027-01-10,2B"])
     expect status_page() == "Waiting in the outbox:\n  Ann Berg (417): OUT\n"
     expect waiting_text() == "To: Ann Berg (417)\nNotice 4, which follows notice 1\n{seat_4c}"
   })
@@ -1701,7 +1677,7 @@ test "an office that already had both headings gets no notice from the upgrade" 
   at_the_office(() => {
     make_old_folder([old_ann(), old_bob()])
     (from, to) = each(each_correction(), ("Ann", "Ann"))
-    save_staff([ann_417.replace(from, to), bob_522])
+    save_and_wait([ann_out.replace(from, to), bob_out])
     for _ in 0..2 {
       post_everything()
       expect outbox_files().is_empty() and status_page().starts_with(all_told)
@@ -1718,7 +1694,7 @@ test "a worker whose rows go during the upgrade is told at the address that they
       post_everything()
     }
 
-    save_staff([bob_522])
+    save_and_wait([bob_out])
     post_everything()
     expect move_all_out().starts_with(
       "To: Ann Berg (417)\nNotice 4, which follows notice 1\nSend to: +47 111\n\nCancelled"
@@ -1731,7 +1707,7 @@ test "a worker whom an older version knew under two spellings keeps the one in t
   at_the_office(() => {
     accounts = [old_bob(), old_bob("Bob Shore")]
     make_old_folder(each(copy accounts, accounts.reversed()))
-    save_staff([bob_522])
+    save_and_wait([bob_out])
     post_everything()
     expect status_page() == "Waiting in the outbox:\n  Bob Shore: OUT\n"
   })
@@ -1743,7 +1719,7 @@ test "an older version's waiting notice goes back at once with any real news, un
     (seat, is_taken) = (each("1A", "4C"), each(false, true))
     make_old_folder([old_ann(old_trip("417", "+47 333", seat)), old_bob()])
     write_file("crew/outbox/00000003-ann-berg.txt", "To: Ann Berg\n")
-    save_staff(["Ann Berg,417,+47 333,out,2027-01-10,{seat}", bob_522])
+    save_and_wait(["Ann Berg,417,+47 333,OUT,2027-01-10,{seat}", bob_out])
     expect run_command("collect crew") == CommandResult {}
     if is_taken { _ = move_all_out() }
 
@@ -1828,7 +1804,7 @@ test "through corrections and restarts, each namesake hears just their own news,
     }
 
     watch = "watch crew --quiet 0s"
-    save_staff(staff.rows())
+    save_and_wait(staff.rows())
     var process = start_command(watch), workers = Crew {}
     wait(1s)
     for at, step in steps + [StaffStep.collect] {
@@ -1842,7 +1818,7 @@ test "through corrections and restarts, each namesake hears just their own news,
           process.signal(:kill)
           var rows = staff.rows()
           rows[1] = first
-          save_staff(rows)
+          save_and_wait(rows)
           process = start_command(watch)
           wait(6s)
           for key in workers.read(staff.deliver(run_command("collect crew").stdout)) {
@@ -1865,7 +1841,7 @@ test "through corrections and restarts, each namesake hears just their own news,
         }
       }
 
-      save_staff(staff.rows())
+      save_and_wait(staff.rows())
     }
   })
 }
@@ -1875,21 +1851,18 @@ test "half of a sort of numbered workers cancels nothing, whenever the watcher i
   at_the_office(() => {
     process = start_with_staff_told()
     if each(false, true) { process.signal(:kill) }
-    save_staff([bob_522, bob_522])
+    save_and_wait([bob_out, bob_out])
     wait(6s)
     process.signal(:kill)
     _ = start_command(staff_watch)
     wait(6s)
     expect outbox_files().is_empty() and status_page().contains("roster.csv is refused")
-    save_staff([bob_522, ann_417])
+    save_and_wait([bob_out, ann_out])
     expect outbox_files().is_empty() and status_page() == all_told
   })
 }
 
 const prompt_watch = "watch crew --quiet 0s --near-wait 0s"
-const ann_10th = "Ann Berg,417,+47 111,OUT,2027-01-10,1A"
-const ann_30th = "Ann Berg,417,+47 111,HOME,2027-01-30,"
-const bob_10th = "Bob Shaw,522,+47 222,OUT,2027-01-10,2B"
 
 const to_ann = "To: Ann Berg (417)\nReminder of your trips\nSend to: +47 111\n\n"
 const to_bob = "To: Bob Shaw (522)\nReminder of your trips\nSend to: +47 222\n\n"
@@ -1900,7 +1873,7 @@ const anns_reminder = "{to_ann}{out_in_1a}{home_on_30th}"
 
 // Tells Ann and Bob of their trips.
 fn start_in_january() -> HostProcess {
-  save_staff([ann_10th, ann_30th, bob_10th])
+  save_and_wait([ann_out, ann_home, bob_out])
   tell_two(prompt_watch)
 }
 
@@ -1919,7 +1892,7 @@ test "a reminder is asked for by number or by name, and isn't a notice" with sce
     for worker in ["417", "00417", "ann  BERG"] { expect_reminder(worker, anns_reminder) }
     wait(6s)
     expect outbox_files().is_empty() and status_page() == all_told
-    save_staff([ann_10th.replace("1A", "4C"), ann_30th, bob_10th])
+    save_and_wait([flight(ann_berg, "4C"), ann_home, bob_out])
     expect waiting_text().starts_with("To: Ann Berg (417)\nNotice 3, which follows notice 1\n")
   })
 }
@@ -1927,11 +1900,11 @@ test "a reminder is asked for by number or by name, and isn't a notice" with sce
 test "a reminder has what was collected and corrected while the watcher was down" with scenarios {
   at_the_office(() => {
     process = start_in_january()
-    out = ann_10th.replace("1A", "4C")
-    save_staff([out, ann_30th, bob_10th])
+    out = flight(ann_berg, "4C")
+    save_and_wait([out, ann_home, bob_out])
     process.signal(:kill)
     expect run_command("collect crew").stdout.contains("Notice 3")
-    save_staff([out.replace("111", "333"), ann_30th.replace("111", "333"), bob_10th])
+    save_and_wait([out.replace("111", "333"), ann_home.replace("111", "333"), bob_out])
     expect_reminder("417", anns_reminder.replace("111", "333").replace("1A", "4C"))
   })
 }
@@ -1944,7 +1917,7 @@ test "a reminder has today's trips and later ones, even for somebody with no row
     move_clock(24h)
     expect_reminder("417", "{to_ann}{home_on_30th}")
     expect_reminder("522", "{to_bob}No coming trips.\n\n")
-    save_staff([ann_10th, ann_30th])
+    save_and_wait([ann_out, ann_home])
     expect_reminder("522", "{to_bob}No coming trips.\n\n")
   })
 }
@@ -1952,7 +1925,7 @@ test "a reminder has today's trips and later ones, even for somebody with no row
 test "a reminder leaves out a missing number and address" with scenarios {
   at_the_office(() => {
     _ = start_in_january()
-    save_staff([ann_10th, ann_30th, bob_10th, "Cat Dunn,,,OUT,2027-01-10,"])
+    save_and_wait([ann_out, ann_home, bob_out, "Cat Dunn,,,OUT,2027-01-10,"])
     expect move_all_out().starts_with("To: Cat Dunn\n")
     expect_reminder(
       "Cat Dunn",
@@ -1964,7 +1937,7 @@ test "a reminder leaves out a missing number and address" with scenarios {
 test "a reminder is for just one worker" with scenarios {
   at_the_office(() => {
     _ = start_in_january()
-    save_staff([ann_10th, ann_30th, bob_10th, "Bob Shaw,902,+47 999,SPARE,2027-01-12,"])
+    save_and_wait([ann_out, ann_home, bob_out, "Bob Shaw,902,+47 999,SPARE,2027-01-12,"])
     expect move_all_out().starts_with("To: Bob Shaw (902)\n")
     expect_no_reminder("Bob Shaw", "that fits several workers: Bob Shaw (522), Bob Shaw (902)")
     to_namesake = to_bob.replace("522", "902").replace("222", "999")
@@ -1982,12 +1955,12 @@ test "there's no reminder for a held worker, or on a refused roster" with scenar
   at_the_office(() => {
     process = start_in_january()
     if each(false, true) { process.signal(:kill) }
-    save_staff([ann_10th, ann_30th, bob_10th.replace("2027-01-10", "TBC")])
+    save_and_wait([ann_out, ann_home, bob_out.replace("2027-01-10", "TBC")])
     fault = `row 4 has "TBC" where a date such as 2027-01-31 should be`
     expect_no_reminder("522", "that worker is held by a faulty row: Bob Shaw (522): {fault}")
     expect_reminder("417", anns_reminder)
 
-    roster = staff_roster([ann_10th, ann_30th, bob_10th])
+    roster = roster_of([ann_out, ann_home, bob_out])
     write_file("crew/roster.csv", roster.replace("TRIPS,3", "TRIPS,4"))
     expect_no_reminder("417", "roster.csv is refused: its TRIPS row says 4, but it has 3")
   })
@@ -1996,7 +1969,7 @@ test "there's no reminder for a held worker, or on a refused roster" with scenar
 test "a reminder leaves a waiting notice alone, even if it can't be printed" with scenarios {
   at_the_office(() => {
     _ = start_in_january()
-    save_staff([ann_10th, ann_30th, bob_10th.replace("2B", "5D")])
+    save_and_wait([ann_out, ann_home, flight(bob_shaw, "5D")])
     expect_reminder("417", anns_reminder)
     expect outbox_files() == ["00000003-bob-shaw.txt"]
 
@@ -2021,17 +1994,17 @@ test "a reminder gives away no change that's held back or waiting, so an undo mi
       _ = start_command(watch)
     }
 
-    save_staff(
+    save_and_wait(
       each(
-        [ann_10th, "Ann Berg,417,+47 111,HOME,2027-01-31,", bob_10th],
-        ["Ann Berg,417,+47 111,OUT,2027-01-10,4C", ann_30th, bob_10th],
-        [ann_10th, ann_30th, "Ann Berg,417,+47 111,COURSE,2027-02-01,"],
-        [bob_10th],
+        [ann_out, "{ann_berg},HOME,2027-01-31,", bob_out],
+        [flight(ann_berg, "4C"), ann_home, bob_out],
+        [ann_out, ann_home, "{ann_berg},COURSE,2027-02-01,"],
+        [bob_out],
       )
     )
     expect run_command("remind crew 417")
       == CommandResult { stdout: anns_reminder, stderr: left_for_ann }
-    save_staff([ann_10th, ann_30th, bob_10th])
+    save_and_wait([ann_out, ann_home, bob_out])
     expect run_command("collect crew") == CommandResult {}
     expect_reminder("417", anns_reminder)
   })
@@ -2040,8 +2013,8 @@ test "a reminder gives away no change that's held back or waiting, so an undo mi
 test "a reminder waits for a save to finish, and has what was told meanwhile" with scenarios {
   at_the_office(() => {
     _ = start_in_january()
-    rows = [ann_10th.replace("1A", "4C"), copy ann_30th, copy bob_10th]
-    roster = staff_roster(rows)
+    rows = [flight(ann_berg, "4C"), copy ann_home, copy bob_out]
+    roster = roster_of(rows)
     write_file("crew/roster.csv", roster)
     wait(1s)
     write_file("crew/roster.csv", roster[..40])
@@ -2058,7 +2031,7 @@ test "a reminder waits for a save to finish, and has what was told meanwhile" wi
 test "a reminder knows of a correction that the watcher accepted while it waited" with scenarios {
   at_the_office(() => {
     _ = start_in_january()
-    renumbered = staff_roster([ann_10th, ann_30th, bob_10th]).replace("417", "471")
+    renumbered = roster_of([ann_out, ann_home, bob_out]).replace("417", "471")
     var process: HostProcess? = none
     keep_saving([copy renumbered, renumbered.replace("111", "333")], 6s, elapsed => {
       if elapsed >= 3s and process is none { process = start_command("remind crew 471") }
@@ -2085,9 +2058,9 @@ test "wherever remind is held up, a notice that the watcher moves isn't taken fo
   set_time_limit(120s)
   at_the_office(() => {
     process = start_in_january()
-    save_staff([ann_10th.replace("1A", "4C"), ann_30th, bob_10th])
+    save_and_wait([flight(ann_berg, "4C"), ann_home, bob_out])
     process.signal(:kill)
-    save_staff([ann_10th, ann_30th, bob_10th])
+    save_and_wait([ann_out, ann_home, bob_out])
     meanwhile = each(Meanwhile.all)
     if meanwhile is :post { move_third_notice("outbox", "state/drafts") }
     (result, _) = at_each_file_operation(
@@ -2112,7 +2085,7 @@ test "reminders change no file and no wait" with scenarios {
     start_in_january().signal(:kill)
     process = start_command("watch crew --quiet 40s --near-wait 20s")
     wait(1s)
-    save_staff([ann_10th.replace("1A", "4C"), ann_30th.replace("30", "31"), bob_10th])
+    save_and_wait([flight(ann_berg, "4C"), ann_home.replace("30", "31"), bob_out])
     start = Clock.monotonic()
     for (delay, news) in [(19s, "Changed: OUT"), (39s, "Changed: HOME")] {
       while Clock.monotonic() < start + delay - 2s {
@@ -2136,7 +2109,7 @@ test "reminders change no file and no wait" with scenarios {
 test "somebody who has been told nothing is reminded of nothing, even in a new folder"
     with scenarios {
   at_the_office(() => {
-    save_staff([ann_417])
+    save_and_wait([ann_out])
     if each(false, true) { post_everything() }
     expect run_command("remind crew 417")
       == CommandResult { stdout: "{to_ann}No coming trips.\n\n", stderr: left_for_ann }
@@ -2152,7 +2125,7 @@ test "a reminder in an older version's folder has no number or address among its
       write_file("crew/outbox/00000003-ann-berg.txt", "To: Ann Berg\n")
     }
 
-    save_staff([ann_in_4c("+47 444"), bob_522])
+    save_and_wait([flight("Ann Berg,417,+47 444", "4C"), bob_out])
     trip = "Trip: OUT\n  date: Sun 10 Jan 2027\n  seat: {if is_waiting { "1A" } else { "4C" }}\n\n"
     expect run_command("remind crew 417").stdout == to_ann.replace("111", "444") + trip
   })
@@ -2162,7 +2135,7 @@ test "there's no reminder on half of a sort, or without the ledger" with scenari
   at_the_office(() => {
     start_with_staff_told().signal(:kill)
     if each(false, true) {
-      save_staff([bob_522, bob_522])
+      save_and_wait([bob_out, bob_out])
       result = run_command("remind crew 417")
       expect result.exit_code == 1 and result.stdout == "" and result.stderr.contains("half saved")
     } else {
@@ -2174,7 +2147,7 @@ test "there's no reminder on half of a sort, or without the ledger" with scenari
 
 // Tells the workers on these rows of their trips.
 fn start_on_the_ninth(rows: [Text]) -> HostProcess {
-  save_staff(rows)
+  save_and_wait(rows)
   process = start_command(prompt_watch)
   wait(1s)
   expect run_command("collect crew").stdout.count("New: ") == rows.size
@@ -2194,7 +2167,7 @@ fn is_held_for(label: Str, row: Int) -> Bool {
 }
 
 fn expect_no_news_from(rows: [Text]) {
-  save_staff(rows)
+  save_and_wait(rows)
   expect outbox_files().is_empty() and status_page() == all_told
 }
 
@@ -2204,35 +2177,35 @@ const out_is_off = "\nCancelled: OUT\n  was on Sun 10 Jan 2027\n"
 
 test "a row whose cells have slipped holds its worker, even across a restart" with scenarios {
   at_the_office(() => {
-    process = start_on_the_ninth([ann_10th, bob_10th])
-    bob = bob_10th.replace("2B", "5D")
-    save_staff([ann_slipped, bob])
+    process = start_on_the_ninth([ann_out, bob_out])
+    bob = flight(bob_shaw, "5D")
+    save_and_wait([ann_slipped, bob])
     heading = "To: Bob Shaw (522)\nNotice 3, which follows notice 2\nSend to: +47 222\n"
     expect run_command("collect crew") == CommandResult { stdout: "{heading}{seat_5d}\n" }
     expect is_held_for("Ann Berg (417)", 2)
     restart(process)
     expect outbox_files().is_empty() and is_held_for("Ann Berg (417)", 2)
-    expect_no_news_from([ann_10th, bob])
+    expect_no_news_from([ann_out, bob])
   })
 }
 
 test "if every row slips, everybody is held" with scenarios {
   at_the_office(() => {
-    _ = start_on_the_ninth([ann_10th, bob_10th])
-    save_staff([ann_slipped, "Bob Shaw,+47 222,OUT,2027-01-10,2B,"])
+    _ = start_on_the_ninth([ann_out, bob_out])
+    save_and_wait([ann_slipped, "Bob Shaw,+47 222,OUT,2027-01-10,2B,"])
     expect outbox_files().is_empty()
     expect is_held_for("Ann Berg (417)", 2) and is_held_for("Bob Shaw (522)", 3)
-    expect_no_news_from([ann_10th, bob_10th])
+    expect_no_news_from([ann_out, bob_out])
   })
 }
 
 test "a second trip whose row has slipped is only cancelled when the row is deleted"
     with scenarios {
   at_the_office(() => {
-    _ = start_on_the_ninth([ann_10th, bob_10th, "Ann Berg,417,+47 111,HOME,2027-01-30,5A"])
-    save_staff([ann_10th, bob_10th, "Ann Berg,+47 111,HOME,2027-01-30,5A,"])
+    _ = start_on_the_ninth([ann_out, bob_out, trip_home(ann_berg, "5A")])
+    save_and_wait([ann_out, bob_out, "Ann Berg,+47 111,HOME,2027-01-30,5A,"])
     expect outbox_files().is_empty() and is_held_for("Ann Berg (417)", 4)
-    save_staff([ann_10th, bob_10th])
+    save_and_wait([ann_out, bob_out])
     heading = "To: Ann Berg (417)\nNotice 3, which follows notice 1\nSend to: +47 111\n"
     expect move_all_out() == "{heading}\nCancelled: HOME\n  was on Sat 30 Jan 2027\n"
   })
@@ -2240,8 +2213,8 @@ test "a second trip whose row has slipped is only cancelled when the row is dele
 
 test "a bad date on a row that's plainly one namesake's doesn't hold the other" with scenarios {
   at_the_office(() => {
-    _ = start_on_the_ninth([ann_10th, bob_10th, "Bob Shaw,902,+47 999,OUT,2027-01-10,3C"])
-    save_staff([ann_10th, "Bob Shaw,902,+47 999,OUT,TBC,3C"])
+    _ = start_on_the_ninth([ann_out, bob_out, "Bob Shaw,902,+47 999,OUT,2027-01-10,3C"])
+    save_and_wait([ann_out, "Bob Shaw,902,+47 999,OUT,TBC,3C"])
     expect status_page() == """
       Waiting in the outbox:
         Bob Shaw (522): OUT
@@ -2256,8 +2229,8 @@ test "a bad date on a row that's plainly one namesake's doesn't hold the other" 
 
 test "a new name, number and address in one save hand a trip to somebody else" with scenarios {
   at_the_office(() => {
-    _ = start_on_the_ninth([ann_10th, bob_10th])
-    save_staff(["Dan Eide,533,+47 444,OUT,2027-01-10,1A", bob_10th])
+    _ = start_on_the_ninth([ann_out, bob_out])
+    save_and_wait(["Dan Eide,533,+47 444,OUT,2027-01-10,1A", bob_out])
     dan = "To: Dan Eide (533)\nNotice 3\nSend to: +47 444\n"
     ann = "To: Ann Berg (417)\nNotice 4, which follows notice 1\nSend to: +47 111\n"
     expect move_all_out()
@@ -2268,16 +2241,16 @@ test "a new name, number and address in one save hand a trip to somebody else" w
 test "correcting the name on a row that has a bad date and no number cancels nothing"
     with scenarios {
   at_the_office(() => {
-    first = ann_10th.replace("+47 111", each("+47 111", ""))
-    _ = start_on_the_ninth([first, bob_10th])
+    first = ann_out.replace("+47 111", each("+47 111", ""))
+    _ = start_on_the_ninth([first, bob_out])
     var row = copy first
     for (from, to) in [("417", ""), ("2027-01-10", "10/01/2027"), ("Ann", "Anne")] {
       row = row.replace(from, to)
-      save_staff([row, bob_10th])
+      save_and_wait([row, bob_out])
     }
 
     expect outbox_files().is_empty() and is_held_for("Ann Berg (417)", 2)
-    save_staff([first.replace("Ann", "Anne"), bob_10th])
+    save_and_wait([first.replace("Ann", "Anne"), bob_out])
     expect outbox_files().is_empty() and status_page().starts_with(all_told)
   })
 }
@@ -2286,14 +2259,14 @@ test "a row that's given another worker's name holds both, if it still has its o
     with scenarios {
   at_the_office(() => {
     // The row gives Bob either a second address or a second trip named OUT.
-    (trip, bob) = each(("HOME", copy bob_10th), ("OUT", bob_10th.replace("+47 222", "")))
-    first = ann_10th.replace("OUT", if trip == "OUT" { "HOME" } else { "OUT" })
+    (trip, bob) = each(("HOME", copy bob_out), ("OUT", bob_out.replace("+47 222", "")))
+    first = ann_out.replace("OUT", if trip == "OUT" { "HOME" } else { "OUT" })
     second = "Ann Berg,,+47 111,{trip},2027-01-30,5A"
     _ = start_on_the_ninth([first, bob, second])
-    save_staff([first, bob, second.replace("Ann Berg", "Bob Shaw")])
+    save_and_wait([first, bob, second.replace("Ann Berg", "Bob Shaw")])
     expect outbox_files().is_empty()
     expect is_held_for("Ann Berg (417)", 4) and is_held_for("Bob Shaw (522)", 4)
-    save_staff([first, bob, second])
+    save_and_wait([first, bob, second])
     expect outbox_files().is_empty() and status_page().starts_with(all_told)
   })
 }
@@ -2301,15 +2274,15 @@ test "a row that's given another worker's name holds both, if it still has its o
 test "numbers that are pasted a row out tell nobody anything, whether they're put back or kept"
     with scenarios {
   at_the_office(() => {
-    _ = start_on_the_ninth([ann_10th, bob_10th])
-    bob_523 = bob_10th.replace("522", "523")
-    save_staff([ann_10th.replace("417", "522"), bob_523])
+    _ = start_on_the_ninth([ann_out, bob_out])
+    bob_523 = bob_out.replace("522", "523")
+    save_and_wait([ann_out.replace("417", "522"), bob_523])
     expect outbox_files().is_empty()
     expect is_held_for("Ann Berg (417)", 2) and is_held_for("Bob Shaw (522)", 2)
-    if each(false, true) { return expect_no_news_from([ann_10th, bob_10th]) }
+    if each(false, true) { return expect_no_news_from([ann_out, bob_out]) }
 
-    expect_no_news_from([ann_10th, bob_523])
-    save_staff([ann_10th, bob_523.replace("2B", "5D")])
+    expect_no_news_from([ann_out, bob_523])
+    save_and_wait([ann_out, bob_523.replace("2B", "5D")])
     expect move_all_out()
       == "To: Bob Shaw (523)\nNotice 3, which follows notice 2\nSend to: +47 222\n{seat_5d}"
   })
@@ -2320,20 +2293,20 @@ type Detour = direct | by_restart | by_a_waiting_notice
 
 test "undoing two corrections in one save is no news" with scenarios {
   at_the_office(() => {
-    process = start_on_the_ninth([ann_10th, bob_10th])
+    process = start_on_the_ninth([ann_out, bob_out])
     (from, to) = each(("Ann", "Anne"), ("111", "333"))
-    expect_no_news_from([ann_10th.replace(from, to), bob_10th])
-    corrected = ann_10th.replace(from, to).replace("417", "471")
-    expect_no_news_from([corrected, bob_10th])
+    expect_no_news_from([ann_out.replace(from, to), bob_out])
+    corrected = ann_out.replace(from, to).replace("417", "471")
+    expect_no_news_from([corrected, bob_out])
     match each(Detour.all) {
       :direct => {}
       :by_restart => restart(process)
-      :by_a_waiting_notice => save_staff([corrected.replace("1A", "9F"), bob_10th])
+      :by_a_waiting_notice => save_and_wait([corrected.replace("1A", "9F"), bob_out])
     }
 
     next = 3 + outbox_files().size
-    expect_no_news_from([ann_10th, bob_10th])
-    save_staff([ann_10th.replace("1A", "4C"), bob_10th])
+    expect_no_news_from([ann_out, bob_out])
+    save_and_wait([flight(ann_berg, "4C"), bob_out])
     heading = "To: Ann Berg (417)\nNotice {next}, which follows notice 1\nSend to: +47 111\n"
     change = "\nChanged: OUT\n  date: Sun 10 Jan 2027\n  seat: 4C (was 1A)\n"
     expect run_command("collect crew") == CommandResult { stdout: "{heading}{change}\n" }
@@ -2342,24 +2315,24 @@ test "undoing two corrections in one save is no news" with scenarios {
 
 test "it's the last collected notice that an undo goes back to, and no earlier one" with scenarios {
   at_the_office(() => {
-    _ = start_on_the_ninth([ann_10th, bob_10th])
-    save_staff([ann_10th.replace("Ann", "Anne"), bob_10th])
+    _ = start_on_the_ninth([ann_out, bob_out])
+    save_and_wait([ann_out.replace("Ann", "Anne"), bob_out])
     told = "Anne Berg,471,+47 111,OUT,2027-01-10,4C"
-    save_staff([told, bob_10th])
+    save_and_wait([told, bob_out])
     expect move_all_out().starts_with("To: Anne Berg (471)\nNotice 3, which follows notice 1\n")
     renamed = told.replace("Anne", "Annie")
     for row in [copy renamed, renamed.replace("471", "9"), copy told] {
-      expect_no_news_from([row, bob_10th])
+      expect_no_news_from([row, bob_out])
     }
 
-    save_staff([ann_10th, bob_10th])
+    save_and_wait([ann_out, bob_out])
     expect waiting_text().contains("New: OUT") and waiting_text().contains("Cancelled: OUT")
   })
 }
 
 // Writes Bob's row over Ann's, in place.
 fn save_half_sort(bob: Str) {
-  start = staff_roster([bob]).cut_text("TRIPS").0
+  start = roster_of([bob]).cut_text("TRIPS").0
   main_host().run_function(() => {
     io.open_to_write("crew/roster.csv").write_at(0, start) catch e { panic("{e}") }
   })
@@ -2369,27 +2342,27 @@ fn expect_refused_until_sorted() {
   wait(7s)
   expect outbox_files().is_empty() and status_page().starts_with("NOTICES HAVE STOPPED")
   expect status_page().contains("gives Bob Shaw a second trip named OUT")
-  expect_no_news_from([bob_10th, ann_10th])
+  expect_no_news_from([bob_out, ann_out])
 }
 
 test "half of a sort is refused after the roster was replaced by a copy" with scenarios {
   at_the_office(() => {
-    _ = start_on_the_ninth([ann_10th, bob_10th])
+    _ = start_on_the_ninth([ann_out, bob_out])
     main_host().run_function(() => {
-      io.save("crew/roster.csv", staff_roster([ann_10th, bob_10th])) catch e { panic("{e}") }
+      io.save("crew/roster.csv", roster_of([ann_out, bob_out])) catch e { panic("{e}") }
     })
 
     wait(1s)
-    save_half_sort(bob_10th)
+    save_half_sort(bob_out)
     expect_refused_until_sorted()
   })
 }
 
 test "half of a sort is refused though the row that it repeats has a bad date" with scenarios {
   at_the_office(() => {
-    process = start_on_the_ninth([ann_10th, bob_10th])
-    bob = bob_10th.replace("2027-01-10", "10/01/2027")
-    save_staff([ann_10th, bob])
+    process = start_on_the_ninth([ann_out, bob_out])
+    bob = bob_out.replace("2027-01-10", "10/01/2027")
+    save_and_wait([ann_out, bob])
     is_stopped = each(false, true)
     if is_stopped { process.signal(:kill) }
     save_half_sort(bob)
@@ -2400,13 +2373,13 @@ test "half of a sort is refused though the row that it repeats has a bad date" w
 
 test "a seat that holds the word blank is told apart from one that's cleared" with scenarios {
   at_the_office(() => {
-    _ = start_on_the_ninth([ann_10th, bob_10th])
+    _ = start_on_the_ninth([ann_out, bob_out])
     for (seat, line) in [
       ("blank", "blank (was 1A)"),
       ("", `blank (was "blank")`),
       ("blank", `"blank" (was blank)`),
     ] {
-      save_staff([ann_10th.replace("1A", seat), bob_10th])
+      save_and_wait([flight(ann_berg, seat), bob_out])
       expect run_command("collect crew").stdout.ends_with("\n  seat: {line}\n\n")
       wait(1s)
     }

@@ -2,14 +2,17 @@
 import io
 import sim
 import server/scenarios { HostProcess, main_host, read_file, start_command, wait, write_file }
-
-pub fn roster_of(rows: [Text]) -> Text {
-  "worker,trip,date,seat\n{rows.map(row => "{row}\n").join("")}TRIPS,{rows.size}\n"
-}
+import ./rows { roster_of }
 
 pub fn save(rows: [Text]) {
   write_file("crew/roster.csv", roster_of(rows))
   wait(100ms)
+}
+
+// Allows the watcher a second to act on the save.
+pub fn save_and_wait(rows: [Text]) {
+  save(rows)
+  wait(900ms)
 }
 
 // This needs no free space, and keeps the file's time.
