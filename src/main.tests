@@ -9,11 +9,13 @@ import server/scenarios {
 }
 import ./crew { Crew }
 import ./rows {
-  ann_berg, ann_home, ann_out, bob_later, bob_out, bob_shaw, flight, roster_of, trip_home,
+  ann_berg, ann_home, ann_out, bob_later, bob_out, bob_shaw, flight, roster_of, two_flights,
+  trip_home,
 }
 import ./office {
-  at_each_file_operation, keep_saving, save_and_wait, move_all_out, move_out, outbox_files, save,
-  save_in_place, start_watcher, start_with_crew_told, status_page,
+  at_each_file_operation, Pace, at_once, near_at_once, restart, keep_saving, save_and_wait,
+  move_all_out, move_out, outbox_files, save, save_in_place, start_watcher, start_with_crew_told,
+  status_page,
 }
 
 // Plays a scene that begins on Saturday 9 January 2027, at 09:00 in UTC.
@@ -780,17 +782,6 @@ fn save_seats(ann: Str, bob: Str, others: [Text] = []) {
   save_and_wait([flight("Ann", ann), flight("Bob", bob)] + others)
 }
 
-// Tells Ann of seat 1A and Bob of seat 2B, and returns a watcher that has this wait for near
-// changes.
-fn start_with_seats_told(near_wait: Duration = 0s) -> HostProcess {
-  save_seats("1A", "2B")
-  process = start_command("watch crew --quiet 1h --near-wait {near_wait}")
-  wait(near_wait + 1s)
-  expect run_command("collect crew").stdout.count("New: OUT") == 2
-  wait(1s)
-  process
-}
-
 // A notice as collect prints it.
 fn seat_notice(to: Str, number: Int, follows: Int, seat: Str, is_repeat: Bool = false) -> Text {
   mark = if is_repeat { "Repeat: ignore this if you have had it already\n" } else { "" }
@@ -811,7 +802,7 @@ const ann_unsent = "Collected, but perhaps not sent:\n  Ann: notice 3\n"
 test "a notice that collect couldn't print is listed until the next collect repeats it"
     with scenarios {
   at_the_office(() => {
-    _ = start_with_seats_told()
+    _ = start_with_crew_told(two_flights, near_at_once)
     save_seats("4C", "2B")
     fail_to_print()
     if each(false, true) { fail_to_print() }  // The repeat may fail too.
@@ -827,7 +818,7 @@ test "a notice that collect couldn't print is listed until the next collect repe
 test "a repeat comes first, though it's been undone and collected/ has been cleared out"
     with scenarios {
   at_the_office(() => {
-    _ = start_with_seats_told()
+    _ = start_with_crew_told(two_flights, near_at_once)
     save_seats("4C", "2B")
     fail_to_print()
     expect read_file("crew/collected/00000003-ann.txt") is not none
@@ -841,7 +832,7 @@ test "a repeat comes first, though it's been undone and collected/ has been clea
 
 test "a notice is listed and repeated even while the roster is refused" with scenarios {
   at_the_office(() => {
-    _ = start_with_seats_told()
+    _ = start_with_crew_told(two_flights, near_at_once)
     save_seats("4C", "2B")
     fail_to_print()
     write_file("crew/roster.csv", "")
@@ -966,7 +957,7 @@ test "collect leaves a notice that a sender moved, though a power cut left it in
 
 test "a faulty row holds only its own worker, until it's mended" with scenarios {
   at_the_office(() => {
-    _ = start_with_seats_told()
+    _ = start_with_crew_told(two_flights, near_at_once)
     save_seats("4C", "5D", ["Bob,HOME,TBC,"])
     expect outbox_files() == ["00000003-ann.txt"]
     expect status_page() == """
@@ -988,7 +979,7 @@ test "a faulty row holds only its own worker, until it's mended" with scenarios 
 
 test "clearing the date of a worker's only trip cancels nothing" with scenarios {
   at_the_office(() => {
-    _ = start_with_seats_told()
+    _ = start_with_crew_told(two_flights, near_at_once)
     save([flight("Ann", "1A"), "Bob,OUT,,2B"])
     wait(6s)
     expect outbox_files().is_empty()
@@ -1001,7 +992,7 @@ test "clearing the date of a worker's only trip cancels nothing" with scenarios 
 test "with no watcher, collect leaves a held worker's notice, whose rows still count"
     with scenarios {
   at_the_office(() => {
-    process = start_with_seats_told()
+    process = start_with_crew_told(two_flights, near_at_once)
     save_seats("4C", "5D")
     process.signal(:kill)
     bob = flight("Bob", "5D")
@@ -1048,7 +1039,7 @@ test "whatever is wrong with Bob's row, Ann is served and he hears nothing until
     with scenarios {
   set_time_limit(120s)
   at_the_office(() => {
-    _ = start_with_seats_told()
+    _ = start_with_crew_told(two_flights, near_at_once)
     save_seats("5D", "5D")
     (slip, ann, bob) = (each(Slip.all), each(Edit.all), each(Edit.all))
     rows = ann.rows("Ann", "OUT", 10) + bob.rows("Bob", "OUT", 10, told: "2B")
@@ -1087,7 +1078,7 @@ test "a faulty row isn't shuffling, but a change to that worker's other trips is
 
 test "a faulty row doesn't start its worker's near wait again" with scenarios {
   at_the_office(() => {
-    _ = start_with_seats_told(near_wait: 20s)
+    _ = start_with_crew_told(two_flights, Pace { quiet: 1h, near_wait: 20s })
     save_seats("1A", "5D")
     save_seats("1A", "5D", [each(Slip.all).row])
     wait(10s)
@@ -1101,7 +1092,7 @@ test "a faulty row doesn't start its worker's near wait again" with scenarios {
 test "a refused roster empties the outbox, and what's still true goes back when it's mended"
     with scenarios {
   at_the_office(() => {
-    _ = start_with_seats_told(near_wait: 20s)
+    _ = start_with_crew_told(two_flights, Pace { quiet: 1h, near_wait: 20s })
     save_seats("4C", "5D")
     wait(20s)
     expect outbox_files().size == 2
@@ -1231,7 +1222,7 @@ fn roster_with_seat(ann: Int) -> Text { roster_of([flight("Ann", "{ann}C"), flig
 
 test "status.txt says when saves that keep coming hold up the notices" with scenarios {
   at_the_office(() => {
-    _ = start_with_seats_told()
+    _ = start_with_crew_told(two_flights, near_at_once)
     keep_saving(List.filled_by(8, n => roster_with_seat(n + 2)), 2s, time => {
       if time >= 12s { expect status_page() == still_saving }
     })
@@ -1264,7 +1255,7 @@ test "whatever it said before, status.txt speaks of saving just after ten second
     with scenarios {
   set_time_limit(120s)
   at_the_office(() => {
-    process = start_with_seats_told()
+    process = start_with_crew_told(two_flights, near_at_once)
     scene = each(Scene.all)
     scene.set()
     log = process.stderr()
@@ -1290,7 +1281,7 @@ type Outage = after_the_sort | before_the_sort | with_an_edit | with_an_upgrade
 
 test "half of a sort is refused after a restart too, until it's finished" with scenarios {
   at_the_office(() => {
-    process = start_with_seats_told()
+    process = start_with_crew_told(two_flights, near_at_once)
     outage = each(Outage.all)
     if outage != :after_the_sort { process.signal(:kill) }
     if outage == :with_an_upgrade { set_aside("crew/state/crew.json") }
@@ -1304,13 +1295,13 @@ test "half of a sort is refused after a restart too, until it's finished" with s
     }
 
     for _ in 0..2 {
-      restarted = start_command("watch crew --quiet 1h --near-wait 0s")
+      restarted = start_watcher(near_at_once)
       wait(11s)
       expect outbox_files().is_empty() and status_page().contains("so it may be half saved")
       restarted.signal(:kill)
     }
 
-    _ = start_command("watch crew --quiet 1h --near-wait 0s")
+    _ = start_watcher(near_at_once)
     wait(11s)
     save_in_place([bob, flight("Ann", "1A")])
     wait(6s)
@@ -1322,7 +1313,7 @@ test "half of a sort is refused after a restart too, until it's finished" with s
 test "a repeated trip that was accepted beside a cancellation still is after a restart"
     with scenarios {
   at_the_office(() => {
-    process = start_with_seats_told()
+    process = start_with_crew_told(two_flights, near_at_once)
     bob = flight("Bob", "2B")
     save_and_wait([copy bob, copy bob, copy bob])
     process.signal(:kill)
@@ -1350,28 +1341,15 @@ test "a damaged memory of the roster isn't taken for an empty one" with scenario
   })
 }
 
-const staff_watch = "watch crew --quiet 1h --near-wait 0s"
-
-// Starts a watcher on the roster that's there, and collects notices 1 and 2.
-fn tell_two(watch: Str = staff_watch) -> HostProcess {
-  process = start_command(watch)
-  wait(1s)
-  expect run_command("collect crew").stdout.count("New: OUT") == 2
-  wait(1s)
-  process
-}
-
-fn start_with_staff_told(watch: Str = staff_watch) -> HostProcess {
-  save_and_wait([ann_out, bob_out])
-  tell_two(watch)
-}
-
 const seat_4c = "\nChanged: OUT\n  date: Sun 10 Jan 2027\n  seat: 4C (was 1A)\n"
 
 test "filling in numbers and addresses is no news, and the next notice has them" with scenarios {
   at_the_office(() => {
     save(["Ann Berg,OUT,2027-01-10,1A", "Ann Berg,HOME,2027-01-22,", "Bob Shaw,OUT,2027-01-10,2B"])
-    _ = tell_two()
+    _ = start_watcher(near_at_once)
+    wait(1s)
+    expect run_command("collect crew").stdout.count("New: OUT") == 2
+    wait(1s)
     (out, home) = (ann_out.replace("417", "00417"), "Ann Berg,,,HOME,2027-01-22,")
     save_and_wait([out, home, bob_out])
     expect outbox_files().is_empty()
@@ -1386,14 +1364,14 @@ test "filling in numbers and addresses is no news, and the next notice has them"
 test "a notice to an old address is left and then replaced, but a repeat keeps its words"
     with scenarios {
   at_the_office(() => {
-    process = start_with_staff_told()
+    process = start_with_crew_told([ann_out, bob_out], near_at_once)
     save_and_wait([flight(ann_berg, "4C"), bob_out])
     expect outbox_files() == ["00000003-ann-berg.txt"]
     process.signal(:kill)
     save_and_wait([flight("Ann Berg,417,+47 333", "4C"), bob_out])
     expect run_command("collect crew") == CommandResult {}
 
-    _ = start_command(staff_watch)
+    _ = start_watcher(near_at_once)
     wait(1s)
     heading = "To: Ann Berg (417)\nNotice 4, which follows notice 1\n"
     expect waiting_text() == "{heading}Send to: +47 333\n{seat_4c}"
@@ -1412,7 +1390,7 @@ test "a misaddressed notice is taken back on a failing disk, and its change does
     home = "{ann_berg},HOME,2027-01-22,"
     save_and_wait([home])
     post_everything()
-    _ = start_command(staff_watch)
+    _ = start_watcher(near_at_once)
     wait(1s)
     fault = each(DiskFault.all)
     fault.set(true)
@@ -1428,7 +1406,7 @@ test "a misaddressed notice is taken back on a failing disk, and its change does
 test "a corrected name, number and address are no news, and outlast their rows and a restart"
     with scenarios {
   at_the_office(() => {
-    process = start_with_staff_told()
+    process = start_with_crew_told([ann_out, bob_out], near_at_once)
     for who in ["Anne Berg,417,+47 111", "Anne Berg,471,+47 111", "Anne Berg,471,+47 333"] {
       save_and_wait(["{who},OUT,2027-01-10,1A", bob_out])
       expect outbox_files().is_empty() and status_page() == all_told
@@ -1437,7 +1415,7 @@ test "a corrected name, number and address are no news, and outlast their rows a
     process.signal(:kill)
     main_host().edit_disk(disk => disk.restart(each(0..3)))
     save_and_wait([bob_out])
-    _ = start_command(staff_watch)
+    _ = start_watcher(near_at_once)
     wait(1s)
     expect move_all_out() == """
       To: Anne Berg (471)
@@ -1457,7 +1435,7 @@ const new_for_bob_902 = "To: Bob Shaw (902)\nNotice 3\nSend to: +47 999\n\nNew: 
 
 test "a namesake with a number and an address of their own is a new person" with scenarios {
   at_the_office(() => {
-    _ = start_with_staff_told()
+    _ = start_with_crew_told([ann_out, bob_out], near_at_once)
     save_and_wait(each([ann_out, bob_out, bob_902], [bob_902, ann_out, bob_out]))
     expect run_command("collect crew") == CommandResult { stdout: "{new_for_bob_902}\n" }
   })
@@ -1465,7 +1443,7 @@ test "a namesake with a number and an address of their own is a new person" with
 
 test "a new number with a new address is somebody else" with scenarios {
   at_the_office(() => {
-    _ = start_with_staff_told()
+    _ = start_with_crew_told([ann_out, bob_out], near_at_once)
     save_and_wait([ann_out, bob_902])
     heading = "To: Bob Shaw (522)\nNotice 4, which follows notice 2\nSend to: +47 222\n"
     expect move_all_out()
@@ -1486,12 +1464,12 @@ test "a correction replaces a waiting notice at once, and collect leaves the old
     post_everything()
     (from, to) = each_correction()
     is_respelled = to.contains("BERG")
-    if each(false, true) { _ = start_command(staff_watch) }
+    if each(false, true) { _ = start_watcher(near_at_once) }
     wait(1s)
     save_and_wait([home.replace(from, to)])
     if outbox_files() == ["00000001-ann-berg.txt"] and not is_respelled {
       expect run_command("collect crew") == CommandResult {}
-      expect start_command(staff_watch).wait_for_exit(1s) is none
+      expect start_watcher(near_at_once).wait_for_exit(1s) is none
     }
 
     printed = run_command("collect crew").stdout
@@ -1523,7 +1501,7 @@ test "a correction starts no wait again, even for somebody who has yet to be tol
 
 test "a namesake who can't be told apart is held, and so is the first" with scenarios {
   at_the_office(() => {
-    _ = start_with_staff_told()
+    _ = start_with_crew_told([ann_out, bob_out], near_at_once)
     (row, complaint) = each(
       (bob_902.replace("+47 999", ""), "Bob Shaw (902): row 4 shares its name"),
       (bob_902.replace("999", "222"), "Bob Shaw (902): row 4 shares its name"),
@@ -1541,7 +1519,7 @@ test "a namesake who can't be told apart is held, and so is the first" with scen
 test "a slip between two workers holds both, even across a restart, and nobody else"
     with scenarios {
   at_the_office(() => {
-    process = start_with_staff_told()
+    process = start_with_crew_told([ann_out, bob_out], near_at_once)
     (ann, bob) = each(
       (ann_out.replace("417", "522"), copy bob_out),
       (ann_out.replace("417", "522"), bob_out.replace("522", "417")),
@@ -1549,11 +1527,7 @@ test "a slip between two workers holds both, even across a restart, and nobody e
     )
     cat = "Cat Dunn,633,+47 555,OUT,2027-01-10,3C"
     save_and_wait([ann, bob, cat])
-    if each(false, true) {
-      process.signal(:kill)
-      _ = start_command(staff_watch)
-      wait(1s)
-    }
+    if each(false, true) { restart(process, near_at_once) }
 
     expect outbox_files() == ["00000003-cat-dunn.txt"]
     held = status_page().cut_text("Held by a faulty row:\n").1 else panic("nobody is held")
@@ -1566,7 +1540,7 @@ test "a slip between two workers holds both, even across a restart, and nobody e
 
 test "a name is free for another number once its worker's last trip is over" with scenarios {
   at_the_office(() => {
-    _ = start_with_staff_told()
+    _ = start_with_crew_told([ann_out, bob_out], near_at_once)
     save_and_wait(["Bob Shaw,417,+47 111,OUT,2027-01-12,1A"])
     move_clock(24h)
     wait(6s)
@@ -1580,7 +1554,7 @@ test "a name is free for another number once its worker's last trip is over" wit
 test "a name is free for another number if its worker's cancellation has just been collected"
     with scenarios {
   at_the_office(() => {
-    _ = start_with_staff_told()
+    _ = start_with_crew_told([ann_out, bob_out], near_at_once)
     save_and_wait([ann_out])
     save_in_place([ann_out.replace("Ann Berg", "Bob Shaw")])
     expect move_all_out().contains("Cancelled: OUT")
@@ -1591,7 +1565,7 @@ test "a name is free for another number if its worker's cancellation has just be
 
 test "a cleared address holds nothing up, and is listed" with scenarios {
   at_the_office(() => {
-    _ = start_with_staff_told("watch crew --quiet 20s --near-wait 0s")
+    _ = start_with_crew_told([ann_out, bob_out], Pace { quiet: 20s, near_wait: 0s })
     home = "{bob_shaw},HOME,2027-01-22,"
     save_and_wait([ann_out, bob_out, home])
     wait(9s)
@@ -1616,7 +1590,7 @@ test "a cleared address holds nothing up, and is listed" with scenarios {
 test "a missing address is listed just while there's a coming trip, and a column for it"
     with scenarios {
   at_the_office(() => {
-    _ = start_with_staff_told()
+    _ = start_with_crew_told([ann_out, bob_out], near_at_once)
     save_and_wait([
       bob_out.replace("+47 222", ""),
       ann_out.replace("+47 111", ""),
@@ -1849,12 +1823,12 @@ test "through corrections and restarts, each namesake hears just their own news,
 test "half of a sort of numbered workers cancels nothing, whenever the watcher is stopped"
     with scenarios {
   at_the_office(() => {
-    process = start_with_staff_told()
+    process = start_with_crew_told([ann_out, bob_out], near_at_once)
     if each(false, true) { process.signal(:kill) }
     save_and_wait([bob_out, bob_out])
     wait(6s)
     process.signal(:kill)
-    _ = start_command(staff_watch)
+    _ = start_watcher(near_at_once)
     wait(6s)
     expect outbox_files().is_empty() and status_page().contains("roster.csv is refused")
     save_and_wait([bob_out, ann_out])
@@ -1862,20 +1836,12 @@ test "half of a sort of numbered workers cancels nothing, whenever the watcher i
   })
 }
 
-const prompt_watch = "watch crew --quiet 0s --near-wait 0s"
-
 const to_ann = "To: Ann Berg (417)\nReminder of your trips\nSend to: +47 111\n\n"
 const to_bob = "To: Bob Shaw (522)\nReminder of your trips\nSend to: +47 222\n\n"
 const out_in_1a = "Trip: OUT\n  date: Sun 10 Jan 2027\n  seat: 1A\n\n"
 const out_in_2b = "Trip: OUT\n  date: Sun 10 Jan 2027\n  seat: 2B\n\n"
 const home_on_30th = "Trip: HOME\n  date: Sat 30 Jan 2027\n\n"
 const anns_reminder = "{to_ann}{out_in_1a}{home_on_30th}"
-
-// Tells Ann and Bob of their trips.
-fn start_in_january() -> HostProcess {
-  save_and_wait([ann_out, ann_home, bob_out])
-  tell_two(prompt_watch)
-}
 
 fn expect_reminder(worker: Str, text: Str) {
   expect run_command("remind crew '{worker}'") == CommandResult { stdout: text }
@@ -1888,7 +1854,7 @@ fn expect_no_reminder(worker: Str, why: Str) {
 
 test "a reminder is asked for by number or by name, and isn't a notice" with scenarios {
   at_the_office(() => {
-    _ = start_in_january()
+    _ = start_with_crew_told([ann_out, ann_home, bob_out], at_once)
     for worker in ["417", "00417", "ann  BERG"] { expect_reminder(worker, anns_reminder) }
     wait(6s)
     expect outbox_files().is_empty() and status_page() == all_told
@@ -1899,7 +1865,7 @@ test "a reminder is asked for by number or by name, and isn't a notice" with sce
 
 test "a reminder has what was collected and corrected while the watcher was down" with scenarios {
   at_the_office(() => {
-    process = start_in_january()
+    process = start_with_crew_told([ann_out, ann_home, bob_out], at_once)
     out = flight(ann_berg, "4C")
     save_and_wait([out, ann_home, bob_out])
     process.signal(:kill)
@@ -1911,7 +1877,7 @@ test "a reminder has what was collected and corrected while the watcher was down
 
 test "a reminder has today's trips and later ones, even for somebody with no rows" with scenarios {
   at_the_office(() => {
-    _ = start_in_january()
+    _ = start_with_crew_told([ann_out, ann_home, bob_out], at_once)
     move_clock(24h)
     expect_reminder("417", anns_reminder)
     move_clock(24h)
@@ -1924,7 +1890,7 @@ test "a reminder has today's trips and later ones, even for somebody with no row
 
 test "a reminder leaves out a missing number and address" with scenarios {
   at_the_office(() => {
-    _ = start_in_january()
+    _ = start_with_crew_told([ann_out, ann_home, bob_out], at_once)
     save_and_wait([ann_out, ann_home, bob_out, "Cat Dunn,,,OUT,2027-01-10,"])
     expect move_all_out().starts_with("To: Cat Dunn\n")
     expect_reminder(
@@ -1936,7 +1902,7 @@ test "a reminder leaves out a missing number and address" with scenarios {
 
 test "a reminder is for just one worker" with scenarios {
   at_the_office(() => {
-    _ = start_in_january()
+    _ = start_with_crew_told([ann_out, ann_home, bob_out], at_once)
     save_and_wait([ann_out, ann_home, bob_out, "Bob Shaw,902,+47 999,SPARE,2027-01-12,"])
     expect move_all_out().starts_with("To: Bob Shaw (902)\n")
     expect_no_reminder("Bob Shaw", "that fits several workers: Bob Shaw (522), Bob Shaw (902)")
@@ -1953,7 +1919,7 @@ test "a reminder is for just one worker" with scenarios {
 
 test "there's no reminder for a held worker, or on a refused roster" with scenarios {
   at_the_office(() => {
-    process = start_in_january()
+    process = start_with_crew_told([ann_out, ann_home, bob_out], at_once)
     if each(false, true) { process.signal(:kill) }
     save_and_wait([ann_out, ann_home, bob_out.replace("2027-01-10", "TBC")])
     fault = `row 4 has "TBC" where a date such as 2027-01-31 should be`
@@ -1968,7 +1934,7 @@ test "there's no reminder for a held worker, or on a refused roster" with scenar
 
 test "a reminder leaves a waiting notice alone, even if it can't be printed" with scenarios {
   at_the_office(() => {
-    _ = start_in_january()
+    _ = start_with_crew_told([ann_out, ann_home, bob_out], at_once)
     save_and_wait([ann_out, ann_home, flight(bob_shaw, "5D")])
     expect_reminder("417", anns_reminder)
     expect outbox_files() == ["00000003-bob-shaw.txt"]
@@ -1989,9 +1955,9 @@ const left_for_ann =
 test "a reminder gives away no change that's held back or waiting, so an undo misleads nobody"
     with scenarios {
   at_the_office(() => {
-    start_in_january().signal(:kill)
-    if each(none, some(prompt_watch), some("watch crew")) is some(watch) {
-      _ = start_command(watch)
+    start_with_crew_told([ann_out, ann_home, bob_out], at_once).signal(:kill)
+    if each(none, some("--quiet 0s --near-wait 0s"), some("")) is some(options) {
+      _ = start_command("watch crew {options}")
     }
 
     save_and_wait(
@@ -2012,7 +1978,7 @@ test "a reminder gives away no change that's held back or waiting, so an undo mi
 
 test "a reminder waits for a save to finish, and has what was told meanwhile" with scenarios {
   at_the_office(() => {
-    _ = start_in_january()
+    _ = start_with_crew_told([ann_out, ann_home, bob_out], at_once)
     rows = [flight(ann_berg, "4C"), copy ann_home, copy bob_out]
     roster = roster_of(rows)
     write_file("crew/roster.csv", roster)
@@ -2030,7 +1996,7 @@ test "a reminder waits for a save to finish, and has what was told meanwhile" wi
 
 test "a reminder knows of a correction that the watcher accepted while it waited" with scenarios {
   at_the_office(() => {
-    _ = start_in_january()
+    _ = start_with_crew_told([ann_out, ann_home, bob_out], at_once)
     renumbered = roster_of([ann_out, ann_home, bob_out]).replace("417", "471")
     var process: HostProcess? = none
     keep_saving([copy renumbered, renumbered.replace("111", "333")], 6s, elapsed => {
@@ -2057,7 +2023,7 @@ test "wherever remind is held up, a notice that the watcher moves isn't taken fo
     with scenarios {
   set_time_limit(120s)
   at_the_office(() => {
-    process = start_in_january()
+    process = start_with_crew_told([ann_out, ann_home, bob_out], at_once)
     save_and_wait([flight(ann_berg, "4C"), ann_home, bob_out])
     process.signal(:kill)
     save_and_wait([ann_out, ann_home, bob_out])
@@ -2082,7 +2048,7 @@ test "wherever remind is held up, a notice that the watcher moves isn't taken fo
 
 test "reminders change no file and no wait" with scenarios {
   at_the_office(() => {
-    start_in_january().signal(:kill)
+    start_with_crew_told([ann_out, ann_home, bob_out], at_once).signal(:kill)
     process = start_command("watch crew --quiet 40s --near-wait 20s")
     wait(1s)
     save_and_wait([flight(ann_berg, "4C"), ann_home.replace("30", "31"), bob_out])
@@ -2133,7 +2099,7 @@ test "a reminder in an older version's folder has no number or address among its
 
 test "there's no reminder on half of a sort, or without the ledger" with scenarios {
   at_the_office(() => {
-    start_with_staff_told().signal(:kill)
+    start_with_crew_told([ann_out, bob_out], near_at_once).signal(:kill)
     if each(false, true) {
       save_and_wait([bob_out, bob_out])
       result = run_command("remind crew 417")
@@ -2143,22 +2109,6 @@ test "there's no reminder on half of a sort, or without the ledger" with scenari
       expect_no_reminder("417", "there are notices here, but state/ledger.json is missing")
     }
   })
-}
-
-// Tells the workers on these rows of their trips.
-fn start_on_the_ninth(rows: [Text]) -> HostProcess {
-  save_and_wait(rows)
-  process = start_command(prompt_watch)
-  wait(1s)
-  expect run_command("collect crew").stdout.count("New: ") == rows.size
-  wait(1s)
-  process
-}
-
-fn restart(process: HostProcess) {
-  process.signal(:kill)
-  _ = start_command(prompt_watch)
-  wait(1s)
 }
 
 // Whether status.txt lists that worker as held for that row.
@@ -2177,13 +2127,13 @@ const out_is_off = "\nCancelled: OUT\n  was on Sun 10 Jan 2027\n"
 
 test "a row whose cells have slipped holds its worker, even across a restart" with scenarios {
   at_the_office(() => {
-    process = start_on_the_ninth([ann_out, bob_out])
+    process = start_with_crew_told([ann_out, bob_out], at_once)
     bob = flight(bob_shaw, "5D")
     save_and_wait([ann_slipped, bob])
     heading = "To: Bob Shaw (522)\nNotice 3, which follows notice 2\nSend to: +47 222\n"
     expect run_command("collect crew") == CommandResult { stdout: "{heading}{seat_5d}\n" }
     expect is_held_for("Ann Berg (417)", 2)
-    restart(process)
+    restart(process, at_once)
     expect outbox_files().is_empty() and is_held_for("Ann Berg (417)", 2)
     expect_no_news_from([ann_out, bob])
   })
@@ -2191,7 +2141,7 @@ test "a row whose cells have slipped holds its worker, even across a restart" wi
 
 test "if every row slips, everybody is held" with scenarios {
   at_the_office(() => {
-    _ = start_on_the_ninth([ann_out, bob_out])
+    _ = start_with_crew_told([ann_out, bob_out], at_once)
     save_and_wait([ann_slipped, "Bob Shaw,+47 222,OUT,2027-01-10,2B,"])
     expect outbox_files().is_empty()
     expect is_held_for("Ann Berg (417)", 2) and is_held_for("Bob Shaw (522)", 3)
@@ -2202,7 +2152,7 @@ test "if every row slips, everybody is held" with scenarios {
 test "a second trip whose row has slipped is only cancelled when the row is deleted"
     with scenarios {
   at_the_office(() => {
-    _ = start_on_the_ninth([ann_out, bob_out, trip_home(ann_berg, "5A")])
+    _ = start_with_crew_told([ann_out, bob_out, trip_home(ann_berg, "5A")], at_once)
     save_and_wait([ann_out, bob_out, "Ann Berg,+47 111,HOME,2027-01-30,5A,"])
     expect outbox_files().is_empty() and is_held_for("Ann Berg (417)", 4)
     save_and_wait([ann_out, bob_out])
@@ -2213,7 +2163,7 @@ test "a second trip whose row has slipped is only cancelled when the row is dele
 
 test "a bad date on a row that's plainly one namesake's doesn't hold the other" with scenarios {
   at_the_office(() => {
-    _ = start_on_the_ninth([ann_out, bob_out, "Bob Shaw,902,+47 999,OUT,2027-01-10,3C"])
+    _ = start_with_crew_told([ann_out, bob_out, "Bob Shaw,902,+47 999,OUT,2027-01-10,3C"], at_once)
     save_and_wait([ann_out, "Bob Shaw,902,+47 999,OUT,TBC,3C"])
     expect status_page() == """
       Waiting in the outbox:
@@ -2229,7 +2179,7 @@ test "a bad date on a row that's plainly one namesake's doesn't hold the other" 
 
 test "a new name, number and address in one save hand a trip to somebody else" with scenarios {
   at_the_office(() => {
-    _ = start_on_the_ninth([ann_out, bob_out])
+    _ = start_with_crew_told([ann_out, bob_out], at_once)
     save_and_wait(["Dan Eide,533,+47 444,OUT,2027-01-10,1A", bob_out])
     dan = "To: Dan Eide (533)\nNotice 3\nSend to: +47 444\n"
     ann = "To: Ann Berg (417)\nNotice 4, which follows notice 1\nSend to: +47 111\n"
@@ -2242,7 +2192,7 @@ test "correcting the name on a row that has a bad date and no number cancels not
     with scenarios {
   at_the_office(() => {
     first = ann_out.replace("+47 111", each("+47 111", ""))
-    _ = start_on_the_ninth([first, bob_out])
+    _ = start_with_crew_told([first, bob_out], at_once)
     var row = copy first
     for (from, to) in [("417", ""), ("2027-01-10", "10/01/2027"), ("Ann", "Anne")] {
       row = row.replace(from, to)
@@ -2262,7 +2212,7 @@ test "a row that's given another worker's name holds both, if it still has its o
     (trip, bob) = each(("HOME", copy bob_out), ("OUT", bob_out.replace("+47 222", "")))
     first = ann_out.replace("OUT", if trip == "OUT" { "HOME" } else { "OUT" })
     second = "Ann Berg,,+47 111,{trip},2027-01-30,5A"
-    _ = start_on_the_ninth([first, bob, second])
+    _ = start_with_crew_told([first, bob, second], at_once)
     save_and_wait([first, bob, second.replace("Ann Berg", "Bob Shaw")])
     expect outbox_files().is_empty()
     expect is_held_for("Ann Berg (417)", 4) and is_held_for("Bob Shaw (522)", 4)
@@ -2274,7 +2224,7 @@ test "a row that's given another worker's name holds both, if it still has its o
 test "numbers that are pasted a row out tell nobody anything, whether they're put back or kept"
     with scenarios {
   at_the_office(() => {
-    _ = start_on_the_ninth([ann_out, bob_out])
+    _ = start_with_crew_told([ann_out, bob_out], at_once)
     bob_523 = bob_out.replace("522", "523")
     save_and_wait([ann_out.replace("417", "522"), bob_523])
     expect outbox_files().is_empty()
@@ -2293,14 +2243,14 @@ type Detour = direct | by_restart | by_a_waiting_notice
 
 test "undoing two corrections in one save is no news" with scenarios {
   at_the_office(() => {
-    process = start_on_the_ninth([ann_out, bob_out])
+    process = start_with_crew_told([ann_out, bob_out], at_once)
     (from, to) = each(("Ann", "Anne"), ("111", "333"))
     expect_no_news_from([ann_out.replace(from, to), bob_out])
     corrected = ann_out.replace(from, to).replace("417", "471")
     expect_no_news_from([corrected, bob_out])
     match each(Detour.all) {
       :direct => {}
-      :by_restart => restart(process)
+      :by_restart => restart(process, at_once)
       :by_a_waiting_notice => save_and_wait([corrected.replace("1A", "9F"), bob_out])
     }
 
@@ -2315,7 +2265,7 @@ test "undoing two corrections in one save is no news" with scenarios {
 
 test "it's the last collected notice that an undo goes back to, and no earlier one" with scenarios {
   at_the_office(() => {
-    _ = start_on_the_ninth([ann_out, bob_out])
+    _ = start_with_crew_told([ann_out, bob_out], at_once)
     save_and_wait([ann_out.replace("Ann", "Anne"), bob_out])
     told = "Anne Berg,471,+47 111,OUT,2027-01-10,4C"
     save_and_wait([told, bob_out])
@@ -2347,7 +2297,7 @@ fn expect_refused_until_sorted() {
 
 test "half of a sort is refused after the roster was replaced by a copy" with scenarios {
   at_the_office(() => {
-    _ = start_on_the_ninth([ann_out, bob_out])
+    _ = start_with_crew_told([ann_out, bob_out], at_once)
     main_host().run_function(() => {
       io.save("crew/roster.csv", roster_of([ann_out, bob_out])) catch e { panic("{e}") }
     })
@@ -2360,20 +2310,20 @@ test "half of a sort is refused after the roster was replaced by a copy" with sc
 
 test "half of a sort is refused though the row that it repeats has a bad date" with scenarios {
   at_the_office(() => {
-    process = start_on_the_ninth([ann_out, bob_out])
+    process = start_with_crew_told([ann_out, bob_out], at_once)
     bob = bob_out.replace("2027-01-10", "10/01/2027")
     save_and_wait([ann_out, bob])
     is_stopped = each(false, true)
     if is_stopped { process.signal(:kill) }
     save_half_sort(bob)
-    if is_stopped { _ = start_command(prompt_watch) }
+    if is_stopped { _ = start_watcher(at_once) }
     expect_refused_until_sorted()
   })
 }
 
 test "a seat that holds the word blank is told apart from one that's cleared" with scenarios {
   at_the_office(() => {
-    _ = start_on_the_ninth([ann_out, bob_out])
+    _ = start_with_crew_told([ann_out, bob_out], at_once)
     for (seat, line) in [
       ("blank", "blank (was 1A)"),
       ("", `blank (was "blank")`),

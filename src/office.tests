@@ -1,8 +1,10 @@
 // Plays the coordinator and the collector, on a simulated machine.
 import io
 import sim
-import server/scenarios { HostProcess, main_host, read_file, start_command, wait, write_file }
-import ./rows { roster_of }
+import server/scenarios {
+  HostProcess, main_host, read_file, run_command, start_command, wait, write_file,
+}
+import ./rows { roster_of, tomorrow }
 
 pub fn save(rows: [Text]) {
   write_file("crew/roster.csv", roster_of(rows))
@@ -21,11 +23,22 @@ pub fn save_in_place(rows: [Text]) {
   main_host().edit_disk(disk => { disk.files["crew/roster.csv"] = copy roster.bytes })
 }
 
-// The quiet time is shorter than usual, so that there's less to simulate.
-pub fn start_watcher() -> HostProcess {
-  process = start_command("watch crew --quiet 3m")
+// A watcher's options. The quiet time is shorter than usual, so that there's less to simulate.
+pub data Pace { quiet: Duration = 3m, near_wait: Duration = 1m }
+
+pub const at_once = Pace { quiet: 0s, near_wait: 0s }
+pub const near_at_once = Pace { quiet: 1h, near_wait: 0s }
+
+pub fn start_watcher(pace: Pace = Pace {}) -> HostProcess {
+  process = start_command("watch crew --quiet {pace.quiet} --near-wait {pace.near_wait}")
   wait(100ms)
   process
+}
+
+pub fn restart(process: HostProcess, pace: Pace) {
+  process.signal(:kill)
+  _ = start_watcher(pace)
+  wait(1s)
 }
 
 pub fn outbox_files() -> List<Text> {
@@ -47,13 +60,14 @@ pub fn move_out(file: Str) -> Text? {
 
 pub fn move_all_out() -> Text { outbox_files().filter_map(file => move_out(file)).join("") }
 
-// Starts a watcher on these rows, and collects the first notices.
-pub fn start_with_crew_told(rows: [Text]) -> HostProcess {
+// Starts a watcher on these rows, and collects the first notices as soon as they're all due.
+pub fn start_with_crew_told(rows: [Text], pace: Pace = Pace {}) -> HostProcess {
   save(rows)
-  process = start_watcher()
-  wait(3m + 1s)  // Each call of the fake disk takes a little time too.
-  expect move_all_out() != ""
-  wait(100ms)
+  process = start_watcher(pace)
+  wait(if rows.all(row => row.contains(tomorrow)) { pace.near_wait } else { pace.quiet })
+  wait(1s)  // Each call of the fake disk takes a little time too.
+  expect run_command("collect crew").stdout.count("New: ") == rows.size
+  wait(1s)
   process
 }
 

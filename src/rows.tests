@@ -12,7 +12,8 @@ pub const ann_out: Text = flight(ann_berg, "1A")
 pub const ann_home: Text = trip_home(ann_berg)
 pub const bob_out: Text = flight(bob_shaw, "2B")
 
-// A distant trip, for a roster that has just names.
+// These are for a roster that has just names.
+pub const two_flights: List<Text> = [flight("Ann", "1A"), flight("Bob", "2B")]
 pub const bob_later = "Bob,OUT,2027-01-20,2B"
 
 // The roster has the two optional columns if its rows have cells for them.
