@@ -1,27 +1,31 @@
 // These tests run the real main on a simulated machine.
 import io
-import sim
 import tasks
 import unix
 import server/scenarios {
   CommandResult, HostProcess, main_host, move_clock, read_file, run_command, start_command, wait,
   write_file,
 }
-import ./crew { Crew }
-import ./rows {
-  ann_berg, ann_home, ann_out, bob_later, bob_out, bob_shaw, flight, roster_of, two_flights,
-  trip_home,
+import ./scenes/helpers/crew { Crew }
+import ./scenes/helpers/office {
+  DiskFault, Pace, at_each_file_operation, at_once, each_folder, expect_no_news_from, fail_to_print,
+  is_held_for, keep_saving, move_all_out, move_out, near_at_once, outbox_files, post_and_stop,
+  post_everything, restart, save, save_after, save_and_wait, save_in_place, save_seats, set_aside,
+  start_watcher, start_with_crew_told, status_page, waiting_text,
 }
-import ./office {
-  at_each_file_operation, Pace, at_once, near_at_once, restart, keep_saving, save_and_wait,
-  move_all_out, move_out, outbox_files, save, save_in_place, start_watcher, start_with_crew_told,
-  status_page,
+import ./scenes/helpers/printed {
+  all_told, ann_unsent, first_for_ann, first_for_bob, out_is_off, seat_4c, seat_5d, seat_notice,
+  to_ann,
+}
+import ./scenes/helpers/rows {
+  BadRow, Edit, ann_berg, ann_home, ann_out, bob_later, bob_out, bob_shaw, each_correction, flight,
+  roster_of, rows_of, tomorrow, trip_home, two_flights,
 }
 
 // Plays a scene that begins on Saturday 9 January 2027, at 09:00 in UTC.
-fn at_the_office(scene: fn()) { in_time_zone(none, scene) }
+pub fn at_the_office(scene: fn()) { in_time_zone(none, scene) }
 
-fn in_time_zone(zone: Str?, scene: fn()) {
+pub fn in_time_zone(zone: Str?, scene: fn()) {
   settings: List<Text> = if zone is some(name) { ["TZ={name}"] } else { [] }
   scenarios.run(main, autostart: false, settings: settings.map(line => line[..]), () => {
     move_clock(24h * -51)  // The machine starts on 1 March.
@@ -231,18 +235,6 @@ test "a watcher that can't start says why" with scenarios {
   })
 }
 
-// Leaves first notices for Ann and Bob in the outbox, and no watcher.
-fn post_and_stop() {
-  save([flight("Ann", "1A"), bob_later])
-  process = start_watcher()
-  wait(3m + 1s)
-  process.signal(:kill)
-  expect outbox_files().size == 2
-}
-
-const first_for_ann = "To: Ann\nNotice 1\n\nNew: OUT\n  date: Sun 10 Jan 2027\n  seat: 1A\n"
-const first_for_bob = "To: Bob\nNotice 2\n\nNew: OUT\n  date: Wed 20 Jan 2027\n  seat: 2B\n"
-
 test "collect prints each notice once, and keeps its file" with scenarios {
   at_the_office(() => {
     post_and_stop()
@@ -259,31 +251,6 @@ test "collect leaves a change that was undone while no watcher ran" with scenari
     save([bob_later])
     expect run_command("collect crew") == CommandResult { stdout: "{first_for_bob}\n" }
   })
-}
-
-// What the coordinator may do to a trip, once a notice is posted that changes its seat to 5D.
-type Edit = keep | undo | change_seat | change_date | delete
-
-// Returns the trip's row, unless it's deleted. `told` is the seat that its worker knows of.
-fn Edit.rows(self, name: Str, trip: Str, day: Int, told: Str = "1A") -> List<Text> {
-  match self {
-    :keep => ["{name},{trip},2027-01-{day},5D"]
-    :undo => ["{name},{trip},2027-01-{day},{told}"]
-    :change_seat => ["{name},{trip},2027-01-{day},6E"]
-    :change_date => ["{name},{trip},2027-01-{day + 1},5D"]
-    :delete => []
-  }
-}
-
-fn save_after(out: Edit, home: Edit) {
-  save(out.rows("Ann", "OUT", 20) + home.rows("Ann", "HOME", 25))
-}
-
-// Runs a watcher just long enough for it to post all the news.
-fn post_everything() {
-  process = start_command("watch crew --quiet 0s")
-  wait(1s)
-  process.signal(:kill)
 }
 
 test "collect takes a notice only if every change in it is still true" with scenarios {
@@ -466,12 +433,6 @@ test "collect fails if the outbox has gone" with scenarios {
   })
 }
 
-fn set_aside(folder: Path) {
-  main_host().run_function(() => io.rename(folder, "aside") catch e { panic("{e}") })
-}
-
-fn each_folder() -> Path { each("crew/outbox", "crew/collected", "crew/state/drafts") }
-
 test "whichever folder goes and whenever, collect prints every notice or fails" with scenarios {
   set_time_limit(120s)
   at_the_office(() => {
@@ -521,6 +482,7 @@ test "two collectors at once never print the same notice" with scenarios {
 }
 
 type Person = ann | bob
+
 type Leg = out | home
 
 table Day      | number: Int {
@@ -546,10 +508,6 @@ type Step =
   | restart
 
 type Steps = List<Step> where it.size <= 25
-
-fn rows_of(days: Map<(Text, Text), Int>) -> List<Text> {
-  days.map(((worker, trip), day) => "{worker},{trip},2027-01-{day.zero_pad(2)},")
-}
 
 test "the crew only hear what's true and new, and in the end they know it all" (steps: Steps)
     with scenarios {
@@ -738,17 +696,6 @@ test "an undone change is withdrawn even while the disk is full" with scenarios 
   })
 }
 
-// The ways in which the ledger can't be saved, though files can still be moved.
-type DiskFault = full | failing_syncs | file_too_large
-
-fn DiskFault.set(self, is_on: Bool) {
-  main_host().edit_disk(disk => match self {
-    :full => disk.free_bytes = if is_on { 0 } else { 1_000_000 }
-    :failing_syncs => disk.failing_syncs = if is_on { 1_000_000 } else { 0 }
-    :file_too_large => disk.max_file_size = if is_on { 10 } else { 1_000_000 }
-  })
-}
-
 test "while the ledger can't be saved, a notice stays in the outbox just if it's true"
     with scenarios {
   set_time_limit(120s)
@@ -776,28 +723,6 @@ test "while the ledger can't be saved, a notice stays in the outbox just if it's
     expect notices.contains("To: Ann") == (out != :undo) and not notices.contains("was 5D")
   })
 }
-
-// Saves Ann's and Bob's seats for tomorrow, with any other rows below them.
-fn save_seats(ann: Str, bob: Str, others: [Text] = []) {
-  save_and_wait([flight("Ann", ann), flight("Bob", bob)] + others)
-}
-
-// A notice as collect prints it.
-fn seat_notice(to: Str, number: Int, follows: Int, seat: Str, is_repeat: Bool = false) -> Text {
-  mark = if is_repeat { "Repeat: ignore this if you have had it already\n" } else { "" }
-  heading = "To: {to}\nNotice {number}, which follows notice {follows}\n{mark}"
-  "{heading}\nChanged: OUT\n  date: Sun 10 Jan 2027\n  seat: {seat}\n\n"
-}
-
-fn fail_to_print() {
-  process = start_command("collect crew")
-  process.close_output()
-  expect process.wait_for_exit(1m) == 1
-  wait(1s)
-}
-
-const all_told = "Everybody has been told.\n"
-const ann_unsent = "Collected, but perhaps not sent:\n  Ann: notice 3\n"
 
 test "a notice that collect couldn't print is listed until the next collect repeats it"
     with scenarios {
@@ -1010,15 +935,6 @@ test "with no watcher, collect leaves a held worker's notice, whose rows still c
   })
 }
 
-// What can be wrong with a row of Bob's, who flies OUT tomorrow.
-table Slip      | row: Str                | complaint: Str {
-  no_date       | "Bob,HOME,,"            | "has no date"
-  bad_date      | "Bob,HOME,2027-02-30,"  | `has "2027-02-30" where a date such as 2027-01-31 should be`
-  no_trip       | "Bob,,2027-01-10,"      | "has no trip"
-  only_name     | "BOB,,,"                | "has no trip"
-  repeated_trip | "Bob,OUT,2027-01-10,7F" | "gives Bob a second trip named OUT"
-}
-
 // What a worker has to hear after that edit of tomorrow's flight.
 table news_of(last_edit: Edit) -> Str? {
   :keep        => "seat: 5D"
@@ -1041,11 +957,11 @@ test "whatever is wrong with Bob's row, Ann is served and he hears nothing until
   at_the_office(() => {
     _ = start_with_crew_told(two_flights, near_at_once)
     save_seats("5D", "5D")
-    (slip, ann, bob) = (each(Slip.all), each(Edit.all), each(Edit.all))
+    (bad, ann, bob) = (each(BadRow.all), each(Edit.all), each(Edit.all))
     rows = ann.rows("Ann", "OUT", 10) + bob.rows("Bob", "OUT", 10, told: "2B")
-    save_and_wait(rows + [copy slip.row, copy slip.row])
+    save_and_wait(rows + [copy bad.row, copy bad.row])
     expect not outbox_files().any(file => file.contains("bob"))
-    expect status_page().contains(": row {rows.size + 3} {slip.complaint}\n")
+    expect status_page().contains(": row {rows.size + 3} {bad.complaint}\n")
     expect_heard(run_command("collect crew").stdout, "Ann", ann)
 
     save_and_wait(rows)
@@ -1080,7 +996,7 @@ test "a faulty row doesn't start its worker's near wait again" with scenarios {
   at_the_office(() => {
     _ = start_with_crew_told(two_flights, Pace { quiet: 1h, near_wait: 20s })
     save_seats("1A", "5D")
-    save_seats("1A", "5D", [each(Slip.all).row])
+    save_seats("1A", "5D", [each(BadRow.all).row])
     wait(10s)
     save_seats("1A", "5D")
     expect outbox_files().is_empty()
@@ -1134,10 +1050,6 @@ fn start_with_bob_moved() -> HostProcess {
   save_and_wait(bob_moved)
   post_everything()
   start_watcher()
-}
-
-fn waiting_text() -> Text {
-  outbox_files().filter_map(file => read_file("crew/outbox/{file}")).join("")
 }
 
 test "after any doubt, just the withdrawn changes that are still true go back at once"
@@ -1341,8 +1253,6 @@ test "a damaged memory of the roster isn't taken for an empty one" with scenario
   })
 }
 
-const seat_4c = "\nChanged: OUT\n  date: Sun 10 Jan 2027\n  seat: 4C (was 1A)\n"
-
 test "filling in numbers and addresses is no news, and the next notice has them" with scenarios {
   at_the_office(() => {
     save(["Ann Berg,OUT,2027-01-10,1A", "Ann Berg,HOME,2027-01-22,", "Bob Shaw,OUT,2027-01-10,2B"])
@@ -1451,11 +1361,6 @@ test "a new number with a new address is somebody else" with scenarios {
   })
 }
 
-// Each corrects one thing about Ann, and the last only respells her number and her name.
-fn each_correction() -> (Str, Str) {
-  each(("Ann", "Anne"), ("417", "471"), ("111", "333"), ("+47 111", ""), ("Berg,417", "BERG,04 17"))
-}
-
 test "a correction replaces a waiting notice at once, and collect leaves the old one"
     with scenarios {
   at_the_office(() => {
@@ -1516,8 +1421,7 @@ test "a namesake who can't be told apart is held, and so is the first" with scen
   })
 }
 
-test "a slip between two workers holds both, even across a restart, and nobody else"
-    with scenarios {
+test "a mix-up of two workers holds both, even across a restart, and nobody else" with scenarios {
   at_the_office(() => {
     process = start_with_crew_told([ann_out, bob_out], near_at_once)
     (ann, bob) = each(
@@ -1710,6 +1614,7 @@ test "an older version's waiting notice goes back at once with any real news, un
 
 // Two namesakes, who each have a number and an address that begin with their own letter.
 type Namesake = a | b
+
 type Correction = name | number | address
 
 type StaffStep =
@@ -1836,7 +1741,6 @@ test "half of a sort of numbered workers cancels nothing, whenever the watcher i
   })
 }
 
-const to_ann = "To: Ann Berg (417)\nReminder of your trips\nSend to: +47 111\n\n"
 const to_bob = "To: Bob Shaw (522)\nReminder of your trips\nSend to: +47 222\n\n"
 const out_in_1a = "Trip: OUT\n  date: Sun 10 Jan 2027\n  seat: 1A\n\n"
 const out_in_2b = "Trip: OUT\n  date: Sun 10 Jan 2027\n  seat: 2B\n\n"
@@ -2111,19 +2015,7 @@ test "there's no reminder on half of a sort, or without the ledger" with scenari
   })
 }
 
-// Whether status.txt lists that worker as held for that row.
-fn is_held_for(label: Str, row: Int) -> Bool {
-  status_page().cut_text("Held by a faulty row:\n").1?.contains("  {label}: row {row} ") == true
-}
-
-fn expect_no_news_from(rows: [Text]) {
-  save_and_wait(rows)
-  expect outbox_files().is_empty() and status_page() == all_told
-}
-
 const ann_slipped = "Ann Berg,+47 111,OUT,2027-01-10,1A,"
-const seat_5d = "\nChanged: OUT\n  date: Sun 10 Jan 2027\n  seat: 5D (was 2B)\n"
-const out_is_off = "\nCancelled: OUT\n  was on Sun 10 Jan 2027\n"
 
 test "a row whose cells have slipped holds its worker, even across a restart" with scenarios {
   at_the_office(() => {
