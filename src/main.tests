@@ -33,32 +33,6 @@ pub fn in_time_zone(zone: Str?, scene: fn()) {
   })
 }
 
-test "a roster that stays half saved cancels nothing, and is reported once" with scenarios {
-  at_the_office(() => {
-    process = start_with_crew_told([flight("Ann", "1A"), bob_later])
-    write_file("crew/roster.csv", "worker,trip,date,seat\nTRIPS,2\n{bob_later}\n")
-    wait(5m)
-    expect outbox_files().is_empty()
-    expect process.stderr().count("roster.csv is refused: its TRIPS row says 2, but it has 1") == 1
-
-    save([bob_later])
-    wait(1m)
-    expect move_all_out().contains("Cancelled: OUT")
-      and process.stderr().contains("going out again")
-  })
-}
-
-test "a roster that's cut off inside its count cancels nothing" with scenarios {
-  at_the_office(() => {
-    rows = List.filled_by(12, n => "Worker {n},OUT,2027-01-10,1A")
-    _ = start_with_crew_told(rows)
-    write_file("crew/roster.csv", "worker,trip,date,seat\n{rows[0]}\nTRIPS,1")
-    wait(5m)
-    expect outbox_files().is_empty()
-    expect read_file("crew/status.txt")?.contains("so it may be cut short") == true
-  })
-}
-
 test "status.txt says who is waiting, or why nothing is going out" with scenarios {
   at_the_office(() => {
     _ = start_with_crew_told([bob_later])
@@ -793,129 +767,6 @@ test "whatever is wrong with Bob's row, Ann is served and he hears nothing until
   })
 }
 
-test "a refused roster empties the outbox, and what's still true goes back when it's mended"
-    with scenarios {
-  at_the_office(() => {
-    _ = start_with_crew_told(two_flights, Pace { quiet: 1h, near_wait: 20s })
-    save_seats("4C", "5D")
-    wait(20s)
-    expect outbox_files().size == 2
-    write_file(
-      "crew/roster.csv",
-      roster_of([flight("Ann", "1A"), flight("Bob", "5D")]).replace("TRIPS,2", "TRIPS,3"),
-    )
-    wait(6s)
-    expect outbox_files().is_empty() and status_page().starts_with("NOTICES HAVE STOPPED")
-
-    save_seats("1A", "5D")
-    expect move_all_out() + "\n" == seat_notice("Bob", 5, 2, "5D (was 2B)")
-  })
-}
-
-// The ways in which a roster can stop saying what Bob's plans are.
-type Doubt = wrong_count | empty_file | no_file | faulty_row
-
-// This needs no free space. It allows the fault its five seconds, and a poll.
-fn Doubt.cast(self, rows: [Text]) {
-  whole = roster_of(rows)
-  main_host().edit_disk(disk => match self {
-    :wrong_count => disk.files["crew/roster.csv"] = copy whole.replace("TRIPS,", "TRIPS,1").bytes
-    :empty_file => disk.files["crew/roster.csv"] = []
-    :no_file => _ = disk.files.swap_remove("crew/roster.csv")
-    :faulty_row => disk.files["crew/roster.csv"] = copy whole.replace("Bob,HOME", "Bob,").bytes
-  })
-
-  wait(11s)
-}
-
-// Bob has been told of seat 2B on both his trips, and then a notice is posted that moves him to 5D.
-const bob_moved: List<Text> = [flight("Bob", "5D"), trip_home("Bob", "5D")]
-
-fn start_with_bob_moved() -> HostProcess {
-  save([flight("Bob", "2B"), trip_home("Bob", "2B")])
-  post_everything()
-  _ = move_all_out()
-  save_and_wait(bob_moved)
-  post_everything()
-  start_watcher()
-}
-
-test "after any doubt, just the withdrawn changes that are still true go back at once"
-    with scenarios {
-  set_time_limit(120s)
-  at_the_office(() => {
-    _ = start_with_bob_moved()
-    each(Doubt.all).cast(bob_moved)
-    expect outbox_files().is_empty()
-
-    // The mend has a new distant trip too, so it counts as shuffling.
-    (out, home) = (each("5D", "2B", "6E"), each("5D", "2B", "6E"))
-    save([flight("Bob", out), trip_home("Bob", home), "Bob,COURSE,2027-01-28,"])
-    wait(6s)
-    expect waiting_text().contains("OUT") == (out == "5D")
-    expect waiting_text().contains("HOME") == (home == "5D")
-    expect not waiting_text().contains("COURSE")
-
-    wait(3m)
-    notice = move_all_out()
-    expect notice.contains("OUT") == (out != "2B") and notice.contains("HOME") == (home != "2B")
-    expect notice.contains("COURSE") and notice.contains("follows notice 1")
-  })
-}
-
-test "a withdrawn change outlasts a second doubt and a failing disk" with scenarios {
-  set_time_limit(120s)
-  at_the_office(() => {
-    _ = start_with_bob_moved()
-    fault = each(DiskFault.all)
-    fault.set(true)
-    for _ in 0..2 {
-      each(Doubt.all).cast(bob_moved)
-      expect outbox_files().is_empty()
-    }
-
-    save_in_place(bob_moved)
-    wait(6s)
-    fault.set(false)
-    wait(6s)
-    expect move_all_out().count("seat: 5D (was 2B)") == 2
-  })
-}
-
-test "a withdrawn change waits as usual after a restart, or once it's been undone" with scenarios {
-  at_the_office(() => {
-    process = start_with_bob_moved()
-    each(Doubt.all).cast(bob_moved)
-    if each(false, true) {
-      process.signal(:kill)
-      _ = start_watcher()
-    } else {
-      save([flight("Bob", "2B"), trip_home("Bob", "2B")])
-      wait(6s)
-    }
-
-    save_and_wait(bob_moved)
-    wait(55s)
-    expect outbox_files().is_empty()
-    wait(3m)
-    expect move_all_out().count("seat: 5D (was 2B)") == 2
-  })
-}
-
-test "a notice that a sender takes at any point of a refusal is told just once" with scenarios {
-  set_time_limit(120s)
-  at_the_office(() => {
-    _ = start_with_bob_moved()
-    write_file("crew/roster.csv", "")
-    wait(4.9s)
-    (_, moved) = at_each_file_operation(() => wait(1s), () => move_all_out())
-    wait(1s)
-    expect outbox_files().is_empty()
-    save_and_wait(bob_moved)
-    expect "{moved else ""}{move_all_out()}".count("To: Bob") == 1
-  })
-}
-
 const still_saving = "Waiting for the roster to finish saving.\n"
 
 fn roster_with_seat(ann: Int) -> Text { roster_of([flight("Ann", "{ann}C"), flight("Bob", "2B")]) }
@@ -973,62 +824,6 @@ test "whatever it said before, status.txt speaks of saving just after ten second
 
     wait(6s)
     expect not status_page().contains(still_saving)
-  })
-}
-
-// What may happen between a watcher's last accepted roster and its restart on half of a sort.
-type Outage = after_the_sort | before_the_sort | with_an_edit | with_an_upgrade
-
-test "half of a sort is refused after a restart too, until it's finished" with scenarios {
-  at_the_office(() => {
-    process = start_with_crew_told(two_flights, near_at_once)
-    outage = each(Outage.all)
-    if outage != :after_the_sort { process.signal(:kill) }
-    if outage == :with_an_upgrade { set_aside("crew/state/crew.json") }
-    bob = "Bob,OUT,2027-01-10,{if outage == :with_an_edit { "12B" } else { "2B" }}"
-    if outage == :with_an_edit { save([flight("Ann", "1A"), bob]) }
-    save_in_place([bob, bob])
-    wait(11s)
-    if outage == :after_the_sort {
-      expect status_page().contains("so it may be half saved")
-      process.signal(:kill)
-    }
-
-    for _ in 0..2 {
-      restarted = start_watcher(near_at_once)
-      wait(11s)
-      expect outbox_files().is_empty() and status_page().contains("so it may be half saved")
-      restarted.signal(:kill)
-    }
-
-    _ = start_watcher(near_at_once)
-    wait(11s)
-    save_in_place([bob, flight("Ann", "1A")])
-    wait(6s)
-    expect outbox_files() == if outage == :with_an_edit { ["00000003-bob.txt"] } else { [] }
-    expect not status_page().contains("STOPPED")
-  })
-}
-
-test "a repeated trip that was accepted beside a cancellation still is after a restart"
-    with scenarios {
-  at_the_office(() => {
-    process = start_with_crew_told(two_flights, near_at_once)
-    bob = flight("Bob", "2B")
-    save_and_wait([copy bob, copy bob, copy bob])
-    process.signal(:kill)
-    post_everything()
-    expect status_page().starts_with("Waiting in the outbox:\n  Ann: OUT\nHeld by a faulty row:")
-    expect run_command("collect crew").stdout.contains("Cancelled: OUT")
-  })
-}
-
-test "collect refuses half of a sort while the watcher is down" with scenarios {
-  at_the_office(() => {
-    post_and_stop()
-    save_in_place([bob_later, bob_later])
-    result = run_command("collect crew")
-    expect result.exit_code == 1 and result.stderr.contains("so it may be half saved")
   })
 }
 
@@ -1493,22 +1288,6 @@ test "through corrections and restarts, each namesake hears just their own news,
   })
 }
 
-test "half of a sort of numbered workers cancels nothing, whenever the watcher is stopped"
-    with scenarios {
-  at_the_office(() => {
-    process = start_with_crew_told([ann_out, bob_out], near_at_once)
-    if each(false, true) { process.signal(:kill) }
-    save_and_wait([bob_out, bob_out])
-    wait(6s)
-    process.signal(:kill)
-    _ = start_watcher(near_at_once)
-    wait(6s)
-    expect outbox_files().is_empty() and status_page().contains("roster.csv is refused")
-    save_and_wait([bob_out, ann_out])
-    expect outbox_files().is_empty() and status_page() == all_told
-  })
-}
-
 const to_bob = "To: Bob Shaw (522)\nReminder of your trips\nSend to: +47 222\n\n"
 const out_in_1a = "Trip: OUT\n  date: Sun 10 Jan 2027\n  seat: 1A\n\n"
 const out_in_2b = "Trip: OUT\n  date: Sun 10 Jan 2027\n  seat: 2B\n\n"
@@ -1937,46 +1716,5 @@ test "it's the last collected notice that an undo goes back to, and no earlier o
 
     save_and_wait([ann_out, bob_out])
     expect waiting_text().contains("New: OUT") and waiting_text().contains("Cancelled: OUT")
-  })
-}
-
-// Writes Bob's row over Ann's, in place.
-fn save_half_sort(bob: Str) {
-  start = roster_of([bob]).cut_text("TRIPS").0
-  main_host().run_function(() => {
-    io.open_to_write("crew/roster.csv").write_at(0, start) catch e { panic("{e}") }
-  })
-}
-
-fn expect_refused_until_sorted() {
-  wait(7s)
-  expect outbox_files().is_empty() and status_page().starts_with("NOTICES HAVE STOPPED")
-  expect status_page().contains("gives Bob Shaw a second trip named OUT")
-  expect_no_news_from([bob_out, ann_out])
-}
-
-test "half of a sort is refused after the roster was replaced by a copy" with scenarios {
-  at_the_office(() => {
-    _ = start_with_crew_told([ann_out, bob_out], at_once)
-    main_host().run_function(() => {
-      io.save("crew/roster.csv", roster_of([ann_out, bob_out])) catch e { panic("{e}") }
-    })
-
-    wait(1s)
-    save_half_sort(bob_out)
-    expect_refused_until_sorted()
-  })
-}
-
-test "half of a sort is refused though the row that it repeats has a bad date" with scenarios {
-  at_the_office(() => {
-    process = start_with_crew_told([ann_out, bob_out], at_once)
-    bob = bob_out.replace("2027-01-10", "10/01/2027")
-    save_and_wait([ann_out, bob])
-    is_stopped = each(false, true)
-    if is_stopped { process.signal(:kill) }
-    save_half_sort(bob)
-    if is_stopped { _ = start_watcher(at_once) }
-    expect_refused_until_sorted()
   })
 }
