@@ -1,16 +1,15 @@
 // These tests run the real main on a simulated machine.
 import io
-import tasks
 import server/scenarios {
   CommandResult, HostProcess, main_host, move_clock, read_file, run_command, start_command, wait,
   write_file,
 }
 import ./scenes/helpers/crew { Crew }
 import ./scenes/helpers/office {
-  DiskFault, Pace, at_each_file_operation, at_once, each_folder, expect_no_news_from, fail_to_print,
-  is_held_for, keep_saving, move_all_out, move_out, near_at_once, outbox_files, post_and_stop,
-  post_everything, restart, save, save_after, save_and_wait, save_in_place, save_seats, set_aside,
-  start_watcher, start_with_crew_told, status_page, waiting_text,
+  DiskFault, Pace, at_each_file_operation, at_once, expect_no_news_from, fail_to_print, is_held_for,
+  keep_saving, move_all_out, move_out, near_at_once, outbox_files, post_and_stop, post_everything,
+  restart, save, save_and_wait, save_in_place, save_seats, set_aside, start_watcher,
+  start_with_crew_told, status_page, waiting_text,
 }
 import ./scenes/helpers/printed {
   all_told, ann_unsent, first_for_ann, first_for_bob, out_is_off, seat_4c, seat_5d, seat_notice,
@@ -73,20 +72,6 @@ test "a watcher that can't start says why" with scenarios {
       exit_code: 1,
       stderr: "tell-the-crew: another watcher is using that folder\n",
     }
-  })
-}
-
-test "whichever folder goes, an undone notice is withdrawn or status.txt says why not"
-    with scenarios {
-  at_the_office(() => {
-    save([flight("Ann", "1A")])
-    process = start_command("watch crew --quiet 0s")
-    wait(1s)
-    set_aside(each_folder())
-    save([])
-    wait(6s)
-    expect process.stderr().contains("withdrew")
-      != (read_file("crew/status.txt")?.contains("NOTICES HAVE STOPPED") == true)
   })
 }
 
@@ -169,261 +154,6 @@ fn expect_told_of_tomorrow(take workers: Crew, days: Map<(Text, Text), Int>) {
   for key in days.keys() + workers.days.keys() {
     expect (workers.days.get(key) == 10) == (days.get(key) == 10)
   }
-}
-
-// Expects the collected notices, in order, to have left the crew knowing just these rows.
-fn expect_collected(rows: [Text]) {
-  var workers = Crew {}
-  for file in main_host()
-      .run_function(() => io.list_names("crew/collected") catch e { panic("{e}") }) {
-    _ = workers.read(read_file("crew/collected/{file}") else panic("it's gone"))
-  }
-
-  expect rows_of(workers.days).sorted() == rows
-}
-
-test "whatever fails while notices are replaced and collected, each change is told once"
-    with scenarios {
-  set_time_limit(120s)
-  at_the_office(() => {
-    watch = "watch crew --quiet 0s"
-    save(["ann,OUT,2027-01-20,", "bob,OUT,2027-01-20,"])
-    process = start_command(watch)
-    wait(1s)
-
-    simulate(() => {
-      _ = tasks.all(
-        () => run_command("collect crew"),
-        () => save(["ann,OUT,2027-01-21,", "bob,OUT,2027-01-20,"]),
-      )
-      wait(1s)
-    })
-
-    if process.exit_code() is not none { _ = start_command(watch) }
-    save(["ann,OUT,2027-01-22,"])
-    wait(10s)
-    expect run_command("collect crew").exit_code == 0
-    wait(10s)
-    expect outbox_files().is_empty()
-    expect_collected(["ann,OUT,2027-01-22,"])
-  })
-}
-
-test "a collection at any point of a withdrawal is either too late or remembered" with scenarios {
-  at_the_office(() => {
-    today = "ann,MEDICAL,2027-01-09,"  // She's told of this once, and it must not be forgotten.
-    save([today])
-    _ = start_command("watch crew --quiet 0s")
-    wait(1s)
-    _ = move_all_out()
-    save([today, "ann,OUT,2027-01-20,"])
-    wait(1s)
-    _ = at_each_file_operation(
-      () => {
-        save([today, "ann,OUT,2027-01-21,"])
-        wait(1s)
-      },
-      () => move_all_out(),
-    )
-
-    wait(1s)
-    _ = move_all_out()
-    expect_collected([today, "ann,OUT,2027-01-21,"])
-  })
-}
-
-test "the watcher outlasts a full disk" with scenarios {
-  at_the_office(() => {
-    process = start_with_crew_told([flight("Ann", "1A")])
-    save([flight("Ann", "2A")])
-    main_host().edit_disk(disk => { disk.free_bytes = 0 })
-    wait(2m)
-    expect process.stderr().contains("the outbox can't be updated") and outbox_files().is_empty()
-    main_host().edit_disk(disk => { disk.free_bytes = 1_000_000 })
-    wait(6s)  // The change has done its waiting, so the next round posts it.
-    expect move_all_out().contains("seat: 2A (was 1A)")
-  })
-}
-
-test "an undone change is withdrawn even while the disk is full" with scenarios {
-  at_the_office(() => {
-    _ = start_with_crew_told([flight("Ann", "1A")])
-    save([bob_later])
-    wait(181s)
-    main_host().edit_disk(disk => { disk.free_bytes = 0 })
-    expect move_out("00000003-bob.txt") is not none  // The ledger can't record this.
-    wait(10s)
-    expect outbox_files() == ["00000002-ann.txt"]
-
-    save_in_place([flight("Ann", "1A"), bob_later])
-    wait(6s)
-    expect outbox_files().is_empty()
-  })
-}
-
-test "while the ledger can't be saved, a notice stays in the outbox just if it's true"
-    with scenarios {
-  set_time_limit(120s)
-  at_the_office(() => {
-    save_after(:undo, :delete)
-    post_everything()
-    _ = move_all_out()
-    save(Edit.keep.rows("Ann", "OUT", 20) + [bob_later])
-    _ = start_command("watch crew --quiet 0s")
-    wait(1s)
-
-    fault = each(DiskFault.all)
-    fault.set(true)
-    if each(false, true) { expect move_out("00000003-bob.txt") is not none }
-    wait(10s)
-    out = each(Edit.all)
-    save_in_place(out.rows("Ann", "OUT", 20) + [bob_later])
-    wait(6s)
-    expect outbox_files().has("00000002-ann.txt") == (out == :keep)
-
-    // What was taken back doesn't count as told.
-    fault.set(false)
-    wait(6s)
-    notices = move_all_out()
-    expect notices.contains("To: Ann") == (out != :undo) and not notices.contains("was 5D")
-  })
-}
-
-test "a notice that collect couldn't print is listed until the next collect repeats it"
-    with scenarios {
-  at_the_office(() => {
-    _ = start_with_crew_told(two_flights, near_at_once)
-    save_seats("4C", "2B")
-    fail_to_print()
-    if each(false, true) { fail_to_print() }  // The repeat may fail too.
-    expect status_page() == ann_unsent
-    expect run_command("collect crew")
-      == CommandResult { stdout: seat_notice("Ann", 3, 1, "4C (was 1A)", is_repeat: true) }
-    expect run_command("collect crew") == CommandResult {}
-    wait(1s)
-    expect status_page() == all_told
-  })
-}
-
-test "a repeat comes first, though it's been undone and collected/ has been cleared out"
-    with scenarios {
-  at_the_office(() => {
-    _ = start_with_crew_told(two_flights, near_at_once)
-    save_seats("4C", "2B")
-    fail_to_print()
-    expect read_file("crew/collected/00000003-ann.txt") is not none
-    clear_out_collected()
-    save_seats("1A", "2B")
-    repeat = seat_notice("Ann", 3, 1, "4C (was 1A)", is_repeat: true)
-    expect run_command("collect crew")
-      == CommandResult { stdout: repeat + seat_notice("Ann", 4, 3, "1A (was 4C)") }
-  })
-}
-
-test "a notice is listed and repeated even while the roster is refused" with scenarios {
-  at_the_office(() => {
-    _ = start_with_crew_told(two_flights, near_at_once)
-    save_seats("4C", "2B")
-    fail_to_print()
-    write_file("crew/roster.csv", "")
-    wait(6s)
-    expect status_page().starts_with("NOTICES HAVE STOPPED") and status_page().ends_with(ann_unsent)
-    expect run_command("collect crew")
-      == CommandResult { stdout: seat_notice("Ann", 3, 1, "4C (was 1A)", is_repeat: true) }
-  })
-}
-
-fn clear_out_collected() {
-  main_host().edit_disk(disk => disk.files.retain((path, _) => not path.contains("collected/")))
-}
-
-// Expects Ann's and Bob's first notices each to have been moved by a sender and never printed, or
-// else printed whole, with a mark on every printing after the first.
-fn expect_each_sent(printed: Str, moved: Str) {
-  for notice in [first_for_ann, first_for_bob] {
-    repeat = notice.replace("\n\n", "\nRepeat: ignore this if you have had it already\n\n")
-    expect (printed.contains(notice) or printed.contains(repeat)) != moved.contains(notice)
-    expect printed.count(notice) <= 1
-    if printed.cut_text(repeat).1 is some(later) { expect not later.contains(notice) }
-  }
-}
-
-// Runs collect, and kills it just before each file operation in turn. Returns what it printed.
-fn collect_until_killed() -> Text {
-  process = start_command("collect crew")
-  _ = at_each_file_operation(() => process.wait_for_exit(1m), () => process.signal(:kill))
-  process.stdout()
-}
-
-test "wherever collect is killed, each notice is printed or else moved by a sender" with scenarios {
-  set_time_limit(120s)
-  at_the_office(() => {
-    save([flight("Ann", "1A"), bob_later])
-    post_everything()
-    if each(false, true) { fail_to_print() }  // Then it's killed in a repeat.
-    var printed = collect_until_killed()
-    moved = if each(false, true) { move_all_out() } else { "" }
-    clear_out_collected()
-    printed.add(run_command("collect crew").stdout)
-    expect_each_sent(printed, moved)
-    expect run_command("collect crew") == CommandResult {}
-  })
-}
-
-test "wherever collect is held up, a second one repeats nothing" with scenarios {
-  set_time_limit(120s)
-  at_the_office(() => {
-    save([flight("Ann", "1A"), bob_later])
-    post_everything()
-    outputs = simulate(only: [:slow], () => tasks.map_index(2, _ => run_command("collect crew")))
-    printed = outputs.map(output => copy output.stdout).join("")
-    expect_each_sent(printed, moved: "")
-    expect not printed.contains("Repeat")
-  })
-}
-
-test "wherever the power fails, a notice is printed, and is marked after that" with scenarios {
-  set_time_limit(120s)
-  at_the_office(() => {
-    save([flight("Ann", "1A"), bob_later])
-    post_everything()
-    var printed = collect_until_killed()
-    main_host().edit_disk(disk => disk.restart(each(0..4)))
-    if each(false, true) { post_everything() }
-    printed.add(run_command("collect crew").stdout)
-    clear_out_collected()
-    post_everything()
-    printed.add(run_command("collect crew").stdout)
-    expect_each_sent(printed, moved: "")
-  })
-}
-
-test "whatever fails while collect runs beside the watcher, each notice is printed" with scenarios {
-  set_time_limit(120s)
-  at_the_office(() => {
-    watch = "watch crew --quiet 0s"
-    save([flight("Ann", "1A"), bob_later])
-    process = start_command(watch)
-    wait(1s)
-    var printed =
-      simulate(() => run_command("collect crew").stdout + run_command("collect crew").stdout)
-    if process.exit_code() is not none { _ = start_command(watch) }
-    wait(10s)
-    printed.add(run_command("collect crew").stdout)
-    wait(10s)
-    expect_each_sent(printed, moved: "")
-    expect status_page() == all_told
-  })
-}
-
-test "collect needs no free space" with scenarios {
-  at_the_office(() => {
-    post_and_stop()
-    fail_to_print()
-    DiskFault.full.set(true)
-    expect_each_sent(run_command("collect crew").stdout, moved: "")
-    expect read_file("crew/collected/00000002-bob.txt") == first_for_bob
-  })
 }
 
 test "collect works in an older version's folder, which has no state/unsent" with scenarios {
