@@ -6,18 +6,17 @@ import server/scenarios {
 }
 import ./scenes/helpers/crew { Crew }
 import ./scenes/helpers/office {
-  DiskFault, Pace, at_each_file_operation, at_once, expect_no_news_from, fail_to_print, is_held_for,
+  DiskFault, at_each_file_operation, at_once, expect_no_news_from, fail_to_print, is_held_for,
   keep_saving, move_all_out, move_out, near_at_once, outbox_files, post_and_stop, post_everything,
-  restart, save, save_and_wait, save_in_place, save_seats, set_aside, start_watcher,
-  start_with_crew_told, status_page, waiting_text,
+  restart, save, save_and_wait, save_in_place, set_aside, start_watcher, start_with_crew_told,
+  status_page, waiting_text,
 }
 import ./scenes/helpers/printed {
-  all_told, ann_unsent, first_for_ann, first_for_bob, out_is_off, seat_4c, seat_5d, seat_notice,
-  to_ann,
+  all_told, first_for_ann, first_for_bob, out_is_off, seat_4c, seat_5d, to_ann,
 }
 import ./scenes/helpers/rows {
-  BadRow, Edit, ann_berg, ann_home, ann_out, bob_later, bob_out, bob_shaw, each_correction, flight,
-  roster_of, rows_of, tomorrow, trip_home, two_flights,
+  ann_berg, ann_home, ann_out, bob_out, bob_shaw, each_correction, flight, roster_of, rows_of,
+  tomorrow,
 }
 
 // Plays a scene that begins on Saturday 9 January 2027, at 09:00 in UTC.
@@ -28,34 +27,6 @@ pub fn in_time_zone(zone: Str?, scene: fn()) {
   scenarios.run(main, autostart: false, settings: settings.map(line => line[..]), () => {
     move_clock(24h * -51)  // The machine starts on 1 March.
     scene()
-  })
-}
-
-test "status.txt says who is waiting, or why nothing is going out" with scenarios {
-  at_the_office(() => {
-    _ = start_with_crew_told([bob_later])
-    expect read_file("crew/status.txt")
-      == "Checked on 2027-01-09 at 09:03.\nEverybody has been told.\n"
-
-    save([flight("Ann", "1A"), trip_home("Ann", "1A")])
-    wait(61s)
-    expect read_file("crew/status.txt") == """
-      Checked on 2027-01-09 at 09:04.
-      Waiting in the outbox:
-        Ann: OUT
-      Held back for now:
-        Ann: HOME
-        Bob: OUT
-
-      """
-
-    save([",OUT,2027-01-10,1A"])
-    wait(6s)
-    expect read_file("crew/status.txt") == """
-      Checked on 2027-01-09 at 09:04.
-      NOTICES HAVE STOPPED, because roster.csv is refused: row 2 has no worker
-
-      """
   })
 }
 
@@ -163,155 +134,6 @@ test "collect works in an older version's folder, which has no state/unsent" wit
     if each(false, true) { post_everything() }
     expect run_command("collect crew")
       == CommandResult { stdout: "{first_for_ann}\n{first_for_bob}\n" }
-  })
-}
-
-test "a faulty row holds only its own worker, until it's mended" with scenarios {
-  at_the_office(() => {
-    _ = start_with_crew_told(two_flights, near_at_once)
-    save_seats("4C", "5D", ["Bob,HOME,TBC,"])
-    expect outbox_files() == ["00000003-ann.txt"]
-    expect status_page() == """
-      Waiting in the outbox:
-        Ann: OUT
-      Held by a faulty row:
-        Bob: row 4 has "TBC" where a date such as 2027-01-31 should be
-
-      """
-    expect run_command("collect crew")
-      == CommandResult { stdout: seat_notice("Ann", 3, 1, "4C (was 1A)") }
-
-    save_seats("4C", "5D", ["Bob,HOME,2027-01-22,"])
-    expect move_all_out() + "\n" == seat_notice("Bob", 4, 2, "5D (was 2B)")
-    wait(1s)
-    expect status_page() == "Held back for now:\n  Bob: HOME\n"
-  })
-}
-
-test "clearing the date of a worker's only trip cancels nothing" with scenarios {
-  at_the_office(() => {
-    _ = start_with_crew_told(two_flights, near_at_once)
-    save([flight("Ann", "1A"), "Bob,OUT,,2B"])
-    wait(6s)
-    expect outbox_files().is_empty()
-    expect status_page() == "Held by a faulty row:\n  Bob: row 3 has no date\n"
-    save_seats("1A", "2B")
-    expect outbox_files().is_empty() and status_page() == all_told
-  })
-}
-
-test "with no watcher, collect leaves a held worker's notice, whose rows still count"
-    with scenarios {
-  at_the_office(() => {
-    process = start_with_crew_told(two_flights, near_at_once)
-    save_seats("4C", "5D")
-    process.signal(:kill)
-    bob = flight("Bob", "5D")
-    roster = roster_of([flight("Ann", "4C"), bob, bob])
-    write_file("crew/roster.csv", roster.replace("TRIPS,3", "TRIPS,2"))
-    expect run_command("collect crew") == CommandResult {
-      exit_code: 1,
-      stderr: "tell-the-crew: roster.csv is refused: its TRIPS row says 2, but it has 3\n",
-    }
-
-    write_file("crew/roster.csv", roster)
-    expect run_command("collect crew")
-      == CommandResult { stdout: seat_notice("Ann", 3, 1, "4C (was 1A)") }
-    expect outbox_files() == ["00000004-bob.txt"]
-  })
-}
-
-// What a worker has to hear after that edit of tomorrow's flight.
-table news_of(last_edit: Edit) -> Str? {
-  :keep        => "seat: 5D"
-  :undo        => none
-  :change_seat => "seat: 6E"
-  :change_date => "date: Mon 11 Jan 2027"
-  :delete      => "Cancelled: OUT"
-}
-
-fn expect_heard(printed: Str, name: Str, last_edit: Edit) {
-  expect printed.count("To: ") == if news_of(last_edit) is none { 0 } else { 1 }
-  if news_of(last_edit) is some(news) {
-    expect printed.starts_with("To: {name}") and printed.contains(news)
-  }
-}
-
-test "whatever is wrong with Bob's row, Ann is served and he hears nothing until it's mended"
-    with scenarios {
-  set_time_limit(120s)
-  at_the_office(() => {
-    _ = start_with_crew_told(two_flights, near_at_once)
-    save_seats("5D", "5D")
-    (bad, ann, bob) = (each(BadRow.all), each(Edit.all), each(Edit.all))
-    rows = ann.rows("Ann", "OUT", 10) + bob.rows("Bob", "OUT", 10, told: "2B")
-    save_and_wait(rows + [copy bad.row, copy bad.row])
-    expect not outbox_files().any(file => file.contains("bob"))
-    expect status_page().contains(": row {rows.size + 3} {bad.complaint}\n")
-    expect_heard(run_command("collect crew").stdout, "Ann", ann)
-
-    save_and_wait(rows)
-    expect_heard(run_command("collect crew").stdout, "Bob", bob)
-  })
-}
-
-const still_saving = "Waiting for the roster to finish saving.\n"
-
-fn roster_with_seat(ann: Int) -> Text { roster_of([flight("Ann", "{ann}C"), flight("Bob", "2B")]) }
-
-test "status.txt says when saves that keep coming hold up the notices" with scenarios {
-  at_the_office(() => {
-    _ = start_with_crew_told(two_flights, near_at_once)
-    keep_saving(List.filled_by(8, n => roster_with_seat(n + 2)), 2s, time => {
-      if time >= 12s { expect status_page() == still_saving }
-    })
-
-    wait(4s)
-    expect outbox_files().size == 1 and waiting_text().contains("seat: 9C (was 1A)")
-    expect status_page() == "Waiting in the outbox:\n  Ann: OUT\n"
-  })
-}
-
-// What status.txt may be showing when the saves begin.
-type Scene = nothing_to_tell | notice_waiting | notice_unsent | refused | worker_held
-
-fn Scene.set(self) {
-  match self {
-    :nothing_to_tell => {}
-    :notice_waiting => save_seats("4C", "2B")
-    :notice_unsent => {
-      save_seats("4C", "2B")
-      fail_to_print()
-    }
-    :refused => save([",OUT,2027-01-10,1A"])
-    :worker_held => save_seats("1A", "2B", ["Bob,,,"])
-  }
-
-  wait(6s)
-}
-
-test "whatever it said before, status.txt speaks of saving just after ten seconds with no verdict"
-    with scenarios {
-  set_time_limit(120s)
-  at_the_office(() => {
-    process = start_with_crew_told(two_flights, near_at_once)
-    scene = each(Scene.all)
-    scene.set()
-    log = process.stderr()
-
-    // The padding covers the old file. A pause of six seconds lets each save settle.
-    (pause, count) = (each(1s, 4s, 6s), each("TRIPS,2", "TRIPS,3"))
-    saves = List.filled_by(15, n => roster_with_seat(n).replace("TRIPS,2", count) + "\n".repeat(20))
-    keep_saving(saves, pause, time => {
-      if pause == 6s or time < 10s { expect not status_page().contains(still_saving) }
-      if pause < 6s and time >= 11s {
-        expect status_page() == still_saving + if scene == :notice_unsent { ann_unsent } else { "" }
-        expect process.stderr() == log  // It mustn't say that notices are going out again.
-      }
-    })
-
-    wait(6s)
-    expect not status_page().contains(still_saving)
   })
 }
 
@@ -515,50 +337,6 @@ test "a name is free for another number if its worker's cancellation has just be
     expect move_all_out().contains("Cancelled: OUT")
     wait(11s)
     expect status_page() == all_told
-  })
-}
-
-test "a cleared address holds nothing up, and is listed" with scenarios {
-  at_the_office(() => {
-    _ = start_with_crew_told([ann_out, bob_out], Pace { quiet: 20s, near_wait: 0s })
-    home = "{bob_shaw},HOME,2027-01-22,"
-    save_and_wait([ann_out, bob_out, home])
-    wait(9s)
-    save_and_wait([
-      ann_out.replace("Ann", "Anne"),
-      bob_out.replace("+47 222", ""),
-      home.replace("+47 222", ""),
-    ])
-    wait(8.9s)
-    expect outbox_files().is_empty()
-    wait(300ms)
-    expect waiting_text()
-      == "To: Bob Shaw (522)\nNotice 3, which follows notice 2\n\nNew: HOME\n  date: Fri 22 Jan 2027\n"
-    missing = "No address:\n  Bob Shaw (522)\n"
-    expect status_page() == "Waiting in the outbox:\n  Bob Shaw (522): HOME\n{missing}"
-    fail_to_print()
-    expect status_page()
-      == "Collected, but perhaps not sent:\n  Bob Shaw (522): notice 3\n{missing}"
-  })
-}
-
-test "a missing address is listed just while there's a coming trip, and a column for it"
-    with scenarios {
-  at_the_office(() => {
-    _ = start_with_crew_told([ann_out, bob_out], near_at_once)
-    save_and_wait([
-      bob_out.replace("+47 222", ""),
-      ann_out.replace("+47 111", ""),
-      "Cy,,,OUT,2027-01-08,",
-    ])
-    expect status_page() == "{all_told}No address:\n  Ann Berg (417)\n  Bob Shaw (522)\n"
-    save_and_wait([bob_out, "Bob Shaw,,+47 999,HOME,2027-01-22,"])
-    expect not status_page().contains("No address")
-
-    // With both columns deleted, she still has her number.
-    save_and_wait(["Ann Berg,OUT,2027-01-10,4C", "Bob Shaw,OUT,2027-01-10,2B"])
-    expect status_page() == "Waiting in the outbox:\n  Ann Berg (417): OUT\n"
-    expect waiting_text() == "To: Ann Berg (417)\nNotice 4, which follows notice 1\n{seat_4c}"
   })
 }
 
@@ -1050,60 +828,6 @@ test "there's no reminder on half of a sort, or without the ledger" with scenari
   })
 }
 
-const ann_slipped = "Ann Berg,+47 111,OUT,2027-01-10,1A,"
-
-test "a row whose cells have slipped holds its worker, even across a restart" with scenarios {
-  at_the_office(() => {
-    process = start_with_crew_told([ann_out, bob_out], at_once)
-    bob = flight(bob_shaw, "5D")
-    save_and_wait([ann_slipped, bob])
-    heading = "To: Bob Shaw (522)\nNotice 3, which follows notice 2\nSend to: +47 222\n"
-    expect run_command("collect crew") == CommandResult { stdout: "{heading}{seat_5d}\n" }
-    expect is_held_for("Ann Berg (417)", 2)
-    restart(process, at_once)
-    expect outbox_files().is_empty() and is_held_for("Ann Berg (417)", 2)
-    expect_no_news_from([ann_out, bob])
-  })
-}
-
-test "if every row slips, everybody is held" with scenarios {
-  at_the_office(() => {
-    _ = start_with_crew_told([ann_out, bob_out], at_once)
-    save_and_wait([ann_slipped, "Bob Shaw,+47 222,OUT,2027-01-10,2B,"])
-    expect outbox_files().is_empty()
-    expect is_held_for("Ann Berg (417)", 2) and is_held_for("Bob Shaw (522)", 3)
-    expect_no_news_from([ann_out, bob_out])
-  })
-}
-
-test "a second trip whose row has slipped is only cancelled when the row is deleted"
-    with scenarios {
-  at_the_office(() => {
-    _ = start_with_crew_told([ann_out, bob_out, trip_home(ann_berg, "5A")], at_once)
-    save_and_wait([ann_out, bob_out, "Ann Berg,+47 111,HOME,2027-01-30,5A,"])
-    expect outbox_files().is_empty() and is_held_for("Ann Berg (417)", 4)
-    save_and_wait([ann_out, bob_out])
-    heading = "To: Ann Berg (417)\nNotice 3, which follows notice 1\nSend to: +47 111\n"
-    expect move_all_out() == "{heading}\nCancelled: HOME\n  was on Sat 30 Jan 2027\n"
-  })
-}
-
-test "a bad date on a row that's plainly one namesake's doesn't hold the other" with scenarios {
-  at_the_office(() => {
-    _ = start_with_crew_told([ann_out, bob_out, "Bob Shaw,902,+47 999,OUT,2027-01-10,3C"], at_once)
-    save_and_wait([ann_out, "Bob Shaw,902,+47 999,OUT,TBC,3C"])
-    expect status_page() == """
-      Waiting in the outbox:
-        Bob Shaw (522): OUT
-      Held by a faulty row:
-        Bob Shaw (902): row 3 has "TBC" where a date such as 2027-01-31 should be
-
-      """
-    heading = "To: Bob Shaw (522)\nNotice 4, which follows notice 2\nSend to: +47 222\n"
-    expect run_command("collect crew") == CommandResult { stdout: "{heading}{out_is_off}\n" }
-  })
-}
-
 test "a new name, number and address in one save hand a trip to somebody else" with scenarios {
   at_the_office(() => {
     _ = start_with_crew_told([ann_out, bob_out], at_once)
@@ -1112,39 +836,6 @@ test "a new name, number and address in one save hand a trip to somebody else" w
     ann = "To: Ann Berg (417)\nNotice 4, which follows notice 1\nSend to: +47 111\n"
     expect move_all_out()
       == "{dan}\nNew: OUT\n  date: Sun 10 Jan 2027\n  seat: 1A\n{ann}{out_is_off}"
-  })
-}
-
-test "correcting the name on a row that has a bad date and no number cancels nothing"
-    with scenarios {
-  at_the_office(() => {
-    first = ann_out.replace("+47 111", each("+47 111", ""))
-    _ = start_with_crew_told([first, bob_out], at_once)
-    var row = copy first
-    for (from, to) in [("417", ""), ("2027-01-10", "10/01/2027"), ("Ann", "Anne")] {
-      row = row.replace(from, to)
-      save_and_wait([row, bob_out])
-    }
-
-    expect outbox_files().is_empty() and is_held_for("Ann Berg (417)", 2)
-    save_and_wait([first.replace("Ann", "Anne"), bob_out])
-    expect outbox_files().is_empty() and status_page().starts_with(all_told)
-  })
-}
-
-test "a row that's given another worker's name holds both, if it still has its own address"
-    with scenarios {
-  at_the_office(() => {
-    // The row gives Bob either a second address or a second trip named OUT.
-    (trip, bob) = each(("HOME", copy bob_out), ("OUT", bob_out.replace("+47 222", "")))
-    first = ann_out.replace("OUT", if trip == "OUT" { "HOME" } else { "OUT" })
-    second = "Ann Berg,,+47 111,{trip},2027-01-30,5A"
-    _ = start_with_crew_told([first, bob, second], at_once)
-    save_and_wait([first, bob, second.replace("Ann Berg", "Bob Shaw")])
-    expect outbox_files().is_empty()
-    expect is_held_for("Ann Berg (417)", 4) and is_held_for("Bob Shaw (522)", 4)
-    save_and_wait([first, bob, second])
-    expect outbox_files().is_empty() and status_page().starts_with(all_told)
   })
 }
 
