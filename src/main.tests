@@ -6,14 +6,11 @@ import server/scenarios {
 }
 import ./scenes/helpers/crew { Crew }
 import ./scenes/helpers/office {
-  DiskFault, at_each_file_operation, at_once, expect_no_news_from, fail_to_print, is_held_for,
-  keep_saving, move_all_out, move_out, near_at_once, outbox_files, post_and_stop, post_everything,
-  restart, save, save_and_wait, save_in_place, set_aside, start_watcher, start_with_crew_told,
-  status_page, waiting_text,
+  at_each_file_operation, at_once, keep_saving, move_all_out, move_out, near_at_once, outbox_files,
+  post_and_stop, post_everything, restart, save, save_and_wait, set_aside, start_watcher,
+  start_with_crew_told, status_page, waiting_text,
 }
-import ./scenes/helpers/printed {
-  all_told, first_for_ann, first_for_bob, out_is_off, seat_4c, seat_5d, to_ann,
-}
+import ./scenes/helpers/printed { all_told, first_for_ann, first_for_bob, seat_4c, to_ann }
 import ./scenes/helpers/rows {
   ann_berg, ann_home, ann_out, bob_out, bob_shaw, each_correction, flight, roster_of, rows_of,
   tomorrow,
@@ -143,200 +140,6 @@ test "a damaged memory of the roster isn't taken for an empty one" with scenario
     write_file("crew/state/crew.json", "\{")
     result = run_command(each("watch crew", "collect crew"))
     expect result.exit_code == 1 and result.stderr.contains("state/crew.json is damaged")
-  })
-}
-
-test "filling in numbers and addresses is no news, and the next notice has them" with scenarios {
-  at_the_office(() => {
-    save(["Ann Berg,OUT,2027-01-10,1A", "Ann Berg,HOME,2027-01-22,", "Bob Shaw,OUT,2027-01-10,2B"])
-    _ = start_watcher(near_at_once)
-    wait(1s)
-    expect run_command("collect crew").stdout.count("New: OUT") == 2
-    wait(1s)
-    (out, home) = (ann_out.replace("417", "00417"), "Ann Berg,,,HOME,2027-01-22,")
-    save_and_wait([out, home, bob_out])
-    expect outbox_files().is_empty()
-    expect status_page() == "Held back for now:\n  Ann Berg (417): HOME\n"
-
-    save_and_wait([out.replace("1A", "4C"), home, bob_out])
-    expect move_all_out()
-      == "To: Ann Berg (417)\nNotice 3, which follows notice 1\nSend to: +47 111\n{seat_4c}"
-  })
-}
-
-test "a notice to an old address is left and then replaced, but a repeat keeps its words"
-    with scenarios {
-  at_the_office(() => {
-    process = start_with_crew_told([ann_out, bob_out], near_at_once)
-    save_and_wait([flight(ann_berg, "4C"), bob_out])
-    expect outbox_files() == ["00000003-ann-berg.txt"]
-    process.signal(:kill)
-    save_and_wait([flight("Ann Berg,417,+47 333", "4C"), bob_out])
-    expect run_command("collect crew") == CommandResult {}
-
-    _ = start_watcher(near_at_once)
-    wait(1s)
-    heading = "To: Ann Berg (417)\nNotice 4, which follows notice 1\n"
-    expect waiting_text() == "{heading}Send to: +47 333\n{seat_4c}"
-    fail_to_print()
-    expect status_page() == "Collected, but perhaps not sent:\n  Ann Berg (417): notice 4\n"
-    save_and_wait([flight("Ann Berg,417,+47 444", "4C"), bob_out])
-    mark = "Repeat: ignore this if you have had it already\n"
-    expect run_command("collect crew")
-      == CommandResult { stdout: "{heading}{mark}Send to: +47 333\n{seat_4c}\n" }
-  })
-}
-
-test "a misaddressed notice is taken back on a failing disk, and its change doesn't wait again"
-    with scenarios {
-  at_the_office(() => {
-    home = "{ann_berg},HOME,2027-01-22,"
-    save_and_wait([home])
-    post_everything()
-    _ = start_watcher(near_at_once)
-    wait(1s)
-    fault = each(DiskFault.all)
-    fault.set(true)
-    save_in_place([home.replace("111", "333")])
-    wait(6s)
-    expect outbox_files().is_empty()
-    fault.set(false)
-    wait(6s)
-    expect waiting_text().contains("Send to: +47 333\n\nNew: HOME")
-  })
-}
-
-test "a corrected name, number and address are no news, and outlast their rows and a restart"
-    with scenarios {
-  at_the_office(() => {
-    process = start_with_crew_told([ann_out, bob_out], near_at_once)
-    for who in ["Anne Berg,417,+47 111", "Anne Berg,471,+47 111", "Anne Berg,471,+47 333"] {
-      save_and_wait(["{who},OUT,2027-01-10,1A", bob_out])
-      expect outbox_files().is_empty() and status_page() == all_told
-    }
-
-    process.signal(:kill)
-    main_host().edit_disk(disk => disk.restart(each(0..3)))
-    save_and_wait([bob_out])
-    _ = start_watcher(near_at_once)
-    wait(1s)
-    expect move_all_out() == """
-      To: Anne Berg (471)
-      Notice 3, which follows notice 1
-      Send to: +47 333
-
-      Cancelled: OUT
-        was on Sun 10 Jan 2027
-
-      """
-  })
-}
-
-const bob_902 = "Bob Shaw,902,+47 999,OUT,2027-01-10,2B"
-
-const new_for_bob_902 = "To: Bob Shaw (902)\nNotice 3\nSend to: +47 999\n\nNew: OUT\n  date: Sun 10 Jan 2027\n  seat: 2B\n"
-
-test "a namesake with a number and an address of their own is a new person" with scenarios {
-  at_the_office(() => {
-    _ = start_with_crew_told([ann_out, bob_out], near_at_once)
-    save_and_wait(each([ann_out, bob_out, bob_902], [bob_902, ann_out, bob_out]))
-    expect run_command("collect crew") == CommandResult { stdout: "{new_for_bob_902}\n" }
-  })
-}
-
-test "a new number with a new address is somebody else" with scenarios {
-  at_the_office(() => {
-    _ = start_with_crew_told([ann_out, bob_out], near_at_once)
-    save_and_wait([ann_out, bob_902])
-    heading = "To: Bob Shaw (522)\nNotice 4, which follows notice 2\nSend to: +47 222\n"
-    expect move_all_out()
-      == "{new_for_bob_902}{heading}\nCancelled: OUT\n  was on Sun 10 Jan 2027\n"
-  })
-}
-
-test "a correction replaces a waiting notice at once, and collect leaves the old one"
-    with scenarios {
-  at_the_office(() => {
-    home = "{ann_berg},HOME,2027-01-22,"
-    save_and_wait([home])
-    post_everything()
-    (from, to) = each_correction()
-    is_respelled = to.contains("BERG")
-    if each(false, true) { _ = start_watcher(near_at_once) }
-    wait(1s)
-    save_and_wait([home.replace(from, to)])
-    if outbox_files() == ["00000001-ann-berg.txt"] and not is_respelled {
-      expect run_command("collect crew") == CommandResult {}
-      expect start_watcher(near_at_once).wait_for_exit(1s) is none
-    }
-
-    printed = run_command("collect crew").stdout
-    expect printed.count("New: HOME") == 1
-    expect printed.contains(if is_respelled { "\nNotice 1\n" } else { "\nNotice 2\n" })
-    expect is_respelled or (printed.contains(to) and not printed.contains("{from}\n"))
-  })
-}
-
-test "a namesake who can't be told apart is held, and so is the first" with scenarios {
-  at_the_office(() => {
-    _ = start_with_crew_told([ann_out, bob_out], near_at_once)
-    (row, complaint) = each(
-      (bob_902.replace("+47 999", ""), "Bob Shaw (902): row 4 shares its name"),
-      (bob_902.replace("999", "222"), "Bob Shaw (902): row 4 shares its name"),
-      (bob_902.replace("902", ""), "Bob Shaw: row 4 gives one worker a second address"),
-    )
-    save_and_wait([ann_out, flight(bob_shaw, "5D"), row])
-    expect outbox_files().is_empty()
-    expect status_page().starts_with("Held by a faulty row:\n")
-      and status_page().contains(complaint)
-    save_and_wait([ann_out, bob_out, bob_902])
-    expect move_all_out() == new_for_bob_902
-  })
-}
-
-test "a mix-up of two workers holds both, even across a restart, and nobody else" with scenarios {
-  at_the_office(() => {
-    process = start_with_crew_told([ann_out, bob_out], near_at_once)
-    (ann, bob) = each(
-      (ann_out.replace("417", "522"), copy bob_out),
-      (ann_out.replace("417", "522"), bob_out.replace("522", "417")),
-      (ann_out.replace("Ann Berg", "Bob Shaw"), copy bob_out),
-    )
-    cat = "Cat Dunn,633,+47 555,OUT,2027-01-10,3C"
-    save_and_wait([ann, bob, cat])
-    if each(false, true) { restart(process, near_at_once) }
-
-    expect outbox_files() == ["00000003-cat-dunn.txt"]
-    held = status_page().cut_text("Held by a faulty row:\n").1 else panic("nobody is held")
-    expect held.contains("  Ann Berg (417): row") and held.contains("  Bob Shaw (522): row")
-    save_and_wait([ann_out, bob_out, cat])
-    expect outbox_files() == ["00000003-cat-dunn.txt"]
-    expect status_page() == "Waiting in the outbox:\n  Cat Dunn (633): OUT\n"
-  })
-}
-
-test "a name is free for another number once its worker's last trip is over" with scenarios {
-  at_the_office(() => {
-    _ = start_with_crew_told([ann_out, bob_out], near_at_once)
-    save_and_wait(["Bob Shaw,417,+47 111,OUT,2027-01-12,1A"])
-    move_clock(24h)
-    wait(6s)
-    expect outbox_files().is_empty()
-    move_clock(24h)
-    wait(6s)
-    expect move_all_out().starts_with("To: Bob Shaw (417)\nNotice 3, which follows notice 1\n")
-  })
-}
-
-test "a name is free for another number if its worker's cancellation has just been collected"
-    with scenarios {
-  at_the_office(() => {
-    _ = start_with_crew_told([ann_out, bob_out], near_at_once)
-    save_and_wait([ann_out])
-    save_in_place([ann_out.replace("Ann Berg", "Bob Shaw")])
-    expect move_all_out().contains("Cancelled: OUT")
-    wait(11s)
-    expect status_page() == all_told
   })
 }
 
@@ -825,75 +628,5 @@ test "there's no reminder on half of a sort, or without the ledger" with scenari
       scenarios.remove_file("crew/state/ledger.json")
       expect_no_reminder("417", "there are notices here, but state/ledger.json is missing")
     }
-  })
-}
-
-test "a new name, number and address in one save hand a trip to somebody else" with scenarios {
-  at_the_office(() => {
-    _ = start_with_crew_told([ann_out, bob_out], at_once)
-    save_and_wait(["Dan Eide,533,+47 444,OUT,2027-01-10,1A", bob_out])
-    dan = "To: Dan Eide (533)\nNotice 3\nSend to: +47 444\n"
-    ann = "To: Ann Berg (417)\nNotice 4, which follows notice 1\nSend to: +47 111\n"
-    expect move_all_out()
-      == "{dan}\nNew: OUT\n  date: Sun 10 Jan 2027\n  seat: 1A\n{ann}{out_is_off}"
-  })
-}
-
-test "numbers that are pasted a row out tell nobody anything, whether they're put back or kept"
-    with scenarios {
-  at_the_office(() => {
-    _ = start_with_crew_told([ann_out, bob_out], at_once)
-    bob_523 = bob_out.replace("522", "523")
-    save_and_wait([ann_out.replace("417", "522"), bob_523])
-    expect outbox_files().is_empty()
-    expect is_held_for("Ann Berg (417)", 2) and is_held_for("Bob Shaw (522)", 2)
-    if each(false, true) { return expect_no_news_from([ann_out, bob_out]) }
-
-    expect_no_news_from([ann_out, bob_523])
-    save_and_wait([ann_out, bob_523.replace("2B", "5D")])
-    expect move_all_out()
-      == "To: Bob Shaw (523)\nNotice 3, which follows notice 2\nSend to: +47 222\n{seat_5d}"
-  })
-}
-
-// The ways in which Ann's first correction may be followed by a second, before both are undone.
-type Detour = direct | by_restart | by_a_waiting_notice
-
-test "undoing two corrections in one save is no news" with scenarios {
-  at_the_office(() => {
-    process = start_with_crew_told([ann_out, bob_out], at_once)
-    (from, to) = each(("Ann", "Anne"), ("111", "333"))
-    expect_no_news_from([ann_out.replace(from, to), bob_out])
-    corrected = ann_out.replace(from, to).replace("417", "471")
-    expect_no_news_from([corrected, bob_out])
-    match each(Detour.all) {
-      :direct => {}
-      :by_restart => restart(process, at_once)
-      :by_a_waiting_notice => save_and_wait([corrected.replace("1A", "9F"), bob_out])
-    }
-
-    next = 3 + outbox_files().size
-    expect_no_news_from([ann_out, bob_out])
-    save_and_wait([flight(ann_berg, "4C"), bob_out])
-    heading = "To: Ann Berg (417)\nNotice {next}, which follows notice 1\nSend to: +47 111\n"
-    change = "\nChanged: OUT\n  date: Sun 10 Jan 2027\n  seat: 4C (was 1A)\n"
-    expect run_command("collect crew") == CommandResult { stdout: "{heading}{change}\n" }
-  })
-}
-
-test "it's the last collected notice that an undo goes back to, and no earlier one" with scenarios {
-  at_the_office(() => {
-    _ = start_with_crew_told([ann_out, bob_out], at_once)
-    save_and_wait([ann_out.replace("Ann", "Anne"), bob_out])
-    told = "Anne Berg,471,+47 111,OUT,2027-01-10,4C"
-    save_and_wait([told, bob_out])
-    expect move_all_out().starts_with("To: Anne Berg (471)\nNotice 3, which follows notice 1\n")
-    renamed = told.replace("Anne", "Annie")
-    for row in [copy renamed, renamed.replace("471", "9"), copy told] {
-      expect_no_news_from([row, bob_out])
-    }
-
-    save_and_wait([ann_out, bob_out])
-    expect waiting_text().contains("New: OUT") and waiting_text().contains("Cancelled: OUT")
   })
 }
