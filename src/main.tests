@@ -1,4 +1,5 @@
-// These tests run the real main on a simulated machine.
+// A scene runs the real main on a simulated machine. Those here are about starting, and the rest
+// are in scenes/, with a file for each subject. What they share is in scenes/helpers/.
 import server/scenarios { CommandResult, move_clock, run_command, write_file }
 import ./scenes/helpers/office { post_and_stop, start_with_crew_told }
 import ./scenes/helpers/rows { flight }

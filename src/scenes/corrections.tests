@@ -7,7 +7,7 @@ import ./helpers/office {
   status_page, waiting_text,
 }
 import ./helpers/printed { all_told, seat_4c }
-import ./helpers/rows { ann_berg, ann_out, bob_out, each_correction, flight }
+import ./helpers/rows { ann_berg, ann_out, bob_out, each_correction, flight, trip_home }
 
 test "filling in numbers and addresses is no news, and the next notice has them" with scenarios {
   at_the_office(() => {
@@ -157,5 +157,22 @@ test "it's the last collected notice that an undo goes back to, and no earlier o
 
     save_and_wait([ann_out, bob_out])
     expect waiting_text().contains("New: OUT") and waiting_text().contains("Cancelled: OUT")
+  })
+}
+
+test "somebody who comes back with just a name has their old number, and no address"
+    with scenarios {
+  at_the_office(() => {
+    process = start_with_crew_told([ann_out, bob_out], at_once)
+    save_and_wait([ann_out])
+    expect run_command("collect crew").stdout.starts_with("To: Bob Shaw (522)\nNotice 3,")
+    restart(process, at_once)
+
+    save_and_wait([ann_out, trip_home("Bob Shaw,,")])
+    heading = "To: Bob Shaw (522)\nNotice 4, which follows notice 3\n"
+    expect run_command("collect crew")
+      == CommandResult { stdout: "{heading}\nNew: HOME\n  date: Sat 30 Jan 2027\n\n" }
+    wait(1s)
+    expect status_page() == "{all_told}No address:\n  Bob Shaw (522)\n"
   })
 }

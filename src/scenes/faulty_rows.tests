@@ -5,9 +5,10 @@ import ./helpers/office {
   at_once, expect_no_news_from, is_held_for, move_all_out, near_at_once, outbox_files, restart,
   save, save_and_wait, save_seats, start_with_crew_told, status_page,
 }
-import ./helpers/printed { all_told, out_is_off, seat_5d, seat_notice }
+import ./helpers/printed { all_told, out_is_off, seat_4c, seat_5d, seat_notice }
 import ./helpers/rows {
-  BadRow, Edit, ann_berg, ann_out, bob_out, bob_shaw, flight, roster_of, trip_home, two_flights,
+  BadRow, Edit, ann_berg, ann_out, bob_out, bob_shaw, flight, roster_of, tomorrow, trip_home,
+  two_flights,
 }
 
 test "a faulty row holds only its own worker, until it's mended" with scenarios {
@@ -183,5 +184,53 @@ test "a row that's given another worker's name holds both, if it still has its o
     expect is_held_for("Ann Berg (417)", 4) and is_held_for("Bob Shaw (522)", 4)
     save_and_wait([first, bob, second])
     expect outbox_files().is_empty() and status_page().starts_with(all_told)
+  })
+}
+
+test "each faulty row is named, by worker and then by row" with scenarios {
+  at_the_office(() => {
+    _ = start_with_crew_told([ann_out, bob_out], at_once)
+    faulty: List<Text> = ["{bob_shaw},HOME,TBC,", "{ann_berg},,2027-01-30,", "{bob_shaw},SPARE,,"]
+    save_and_wait([copy ann_out, copy bob_out] + faulty)
+    anns = "Ann Berg (417): row 5 has no trip"
+    bobs = [
+      `Bob Shaw (522): row 4 has "TBC" where a date such as 2027-01-31 should be`,
+      "Bob Shaw (522): row 6 has no date",
+    ]
+    expect outbox_files().is_empty()
+    expect status_page() == "Held by a faulty row:\n  {anns}\n  {bobs.join("\n  ")}\n"
+    expect run_command("remind crew 522") == CommandResult {
+      exit_code: 1,
+      stderr: "tell-the-crew: that worker is held by a faulty row: {bobs.join("; ")}\n",
+    }
+  })
+}
+
+test "a bad date holds whoever shares its row's address, but only while its worker is new"
+    with scenarios {
+  at_the_office(() => {
+    _ = start_with_crew_told([ann_out, bob_out], at_once)
+    cat = flight("Cat Dunn,633,+47 111", "3C")
+    fault = `row 4 has "TBC" where a date such as 2027-01-31 should be`
+    save_and_wait([flight(ann_berg, "4C"), bob_out, cat.replace(tomorrow, "TBC")])
+    expect outbox_files().is_empty()
+    expect status_page()
+      == "Held by a faulty row:\n  Ann Berg (417): {fault}\n  Cat Dunn (633): {fault}\n"
+
+    save_and_wait([flight(ann_berg, "4C"), bob_out, cat])
+    for_ann = "To: Ann Berg (417)\nNotice 3, which follows notice 1\nSend to: +47 111\n{seat_4c}"
+    for_cat = "To: Cat Dunn (633)\nNotice 4\nSend to: +47 111\n\nNew: OUT\n"
+    expect run_command("collect crew")
+      == CommandResult { stdout: "{for_ann}\n{for_cat}  date: Sun 10 Jan 2027\n  seat: 3C\n\n" }
+
+    save_and_wait([flight(ann_berg, "5C"), bob_out, cat.replace(tomorrow, "TBC")])
+    expect outbox_files() == ["00000005-ann-berg.txt"]
+    expect status_page() == """
+      Waiting in the outbox:
+        Ann Berg (417): OUT
+      Held by a faulty row:
+        Cat Dunn (633): {fault}
+
+      """
   })
 }

@@ -120,3 +120,23 @@ test "a name is free for another number if its worker's cancellation has just be
     expect status_page() == all_told
   })
 }
+
+test "a copied row that's retyped a cell at a time tells only the newcomer" with scenarios {
+  at_the_office(() => {
+    _ = start_with_crew_told([ann_out, bob_out], at_once)
+    for who in [bob_shaw, "Cat Dunn,522,+47 222"] {
+      save_and_wait([ann_out, bob_out, flight(who, "2B")])
+      expect outbox_files().is_empty() and is_held_for("Bob Shaw (522)", 4)
+    }
+
+    for who in ["Cat Dunn,633,+47 222", "Cat Dunn,633,+47 555"] {
+      save_and_wait([ann_out, bob_out, flight(who, "2B")])
+    }
+
+    heading = "To: Cat Dunn (633)\nNotice 4\nSend to: +47 555\n"
+    expect run_command("collect crew")
+      == CommandResult { stdout: "{heading}\nNew: OUT\n  date: Sun 10 Jan 2027\n  seat: 2B\n\n" }
+    wait(1s)
+    expect status_page() == all_told
+  })
+}

@@ -1,10 +1,12 @@
 // A notice tells just what differs from the last one that was collected (NOTES.md, rules 1 and 2).
-import server/scenarios { main_host, move_clock, run_command, wait }
+import server/scenarios { CommandResult, main_host, move_clock, run_command, wait, write_file }
 import ../main { at_the_office }
+import ./helpers/crew { Crew }
 import ./helpers/office {
   at_once, move_all_out, outbox_files, save, save_and_wait, start_watcher, start_with_crew_told,
 }
-import ./helpers/rows { ann_berg, ann_out, bob_out, flight, trip_home }
+import ./helpers/printed { out_is_off }
+import ./helpers/rows { ann_berg, ann_out, bob_out, bob_shaw, flight, roster_of, trip_home }
 
 test "a change that's undone before it's collected sends nothing" with scenarios {
   at_the_office(() => {
@@ -89,5 +91,29 @@ test "a seat that holds the word blank is told apart from one that's cleared" wi
       expect run_command("collect crew").stdout.ends_with("\n  seat: {line}\n\n")
       wait(1s)
     }
+  })
+}
+
+const third_for_ann = "To: Ann Berg (417)\nNotice 3, which follows notice 1\nSend to: +47 111\n\n"
+
+test "renaming a column changes just the trips that have a value in it" with scenarios {
+  at_the_office(() => {
+    rows = [copy ann_out, flight(bob_shaw, "")]
+    _ = start_with_crew_told(rows, at_once)
+    write_file("crew/roster.csv", roster_of(rows).replace("seat", "Berth"))
+    wait(1s)
+    details = "  date: Sun 10 Jan 2027\n  berth: 1A (was blank)\n  seat: blank (was 1A)\n"
+    expect run_command("collect crew")
+      == CommandResult { stdout: "{third_for_ann}Changed: OUT\n{details}\n" }
+  })
+}
+
+test "renaming a trip announces a new one and cancels the old" with scenarios {
+  at_the_office(() => {
+    _ = start_with_crew_told([ann_out, bob_out], at_once)
+    save_and_wait([ann_out.replace("OUT", "Crew change"), bob_out])
+    renamed = "New: CREW CHANGE\n  date: Sun 10 Jan 2027\n  seat: 1A\n"
+    expect run_command("collect crew")
+      == CommandResult { stdout: "{third_for_ann}{renamed}{out_is_off}\n" }
   })
 }
