@@ -1,13 +1,16 @@
 // A folder that an earlier version wrote still opens, with all that it remembers.
 import io
+import json
 import server/scenarios { CommandResult, main_host, run_command, start_command, wait, write_file }
+import ../ledger { Ledger }
 import ../main { at_the_office }
+import ../roster { Roster }
 import ./helpers/office {
-  move_all_out, outbox_files, post_and_stop, post_everything, save_and_wait, set_aside, status_page,
-  waiting_text,
+  at_once, expect_no_news_from, is_held_for, move_all_out, outbox_files, post_and_stop,
+  post_everything, save_and_wait, set_aside, start_watcher, status_page, waiting_text,
 }
 import ./helpers/printed { all_told, first_for_ann, first_for_bob, seat_4c, to_ann }
-import ./helpers/rows { ann_out, bob_out, each_correction, flight }
+import ./helpers/rows { ann_out, bob_out, each_correction, flight, trip_home }
 
 // A trip as the ledger had it when the two columns were details like any other.
 fn old_trip(number: Str, address: Str, seat: Str) -> Text {
@@ -132,5 +135,34 @@ test "a reminder in an older version's folder has no number or address among its
     save_and_wait([flight("Ann Berg,417,+47 444", "4C"), bob_out])
     trip = "Trip: OUT\n  date: Sun 10 Jan 2027\n  seat: {if is_waiting { "1A" } else { "4C" }}\n\n"
     expect run_command("remind crew 417").stdout == to_ann.replace("111", "444") + trip
+  })
+}
+
+// The built program wrote these two, and between them they have every field that's saved. Ann Berg
+// (417) has become Anne Berg (471) and has notice 5 waiting, Bob is held, and Cat has left.
+const saved_ledger: [u8] = embed "saved_folder/ledger.json"
+const saved_crew: [u8] = embed "saved_folder/crew.json"
+const saved_roster: [u8] = embed "saved_folder/roster.csv"
+
+test "the saved files are written just as they were read" {
+  expect json.encode(json.decode_saved<Ledger>(saved_ledger)).bytes == saved_ledger
+  expect json.encode(json.decode_saved<Roster>(saved_crew)).bytes == saved_crew
+}
+
+test "a folder from January 2027 keeps its notice, its corrections and those who have left"
+    with scenarios {
+  at_the_office(() => {
+    make_old_folder([])
+    write_file("crew/state/ledger.json", saved_ledger)
+    write_file("crew/state/crew.json", saved_crew)
+    write_file("crew/roster.csv", saved_roster)
+    write_file("crew/outbox/00000005-anne-berg.txt", "To: Anne Berg (471)\n")
+    _ = start_watcher(at_once)
+    wait(1s)
+    expect outbox_files() == ["00000005-anne-berg.txt"] and is_held_for("Bob Shaw (522)", 4)
+
+    expect_no_news_from([ann_out, bob_out])
+    save_and_wait([ann_out, bob_out, trip_home("Cat Dunn,,")])
+    expect move_all_out().starts_with("To: Cat Dunn (633)\nNotice 6, which follows notice 4\n")
   })
 }
