@@ -4,9 +4,11 @@ part doubts, leads, undos
 
 import time { Date }
 import unicode
+import ./faults { FaultyRow, RowFault }
 import ./people { Person }
 import ./plans { Trip }
-import ./roster { FaultyRow, Roster, Row, RowFault, Worker }
+import ./roster { Roster, Worker }
+import ./sheets { Row }
 
 // What the ledger says of each worker who has an account.
 pub data Told { today: Date, accounts: Map<Text, Summary> = Map() }

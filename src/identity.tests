@@ -16,7 +16,7 @@ fn sheet_of(rows: [Str]) -> List<Row> {
   })
 
   file = "worker,staff number,send to,trip,date\n{lines.join("")}TRIPS,{rows.size}\n"
-  roster.parse(file).rows catch problem { panic("{problem.message()}") }
+  sheets.parse(file).rows catch problem { panic("{problem.message()}") }
 }
 
 fn Desk.save(edit self, rows: [Str]) { @accept(sheet_of(rows)) }
@@ -484,7 +484,7 @@ fn random_grid(edit rng: random.Rng) -> List<List<Str>> {
 // Returns none if the roster is refused.
 fn rows_of(grid: [List<Str>]) -> List<Row>? {
   file = "{grid.map(cells => cells.join(",")).join("\n")}\nTRIPS,{grid.size - 1}\n"
-  roster.parse(file).rows catch _ { none }
+  sheets.parse(file).rows catch _ { none }
 }
 
 // As a spreadsheet deletes or inserts a cell.

@@ -1,6 +1,6 @@
 import ./plans { Detail }
-import ./roster
 import ./samples { ann, march, trip }
+import ./sheets
 
 test "a notice lists its changes by date, and says what each part was" {
   moved = Trip {
@@ -91,7 +91,7 @@ fn seated_in(seat: Str) -> Trip {
 }
 
 // Any text, or one that could be taken for a blank cell.
-fn each_seat(any_text: Str) -> Text { roster.tidy(each(any_text, "", "blank", "Blank", `"blank"`)) }
+fn each_seat(any_text: Str) -> Text { sheets.tidy(each(any_text, "", "blank", "Blank", `"blank"`)) }
 
 test "a notice shows any change to a detail, and only quotes what would read alike" (
   one: Text,

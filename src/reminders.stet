@@ -15,6 +15,7 @@ import ./outbox
 import ./people { Person }
 import ./roster { Roster }
 import ./roster_file { RosterFile }
+import ./sheets
 import ./status
 
 type Refusal = nobody(typed: Text) | several(labels: List<Text>) | held(complaints: List<Text>)
@@ -117,6 +118,6 @@ fn find_worker(typed: Str, crew: Roster) -> Text {
 }
 
 fn as_in_roster(typed: Str) -> Person {
-  cell = roster.tidy(typed)
+  cell = sheets.tidy(typed)
   Person { name: cell, number: people.number_in(cell) }
 }

@@ -8,7 +8,7 @@ fn crew_after(rosters: [Str]) -> Roster {
   for rows in rosters {
     lines = rows.split('|').map(row => "{row},out,2027-03-11\n")
     file = "worker,staff number,send to,trip,date\n{lines.join("")}TRIPS,{lines.size}\n"
-    crew = identity.identify(roster.parse(file).rows catch e { panic("{e.message()}") }, crew, told)
+    crew = identity.identify(sheets.parse(file).rows catch e { panic("{e.message()}") }, crew, told)
     for key, worker in crew {
       if worker.standing == :stray { continue }
       told.accounts[key] = Summary { name: worker.who.name, has_coming_trip: true }

@@ -3,6 +3,7 @@ import file_details
 import io
 import ./identity { Told }
 import ./roster { Roster }
+import ./sheets
 
 // How long a file has to stay the same if it may still be being written. Waiting for it to be
 // closed won't do, since some spreadsheets keep their file open all day.
@@ -122,7 +123,7 @@ fn read_contents(path: Path) -> Contents {
 
 fn RosterFile.judge(self, contents: Contents, told: Told) -> Verdict {
   sheet = match contents {
-    :bytes(bytes) => roster.parse(bytes) catch problem { return :faulty(problem.message()) }
+    :bytes(bytes) => sheets.parse(bytes) catch problem { return :faulty(problem.message()) }
     :unreadable(why) => return :faulty(why)
   }
 

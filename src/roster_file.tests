@@ -44,7 +44,7 @@ test "a roster that's half overwritten isn't believed, though its count is right
   expect not file.refresh_after(each(0s, 1h))
   editor = io.open_to_write("roster.csv")
   editor.write_at(0, "worker,trip,date\nB")
-  expect roster.parse(io.read("roster.csv")).rows[0].who.name == "Bnn"
+  expect sheets.parse(io.read("roster.csv")).rows[0].who.name == "Bnn"
   expect not file.refresh(nobody) and not file.refresh_after(4.9s) and file.state == :being_saved
 
   editor.write_at(0, bob_first)

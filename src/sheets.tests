@@ -1,5 +1,6 @@
 import random
 import ./identity { Told }
+import ./roster { Roster, Worker, held_workers }
 import ./samples { march, trip }
 
 const headings = "worker,trip,date,seat"
