@@ -5,6 +5,7 @@ part doubts, leads, undos
 import time { Date }
 import unicode
 import ./faults { FaultyRow, RowFault }
+import ./half_sorts { StrayTrips }
 import ./people { Person }
 import ./plans { Trip }
 import ./roster { Roster, Worker }
@@ -48,21 +49,11 @@ pub fn identify(take rows: List<Row>, earlier: Roster, told: Told) -> Roster {
   undos = Undos.of(named, earlier, told)
   restored = undos.applied_to(earlier)
   var (crew, keys) = Census.of(listings, restored else earlier, undos, told).assign()
-  var stray_trips = Set<(Text, Text)>()
+  var strays = StrayTrips.new()
   for row in take rows {
     edit worker = crew[keys[row.who]]
-
-    // A sort that stops inside a row can leave a stray, whose trip the worker's own row repeats.
-    if not worker.faulty_rows.is_empty() {
-      trip = (row.who.name_key(), copy row.trip_name)
-      if worker.standing == :stray {
-        stray_trips.add(trip)
-      } else if stray_trips.has(trip) {
-        worker.doubtful_trips.add(row.trip_name)
-      }
-    }
-
-    worker.add_row(row)
+    repeats_a_stray = strays.note_row(row, worker)
+    worker.add_row(row, repeats_a_stray)
   }
 
   crew

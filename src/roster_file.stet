@@ -1,6 +1,7 @@
 // Follows the roster's file through its saves, and decides when what it holds can be believed.
 import file_details
 import io
+import ./half_sorts { Lookout }
 import ./identity { Told }
 import ./roster { Roster }
 import ./sheets
@@ -29,71 +30,55 @@ pub type RosterFile {
   // The last roster that was accepted. In any other state, it may be out of date.
   pub readonly crew: Roster,
   pub readonly has_send_to: Bool = false,
-  whole_stat: io.Stat? = none,    // how the file looked when it last held a whole roster
-  has_accepted: Bool = false,     // false while `crew` is an earlier run's
-  has_missed_saves: Bool = true,  // whether a whole roster may have come and gone since `crew`
+  has_accepted: Bool = false,  // false while `crew` is an earlier run's
+  lookout: Lookout,
   pub is_crew_saved: Bool = true,
 }
 
 // `crew` is the last roster that an earlier run accepted.
 pub fn RosterFile.new(path: Path, take crew: Roster = Map()) -> RosterFile {
   now = Clock.monotonic()
-  RosterFile { path, changed_at: now, saving_since: now, crew }
+  RosterFile { path, changed_at: now, saving_since: now, crew, lookout: Lookout.new() }
 }
 
 // Goes on as a new run would that remembered `crew`, but needn't wait again for the same contents.
 pub fn RosterFile.start_over(edit self, take crew: Roster, told: Told) {
   @crew = crew
   @has_accepted = false
-  @has_missed_saves = true
+  @lookout.note_restart()
   @state = :being_saved
-  @unsettled = @contents.map(contents => @judge(contents, told))
-  @told = told
+  @judge(told)
 }
 
 // Reads the file again. Returns true if that accepts this run's first roster, or one that changes
 // somebody's plans.
 pub fn RosterFile.refresh(edit self, told: Told) -> Bool {
-  // The bytes are compared, since a quick edit can leave a file's size and time as they were.
-  stat = @stat()
-  contents = read_contents(@path)
-  if @contents != contents {
-    // Any saves may have come since an earlier run, and the last may have overwritten this file.
-    if @whole_stat is none { @whole_stat = stat }
-    if @unsettled is some(:whole(_, _)) { @has_missed_saves = true }
-    @unsettled = @judge(contents, told)
-    @told = told
-    @contents = contents
-    @changed_at = Clock.monotonic()
-    if @state is not :being_saved { @saving_since = @changed_at }
-    @state = :being_saved
-  } else if @state is :accepted and @may_end_a_hold(told) {
-    @unsettled = @judge(contents, told)
-    @told = told
-  }
-
-  // A save may put a new file in its place, even one that changes no byte or has yet to settle.
-  if @state is :accepted or @unsettled is some(:whole(_, _)) { @whole_stat = stat }
-
+  @look(told)
   if not @has_settled() { return false }
   match take @unsettled.take() {
-    some(:whole(parsed, has_send_to)) => {
-      var crew = parsed
-      roster.fill_in_held_plans(edit crew, @crew)
-      has_changed = not @has_accepted or not roster.has_same_plans(crew, @crew)
-      if crew != @crew { @is_crew_saved = false }
-      @has_accepted = true
-      @has_missed_saves = false
-      @crew = crew
-      @has_send_to = has_send_to
-      @state = :accepted
-      return has_changed
-    }
+    some(:whole(crew, has_send_to)) => return @accept(crew, has_send_to)
     some(:faulty(why)) => @state = :refused(why)
     none => {}
   }
 
   false
+}
+
+// Reads the file, and judges it if there's any reason to expect a new verdict.
+fn RosterFile.look(edit self, told: Told) {
+  // The bytes are compared, since a quick edit can leave a file's size and time as they were.
+  stat = @stat()
+  contents = read_contents(@path)
+  if @contents != contents {
+    @lookout.note_new_contents(stat, had_unsettled_roster: @has_unsettled_roster())
+    @contents = contents
+    @judge(told)
+    @start_settling()
+  } else if @state is :accepted and @may_end_a_hold(told) {
+    @judge(told)
+  }
+
+  if @state is :accepted or @has_unsettled_roster() { @lookout.note_whole(stat) }
 }
 
 // Whether a row is faulty can depend on who has a coming trip, which changes with no save.
@@ -103,12 +88,20 @@ fn RosterFile.may_end_a_hold(self, told: Told) -> Bool {
   })
 }
 
+fn RosterFile.has_unsettled_roster(self) -> Bool { @unsettled is some(:whole(_, _)) }
+
+fn RosterFile.start_settling(edit self) {
+  @changed_at = Clock.monotonic()
+  if @state is not :being_saved { @saving_since = @changed_at }
+  @state = :being_saved
+}
+
 // A program that overwrites the file in place can leave a mix of two rosters that has the right
 // count. So a roster is only believed at once if Linux says that nobody has the file open for
 // writing, and it still reads the same after that.
 fn RosterFile.has_settled(self) -> Bool {
   if Clock.monotonic() >= @changed_at + settle_time { return true }
-  if @unsettled is not some(:whole(_, _)) { return false }
+  if not @has_unsettled_roster() { return false }
   is_open = io.is_open_for_writing(@path) catch _ { none }
   is_open == false and @contents == read_contents(@path)
 }
@@ -121,26 +114,33 @@ fn read_contents(path: Path) -> Contents {
   :bytes(bytes)
 }
 
-fn RosterFile.judge(self, contents: Contents, told: Told) -> Verdict {
+fn RosterFile.judge(edit self, told: Told) {
+  @unsettled = @contents.map(contents => @verdict_on(contents, told))
+  @told = told
+}
+
+fn RosterFile.verdict_on(self, contents: Contents, told: Told) -> Verdict {
   sheet = match contents {
     :bytes(bytes) => sheets.parse(bytes) catch problem { return :faulty(problem.message()) }
     :unreadable(why) => return :faulty(why)
   }
 
   crew = identity.identify(take sheet.rows, @crew, told)
-  if @is_overwritten() and roster.sign_of_half_sort(crew, @crew, @has_missed_saves) is some(row) {
-    return :faulty("{row.message()}, and another worker's trip has gone, so it may be half saved")
-  }
-
+  if @lookout.refusal(crew, @crew, @stat()) is some(why) { return :faulty(why) }
   :whole(crew, sheet.has_send_to)
 }
 
-// Whether it's still the file that last held a whole roster, and still the same size.
-fn RosterFile.is_overwritten(self) -> Bool {
-  @stat() is some(now)
-    and @whole_stat is some(then)
-    and now.is_same_file(then)
-    and now.size == then.size
+// Returns true if it's this run's first roster, or it changes somebody's plans.
+fn RosterFile.accept(edit self, take crew: Roster, has_send_to: Bool) -> Bool {
+  roster.fill_in_held_plans(edit crew, @crew)
+  has_changed = not @has_accepted or not roster.has_same_plans(crew, @crew)
+  if crew != @crew { @is_crew_saved = false }
+  @lookout.note_accepted()
+  @has_accepted = true
+  @crew = crew
+  @has_send_to = has_send_to
+  @state = :accepted
+  has_changed
 }
 
 fn RosterFile.stat(self) -> io.Stat? {
