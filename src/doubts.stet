@@ -2,7 +2,7 @@
 part of identity
 
 // The faulty row that holds each group of rows, and each remembered worker.
-type Doubts = Map<Lead, FaultyRow>
+type Doubts = Map<Lead, Complaint>
 
 fn Census.doubts(self) -> Doubts {
   var doubts = Doubts()
@@ -35,7 +35,7 @@ fn Census.doubts(self) -> Doubts {
 }
 
 // A row with a bad date, or with no trip or a repeated one, may have its other cells wrong too.
-type Mistyped { tag: Tag, owner: Text?, leads: List<Lead>, has_slipped: Bool, row: FaultyRow }
+type Mistyped { tag: Tag, owner: Text?, leads: List<Lead>, has_slipped: Bool, row: Complaint }
 
 // Returns the first such row of each listing that isn't plainly one worker's.
 fn Census.mistyped_listings(self) -> List<Mistyped> {
@@ -65,8 +65,8 @@ fn repeated_trips(group: Group) -> Set<Str> {
 }
 
 // Each row of a repeated trip counts, since their order doesn't say which is the wrong one.
-fn Listing.first_faulty_row(self, repeats: Set<Str>) -> FaultyRow? {
-  @rows.first_where(row => row.entry is not :sound(_) or repeats.has(row.trip_name))?.as_faulty()
+fn Listing.first_faulty_row(self, repeats: Set<Str>) -> Complaint? {
+  @rows.first_where(row => row.entry is not :sound(_) or repeats.has(row.trip_name))?.complaint()
 }
 
 // Whether the name, the number or the address is really another of that worker's cells.
@@ -122,11 +122,11 @@ fn Census.takers(self) -> Map<Text, List<Tag>> {
   takers
 }
 
-fn Listing.faulted(self, take fault: RowFault) -> FaultyRow {
-  FaultyRow { number: @rows[0].number, fault }
+fn Listing.faulted(self, take fault: RowFault) -> Complaint {
+  Complaint { position: @rows[0].position, fault }
 }
 
-fn Census.fault_in(self, tag: Tag, group: Group, clues: Clues) -> FaultyRow? {
+fn Census.fault_in(self, tag: Tag, group: Group, clues: Clues) -> Complaint? {
   first = group[0]
   if second_name(group) is some(row) { return row }
   if tag is :name(name) and @numbers_named.get(name)?.keys() is some([one, other, ..]) {
@@ -143,7 +143,7 @@ fn Census.fault_in(self, tag: Tag, group: Group, clues: Clues) -> FaultyRow? {
     }
 
     if clues.takers.get(key)?.first_where(taker => taker != tag) is some(rival) {
-      return first.faulted(:rival_number(who.label(), @groups[rival][0].rows[0].number))
+      return first.faulted(:rival_number(who.label(), @groups[rival][0].rows[0].position))
     }
   }
 
@@ -154,7 +154,7 @@ fn Census.fault_in(self, tag: Tag, group: Group, clues: Clues) -> FaultyRow? {
 
 // A worker whose number is changed to a namesake's would lose their trips to that namesake. It
 // shows if their address comes along, or if their rows go just as the namesake's come back.
-fn Census.renumbered_namesake(self, number: Text, group: Group) -> FaultyRow? {
+fn Census.renumbered_namesake(self, number: Text, group: Group) -> Complaint? {
   key = try @by_number.get(number)
   address = address_of(group)
   has_moved = address is not none and address != @earlier[key].who.address
@@ -173,7 +173,7 @@ fn Census.renumbered_namesake(self, number: Text, group: Group) -> FaultyRow? {
 }
 
 // Looks for a row with no number that goes to this one by its name, but may be a namesake's.
-fn Census.namesakes_row(self, number: Text, group: Group, owner: Text?) -> FaultyRow? {
+fn Census.namesakes_row(self, number: Text, group: Group, owner: Text?) -> Complaint? {
   if group.all(listing => listing.number is not none) { return none }
   numbered = group.filter(listing => listing.number is not none)
   address = address_of(numbered)
@@ -193,7 +193,10 @@ fn Census.namesakes_row(self, number: Text, group: Group, owner: Text?) -> Fault
         worker.who.number is not none and @is_coming(worker.plans.get(its.trip_name))
       }) else continue
 
-      return FaultyRow { number: row.number, fault: :either(@label_of(number), worker.who.label()) }
+      return Complaint {
+        position: row.position,
+        fault: :either(@label_of(number), worker.who.label()),
+      }
     }
   }
 
@@ -233,7 +236,7 @@ fn Census.doubt_respelled_rows(self, edit doubts: Doubts, clues: Clues) {
         edit keys = lost.get((copy row.trip_name, trip, copy row.who.address)) else continue
         for key in keys {
           fault = RowFault.either(@earlier[key].who.label(), row.who.name)
-          doubt_both(edit doubts, key, tag, FaultyRow { number: row.number, fault })
+          doubt_both(edit doubts, key, tag, Complaint { position: row.position, fault })
         }
 
         keys.truncate(1)  // They're all held now, and one is enough to name.
@@ -260,7 +263,7 @@ fn Census.is_losing(self, key: Text, trip: Text, clues: Clues) -> Bool {
     and not tags.any(tag => @groups.get(tag) is some(group) and has_trip_named(group, trip))
 }
 
-fn doubt_both(edit doubts: Doubts, key: Text, tag: Tag, row: FaultyRow) {
+fn doubt_both(edit doubts: Doubts, key: Text, tag: Tag, row: Complaint) {
   _ = doubts.get_or_insert(:worker(key), row)
   _ = doubts.get_or_insert(:group(tag), row)
 }
@@ -273,16 +276,18 @@ fn Census.either(self, key: Text, other: Text) -> RowFault {
   :either(@earlier[key].who.label(), @earlier[other].who.label())
 }
 
-fn second_name(group: Group) -> FaultyRow? {
+fn second_name(group: Group) -> Complaint? {
   first = group[0]
   other = try group.first_where(listing => listing.name != first.name)
-  other.faulted(:second_name(other.who.name, first.who.name, first.rows[0].number))
+  other.faulted(:second_name(other.who.name, first.who.name, first.rows[0].position))
 }
 
-fn second_address(group: Group) -> FaultyRow? {
+fn second_address(group: Group) -> Complaint? {
   first = try group.first_where(listing => listing.who.address is not none)
   other = try group.first_where(listing => people.differ(listing.who.address, first.who.address))
-  other.faulted(:second_address(try other.who.address, try first.who.address, first.rows[0].number))
+  other.faulted(
+    :second_address(try other.who.address, try first.who.address, first.rows[0].position)
+  )
 }
 
 // Whether somebody of that name has a coming trip, besides the worker who has just been given it.

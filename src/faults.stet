@@ -1,8 +1,9 @@
 // What can be wrong with a row of the roster, in the words that the coordinator sees.
 
-pub data FaultyRow { number: Int, fault: RowFault }
+// `position` counts the rows as a spreadsheet does, from 1.
+pub data Complaint { position: Int, fault: RowFault }
 
-pub fn FaultyRow.message(self) -> Text { "row {@number} {@fault.message()}" }
+pub fn Complaint.message(self) -> Text { "row {@position} {@fault.message()}" }
 
 pub type RowFault =
   | control_character

@@ -7,7 +7,7 @@
 // - It drops a trip of a worker who isn't held.
 // - It newly repeats a row that may be one of the old ones.
 import io
-import ./faults { FaultyRow }
+import ./faults { Complaint }
 import ./plans { Plans }
 import ./roster { Roster, Worker }
 import ./sheets { Entry, Row }
@@ -52,19 +52,20 @@ fn Lookout.is_overwritten(self, stat: io.Stat?) -> Bool {
 // Returns a repeated row, if `crew` looks like half of a sort that was written over `earlier`. If
 // saves may have been missed since then, or it's in doubt whose a row is, any exact copy may be of
 // an old row.
-pub fn sign_of_half_sort(crew: Roster, earlier: Roster, has_missed_saves: Bool) -> FaultyRow? {
+pub fn sign_of_half_sort(crew: Roster, earlier: Roster, has_missed_saves: Bool) -> Complaint? {
   (repeats, earlier_repeats) = (count_repeats(crew), count_repeats(earlier))
   if repeats.is_empty() { return none }
   if not earlier.any((key, worker) => cancels_any(crew, key, worker.plans)) { return none }
   var were_faulty = Set<(Text, Text)>()
   for _, worker in earlier {
-    for trip in worker.doubtful_trips { were_faulty.add((worker.who.name_key(), copy trip)) }
+    for trip in worker.faulty_trips { were_faulty.add((worker.who.name_key(), copy trip)) }
   }
 
   for key, worker in crew {
     is_unknown = has_missed_saves or worker.standing == :stray
     var seen = Set<(Text, Entry)>()
-    for row in worker.doubtful_rows {
+    for faulty in worker.faulty_rows {
+      :own(row) = faulty else continue
       repeat = (worker.who.name_key(), copy row.trip_name)
       is_copy = not seen.add((copy row.trip_name, copy row.entry)) or is_planned_for(row, worker)
       may_be_old =
@@ -78,9 +79,9 @@ pub fn sign_of_half_sort(crew: Roster, earlier: Roster, has_missed_saves: Bool) 
 }
 
 // Any other fault is beside the point, since mending it wouldn't bring back the row that has gone.
-fn as_repeat(row: Row) -> FaultyRow {
-  if row.trip_name.is_empty() { return row.as_faulty() }
-  FaultyRow { number: row.number, fault: :repeated_trip(row.who.name, row.trip_name) }
+fn as_repeat(row: Row) -> Complaint {
+  if row.trip_name.is_empty() { return row.complaint() }
+  Complaint { position: row.position, fault: :repeated_trip(row.who.name, row.trip_name) }
 }
 
 fn is_planned_for(row: Row, worker: Worker) -> Bool {

@@ -4,7 +4,7 @@ part doubts, leads, undos
 
 import time { Date }
 import unicode
-import ./faults { FaultyRow, RowFault }
+import ./faults { Complaint, RowFault }
 import ./half_sorts { StrayTrips }
 import ./people { Person }
 import ./plans { Trip }
@@ -161,7 +161,7 @@ fn Census.assign(self) -> (Roster, Map<Person, Text>) {
   for lead, row in doubts {
     :worker(key) = lead else continue
     who = @undos.sure.get(key)?.now else @earlier[key].who
-    crew[key] = Worker { who, standing: @earlier[key].standing, faulty_rows: [row] }
+    crew[key] = Worker { who, standing: @earlier[key].standing, faulty_rows: [:in_doubt(row)] }
   }
 
   for tag, group in @groups {
@@ -172,7 +172,7 @@ fn Census.assign(self) -> (Roster, Map<Person, Text>) {
           keys[listing.who] = key
         } else {
           stray = @new_key(listing, crew)
-          crew[stray] = Worker { who: listing.who, standing: :stray, faulty_rows: [row] }
+          crew[stray] = Worker { who: listing.who, standing: :stray, faulty_rows: [:in_doubt(row)] }
           keys[listing.who] = stray
         }
       }
@@ -215,7 +215,7 @@ fn Census.after_leaving(self, key: Text) -> Person? {
 
 fn Census.new_key(self, listing: Listing, crew: Roster) -> Text {
   var key = copy listing.name
-  while @known.has(key) or crew.has(key) { key.add(" {listing.rows[0].number}") }
+  while @known.has(key) or crew.has(key) { key.add(" {listing.rows[0].position}") }
   key
 }
 

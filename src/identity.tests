@@ -193,7 +193,7 @@ test "a held worker isn't said to have no address, if the trouble is that their 
 test "a copy of a row that's in doubt can be a sign of half a sort" {
   var desk = told_of(["Ann,1,|Bob,2,a|Bob,3,b|Bob,,,home"])
   mix = identify(sheet_of(rows_in("Bob,,,home|Bob,2,a|Bob,3,b|Bob,,,home")), desk.crew, desk.told)
-  expect half_sorts.sign_of_half_sort(mix, desk.crew, has_missed_saves: false)?.number == 5
+  expect half_sorts.sign_of_half_sort(mix, desk.crew, has_missed_saves: false)?.position == 5
 }
 
 test "a name that's corrected a row at a time cancels nothing, whichever row is first" {

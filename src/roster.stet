@@ -1,7 +1,7 @@
 // The crew as the roster has them: who each worker is, their plans, and any rows that hold them.
 import json { Json }
 import time { Date }
-import ./faults { FaultyRow }
+import ./faults { Complaint }
 import ./people { Person }
 import ./plans { Plans }
 import ./sheets { Row }
@@ -16,17 +16,30 @@ pub data Worker {
   who: Person,
   standing: Standing = :listed,
   plans: Plans = Map(),
+  // These hold the worker. They aren't saved, since each reading of the roster finds them again.
   faulty_rows: List<FaultyRow> = [],
-  doubtful_rows: List<Row> = [],      // those that are faulty in themselves, or repeat a trip
-  doubtful_trips: Set<Text> = Set(),  // the names of the trips on those rows
-  repeated_trips: List<Text> = [],    // a trip's name for each of those rows that repeats it
+  // These two sum up the worker's own faulty rows. They're saved, since the check for half of a
+  // sort compares the next roster with them, even after a restart.
+  faulty_trips: Set<Text> = Set(),  // the names of those rows' trips
+  repeated_trips: List<Text> = [],  // a trip's name for each row that repeats it
   // If they have a number, the trip's name and the address on each row that doesn't.
   unnumbered_rows: Set<(Text, Text?)> = Set(),
 }
 
 pub Worker is Json {
   skip faulty_rows
-  skip doubtful_rows
+  faulty_trips as "doubtful_trips"  // Existing folders have this name in state/crew.json.
+}
+
+pub type FaultyRow =
+  | own(Row)             // It's this worker's, but is faulty in itself or repeats a trip.
+  | in_doubt(Complaint)  // It could be this worker's, and doubts.stet says why.
+
+pub fn FaultyRow.complaint(self) -> Complaint {
+  match self {
+    :own(row) => row.complaint()
+    :in_doubt(complaint) => complaint
+  }
 }
 
 // A row that repeats a stray's is faulty, just as one that repeats the worker's own is.
@@ -35,7 +48,7 @@ pub fn Worker.add_row(edit self, take row: Row, repeats_a_stray: Bool) {
     @unnumbered_rows.add((copy row.trip_name, copy row.who.address))
   }
 
-  is_repeat = repeats_a_stray or @plans.has(row.trip_name) or @doubtful_trips.has(row.trip_name)
+  is_repeat = repeats_a_stray or @plans.has(row.trip_name) or @faulty_trips.has(row.trip_name)
   if row.entry is :sound(_) and not is_repeat {
     Row { trip_name, entry, .. } = take row
     if take entry is :sound(trip) { @plans[trip_name] = trip }
@@ -43,9 +56,8 @@ pub fn Worker.add_row(edit self, take row: Row, repeats_a_stray: Bool) {
   }
 
   if is_repeat { @repeated_trips.push(row.trip_name) }
-  @faulty_rows.push(row.as_faulty())
-  @doubtful_trips.add(row.trip_name)
-  @doubtful_rows.push(row)
+  @faulty_trips.add(row.trip_name)
+  @faulty_rows.push(:own(row))
 }
 
 pub fn Worker.has_coming_trip(self, today: Date) -> Bool {
@@ -80,7 +92,7 @@ pub fn fill_in_held_plans(edit roster: Roster, earlier: Roster) {
     if worker.standing == :stray { continue }
     if earlier.get(key) is some(before) { worker.unnumbered_rows.add_all(before.unnumbered_rows) }
     for name, trip in sound {
-      if not worker.doubtful_trips.has(name) { worker.plans[name] = trip }
+      if not worker.faulty_trips.has(name) { worker.plans[name] = trip }
     }
   }
 }

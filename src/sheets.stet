@@ -7,23 +7,23 @@
 import csv
 import time { Date }
 import unicode
-import ./faults { FaultyRow, RowFault }
+import ./faults { Complaint, RowFault }
 import ./people { Person }
 import ./plans { Detail, Trip }
 
 // A trip's row. `who` is just what the row says, which may not be all that's known of its worker.
-pub data Row { number: Int, who: Person, trip_name: Text, entry: Entry }
+pub data Row { position: Int, who: Person, trip_name: Text, entry: Entry }
 
 pub type Entry = sound(Trip) | faulty(fault: RowFault, date: Text, details: List<Detail>)
 
 // This is for a row that's faulty in itself, or else repeats a trip.
-pub fn Row.as_faulty(self) -> FaultyRow {
+pub fn Row.complaint(self) -> Complaint {
   fault = match @entry {
     :faulty(its, _, _) => copy its
     :sound(_) => RowFault.repeated_trip(@who.name, @trip_name)
   }
 
-  FaultyRow { number: @number, fault }
+  Complaint { position: @position, fault }
 }
 
 pub data Sheet { rows: List<Row>, has_send_to: Bool }
@@ -33,7 +33,7 @@ pub type Problem =
   | not_csv(csv.ParseError)
   | missing_column(Text)
   | repeated_column(Text)
-  | bad_row(number: Int, fault: RowFault)
+  | bad_row(position: Int, fault: RowFault)
   | no_count(found: Int)
   | wrong_count(stated: Text, found: Int)
   | unfinished_row
@@ -44,7 +44,7 @@ pub fn Problem.message(self) -> Text {
     :not_csv(cause) => "{cause}"
     :missing_column(column) => "its first row has no \"{column}\" heading"
     :repeated_column(column) => "its first row has the heading \"{column}\" twice"
-    :bad_row(number, fault) => FaultyRow { number, fault }.message()
+    :bad_row(position, fault) => Complaint { position, fault }.message()
     :no_count(found) => "it has no TRIPS row. If it's complete, add the row TRIPS,{found}"
     :wrong_count(stated, found) => "its TRIPS row says {stated}, but it has {found}"
     :unfinished_row => "its last row has no line break after it, so it may be cut short"
@@ -205,7 +205,7 @@ fn Columns.count_from(self, cells: [Text], start: Size) -> Text? {
 }
 
 // Fails only if the row names no worker, or its cells may be in the wrong columns.
-fn Columns.row_of(self, cells: [Text], number: Int) -> Row {
+fn Columns.row_of(self, cells: [Text], position: Int) -> Row {
   if cells.size != @count { fail RowFault.wrong_length }
   who = Person {
     name: required(cells[@worker], "worker"),
@@ -219,10 +219,10 @@ fn Columns.row_of(self, cells: [Text], number: Int) -> Row {
 
   trip_name = unicode.upper(cells[@trip])
   date = @date_of_trip(cells) catch fault {
-    return Row { number, who, trip_name, entry: :faulty(fault, cells[@date], details) }
+    return Row { position, who, trip_name, entry: :faulty(fault, cells[@date], details) }
   }
 
-  Row { number, who, trip_name, entry: :sound(Trip { date, details }) }
+  Row { position, who, trip_name, entry: :sound(Trip { date, details }) }
 }
 
 fn Columns.date_of_trip(self, cells: [Text]) -> Date {

@@ -123,7 +123,7 @@ test "a bad row that may be anybody's is named, and the whole roster is refused"
 }
 
 fn complaints(roster: Roster, key: Str) -> List<Text> {
-  roster[key].faulty_rows.map(row => row.message())
+  roster[key].faulty_rows.map(row => row.complaint().message())
 }
 
 test "any other bad row is named, holds its own worker and is counted" {

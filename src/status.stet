@@ -44,8 +44,8 @@ fn backlog(entries: [Entry]) -> Text {
 pub fn complaints_about(crew: Roster) -> List<Text> {
   held = crew.filter_map((_, worker) => {
     if worker.faulty_rows.is_empty() { return none }
-    rows = worker.faulty_rows.sorted_by(row => row.number)
-    rows.map(row => "{worker.who.label()}: {row.message()}")
+    complaints = worker.faulty_rows.map(row => row.complaint()).sorted_by(its => its.position)
+    complaints.map(complaint => "{worker.who.label()}: {complaint.message()}")
   })
 
   // A worker and the strays that may be theirs can have the same label.
@@ -56,8 +56,10 @@ pub fn complaints_about(crew: Roster) -> List<Text> {
 pub fn unaddressed(crew: Roster, today: Date) -> List<Text> {
   labels = crew.filter_map((_, worker) => {
     // These faults keep the addresses on a worker's rows from being taken as theirs.
-    has_address = worker.who.address is not none
-      or worker.faulty_rows.any(row => row.fault is :second_address(_, _, _) | :rival_number(_, _))
+    has_address = worker.who.address is not none or worker.faulty_rows.any(row => {
+      row is :in_doubt(doubt) and doubt.fault is :second_address(_, _, _) | :rival_number(_, _)
+    })
+
     if worker.has_coming_trip(today) and not has_address { worker.who.label() } else { none }
   })
 

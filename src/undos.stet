@@ -101,7 +101,7 @@ fn Census.doubt_unsure_undos(self, edit doubts: Doubts, clues: Clues) {
     for listing in group {
       row = listing.rows.first_where(its => @is_losing(key, its.trip_name, clues)) else continue
       fault = RowFault.either(undo.now.label(), undo.to.label())
-      doubt_both(edit doubts, key, tag, FaultyRow { number: row.number, fault })
+      doubt_both(edit doubts, key, tag, Complaint { position: row.position, fault })
     }
   }
 }
