@@ -1,7 +1,8 @@
 // Finds the rows whose worker would be a guess, and everybody whom they could mean.
 part of identity
 
-// The faulty row that holds each group of rows, and each remembered worker.
+// Each remembered worker, group of rows and cell that's in doubt, with the complaint that put it
+// there. A cell holds nobody itself, but it passes the doubt on to everybody who has it.
 type Doubts = Map<Lead, Complaint>
 
 fn Census.doubts(self) -> Doubts {
@@ -14,17 +15,19 @@ fn Census.doubts(self) -> Doubts {
 
     // These faults can be in the address, so it doesn't tell one namesake from another.
     for listing in group {
-      if not @is_vouched_for(listing) { _ = doubts.get_or_insert(cell_lead(listing.name), row) }
+      if not @keeps_name_and_number(listing) {
+        _ = doubts.get_or_insert(cell_lead(listing.name), row)
+      }
     }
   }
 
   @doubt_respelled_rows(edit doubts, clues)
   @doubt_unsure_undos(edit doubts, clues)
-  mistyped = @mistyped_listings()
-  if doubts.is_empty() and mistyped.is_empty() { return doubts }
+  suspects = @suspects()
+  if doubts.is_empty() and suspects.is_empty() { return doubts }
 
   links = @links()
-  for suspect in mistyped {
+  for suspect in suspects {
     if suspect.has_slipped or suspect.is_in_doubt(links) {
       _ = doubts.get_or_insert(:group(suspect.tag), suspect.row)
     }
@@ -35,18 +38,18 @@ fn Census.doubts(self) -> Doubts {
 }
 
 // A row with a bad date, or with no trip or a repeated one, may have its other cells wrong too.
-type Mistyped { tag: Tag, owner: Text?, leads: List<Lead>, has_slipped: Bool, row: Complaint }
+type Suspect { tag: Tag, owner: Text?, leads: List<Lead>, has_slipped: Bool, row: Complaint }
 
 // Returns the first such row of each listing that isn't plainly one worker's.
-fn Census.mistyped_listings(self) -> List<Mistyped> {
-  var found = List<Mistyped>()
+fn Census.suspects(self) -> List<Suspect> {
+  var found = List<Suspect>()
   for tag, group in @groups {
     (owner, repeats) = (@owner(tag, group), repeated_trips(group))
     for listing in group {
-      if owner is some(key) and listing.is_plainly(@earlier[key].who) { continue }
-      row = listing.first_faulty_row(repeats) else continue
+      if owner is some(key) and listing.agrees_in_two_cells(@earlier[key].who) { continue }
+      row = listing.first_complaint(repeats) else continue
       has_slipped = owner is some(key) and listing.has_slipped(@earlier[key])
-      found.push(Mistyped { tag, owner, leads: @leads_from(listing), has_slipped, row })
+      found.push(Suspect { tag, owner, leads: @leads_from(listing), has_slipped, row })
     }
   }
 
@@ -65,11 +68,12 @@ fn repeated_trips(group: Group) -> Set<Str> {
 }
 
 // Each row of a repeated trip counts, since their order doesn't say which is the wrong one.
-fn Listing.first_faulty_row(self, repeats: Set<Str>) -> Complaint? {
+fn Listing.first_complaint(self, repeats: Set<Str>) -> Complaint? {
   @rows.first_where(row => row.entry is not :sound(_) or repeats.has(row.trip_name))?.complaint()
 }
 
-// Whether the name, the number or the address is really another of that worker's cells.
+// A slip is when cells have moved sideways, so that the name, the number or the address is really
+// another of that worker's cells.
 fn Listing.has_slipped(self, worker: Worker) -> Bool {
   who = worker.who
   own = cells_of(who) + worker.plans.map((trip, _) => cell_lead(trip))
@@ -78,13 +82,8 @@ fn Listing.has_slipped(self, worker: Worker) -> Bool {
     or (@who.address is some(address) and address != who.address and own.has(cell_lead(address)))
 }
 
-// A name alone isn't enough, since it may be a namesake's or have slipped from another column.
-fn Listing.is_plainly(self, who: Person) -> Bool {
-  @fits(who) and (@number is not none or @who.address is not none)
-}
-
 // Whether the listing has the number and the name that a worker had in the last roster.
-fn Census.is_vouched_for(self, listing: Listing) -> Bool {
+fn Census.keeps_name_and_number(self, listing: Listing) -> Bool {
   listing.number is some(number)
     and @by_number.get(number) is some(key)
     and @earlier[key].who.name_key() == listing.name
@@ -122,7 +121,7 @@ fn Census.takers(self) -> Map<Text, List<Tag>> {
   takers
 }
 
-fn Listing.faulted(self, take fault: RowFault) -> Complaint {
+fn Listing.complaint(self, take fault: RowFault) -> Complaint {
   Complaint { position: @rows[0].position, fault }
 }
 
@@ -130,24 +129,24 @@ fn Census.fault_in(self, tag: Tag, group: Group, clues: Clues) -> Complaint? {
   first = group[0]
   if second_name(group) is some(row) { return row }
   if tag is :name(name) and @numbers_named.get(name)?.keys() is some([one, other, ..]) {
-    return first.faulted(:either(@label_of(one), @label_of(other)))
+    return first.complaint(:either(@label_of(one), @label_of(other)))
   }
 
   candidates = @candidates(tag, group)
-  if candidates is [one, other, ..] { return first.faulted(@either(one, other)) }
+  if candidates is [one, other, ..] { return first.complaint(@either(one, other)) }
   if second_address(group) is some(row) { return row }
   if candidates is [key] {
     who = @earlier[key].who
     if who.name_key() != first.name and @is_another_travelling(first.name, tag) {
-      return first.faulted(:taken_name(who.label(), first.who.name))
+      return first.complaint(:taken_name(who.label(), first.who.name))
     }
 
     if clues.takers.get(key)?.first_where(taker => taker != tag) is some(rival) {
-      return first.faulted(:rival_number(who.label(), @groups[rival][0].rows[0].position))
+      return first.complaint(:rival_number(who.label(), @groups[rival][0].rows[0].position))
     }
   }
 
-  if clues.shared_names.has(first.name) { return first.faulted(:shared_name) }
+  if clues.shared_names.has(first.name) { return first.complaint(:shared_name) }
   :number(number) = tag else return none
   @renumbered_namesake(number, group) else @namesakes_row(number, group, candidates.first())
 }
@@ -165,7 +164,7 @@ fn Census.renumbered_namesake(self, number: Text, group: Group) -> Complaint? {
     could_be_meant = (has_moved and address == namesake.who.address)
       or (has_returned and namesake.standing == :listed and @can_take_over(group, other))
     if other != key and could_be_meant and @has_coming_trip(other) {
-      return group[0].faulted(@either(key, other))
+      return group[0].complaint(@either(key, other))
     }
   }
 
@@ -212,17 +211,17 @@ fn Census.is_coming(self, trip: read Trip?) -> Bool {
 }
 
 // All that a row with no number says, besides its worker's name. A faulty row has no Trip.
-type Nameless = (Text, Trip?, Text?)
+type RestOfRow { trip_name: Text, trip: Trip?, address: Text? }
 
 // A numbered worker's row that has no number would go to a new person, if its name were corrected.
 fn Census.doubt_respelled_rows(self, edit doubts: Doubts, clues: Clues) {
-  var lost = Map<Nameless, List<Text>>()
+  var lost = Map<RestOfRow, List<Text>>()
   for key in @known {
     worker = @earlier[key]
-    for (name, address) in worker.unnumbered_rows {
-      if not @is_losing(key, name, clues) { continue }
-      for said in [some(copy worker.plans[name]), none] {
-        lost.get_or_insert((copy name, copy said, copy address), []).push(key)
+    for (trip_name, address) in worker.unnumbered_rows {
+      if not @is_losing(key, trip_name, clues) { continue }
+      for trip in [some(copy worker.plans[trip_name]), none] {
+        lost.get_or_insert(RestOfRow { trip_name, trip, address }, []).push(key)
       }
     }
   }
@@ -233,7 +232,8 @@ fn Census.doubt_respelled_rows(self, edit doubts: Doubts, clues: Clues) {
     for listing in group.filter(its => its.number is none) {
       for row in listing.rows {
         trip: Trip? = if row.entry is :sound(its) { its } else { none }
-        edit keys = lost.get((copy row.trip_name, trip, copy row.who.address)) else continue
+        rest = RestOfRow { trip_name: row.trip_name, trip, address: row.who.address }
+        edit keys = lost.get(rest) else continue
         for key in keys {
           fault = RowFault.either(@earlier[key].who.label(), row.who.name)
           doubt_both(edit doubts, key, tag, Complaint { position: row.position, fault })
@@ -279,13 +279,13 @@ fn Census.either(self, key: Text, other: Text) -> RowFault {
 fn second_name(group: Group) -> Complaint? {
   first = group[0]
   other = try group.first_where(listing => listing.name != first.name)
-  other.faulted(:second_name(other.who.name, first.who.name, first.rows[0].position))
+  other.complaint(:second_name(other.who.name, first.who.name, first.rows[0].position))
 }
 
 fn second_address(group: Group) -> Complaint? {
   first = try group.first_where(listing => listing.who.address is not none)
   other = try group.first_where(listing => people.differ(listing.who.address, first.who.address))
-  other.faulted(
+  other.complaint(
     :second_address(try other.who.address, try first.who.address, first.rows[0].position)
   )
 }

@@ -4,7 +4,7 @@ import ./plans { Change, Changes, Trip }
 
 pub data Policy {
   quiet: Duration,      // The shuffling has ended when no plan has changed for this long.
-  near_wait: Duration,  // A near change waits this long, in case it was a slip.
+  near_wait: Duration,  // A near change waits this long, in case it was a mistake.
   near_days: Size,      // A trip is near if it's today, or at most this many days after.
 }
 

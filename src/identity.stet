@@ -23,6 +23,19 @@ pub data Summary {
 // The rows that say just the same about who their worker is. `name` and `number` are for comparing.
 type Listing { who: Person, name: Text, number: Text?, rows: List<read Row> }
 
+// Whether all that these rows say of their worker is true of that person. Blank cells say nothing.
+fn Listing.agrees_with(self, who: Person) -> Bool {
+  @name == who.name_key()
+    and (@number is none or @number == who.number_key())
+    and (@who.address is none or @who.address == who.address)
+}
+
+// This is the test for a faulty row. Its name alone isn't enough, since that may be a namesake's or
+// have slipped from another column.
+fn Listing.agrees_in_two_cells(self, who: Person) -> Bool {
+  @agrees_with(who) and (@number is not none or @who.address is not none)
+}
+
 // What a row goes by.
 type Tag = number(Text) | name(Text)
 
@@ -98,14 +111,15 @@ fn Census.index_known_workers(edit self, numbers: Set<Text>) {
     worker = @earlier.get(key) else continue
     name = worker.who.name_key()
 
-    // Somebody who came and went untold may have been a slip, and mustn't put others in doubt.
+    // Somebody who came and went untold may have been typed by mistake, so they put nobody in
+    // doubt.
     is_renamed = worker.who.number_key() is some(its)
       and numbers.has(its)
       and @numbers_named.get(name)?.has(its) != true
-    is_slip = worker.standing == :departed
+    is_a_mistake = worker.standing == :departed
       and not @told.accounts.has(key)
       and (namesakes[name] > 1 or is_renamed)
-    if is_slip or worker.standing == :stray or not @known.add(key) { continue }
+    if is_a_mistake or worker.standing == :stray or not @known.add(key) { continue }
     @by_name.get_or_insert(name, []).push(key)
     if worker.who.number_key() is some(number) { @by_number[number] = key }
   }
@@ -168,7 +182,7 @@ fn Census.assign(self) -> (Roster, Map<Person, Text>) {
     owner = @owner(tag, group)
     if doubts.get(Lead.group(tag)) is some(row) {
       for listing in group {
-        if owner is some(key) and listing.is_surely(@earlier[key], row.fault) {
+        if owner is some(key) and listing.stays_with_held(@earlier[key], row.fault) {
           keys[listing.who] = key
         } else {
           stray = @new_key(listing, crew)
@@ -192,18 +206,11 @@ fn Census.assign(self) -> (Roster, Map<Person, Text>) {
   (crew, keys)
 }
 
-// Whether these rows are a held worker's own, in spite of the fault that holds them.
-fn Listing.is_surely(self, worker: Worker, fault: RowFault) -> Bool {
+// Whether these rows go to their held owner and not to a stray, in spite of the fault.
+fn Listing.stays_with_held(self, worker: Worker, fault: RowFault) -> Bool {
   worker.standing == :listed
-    and @fits(worker.who)
+    and @agrees_with(worker.who)
     and (@number is not none or fault is not :either(_, _))
-}
-
-// Whether all that these rows say of their worker is true of that person.
-fn Listing.fits(self, who: Person) -> Bool {
-  @name == who.name_key()
-    and (@number is none or @number == who.number_key())
-    and (@who.address is none or @who.address == who.address)
 }
 
 // Somebody who has only a name needs no more than their account says, if they have one.

@@ -63,7 +63,7 @@ fn Census.leads_from(self, listing: Listing) -> List<Lead> {
   var keys = copy @known_as(listing.name), leads = List<Lead>(), loose = copy cells
   if listing.number is some(number) and @by_number.get(number) is some(key) { keys.push(key) }
   for key in keys {
-    if @may_be_a_slip(key) { continue }
+    if @may_stem_from_a_slip(key) { continue }
     own = cells_of(@earlier[key].who)
     if cells.count(cell => own.has(cell)) < 2 { continue }
     leads.push(:worker(key))
@@ -75,7 +75,7 @@ fn Census.leads_from(self, listing: Listing) -> List<Lead> {
 }
 
 // A row that had slipped when it was first saved reads as a new number, which has no sound row.
-fn Census.may_be_a_slip(self, key: Text) -> Bool {
+fn Census.may_stem_from_a_slip(self, key: Text) -> Bool {
   @earlier[key].who.number is not none and not @told.accounts.has(key) and not @has_coming_trip(key)
 }
 
@@ -88,7 +88,7 @@ fn Census.named_in_error(self, row: Row) -> List<Lead> {
 
 // Whether the row could be a remembered worker's besides its owner's, or other rows could be
 // theirs.
-fn Mistyped.is_in_doubt(self, links: Links) -> Bool {
+fn Suspect.is_in_doubt(self, links: Links) -> Bool {
   if @owner is some(key) and links[Lead.worker(key)].any(rows => rows != :group(@tag)) {
     return true
   }

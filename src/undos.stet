@@ -23,7 +23,7 @@ fn Undos.of(named: Listings, earlier: Roster, told: Told) -> Undos {
 
   // Workers who have been corrected into each other would otherwise swap back, with no edit.
   sure = undos.sure.values()
-  if sure.all(undo => sure.any(other => undo.listing.fits(other.now))) { undos.sure.clear() }
+  if sure.all(undo => sure.any(other => undo.listing.agrees_with(other.now))) { undos.sure.clear() }
   undos
 }
 
@@ -32,8 +32,9 @@ fn undo_of(now: Person, addressee: Person, named: Listings, told_numbers: Set<Te
   from named, addressee
 
   if now == addressee { return none }
-  rows = rows_that_fit(addressee, named)
-  listing = try rows.first_where(its => its.who.address == addressee.address and not its.fits(now))
+  rows = listings_agreeing_with(addressee, named)
+  listing =
+    try rows.first_where(its => its.who.address == addressee.address and not its.agrees_with(now))
 
   // As ever, rows with no number keep the latest, unless another worker may be going back to that.
   is_kept = rows.all(its => its.number is none)
@@ -43,8 +44,8 @@ fn undo_of(now: Person, addressee: Person, named: Listings, told_numbers: Set<Te
   Undo { now, to: Person { ..addressee, number }, listing }
 }
 
-fn rows_that_fit(who: Person, named: Listings) -> List<Listing> {
-  (named.get(who.name_key()) else []).filter(listing => listing.fits(who))
+fn listings_agreeing_with(who: Person, named: Listings) -> List<Listing> {
+  (named.get(who.name_key()) else []).filter(listing => listing.agrees_with(who))
 }
 
 // Drops each undo whose number or rows would be somebody else's too, or that would leave some of
@@ -63,11 +64,11 @@ fn Undos.drop_clashes(edit self, named: Listings, earlier: Roster, told: Told) -
   clashes = @sure.filter((_, undo) => {
     (undo.to.number is not none and holders[undo.to.number_key()] > 1)
       or named[undo.listing.name].any(listing => {
-        is_theirs = listing.fits(undo.to)
-        others = listing.count_fits(crew) - if is_theirs { 1 } else { 0 }
+        is_theirs = listing.agrees_with(undo.to)
+        others = listing.count_agreeing(crew) - if is_theirs { 1 } else { 0 }
         others > 0 and (is_theirs or listing.number is none)
       })
-      or rows_that_fit(undo.now, named).any(listing => listing.count_fits(crew) == 0)
+      or listings_agreeing_with(undo.now, named).any(listing => listing.count_agreeing(crew) == 0)
   })
 
   @sure.retain((key, _) => not clashes.has(key))
@@ -75,8 +76,8 @@ fn Undos.drop_clashes(edit self, named: Listings, earlier: Roster, told: Told) -
   not clashes.is_empty()
 }
 
-fn Listing.count_fits(self, crew: Map<Text, List<Person>>) -> Size {
-  (crew.get(@name) else []).count(who => @fits(who))
+fn Listing.count_agreeing(self, crew: Map<Text, List<Person>>) -> Size {
+  (crew.get(@name) else []).count(who => @agrees_with(who))
 }
 
 // Returns none if there's nothing to undo, which saves a copy.
@@ -94,7 +95,7 @@ fn Census.doubt_unsure_undos(self, edit doubts: Doubts, clues: Clues) {
     tag = @tag_of(undo.listing)
     group = @groups[tag]
     if @owner(tag, group) is some(owner)
-        and (owner == key or undo.listing.fits(@earlier[owner].who)) {
+        and (owner == key or undo.listing.agrees_with(@earlier[owner].who)) {
       continue
     }
 
