@@ -1,6 +1,18 @@
 // Decides whose each row of the roster is. A worker keeps one key whatever is corrected about them,
-// so their account and their waits never have to move.
-part doubts, leads, undos
+// so their account and their waits never have to move. There are five stages:
+//
+// 1. Rows that have the very same name, number and address make one *listing*.
+// 2. A worker whose rows read as their last collected notice again has their corrections *undone*.
+// 3. Each listing gets a *tag*, which is its number or else its name, and those with one tag make
+//    a *group*. The one remembered worker whom a group could be is its *owner*. The `Census` has
+//    the groups beside the remembered workers.
+// 4. Groups and workers are put in *doubt* wherever that would be a guess.
+// 5. Each group goes to its owner, or to a new worker if it has none. A worker who's in doubt is
+//    held, and rows that are in doubt go to a *stray* unless they agree with their owner.
+//
+// Stages 2 and 4 are in identity/, and begin in undos.stet and doubts.stet.
+part identity/undos, identity/doubts, identity/conflicts, identity/handovers, identity/suspects
+part identity/leads
 
 import time { Date }
 import unicode
@@ -53,6 +65,7 @@ type Census {
   // What the new roster has.
   numbers_named: Map<Text, Set<Text>> = Map(),
   groups: Map<Tag, Group> = Map(),
+  takers: Map<Text, List<Tag>> = Map(),  // the new numbers that could take over each worker
 }
 
 // Returns the workers on these rows, and then those from `earlier` who have none left.
@@ -72,6 +85,7 @@ pub fn identify(take rows: List<Row>, earlier: Roster, told: Told) -> Roster {
   crew
 }
 
+// Stage 1.
 fn listings_in(rows: [Row]) -> List<Listing> {
   var listings = Map<Person, Listing>()
   for row in rows {
@@ -86,6 +100,7 @@ fn listings_in(rows: [Row]) -> List<Listing> {
   listings.values()
 }
 
+// Stage 3.
 fn Census.of(listings: [Listing], earlier: Roster, undos: Undos, told: Told) -> Census {
   var census = Census { earlier, undos, told }
   for listing in listings {
@@ -98,6 +113,7 @@ fn Census.of(listings: [Listing], earlier: Roster, undos: Undos, told: Told) -> 
     census.groups.get_or_insert(census.tag_of(listing), []).push(listing)
   }
 
+  census.takers = census.find_takers()
   census
 }
 
@@ -153,6 +169,17 @@ fn Census.owner(self, tag: Tag, group: Group) -> Text? {
   if @candidates(tag, group) is [key] { key } else { none }
 }
 
+fn Census.find_takers(self) -> Map<Text, List<Tag>> {
+  var takers = Map<Text, List<Tag>>()
+  for tag, group in @groups {
+    if tag is :number(number) and not @by_number.has(number) {
+      for key in @candidates(tag, group) { takers.get_or_insert(key, []).push(tag) }
+    }
+  }
+
+  takers
+}
+
 fn Census.can_take_over(self, group: Group, key: Text) -> Bool {
   who = @earlier[key].who
   not @has_number_in_roster(who) and not people.differ(address_of(group), who.address)
@@ -166,27 +193,36 @@ fn address_of(group: Group) -> Text? {
   group.first_where(listing => listing.who.address is not none)?.who.address
 }
 
-// Returns the workers, as yet with no trips, and the key that each listing belongs to.
+// Stage 5. Returns the workers, as yet with no trips, and the key that each listing belongs to.
 fn Census.assign(self) -> (Roster, Map<Person, Text>) {
   doubts = @doubts()
   var crew = Roster(), keys = Map<Person, Text>()
 
   // Nothing is learned about a worker who's in doubt, so the doubt lasts until it's mended.
-  for lead, row in doubts {
+  for lead, complaint in doubts {
     :worker(key) = lead else continue
     who = @undos.sure.get(key)?.now else @earlier[key].who
-    crew[key] = Worker { who, standing: @earlier[key].standing, faulty_rows: [:in_doubt(row)] }
+    crew[key] = Worker {
+      who,
+      standing: @earlier[key].standing,
+      faulty_rows: [:in_doubt(complaint)],
+    }
   }
 
   for tag, group in @groups {
     owner = @owner(tag, group)
-    if doubts.get(Lead.group(tag)) is some(row) {
+    if doubts.get(Lead.group(tag)) is some(complaint) {
       for listing in group {
-        if owner is some(key) and listing.stays_with_held(@earlier[key], row.fault) {
+        if owner is some(key) and listing.stays_with_held(@earlier[key], complaint.fault) {
           keys[listing.who] = key
         } else {
           stray = @new_key(listing, crew)
-          crew[stray] = Worker { who: listing.who, standing: :stray, faulty_rows: [:in_doubt(row)] }
+          crew[stray] = Worker {
+            who: listing.who,
+            standing: :stray,
+            faulty_rows: [:in_doubt(complaint)],
+          }
+
           keys[listing.who] = stray
         }
       }

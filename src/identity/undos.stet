@@ -1,4 +1,5 @@
-// Finds the workers whose corrections have been undone, back to their last collected notice.
+// Stage 2: finds the workers whose corrections have been undone, back to their last collected
+// notice.
 part of identity
 
 // Who a worker is remembered as, who they would be again, and the rows that say so.
@@ -86,23 +87,4 @@ fn Undos.applied_to(self, earlier: Roster) -> Roster? {
   var crew = copy earlier
   for key, undo in @sure { crew[key].who = undo.to }
   crew
-}
-
-// An undo that can't stand, as when it's made a row at a time, mustn't hand a trip to somebody
-// else.
-fn Census.doubt_unsure_undos(self, edit doubts: Doubts, clues: Clues) {
-  for key, undo in @undos.unsure {
-    tag = @tag_of(undo.listing)
-    group = @groups[tag]
-    if @owner(tag, group) is some(owner)
-        and (owner == key or undo.listing.agrees_with(@earlier[owner].who)) {
-      continue
-    }
-
-    for listing in group {
-      row = listing.rows.first_where(its => @is_losing(key, its.trip_name, clues)) else continue
-      fault = RowFault.either(undo.now.label(), undo.to.label())
-      doubt_both(edit doubts, key, tag, Complaint { position: row.position, fault })
-    }
-  }
 }

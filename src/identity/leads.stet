@@ -1,4 +1,4 @@
-// Follows a faulty row to everybody whom it could mean.
+// Follows a doubt to everybody whom it could mean, by the cells that rows and workers share.
 part of identity
 
 // A remembered worker, a group of rows, or what's in a cell, as `cell_lead` gives it.
@@ -86,29 +86,15 @@ fn Census.named_in_error(self, row: Row) -> List<Lead> {
   keys.map(key => Lead.worker(key))
 }
 
-// Whether the row could be a remembered worker's besides its owner's, or other rows could be
-// theirs.
-fn Suspect.is_in_doubt(self, links: Links) -> Bool {
-  if @owner is some(key) and links[Lead.worker(key)].any(rows => rows != :group(@tag)) {
-    return true
-  }
-
-  @leads.any(lead => match lead {
-    :worker(key) => @owner != key
-    :cell(_) => (links.get(lead) else []).any(next => next is :worker(key) and @owner != key)
-    :group(_) => false
-  })
-}
-
 // Everything that's linked to a doubt is held by the nearest faulty row.
 fn spread(edit doubts: Doubts, links: Links) {
   var waiting = Deque<Lead>()
   for lead, _ in doubts { waiting.push_back(lead) }
   while waiting.pop_front() is some(lead) {
-    row = copy doubts[lead]
+    complaint = copy doubts[lead]
     for next in links.get(lead) else [] {
       if doubts.has(next) { continue }
-      doubts[next] = row
+      doubts[next] = complaint
       waiting.push_back(next)
     }
   }
