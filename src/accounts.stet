@@ -7,11 +7,11 @@ import ./plans { Changes, Plans }
 import ./upgrade
 
 pub type Account {
-  // The first three are as on the last notice that was posted. The roster may have later ones.
+  // These three are `last_posted_person`. They're loose because existing ledgers have them so.
   name: Text,
   staff_number: Text? = none,
   send_to: Text? = none,
-  collected_as: Person? = none,  // as on the last one that was collected, if they've changed since
+  collected_as: Person? = none,  // `last_collected_person`, if another has been posted since
   pub readonly told: Plans = Map(),
   pub readonly last_collected: Int? = none,
   pub readonly posted: Notice? = none,
@@ -34,13 +34,12 @@ pub fn leads_on_from(told: Plans, changes: Changes) -> Bool {
 
 pub fn Account.new(name: Str) -> Account { Account { name } }
 
-pub fn Account.holder(self) -> Person {
+pub fn Account.last_posted_person(self) -> Person {
   Person { name: @name, number: @staff_number, address: @send_to }
 }
 
-// Returns who the last collected notice was for.
-pub fn Account.last_addressee(self) -> Person? {
-  if @last_collected is none { none } else { @collected_as else @holder() }
+pub fn Account.last_collected_person(self) -> Person? {
+  if @last_collected is none { none } else { @collected_as else @last_posted_person() }
 }
 
 pub fn Account.post(edit self, number: Int, to: Person, changes: Changes) {
@@ -49,16 +48,17 @@ pub fn Account.post(edit self, number: Int, to: Person, changes: Changes) {
   // Nobody has been told anything until the notice is collected.
   claim identical(@told, old @told) and @last_collected == old @last_collected
   claim @posted is some(notice) and notice.number == number and identical(notice.changes, changes)
-  claim @posted is some(notice) and notice.addressee() == to
-  claim @holder() == to and @last_addressee() == (old self).last_addressee()
+  claim @posted is some(notice) and notice.posted_person() == to
+  claim @last_posted_person() == to
+    and @last_collected_person() == (old self).last_collected_person()
 
-  if to != @holder() { @collected_as = @last_addressee() }
+  if to != @last_posted_person() { @collected_as = @last_collected_person() }
   @name = to.name
   @staff_number = to.number
   @send_to = to.address
   @posted = Notice {
     number,
-    to: to.name,
+    name: to.name,
     staff_number: to.number,
     send_to: to.address,
     follows: @last_collected,
@@ -90,7 +90,7 @@ pub fn Account.upgrade(edit self) {
 
 pub fn Account.mark_withdrawn(edit self) {
   claim identical(@told, old @told) and @last_collected == old @last_collected and @posted is none
-  claim @last_addressee() == (old self).last_addressee()
+  claim @last_collected_person() == (old self).last_collected_person()
 
   @posted = none
 }
@@ -103,7 +103,7 @@ pub fn Account.mark_collected(edit self, today: Date) {
   require @posted is not none
 
   // They now know what the notice said, and every other coming or recent trip is as they knew it.
-  claim @posted is none and @last_addressee() == (old self).holder()
+  claim @posted is none and @last_collected_person() == (old self).last_posted_person()
   claim if old @posted is some(notice) {
     @last_collected == notice.number
       and every name, change in notice.changes { @told.get(name) == change.now }

@@ -27,9 +27,9 @@ import ./sheets { Row }
 pub data Told { today: Date, accounts: Map<Text, Summary> = Map() }
 
 pub data Summary {
-  name: Text,
+  last_posted_name: Text,  // for a worker who leaves, and has nothing but a name
+  last_collected_person: Person? = none,
   has_coming_trip: Bool,
-  addressee: Person? = none,  // as on their last collected notice
 }
 
 // The rows that say just the same about who their worker is. `name` and `number` are for comparing.
@@ -201,7 +201,7 @@ fn Census.assign(self) -> (Roster, Map<Person, Text>) {
   // Nothing is learned about a worker who's in doubt, so the doubt lasts until it's mended.
   for lead, complaint in doubts {
     :worker(key) = lead else continue
-    who = @undos.sure.get(key)?.now else @earlier[key].who
+    who = @undos.sure.get(key)?.latest else @earlier[key].who
     crew[key] = Worker {
       who,
       standing: @earlier[key].standing,
@@ -253,7 +253,7 @@ fn Listing.stays_with_held(self, worker: Worker, fault: RowFault) -> Bool {
 fn Census.after_leaving(self, key: Text) -> Person? {
   who = @earlier[key].who
   if who.number is not none or who.address is not none { return who }
-  @told.accounts.get(key).map(account => Person { name: account.name })
+  @told.accounts.get(key).map(account => Person { name: account.last_posted_name })
 }
 
 fn Census.new_key(self, listing: Listing, crew: Roster) -> Text {

@@ -32,9 +32,9 @@ fn Desk.tell(edit self) {
     has_coming_trip = not worker.plans.is_empty()
     if worker.faulty_rows.is_empty() and (has_coming_trip or @told.accounts.has(key)) {
       @told.accounts[key] = Summary {
-        name: worker.who.name,
+        last_posted_name: worker.who.name,
         has_coming_trip,
-        addressee: worker.who,
+        last_collected_person: worker.who,
       }
     }
   }
@@ -557,7 +557,10 @@ fn Line.could_mean(self, key: Text, desk: Desk) -> Bool {
   var theirs = @matches(desk.crew[key].who)
   for other, worker in desk.crew {
     if other == key or worker.standing == :stray { continue }
-    for who in [copy worker.who, desk.told.accounts.get(other)?.addressee else worker.who] {
+    for who in [
+      copy worker.who,
+      desk.told.accounts.get(other)?.last_collected_person else worker.who,
+    ] {
       shared = @matches(who)
       if shared.count(is_same => is_same) < 2 { continue }
       for at in 0..3 { theirs[at] = theirs[at] and not shared[at] }

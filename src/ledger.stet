@@ -148,8 +148,11 @@ pub fn Ledger.posted(self) -> List<(Text, Notice)> {
 
 pub fn Ledger.posted_to(self, worker: Str) -> read Notice? { @accounts.get(worker)?.posted }
 
-pub fn Ledger.addressee(self, worker: Str, crew: Roster) -> Person {
-  crew.get(worker)?.who else @accounts.get(worker)?.holder() else panic("nobody has that key")
+// For somebody who isn't in `crew`, the last posted person is the latest that's known.
+pub fn Ledger.latest_person(self, worker: Str, crew: Roster) -> Person {
+  crew.get(worker)?.who
+    else @accounts.get(worker)?.last_posted_person()
+    else panic("nobody has that key")
 }
 
 pub fn Ledger.summary(self, today: Date) -> Told {
@@ -157,9 +160,9 @@ pub fn Ledger.summary(self, today: Date) -> Told {
   for key, account in @accounts {
     has_coming_trip = account.told.any((_, trip) => trip.date >= today)
     told.accounts[key] = Summary {
-      name: account.holder().name,
+      last_posted_name: account.last_posted_person().name,
       has_coming_trip,
-      addressee: account.last_addressee(),
+      last_collected_person: account.last_collected_person(),
     }
   }
 
@@ -172,7 +175,7 @@ pub fn Ledger.add_missing_workers(self, edit crew: Roster, today: Date) {
   for key, account in @accounts {
     if crew.has(key) { continue }
     plans = account.told.filter((_, trip) => trip.date >= today)
-    crew[key] = Worker { who: account.holder(), plans }
+    crew[key] = Worker { who: account.last_posted_person(), plans }
     missing.push(key)
   }
 
@@ -202,7 +205,7 @@ spec fn Ledger.differs_only_for(self, worker: Text, earlier: Ledger) -> Bool {
 pub fn Ledger.post(edit self, worker: Str, to: Person, changes: Changes) -> Notice {
   // The notice goes on that worker's account under a new number, and nobody is told anything yet.
   claim result.number == old @last_number + 1 and @last_number == result.number
-  claim result.addressee() == to
+  claim result.posted_person() == to
     and identical(result.changes, changes)
     and @posted_to(worker) == result
   claim every trip: Text { @told(worker, trip) == (old self).told(worker, trip) }

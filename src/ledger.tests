@@ -23,14 +23,14 @@ test "a worker who leaves the roster has their trips cancelled" {
   var ledger = posted_for(ann_flying_on(11))
   ledger.mark_collected("ann", march(10))
   expect ledger.news(Roster(), march(10))["ann"]["OUT"] == Change { was: trip(11), now: none }
-  expect ledger.addressee("ann", Roster()).name == "Ann"
+  expect ledger.latest_person("ann", Roster()).name == "Ann"
 }
 
 test "a worker is addressed as the roster now spells them" {
   var crew = ann_flying_on(11)
   ledger = posted_for(crew)
   crew["ann"].who.name = "ANN"
-  expect ledger.addressee("ann", crew).name == "ANN"
+  expect ledger.latest_person("ann", crew).name == "ANN"
 }
 
 test "a withdrawn notice's number isn't used again" {

@@ -9,35 +9,36 @@ import ./roster { Roster }
 // Each notice has a number of its own. `follows` is that of the worker's last collected one.
 pub data Notice {
   number: Int,
-  to: Text,
+  // These three are `posted_person`. They're loose because existing ledgers have them so.
+  name: Text,
   staff_number: Text? = none,
   send_to: Text? = none,
   follows: Int?,
   changes: Changes,
 }
 
-pub Notice is Json
+pub Notice is Json { name as "to" }
 
-pub fn Notice.addressee(self) -> Person {
-  Person { name: @to, number: @staff_number, address: @send_to }
+pub fn Notice.posted_person(self) -> Person {
+  Person { name: @name, number: @staff_number, address: @send_to }
 }
 
 // Whether the roster now has another name, number or address for the notice's worker.
 pub fn Notice.is_misaddressed(self, worker: Str, crew: Roster) -> Bool {
   claim result
     == (crew.get(worker) is some(listed)
-      and (unicode.name_key(@to) != unicode.name_key(listed.who.name)
+      and (unicode.name_key(@name) != unicode.name_key(listed.who.name)
         or @staff_number != listed.who.number
         or @send_to != listed.who.address))
 
-  crew.get(worker) is some(listed) and not listed.who.is_same_as(@addressee())
+  crew.get(worker) is some(listed) and not listed.who.is_same_as(@posted_person())
 }
 
 // The number makes the name unique, and the rest is a hint for people. A notice that isn't listed
 // under this name counts as collected. So the name keeps to ASCII, which no disk respells, and a
 // new version of the program has to find the names that an old one posted.
 pub fn Notice.file_name(self) -> Text {
-  letters = unicode.nfkd(@to).lower_ascii().bytes.filter(byte => byte < 128).utf8_lossy()
+  letters = unicode.nfkd(@name).lower_ascii().bytes.filter(byte => byte < 128).utf8_lossy()
   words = letters.split_in(punctuation).filter(word => not word.is_empty())
   "{@number.zero_pad(8)}-{words.join("-").first_bytes(40)}.txt"
 }
@@ -46,7 +47,7 @@ const punctuation = ascii_set_where(c => not c.is_letter() and not c.is_digit())
 
 pub fn Notice.text(self) -> Text {
   follows = if @follows is some(earlier) { ", which follows notice {earlier}" } else { "" }
-  var text = heading(@addressee(), "Notice {@number}{follows}")
+  var text = heading(@posted_person(), "Notice {@number}{follows}")
   for entry in @changes.entry_list().sorted_by(entry => (date_of(entry.value), entry.key[..])) {
     text.add("\n{describe(entry.key, entry.value)}")
   }

@@ -14,7 +14,7 @@ test "a notice lists its changes by date, and says what each part was" {
     ("COURSE", Change { was: trip(15), now: none }),
     ("OUT", Change { was: none, now: trip(11) }),
   ])
-  expect Notice { number: 7, to: "Ann Berg", follows: 3, changes }.text() == """
+  expect Notice { number: 7, name: "Ann Berg", follows: 3, changes }.text() == """
     To: Ann Berg
     Notice 7, which follows notice 3
 
@@ -42,7 +42,7 @@ test "a trip that has moved is listed at its new date, and a change of case is s
     ("COURSE", Change { was: trip(11), now: trip(20, seat: "1a") }),
     ("OUT", Change { was: none, now: trip(15) }),
   ])
-  text = Notice { number: 7, to: "Ann", follows: 3, changes }.text()
+  text = Notice { number: 7, name: "Ann", follows: 3, changes }.text()
   expect text.ends_with(
     "Changed: COURSE\n  date: Sat 20 Mar 2027 (was Thu 11 Mar 2027)\n  seat: 1a (was 1A)\n"
   )
@@ -77,8 +77,8 @@ test "a reminder has its trips in the order and the layout of a notice's new one
 expect Reminder { to: ann, trips: Plans() }.text()
   == "To: Ann\nReminder of your trips\n\nNo coming trips.\n"
 
-fn file_name_for(to: Str) -> Text {
-  Notice { number: 7, to, follows: none, changes: Changes() }.file_name()
+fn file_name_for(name: Str) -> Text {
+  Notice { number: 7, name, follows: none, changes: Changes() }.file_name()
 }
 
 expect file_name_for("Åse O'Neil") == "00000007-ase-o-neil.txt"

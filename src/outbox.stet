@@ -229,7 +229,7 @@ pub fn is_still_true(
   claim if result and roster.crew.get(worker) is some(listed) {
     notice.send_to == listed.who.address
       and notice.staff_number == listed.who.number
-      and unicode.name_key(notice.to) == unicode.name_key(listed.who.name)
+      and unicode.name_key(notice.name) == unicode.name_key(listed.who.name)
   }
 
   // Nobody is sent a plan that isn't in the roster, or one that they know already.

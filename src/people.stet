@@ -1,4 +1,10 @@
 // Who a worker is, and where their notices go. None of this is part of their plans.
+//
+// Corrections mean that a worker can be three different Persons at once, so each name says which:
+//
+// - The *latest* is `Worker.who`, from the roster. New notices and reminders go to it.
+// - The *last posted* is on their newest notice, even if that was withdrawn.
+// - The *last collected* is on the last notice that they got. An undo goes back to it.
 import json { Json }
 import unicode
 

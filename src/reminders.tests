@@ -11,7 +11,7 @@ fn crew_after(rosters: [Str]) -> Roster {
     crew = identity.identify(sheets.parse(file).rows catch e { panic("{e.message()}") }, crew, told)
     for key, worker in crew {
       if worker.standing == :stray { continue }
-      told.accounts[key] = Summary { name: worker.who.name, has_coming_trip: true }
+      told.accounts[key] = Summary { last_posted_name: worker.who.name, has_coming_trip: true }
     }
   }
 

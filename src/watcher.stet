@@ -210,7 +210,7 @@ fn Watcher.deliver(
   backlogs = backlogs_of(box.ledger, @roster.crew, today)
   released = @holds.release(backlogs, roster.held_workers(@roster.crew), today, now)
   entries = backlogs.map((worker, backlog) => status.Entry {
-    name: box.ledger.addressee(worker, @roster.crew).label(),
+    name: box.ledger.latest_person(worker, @roster.crew).label(),
     news: backlog.news,
     posted: released.get(worker) else Changes(),
   })
@@ -288,7 +288,7 @@ fn Watcher.replace_notices(self, edit box: Outbox, released: Map<Text, Changes>,
   var drafts = List<Draft>()
   for worker, changes in released {
     if too_late.has(worker) or box.ledger.posted_to(worker) is not none { continue }
-    drafts.push(Draft { worker, to: box.ledger.addressee(worker, @roster.crew), changes })
+    drafts.push(Draft { worker, to: box.ledger.latest_person(worker, @roster.crew), changes })
   }
 
   box.post(drafts)

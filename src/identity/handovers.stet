@@ -46,7 +46,7 @@ fn Census.respelled_rows(self) -> List<Handover> {
 // Whether the rows' name is nobody's, or is only somebody's through an undo.
 fn Census.has_unknown_name(self, tag: Tag, group: Group) -> Bool {
   if @owner(tag, group) is some(key) and @undos.sure.get(key) is some(undo) {
-    return undo.now.name_key() != group[0].name
+    return undo.latest.name_key() != group[0].name
   }
 
   tag is :name(name) and @known_as(name).is_empty()
@@ -66,7 +66,7 @@ fn Census.unsure_undos(self) -> List<Handover> {
 
     for listing in group {
       row = listing.rows.first_where(its => @is_losing(key, its.trip_name)) else continue
-      fault = RowFault.either(undo.now.label(), undo.to.label())
+      fault = RowFault.either(undo.latest.label(), undo.to.label())
       complaint = Complaint { position: row.position, fault }
       found.push(Handover { from: key, to: tag, complaint })
     }

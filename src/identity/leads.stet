@@ -20,12 +20,12 @@ fn Census.links(self) -> Links {
   var links = Links()
   for key in @known {
     var cells = cells_of(@earlier[key].who)
-    if @told.accounts.get(key)?.addressee is some(told) { cells.append(cells_of(told)) }
+    if @told.accounts.get(key)?.last_collected_person is some(told) { cells.append(cells_of(told)) }
 
     // An undo in doubt doesn't stand, so it frees no name or number for anybody else.
     if @undos.sure.get(key) is some(undo) {
-      cells.append(cells_of(undo.now))
-      links[Lead.worker(key)] = cells_of(Person { ..undo.now, address: none })
+      cells.append(cells_of(undo.latest))
+      links[Lead.worker(key)] = cells_of(Person { ..undo.latest, address: none })
     }
 
     for cell in cells { links.get_or_insert(cell, []).push(:worker(key)) }

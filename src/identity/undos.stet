@@ -2,8 +2,8 @@
 // notice.
 part of identity
 
-// Who a worker is remembered as, who they would be again, and the rows that say so.
-type Undo { now: Person, to: Person, listing: Listing }
+// Who a worker is as of the last roster, who they would be again, and the rows that say so.
+type Undo { latest: Person, to: Person, listing: Listing }
 
 // Each is under its worker's key.
 type Undos { sure: Map<Text, Undo> = Map(), unsure: Map<Text, Undo> = Map() }
@@ -13,36 +13,41 @@ type Listings = Map<Text, List<Listing>>
 
 fn Undos.of(named: Listings, earlier: Roster, told: Told) -> Undos {
   var undos = Undos {}
-  told_numbers = Set.of(told.accounts.filter_map((_, account) => account.addressee?.number_key()))
+  told_numbers =
+    Set.of(told.accounts.filter_map((_, account) => account.last_collected_person?.number_key()))
   for key, account in told.accounts {
-    addressee = account.addressee else continue
+    collected = account.last_collected_person else continue
     worker = earlier.get(key) else continue
-    undos.sure[key] = undo_of(worker.who, addressee, named, told_numbers) else continue
+    undos.sure[key] = undo_of(worker.who, collected, named, told_numbers) else continue
   }
 
   while undos.drop_clashes(named, earlier, told) {}
 
   // Workers who have been corrected into each other would otherwise swap back, with no edit.
   sure = undos.sure.values()
-  if sure.all(undo => sure.any(other => undo.listing.agrees_with(other.now))) { undos.sure.clear() }
+  if sure.all(undo => sure.any(other => undo.listing.agrees_with(other.latest))) {
+    undos.sure.clear()
+  }
+
   undos
 }
 
 // Looks for rows that read as the worker's last collected notice, and not as they're remembered.
-fn undo_of(now: Person, addressee: Person, named: Listings, told_numbers: Set<Text>) -> Undo? {
-  from named, addressee
+fn undo_of(latest: Person, collected: Person, named: Listings, told_numbers: Set<Text>) -> Undo? {
+  from named, collected
 
-  if now == addressee { return none }
-  rows = listings_agreeing_with(addressee, named)
-  listing =
-    try rows.first_where(its => its.who.address == addressee.address and not its.agrees_with(now))
+  if latest == collected { return none }
+  rows = listings_agreeing_with(collected, named)
+  listing = try rows.first_where(
+    its => its.who.address == collected.address and not its.agrees_with(latest)
+  )
 
   // As ever, rows with no number keep the latest, unless another worker may be going back to that.
   is_kept = rows.all(its => its.number is none)
-    and now.number_key() is some(latest)
-    and not told_numbers.has(latest)
-  number = if is_kept { copy now.number } else { copy addressee.number }
-  Undo { now, to: Person { ..addressee, number }, listing }
+    and latest.number_key() is some(its)
+    and not told_numbers.has(its)
+  number = if is_kept { copy latest.number } else { copy collected.number }
+  Undo { latest, to: Person { ..collected, number }, listing }
 }
 
 fn listings_agreeing_with(who: Person, named: Listings) -> List<Listing> {
@@ -69,7 +74,8 @@ fn Undos.drop_clashes(edit self, named: Listings, earlier: Roster, told: Told) -
         others = listing.count_agreeing(crew) - if is_theirs { 1 } else { 0 }
         others > 0 and (is_theirs or listing.number is none)
       })
-      or listings_agreeing_with(undo.now, named).any(listing => listing.count_agreeing(crew) == 0)
+      or listings_agreeing_with(undo.latest, named)
+        .any(listing => listing.count_agreeing(crew) == 0)
   })
 
   @sure.retain((key, _) => not clashes.has(key))
