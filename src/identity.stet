@@ -19,7 +19,7 @@ import unicode
 import ./faults { Complaint, RowFault }
 import ./half_sorts { StrayTrips }
 import ./people { Person }
-import ./plans { Trip }
+import ./plans { Trip, is_coming }
 import ./roster { Roster, Worker }
 import ./sheets { Row }
 

@@ -5,7 +5,7 @@ import ./accounts { Account }
 import ./identity { Summary, Told }
 import ./notices { Notice }
 import ./people { Person }
-import ./plans { Change, Changes, Plans, Trip }
+import ./plans { Change, Changes, Plans, Trip, is_coming }
 import ./roster { Roster, Worker }
 import ./upgrade
 
@@ -128,7 +128,7 @@ pub fn Ledger.coming_trips(self, worker: Str, today: Date) -> Plans {
   var trips = Plans()
   account = @accounts.get(worker) else return trips
   for name, trip in account.told {
-    if trip.date >= today { trips[name] = upgrade.renewed(trip) }
+    if is_coming(trip, today) { trips[name] = upgrade.renewed(trip) }
   }
 
   trips
@@ -146,6 +146,13 @@ pub fn Ledger.posted(self) -> List<(Text, Notice)> {
     .sorted_by(((_, notice)) => notice.number)
 }
 
+// Returns the workers who have a notice posted, oldest first.
+pub fn Ledger.with_notices(self) -> List<Text> {
+  claim every worker: Text { result.has(worker) == (@posted_to(worker) is not none) }
+
+  @posted().map(((worker, _)) => copy worker)
+}
+
 pub fn Ledger.posted_to(self, worker: Str) -> read Notice? { @accounts.get(worker)?.posted }
 
 // For somebody who isn't in `crew`, the last posted person is the latest that's known.
@@ -158,10 +165,9 @@ pub fn Ledger.latest_person(self, worker: Str, crew: Roster) -> Person {
 pub fn Ledger.summary(self, today: Date) -> Told {
   var told = Told { today }
   for key, account in @accounts {
-    has_coming_trip = account.told.any((_, trip) => trip.date >= today)
     told.accounts[key] = Summary {
       last_posted_name: account.last_posted_person().name,
-      has_coming_trip,
+      has_coming_trip: plans.has_coming_trip(account.told, today),
       last_collected_person: account.last_collected_person(),
     }
   }
@@ -174,8 +180,8 @@ pub fn Ledger.add_missing_workers(self, edit crew: Roster, today: Date) {
   var missing = List<Text>()
   for key, account in @accounts {
     if crew.has(key) { continue }
-    plans = account.told.filter((_, trip) => trip.date >= today)
-    crew[key] = Worker { who: account.last_posted_person(), plans }
+    coming = account.told.filter((_, trip) => is_coming(trip, today))
+    crew[key] = Worker { who: account.last_posted_person(), plans: coming }
     missing.push(key)
   }
 

@@ -23,7 +23,14 @@ fn is_news(was: read Trip?, now: read Trip?, today: Date) -> Bool {
   was != now and (is_coming(was, today) or is_coming(now, today))
 }
 
-fn is_coming(trip: read Trip?, today: Date) -> Bool { trip is some(known) and known.date >= today }
+// The claims say this in their own words, so that a mistake here would show.
+pub fn is_coming(trip: read Trip?, today: Date) -> Bool {
+  trip is some(known) and known.date >= today
+}
+
+pub fn has_coming_trip(trips: Plans, today: Date) -> Bool {
+  trips.any((_, trip) => is_coming(trip, today))
+}
 
 // Returns what a worker who knows `told` has yet to hear about `planned`.
 pub fn news(told: Plans, planned: Plans, today: Date) -> Changes {

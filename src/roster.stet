@@ -1,6 +1,5 @@
 // The crew as the roster has them: who each worker is, their plans, and any rows that hold them.
 import json { Json }
-import time { Date }
 import ./faults { Complaint }
 import ./people { Person }
 import ./plans { Plans }
@@ -58,10 +57,6 @@ pub fn Worker.add_row(edit self, take row: Row, repeats_a_stray: Bool) {
   if is_repeat { @repeated_trips.push(row.trip_name) }
   @faulty_trips.add(row.trip_name)
   @faulty_rows.push(:own(row))
-}
-
-pub fn Worker.has_coming_trip(self, today: Date) -> Bool {
-  @plans.any((_, trip) => trip.date >= today)
 }
 
 // The workers, each under a key that's made from the name that they first had.

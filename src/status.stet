@@ -60,7 +60,11 @@ pub fn unaddressed(crew: Roster, today: Date) -> List<Text> {
       row is :in_doubt(doubt) and doubt.fault is :second_address(_, _, _) | :rival_number(_, _)
     })
 
-    if worker.has_coming_trip(today) and not has_address { worker.who.label() } else { none }
+    if plans.has_coming_trip(worker.plans, today) and not has_address {
+      worker.who.label()
+    } else {
+      none
+    }
   })
 
   labels.sorted()

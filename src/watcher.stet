@@ -166,7 +166,7 @@ fn withdraw_all(edit box: Outbox, today: Date) {
     }
   }
 
-  _ = box.withdraw(with_stale_notices(box.ledger, Roster(), released: Map()), today)
+  _ = box.withdraw(box.ledger.with_notices(), today)
 }
 
 fn Watcher.take_back_untrue(edit self, today: Date) {
@@ -184,7 +184,7 @@ fn note_recalls(edit waits: Holds, accounts: Ledger, file: RosterFile) {
       is_recalled = roster.is_held(file.crew, worker) or notice.is_misaddressed(worker, file.crew)
       if is_recalled { copy worker } else { none }
     })
-    :refused(_) => accounts.posted().map(((worker, _)) => copy worker)
+    :refused(_) => accounts.with_notices()
     :being_saved => []
   }
 

@@ -111,7 +111,7 @@ fn Census.namesakes_row(self, number: Text, group: Group, owner: Text?) -> Compl
       row = listing.rows.first_where(its => if owner == key {
         has_trip_named(numbered, its.trip_name)
       } else {
-        worker.who.number is not none and @is_coming(worker.plans.get(its.trip_name))
+        worker.who.number is not none and is_coming(worker.plans.get(its.trip_name), @told.today)
       }) else continue
 
       return Complaint {

@@ -37,18 +37,14 @@ fn Census.doubts(self) -> Doubts {
 // The trip may be one that they've been told of, or one in this roster or the last.
 fn Census.has_coming_trip(self, key: Text) -> Bool {
   @told.accounts.get(key)?.has_coming_trip == true
-    or @earlier[key].has_coming_trip(@told.today)
+    or plans.has_coming_trip(@earlier[key].plans, @told.today)
     or (@earlier[key].who.number_key() is some(number) and @has_coming_row(number))
 }
 
 fn Census.has_coming_row(self, number: Text) -> Bool {
   @groups.get(Tag.number(number)) is some(group) and group.any(listing => {
-    listing.rows.any(row => row.entry is :sound(trip) and @is_coming(trip))
+    listing.rows.any(row => row.entry is :sound(trip) and is_coming(trip, @told.today))
   })
-}
-
-fn Census.is_coming(self, trip: read Trip?) -> Bool {
-  trip is some(known) and known.date >= @told.today
 }
 
 fn has_trip_named(group: Group, name: Str) -> Bool {

@@ -80,6 +80,6 @@ fn Census.is_losing(self, key: Text, trip: Text) -> Bool {
   worker = @earlier[key]
   number = worker.who.number_key() else return false
   tags = [Tag.number(number)] + (@takers.get(key) else [])
-  @is_coming(worker.plans.get(trip))
+  is_coming(worker.plans.get(trip), @told.today)
     and not tags.any(tag => @groups.get(tag) is some(group) and has_trip_named(group, trip))
 }
