@@ -9,8 +9,8 @@ import time { Date }
 import zone
 import ./collector
 import ./folders { Folders }
-import ./holds { Policy }
 import ./reminders
+import ./waits { Policy }
 import ./watcher
 
 // Tells each worker when their own plans in FOLDER/roster.csv have changed.

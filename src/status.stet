@@ -29,15 +29,15 @@ pub fn Status.page(self, unsent: [Text], now: LocalTime) -> Text {
 }
 
 fn backlog(entries: [Entry]) -> Text {
-  var posted = List<Text>(), held = List<Text>()
+  var posted = List<Text>(), not_due = List<Text>()
   for entry in entries {
     for trip, _ in entry.news {
-      edit lines = if entry.posted.has(trip) { posted } else { held }
+      edit lines = if entry.posted.has(trip) { posted } else { not_due }
       lines.push("{entry.name}: {trip}")
     }
   }
 
-  section("Waiting in the outbox", posted.sorted()) + section("Held back for now", held.sorted())
+  section("Waiting in the outbox", posted.sorted()) + section("Held back for now", not_due.sorted())
 }
 
 // Returns a line for each faulty row, by worker and then by row.

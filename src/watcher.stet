@@ -7,7 +7,6 @@ import tasks
 import time { Date }
 import zone { Zone }
 import ./folders { Folders }
-import ./holds { Backlog, Holds, Policy }
 import ./ledger { Ledger }
 import ./memory
 import ./outbox { Draft, Outbox }
@@ -17,6 +16,7 @@ import ./roster_file { RosterFile }
 import ./status { Status }
 import ./unsent
 import ./upgrade
+import ./waits { Backlog, Policy, Waits }
 
 // The longest time between rounds. Linux reports neither midnight nor a save by another machine.
 const poll_time = 5s
@@ -28,7 +28,7 @@ type Watcher {
   folders: Folders,
   zone: Zone,
   roster: RosterFile,
-  holds: Holds,
+  waits: Waits,
   outbox: Outbox?,        // none after a failure, until it can be opened again
   problem: Text? = none,  // why notices are at a standstill
   page: Text = "",        // what status.txt should say
@@ -52,7 +52,7 @@ pub fn run(place: Folders, policy: Policy, local: Zone) {
     folders: place,
     zone: local,
     roster: RosterFile.new(place.roster(), memory.recall(place, box.ledger, today)),
-    holds: Holds.new(policy, Clock.monotonic()),
+    waits: Waits.new(policy, Clock.monotonic()),
     outbox: box,
   }
 
@@ -107,12 +107,12 @@ fn Watcher.round(edit self) -> MonotonicTime {
   if current is :still_saving { return now + roster_file.recheck_time }
 
   poll = now + poll_time
-  if @holds.next_deadline(now) is some(deadline) { min(deadline, poll) } else { poll }
+  if @waits.next_deadline(now) is some(deadline) { min(deadline, poll) } else { poll }
 }
 
 fn Watcher.read_roster(edit self, today: Date) {
   told = @outbox?.ledger.summary(today) else outbox.read_ledger(@folders).summary(today)
-  if @roster.refresh(told) { @holds.note_shuffle(Clock.monotonic()) }
+  if @roster.refresh(told) { @waits.note_shuffle(Clock.monotonic()) }
 }
 
 fn Watcher.log_problem(edit self, problem: Text?) {
@@ -139,7 +139,7 @@ fn Watcher.update_outbox(edit self, today: Date, now: MonotonicTime) -> Status? 
 
   var box = @outbox.take() else Outbox.open(@folders, today)
   _ = box.catch_up(today)
-  note_recalls(edit @holds, box.ledger, @roster)
+  note_recalls(edit @waits, box.ledger, @roster)
   outcome: Status? = match @roster.state {
     :accepted => Status.running(
       @deliver(edit box, today, now),
@@ -172,14 +172,14 @@ fn withdraw_all(edit box: Outbox, today: Date) {
 fn Watcher.take_back_untrue(edit self, today: Date) {
   if @roster.state is :being_saved { return }
   accounts = outbox.read_ledger(@folders)
-  note_recalls(edit @holds, accounts, @roster)
+  note_recalls(edit @waits, accounts, @roster)
   outbox.take_back_untrue(@folders, accounts, @roster, today)
 }
 
 // Remembers the notices that are about to be withdrawn only because of a fault in the roster, or
 // because they're misaddressed or an older version's.
-fn note_recalls(edit waits: Holds, accounts: Ledger, file: RosterFile) {
-  in_doubt = match file.state {
+fn note_recalls(edit waits: Waits, accounts: Ledger, file: RosterFile) {
+  recalled = match file.state {
     :accepted => accounts.posted().filter_map(((worker, notice)) => {
       is_recalled = roster.is_held(file.crew, worker) or notice.is_misaddressed(worker, file.crew)
       if is_recalled { copy worker } else { none }
@@ -188,7 +188,7 @@ fn note_recalls(edit waits: Holds, accounts: Ledger, file: RosterFile) {
     :being_saved => []
   }
 
-  for worker in in_doubt + accounts.with_old_notices() {
+  for worker in recalled + accounts.with_old_notices() {
     notice = accounts.posted_to(worker) else panic("each of them has a notice")
     waits.recall(worker, upgrade.renewed_changes(notice.changes))
   }
@@ -208,7 +208,7 @@ fn Watcher.deliver(
 
   _ = box.withdraw(box.ledger.with_old_notices(), today)
   backlogs = backlogs_of(box.ledger, @roster.crew, today)
-  released = @holds.release(backlogs, roster.held_workers(@roster.crew), today, now)
+  released = @waits.release(backlogs, roster.held_workers(@roster.crew), today, now)
   entries = backlogs.map((worker, backlog) => status.Entry {
     name: box.ledger.latest_person(worker, @roster.crew).label(),
     news: backlog.news,
@@ -222,7 +222,7 @@ fn Watcher.deliver(
 }
 
 fn backlogs_of(accounts: Ledger, crew: Roster, today: Date) -> Map<Text, Backlog> {
-  // The holds are given all of each worker's news, beside that worker's own notice.
+  // The waits are given all of each worker's news, beside that worker's own notice.
   claim every worker: Text {
     every trip: Text {
       result.get(worker)?.news.get(trip) == accounts.owed(crew, worker, trip, today)

@@ -81,7 +81,7 @@ test "the options set each wait, and the last day that's near" with scenarios {
   at_the_office(() => expect_notice_after(delay, day: 9 + days_ahead, options))
 }
 
-test "a held change becomes near at local midnight" with scenarios {
+test "a distant change becomes near at local midnight" with scenarios {
   in_time_zone("JST-9", () => {
     _ = start_with_crew_told(["Ann,OUT,2027-01-11,1A"])  // It's just after 18:00 there.
     save(["Ann,OUT,2027-01-11,2A"])

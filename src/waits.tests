@@ -1,11 +1,11 @@
 import ./samples { march, trip }
 
-// Ann's holds, on the 10th of March.
-type Desk { holds: Holds, start: MonotonicTime, posted: Changes = Map() }
+// Ann's waits, on the 10th of March.
+type Desk { waits: Waits, start: MonotonicTime, posted: Changes = Map() }
 
 fn Desk.new() -> Desk {
   start = Clock.monotonic()
-  Desk { holds: Holds.new(Policy { quiet: 30m, near_wait: 1m, near_days: 1 }, start), start }
+  Desk { waits: Waits.new(Policy { quiet: 30m, near_wait: 1m, near_days: 1 }, start), start }
 }
 
 // Returns the names of the trips that her notice should have, this long after the start.
@@ -15,7 +15,7 @@ fn Desk.outbox_at(edit self, after: Duration, news: [(Str, Change)]) -> Text {
     posted: @posted,
   }
 
-  released = @holds.release(Map.of_pairs([("ann", backlog)]), Set(), march(10), @start + after)
+  released = @waits.release(Map.of_pairs([("ann", backlog)]), Set(), march(10), @start + after)
   @posted = released.get("ann") else Changes()
   @posted.keys().join(" ")
 }
@@ -32,13 +32,13 @@ test "a distant change waits until nothing has changed for the quiet time" {
   var desk = Desk.new()
   news = [("HOME", added(25))]
   expect desk.outbox_at(29m, news) == ""
-  desk.holds.note_shuffle(desk.start + 29m)
+  desk.waits.note_shuffle(desk.start + 29m)
   expect desk.outbox_at(58m, news) == ""
-  expect desk.holds.next_deadline(desk.start + 58m) == desk.start + 59m
+  expect desk.waits.next_deadline(desk.start + 58m) == desk.start + 59m
   expect desk.outbox_at(59m, news) == "HOME"
-  expect desk.holds.next_deadline(desk.start + 59m) is none
+  expect desk.waits.next_deadline(desk.start + 59m) is none
 
-  desk.holds.note_shuffle(desk.start + 60m)
+  desk.waits.note_shuffle(desk.start + 60m)
   expect desk.outbox_at(60m, news) == "HOME"
   expect desk.outbox_at(61m, [("HOME", added(26))]) == ""
 }
@@ -46,7 +46,7 @@ test "a distant change waits until nothing has changed for the quiet time" {
 test "a near change goes out alone, a short wait after it first appeared" {
   var desk = Desk.new()
   expect desk.outbox_at(5m, [("OUT", added(11)), ("HOME", added(25))]) == ""
-  expect desk.holds.next_deadline(desk.start + 5m) == desk.start + 6m
+  expect desk.waits.next_deadline(desk.start + 5m) == desk.start + 6m
   expect desk.outbox_at(5m + 59s, [("OUT", added(11, "2B")), ("HOME", added(25))]) == ""
   expect desk.outbox_at(6m, [("OUT", added(11, "3C")), ("HOME", added(25))]) == "OUT"
 }
@@ -71,7 +71,7 @@ test "a near change doesn't wait again because its notice missed the outbox" {
   var desk = Desk.new()
   _ = desk.outbox_at(0s, [("HOME", added(25))])
   expect desk.outbox_at(30m, [("HOME", added(25))]) == "HOME"
-  desk.holds.note_shuffle(desk.start + 31m)
+  desk.waits.note_shuffle(desk.start + 31m)
   expect desk.outbox_at(31m, [("HOME", added(25)), ("OUT", added(11))]) == "HOME"
   expect desk.outbox_at(32m, [("HOME", added(25)), ("OUT", added(11))]) == "HOME OUT"
 

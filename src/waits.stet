@@ -1,4 +1,5 @@
-// Decides which changes may go out now, and which are held back.
+// Decides which changes may go out now, and which have to wait. In the code, "held" is only said of
+// a worker who has a faulty row, though users are told that a waiting change is "held back".
 import time { Date }
 import ./plans { Change, Changes, Trip }
 
@@ -52,7 +53,7 @@ fn due(
   // It says nothing but news, so a change that's been undone drops out at once.
   claim every name, change in result { backlog.news.get(name) == change }
 
-  // Nothing is held once the shuffling has ended, and nothing near once its short wait is over.
+  // Nothing waits once the shuffling has ended, and nothing near once its short wait is over.
   claim every name, change in backlog.news {
     if waited.for_quiet or (waited.for_near and is_near(change, today, near_days)) {
       result.has(name)
@@ -83,7 +84,7 @@ fn due(
   changes
 }
 
-pub type Holds {
+pub type Waits {
   policy: Policy,
   shuffled_at: MonotonicTime,
   // When each worker's near changes are to go out. Later saves don't put that off.
@@ -93,24 +94,24 @@ pub type Holds {
   recalled: Map<Text, Changes> = Map(),
 }
 
-pub fn Holds.new(policy: Policy, now: MonotonicTime) -> Holds { Holds { policy, shuffled_at: now } }
+pub fn Waits.new(policy: Policy, now: MonotonicTime) -> Waits { Waits { policy, shuffled_at: now } }
 
-pub fn Holds.note_shuffle(edit self, now: MonotonicTime) {
+pub fn Waits.note_shuffle(edit self, now: MonotonicTime) {
   // The quiet time starts again, and no near change's deadline moves.
-  claim identical(self, Holds { ..old self, shuffled_at: now })
+  claim identical(self, Waits { ..old self, shuffled_at: now })
 
   @shuffled_at = now
 }
 
 // Notes that the worker's notice, which has these changes, is being withdrawn though it may be
 // true.
-pub fn Holds.recall(edit self, worker: Str, changes: Changes) { @recalled[worker] = changes }
+pub fn Waits.recall(edit self, worker: Str, changes: Changes) { @recalled[worker] = changes }
 
 // A change that has been told or undone has to wait as usual, if it's made again.
-fn Holds.forget_stale_recalls(edit self, backlogs: Map<Text, Backlog>, on_hold: Set<Text>) {
-  claim identical(self, Holds { ..old self, recalled: @recalled })
+fn Waits.forget_stale_recalls(edit self, backlogs: Map<Text, Backlog>, held: Set<Text>) {
+  claim identical(self, Waits { ..old self, recalled: @recalled })
 
-  @recalled.retain((worker, _) => backlogs.has(worker) or on_hold.has(worker))
+  @recalled.retain((worker, _) => backlogs.has(worker) or held.has(worker))
   for worker, backlog in backlogs {
     if edit @recalled.get(worker) is some(changes) {
       changes.retain((trip, change) => backlog.news.get(trip) == change)
@@ -119,19 +120,19 @@ fn Holds.forget_stale_recalls(edit self, backlogs: Map<Text, Backlog>, on_hold: 
 }
 
 // When the worker's near changes go out, if they have any in the round at `now`.
-spec fn Holds.deadline_of(self, worker: Text, now: MonotonicTime) -> MonotonicTime {
+spec fn Waits.deadline_of(self, worker: Text, now: MonotonicTime) -> MonotonicTime {
   @near_deadlines.get(worker) else now + @policy.near_wait
 }
 
 // Whether the worker has a near change, and none in the outbox yet.
-spec fn Holds.is_waiting(self, backlog: Backlog, today: Date) -> Bool {
+spec fn Waits.is_waiting(self, backlog: Backlog, today: Date) -> Bool {
   @has_near(backlog.news, today) and not @has_near(backlog.posted, today)
 }
 
 // A change is ready if the shuffling has ended, if it's in the outbox already or was recalled from
 // it, or if it's near and either the worker's deadline has come or they have a near notice to
 // replace.
-spec fn Holds.is_ready(
+spec fn Waits.is_ready(
   self,
   worker: Text,
   backlog: Backlog,
@@ -148,11 +149,11 @@ spec fn Holds.is_ready(
 }
 
 // Returns what the outbox should hold now, for each worker who should have a notice there.
-// `on_hold` has the workers whose news isn't known, because of a faulty row.
-pub fn Holds.release(
+// `held` has the workers whose news isn't known, because of a faulty row.
+pub fn Waits.release(
   edit self,
   backlogs: Map<Text, Backlog>,
-  on_hold: Set<Text>,
+  held: Set<Text>,
   today: Date,
   now: MonotonicTime,
 ) -> Map<Text, Changes> {
@@ -175,7 +176,7 @@ pub fn Holds.release(
     @near_deadlines.get(worker)
       == if backlogs.get(worker) is some(backlog) and (old self).is_waiting(backlog, today) {
         some((old self).deadline_of(worker, now))
-      } else if on_hold.has(worker) {
+      } else if held.has(worker) {
         (old @near_deadlines).get(worker)
       } else {
         none
@@ -185,7 +186,7 @@ pub fn Holds.release(
   claim @policy == old @policy and @shuffled_at == old @shuffled_at
 
   earlier_deadlines = copy @near_deadlines
-  @near_deadlines.retain((worker, _) => on_hold.has(worker))
+  @near_deadlines.retain((worker, _) => held.has(worker))
   var released = Map<Text, Changes>()
   for worker, backlog in backlogs {
     invariant @policy == old @policy and @shuffled_at == old @shuffled_at
@@ -203,7 +204,7 @@ pub fn Holds.release(
             and backlogs.get(done) is some(its)
             and (old self).is_waiting(its, today) {
               some((old self).deadline_of(done, now))
-            } else if on_hold.has(done) {
+            } else if held.has(done) {
               earlier_deadlines.get(done)
             } else {
               none
@@ -227,18 +228,18 @@ pub fn Holds.release(
     if not changes.is_empty() { released[worker] = changes }
   }
 
-  @forget_stale_recalls(backlogs, on_hold)
+  @forget_stale_recalls(backlogs, held)
   released
 }
 
-fn Holds.has_near(self, changes: Changes, today: Date) -> Bool {
+fn Waits.has_near(self, changes: Changes, today: Date) -> Bool {
   claim result == any _, change in changes { is_near(change, today, @policy.near_days) }
 
   changes.any((_, change) => is_near(change, today, @policy.near_days))
 }
 
 // Returns when the first wait that's still running will end.
-pub fn Holds.next_deadline(self, now: MonotonicTime) -> MonotonicTime? {
+pub fn Waits.next_deadline(self, now: MonotonicTime) -> MonotonicTime? {
   // The watcher doesn't sleep through anybody's deadline.
   claim every _, deadline in @near_deadlines {
     if deadline > now { result is some(first) and first <= deadline }
@@ -263,45 +264,45 @@ pub data Round {
   today: Date,
   is_shuffle: Bool,
   backlogs: Map<Text, Backlog>,
-  on_hold: Set<Text>,
+  held: Set<Text>,
 }
 
 // Nothing calls this, which is here for its claim. However many rounds of shuffling come between,
 // a worker who began to wait in `first` gets all their near changes in a round `near_wait` later.
 pub fn shuffling_delays_no_near_change(
-  take holds: Holds,
+  take waits: Waits,
   worker: Text,
   first: Round,
   between: [Round],
   last: Round,
 ) -> Map<Text, Changes> {
-  proved require not holds.near_deadlines.has(worker)
-  proved require holds.is_waiting_in(first, worker)
-  proved require every round in between { holds.is_waiting_in(round, worker) }
-  proved require last.now >= first.now + holds.policy.near_wait
+  proved require not waits.near_deadlines.has(worker)
+  proved require waits.is_waiting_in(first, worker)
+  proved require every round in between { waits.is_waiting_in(round, worker) }
+  proved require last.now >= first.now + waits.policy.near_wait
   claim if last.backlogs.get(worker) is some(backlog) {
     every trip, change in backlog.news {
-      if is_near(change, last.today, (old holds).policy.near_days) {
+      if is_near(change, last.today, (old waits).policy.near_days) {
         result.get(worker)?.get(trip) == change
       }
     }
   }
 
-  _ = holds.play(first)
+  _ = waits.play(first)
   for round in between {
-    invariant holds.near_deadlines.get(worker) == first.now + holds.policy.near_wait
+    invariant waits.near_deadlines.get(worker) == first.now + waits.policy.near_wait
 
-    _ = holds.play(round)
+    _ = waits.play(round)
   }
 
-  holds.play(last)
+  waits.play(last)
 }
 
-spec fn Holds.is_waiting_in(self, round: Round, worker: Text) -> Bool {
+spec fn Waits.is_waiting_in(self, round: Round, worker: Text) -> Bool {
   round.backlogs.get(worker) is some(backlog) and @is_waiting(backlog, round.today)
 }
 
-fn Holds.play(edit self, round: Round) -> Map<Text, Changes> {
+fn Waits.play(edit self, round: Round) -> Map<Text, Changes> {
   if round.is_shuffle { @note_shuffle(round.now) }
-  @release(round.backlogs, round.on_hold, round.today, round.now)
+  @release(round.backlogs, round.held, round.today, round.now)
 }
