@@ -1,13 +1,15 @@
 # Notes
 
 ## Rules that always hold
+README.md's Limits give the known exceptions.
+
 1. I only get a notice when my own plans differ from what I was last told, and it describes the
    difference from the last one that was collected for me.
 2. A change that's undone before my notice is collected sends me nothing.
 3. Sorting the rows, or a half-saved roster, never cancels my trip. That includes half of a sort
    that repeats one worker's row and drops mine, even if that row is faulty, the save before changed
    nothing or the watcher is restarted. The one exception is some other overwrite in place that
-   stalls or dies, as README.md's Limits say.
+   stalls or dies.
 4. I hear quickly of a change to today or tomorrow, however long the shuffling goes on. I hear of
    a distant one when it has ended, and not before. A refused roster or my own faulty row holds up
    both.
@@ -47,12 +49,25 @@
   overwrites the last whole roster in place, keeps its size, newly repeats a row and drops a trip of
   a worker who isn't held. The repeat has to be as it was in the last accepted roster, or be of a
   trip whose row was faulty there. Any exact copy will do after a restart or a save that never
-  settled. `collect` and `remind` refuse it too, as a restarted watcher would.
+  settled. `collect` and `remind` refuse it too, as a restarted watcher would. At their start none
+  of the three knows what was saved meanwhile, so they refuse such a roster at any size.
 
 ### Whose a row is
-- A staff number is the same with or without spaces, and is shown with those that it first had. A
-  waiting notice isn't replaced for that, or for the case of a name.
-- Besides the faulty rows that README.md lists, these could be either of two workers:
+- A row belongs to its number, whatever its name. Case, spacing and leading zeros don't matter, and
+  a number is shown with the spaces that it first had.
+- A row without one goes by its name, in this roster or else as remembered, and the worker keeps
+  their number. So the column can be filled in gradually, or deleted.
+- A new number takes over a worker of that name who had none, or whose number has left the roster,
+  unless it brings a different address from one that they had. Otherwise it's a new person.
+- A worker's address is the one on their rows, ignoring blank cells. Somebody with no rows left
+  keeps their latest name, number and address.
+- A waiting notice that has an old name, number or address is replaced at once, but not for the
+  spaces in a number or the case of a name.
+- It's unclear whose a row is, and so it's faulty, in each of these cases:
+  - One number has two names, or one worker has two addresses.
+  - Two numbers in the roster share a name, unless each has its own address.
+  - A known number newly has the name of another worker who has a coming trip, told or planned.
+  - A row fits either of two workers, or two new numbers could take over one.
   - A known number newly has a namesake's address, or returns just as a namesake's rows go, and that
     namesake has a coming trip.
   - A row with no number has a trip of a namesake whose number has just left the roster, and doesn't
@@ -63,6 +78,10 @@
     on another worker's last collected notice.
   - A row goes back to a worker's last collected notice with one of their coming trips, while their
     other rows stay corrected, or somebody else has that number.
+- A faulty row's cells may have slipped, so it holds everybody whose name, number or address is
+  under any of `worker`, `staff number` and `send to`, or whose name is its trip or its date. But if
+  two of those three cells agree on one worker, they hold nobody else. A new number waits too, if it
+  has the name of somebody in doubt and not a different address.
 - While it's in doubt whose a row is, those who could be meant keep the name, number and address
   that they had. So does a worker whose faulty row has one of those, or the name of one of their
   trips, in another of the three columns. Any other correction on a faulty row counts.
@@ -91,18 +110,32 @@
   that it was to replace was just collected. Restarting the watcher starts all the waits again.
 - A change that's in the outbox stays there while it's true, even if the shuffling resumes. A near
   notice is replaced with no further wait, even one that has just gone back after a fault.
+- Once a fault is mended, each change that was withdrawn for it and is still true goes back at once,
+  under a new number. If the watcher was restarted meanwhile, it waits like any other.
 
 ### Collecting, reminding and status.txt
 - `collect` takes the oldest notice first. It leaves one in which any change is no longer true. With
   no notice waiting it doesn't read the roster, and so exits with 0 even if that's refused.
-- A notice that a running `collect` has in hand is listed as perhaps not sent too. One that's due
-  for a repeat is in collected/ as well, unless the disk is full, but it shouldn't be sent by hand.
+- `collect` rereads the roster when its size or time changes, and otherwise every 200 ms. It takes
+  nothing while the roster is refused. At Ctrl-C, SIGTERM or SIGHUP, it prints the notice that it
+  has in hand and then stops.
+- After a failed print, SIGKILL or a power cut, a notice is repeated whatever the roster now says.
+  Its new third line is `Repeat: ignore this if you have had it already`.
+- Until then, or while a running `collect` has it in hand, status.txt lists it under `Collected, but
+  perhaps not sent:`. It's in collected/ as well, unless the disk is full, but it shouldn't be sent
+  by hand.
+- A reminder has no number. With no trips to show, it says `No coming trips.`
 - A reminder counts a notice as told once it has been collected, even if it's due for a repeat or
   the watcher has yet to notice.
-- `remind` goes by the date on which it was started, and by a worker's latest name and number only.
-  A name fits remembered namesakes too. A name or number on a row whose worker is in doubt is held.
+- `remind` goes by the date on which it was started, and waits for a save to finish. It looks for a
+  latest staff number or, failing that, a latest name, compared as the roster's are. That includes
+  remembered workers who have no rows left.
+- It prints nothing and fails if that fits nobody or several workers, if the worker is held, or if
+  the roster is refused. A name or number on a row whose worker is in doubt is held.
 - `No address:` goes by the trips in the roster, so it leaves out somebody whose rows have gone. It
   isn't shown while notices have stopped.
+- After ten seconds of saves that don't settle, status.txt says `Waiting for the roster to finish
+  saving.`
 
 ### The folder
 - One watcher runs on a folder at a time. It won't start with a damaged ledger or state/crew.json,
